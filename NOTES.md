@@ -1,0 +1,15 @@
+# Notes
+
+## Open questions
+- **What if a switch has no room even for a header?** A thousand bursts make more headers than a small queue holds. Here a trimmed header goes back to its sender, which sends the header again. If the way back is full too, it's dropped, and a timeout finds the loss.
+- **How long is an unanswered grant outstanding?** If it were forever, a few dead senders would stop the receiver for good. Here it lapses after `timeout`, so an answer that's later than that comes on top of the limit.
+- **Is the limit in bytes or in grants?** Here it's in grants of one packet each, since the switch's queue is counted in packets too.
+
+## Rules that must always hold
+1. Beyond its opening burst, a sender transmits only the bytes that were granted.
+2. A receiver never has more grants outstanding than its limit.
+3. Every trimmed payload is requested again.
+4. Grants go to the message that's closest to finishing, but a fixed share goes to the oldest, so a large one can't starve.
+5. A switch's queues never outgrow their limits, and a full one trims a packet and sends its header ahead.
+6. A message arrives once, exactly as it was sent, and its sender isn't told so until it has.
+7. No packet, however damaged, crashes a host or the switch.
