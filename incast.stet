@@ -3,6 +3,8 @@
 
 pub module
 
+import ./src/sender
+import ./src/settings
 import ./src/wire
 
 pub const header_size = wire.header_size
@@ -12,3 +14,10 @@ pub type MessageId = wire.MessageId
 pub type Kind = wire.Kind
 pub type Header = wire.Header
 pub type BadPacket = wire.BadPacket
+
+pub type Settings = settings.Settings
+pub type Count = settings.Count
+pub type Timeout = settings.Timeout
+
+pub type Sender = sender.Sender
+pub type MessageTooLarge = sender.MessageTooLarge

@@ -6,3 +6,6 @@ pub fn packet_of(header: Header, payload: [u8] = []) -> List<u8> {
   packet.extend(payload)
   packet
 }
+
+// Returns the time that long after a test's start.
+pub fn at(elapsed: Duration) -> MonotonicTime { MonotonicTime.distant_past() + elapsed }

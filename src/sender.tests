@@ -1,0 +1,93 @@
+import ./helpers { at, packet_of }
+import ./wire { header_size }
+
+const tiny = Settings { segment_size: 2, burst_segments: 2, timeout: 1ms }
+
+// This is for the last segment of the message "aabbccd".
+const last_grant = Header {
+  kind: :grant,
+  source: 9,
+  destination: 1,
+  message: 0,
+  message_size: 7,
+  segment: 3,
+  grant: 1,
+}
+
+fn sender_of(messages: [Str]) -> Sender {
+  var sender = Sender.new(1, 0, tiny)
+  for message in messages { _ = sender.send(9, copy message.bytes) }
+  sender
+}
+
+// Returns all that's ready, as each packet's payload, or its kind if it's a bare header.
+fn Sender.drain(edit self, elapsed: Duration = 0s) -> Text {
+  var sent = List<Text>(), packet = List<u8>()
+  while @next_packet(at(elapsed), edit packet) is not none {
+    kind = Header.parse(packet).kind
+    sent.push(if kind == :payload { packet[header_size..].utf8_lossy() } else { "<{kind.name}>" })
+  }
+
+  sent.join(" ")
+}
+
+type Segment = u32 where it < 4
+
+test "after its burst, it sends exactly what's granted" (segments: List<Segment>) {
+  var sender = sender_of(["aabbccd"])
+  expect sender.drain() == "aa bb"
+  for segment in segments {
+    sender.receive(packet_of(Header { ..last_grant, segment }))
+    expect sender.drain() == ["aa", "bb", "cc", "d"][segment]
+  }
+}
+
+test "a returned header is sent again without its payload" {
+  var sender = sender_of(["aabbccd"])
+  _ = sender.drain()
+  sender.receive(packet_of(Header { ..last_grant, kind: :returned }))
+  expect sender.drain() == "<trimmed>"
+}
+
+test "silence brings probes and never payloads, until the receipt comes" {
+  var sender = sender_of(["aabbccd"])
+  _ = sender.drain()
+  expect sender.next_deadline() is some(due) and at(1ms) <= due < at(2ms)
+  expect sender.drain(999us) == ""
+  expect sender.drain(2ms) == "<probe>"
+  expect sender.drain(1h) == "<probe>"
+
+  sender.receive(packet_of(Header { ..last_grant, kind: :receipt }))
+  expect not sender.is_pending(0) and sender.next_deadline() is none
+  sender.receive(packet_of(last_grant))
+  expect sender.drain(2h) == ""
+}
+
+test "grants and new messages take turns" {
+  var sender = sender_of(["aabbccd"])
+  _ = sender.drain()
+  for _ in 0..3 { sender.receive(packet_of(last_grant)) }
+  _ = sender.send(9, copy "xxyyzz".bytes)
+  expect sender.drain() == "d xx d yy d"
+}
+
+test "a canceled message isn't sent, and first_active passes only those that have ended" {
+  var sender = sender_of(["a", "b", "c"])
+  sender.cancel(1)
+  expect sender.first_active == 0
+  sender.cancel(0)
+  expect sender.first_active == 2 and sender.pending_count() == 1
+  expect sender.drain() == "c"
+}
+
+test "a grant that doesn't fit is refused, and releases nothing" {
+  var sender = sender_of(["aabbccd"])
+  _ = sender.drain()
+  expect sender.receive(packet_of(Header { ..last_grant, destination: 2 })) fails :misdirected
+  expect sender.receive(packet_of(Header { ..last_grant, kind: :probe })) fails :misdirected
+  expect sender.receive(packet_of(Header { ..last_grant, source: 8 })) fails :inconsistent
+  expect sender.receive(packet_of(Header { ..last_grant, segment: 4 })) fails :inconsistent
+  expect sender.receive(packet_of(Header { ..last_grant, message_size: 8 })) fails :inconsistent
+  expect sender.receive(packet_of(Header { ..last_grant, grant: no_grant })) fails :inconsistent
+  expect sender.drain() == ""
+}
