@@ -1,0 +1,35 @@
+// Chooses the message that gets each grant, among those that want one.
+
+import ./ranking { Entry, Ranking, Slot }
+import ./settings { Count }
+
+pub type Scheduler {
+  oldest_every: Count,
+  since_oldest_turn: Int = 0,
+  by_remaining: Ranking = Ranking.new(),
+  by_age: Ranking = Ranking.new(),
+}
+
+pub fn Scheduler.new(oldest_every: Count) -> Scheduler { Scheduler { oldest_every } }
+
+// Says that a message wants a grant, or that the bytes it still lacks have changed. `arrival` is
+// its place in the order in which messages were first heard of.
+pub fn Scheduler.offer(edit self, slot: Slot, remaining: u32, arrival: Int) {
+  @by_remaining.put(Entry { score: remaining, arrival, slot })
+  if not @by_age.has(slot) { @by_age.put(Entry { score: 0, arrival, slot }) }
+}
+
+// Says that a message wants no grant for now.
+pub fn Scheduler.withdraw(edit self, slot: Slot) {
+  @by_remaining.remove(slot)
+  @by_age.remove(slot)
+}
+
+// Returns the message that's closest to finishing, or on every `oldest_every`th turn, the oldest.
+pub fn Scheduler.choose(edit self) -> Slot? {
+  closest = try @by_remaining.first()
+  @since_oldest_turn += 1
+  if @since_oldest_turn < @oldest_every { return closest }
+  @since_oldest_turn = 0
+  @by_age.first()
+}
