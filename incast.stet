@@ -3,6 +3,7 @@
 
 pub module
 
+import ./src/receiver
 import ./src/sender
 import ./src/settings
 import ./src/wire
@@ -21,3 +22,6 @@ pub type Timeout = settings.Timeout
 
 pub type Sender = sender.Sender
 pub type MessageTooLarge = sender.MessageTooLarge
+
+pub type Receiver = receiver.Receiver
+pub type Message = receiver.Message

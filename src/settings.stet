@@ -7,6 +7,11 @@ pub data Settings {
   segment_size: Count = 8192,
   // The segments that a sender may send before it has any grant.
   burst_segments: Count = 4,
+  // The most grants that a receiver has outstanding, each for one segment. To keep the link busy
+  // without trimming, use a round trip's worth of packets plus about half of the switch's queue.
+  grant_limit: Count = 12,
+  // One grant in this many goes to the oldest message, and not the one that's closest to finishing.
+  oldest_every: Count = 10,
   // How long to wait before assuming that a packet vanished. A trimmed one never waits for this.
   timeout: Timeout = 5ms,
 }

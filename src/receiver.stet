@@ -1,0 +1,157 @@
+// The receiving end. It puts messages together, and paces their senders with grants.
+
+import ./assembly { Assembly }
+import ./history { History }
+import ./ledger { Grant, Ledger, MessageKey }
+import ./ranking { Slot }
+import ./scheduler { Scheduler }
+import ./settings { Settings }
+import ./wire { Address, BadPacket, Header, Kind, MessageId, header_size, no_grant }
+
+pub data Message { source: Address, id: MessageId, payload: List<u8> }
+
+type Incoming { key: MessageKey, arrival: Int, assembly: Assembly }
+
+pub type Receiver {
+  address: Address,
+  settings: Settings,
+  ledger: Ledger,
+  scheduler: Scheduler,
+  // Unfinished messages are kept by slot, so that choosing a grant needs no hashing.
+  slots: List<Incoming?> = [],
+  free_slots: List<Slot> = [],
+  slot_of: Map<MessageKey, Slot> = Map(),
+  arrivals: Int = 0,
+  histories: Map<Address, History> = Map(),
+  receipts: Deque<Header> = Deque(),
+}
+  claim @ledger.limit == @settings.grant_limit
+
+pub fn Receiver.new(address: Address, settings: Settings = Settings {}) -> Receiver {
+  Receiver {
+    address,
+    settings,
+    ledger: Ledger.new(settings.grant_limit),
+    scheduler: Scheduler.new(settings.oldest_every),
+  }
+}
+
+pub fn Receiver.outstanding_grants(self) -> Int {
+  claim result <= @settings.grant_limit
+
+  @ledger.outstanding
+}
+
+// Returns how many messages have begun and not finished.
+pub fn Receiver.pending_count(self) -> Size { @slot_of.size }
+
+// Takes in a packet from the network, and returns the message that it completes, if any. Call
+// `next_packet` afterward.
+pub fn Receiver.receive(edit self, packet: [u8]) -> Message? fails BadPacket {
+  header = Header.parse(packet)
+  bytes = packet[header_size..]
+  if header.destination != @address or header.kind.is_for_sender { fail :misdirected }
+  if not is_consistent(header, bytes.size, @settings) { fail :inconsistent }
+
+  key = MessageKey { source: header.source, id: header.message }
+  slot = @slot_of.get(key) else try @admit(key, header.message_size)
+  edit incoming = @slots[slot] else panic("slot_of has only occupied slots")
+  if header.message_size != incoming.assembly.size { fail :inconsistent }
+
+  match header.kind {
+    :payload => {
+      _ = @ledger.settle(header.grant, key, header.segment)
+      (start, _) = @settings.segment_bounds(header.message_size, header.segment)
+      incoming.assembly.store(header.segment, start, bytes)
+      if incoming.assembly.missing_bytes == 0 { return @deliver(slot, header.first_active) }
+    }
+    :trimmed => if header.grant == no_grant {
+      incoming.assembly.mark_lost(header.segment, :burst)
+    } else if @ledger.settle(header.grant, key, header.segment) {
+      incoming.assembly.mark_lost(header.segment, :grant)
+    }
+    // A probe leaves at least a timeout after the burst, so no more of that is coming.
+    :probe => incoming.assembly.end_burst()
+    :grant | :receipt | :returned => panic("a sender's packet was refused above")
+  }
+
+  @reschedule(slot)
+  none
+}
+
+// Writes the next receipt or grant into `packet` and returns where it should go, or returns none if
+// there's nothing to send now. Call it whenever the link has room.
+pub fn Receiver.next_packet(edit self, now: MonotonicTime, edit packet: List<u8>) -> Address? {
+  header = @receipts.pop_front() else try @next_grant(now)
+  header.write(edit packet)
+  header.destination
+}
+
+fn is_consistent(header: Header, payload_size: Size, settings: Settings) -> Bool {
+  if header.first_active > header.message { return false }
+  if header.segment >= settings.segment_count(header.message_size) { return false }
+  (start, end) = settings.segment_bounds(header.message_size, header.segment)
+  header.kind != :payload or payload_size == end - start
+}
+
+// Gives a new message a slot. If the message has already ended, this returns none, and repeats its
+// receipt if the sender may still need that.
+fn Receiver.admit(edit self, key: MessageKey, size: u32) -> Slot? {
+  if @histories.get(key.source) is some(history) and history.has_ended(key.id) {
+    if not history.is_retired(key.id) { @receipts.push_back(@header_for(:receipt, key, size)) }
+    return none
+  }
+
+  slot = @free_slots.pop() else {
+    @slots.push(none)
+    u32(@slots.size - 1)
+  }
+
+  @slots[slot] = Incoming { key, arrival: @arrivals, assembly: Assembly.new(size, @settings) }
+  @slot_of[key] = slot
+  @arrivals += 1
+  slot
+}
+
+fn Receiver.deliver(edit self, slot: Slot, first_active: MessageId) -> Message {
+  Incoming { key, assembly, .. } = @release(slot)
+  @histories.get_or_insert(key.source, History.new()).record(key.id, first_active)
+  @receipts.push_back(@header_for(:receipt, key, assembly.size))
+  Message { source: key.source, id: key.id, payload: assembly.into_payload() }
+}
+
+fn Receiver.release(edit self, slot: Slot) -> Incoming {
+  incoming = @slots[slot].take() else panic("only an occupied slot is released")
+  @scheduler.withdraw(slot)
+  @slot_of.swap_remove(incoming.key)
+  @free_slots.push(slot)
+  incoming
+}
+
+// This has to follow every change to a message, to keep the scheduler up to date.
+fn Receiver.reschedule(edit self, slot: Slot) {
+  incoming = @slots[slot] else panic("only an occupied slot is changed")
+  if incoming.assembly.wants_grant() {
+    @scheduler.offer(slot, incoming.assembly.missing_bytes, incoming.arrival)
+  } else {
+    @scheduler.withdraw(slot)
+  }
+}
+
+fn Receiver.next_grant(edit self, now: MonotonicTime) -> Header? {
+  claim @ledger.outstanding == old @ledger.outstanding + Int(result is not none)
+
+  if not @ledger.has_room() { return none }
+  slot = try @scheduler.choose()
+  edit incoming = @slots[slot] else panic("a released slot leaves the scheduler")
+  segment = incoming.assembly.grant_next()
+  (key, size) = (incoming.key, incoming.assembly.size)
+
+  grant = @ledger.issue(Grant { message: key, segment, deadline: now + @settings.timeout })
+  @reschedule(slot)
+  Header { ..@header_for(:grant, key, size), segment, grant }
+}
+
+fn Receiver.header_for(self, kind: Kind, key: MessageKey, message_size: u32) -> Header {
+  Header { kind, source: @address, destination: key.source, message: key.id, message_size }
+}

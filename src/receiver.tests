@@ -1,0 +1,101 @@
+import ./helpers { at, packet_of }
+
+// Each byte is a segment, and only the first is in the burst.
+const tiny = Settings {
+  segment_size: 1,
+  burst_segments: 1,
+  grant_limit: 3,
+  oldest_every: 5,
+  timeout: 1ms,
+}
+
+fn opening(source: Address, message_size: u32) -> Header {
+  Header { kind: :payload, source, destination: 0, message: 0, message_size }
+}
+
+fn answer(grant: Header, kind: Kind = :payload) -> Header {
+  Header { ..grant, kind, source: grant.destination, destination: grant.source }
+}
+
+fn Receiver.hear(edit self, header: Header) -> ignorable Message? {
+  @receive(packet_of(header, if header.kind == :payload { "x" } else { "" }))
+}
+
+fn Receiver.drain(edit self, elapsed: Duration = 0s) -> List<Header> {
+  var sent = List<Header>(), packet = List<u8>()
+  while @next_packet(at(elapsed), edit packet) is not none { sent.push(Header.parse(packet)) }
+  sent
+}
+
+// Returns each grant's sender and segment.
+fn targets(grants: [Header]) -> List<(Int, Int)> {
+  grants.map(grant => (Int(grant.destination), Int(grant.segment)))
+}
+
+test "the message that's closest to finishing is granted first, up to the limit" {
+  var receiver = Receiver.new(0, tiny)
+  receiver.hear(opening(1, 9))
+  receiver.hear(opening(2, 3))
+  grants = receiver.drain()
+  expect targets(grants) == [(2, 1), (2, 2), (1, 1)]
+
+  expect receiver.hear(answer(grants[1])) is none
+  expect targets(receiver.drain()) == [(1, 2)]
+  expect receiver.hear(answer(grants[0])) == Message { source: 2, id: 0, payload: copy "xxx".bytes }
+  expect receiver.drain().map(header => header.kind) == [:receipt, :grant]
+}
+
+test "a payload is requested again at once, each time that it's trimmed" {
+  var receiver = Receiver.new(0, tiny), trimmed = Header { ..opening(1, 1), kind: :trimmed }
+  for _ in 0..10 {
+    receiver.hear(trimmed)
+    grants = receiver.drain()
+    expect targets(grants) == [(1, 0)]
+
+    receiver.hear(trimmed)  // A second copy of the same header is old news.
+    expect receiver.drain().is_empty() and receiver.outstanding_grants() == 1
+    trimmed = answer(grants[0], :trimmed)
+  }
+}
+
+test "a large message gets its share, though small ones never stop coming" {
+  var receiver = Receiver.new(0, Settings { ..tiny, grant_limit: 1 })
+  receiver.hear(opening(1, 1000))
+  for turn in 1..=100 {
+    receiver.hear(opening(u32(1 + turn), 2))
+    grant = try receiver.drain().last()
+    expect (grant.destination == 1) == (turn % 5 == 0)
+    receiver.hear(answer(grant))
+  }
+}
+
+test "a duplicate isn't delivered, and gets a receipt until its sender moves on" {
+  var receiver = Receiver.new(0, tiny)
+  expect receiver.hear(opening(1, 1)) is not none
+  expect receiver.hear(opening(1, 1)) is none
+  expect receiver.drain().map(header => header.kind) == [:receipt, :receipt]
+
+  expect receiver.hear(Header { ..opening(1, 1), message: 1, first_active: 1 }) is not none
+  expect receiver.hear(opening(1, 1)) is none
+  expect receiver.drain().map(header => header.message) == [1]
+  expect receiver.pending_count() == 0 and receiver.slots.size == 1
+}
+
+test "an empty message is delivered" {
+  var receiver = Receiver.new(0, tiny)
+  expect receiver.receive(packet_of(opening(1, 0))) == Message { source: 1, id: 0, payload: [] }
+}
+
+test "a packet that doesn't fit is refused, and changes nothing" {
+  var receiver = Receiver.new(0, tiny)
+  good = opening(1, 2)
+  receiver.hear(good)
+  var before = copy receiver
+  expect receiver.hear(Header { ..good, destination: 5 }) fails :misdirected
+  expect receiver.hear(Header { ..good, kind: :grant }) fails :misdirected
+  expect receiver.hear(Header { ..good, segment: 2 }) fails :inconsistent
+  expect receiver.hear(Header { ..good, message_size: 3 }) fails :inconsistent
+  expect receiver.hear(Header { ..good, first_active: 1 }) fails :inconsistent
+  expect receiver.receive(packet_of(good, each("", "xx"))) fails :inconsistent
+  expect receiver.drain() == before.drain() and receiver.pending_count() == 1
+}
