@@ -18,6 +18,7 @@ pub type BadPacket = wire.BadPacket
 
 pub type Settings = settings.Settings
 pub type Count = settings.Count
+pub type Patience = settings.Patience
 pub type Timeout = settings.Timeout
 
 pub type Sender = sender.Sender

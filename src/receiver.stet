@@ -10,7 +10,17 @@ import ./wire { Address, BadPacket, Header, Kind, MessageId, header_size, no_gra
 
 pub data Message { source: Address, id: MessageId, payload: List<u8> }
 
-type Incoming { key: MessageKey, arrival: Int, assembly: Assembly }
+// A dead sender's message may well be the closest to finishing, and would then take every grant. So
+// once a grant lapses, its message gets one more, and then one for each probe, until it answers.
+type Standing = answering | on_trial | silent
+
+type Incoming {
+  key: MessageKey,
+  arrival: Int,
+  assembly: Assembly,
+  standing: Standing = :answering,
+  is_heard_since_sweep: Bool = true,
+}
 
 pub type Receiver {
   address: Address,
@@ -24,6 +34,9 @@ pub type Receiver {
   arrivals: Int = 0,
   histories: Map<Address, History> = Map(),
   receipts: Deque<Header> = Deque(),
+  next_sweep: MonotonicTime = MonotonicTime.distant_past(),
+  pub readonly lapsed_grants: Int = 0,
+  pub readonly abandoned_messages: Int = 0,
 }
   claim @ledger.limit == @settings.grant_limit
 
@@ -58,6 +71,13 @@ pub fn Receiver.receive(edit self, packet: [u8]) -> Message? fails BadPacket {
   edit incoming = @slots[slot] else panic("slot_of has only occupied slots")
   if header.message_size != incoming.assembly.size { fail :inconsistent }
 
+  incoming.is_heard_since_sweep = true
+  if header.kind != :probe {
+    incoming.standing = :answering
+  } else if incoming.standing == :silent {
+    incoming.standing = :on_trial
+  }
+
   match header.kind {
     :payload => {
       _ = @ledger.settle(header.grant, key, header.segment)
@@ -82,9 +102,18 @@ pub fn Receiver.receive(edit self, packet: [u8]) -> Message? fails BadPacket {
 // Writes the next receipt or grant into `packet` and returns where it should go, or returns none if
 // there's nothing to send now. Call it whenever the link has room.
 pub fn Receiver.next_packet(edit self, now: MonotonicTime, edit packet: List<u8>) -> Address? {
+  @lapse_grants(now)
+  if now >= @next_sweep { @sweep(now) }
+
   header = @receipts.pop_front() else try @next_grant(now)
   header.write(edit packet)
   header.destination
+}
+
+// Once `next_packet` has returned none, this is when to call it again if no packet arrives first.
+pub fn Receiver.next_deadline(self) -> MonotonicTime? {
+  if @ledger.oldest() is some(grant) { return min(grant.deadline, @next_sweep) }
+  if @slot_of.is_empty() { none } else { @next_sweep }
 }
 
 fn is_consistent(header: Header, payload_size: Size, settings: Settings) -> Bool {
@@ -131,7 +160,7 @@ fn Receiver.release(edit self, slot: Slot) -> Incoming {
 // This has to follow every change to a message, to keep the scheduler up to date.
 fn Receiver.reschedule(edit self, slot: Slot) {
   incoming = @slots[slot] else panic("only an occupied slot is changed")
-  if incoming.assembly.wants_grant() {
+  if incoming.assembly.wants_grant() and incoming.standing != :silent {
     @scheduler.offer(slot, incoming.assembly.missing_bytes, incoming.arrival)
   } else {
     @scheduler.withdraw(slot)
@@ -145,11 +174,35 @@ fn Receiver.next_grant(edit self, now: MonotonicTime) -> Header? {
   slot = try @scheduler.choose()
   edit incoming = @slots[slot] else panic("a released slot leaves the scheduler")
   segment = incoming.assembly.grant_next()
+  if incoming.standing == :on_trial { incoming.standing = :silent }
   (key, size) = (incoming.key, incoming.assembly.size)
 
   grant = @ledger.issue(Grant { message: key, segment, deadline: now + @settings.timeout })
   @reschedule(slot)
   Header { ..@header_for(:grant, key, size), segment, grant }
+}
+
+fn Receiver.lapse_grants(edit self, now: MonotonicTime) {
+  while @ledger.pop_lapsed(now) is some(grant) {
+    @lapsed_grants += 1
+    slot = @slot_of.get(grant.message) else continue  // The message ended without this answer.
+    edit incoming = @slots[slot] else panic("slot_of has only occupied slots")
+    incoming.assembly.mark_lost(grant.segment, :grant)
+    if incoming.standing == :answering { incoming.standing = :on_trial }
+    @reschedule(slot)
+  }
+}
+
+// Frees the messages that nothing has been heard of since the last sweep. Their senders still have
+// them, so one that comes back starts over.
+fn Receiver.sweep(edit self, now: MonotonicTime) {
+  @next_sweep = now + @settings.timeout * @settings.patience
+  for slot in 0..@slots.size {
+    edit incoming = @slots[slot] else continue
+    if replace(edit incoming.is_heard_since_sweep, false) { continue }
+    _ = @release(u32(slot))
+    @abandoned_messages += 1
+  }
 }
 
 fn Receiver.header_for(self, kind: Kind, key: MessageKey, message_size: u32) -> Header {

@@ -99,3 +99,48 @@ test "a packet that doesn't fit is refused, and changes nothing" {
   expect receiver.receive(packet_of(good, each("", "xx"))) fails :inconsistent
   expect receiver.drain() == before.drain() and receiver.pending_count() == 1
 }
+
+test "a probe recovers a burst that vanished" {
+  var receiver = Receiver.new(0, tiny)
+  receiver.hear(Header { ..opening(1, 2), kind: :probe })
+  expect targets(receiver.drain()) == [(1, 0), (1, 1)]
+}
+
+test "a sender that stops answering holds the others up for just one timeout" {
+  var receiver = Receiver.new(0, tiny)
+  receiver.hear(opening(1, 5))
+  receiver.hear(opening(2, 50))
+  expect targets(receiver.drain()) == [(1, 1), (1, 2), (1, 3)]
+  expect receiver.next_deadline() == at(1ms) and receiver.drain(999us).is_empty()
+
+  grants = receiver.drain(1ms)
+  expect targets(grants) == [(1, 1), (2, 1), (2, 2)]
+  for grant in grants[1..] { receiver.hear(answer(grant)) }
+  expect targets(receiver.drain(2ms)) == [(2, 3), (2, 4), (2, 5)]
+  expect receiver.lapsed_grants == 4
+}
+
+test "a silent sender gets one grant for a probe, and its full share once it answers" {
+  var receiver = Receiver.new(0, tiny)
+  receiver.hear(opening(1, 9))
+  expect [0ms, 1ms, 2ms].map(elapsed => receiver.drain(elapsed).size) == [3, 1, 0]
+
+  receiver.hear(Header { ..opening(1, 9), kind: :probe })
+  grants = receiver.drain(2ms)
+  expect targets(grants) == [(1, 1)]
+  receiver.hear(answer(grants[0]))
+  expect targets(receiver.drain(2ms)) == [(1, 2), (1, 3), (1, 4)]
+}
+
+test "a message is freed after a long silence, and starts over if its sender comes back" {
+  var receiver = Receiver.new(0, tiny)
+  receiver.hear(opening(1, 2))
+  for elapsed in [0ms, 1ms, 2ms, 199ms] { _ = receiver.drain(elapsed) }
+  expect receiver.pending_count() == 1 and receiver.next_deadline() == at(200ms)
+
+  expect receiver.drain(200ms).is_empty()
+  expect receiver.abandoned_messages == 1 and receiver.next_deadline() is none
+
+  receiver.hear(Header { ..opening(1, 2), kind: :probe })
+  expect targets(receiver.drain(1h)) == [(1, 0), (1, 1)]
+}

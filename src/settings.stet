@@ -1,4 +1,5 @@
 pub type Count = Int where 1 <= it
+pub type Patience = Int where 2 < it
 pub type Timeout = Duration where it > 0s
 
 // The defaults suit 100 Gb/s links with jumbo frames, and a round trip of about 5 microseconds.
@@ -14,6 +15,9 @@ pub data Settings {
   oldest_every: Count = 10,
   // How long to wait before assuming that a packet vanished. A trimmed one never waits for this.
   timeout: Timeout = 5ms,
+  // A receiver frees an unfinished message after this many timeouts of silence, or up to twice as
+  // many. It's over 2 because a waiting sender may leave two timeouts between its probes.
+  patience: Patience = 200,
 }
 
 // An empty message has one empty segment, so that there's something to send.
