@@ -6,6 +6,7 @@ pub module
 import ./src/receiver
 import ./src/sender
 import ./src/settings
+import ./src/switch
 import ./src/wire
 
 pub const header_size = wire.header_size
@@ -26,3 +27,7 @@ pub type MessageTooLarge = sender.MessageTooLarge
 
 pub type Receiver = receiver.Receiver
 pub type Message = receiver.Message
+
+pub type Switch = switch.Switch
+pub type QueueLimits = switch.QueueLimits
+pub type Fate = switch.Fate

@@ -1,0 +1,54 @@
+import ./helpers { packet_of }
+import ./wire { Kind }
+
+fn small_switch() -> Switch { Switch.new(2, QueueLimits { payloads: 2, headers: 2 }) }
+
+fn header(kind: Kind, segment: u32) -> Header {
+  Header { kind, source: 1, destination: 0, message: 5, message_size: 99, segment, grant: 7 }
+}
+
+fn payload(segment: u32) -> List<u8> { packet_of(header(:payload, segment), "data") }
+
+fn Switch.drain(edit self, port: Address) -> List<List<u8>> {
+  var packets = List<List<u8>>()
+  while @next_packet(port) is some(packet) { packets.push(packet) }
+  packets
+}
+
+test "a filling port queues, then trims, then returns, and only then drops" {
+  var switch = small_switch()
+  fates = List.filled_by(7, segment => switch.receive(payload(u32(segment))))
+  expect fates == [:queued, :queued, :trimmed, :trimmed, :returned, :returned, :dropped]
+
+  trimmed = [u32(2), 3].map(segment => packet_of(header(:trimmed, segment)))
+  expect switch.drain(0) == trimmed + [payload(0), payload(1)]
+
+  expect switch.drain(1) == [u32(4), 5].map(segment => {
+    packet_of(Header { ..header(:returned, segment), source: 0, destination: 1 })
+  })
+}
+
+test "of the bare headers, only a trimmed one is returned" {
+  var switch = small_switch()
+  kind = each(Kind.trimmed, :probe, :grant, :receipt, :returned)
+  fates = List.filled_by(3, _ => switch.receive(packet_of(header(kind, 0))))
+  expect fates == [:queued, :queued, if kind == :trimmed { :returned } else { :dropped }]
+}
+
+test "a flood of headers doesn't shut payloads out" {
+  var switch = small_switch()
+  for segment in 0..2 { _ = switch.receive(payload(u32(segment))) }
+  kinds = List.filled_by(6, _ => {
+    _ = switch.receive(packet_of(header(:probe, 0)))
+    Header.parse(switch.next_packet(0) else panic("a packet was just queued")).kind
+  })
+
+  expect kinds == [:probe, :probe, :payload, :probe, :probe, :payload]
+}
+
+test "a packet from or for an unknown host is refused" {
+  var switch = small_switch()
+  good = header(:payload, 0)
+  expect switch.receive(packet_of(Header { ..good, source: 2 })) fails :misdirected
+  expect switch.receive(packet_of(Header { ..good, destination: 2 })) fails :misdirected
+}
