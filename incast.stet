@@ -3,6 +3,7 @@
 
 pub module
 
+import ./src/network
 import ./src/receiver
 import ./src/sender
 import ./src/settings
@@ -31,3 +32,9 @@ pub type Message = receiver.Message
 pub type Switch = switch.Switch
 pub type QueueLimits = switch.QueueLimits
 pub type Fate = switch.Fate
+
+pub type Network = network.Network
+pub type Fabric = network.Fabric
+pub type Delay = network.Delay
+pub type LossRate = network.LossRate
+pub type Delivery = network.Delivery

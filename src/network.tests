@@ -1,0 +1,83 @@
+// Each sender's message differs, and so does each part of it.
+fn reading(source: Address, size: Size) -> List<u8> {
+  var rng = random.new(source)
+  rng.bytes(size)
+}
+
+// Has every other host answer host 0 at once, checks what arrives, and returns when the last did.
+fn Network.collect(edit self, size: Size) -> Duration {
+  for source in 1..@hosts.size { _ = @send(u32(source), 0, reading(u32(source), size)) }
+  var sources = List<Address>(), end = 0s
+  while @next_delivery(until: 1h) is some(delivery) {
+    expect delivery.message.payload == reading(delivery.message.source, size)
+    sources.push(delivery.message.source)
+    end = delivery.time
+  }
+
+  expect sources.sorted() == List.filled_by(@hosts.size - 1, n => u32(n + 1))
+  expect @hosts.all(host => host.sender.pending_count() + host.receiver.pending_count() == 0)
+  end
+}
+
+// This scales the defaults down by about ten, to keep the tests quick. A packet takes 0.8 us.
+const small_packets = Settings { segment_size: 959 }
+const slow_links = Fabric { gigabits_per_second: 10 }
+
+test "a thousand bursts at once keep the collector's link full, and need no timeout" {
+  var network = Network.new(1001, small_packets, slow_links)
+  end = network.collect(10 * 959)
+
+  // The payloads need 8 ms, and the 4,000 trimmed headers another 131 us.
+  expect 8ms < end < 8.2ms
+  expect 3900 < network.count(:trimmed) + network.count(:returned)
+  expect network.count(:returned) > 0 and network.count(:dropped) == 0
+  expect network.receiver(0).lapsed_grants == 0
+}
+
+test "a lone sender fills the link, and nothing is trimmed" {
+  var network = Network.new(2, small_packets, slow_links)
+  expect 800us < network.collect(1000 * 959) < 810us
+  expect network.count(:trimmed) == 0
+}
+
+test "queues of one packet still get everything through" {
+  queues = QueueLimits { payloads: 1, headers: 1 }
+  var network = Network.new(30, small_packets, Fabric { ..slow_links, queues })
+  _ = network.collect(each(0, 1, 959, 960, 9000))
+}
+
+test "everything arrives, though each link loses a fifth of its packets" (seed: u32) {
+  var network = Network.new(8, Settings { segment_size: 8 }, Fabric { loss: 0.2, seed })
+  _ = network.collect(100)
+}
+
+test "a large message finishes while small ones overload the link" {
+  var network = Network.new(4, small_packets, slow_links)
+  _ = network.send(1, 0, reading(1, 100 * 959))
+
+  // Each of the two small senders offers the link's whole capacity.
+  var finished: Duration? = none
+  for round in 1..=60 {
+    for source in [u32(2), 3] { _ = network.send(source, 0, List.filled(20 * 959, u8(0))) }
+    while network.next_delivery(until: round * 16us) is some(delivery) {
+      if delivery.message.source == 1 { finished = delivery.time }
+    }
+  }
+
+  // Alone it would take 80 us, and it gets a tenth of the grants.
+  expect finished is some(time) and time > 700us
+}
+
+test "hosts send and receive at the same time" {
+  var network = Network.new(6, small_packets, slow_links), routes = Set<(Address, Address)>()
+  for n in 0..36 {
+    _ = network.send(u32(n / 6), u32(n % 6), reading(u32(n), 20_000))
+  }
+
+  while network.next_delivery() is some(Delivery { destination, message, .. }) {
+    expect message.payload == reading(message.source * 6 + destination, 20_000)
+    expect routes.add((message.source, destination))
+  }
+
+  expect routes.size == 36 and network.elapsed() < 1ms
+}
