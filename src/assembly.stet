@@ -63,7 +63,9 @@ pub fn Assembly.end_burst(edit self) {
 
 // Copies in a segment that starts at this offset, unless it's a duplicate or was never asked for.
 pub fn Assembly.store(edit self, segment: u32, start: Int, bytes: [u8]) {
-  if segment >= @states.size or @states[segment] == :arrived { return }
+  require not @is_awaited(segment) or bytes.size <= @missing_bytes
+
+  if not @is_awaited(segment) { return }
   @states[segment] = :arrived
   @missing_bytes -= u32(bytes.size)
   @drop_found()
@@ -80,6 +82,10 @@ pub fn Assembly.into_payload(take self) -> List<u8> {
   require @missing_bytes == 0
 
   take @payload
+}
+
+fn Assembly.is_awaited(self, segment: u32) -> Bool {
+  segment < @states.size and @states[segment] != :arrived
 }
 
 fn Assembly.drop_found(edit self) {

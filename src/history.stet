@@ -3,37 +3,41 @@
 
 import ./wire { MessageId }
 
+pub type Ending = delivered | declined
+
 pub type History {
   // The sender has finished with every message below this, so those needn't be listed.
   first_active: MessageId = 0,
-  delivered: Set<MessageId> = Set(),
-  delivered_in_order: Heap<MessageId> = Heap(),
+  endings: Map<MessageId, Ending> = Map(),
+  ended_in_order: Heap<MessageId> = Heap(),
 }
 
 pub fn History.new() -> History { History {} }
 
-// Whether the sender has either had this message's receipt or canceled it.
-pub fn History.is_retired(self, message: MessageId) -> Bool { message < @first_active }
-
 pub fn History.has_ended(self, message: MessageId) -> Bool {
-  @is_retired(message) or @delivered.has(message)
+  message < @first_active or @endings.has(message)
 }
 
-// Records a delivery, and forgets the messages that the sender says it has finished with.
-pub fn History.record(edit self, message: MessageId, first_active: MessageId) {
+// Whether a message was delivered, and its sender may not know that yet.
+pub fn History.needs_receipt(self, message: MessageId) -> Bool {
+  @endings.get(message) == Ending.delivered
+}
+
+// Records how a message ended, and forgets those that the sender says it has finished with.
+pub fn History.record(edit self, message: MessageId, ending: Ending, first_active: MessageId) {
   claim every id: MessageId {
     @has_ended(id) == ((old self).has_ended(id) or id == message or id < first_active)
   }
 
-  @delivered.add(message)
-  @delivered_in_order.push(message, is_lower)
+  @endings[message] = ending
+  @ended_in_order.push(message, is_lower)
   @first_active = max(@first_active, first_active)
   spec before = self
-  while @delivered_in_order.peek() is some(lowest) and lowest < @first_active {
+  while @ended_in_order.peek() is some(lowest) and lowest < @first_active {
     invariant every id: MessageId { @has_ended(id) == before.has_ended(id) }
 
-    @delivered.swap_remove(lowest)
-    @delivered_in_order.pop(is_lower)
+    @endings.swap_remove(lowest)
+    @ended_in_order.pop(is_lower)
   }
 }
 

@@ -1,7 +1,7 @@
 // The receiving end. It puts messages together, and paces their senders with grants.
 
 import ./assembly { Assembly }
-import ./history { History }
+import ./history { Ending, History }
 import ./ledger { Grant, Ledger, MessageKey }
 import ./ranking { Slot }
 import ./scheduler { Scheduler }
@@ -64,34 +64,33 @@ pub fn Receiver.receive(edit self, packet: [u8]) -> Message? fails BadPacket {
   header = Header.parse(packet)
   bytes = packet[header_size..]
   if header.destination != @address or header.kind.is_for_sender { fail :misdirected }
-  if not is_consistent(header, bytes.size, @settings) { fail :inconsistent }
-
   key = MessageKey { source: header.source, id: header.message }
-  slot = @slot_of.get(key) else try @admit(key, header.message_size)
-  edit incoming = @slots[slot] else panic("slot_of has only occupied slots")
-  if header.message_size != incoming.assembly.size { fail :inconsistent }
+  known: Slot? = @slot_of.get(key)
+  if not @fits(header, bytes.size, known) { fail :inconsistent }
 
-  incoming.is_heard_since_sweep = true
-  if header.kind != :probe {
-    incoming.standing = :answering
-  } else if incoming.standing == :silent {
-    incoming.standing = :on_trial
-  }
+  // A grant is settled even if its message has ended, as it may have if a segment came twice.
+  is_answer = header.kind != :probe and @ledger.settle(header.grant, key, header.segment)
+  slot = known else try @admit(key, header.message_size)
+  edit incoming = @incoming(slot)
+  incoming.hear(header.kind)
 
   match header.kind {
     :payload => {
-      _ = @ledger.settle(header.grant, key, header.segment)
       (start, _) = @settings.segment_bounds(header.message_size, header.segment)
       incoming.assembly.store(header.segment, start, bytes)
       if incoming.assembly.missing_bytes == 0 { return @deliver(slot, header.first_active) }
     }
     :trimmed => if header.grant == no_grant {
       incoming.assembly.mark_lost(header.segment, :burst)
-    } else if @ledger.settle(header.grant, key, header.segment) {
+    } else if is_answer {
       incoming.assembly.mark_lost(header.segment, :grant)
     }
     // A probe leaves at least a timeout after the burst, so no more of that is coming.
     :probe => incoming.assembly.end_burst()
+    :declined => {
+      _ = @finish(slot, :declined, header.first_active)
+      return none
+    }
     :grant | :receipt | :returned => panic("a sender's packet was refused above")
   }
 
@@ -116,18 +115,35 @@ pub fn Receiver.next_deadline(self) -> MonotonicTime? {
   if @slot_of.is_empty() { none } else { @next_sweep }
 }
 
-fn is_consistent(header: Header, payload_size: Size, settings: Settings) -> Bool {
+fn Receiver.fits(self, header: Header, payload_size: Size, known: Slot?) -> Bool {
+  if header.kind == :declined { return true }  // Its sender no longer knows the message's size.
+
+  size = header.message_size
+  if known is some(slot) and size != @incoming(slot).assembly.size { return false }
   if header.first_active > header.message { return false }
-  if header.segment >= settings.segment_count(header.message_size) { return false }
-  (start, end) = settings.segment_bounds(header.message_size, header.segment)
+  if header.segment >= @settings.segment_count(size) { return false }
+  (start, end) = @settings.segment_bounds(size, header.segment)
   header.kind != :payload or payload_size == end - start
+}
+
+fn Incoming.hear(edit self, kind: Kind) {
+  @is_heard_since_sweep = true
+  if kind != :probe {
+    @standing = :answering
+  } else if @standing == :silent {
+    @standing = :on_trial
+  }
+}
+
+fn Receiver.incoming(self, slot: Slot) -> edit Incoming {
+  @slots[slot] else panic("a released slot leaves slot_of and the scheduler")
 }
 
 // Gives a new message a slot. If the message has already ended, this returns none, and repeats its
 // receipt if the sender may still need that.
 fn Receiver.admit(edit self, key: MessageKey, size: u32) -> Slot? {
   if @histories.get(key.source) is some(history) and history.has_ended(key.id) {
-    if not history.is_retired(key.id) { @receipts.push_back(@header_for(:receipt, key, size)) }
+    if history.needs_receipt(key.id) { @receipts.push_back(@header_for(:receipt, key, size)) }
     return none
   }
 
@@ -143,10 +159,15 @@ fn Receiver.admit(edit self, key: MessageKey, size: u32) -> Slot? {
 }
 
 fn Receiver.deliver(edit self, slot: Slot, first_active: MessageId) -> Message {
-  Incoming { key, assembly, .. } = @release(slot)
-  @histories.get_or_insert(key.source, History.new()).record(key.id, first_active)
+  Incoming { key, assembly, .. } = @finish(slot, :delivered, first_active)
   @receipts.push_back(@header_for(:receipt, key, assembly.size))
   Message { source: key.source, id: key.id, payload: assembly.into_payload() }
+}
+
+fn Receiver.finish(edit self, slot: Slot, ending: Ending, first_active: MessageId) -> Incoming {
+  key = @incoming(slot).key
+  @histories.get_or_insert(key.source, History.new()).record(key.id, ending, first_active)
+  @release(slot)
 }
 
 fn Receiver.release(edit self, slot: Slot) -> Incoming {
@@ -159,7 +180,7 @@ fn Receiver.release(edit self, slot: Slot) -> Incoming {
 
 // This has to follow every change to a message, to keep the scheduler up to date.
 fn Receiver.reschedule(edit self, slot: Slot) {
-  incoming = @slots[slot] else panic("only an occupied slot is changed")
+  incoming = @incoming(slot)
   if incoming.assembly.wants_grant() and incoming.standing != :silent {
     @scheduler.offer(slot, incoming.assembly.missing_bytes, incoming.arrival)
   } else {
@@ -172,7 +193,7 @@ fn Receiver.next_grant(edit self, now: MonotonicTime) -> Header? {
 
   if not @ledger.has_room() { return none }
   slot = try @scheduler.choose()
-  edit incoming = @slots[slot] else panic("a released slot leaves the scheduler")
+  edit incoming = @incoming(slot)
   segment = incoming.assembly.grant_next()
   if incoming.standing == :on_trial { incoming.standing = :silent }
   (key, size) = (incoming.key, incoming.assembly.size)
@@ -186,7 +207,7 @@ fn Receiver.lapse_grants(edit self, now: MonotonicTime) {
   while @ledger.pop_lapsed(now) is some(grant) {
     @lapsed_grants += 1
     slot = @slot_of.get(grant.message) else continue  // The message ended without this answer.
-    edit incoming = @slots[slot] else panic("slot_of has only occupied slots")
+    edit incoming = @incoming(slot)
     incoming.assembly.mark_lost(grant.segment, :grant)
     if incoming.standing == :answering { incoming.standing = :on_trial }
     @reschedule(slot)

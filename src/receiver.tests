@@ -144,3 +144,21 @@ test "a message is freed after a long silence, and starts over if its sender com
   receiver.hear(Header { ..opening(1, 2), kind: :probe })
   expect targets(receiver.drain(1h)) == [(1, 0), (1, 1)]
 }
+
+test "an answer frees its grant, even if a late copy has already finished the message" {
+  var receiver = Receiver.new(0, tiny)
+  receiver.hear(opening(1, 2))
+  grants = receiver.drain() + receiver.drain(1ms)
+  expect receiver.hear(answer(grants[0])) is not none
+  expect receiver.outstanding_grants() == 1
+  expect receiver.hear(answer(grants[1])) is none
+  expect receiver.outstanding_grants() == 0
+}
+
+test "a canceled message gives up its grants without waiting for a timeout" {
+  var receiver = Receiver.new(0, tiny)
+  receiver.hear(opening(1, 9))
+  receiver.hear(opening(2, 50))
+  for grant in receiver.drain() { receiver.hear(answer(grant, :declined)) }
+  expect targets(receiver.drain()) == [(2, 1), (2, 2), (2, 3)] and receiver.pending_count() == 1
+}

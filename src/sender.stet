@@ -16,10 +16,16 @@ MessageTooLarge is Shown {
 
 type Outgoing { destination: Address, payload: List<u8> }
 
-// A packet that's waiting for the link. It's skipped if its message has ended by then.
-type Queued { kind: Kind, message: MessageId, segment: u32 = 0, grant: u64 = no_grant }
+// A packet that's waiting for the link.
+type Queued {
+  kind: Kind,
+  destination: Address,
+  message: MessageId,
+  segment: u32 = 0,
+  grant: u64 = no_grant,
+}
 
-type ProbeTimer { due: MonotonicTime, message: MessageId }
+type ProbeTimer { due: MonotonicTime, probe: Queued }
 
 pub type Sender {
   address: Address,
@@ -49,7 +55,7 @@ pub fn Sender.send(edit self, destination: Address, take payload: List<u8>) -> M
   @next_id += 1
   @messages[message] = Outgoing { destination, payload }
   for segment in 0..@settings.burst_count(size) {
-    @unsolicited.push_back(Queued { kind: :payload, message, segment: u32(segment) })
+    @unsolicited.push_back(Queued { kind: :payload, destination, message, segment: u32(segment) })
   }
 
   message
@@ -72,21 +78,21 @@ pub fn Sender.receive(edit self, packet: [u8]) fails BadPacket {
   header = Header.parse(packet)
   if header.destination != @address or not header.kind.is_for_sender { fail :misdirected }
 
-  Header { message, segment, grant, .. } = header
-  outgoing = @messages.get(message) else return  // It's a late packet for a message that has ended.
-  if header.source != outgoing.destination
-      or header.message_size != outgoing.payload.size
-      or segment >= @settings.segment_count(header.message_size) {
+  if header.message >= @next_id { fail :inconsistent }
+  if @messages.get(header.message) is some(outgoing) and not @fits(header, outgoing) {
     fail :inconsistent
   }
 
+  Header { source: destination, message, segment, grant, .. } = header
+  answer = Queued { kind: :payload, destination, message, segment, grant }
   match header.kind {
     :grant if grant == no_grant => fail :inconsistent
-    :grant => @granted.push_back(Queued { kind: :payload, message, segment, grant })
+    :grant => @granted.push_back(answer)
+
     // Only the header is sent again, since the payload needs a new grant.
-    :returned => @unsolicited.push_back(Queued { kind: :trimmed, message, segment, grant })
+    :returned => @unsolicited.push_back(Queued { ..answer, kind: :trimmed })
     :receipt => @cancel(message)
-    :payload | :trimmed | :probe => panic("a receiver's packet was refused above")
+    :payload | :trimmed | :probe | :declined => panic("a receiver's packet was refused above")
   }
 }
 
@@ -95,26 +101,35 @@ pub fn Sender.receive(edit self, packet: [u8]) fails BadPacket {
 pub fn Sender.next_packet(edit self, now: MonotonicTime, edit packet: List<u8>) -> Address? {
   @queue_probes(now)
   while @next_queued() is some(queued) {
-    outgoing = @messages.get(queued.message) else continue
-    header = Header {
-      kind: queued.kind,
+    Queued { kind, destination, message, segment, grant } = queued
+    var header = Header {
+      kind,
       source: @address,
-      destination: outgoing.destination,
-      message: queued.message,
+      destination,
+      message,
       first_active: @first_active,
-      message_size: u32(outgoing.payload.size),
-      segment: queued.segment,
-      grant: queued.grant,
+      segment,
+      grant,
     }
 
+    outgoing = @messages.get(message) else {
+      if grant == no_grant { continue }
+
+      // Without an answer, this grant would count against the receiver's limit until it lapsed.
+      header.kind = :declined
+      header.write(edit packet)
+      return destination
+    }
+
+    header.message_size = u32(outgoing.payload.size)
     header.write(edit packet)
     if header.kind == :payload {
       (start, end) = @settings.segment_bounds(header.message_size, header.segment)
       packet.extend(outgoing.payload[start..end])
     }
 
-    if header.kind == :probe or @ends_burst(header) { @set_probe_timer(header.message, now) }
-    return header.destination
+    if header.kind == :probe or @ends_burst(header) { @set_probe_timer(header, now) }
+    return destination
   }
 
   none
@@ -122,6 +137,12 @@ pub fn Sender.next_packet(edit self, now: MonotonicTime, edit packet: List<u8>) 
 
 // Once `next_packet` has returned none, this is when to call it again if no packet arrives first.
 pub fn Sender.next_deadline(self) -> MonotonicTime? { @probes.peek()?.due }
+
+fn Sender.fits(self, header: Header, outgoing: Outgoing) -> Bool {
+  header.source == outgoing.destination
+    and header.message_size == outgoing.payload.size
+    and header.segment < @settings.segment_count(header.message_size)
+}
 
 // The two queues take turns, so that a stream of grants can't hold back a new message, and a stream
 // of new messages can't hold back a granted one.
@@ -139,14 +160,15 @@ fn Sender.ends_burst(self, header: Header) -> Bool {
 
 // The delay is one to two timeouts. Without the jitter, senders that began together would probe
 // together, and a full switch could drop the same ones every time.
-fn Sender.set_probe_timer(edit self, message: MessageId, now: MonotonicTime) {
+fn Sender.set_probe_timer(edit self, sent: Header, now: MonotonicTime) {
   delay = @settings.timeout + @jitter.below(@settings.timeout.micros()) * 1us
-  @probes.push(ProbeTimer { due: now + delay, message }, is_sooner)
+  probe = Queued { kind: :probe, destination: sent.destination, message: sent.message }
+  @probes.push(ProbeTimer { due: now + delay, probe }, is_sooner)
 }
 
 fn Sender.queue_probes(edit self, now: MonotonicTime) {
   while @probes.peek() is some(timer) and timer.due <= now {
-    @unsolicited.push_back(Queued { kind: :probe, message: timer.message })
+    @unsolicited.push_back(timer.probe)
     @probes.pop(is_sooner)
   }
 }

@@ -60,7 +60,7 @@ test "silence brings probes and never payloads, until the receipt comes" {
   sender.receive(packet_of(Header { ..last_grant, kind: :receipt }))
   expect not sender.is_pending(0) and sender.next_deadline() is none
   sender.receive(packet_of(last_grant))
-  expect sender.drain(2h) == ""
+  expect sender.drain(2h) == "<declined>"
 }
 
 test "grants and new messages take turns" {
@@ -87,6 +87,7 @@ test "a grant that doesn't fit is refused, and releases nothing" {
   expect sender.receive(packet_of(Header { ..last_grant, kind: :probe })) fails :misdirected
   expect sender.receive(packet_of(Header { ..last_grant, source: 8 })) fails :inconsistent
   expect sender.receive(packet_of(Header { ..last_grant, segment: 4 })) fails :inconsistent
+  expect sender.receive(packet_of(Header { ..last_grant, message: 1 })) fails :inconsistent
   expect sender.receive(packet_of(Header { ..last_grant, message_size: 8 })) fails :inconsistent
   expect sender.receive(packet_of(Header { ..last_grant, grant: no_grant })) fails :inconsistent
   expect sender.drain() == ""

@@ -30,7 +30,7 @@ test "a filling port queues, then trims, then returns, and only then drops" {
 
 test "of the bare headers, only a trimmed one is returned" {
   var switch = small_switch()
-  kind = each(Kind.trimmed, :probe, :grant, :receipt, :returned)
+  kind = each(Kind.trimmed, :probe, :grant, :receipt, :returned, :declined)
   fates = List.filled_by(3, _ => switch.receive(packet_of(header(kind, 0))))
   expect fates == [:queued, :queued, if kind == :trimmed { :returned } else { :dropped }]
 }

@@ -26,6 +26,7 @@ pub table Kind | is_for_sender: Bool {
   grant        | true   // The sender may send this segment once.
   receipt      | true   // The whole message has arrived.
   returned     | true   // A trimmed header that the switch had no room for.
+  declined     | false  // The answer to a grant for a message that its sender no longer has.
 }
 
 pub data Header {
@@ -76,7 +77,7 @@ pub fn Header.write(self, edit packet: List<u8>) {
 pub fn Header.parse(packet: [u8]) -> Header fails BadPacket {
   claim succeeds
     == (packet.size >= header_size
-      and packet[0] < 6
+      and packet[0] < 7
       and (packet[0] == 0 or packet.size == header_size))
   claim if succeeds { begins_with(packet, result) }
 

@@ -30,6 +30,6 @@ test "a header reads back as it was written" (header: Header) {
 
 test "a malformed packet is refused" {
   expect Header.parse(packet_of(sample)[..each(0..header_size)]) fails :truncated
-  expect Header.parse([u8(6); header_size]) fails :unknown_kind
+  expect Header.parse([u8(7); header_size]) fails :unknown_kind
   expect Header.parse(packet_of(sample, "x")) fails :stray_payload
 }

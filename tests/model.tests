@@ -1,0 +1,104 @@
+// A slow, plain receiver that's written from the rules, and searches lists for every decision. It
+// only says what to grant, and never abandons a message.
+
+import incast { Header, Settings }
+
+pub data Target { source: u32, id: u64, segment: Int }
+
+data OpenGrant { number: u64, target: Target, issued: Duration }
+
+data Known {
+  source: u32,
+  id: u64,
+  // The size of each segment that hasn't arrived.
+  missing: Map<Int, Int>,
+  expected_in_burst: List<Int>,
+  // After a lapse, this is how many grants it may have before it answers.
+  allowance: Int? = none,
+  // This comes from the packet that ended it. Its sender has finished with the ids below.
+  first_active: u64? = none,
+}
+
+pub data PlainReceiver {
+  settings: Settings,
+  oldest_first: List<Known> = [],
+  open: List<OpenGrant> = [],
+  grant_count: Int = 0,
+}
+
+pub fn PlainReceiver.hear(edit self, header: Header) {
+  target = Target { source: header.source, id: header.message, segment: header.segment }
+  if @find(target) is none {
+    if @is_retired(target) { return }
+    var missing = Map<Int, Int>(), left = Int(header.message_size)
+    while left > 0 or missing.is_empty() {
+      missing[missing.size] = min(left, @settings.segment_size)
+      left -= @settings.segment_size
+    }
+
+    expected_in_burst = List.filled_by(@settings.burst_segments, segment => segment)
+    @oldest_first.push(Known { source: target.source, id: target.id, missing, expected_in_burst })
+  }
+
+  edit known = @find(target) else panic("it was just added")
+  if header.kind == :probe {
+    known.expected_in_burst.clear()
+    if known.allowance == 0 { known.allowance = 1 }
+    return
+  }
+
+  known.allowance = none
+  if header.kind == :declined { known.missing.clear() }
+  if header.kind == :payload { known.missing.swap_remove(target.segment) }
+  if header.grant == 0 {
+    known.expected_in_burst.retain(segment => segment != target.segment)
+  }
+
+  if known.missing.is_empty() and known.first_active is none {
+    known.first_active = header.first_active
+  }
+
+  @open.retain(grant => grant.number != header.grant)
+}
+
+pub fn PlainReceiver.lapse_grants(edit self, now: Duration) {
+  while @open.size > 0 and now - @open[0].issued >= @settings.timeout {
+    lapsed = @open.remove(0)
+    edit known = @find(lapsed.target) else panic("no message is forgotten")
+    if known.allowance is none { known.allowance = 1 }
+  }
+}
+
+pub fn PlainReceiver.next_grant(edit self, now: Duration) -> Target? {
+  wanting = @oldest_first.filter(known => known.allowance != 0 and @wanted(known) is not none)
+  if wanting.is_empty() or @open.size == @settings.grant_limit { return none }
+
+  @grant_count += 1
+  closest = try wanting.min_by(known => known.missing.values().sum())
+  target =
+    try @wanted(if @grant_count % @settings.oldest_every == 0 { wanting[0] } else { closest })
+  @open.push(OpenGrant { number: u64(@grant_count), target, issued: now })
+  if edit @find(target) is some(known) and known.allowance == 1 { known.allowance = 0 }
+  target
+}
+
+fn PlainReceiver.is_retired(self, target: Target) -> Bool {
+  @oldest_first.any(known => {
+    known.source == target.source and known.first_active is some(first) and target.id < first
+  })
+}
+
+fn PlainReceiver.find(self, target: Target) -> edit Known? {
+  @oldest_first.first_where(known => known.source == target.source and known.id == target.id)
+}
+
+// Returns a message's first segment that's missing and isn't on its way.
+fn PlainReceiver.wanted(self, known: Known) -> Target? {
+  for segment in known.missing.keys().sorted() {
+    target = Target { source: known.source, id: known.id, segment }
+    is_granted = @open.any(grant => grant.target == target)
+    if not is_granted and not known.expected_in_burst.has(segment) { return target }
+  }
+
+  none
+}

@@ -1,0 +1,199 @@
+// Runs three senders and a receiver over a network that reorders, repeats, trims and loses packets,
+// and checks the rules against the packets themselves.
+
+import incast { Header, Receiver, Sender, Settings, header_size }
+import random
+import ../src/helpers { at, packet_of }
+import ./model { PlainReceiver, Target }
+
+type World {
+  settings: Settings,
+  rng: random.Rng,
+  senders: List<Sender>,
+  receiver: Receiver,
+  plain: PlainReceiver?,
+  now: Duration = 0s,
+  in_flight: List<List<u8>> = [],
+  undelivered: Map<(u32, u64), List<u8>> = Map(),
+  canceled: Set<(u32, u64)> = Set(),
+  // How many more times each segment may be sent.
+  permits: Map<Target, Int> = Map(),
+}
+
+const collector = 9
+
+fn World.new(settings: Settings, seed: u32, take plain: PlainReceiver?) -> World {
+  senders = List.filled_by(3, address => Sender.new(u32(address), 100, settings))
+  receiver = Receiver.new(collector, settings)
+  World { settings, rng: random.new(seed), senders, receiver, plain }
+}
+
+fn World.start_message(edit self, source: u32) {
+  payload = @rng.bytes(@rng.below(20))
+  id = @senders[source].send(collector, payload)
+  @undelivered[(source, id)] = payload
+  for segment in 0..@settings.burst_segments { @permits[Target { source, id, segment }] = 1 }
+}
+
+fn World.poll_sender(edit self, source: u32) -> ignorable Bool {
+  var packet = List<u8>()
+  if @senders[source].next_packet(at(@now), edit packet) is none { return false }
+  header = Header.parse(packet)
+  if header.kind == :payload {
+    target = Target { source, id: header.message, segment: header.segment }
+    expect @permits.get(target) is some(count) and count > 0
+    @permits[target] -= 1
+  }
+
+  @in_flight.push(packet)
+  true
+}
+
+fn World.poll_receiver(edit self) -> ignorable Bool {
+  var packet = List<u8>(), granted: Target? = none
+  has_sent = @receiver.next_packet(at(@now), edit packet) is not none
+  if has_sent {
+    header = Header.parse(packet)
+    if header.kind == :grant {
+      granted = target_of(header)
+    } else {
+      expect header.kind == :receipt and not @undelivered.has((header.destination, header.message))
+    }
+
+    @in_flight.push(packet)
+  }
+
+  if edit @plain is some(plain) {
+    plain.lapse_grants(@now)
+    if not has_sent or granted is not none { expect granted == plain.next_grant(@now) }
+    expect @receiver.outstanding_grants() == plain.open.size <= @settings.grant_limit
+  }
+
+  has_sent
+}
+
+fn target_of(grant: Header) -> Target {
+  Target { source: grant.destination, id: grant.message, segment: grant.segment }
+}
+
+fn World.deliver(edit self, packet: [u8]) {
+  header = Header.parse(packet)
+  if header.kind.is_for_sender {
+    if header.kind == :grant { @permits.increment(target_of(header)) }
+    @senders[header.destination].receive(packet)
+    return
+  }
+
+  if edit @plain is some(plain) { plain.hear(header) }
+  if @receiver.receive(packet) is some(message) {
+    expect @undelivered.swap_remove((message.source, message.id)) == message.payload
+  }
+}
+
+fn World.mistreat_a_packet(edit self) {
+  if @in_flight.is_empty() { return }
+  packet = @in_flight.swap_remove(@rng.below(@in_flight.size))
+  header = Header.parse(packet)
+  match @rng.below(10) {
+    0 => {}
+    1 => @in_flight.extend([packet, packet])
+    2 | 3 if header.kind == :payload =>
+      @in_flight.push(packet_of(Header { ..header, kind: :trimmed }))
+    4 if header.kind == :payload => {
+      back = Header { ..header, kind: :returned, source: collector, destination: header.source }
+      @in_flight.push(packet_of(back))
+    }
+    else => @deliver(packet)
+  }
+}
+
+fn World.run_badly(edit self) {
+  for _ in 0..600 {
+    source = u32(@rng.below(3))
+    match @rng.below(100) {
+      0..=3 => @start_message(source)
+      4 => if @rng.choice(@undelivered.keys()) is some((owner, id)) {
+        @senders[owner].cancel(id)
+        @canceled.add((owner, id))
+      }
+      5..=8 => @now += @rng.below(4) * 500us
+      9..=35 => @poll_sender(source)
+      36..=55 => @poll_receiver()
+      else => @mistreat_a_packet()
+    }
+  }
+}
+
+// Once the network behaves, whatever wasn't canceled arrives, and both ends let go of everything.
+fn World.recover(edit self) {
+  for _ in 0..10 {
+    loop {
+      for source in 0..3 {
+        while @poll_sender(u32(source)) {}
+      }
+
+      while @poll_receiver() {}
+      if @in_flight.is_empty() { break }
+      for packet in @in_flight.take() { @deliver(packet) }
+    }
+
+    @now += 1ms
+  }
+
+  expect @undelivered.all((key, _) => @canceled.has(key))
+  expect @senders.all(sender => sender.pending_count() == 0)
+  expect @receiver.outstanding_grants() == 0
+}
+
+type Few = Int where 1 <= it <= 5
+data Shape { segment_size: Few, burst_segments: Few, grant_limit: Few, oldest_every: Few }
+
+fn Shape.settings(self, patience: Int) -> Settings {
+  Shape { segment_size, burst_segments, grant_limit, oldest_every } = self
+  Settings { segment_size, burst_segments, grant_limit, oldest_every, timeout: 1ms, patience }
+}
+
+test "the rules hold, and every grant is the plain receiver's choice" (shape: Shape, seed: u32) {
+  settings = shape.settings(patience: 1_000_000)
+  var world = World.new(settings, seed, PlainReceiver { settings })
+  world.run_badly()
+  world.recover()
+}
+
+test "the rules hold when the receiver is quick to abandon messages" (shape: Shape, seed: u32) {
+  var world = World.new(shape.settings(patience: 3), seed, none)
+  world.run_badly()
+  world.recover()
+  expect world.receiver.pending_count() == 0
+}
+
+test "no damaged packet crashes a host" (shape: Shape, seed: u32) {
+  settings = shape.settings(patience: 3)
+  var sender = Sender.new(1, 0, settings), receiver = Receiver.new(0, settings)
+  var rng = random.new(seed), packet = List<u8>()
+  for step in 0..600 {
+    if step % 20 == 0 { _ = sender.send(0, rng.bytes(rng.below(20))) }
+    now = at(step * 100us)
+    if sender.next_packet(now, edit packet) is not none {
+      damage(edit packet, edit rng)
+      _ = receiver.receive(packet) catch _ {}
+    }
+
+    if receiver.next_packet(now, edit packet) is not none {
+      damage(edit packet, edit rng)
+      sender.receive(packet) catch _ {}
+    }
+
+    expect receiver.outstanding_grants() <= settings.grant_limit
+  }
+}
+
+// A small change to a field's last byte is the likeliest to get past the checks.
+fn damage(edit packet: List<u8>, edit rng: random.Rng) {
+  match rng.below(6) {
+    0 => packet[rng.below(header_size)] = u8(rng.below(256))
+    1 | 2 => packet[[0, 4, 16, 24, 28, 32, 40][rng.below(7)]] ^= u8(rng.below(8))
+    3 => packet.truncate(packet.size - rng.below(3))
+    else => {}
+  }
+}
