@@ -104,7 +104,10 @@ pub fn Network.next_delivery(edit self, until: Duration? = none) -> Delivery? {
 // Returns the simulated time, rounded down to a microsecond.
 pub fn Network.elapsed(self) -> Duration { Int(@now / picoseconds_per_microsecond) * 1us }
 
-// Returns how many packets have met this fate at the switch.
+// Returns how many payloads the switch has cut off, whatever became of their headers.
+pub fn Network.trimmed_payloads(self) -> Int { @switch.trimmed_payloads }
+
+// Returns how often a packet has met this fate at the switch. A header may be returned many times.
 pub fn Network.count(self, fate: Fate) -> Int { @fates[Int(fate)] }
 
 pub fn Network.receiver(self, address: Address) -> read Receiver {

@@ -29,7 +29,7 @@ test "a thousand bursts at once keep the collector's link full, and need no time
 
   // The payloads need 8 ms, and the 4,000 trimmed headers another 131 us.
   expect 8ms < end < 8.2ms
-  expect 3900 < network.count(:trimmed) + network.count(:returned)
+  expect 3900 < network.trimmed_payloads() < 4100
   expect network.count(:returned) > 0 and network.count(:dropped) == 0
   expect network.receiver(0).lapsed_grants == 0
 }

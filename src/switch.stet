@@ -19,7 +19,7 @@ type Port {
 }
   claim @payloads.size <= @limits.payloads and @headers.size <= @limits.headers
 
-pub type Switch { ports: List<Port> }
+pub type Switch { ports: List<Port>, pub readonly trimmed_payloads: Int = 0 }
 
 pub fn Switch.new(port_count: u32, limits: QueueLimits = QueueLimits {}) -> Switch {
   claim every port in result.ports { port.limits == limits }
@@ -35,6 +35,7 @@ pub fn Switch.receive(edit self, take packet: List<u8>) -> Fate fails BadPacket 
   edit port = @ports[header.destination]
   is_payload = header.kind == :payload
   if is_payload and port.add_payload(packet) { return :queued }
+  if is_payload { @trimmed_payloads += 1 }
 
   bare = if is_payload { Header { ..header, kind: :trimmed } } else { header }
   if port.add_header(bare) {
