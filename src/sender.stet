@@ -3,7 +3,7 @@
 
 import random
 import ./settings { Settings }
-import ./wire { Address, BadPacket, Header, Kind, MessageId, no_grant }
+import ./wire { Address, BadPacket, Header, Kind, MessageId, header_size, no_grant }
 
 // A header has 32 bits for its message's size.
 pub data MessageTooLarge { size: Int }
@@ -25,7 +25,7 @@ type Queued {
   grant: u64 = no_grant,
 }
 
-type ProbeTimer { due: MonotonicTime, probe: Queued }
+type ProbeTimer { due: MonotonicTime, destination: Address, message: MessageId }
 
 pub type Sender {
   address: Address,
@@ -50,11 +50,26 @@ pub fn Sender.new(address: Address, first_id: Size, settings: Settings = Setting
 // Queues a message, and keeps it until its receipt arrives or it's canceled.
 pub fn Sender.send(edit self, destination: Address, take payload: List<u8>) -> MessageId
     fails MessageTooLarge {
+  claim every id: MessageId {
+    every segment: u32 {
+      @permits(id, segment)
+        <= (old self).permits(id, segment)
+          + Int(id == old @next_id and segment < @settings.burst_segments)
+    }
+  }
+
   size = u32.of(payload.size) else fail MessageTooLarge { size: payload.size }
   message = @next_id
   @next_id += 1
   @messages[message] = Outgoing { destination, payload }
   for segment in 0..@settings.burst_count(size) {
+    invariant every id: MessageId {
+      every other: u32 {
+        @permits(id, other)
+          <= (old self).permits(id, other) + Int(id == message and other < segment)
+      }
+    }
+
     @unsolicited.push_back(Queued { kind: :payload, destination, message, segment: u32(segment) })
   }
 
@@ -75,6 +90,13 @@ pub fn Sender.cancel(edit self, message: MessageId) {
 
 // Takes in a packet from the network. Call `next_packet` afterward.
 pub fn Sender.receive(edit self, packet: [u8]) fails BadPacket {
+  claim every id: MessageId {
+    every segment: u32 {
+      @permits(id, segment)
+        == (old self).permits(id, segment) + Int(succeeds and is_about(packet, :grant, id, segment))
+    }
+  }
+
   header = Header.parse(packet)
   if header.destination != @address or not header.kind.is_for_sender { fail :misdirected }
 
@@ -99,8 +121,22 @@ pub fn Sender.receive(edit self, packet: [u8]) fails BadPacket {
 // Writes the next packet into `packet` and returns where it should go, or returns none if there's
 // nothing to send now. Call it whenever the link has room.
 pub fn Sender.next_packet(edit self, now: MonotonicTime, edit packet: List<u8>) -> Address? {
+  claim every id: MessageId {
+    every segment: u32 {
+      @permits(id, segment)
+        <= (old self).permits(id, segment)
+          - Int(result is not none and is_about(packet, :payload, id, segment))
+    }
+  }
+
+  claim if result is not none and packet.size > header_size { packet[0] == Int(Kind.payload) }
+
   @queue_probes(now)
   while @next_queued() is some(queued) {
+    invariant every id: MessageId {
+      every segment: u32 { @permits(id, segment) <= (old self).permits(id, segment) }
+    }
+
     Queued { kind, destination, message, segment, grant } = queued
     var header = Header {
       kind,
@@ -162,15 +198,34 @@ fn Sender.ends_burst(self, header: Header) -> Bool {
 // together, and a full switch could drop the same ones every time.
 fn Sender.set_probe_timer(edit self, sent: Header, now: MonotonicTime) {
   delay = @settings.timeout + @jitter.below(@settings.timeout.micros()) * 1us
-  probe = Queued { kind: :probe, destination: sent.destination, message: sent.message }
-  @probes.push(ProbeTimer { due: now + delay, probe }, is_sooner)
+  timer = ProbeTimer { due: now + delay, destination: sent.destination, message: sent.message }
+  @probes.push(timer, is_sooner)
 }
 
 fn Sender.queue_probes(edit self, now: MonotonicTime) {
   while @probes.peek() is some(timer) and timer.due <= now {
-    @unsolicited.push_back(timer.probe)
+    ProbeTimer { destination, message, .. } = timer
+    @unsolicited.push_back(Queued { kind: :probe, destination, message })
     @probes.pop(is_sooner)
   }
 }
 
 fn is_sooner(a: ProbeTimer, b: ProbeTimer) -> Bool { a.due < b.due }
+
+// How many times a segment is queued to be sent. The claims above say that only the opening burst
+// or a grant adds a permit, and that sending the segment uses one up.
+pub spec fn Sender.permits(self, message: MessageId, segment: u32) -> Int {
+  @granted.count(queued => queued.carries(message, segment))
+    + @unsolicited.count(queued => queued.carries(message, segment))
+}
+
+spec fn Queued.carries(self, message: MessageId, segment: u32) -> Bool {
+  @kind == :payload and @message == message and @segment == segment
+}
+
+spec fn is_about(packet: [u8], kind: Kind, message: MessageId, segment: u32) -> Bool {
+  packet.size >= header_size
+    and packet[0] == Int(kind)
+    and packet.load_be64(9) == message
+    and packet.load_be32(29) == segment
+}
