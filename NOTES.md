@@ -13,3 +13,14 @@
 5. A switch's queues never outgrow their limits, and a full one trims a packet and sends its header ahead.
 6. A message arrives once, exactly as it was sent, and its sender isn't told so until it has.
 7. No packet, however damaged, crashes a host or the switch.
+
+## Other rules
+- "Closest to finishing" means that the fewest bytes have yet to arrive, and a tie goes to the older message. "Oldest" means first heard of, among the messages that can use a grant.
+- Messages are delivered as they finish, which needn't be the order they were sent in. One may be empty, and has to be under 4 GiB.
+- A sender never gives up by itself. It sends a header as a probe every one to two timeouts, until the message has its receipt or is canceled.
+- A sender declines grants for a canceled message, and the receiver then frees it.
+- Once a grant lapses, its message gets one more, and then one for each probe, until it answers.
+- A receiver frees an unfinished message after `patience` timeouts of silence, or up to twice that. If its sender comes back, the message starts over.
+- A receiver keeps a small record for each sender that it has had a message from. That isn't saved, so after a restart it may deliver a message again if its receipt was lost.
+- A host's granted packets and its opening bursts take turns on its link.
+- At a port, at most one full queue of headers goes ahead of the payload that's next, so headers can't shut data out.
