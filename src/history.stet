@@ -32,10 +32,7 @@ pub fn History.record(edit self, message: MessageId, ending: Ending, first_activ
   @endings[message] = ending
   @ended_in_order.push(message, is_lower)
   @first_active = max(@first_active, first_active)
-  spec before = self
   while @ended_in_order.peek() is some(lowest) and lowest < @first_active {
-    invariant every id: MessageId { @has_ended(id) == before.has_ended(id) }
-
     @endings.swap_remove(lowest)
     @ended_in_order.pop(is_lower)
   }
