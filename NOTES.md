@@ -21,6 +21,6 @@
 - A sender declines grants for a canceled message, and the receiver then frees it.
 - Once a grant lapses, its message gets one more, and then one for each probe, until it answers.
 - A receiver frees an unfinished message after `patience` timeouts of silence, or up to twice that. If its sender comes back, the message starts over.
-- A receiver keeps a small record for each sender that it has had a message from. That isn't saved, so after a restart it may deliver a message again if its receipt was lost.
+- For each sender, a receiver remembers the ids that ended after that sender's oldest unfinished message, so cancel one that's stuck. This isn't saved, so after a restart it may deliver a message again if its receipt was lost.
 - A host's granted packets and its opening bursts take turns on its link.
 - At a port, at most one full queue of headers goes ahead of the payload that's next, so headers can't shut data out.

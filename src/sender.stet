@@ -43,6 +43,8 @@ pub type Sender {
 // Receivers remember an address's ids in order to ignore duplicates. So after a restart, `first_id`
 // has to be above every id that was used before, as the microseconds since 1970 would be.
 pub fn Sender.new(address: Address, first_id: Size, settings: Settings = Settings {}) -> Sender {
+  claim result.granted.is_empty() and result.unsolicited.is_empty() and result.settings == settings
+
   id = u64(first_id)
   Sender { address, settings, next_id: id, first_active: id, jitter: random.new(address) }
 }
@@ -83,6 +85,8 @@ pub fn Sender.pending_count(self) -> Size { @messages.size }
 
 // Stops sending a message. It may still be delivered, if all of it has already been sent.
 pub fn Sender.cancel(edit self, message: MessageId) {
+  claim @granted == old @granted and @unsolicited == old @unsolicited
+
   @messages.swap_remove(message)
   while @first_active < @next_id and not @messages.has(@first_active) { @first_active += 1 }
   if @messages.is_empty() { @probes.clear() }
