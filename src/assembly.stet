@@ -5,55 +5,82 @@ import ./settings { Settings }
 // Why a segment is expected.
 pub type Permit = burst | grant
 
-type State = expected(Permit) | lost | arrived
+// A bit for each of 64 segments. One that's been asked for has at most one of these set, and with
+// none, it's expected in the burst.
+type Block { granted: u64 = 0, lost: u64 = 0, arrived: u64 = 0 }
+
+// Room for a whole message is reserved once it's no more than this many times as long as the part
+// that segments have reached. So a header that names a huge size reserves little.
+const reserve_ahead = 32
 
 pub type Assembly {
   pub readonly size: u32,
   pub readonly missing_bytes: u32,
   segment_count: u32,
   burst_count: u32,
-  // This only reaches as far as the grants have, and the payload no further. So a header that names
-  // a huge size costs no more memory than any other.
-  states: List<State>,
+  // The segments below this are in the burst, or have had a grant.
+  asked_count: u32,
+  reserved_bytes: u32 = 0,
   payload: List<u8> = [],
-  // The lost segments, lowest first. One that turns up after all is dropped when it reaches the
-  // top.
-  lost: Heap<u32> = Heap(),
+  // Most messages need no other block. The later ones only reach as far as the grants have.
+  first_block: Block = Block {},
+  later_blocks: List<Block> = [],
+  // The lost segments of the later blocks, lowest first. One that turns up after all is dropped
+  // when it reaches the top.
+  later_lost: Heap<u32> = Heap(),
 }
 
 pub fn Assembly.new(size: u32, settings: Settings) -> Assembly {
   burst_count = settings.burst_count(size)
-  Assembly {
+  var assembly = Assembly {
     size,
     missing_bytes: size,
     segment_count: settings.segment_count(size),
     burst_count,
-    states: List.filled(burst_count, State.expected(:burst)),
+    asked_count: burst_count,
   }
+
+  if burst_count > 64 {
+    assembly.later_blocks.grow_to((burst_count - 1) / 64, Block {})
+  }
+
+  assembly
 }
 
-pub fn Assembly.wants_grant(self) -> Bool { not @lost.is_empty() or @states.size < @segment_count }
+pub fn Assembly.wants_grant(self) -> Bool {
+  (@first_block.lost != 0) | (@asked_count < @segment_count) | (@later_lost.size > 0)
+}
 
 // Returns the lowest segment that has neither arrived nor is expected, and now expects it.
 pub fn Assembly.grant_next(edit self) -> u32 {
   require @wants_grant()
 
-  if @lost.pop(is_lower) is some(segment) {
-    @states[segment] = :expected(:grant)
+  segment = if @first_block.lost != 0 {
+    u32(@first_block.lost.trailing_zeros())
+  } else if @later_lost.pop(is_lower) is some(lowest) {
     @drop_found()
-    return segment
+    lowest
+  } else {
+    if @asked_count / 64 > @later_blocks.size { @later_blocks.push(Block {}) }
+    @asked_count += 1
+    @asked_count - 1
   }
 
-  @states.push(:expected(:grant))
-  u32(@states.size - 1)
+  edit block = @block(segment)
+  block.lost &= ~bit(segment)
+  block.granted |= bit(segment)
+  segment
 }
 
 // Notes that the copy of a segment sent under this permit won't come. That's old news if the
 // segment has since arrived, or is now expected for another reason.
 pub fn Assembly.mark_lost(edit self, segment: u32, permit: Permit) {
-  if @states.get(segment) != State.expected(permit) { return }
-  @states[segment] = :lost
-  @lost.push(segment, is_lower)
+  if segment >= @asked_count { return }
+  edit block = @block(segment)
+  if (block.expected(permit) & bit(segment)) == 0 { return }
+  block.granted &= ~bit(segment)
+  block.lost |= bit(segment)
+  if segment >= 64 { @later_lost.push(segment, is_lower) }
 }
 
 // Gives up on whatever is still expected of the opening burst.
@@ -63,18 +90,18 @@ pub fn Assembly.end_burst(edit self) {
 
 // Copies in a segment that starts at this offset, unless it's a duplicate or was never asked for.
 pub fn Assembly.store(edit self, segment: u32, start: Int, bytes: [u8]) {
-  require not @is_awaited(segment) or bytes.size <= @missing_bytes
-
-  if not @is_awaited(segment) { return }
-  @states[segment] = :arrived
-  @missing_bytes -= u32(bytes.size)
-  @drop_found()
+  if not @mark_arrived(segment, bytes.size) { return }
+  end = start + bytes.size
+  if end > @reserved_bytes {
+    @reserved_bytes = if @size <= end * reserve_ahead { @size } else { u32(4 * end) }
+    @payload.reserve_exact(@reserved_bytes - @payload.size)
+  }
 
   if start == @payload.size {
     @payload.extend(bytes)
   } else {
-    @payload.grow_to(start + bytes.size, 0)
-    @payload[start..start + bytes.size].copy_from(bytes)
+    @payload.grow_to(end, 0)
+    @payload[start..end].copy_from(bytes)
   }
 }
 
@@ -84,12 +111,37 @@ pub fn Assembly.into_payload(take self) -> List<u8> {
   take @payload
 }
 
-fn Assembly.is_awaited(self, segment: u32) -> Bool {
-  segment < @states.size and @states[segment] != :arrived
+// Returns false if the segment is a duplicate or was never asked for.
+fn Assembly.mark_arrived(edit self, segment: u32, size: Int) -> Bool {
+  if segment >= @asked_count or @has_arrived(segment) { return false }
+  edit block = @block(segment)
+  block.granted &= ~bit(segment)
+  block.lost &= ~bit(segment)
+  block.arrived |= bit(segment)
+  @missing_bytes -= u32(size)
+  if not @later_lost.is_empty() { @drop_found() }
+  true
+}
+
+fn Assembly.has_arrived(self, segment: u32) -> Bool {
+  (@block(segment).arrived & bit(segment)) != 0
 }
 
 fn Assembly.drop_found(edit self) {
-  while @lost.peek() is some(segment) and @states[segment] == :arrived { @lost.pop(is_lower) }
+  while @later_lost.peek() is some(segment) and @has_arrived(segment) { @later_lost.pop(is_lower) }
 }
+
+fn Assembly.block(self, segment: u32) -> edit Block {
+  if segment < 64 { @first_block } else { @later_blocks[segment / 64 - 1] }
+}
+
+fn Block.expected(self, permit: Permit) -> u64 {
+  match permit {
+    :burst => ~(@granted | @lost | @arrived)
+    :grant => @granted
+  }
+}
+
+fn bit(segment: u32) -> u64 { u64(1) << (segment % 64) }
 
 fn is_lower(a: u32, b: u32) -> Bool { a < b }

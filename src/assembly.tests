@@ -37,5 +37,26 @@ test "segments may come in any order, and more than once" {
 test "a huge size, or a segment that wasn't asked for, takes no memory" {
   var assembly = Assembly.new(u32.max_value(), tiny)
   assembly.store(1 << 30, 1 << 31, "xx")
-  expect assembly.payload.is_empty() and assembly.states.size == 3
+  expect assembly.payload.is_empty() and assembly.reserved_bytes == 0
+  expect assembly.asked_count == 3 and assembly.later_blocks.is_empty()
+}
+
+test "the room that's reserved stays in proportion to what has arrived" {
+  var assembly = Assembly.new(each(1000, u32.max_value()), tiny)
+  for segment in 0..500 {
+    if segment >= 3 { expect assembly.grant_next() == segment }
+    assembly.store(u32(segment), segment * 2, "xx")
+    expect assembly.reserved_bytes <= min(Int(assembly.size), 32 * assembly.payload.size)
+  }
+}
+
+test "lost segments come lowest first in a message of several blocks" {
+  var assembly = Assembly.new(400, Settings { ..tiny, burst_segments: each(1, 64, 65, 128) })
+  _ = assembly.grant_all()
+  for segment in [u32(199), 64, 128, 63, 127, 65] {
+    for permit in Permit.all { assembly.mark_lost(segment, permit) }
+  }
+
+  for found in [u32(127), 64] { assembly.store(found, found * 2, "xx") }
+  expect assembly.grant_all() == [63, 65, 128, 199]
 }
