@@ -105,11 +105,21 @@ pub fn Assembly.store(edit self, segment: u32, start: Int, bytes: [u8]) {
   }
 }
 
+// Like `store`, for a simulated segment that has no bytes. The first one fetches the whole message.
+pub fn Assembly.store_simulated(edit self, segment: u32, size: Int, fetch: fn() -> List<u8>) {
+  if not @mark_arrived(segment, size) or @reserved_bytes > 0 { return }
+  @payload = fetch()
+  @reserved_bytes = @size
+}
+
 pub fn Assembly.into_payload(take self) -> List<u8> {
   require @missing_bytes == 0
 
   take @payload
 }
+
+// Returns the buffer of a message that won't be finished.
+pub fn Assembly.abandon(take self) -> List<u8> { take @payload }
 
 // Returns false if the segment is a duplicate or was never asked for.
 fn Assembly.mark_arrived(edit self, segment: u32, size: Int) -> Bool {

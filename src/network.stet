@@ -1,12 +1,15 @@
 // A simulated network of hosts around one switch. Each host runs a real Sender and Receiver, and
 // the same calls always give the same run.
+//
+// Only headers travel, though each takes as long as its whole packet would. A message's bytes are
+// never copied: its receiver takes them from its sender when the first segment arrives.
 
 import random
 import ./receiver { Message, Receiver }
 import ./sender { MessageTooLarge, Sender }
 import ./settings { Count, Settings }
-import ./switch { Fate, QueueLimits, Switch }
-import ./wire { Address, Header, MessageId }
+import ./switch { Fate, QueueLimits, Queues, is_cut_off }
+import ./wire { Address, Header, MessageId, header_size }
 
 pub type Delay = Duration where it >= 0s
 pub type LossRate = F64 where 0.0 <= it < 1.0
@@ -30,25 +33,27 @@ const picoseconds_per_microsecond = 1_000_000
 const epoch = MonotonicTime.distant_past()
 
 type Host {
-  sender: Sender,
-  receiver: Receiver,
   is_uplink_busy: Bool = false,
   is_downlink_busy: Bool = false,
   // When this host's timer goes off. A timer event for any other time has been superseded.
   timer: Picoseconds? = none,
 }
 
-type Action = reach_switch(List<u8>) | reach_host(List<u8>) | free_uplink | free_downlink | timer
+type Action = reach_switch(Header) | reach_host(Header) | free_uplink | free_downlink | timer
 type Event { time: Picoseconds, order: Int, host: Address, action: Action }
 
 pub type Network {
+  settings: Settings,
   fabric: Fabric,
   hosts: List<Host>,
-  switch: Switch,
+  senders: List<Sender>,
+  receivers: List<Receiver>,
+  switch: Queues<Header>,
   rng: random.Rng,
   now: Picoseconds = 0,
   events: Heap<Event> = Heap(),
   event_count: Int = 0,
+  cut_off_count: Int = 0,
   fates: List<Int> = List.filled(Fate.all.size, 0),
 }
 
@@ -58,15 +63,13 @@ pub fn Network.new(
   settings: Settings = Settings {},
   fabric: Fabric = Fabric {},
 ) -> Network {
-  hosts = List.filled_by(host_count, address => Host {
-    sender: Sender.new(u32(address), 0, settings),
-    receiver: Receiver.new(u32(address), settings),
-  })
-
   Network {
+    settings,
     fabric,
-    hosts,
-    switch: Switch.new(host_count, fabric.queues),
+    hosts: List.filled(host_count, Host {}),
+    senders: List.filled_by(host_count, address => Sender.new(u32(address), 0, settings)),
+    receivers: List.filled_by(host_count, address => Receiver.new(u32(address), settings)),
+    switch: Queues.new(host_count, fabric.queues),
     rng: random.new(fabric.seed),
   }
 }
@@ -80,7 +83,7 @@ pub fn Network.send(
 ) -> MessageId fails MessageTooLarge {
   require source < @hosts.size, destination < @hosts.size
 
-  id = @hosts[source].sender.send(destination, payload)
+  id = @senders[source].send(destination, payload)
   @feed_uplink(source)
   id
 }
@@ -91,7 +94,7 @@ pub fn Network.next_delivery(edit self, until: Duration? = none) -> Delivery? {
   end = until.map(time => picoseconds(time))
   while @next_event(end) is some(event) {
     destination = event.host
-    completed = @handle(event) catch _ { panic("the hosts send only valid packets") }
+    completed = @handle(event)
     if take completed is some(message) {
       return Delivery { destination, message, time: @elapsed() }
     }
@@ -105,7 +108,7 @@ pub fn Network.next_delivery(edit self, until: Duration? = none) -> Delivery? {
 pub fn Network.elapsed(self) -> Duration { Int(@now / picoseconds_per_microsecond) * 1us }
 
 // Returns how many payloads the switch has cut off, whatever became of their headers.
-pub fn Network.trimmed_payloads(self) -> Int { @switch.trimmed_payloads }
+pub fn Network.trimmed_payloads(self) -> Int { @cut_off_count }
 
 // Returns how often a packet has met this fate at the switch. A header may be returned many times.
 pub fn Network.count(self, fate: Fate) -> Int { @fates[Int(fate)] }
@@ -113,7 +116,7 @@ pub fn Network.count(self, fate: Fate) -> Int { @fates[Int(fate)] }
 pub fn Network.receiver(self, address: Address) -> read Receiver {
   require address < @hosts.size
 
-  @hosts[address].receiver
+  @receivers[address]
 }
 
 fn Network.next_event(edit self, end: Picoseconds?) -> Event? {
@@ -123,27 +126,26 @@ fn Network.next_event(edit self, end: Picoseconds?) -> Event? {
 
 fn Network.handle(edit self, take event: Event) -> Message? {
   Event { time, host: address, action, .. } = take event
-  edit host = @hosts[address]
   if action is :timer {
-    if host.timer != time { return none }
-    host.timer = none
+    if @hosts[address].timer != time { return none }
+    @hosts[address].timer = none
 
     // A timer that nobody needs any more mustn't move the clock.
-    if host.next_deadline() is none { return none }
+    if @next_deadline(address) is none { return none }
   }
 
   @now = time
   var completed: Message? = none
   match take action {
-    :reach_switch(packet) => {
-      port = Header.parse(packet).destination
-      fate = @switch.receive(packet)
+    :reach_switch(header) => {
+      fate = @switch.add(header, header)
       @fates[Int(fate)] += 1
-      @feed_downlink(port)
+      @cut_off_count += Int(is_cut_off(header, fate))
+      @feed_downlink(header.destination)
     }
-    :reach_host(packet) => completed = host.receive(packet)
-    :free_uplink => host.is_uplink_busy = false
-    :free_downlink => host.is_downlink_busy = false
+    :reach_host(header) => completed = @reach_host(header)
+    :free_uplink => @hosts[address].is_uplink_busy = false
+    :free_downlink => @hosts[address].is_downlink_busy = false
     :timer => {}
   }
 
@@ -156,23 +158,27 @@ fn Network.handle(edit self, take event: Event) -> Message? {
 fn Network.feed_uplink(edit self, address: Address) {
   if @hosts[address].is_uplink_busy { return }
   now = epoch + @elapsed()
-  edit host = @hosts[address]
-  if host.next_packet(now) is some(packet) {
-    host.is_uplink_busy = true
-    @transmit(address, packet.size, :free_uplink, :reach_switch(packet))
-  } else if host.next_deadline() is some(deadline) {
+  next = @next_header(address, now)
+  if next is some(header) {
+    @hosts[address].is_uplink_busy = true
+    @transmit(address, @packet_size(header), :free_uplink, :reach_switch(header))
+  } else if @next_deadline(address) is some(deadline) {
     time = picoseconds(deadline - epoch)
-    if host.timer is some(set) and set <= time { return }
-    host.timer = time
+    if @hosts[address].timer is some(set) and set <= time { return }
+    @hosts[address].timer = time
     @schedule(time, address, :timer)
   }
 }
 
 fn Network.feed_downlink(edit self, address: Address) {
   if @hosts[address].is_downlink_busy { return }
-  packet = @switch.next_packet(address) else return
+  header = match @switch.next_packet(address) {
+    some(:bare(next) | :whole(next)) => next
+    none => return
+  }
+
   @hosts[address].is_downlink_busy = true
-  @transmit(address, packet.size, :free_downlink, :reach_host(packet))
+  @transmit(address, @packet_size(header), :free_downlink, :reach_host(header))
 }
 
 fn Network.transmit(
@@ -194,23 +200,41 @@ fn Network.schedule(edit self, time: Picoseconds, host: Address, take action: Ac
   @event_count += 1
 }
 
-fn Host.receive(edit self, packet: [u8]) -> Message? {
-  if not Header.parse(packet).kind.is_for_sender { return @receiver.receive(packet) }
-  @sender.receive(packet)
-  none
+fn Network.reach_host(edit self, header: Header) -> Message? {
+  if header.kind.is_for_sender {
+    @senders[header.destination].take_in(header)
+    return none
+  }
+
+  @receivers[header.destination].receive_simulated(header, () => {
+    @senders[header.source].payload(header.message).take()
+  })
 }
 
 // Grants go first, since they're small and another host is waiting for each.
-fn Host.next_packet(edit self, now: MonotonicTime) -> List<u8>? {
-  var packet = List<u8>()
-  _ = @receiver.next_packet(now, edit packet) else try @sender.next_packet(now, edit packet)
-  packet
+fn Network.next_header(edit self, address: Address, now: MonotonicTime) -> Header? {
+  // A message that's given up on will start over, so its sender gets back any bytes that were
+  // taken.
+  @receivers[address].expire(now, (take message) => {
+    Message { source, id, payload } = take message
+    if not payload.is_empty() { @senders[source].payload(id) = payload }
+  })
+
+  if @receivers[address].next_header(now) is some(header) { return header }
+  @senders[address].queue_probes(now)
+  @senders[address].next_header(now)
 }
 
-fn Host.next_deadline(self) -> MonotonicTime? {
-  for_sender = @sender.next_deadline() else return @receiver.next_deadline()
-  for_receiver = @receiver.next_deadline() else return for_sender
+fn Network.next_deadline(self, address: Address) -> MonotonicTime? {
+  for_sender = @senders[address].next_deadline() else return @receivers[address].next_deadline()
+  for_receiver = @receivers[address].next_deadline() else return for_sender
   min(for_sender, for_receiver)
+}
+
+fn Network.packet_size(self, header: Header) -> Size {
+  if header.kind != :payload { return header_size }
+  (start, end) = @settings.segment_bounds(header.message_size, header.segment)
+  header_size + end - start
 }
 
 fn picoseconds(time: Duration) -> Picoseconds { i128(time.micros()) * picoseconds_per_microsecond }

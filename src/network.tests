@@ -15,7 +15,8 @@ fn Network.collect(edit self, size: Size) -> Duration {
   }
 
   expect sources.sorted() == List.filled_by(@hosts.size - 1, n => u32(n + 1))
-  expect @hosts.all(host => host.sender.pending_count() + host.receiver.pending_count() == 0)
+  expect @senders.all(sender => sender.pending_count() == 0)
+  expect @receivers.all(receiver => receiver.pending_count() == 0)
   end
 }
 

@@ -64,9 +64,33 @@ pub fn Receiver.receive(edit self, packet: [u8]) -> Message? fails BadPacket {
   header = Header.parse(packet)
   bytes = packet[header_size..]
   if header.destination != @address or header.kind.is_for_sender { fail :misdirected }
-  key = MessageKey { source: header.source, id: header.message }
-  known: Slot? = @slot_of.get(key)
+  known: Slot? = @slot_of.get(key_of(header))
   if not @fits(header, bytes.size, known) { fail :inconsistent }
+
+  @take_in(header, known, (edit assembly, start, _) => assembly.store(header.segment, start, bytes))
+}
+
+// Like `receive`, for a simulated packet, which is only a header and is known to be valid. `fetch`
+// returns the bytes of its whole message.
+internal fn Receiver.receive_simulated(
+  edit self,
+  header: Header,
+  fetch: fn() -> List<u8>,
+) -> Message? {
+  @take_in(header, @slot_of.get(key_of(header)), (edit assembly, start, end) => {
+    assembly.store_simulated(header.segment, end - start, fetch)
+  })
+}
+
+fn key_of(header: Header) -> MessageKey { MessageKey { source: header.source, id: header.message } }
+
+fn Receiver.take_in(
+  edit self,
+  header: Header,
+  known: Slot?,
+  store: fn(edit Assembly, Int, Int),
+) -> Message? {
+  key = key_of(header)
 
   // A grant is settled even if its message has ended, as it may have if a segment came twice.
   is_answer = header.kind != :probe and @ledger.settle(header.grant, key, header.segment)
@@ -76,8 +100,8 @@ pub fn Receiver.receive(edit self, packet: [u8]) -> Message? fails BadPacket {
 
   match header.kind {
     :payload => {
-      (start, _) = @settings.segment_bounds(header.message_size, header.segment)
-      incoming.assembly.store(header.segment, start, bytes)
+      (start, end) = @settings.segment_bounds(header.message_size, header.segment)
+      store(edit incoming.assembly, start, end)
       if incoming.assembly.missing_bytes == 0 { return @deliver(slot, header.first_active) }
     }
     :trimmed => if header.grant == no_grant {
@@ -101,12 +125,21 @@ pub fn Receiver.receive(edit self, packet: [u8]) -> Message? fails BadPacket {
 // Writes the next receipt or grant into `packet` and returns where it should go, or returns none if
 // there's nothing to send now. Call it whenever the link has room.
 pub fn Receiver.next_packet(edit self, now: MonotonicTime, edit packet: List<u8>) -> Address? {
-  @lapse_grants(now)
-  if now >= @next_sweep { @sweep(now) }
-
-  header = @receipts.pop_front() else try @next_grant(now)
+  @expire(now, (take _message) => {})
+  header = try @next_header(now)
   header.write(edit packet)
   header.destination
+}
+
+// Lets overdue grants lapse, and passes each message that's given up on to `discard`.
+internal fn Receiver.expire(edit self, now: MonotonicTime, discard: fn(take Message)) {
+  @lapse_grants(now)
+  if now >= @next_sweep { @sweep(now, discard) }
+}
+
+// Returns the next receipt or grant. Call `expire` first.
+internal fn Receiver.next_header(edit self, now: MonotonicTime) -> Header? {
+  @receipts.pop_front() else @next_grant(now)
 }
 
 // Once `next_packet` has returned none, this is when to call it again if no packet arrives first.
@@ -216,12 +249,13 @@ fn Receiver.lapse_grants(edit self, now: MonotonicTime) {
 
 // Frees the messages that nothing has been heard of since the last sweep. Their senders still have
 // them, so one that comes back starts over.
-fn Receiver.sweep(edit self, now: MonotonicTime) {
+fn Receiver.sweep(edit self, now: MonotonicTime, discard: fn(take Message)) {
   @next_sweep = now + @settings.timeout * @settings.patience
   for slot in 0..@slots.size {
     edit incoming = @slots[slot] else continue
     if replace(edit incoming.is_heard_since_sweep, false) { continue }
-    _ = @release(u32(slot))
+    Incoming { key, assembly, .. } = @release(u32(slot))
+    discard(Message { source: key.source, id: key.id, payload: assembly.abandon() })
     @abandoned_messages += 1
   }
 }

@@ -14,7 +14,8 @@ MessageTooLarge is Shown {
   }
 }
 
-type Outgoing { destination: Address, payload: List<u8> }
+// The size is kept apart, since the simulated network takes the payload before the message ends.
+type Outgoing { destination: Address, size: u32, payload: List<u8> }
 
 // A packet that's waiting for the link.
 type Queued {
@@ -43,7 +44,9 @@ pub type Sender {
 // Receivers remember an address's ids in order to ignore duplicates. So after a restart, `first_id`
 // has to be above every id that was used before, as the microseconds since 1970 would be.
 pub fn Sender.new(address: Address, first_id: Size, settings: Settings = Settings {}) -> Sender {
-  claim result.granted.is_empty() and result.unsolicited.is_empty() and result.settings == settings
+  tested claim result.granted.is_empty()
+    and result.unsolicited.is_empty()
+    and result.settings == settings
 
   id = u64(first_id)
   Sender { address, settings, next_id: id, first_active: id, jitter: random.new(address) }
@@ -52,7 +55,7 @@ pub fn Sender.new(address: Address, first_id: Size, settings: Settings = Setting
 // Queues a message, and keeps it until its receipt arrives or it's canceled.
 pub fn Sender.send(edit self, destination: Address, take payload: List<u8>) -> MessageId
     fails MessageTooLarge {
-  claim every id: MessageId {
+  tested claim every id: MessageId {
     every segment: u32 {
       @permits(id, segment)
         <= (old self).permits(id, segment)
@@ -63,7 +66,7 @@ pub fn Sender.send(edit self, destination: Address, take payload: List<u8>) -> M
   size = u32.of(payload.size) else fail MessageTooLarge { size: payload.size }
   message = @next_id
   @next_id += 1
-  @messages[message] = Outgoing { destination, payload }
+  @messages[message] = Outgoing { destination, size, payload }
   for segment in 0..@settings.burst_count(size) {
     invariant every id: MessageId {
       every other: u32 {
@@ -85,7 +88,7 @@ pub fn Sender.pending_count(self) -> Size { @messages.size }
 
 // Stops sending a message. It may still be delivered, if all of it has already been sent.
 pub fn Sender.cancel(edit self, message: MessageId) {
-  claim @granted == old @granted and @unsolicited == old @unsolicited
+  tested claim @granted == old @granted and @unsolicited == old @unsolicited
 
   @messages.swap_remove(message)
   while @first_active < @next_id and not @messages.has(@first_active) { @first_active += 1 }
@@ -94,7 +97,7 @@ pub fn Sender.cancel(edit self, message: MessageId) {
 
 // Takes in a packet from the network. Call `next_packet` afterward.
 pub fn Sender.receive(edit self, packet: [u8]) fails BadPacket {
-  claim every id: MessageId {
+  tested claim every id: MessageId {
     every segment: u32 {
       @permits(id, segment)
         == (old self).permits(id, segment) + Int(succeeds and is_about(packet, :grant, id, segment))
@@ -109,23 +112,28 @@ pub fn Sender.receive(edit self, packet: [u8]) fails BadPacket {
     fail :inconsistent
   }
 
+  if header.kind == :grant and header.grant == no_grant { fail :inconsistent }
+  @take_in(header)
+}
+
+// Like `receive`, for a header that's known to be valid.
+internal fn Sender.take_in(edit self, header: Header) {
   Header { source: destination, message, segment, grant, .. } = header
   answer = Queued { kind: :payload, destination, message, segment, grant }
   match header.kind {
-    :grant if grant == no_grant => fail :inconsistent
     :grant => @granted.push_back(answer)
 
     // Only the header is sent again, since the payload needs a new grant.
     :returned => @unsolicited.push_back(Queued { ..answer, kind: :trimmed })
     :receipt => @cancel(message)
-    :payload | :trimmed | :probe | :declined => panic("a receiver's packet was refused above")
+    :payload | :trimmed | :probe | :declined => panic("a receiver's packet isn't valid here")
   }
 }
 
 // Writes the next packet into `packet` and returns where it should go, or returns none if there's
 // nothing to send now. Call it whenever the link has room.
 pub fn Sender.next_packet(edit self, now: MonotonicTime, edit packet: List<u8>) -> Address? {
-  claim every id: MessageId {
+  tested claim every id: MessageId {
     every segment: u32 {
       @permits(id, segment)
         <= (old self).permits(id, segment)
@@ -133,9 +141,23 @@ pub fn Sender.next_packet(edit self, now: MonotonicTime, edit packet: List<u8>) 
     }
   }
 
-  claim if result is not none and packet.size > header_size { packet[0] == Int(Kind.payload) }
+  tested claim if result is not none and packet.size > header_size {
+    packet[0] == Int(Kind.payload)
+  }
 
   @queue_probes(now)
+  header = try @next_header(now)
+  header.write(edit packet)
+  if header.kind == :payload {
+    (start, end) = @settings.segment_bounds(header.message_size, header.segment)
+    packet.extend(@payload(header.message)[start..end])
+  }
+
+  header.destination
+}
+
+// Returns the header of the next packet. Call `queue_probes` first.
+internal fn Sender.next_header(edit self, now: MonotonicTime) -> Header? {
   while @next_queued() is some(queued) {
     invariant every id: MessageId {
       every segment: u32 { @permits(id, segment) <= (old self).permits(id, segment) }
@@ -157,22 +179,21 @@ pub fn Sender.next_packet(edit self, now: MonotonicTime, edit packet: List<u8>) 
 
       // Without an answer, this grant would count against the receiver's limit until it lapsed.
       header.kind = :declined
-      header.write(edit packet)
-      return destination
+      return header
     }
 
-    header.message_size = u32(outgoing.payload.size)
-    header.write(edit packet)
-    if header.kind == :payload {
-      (start, end) = @settings.segment_bounds(header.message_size, header.segment)
-      packet.extend(outgoing.payload[start..end])
-    }
-
+    header.message_size = outgoing.size
     if header.kind == :probe or @ends_burst(header) { @set_probe_timer(header, now) }
-    return destination
+    return header
   }
 
   none
+}
+
+internal fn Sender.payload(self, message: MessageId) -> edit List<u8> {
+  require @is_pending(message)
+
+  @messages[message].payload
 }
 
 // Once `next_packet` has returned none, this is when to call it again if no packet arrives first.
@@ -180,7 +201,7 @@ pub fn Sender.next_deadline(self) -> MonotonicTime? { @probes.peek()?.due }
 
 fn Sender.fits(self, header: Header, outgoing: Outgoing) -> Bool {
   header.source == outgoing.destination
-    and header.message_size == outgoing.payload.size
+    and header.message_size == outgoing.size
     and header.segment < @settings.segment_count(header.message_size)
 }
 
@@ -206,7 +227,7 @@ fn Sender.set_probe_timer(edit self, sent: Header, now: MonotonicTime) {
   @probes.push(timer, is_sooner)
 }
 
-fn Sender.queue_probes(edit self, now: MonotonicTime) {
+internal fn Sender.queue_probes(edit self, now: MonotonicTime) {
   while @probes.peek() is some(timer) and timer.due <= now {
     ProbeTimer { destination, message, .. } = timer
     @unsolicited.push_back(Queued { kind: :probe, destination, message })

@@ -10,32 +10,67 @@ pub data QueueLimits { payloads: Count = 8, headers: Count = 1600 }
 // A packet that's `returned` was trimmed, and its header is now queued for its sender.
 pub type Fate = queued | trimmed | returned | dropped
 
-type Port {
+// A port queues a payload packet as a Whole, which is its bytes unless it's only simulated.
+type Port<Whole: Owned> {
   limits: QueueLimits,
-  payloads: Deque<List<u8>> = Deque(),
+  payloads: Deque<Whole> = Deque(),
   headers: Deque<Header> = Deque(),
   // The headers that have been sent while the first payload waited.
   overtakes: Int = 0,
 }
   claim @payloads.size <= @limits.payloads and @headers.size <= @limits.headers
 
-pub type Switch { ports: List<Port>, pub readonly trimmed_payloads: Int = 0 }
+internal type Queues<Whole: Owned> { ports: List<Port<Whole>> }
+internal type Departure<Whole: Owned> = bare(Header) | whole(Whole)
+
+pub type Switch { queues: Queues<List<u8>>, pub readonly trimmed_payloads: Int = 0 }
 
 pub fn Switch.new(port_count: u32, limits: QueueLimits = QueueLimits {}) -> Switch {
-  claim every port in result.ports { port.limits == limits }
+  claim every port in result.queues.ports { port.limits == limits }
 
-  Switch { ports: List.filled(port_count, Port { limits }) }
+  Switch { queues: Queues.new(port_count, limits) }
 }
 
 // Takes in a packet, and returns what became of it.
 pub fn Switch.receive(edit self, take packet: List<u8>) -> Fate fails BadPacket {
   header = Header.parse(packet)
-  if max(header.source, header.destination) >= @ports.size { fail :misdirected }
+  if max(header.source, header.destination) >= @queues.ports.size { fail :misdirected }
 
+  fate = @queues.add(header, packet)
+  @trimmed_payloads += Int(is_cut_off(header, fate))
+  fate
+}
+
+// Removes the packet that a port sends next. Headers go first, but a payload waits for no more than
+// one full queue of them, or a flood of headers would leave no room for any data.
+pub fn Switch.next_packet(edit self, port: Address) -> List<u8>? {
+  require port < @queues.ports.size
+
+  match try @queues.next_packet(port) {
+    :whole(packet) => packet
+    :bare(header) => {
+      var packet = List<u8>()
+      header.write(edit packet)
+      packet
+    }
+  }
+}
+
+// Whether a packet that met this fate has lost a payload.
+internal fn is_cut_off(header: Header, fate: Fate) -> Bool {
+  header.kind == :payload and fate != :queued
+}
+
+internal fn Queues.new(count: u32, limits: QueueLimits) -> Queues<Whole> {
+  claim every port in result.ports { port.limits == limits }
+
+  Queues { ports: List.filled_by(count, _ => Port { limits }) }
+}
+
+internal fn Queues.add(edit self, header: Header, take packet: Whole) -> Fate {
   edit port = @ports[header.destination]
   is_payload = header.kind == :payload
   if is_payload and port.add_payload(packet) { return :queued }
-  if is_payload { @trimmed_payloads += 1 }
 
   bare = if is_payload { Header { ..header, kind: :trimmed } } else { header }
   if port.add_header(bare) {
@@ -49,15 +84,11 @@ pub fn Switch.receive(edit self, take packet: List<u8>) -> Fate fails BadPacket 
   if @ports[back.destination].add_header(back) { :returned } else { :dropped }
 }
 
-// Removes the packet that a port sends next. Headers go first, but a payload waits for no more than
-// one full queue of them, or a flood of headers would leave no room for any data.
-pub fn Switch.next_packet(edit self, port: Address) -> List<u8>? {
-  require port < @ports.size
-
+internal fn Queues.next_packet(edit self, port: Address) -> Departure<Whole>? {
   @ports[port].next_packet()
 }
 
-fn Port.add_payload(edit self, take packet: List<u8>) -> Bool {
+fn Port.add_payload(edit self, take packet: Whole) -> Bool {
   claim result == (old @payloads.size < @limits.payloads) and @limits == old @limits
 
   if @payloads.size == @limits.payloads { return false }
@@ -73,17 +104,15 @@ fn Port.add_header(edit self, header: Header) -> Bool {
   true
 }
 
-fn Port.next_packet(edit self) -> List<u8>? {
+fn Port.next_packet(edit self) -> Departure<Whole>? {
   claim (result is none) == (old @payloads.size + old @headers.size == 0) and @limits == old @limits
 
   is_payload_due = not @payloads.is_empty() and @overtakes >= @limits.headers
   if not is_payload_due and @headers.pop_front() is some(header) {
     if not @payloads.is_empty() { @overtakes += 1 }
-    var packet = List<u8>()
-    header.write(edit packet)
-    return packet
+    return :bare(header)
   }
 
   @overtakes = 0
-  @payloads.pop_front()
+  :whole(try @payloads.pop_front())
 }
