@@ -5,6 +5,7 @@
 // never copied: its receiver takes them from its sender when the first segment arrives.
 
 import random
+import ./agenda { Agenda, Event, Lane, Picoseconds, Stamp }
 import ./receiver { Message, Receiver }
 import ./sender { MessageTooLarge, Sender }
 import ./settings { Count, Settings }
@@ -26,9 +27,6 @@ pub data Fabric {
 
 pub data Delivery { destination: Address, message: Message, time: Duration }
 
-// A Duration counts microseconds, and a header takes only nanoseconds to send.
-type Picoseconds = i128
-
 const picoseconds_per_microsecond = 1_000_000
 const epoch = MonotonicTime.distant_past()
 
@@ -39,8 +37,19 @@ type Host {
   timer: Picoseconds? = none,
 }
 
-type Action = reach_switch(Header) | reach_host(Header) | free_uplink | free_downlink | timer
-type Event { time: Picoseconds, order: Int, host: Address, action: Action }
+type Action =
+  | reach_switch(Header)
+  | reach_host(Header)
+  | free_uplink(Address)
+  | free_downlink(Address)
+  | timer(Address)
+
+// Bare headers all take the same time to send, so their events are always in order.
+const header_sent: Lane = 0
+const header_arrived: Lane = 1
+const payload_sent: Lane = 2
+const payload_at_switch: Lane = 3
+const payload_at_host: Lane = 4
 
 pub type Network {
   settings: Settings,
@@ -51,7 +60,7 @@ pub type Network {
   switch: Queues<Header>,
   rng: random.Rng,
   now: Picoseconds = 0,
-  events: Heap<Event> = Heap(),
+  agenda: Agenda<Action> = Agenda.new(),
   event_count: Int = 0,
   cut_off_count: Int = 0,
   fates: List<Int> = List.filled(Fate.all.size, 0),
@@ -91,16 +100,41 @@ pub fn Network.send(
 // Runs until a message is delivered. It returns none if the simulated time reaches `until` first,
 // or without that limit, once nothing is left to happen.
 pub fn Network.next_delivery(edit self, until: Duration? = none) -> Delivery? {
-  end = until.map(time => picoseconds(time))
-  while @next_event(end) is some(event) {
-    destination = event.host
-    completed = @handle(event)
-    if take completed is some(message) {
-      return Delivery { destination, message, time: @elapsed() }
+  end = if until is some(time) { picoseconds(time) } else { i128.max_value() }
+  while @agenda.next(end) is some(event) {
+    time = event.stamp.time
+    match event.action {
+      :reach_switch(header) => {
+        @now = time
+        fate = @switch.add(header, header)
+        @fates[Int(fate)] += 1
+        @cut_off_count += Int(is_cut_off(header, fate))
+        @feed_downlink(header.destination)
+        @feed_links(header.source)
+      }
+      :reach_host(header) => {
+        @now = time
+        completed = @reach_host(header)
+        @feed_links(header.destination)
+        if take completed is some(message) {
+          return Delivery { destination: header.destination, message, time: @elapsed() }
+        }
+      }
+      :free_uplink(address) => {
+        @now = time
+        @hosts[address].is_uplink_busy = false
+        @feed_links(address)
+      }
+      :free_downlink(address) => {
+        @now = time
+        @hosts[address].is_downlink_busy = false
+        @feed_links(address)
+      }
+      :timer(address) => @ring_timer(address, time)
     }
   }
 
-  if end is some(time) { @now = max(@now, time) }
+  if until is not none { @now = max(@now, end) }
   none
 }
 
@@ -119,39 +153,19 @@ pub fn Network.receiver(self, address: Address) -> read Receiver {
   @receivers[address]
 }
 
-fn Network.next_event(edit self, end: Picoseconds?) -> Event? {
-  if end is some(time) and (try @events.peek()).time > time { return none }
-  @events.pop(is_sooner)
+fn Network.ring_timer(edit self, address: Address, time: Picoseconds) {
+  if @hosts[address].timer != time { return }
+  @hosts[address].timer = none
+
+  // A timer that nobody needs any more mustn't move the clock.
+  if @next_deadline(address) is none { return }
+  @now = time
+  @feed_links(address)
 }
 
-fn Network.handle(edit self, take event: Event) -> Message? {
-  Event { time, host: address, action, .. } = take event
-  if action is :timer {
-    if @hosts[address].timer != time { return none }
-    @hosts[address].timer = none
-
-    // A timer that nobody needs any more mustn't move the clock.
-    if @next_deadline(address) is none { return none }
-  }
-
-  @now = time
-  var completed: Message? = none
-  match take action {
-    :reach_switch(header) => {
-      fate = @switch.add(header, header)
-      @fates[Int(fate)] += 1
-      @cut_off_count += Int(is_cut_off(header, fate))
-      @feed_downlink(header.destination)
-    }
-    :reach_host(header) => completed = @reach_host(header)
-    :free_uplink => @hosts[address].is_uplink_busy = false
-    :free_downlink => @hosts[address].is_downlink_busy = false
-    :timer => {}
-  }
-
+fn Network.feed_links(edit self, address: Address) {
   @feed_uplink(address)
   @feed_downlink(address)
-  completed
 }
 
 // If a host's link is idle, this starts its next packet, or else sets its timer.
@@ -161,12 +175,12 @@ fn Network.feed_uplink(edit self, address: Address) {
   next = @next_header(address, now)
   if next is some(header) {
     @hosts[address].is_uplink_busy = true
-    @transmit(address, @packet_size(header), :free_uplink, :reach_switch(header))
+    @transmit(header, :free_uplink(address), :reach_switch(header), payload_at_switch)
   } else if @next_deadline(address) is some(deadline) {
     time = picoseconds(deadline - epoch)
     if @hosts[address].timer is some(set) and set <= time { return }
     @hosts[address].timer = time
-    @schedule(time, address, :timer)
+    @agenda.add_distant(Event { stamp: @stamp(time), action: :timer(address) })
   }
 }
 
@@ -178,26 +192,23 @@ fn Network.feed_downlink(edit self, address: Address) {
   }
 
   @hosts[address].is_downlink_busy = true
-  @transmit(address, @packet_size(header), :free_downlink, :reach_host(header))
+  @transmit(header, :free_downlink(address), :reach_host(header), payload_at_host)
 }
 
-fn Network.transmit(
-  edit self,
-  address: Address,
-  size: Size,
-  take sent: Action,
-  take arrived: Action,
-) {
+fn Network.transmit(edit self, header: Header, sent: Action, arrived: Action, payload_lane: Lane) {
   // At 1 Gb/s, a byte takes 8,000 picoseconds.
-  sent_time = @now + (size * 8000).ceil_div(@fabric.gigabits_per_second)
-  @schedule(sent_time, address, sent)
+  sent_time = @now + (@packet_size(header) * 8000).ceil_div(@fabric.gigabits_per_second)
+  is_bare = header.kind != :payload
+  departure = Event { stamp: @stamp(sent_time), action: sent }
+  @agenda.add(if is_bare { header_sent } else { payload_sent }, departure)
   if @rng.chance(@fabric.loss) { return }
-  @schedule(sent_time + picoseconds(@fabric.link_delay), address, arrived)
+  arrival = Event { stamp: @stamp(sent_time + picoseconds(@fabric.link_delay)), action: arrived }
+  @agenda.add(if is_bare { header_arrived } else { payload_lane }, arrival)
 }
 
-fn Network.schedule(edit self, time: Picoseconds, host: Address, take action: Action) {
-  @events.push(Event { time, order: @event_count, host, action }, is_sooner)
+fn Network.stamp(edit self, time: Picoseconds) -> Stamp {
   @event_count += 1
+  Stamp { time, order: @event_count }
 }
 
 fn Network.reach_host(edit self, header: Header) -> Message? {
@@ -238,5 +249,3 @@ fn Network.packet_size(self, header: Header) -> Size {
 }
 
 fn picoseconds(time: Duration) -> Picoseconds { i128(time.micros()) * picoseconds_per_microsecond }
-
-fn is_sooner(a: Event, b: Event) -> Bool { (a.time, a.order) < (b.time, b.order) }
