@@ -2,6 +2,8 @@
 // grant.
 
 import random
+import ./outbox { Outbox, Queued }
+import ./probes { ProbeTimer, Probes }
 import ./settings { Settings }
 import ./wire { Address, BadPacket, Header, Kind, MessageId, header_size, no_grant }
 
@@ -17,28 +19,19 @@ MessageTooLarge is Shown {
 // The size is kept apart, since the simulated network takes the payload before the message ends.
 type Outgoing { destination: Address, size: u32, payload: List<u8> }
 
-// A packet that's waiting for the link.
-type Queued {
-  kind: Kind,
-  destination: Address,
-  message: MessageId,
-  segment: u32 = 0,
-  grant: u64 = no_grant,
-}
-
-type ProbeTimer { due: MonotonicTime, destination: Address, message: MessageId }
-
 pub type Sender {
   address: Address,
   settings: Settings,
   next_id: MessageId,
   first_active: MessageId,
   jitter: random.Rng,
-  messages: Map<MessageId, Outgoing> = Map(),
-  granted: Deque<Queued> = Deque(),
-  unsolicited: Deque<Queued> = Deque(),
+  // Most senders have one message at a time, so the one that was sent last stays out of the map.
+  newest: Outgoing? = none,
+  earlier: Map<MessageId, Outgoing> = Map(),
+  granted: Outbox = Outbox.new(),
+  unsolicited: Outbox = Outbox.new(),
   is_granted_turn: Bool = true,
-  probes: Heap<ProbeTimer> = Heap(),
+  probes: Probes = :unset,
 }
 
 // Receivers remember an address's ids in order to ignore duplicates. So after a restart, `first_id`
@@ -66,33 +59,28 @@ pub fn Sender.send(edit self, destination: Address, take payload: List<u8>) -> M
   size = u32.of(payload.size) else fail MessageTooLarge { size: payload.size }
   message = @next_id
   @next_id += 1
-  @messages[message] = Outgoing { destination, size, payload }
-  for segment in 0..@settings.burst_count(size) {
-    invariant every id: MessageId {
-      every other: u32 {
-        @permits(id, other)
-          <= (old self).permits(id, other) + Int(id == message and other < segment)
-      }
-    }
-
-    @unsolicited.push_back(Queued { kind: :payload, destination, message, segment: u32(segment) })
-  }
-
+  if take @newest.take() is some(outgoing) { @earlier[message - 1] = outgoing }
+  @newest = Outgoing { destination, size, payload }
+  @unsolicited.push_burst(destination, message, @settings.burst_count(size))
   message
 }
 
 // Whether a message is still waiting for its receipt.
-pub fn Sender.is_pending(self, message: MessageId) -> Bool { @messages.has(message) }
+pub fn Sender.is_pending(self, message: MessageId) -> Bool { @outgoing(message) is not none }
 
-pub fn Sender.pending_count(self) -> Size { @messages.size }
+pub fn Sender.pending_count(self) -> Size { @earlier.size + Int(@newest is not none) }
 
 // Stops sending a message. It may still be delivered, if all of it has already been sent.
 pub fn Sender.cancel(edit self, message: MessageId) {
   tested claim @granted == old @granted and @unsolicited == old @unsolicited
 
-  @messages.swap_remove(message)
-  while @first_active < @next_id and not @messages.has(@first_active) { @first_active += 1 }
-  if @messages.is_empty() { @probes.clear() }
+  if @is_newest(message) { @newest = none } else { @earlier.swap_remove(message) }
+  if @pending_count() == 0 {
+    @first_active = @next_id
+    @probes = :unset
+  } else {
+    while not @is_pending(@first_active) { @first_active += 1 }
+  }
 }
 
 // Takes in a packet from the network. Call `next_packet` afterward.
@@ -108,7 +96,7 @@ pub fn Sender.receive(edit self, packet: [u8]) fails BadPacket {
   if header.destination != @address or not header.kind.is_for_sender { fail :misdirected }
 
   if header.message >= @next_id { fail :inconsistent }
-  if @messages.get(header.message) is some(outgoing) and not @fits(header, outgoing) {
+  if @outgoing(header.message) is some(outgoing) and not @fits(header, outgoing) {
     fail :inconsistent
   }
 
@@ -121,10 +109,10 @@ internal fn Sender.take_in(edit self, header: Header) {
   Header { source: destination, message, segment, grant, .. } = header
   answer = Queued { kind: :payload, destination, message, segment, grant }
   match header.kind {
-    :grant => @granted.push_back(answer)
+    :grant => @granted.push(answer)
 
     // Only the header is sent again, since the payload needs a new grant.
-    :returned => @unsolicited.push_back(Queued { ..answer, kind: :trimmed })
+    :returned => @unsolicited.push(Queued { ..answer, kind: :trimmed })
     :receipt => @cancel(message)
     :payload | :trimmed | :probe | :declined => panic("a receiver's packet isn't valid here")
   }
@@ -174,7 +162,7 @@ internal fn Sender.next_header(edit self, now: MonotonicTime) -> Header? {
       grant,
     }
 
-    outgoing = @messages.get(message) else {
+    outgoing = @outgoing(message) else {
       if grant == no_grant { continue }
 
       // Without an answer, this grant would count against the receiver's limit until it lapsed.
@@ -191,13 +179,17 @@ internal fn Sender.next_header(edit self, now: MonotonicTime) -> Header? {
 }
 
 internal fn Sender.payload(self, message: MessageId) -> edit List<u8> {
-  require @is_pending(message)
-
-  @messages[message].payload
+  (@outgoing(message) else panic("only a pending message's payload is asked for")).payload
 }
 
 // Once `next_packet` has returned none, this is when to call it again if no packet arrives first.
-pub fn Sender.next_deadline(self) -> MonotonicTime? { @probes.peek()?.due }
+pub fn Sender.next_deadline(self) -> MonotonicTime? { @probes.next_due() }
+
+inline fn Sender.outgoing(self, message: MessageId) -> edit Outgoing? {
+  if @is_newest(message) { try @newest } else { @earlier.get(message) }
+}
+
+fn Sender.is_newest(self, message: MessageId) -> Bool { i128(message) + 1 == @next_id }
 
 fn Sender.fits(self, header: Header, outgoing: Outgoing) -> Bool {
   header.source == outgoing.destination
@@ -210,7 +202,8 @@ fn Sender.fits(self, header: Header, outgoing: Outgoing) -> Bool {
 fn Sender.next_queued(edit self) -> Queued? {
   is_granted = not @granted.is_empty() and (@is_granted_turn or @unsolicited.is_empty())
   @is_granted_turn = not is_granted
-  if is_granted { @granted.pop_front() } else { @unsolicited.pop_front() }
+  edit outbox = if is_granted { @granted } else { @unsolicited }
+  if outbox.is_empty() { none } else { outbox.pop() }
 }
 
 fn Sender.ends_burst(self, header: Header) -> Bool {
@@ -224,28 +217,19 @@ fn Sender.ends_burst(self, header: Header) -> Bool {
 fn Sender.set_probe_timer(edit self, sent: Header, now: MonotonicTime) {
   delay = @settings.timeout + @jitter.below(@settings.timeout.micros()) * 1us
   timer = ProbeTimer { due: now + delay, destination: sent.destination, message: sent.message }
-  @probes.push(timer, is_sooner)
+  @probes.add(timer)
 }
 
 internal fn Sender.queue_probes(edit self, now: MonotonicTime) {
-  while @probes.peek() is some(timer) and timer.due <= now {
-    ProbeTimer { destination, message, .. } = timer
-    @unsolicited.push_back(Queued { kind: :probe, destination, message })
-    @probes.pop(is_sooner)
+  while @probes.pop_due(now) is some(ProbeTimer { destination, message, .. }) {
+    @unsolicited.push(Queued { kind: :probe, destination, message })
   }
 }
-
-fn is_sooner(a: ProbeTimer, b: ProbeTimer) -> Bool { a.due < b.due }
 
 // How many times a segment is queued to be sent. The claims above say that only the opening burst
 // or a grant adds a permit, and that sending the segment uses one up.
 pub spec fn Sender.permits(self, message: MessageId, segment: u32) -> Int {
-  @granted.count(queued => queued.carries(message, segment))
-    + @unsolicited.count(queued => queued.carries(message, segment))
-}
-
-spec fn Queued.carries(self, message: MessageId, segment: u32) -> Bool {
-  @kind == :payload and @message == message and @segment == segment
+  @granted.permits(message, segment) + @unsolicited.permits(message, segment)
 }
 
 spec fn is_about(packet: [u8], kind: Kind, message: MessageId, segment: u32) -> Bool {

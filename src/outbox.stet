@@ -1,0 +1,77 @@
+// A sender's queue of packets that are waiting for the link. It keeps consecutive segments as one
+// run, and its newest run inline, so a burst or a string of grants needs no allocation.
+
+import ./wire { Address, Kind, MessageId, no_grant }
+
+pub data Queued {
+  kind: Kind,
+  destination: Address,
+  message: MessageId,
+  segment: u32 = 0,
+  grant: u64 = no_grant,
+}
+
+// The `count` packets that end with `last`. Their segments rise by one, as do any grant numbers.
+type Run { last: Queued, count: u32 }
+
+pub type Outbox { newest: Run, earlier: Deque<Run> = Deque() }
+
+pub fn Outbox.new() -> Outbox {
+  Outbox { newest: Run { last: Queued { kind: :probe, destination: 0, message: 0 }, count: 0 } }
+}
+
+pub fn Outbox.is_empty(self) -> Bool { @newest.count == 0 }
+
+pub fn Outbox.push(edit self, queued: Queued) {
+  if queued.follows(@newest.last) {
+    @newest = Run { last: queued, count: @newest.count + 1 }
+  } else {
+    @start(Run { last: queued, count: 1 })
+  }
+}
+
+// Queues a message's first `count` segments.
+pub fn Outbox.push_burst(edit self, destination: Address, message: MessageId, count: u32) {
+  require count > 0
+
+  @start(Run { last: Queued { kind: :payload, destination, message, segment: count - 1 }, count })
+}
+
+pub inline fn Outbox.pop(edit self) -> Queued {
+  require not @is_empty()
+
+  if @earlier.is_empty() { return @newest.pop() }
+  queued = @earlier[0].pop()
+  if @earlier[0].count == 0 { @earlier.pop_front() }
+  queued
+}
+
+inline fn Outbox.start(edit self, run: Run) {
+  if @newest.count > 0 { @earlier.push_back(@newest) }
+  @newest = run
+}
+
+inline fn Run.pop(edit self) -> Queued {
+  @count -= 1
+  grant = if @last.grant == no_grant { no_grant } else { @last.grant - @count }
+  Queued { ..@last, segment: @last.segment - @count, grant }
+}
+
+// Whether this answers the next grant after `before`'s, for the next segment of the same message.
+inline fn Queued.follows(self, before: Queued) -> Bool {
+  (@kind == before.kind)
+    & (@destination == before.destination)
+    & (@message == before.message)
+    & (@segment == Int(before.segment) + 1)
+    & (@grant == i128(before.grant) + 1)
+    & (before.grant != no_grant)
+}
+
+// How many times a segment's payload is queued.
+pub spec fn Outbox.permits(self, message: MessageId, segment: u32) -> Int {
+  @earlier.count(run => run.carries(message, segment)) + Int(@newest.carries(message, segment))
+}
+
+spec fn Run.carries(self, message: MessageId, segment: u32) -> Bool {
+  @last.kind == :payload and @last.message == message and 0 <= @last.segment - segment < @count
+}
