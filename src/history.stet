@@ -5,36 +5,61 @@ import ./wire { MessageId }
 
 pub type Ending = delivered | declined
 
+type Listed { endings: Map<MessageId, Ending> = Map(), in_order: Heap<MessageId> = Heap() }
+
 pub type History {
   // The sender has finished with every message below this, so those needn't be listed.
   first_active: MessageId = 0,
-  endings: Map<MessageId, Ending> = Map(),
-  ended_in_order: Heap<MessageId> = Heap(),
+  // How the message `first_active` ended. A sender that has one message at a time needs no more.
+  first_ending: Ending? = none,
+  later: Box<Listed>? = none,
 }
 
 pub fn History.new() -> History { History {} }
 
 pub fn History.has_ended(self, message: MessageId) -> Bool {
-  message < @first_active or @endings.has(message)
+  message < @first_active or @ending(message) is not none
 }
 
 // Whether a message was delivered, and its sender may not know that yet.
 pub fn History.needs_receipt(self, message: MessageId) -> Bool {
-  @endings.get(message) == Ending.delivered
+  @ending(message) == Ending.delivered
 }
 
 // Records how a message ended, and forgets those that the sender says it has finished with.
 pub fn History.record(edit self, message: MessageId, ending: Ending, first_active: MessageId) {
-  claim every id: MessageId {
+  tested claim every id: MessageId {
     @has_ended(id) == ((old self).has_ended(id) or id == message or id < first_active)
   }
 
+  if first_active > @first_active {
+    @first_active = first_active
+    @first_ending = none
+    if edit @later is some(later) { later.forget_below(first_active) }
+  }
+
+  if message == @first_active {
+    @first_ending = ending
+  } else if message > @first_active {
+    if @later is none { @later = Box.of(Listed {}) }
+    if edit @later is some(later) { later.add(message, ending) }
+  }
+}
+
+fn History.ending(self, message: MessageId) -> Ending? {
+  if message == @first_active and @first_ending is not none { return @first_ending }
+  (try @later).endings.get(message)
+}
+
+fn Listed.add(edit self, message: MessageId, ending: Ending) {
   @endings[message] = ending
-  @ended_in_order.push(message, is_lower)
-  @first_active = max(@first_active, first_active)
-  while @ended_in_order.peek() is some(lowest) and lowest < @first_active {
+  @in_order.push(message, is_lower)
+}
+
+fn Listed.forget_below(edit self, first_active: MessageId) {
+  while @in_order.peek() is some(lowest) and lowest < first_active {
     @endings.swap_remove(lowest)
-    @ended_in_order.pop(is_lower)
+    @in_order.pop(is_lower)
   }
 }
 

@@ -4,6 +4,7 @@ import ./assembly { Assembly }
 import ./history { Ending, History }
 import ./ledger { Grant, Ledger, MessageKey }
 import ./ranking { Slot }
+import ./ring { Ring }
 import ./scheduler { Scheduler }
 import ./settings { Settings }
 import ./wire { Address, BadPacket, Header, Kind, MessageId, header_size, no_grant }
@@ -14,8 +15,17 @@ pub data Message { source: Address, id: MessageId, payload: List<u8> }
 // once a grant lapses, its message gets one more, and then one for each probe, until it answers.
 type Standing = answering | on_trial | silent
 
+// What's known of one sender. Most have one unfinished message at a time, which is kept here.
+type Peer { history: History = History.new(), message: MessageId = 0, slot: Slot? = none }
+
+// A position in `peers`, which doesn't change, since no peer is removed.
+type PeerIndex = u32
+
+type Receipt { destination: Address, message: MessageId, message_size: u32 }
+
 type Incoming {
   key: MessageKey,
+  peer: PeerIndex,
   arrival: Int,
   assembly: Assembly,
   standing: Standing = :answering,
@@ -30,10 +40,11 @@ pub type Receiver {
   // Unfinished messages are kept by slot, so that choosing a grant needs no hashing.
   slots: List<Incoming?> = [],
   free_slots: List<Slot> = [],
-  slot_of: Map<MessageKey, Slot> = Map(),
+  peers: Map<Address, Peer> = Map(),
+  // The unfinished messages that began while their peer held another.
+  other_slots: Map<MessageKey, Slot> = Map(),
   arrivals: Int = 0,
-  histories: Map<Address, History> = Map(),
-  receipts: Deque<Header> = Deque(),
+  receipts: Ring<Receipt> = Ring.new(),
   next_sweep: MonotonicTime = MonotonicTime.distant_past(),
   pub readonly lapsed_grants: Int = 0,
   pub readonly abandoned_messages: Int = 0,
@@ -56,7 +67,7 @@ pub fn Receiver.outstanding_grants(self) -> Int {
 }
 
 // Returns how many messages have begun and not finished.
-pub fn Receiver.pending_count(self) -> Size { @slot_of.size }
+pub fn Receiver.pending_count(self) -> Size { @slots.size - @free_slots.size }
 
 // Takes in a packet from the network, and returns the message that it completes, if any. Call
 // `next_packet` afterward.
@@ -64,10 +75,19 @@ pub fn Receiver.receive(edit self, packet: [u8]) -> Message? fails BadPacket {
   header = Header.parse(packet)
   bytes = packet[header_size..]
   if header.destination != @address or header.kind.is_for_sender { fail :misdirected }
-  known: Slot? = @slot_of.get(key_of(header))
+  key = key_of(header)
+  peer = @find_peer(key.source)
+  known: Slot? = if peer is some(index) { @find_slot(index, key) } else { none }
   if not @fits(header, bytes.size, known) { fail :inconsistent }
 
-  @take_in(header, known, (edit assembly, start, _) => assembly.store(header.segment, start, bytes))
+  index = peer else @add_peer(key.source)
+  if known is none and header.kind == :payload and bytes.size == header.message_size {
+    return @take_in_whole(header, index, bytes)
+  }
+
+  @take_in(header, index, known, (edit assembly, start, _) => {
+    assembly.store(header.segment, start, bytes)
+  })
 }
 
 // Like `receive`, for a simulated packet, which is only a header and is known to be valid. `fetch`
@@ -77,16 +97,39 @@ internal fn Receiver.receive_simulated(
   header: Header,
   fetch: fn() -> List<u8>,
 ) -> Message? {
-  @take_in(header, @slot_of.get(key_of(header)), (edit assembly, start, end) => {
+  peer = @find_peer(header.source) else @add_peer(header.source)
+  @take_in(header, peer, @find_slot(peer, key_of(header)), (edit assembly, start, end) => {
     assembly.store_simulated(header.segment, end - start, fetch)
   })
 }
 
 fn key_of(header: Header) -> MessageKey { MessageKey { source: header.source, id: header.message } }
 
+fn Receiver.find_peer(self, source: Address) -> PeerIndex? { u32(try @peers.position(source)) }
+
+fn Receiver.add_peer(edit self, source: Address) -> PeerIndex {
+  u32(@peers.position_or_insert(source, Peer {}))
+}
+
+fn Receiver.find_slot(self, index: PeerIndex, key: MessageKey) -> Slot? {
+  peer = @peers.value_at(index)
+  if peer.message == key.id and peer.slot is not none { return peer.slot }
+  if @other_slots.is_empty() { none } else { @other_slots.get(key) }
+}
+
+// A new message that's all in one packet needs no slot.
+fn Receiver.take_in_whole(edit self, header: Header, peer: PeerIndex, bytes: [u8]) -> Message? {
+  key = key_of(header)
+  _ = @ledger.settle(header.grant, key, header.segment)
+  if @turn_away_if_ended(header, peer) { return none }
+  @peers.value_at(peer).history.record(key.id, :delivered, header.first_active)
+  @deliver(header, bytes)
+}
+
 fn Receiver.take_in(
   edit self,
   header: Header,
+  peer: PeerIndex,
   known: Slot?,
   store: fn(edit Assembly, Int, Int),
 ) -> Message? {
@@ -94,7 +137,7 @@ fn Receiver.take_in(
 
   // A grant is settled even if its message has ended, as it may have if a segment came twice.
   is_answer = header.kind != :probe and @ledger.settle(header.grant, key, header.segment)
-  slot = known else try @admit(key, header.message_size)
+  slot = known else try @admit(header, peer)
   edit incoming = @incoming(slot)
   incoming.hear(header.kind)
 
@@ -102,7 +145,10 @@ fn Receiver.take_in(
     :payload => {
       (start, end) = @settings.segment_bounds(header.message_size, header.segment)
       store(edit incoming.assembly, start, end)
-      if incoming.assembly.missing_bytes == 0 { return @deliver(slot, header.first_active) }
+      if incoming.assembly.missing_bytes == 0 {
+        assembly = @finish(slot, :delivered, header.first_active)
+        return @deliver(header, assembly.into_payload())
+      }
     }
     :trimmed => if header.grant == no_grant {
       incoming.assembly.mark_lost(header.segment, :burst)
@@ -139,13 +185,15 @@ internal fn Receiver.expire(edit self, now: MonotonicTime, discard: fn(take Mess
 
 // Returns the next receipt or grant. Call `expire` first.
 internal fn Receiver.next_header(edit self, now: MonotonicTime) -> Header? {
-  @receipts.pop_front() else @next_grant(now)
+  if @receipts.size == 0 { return @next_grant(now) }
+  Receipt { destination, message, message_size } = @receipts.pop()
+  Header { kind: :receipt, source: @address, destination, message, message_size }
 }
 
 // Once `next_packet` has returned none, this is when to call it again if no packet arrives first.
 pub fn Receiver.next_deadline(self) -> MonotonicTime? {
   if @ledger.oldest() is some(grant) { return min(grant.deadline, @next_sweep) }
-  if @slot_of.is_empty() { none } else { @next_sweep }
+  if @pending_count() == 0 { none } else { @next_sweep }
 }
 
 fn Receiver.fits(self, header: Header, payload_size: Size, known: Slot?) -> Bool {
@@ -169,44 +217,62 @@ fn Incoming.hear(edit self, kind: Kind) {
 }
 
 fn Receiver.incoming(self, slot: Slot) -> edit Incoming {
-  @slots[slot] else panic("a released slot leaves slot_of and the scheduler")
+  @slots[slot] else panic("nothing refers to a released slot")
 }
 
-// Gives a new message a slot. If the message has already ended, this returns none, and repeats its
-// receipt if the sender may still need that.
-fn Receiver.admit(edit self, key: MessageKey, size: u32) -> Slot? {
-  if @histories.get(key.source) is some(history) and history.has_ended(key.id) {
-    if history.needs_receipt(key.id) { @receipts.push_back(@header_for(:receipt, key, size)) }
-    return none
-  }
+// Returns true if a packet's message has already ended, and repeats its receipt if the sender may
+// still need that.
+fn Receiver.turn_away_if_ended(edit self, header: Header, peer: PeerIndex) -> Bool {
+  history = @peers.value_at(peer).history
+  if not history.has_ended(header.message) { return false }
+  if history.needs_receipt(header.message) { @queue_receipt(header) }
+  true
+}
 
+// Gives a new message a slot, or returns none if the message has already ended.
+fn Receiver.admit(edit self, header: Header, index: PeerIndex) -> Slot? {
+  if @turn_away_if_ended(header, index) { return none }
   slot = @free_slots.pop() else {
     @slots.push(none)
     u32(@slots.size - 1)
   }
 
-  @slots[slot] = Incoming { key, arrival: @arrivals, assembly: Assembly.new(size, @settings) }
-  @slot_of[key] = slot
+  key = key_of(header)
+  assembly = Assembly.new(header.message_size, @settings)
+  @slots[slot] = Incoming { key, peer: index, arrival: @arrivals, assembly }
   @arrivals += 1
+
+  edit peer = @peers.value_at(index)
+  if peer.slot is none {
+    (peer.message, peer.slot) = (key.id, slot)
+  } else {
+    @other_slots[key] = slot
+  }
+
   slot
 }
 
-fn Receiver.deliver(edit self, slot: Slot, first_active: MessageId) -> Message {
-  Incoming { key, assembly, .. } = @finish(slot, :delivered, first_active)
-  @receipts.push_back(@header_for(:receipt, key, assembly.size))
-  Message { source: key.source, id: key.id, payload: assembly.into_payload() }
+fn Receiver.deliver(edit self, last: Header, take payload: List<u8>) -> Message {
+  @queue_receipt(last)
+  Message { source: last.source, id: last.message, payload }
 }
 
-fn Receiver.finish(edit self, slot: Slot, ending: Ending, first_active: MessageId) -> Incoming {
-  key = @incoming(slot).key
-  @histories.get_or_insert(key.source, History.new()).record(key.id, ending, first_active)
-  @release(slot)
+fn Receiver.queue_receipt(edit self, heard: Header) {
+  Header { source: destination, message, message_size, .. } = heard
+  @receipts.push(Receipt { destination, message, message_size })
+}
+
+fn Receiver.finish(edit self, slot: Slot, ending: Ending, first_active: MessageId) -> Assembly {
+  Incoming { key, peer, assembly, .. } = @release(slot)
+  @peers.value_at(peer).history.record(key.id, ending, first_active)
+  assembly
 }
 
 fn Receiver.release(edit self, slot: Slot) -> Incoming {
   incoming = @slots[slot].take() else panic("only an occupied slot is released")
   @scheduler.withdraw(slot)
-  @slot_of.swap_remove(incoming.key)
+  edit peer = @peers.value_at(incoming.peer)
+  if peer.slot == slot { peer.slot = none } else { @other_slots.swap_remove(incoming.key) }
   @free_slots.push(slot)
   incoming
 }
@@ -233,13 +299,22 @@ fn Receiver.next_grant(edit self, now: MonotonicTime) -> Header? {
 
   grant = @ledger.issue(Grant { message: key, segment, deadline: now + @settings.timeout })
   @reschedule(slot)
-  Header { ..@header_for(:grant, key, size), segment, grant }
+  Header {
+    kind: :grant,
+    source: @address,
+    destination: key.source,
+    message: key.id,
+    message_size: size,
+    segment,
+    grant,
+  }
 }
 
 fn Receiver.lapse_grants(edit self, now: MonotonicTime) {
   while @ledger.pop_lapsed(now) is some(grant) {
     @lapsed_grants += 1
-    slot = @slot_of.get(grant.message) else continue  // The message ended without this answer.
+    peer = @find_peer(grant.message.source) else panic("a grant goes to a known sender")
+    slot = @find_slot(peer, grant.message) else continue  // The message ended without this answer.
     edit incoming = @incoming(slot)
     incoming.assembly.mark_lost(grant.segment, :grant)
     if incoming.standing == :answering { incoming.standing = :on_trial }
@@ -258,8 +333,4 @@ fn Receiver.sweep(edit self, now: MonotonicTime, discard: fn(take Message)) {
     discard(Message { source: key.source, id: key.id, payload: assembly.abandon() })
     @abandoned_messages += 1
   }
-}
-
-fn Receiver.header_for(self, kind: Kind, key: MessageKey, message_size: u32) -> Header {
-  Header { kind, source: @address, destination: key.source, message: key.id, message_size }
 }

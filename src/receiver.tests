@@ -78,6 +78,17 @@ test "a duplicate isn't delivered, and gets a receipt until its sender moves on"
   expect receiver.hear(Header { ..opening(1, 1), message: 1, first_active: 1 }) is not none
   expect receiver.hear(opening(1, 1)) is none
   expect receiver.drain().map(header => header.message) == [1]
+  expect receiver.pending_count() == 0 and receiver.slots.size == 0
+}
+
+test "a finished message's slot is used again, and a duplicate takes none" {
+  var receiver = Receiver.new(0, Settings { ..tiny, burst_segments: 2 })
+  for source in [u32(1), 2] {
+    receiver.hear(opening(source, 2))
+    expect receiver.hear(Header { ..opening(source, 2), segment: 1 }) is not none
+    expect receiver.hear(opening(source, 2)) is none
+  }
+
   expect receiver.pending_count() == 0 and receiver.slots.size == 1
 }
 
