@@ -45,7 +45,7 @@ pub type Receiver {
   other_slots: Map<MessageKey, Slot> = Map(),
   arrivals: Int = 0,
   receipts: Ring<Receipt> = Ring.new(),
-  next_sweep: MonotonicTime = MonotonicTime.distant_past(),
+  internal readonly next_sweep: MonotonicTime = MonotonicTime.distant_past(),
   pub readonly lapsed_grants: Int = 0,
   pub readonly abandoned_messages: Int = 0,
 }
@@ -188,6 +188,11 @@ internal fn Receiver.next_header(edit self, now: MonotonicTime) -> Header? {
   if @receipts.size == 0 { return @next_grant(now) }
   Receipt { destination, message, message_size } = @receipts.pop()
   Header { kind: :receipt, source: @address, destination, message, message_size }
+}
+
+// Whether `next_header` would return one.
+internal fn Receiver.has_packet(self) -> Bool {
+  @receipts.size > 0 or (@ledger.has_room() and not @scheduler.is_empty())
 }
 
 // Once `next_packet` has returned none, this is when to call it again if no packet arrives first.

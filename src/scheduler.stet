@@ -12,6 +12,8 @@ pub type Scheduler {
 
 pub fn Scheduler.new(oldest_every: Count) -> Scheduler { Scheduler { oldest_every } }
 
+pub fn Scheduler.is_empty(self) -> Bool { @by_remaining.first() is none }
+
 // Says that a message wants a grant, or that the bytes it still lacks have changed. `arrival` is
 // its place in the order in which messages were first heard of.
 pub fn Scheduler.offer(edit self, slot: Slot, remaining: u32, arrival: Int) {

@@ -178,6 +178,13 @@ internal fn Sender.next_header(edit self, now: MonotonicTime) -> Header? {
   none
 }
 
+internal fn Sender.has_queued(self) -> Bool {
+  not @granted.is_empty() or not @unsolicited.is_empty()
+}
+
+// Stands for a call of `next_header` that was left out, because nothing was queued at the time.
+internal fn Sender.note_idle(edit self) { @is_granted_turn = true }
+
 internal fn Sender.payload(self, message: MessageId) -> edit List<u8> {
   (@outgoing(message) else panic("only a pending message's payload is asked for")).payload
 }

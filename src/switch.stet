@@ -88,6 +88,10 @@ internal fn Queues.next_packet(edit self, port: Address) -> Departure<Whole>? {
   @ports[port].next_packet()
 }
 
+internal fn Queues.is_empty(self, port: Address) -> Bool {
+  @ports[port].payloads.size + @ports[port].headers.size == 0
+}
+
 fn Port.add_payload(edit self, take packet: Whole) -> Bool {
   claim result == (old @payloads.size < @limits.payloads) and @limits == old @limits
 
