@@ -1,110 +1,204 @@
-// The simulation's queue of events. Those of one kind are mostly scheduled in the order that
-// they'll happen, so each kind has a first-in, first-out lane, and only the others need a heap.
+// The simulation's clock and its queue of events. Events of one kind are mostly scheduled in the
+// order that they'll happen, so each kind has a first-in, first-out lane, and only the others need
+// a heap.
+//
+// An Int holds just a few months of picoseconds, and an i128 is slow. So the clock and the events
+// that are near count from an origin, which moves up whenever the clock passes `horizon`.
 
 import ./ring { Ring }
 
 // A Duration counts microseconds, and a header takes only nanoseconds to send.
 pub type Picoseconds = i128
 
-// Events that have the same time happen in `order`.
-pub data Stamp { time: Picoseconds, order: Int }
+const picoseconds_per_microsecond = 1_000_000
 
-pub inline fn Stamp.is_before(self, other: Stamp) -> Bool {
-  (@time < other.time) | ((@time == other.time) & (@order < other.order))
+pub fn picoseconds(time: Duration) -> Picoseconds {
+  i128(time.micros()) * picoseconds_per_microsecond
 }
 
-pub data Event<Action: Plain> { stamp: Stamp, action: Action }
+// This is about 40 hours. An event that's further off has to be added as a distant one.
+pub const horizon = 1 << 57
+
+// A time in picoseconds from the origin. Events that have the same one happen in `order`.
+pub data Stamp { offset: Int, order: Int }
+
+pub inline fn Stamp.is_before(self, other: Stamp) -> Bool {
+  @offset < other.offset + Int(@order < other.order)
+}
+
+// Returns this stamp as it is once the origin has moved up. All times before the origin are alike.
+pub fn Stamp.shifted(self, shift: Picoseconds) -> Stamp {
+  Stamp { ..self, offset: Int(max(@offset - shift, -1)) }
+}
+
+// Its time counts from the start of the run.
+pub data Event<Action: Plain> { time: Picoseconds, order: Int, action: Action }
+
+type NearEvent<Action: Plain> { stamp: Stamp, action: Action }
 
 // The lane that an event is given only affects speed.
 pub type Lane = Int where 0 <= it < lane_count
 
 const lane_count = 5
 
-// The next event comes from one of the lanes or one of the two heaps, which are numbered after
-// them.
-const stragglers = lane_count
-const distant = lane_count + 1
-const source_count = lane_count + 2
+// A near event comes from one of the lanes, or from the heap, which is numbered after them.
+const heap = lane_count
+const source_count = lane_count + 1
 
-// A source's rank is its first event's time, with its number in the low three bits. All times past
-// about 13 days get the same rank, and are then told apart by their stamps, as any tie is.
-const last_ranked_time = 1 << 60
-const empty = u64.max_value()
+// A source's rank is its first event's offset, with its own number in the low three bits.
+const empty = Int.max_value()
 
 pub type Agenda<Action: Plain> {
-  ranks: [u64; source_count] = [empty; source_count],
-  lanes: List<Ring<Event<Action>>>,
-  stragglers: Heap<Event<Action>> = Heap(),
+  pub readonly now: Stamp = Stamp { offset: 0, order: 0 },
+  origin_micros: Int = 0,
+  stamp_count: Int = 0,
+  // `next_quickly` leaves the events of this rank and above to `next`.
+  stop_rank: Int = 0,
+  ranks: [Int; source_count] = [empty; source_count],
+  lanes: [Ring<NearEvent<Action>>; lane_count],
+  stragglers: Heap<NearEvent<Action>> = Heap(),
   distant: Heap<Event<Action>> = Heap(),
 }
 
 pub fn Agenda.new() -> Agenda<Action> {
-  Agenda { lanes: List.filled_by(lane_count, _ => Ring.new()) }
+  Agenda { lanes: [Ring.new(), Ring.new(), Ring.new(), Ring.new(), Ring.new()] }
 }
 
-pub inline fn Agenda.add(edit self, lane: Lane, event: Event<Action>) {
+// Returns the time on the clock, rounded down to a microsecond.
+pub inline fn Agenda.elapsed(self) -> Duration {
+  (@origin_micros + @now.offset / picoseconds_per_microsecond) * 1us
+}
+
+pub fn Agenda.time_at(self, offset: Int) -> Picoseconds {
+  i128(@origin_micros) * picoseconds_per_microsecond + offset
+}
+
+// Returns a time's offset, or that of the origin or the horizon if it isn't between them.
+pub inline fn Agenda.nearest_offset(self, time: Duration) -> Int {
+  micros = (time.micros() - @origin_micros).clamp(0, horizon / picoseconds_per_microsecond)
+  micros * picoseconds_per_microsecond
+}
+
+// Returns a stamp for `delay` from now, which comes after all the others for that time.
+pub inline fn Agenda.stamp(edit self, delay: Int) -> Stamp {
+  @stamp_count += 1
+  Stamp { offset: @now.offset + delay, order: @stamp_count }
+}
+
+pub inline fn Agenda.add(edit self, lane: Lane, stamp: Stamp, action: Action) {
   edit queue = @lanes[lane]
-  if queue.size > 0 and event.stamp.is_before(queue.get(queue.size - 1).stamp) {
-    @stragglers.push(event, is_sooner)
-    @ranks[stragglers] = min(@ranks[stragglers], rank(event.stamp, stragglers))
+  if queue.size > 0 and stamp.is_before(queue.get(queue.size - 1).stamp) {
+    @add_straggler(NearEvent { stamp, action })
   } else {
-    queue.push(event)
-    @ranks[lane] = min(@ranks[lane], rank(event.stamp, lane))
+    queue.push(NearEvent { stamp, action })
+    @ranks[lane] = min(@ranks[lane], rank(stamp.offset, lane))
   }
 }
 
-// Adds an event that's a long way off, where it won't slow the others down.
-pub fn Agenda.add_distant(edit self, event: Event<Action>) {
-  @distant.push(event, is_sooner)
-  @ranks[distant] = min(@ranks[distant], rank(event.stamp, distant))
+// Adds an event that may be any time from now, where it won't slow the near ones down.
+pub fn Agenda.add_distant(edit self, time: Picoseconds, action: Action) {
+  @distant.push(Event { time, order: @stamp(0).order, action }, is_sooner)
+  @stop_rank = min(@stop_rank, @first_rank_at(time))
 }
 
-// Removes the first event, unless it's after `end`.
-pub inline fn Agenda.next(edit self, end: Picoseconds) -> Event<Action>? {
+// Lets `next_quickly` run up to `end`. Call it again after `next` or `move_to`.
+pub fn Agenda.run_until(edit self, end: Picoseconds) {
+  @stop_rank = @first_rank_at(min(end, @distant.peek()?.time else end))
+}
+
+// Removes the first event and moves the clock to it, if it's near and nothing ties with it.
+pub inline fn Agenda.next_quickly(edit self) -> Action? {
   // Flipping the sources' numbers changes the winner only if there's a tie.
-  var lowest = empty, flipped = empty
-  for source in 0..source_count {
+  var lowest = @ranks[0], flipped = @ranks[0] ^ 7
+  for source in 1..source_count {
     lowest = min(lowest, @ranks[source])
     flipped = min(flipped, @ranks[source] ^ 7)
   }
 
-  if lowest == empty { return none }
-  source = if lowest == flipped ^ 7 { Int(lowest & 7) } else { @break_tie(lowest) }
-  if source < lane_count {
-    edit queue = @lanes[source]
-    if queue.get(0).stamp.time > end { return none }
-    event = queue.pop()
-    @ranks[source] = if queue.size > 0 { rank(queue.get(0).stamp, source) } else { empty }
-    return event
+  if lowest >= @stop_rank or lowest != flipped ^ 7 { return none }
+  event = @pop(lowest & 7)
+  @now = event.stamp
+  event.action
+}
+
+// Removes the first event, unless it's after `end`. It doesn't move the clock.
+pub fn Agenda.next(edit self, end: Picoseconds) -> Event<Action>? {
+  var first: Event<Action>? = @distant.peek(), winner: Int? = none
+  for source in 0..source_count {
+    if @ranks[source] == empty { continue }
+    NearEvent { stamp, action } = if source == heap {
+      @stragglers.unordered()[0]
+    } else {
+      @lanes[source].get(0)
+    }
+
+    event = Event { time: @time_at(stamp.offset), order: stamp.order, action }
+    if first is some(other) and is_sooner(other, event) { continue }
+    (first, winner) = (event, source)
   }
 
-  edit heap = if source == stragglers { @stragglers } else { @distant }
-  if (try heap.peek()).stamp.time > end { return none }
-  event = heap.pop(is_sooner)
-  @ranks[source] = if heap.peek() is some(first) { rank(first.stamp, source) } else { empty }
+  if (try first).time > end { return none }
+  if winner is some(source) { _ = @pop(source) } else { @distant.pop(is_sooner) }
+  first
+}
+
+// Moves the clock, and returns how far the origin has moved. Any stamp that the caller has kept has
+// to be shifted by that.
+pub fn Agenda.move_to(edit self, time: Picoseconds, order: Int) -> Picoseconds {
+  before = @time_at(0)
+  if time - before >= horizon { @origin_micros = Int(time / picoseconds_per_microsecond) }
+  @now = Stamp { offset: Int(time - @time_at(0)), order }
+
+  shift = @time_at(0) - before
+  if shift > 0 { @shift_near_events(shift) }
+  shift
+}
+
+fn Agenda.shift_near_events(edit self, shift: Picoseconds) {
+  var events = List<NearEvent<Action>>()
+  for source in 0..source_count {
+    while @ranks[source] != empty { events.push(@pop(source)) }
+  }
+
+  for event in events {
+    @add_straggler(NearEvent { ..event, stamp: event.stamp.shifted(shift) })
+  }
+}
+
+fn Agenda.add_straggler(edit self, event: NearEvent<Action>) {
+  @stragglers.push(event, is_nearer)
+  @ranks[heap] = min(@ranks[heap], rank(event.stamp.offset, heap))
+}
+
+inline fn Agenda.pop(edit self, source: Int) -> NearEvent<Action> {
+  if source >= lane_count { return @pop_straggler() }
+  edit queue = @lanes[source]
+  event = queue.pop()
+  @ranks[source] = if queue.size > 0 { rank(queue.get(0).stamp.offset, source) } else { empty }
   event
 }
 
-fn Agenda.break_tie(self, lowest: u64) -> Int {
-  var winner = Int(lowest & 7)
-  for source in winner + 1..source_count {
-    is_tied = @ranks[source] >> 3 == lowest >> 3
-    if is_tied and @first_stamp(source).is_before(@first_stamp(winner)) { winner = source }
+fn Agenda.pop_straggler(edit self) -> NearEvent<Action> {
+  event = @stragglers.pop(is_nearer) else panic("a source that has a rank has an event")
+  @ranks[heap] = if @stragglers.peek() is some(next) {
+    rank(next.stamp.offset, heap)
+  } else {
+    empty
   }
 
-  winner
+  event
 }
 
-fn Agenda.first_stamp(self, source: Int) -> Stamp {
-  if source < lane_count { return @lanes[source].get(0).stamp }
-  heap = if source == stragglers { @stragglers } else { @distant }
-  heap.peek()?.stamp else panic("a source that has a rank has an event")
+fn Agenda.first_rank_at(self, time: Picoseconds) -> Int {
+  rank(Int((time - @time_at(0)).clamp(0, horizon)), 0)
 }
 
-inline fn rank(stamp: Stamp, source: Int) -> u64 {
-  (u64(min(stamp.time, last_ranked_time)) << 3) | u64(source)
+inline fn rank(offset: Int, source: Int) -> Int { offset * 8 + source }
+
+fn is_nearer<Action: Plain>(a: NearEvent<Action>, b: NearEvent<Action>) -> Bool {
+  a.stamp.is_before(b.stamp)
 }
 
 fn is_sooner<Action: Plain>(a: Event<Action>, b: Event<Action>) -> Bool {
-  a.stamp.is_before(b.stamp)
+  a.time < b.time + Int(a.order < b.order)
 }

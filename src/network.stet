@@ -8,7 +8,7 @@
 // save time, a link's coming free is only made an event if something could come of it.
 
 import random
-import ./agenda { Agenda, Event, Lane, Picoseconds, Stamp }
+import ./agenda { Agenda, Lane, Picoseconds, Stamp, horizon, picoseconds }
 import ./receiver { Message, Receiver }
 import ./sender { MessageTooLarge, Sender }
 import ./settings { Count, Settings }
@@ -30,28 +30,32 @@ pub data Fabric {
 
 pub data Delivery { destination: Address, message: Message, time: Duration }
 
-const picoseconds_per_microsecond = 1_000_000
 const epoch = MonotonicTime.distant_past()
-const start = Stamp { time: 0, order: 0 }
 
 // A link is busy until `free`, which is awaited if it's on the agenda.
-type Link { free: Stamp = start, is_awaited: Bool = false }
+type Link { free: Stamp = Stamp { offset: 0, order: 0 }, is_awaited: Bool = false }
 
 type Host {
   uplink: Link = Link {},
   downlink: Link = Link {},
   // When this host's timer goes off. A timer event for any other time has been superseded.
   timer: MonotonicTime? = none,
-  // Until then, time alone gives neither of its ends anything to do.
-  calm_until: MonotonicTime = epoch,
+  // Until this offset, time alone gives neither of its ends anything to do.
+  calm_until: Int = 0,
   // These save looking at the receiver of a host that only sends.
   next_sweep: MonotonicTime = epoch,
   has_received: Bool = false,
 }
 
+// A packet that's on its way, and the picoseconds that it takes to send.
+type Packet { header: Header, send_time: Int }
+
+// A position in `packets`.
+type PacketId = u32
+
 type Action =
-  | reach_switch(Header)
-  | reach_host(Header)
+  | reach_switch(PacketId)
+  | reach_host(PacketId)
   | free_uplink(Address)
   | free_downlink(Address)
   | timer(Address)
@@ -69,12 +73,15 @@ pub type Network {
   hosts: List<Host>,
   senders: List<Sender>,
   receivers: List<Receiver>,
-  switch: Queues<Header>,
+  switch: Queues<PacketId>,
+  packets: List<Packet> = [],
+  free_packets: List<PacketId> = [],
   rng: random.Rng,
   header_time: Int,
-  now: Stamp = start,
+  // In picoseconds, but no more than the horizon.
+  link_delay: Int,
+  timeout: Int,
   agenda: Agenda<Action> = Agenda.new(),
-  event_count: Int = 0,
   cut_off_count: Int = 0,
   fates: List<Int> = List.filled(Fate.all.size, 0),
 }
@@ -94,6 +101,8 @@ pub fn Network.new(
     switch: Queues.new(host_count, fabric.queues),
     rng: random.new(fabric.seed),
     header_time: fabric.time_to_send(header_size),
+    link_delay: Int(min(picoseconds(fabric.link_delay), horizon)),
+    timeout: Int(min(picoseconds(settings.timeout), horizon)),
   }
 }
 
@@ -115,43 +124,36 @@ pub fn Network.send(
 // or without that limit, once nothing is left to happen.
 pub fn Network.next_delivery(edit self, until: Duration? = none) -> Delivery? {
   end = if until is some(time) { picoseconds(time) } else { i128.max_value() }
-  while @agenda.next(end) is some(event) {
-    match event.action {
-      :reach_switch(header) => {
-        @now = event.stamp
-        @reach_switch(header)
-      }
-      :reach_host(header) => {
-        @now = event.stamp
-        completed = @reach_host(header)
-        @wake(header.destination)
+  @agenda.run_until(end)
+  while (@agenda.next_quickly() else @next_action(end)) is some(action) {
+    match action {
+      :reach_switch(id) => @reach_switch(id)
+      :reach_host(id) => {
+        destination = @packets[id].header.destination
+        completed = @reach_host(id)
+        @wake(destination)
         if take completed is some(message) {
-          return Delivery { destination: header.destination, message, time: @elapsed() }
+          return Delivery { destination, message, time: @elapsed() }
         }
       }
-      :free_uplink(address) => {
-        @now = event.stamp
-        @feed_uplink(address)
-      }
+      :free_uplink(address) => @feed_uplink(address)
       :free_downlink(address) => {
-        @now = event.stamp
         @wake_if_due(address)
         @feed_downlink(address)
       }
-      :timer(address) => @ring_timer(address, event.stamp)
+      :timer(address) => @wake(address)
     }
   }
 
-  if until is not none and end >= @now.time { @now = @stamp(end) }
+  if until is not none and end >= @agenda.time_at(@agenda.now.offset) {
+    @move_clock(end, @agenda.stamp(0).order)
+  }
+
   none
 }
 
 // Returns the simulated time, rounded down to a microsecond.
-pub fn Network.elapsed(self) -> Duration {
-  // Dividing a u64 is far quicker, and that holds the first 200 days.
-  if u64.of(@now.time) is some(time) { return Int(time / picoseconds_per_microsecond) * 1us }
-  Int(@now.time / picoseconds_per_microsecond) * 1us
-}
+pub fn Network.elapsed(self) -> Duration { @agenda.elapsed() }
 
 // Returns how many payloads the switch has cut off, whatever became of their headers.
 pub fn Network.trimmed_payloads(self) -> Int { @cut_off_count }
@@ -165,23 +167,64 @@ pub fn Network.receiver(self, address: Address) -> read Receiver {
   @receivers[address]
 }
 
-fn Network.reach_switch(edit self, header: Header) {
-  port = header.destination
+// Moves the clock to the next event, where the agenda can't do that quickly.
+fn Network.next_action(edit self, end: Picoseconds) -> Action? {
+  while @agenda.next(end) is some(event) {
+    // A timer that nobody needs any more mustn't move the clock.
+    if event.action is :timer(address) and not @ring_timer(address, event.time) { continue }
+    @move_clock(event.time, event.order)
+    @agenda.run_until(end)
+    return event.action
+  }
+
+  none
+}
+
+// Returns whether the host still needs this timer.
+fn Network.ring_timer(edit self, address: Address, time: Picoseconds) -> Bool {
+  set = @hosts[address].timer else return false
+  if picoseconds(set - epoch) != time { return false }
+  @hosts[address].timer = none
+  @next_deadline(address) is not none
+}
+
+fn Network.move_clock(edit self, time: Picoseconds, order: Int) {
+  shift = @agenda.move_to(time, order)
+  if shift == 0 { return }
+  for edit host in @hosts {
+    host.uplink.free = host.uplink.free.shifted(shift)
+    host.downlink.free = host.downlink.free.shifted(shift)
+    host.calm_until = 0
+  }
+}
+
+fn Network.reach_switch(edit self, id: PacketId) {
+  (source, port) = (@packets[id].header.source, @packets[id].header.destination)
   var fate = Fate.queued
   if @is_busy(@hosts[port].downlink) {
-    fate = @switch.add(header, header)
-    @cut_off_count += Int(is_cut_off(header, fate))
+    fate = @enqueue(id)
     @await_downlink(port)
   } else {
-    @send_down(header, is_last: true)  // An idle port's queues are empty.
+    @send_down(port, id, is_last: true)  // An idle port's queues are empty.
   }
 
   @fates[Int(fate)] += 1
-  @wake_if_due(header.source)
-  if fate == :returned { @feed_downlink(header.source) }
+  @wake_if_due(source)
+  if fate == :returned { @feed_downlink(source) }
 }
 
-fn Network.reach_host(edit self, header: Header) -> Message? {
+// The switch keeps the id of a payload that it queues, and a copy of any other header.
+fn Network.enqueue(edit self, id: PacketId) -> Fate {
+  header = @packets[id].header
+  fate = @switch.add(header, id)
+  @cut_off_count += Int(is_cut_off(header, fate))
+  if header.kind != :payload or fate != :queued { @free_packets.push(id) }
+  fate
+}
+
+fn Network.reach_host(edit self, id: PacketId) -> Message? {
+  @free_packets.push(id)
+  header = @packets[id].header
   if header.kind.is_for_sender {
     @senders[header.destination].take_in(header)
     return none
@@ -191,17 +234,6 @@ fn Network.reach_host(edit self, header: Header) -> Message? {
   @receivers[header.destination].receive_simulated(header, () => {
     @senders[header.source].payload(header.message).take()
   })
-}
-
-fn Network.ring_timer(edit self, address: Address, stamp: Stamp) {
-  set = @hosts[address].timer else return
-  if picoseconds(set - epoch) != stamp.time { return }
-  @hosts[address].timer = none
-
-  // A timer that nobody needs any more mustn't move the clock.
-  if @next_deadline(address) is none { return }
-  @now = stamp
-  @wake(address)
 }
 
 // Asks a host for a packet, as soon as its link is free.
@@ -215,7 +247,7 @@ fn Network.wake(edit self, address: Address) {
 }
 
 fn Network.wake_if_due(edit self, address: Address) {
-  if @hosts[address].is_due(@now.time) { @wake(address) }
+  if @is_due(address) { @wake(address) }
 }
 
 // Starts a host's next packet on its idle link, or else sets its timer.
@@ -223,13 +255,14 @@ fn Network.feed_uplink(edit self, address: Address) {
   next = @next_header(address)
   deadline = @next_deadline(address)
   edit host = @hosts[address]
-  host.calm_until = min(deadline else host.next_sweep, host.next_sweep)
+  host.calm_until =
+    @agenda.nearest_offset(min(deadline else host.next_sweep, host.next_sweep) - epoch)
   needs_timer = deadline is some(time) and not (host.timer is some(set) and set <= time)
   if next is some(header) {
-    @send_up(header, is_last: not needs_timer and not @has_packet(address))
+    @send_up(address, @new_packet(header), is_last: not needs_timer and not @has_packet(address))
   } else if needs_timer and deadline is some(time) {
     host.timer = time
-    @agenda.add_distant(Event { stamp: @stamp(picoseconds(time - epoch)), action: :timer(address) })
+    @agenda.add_distant(picoseconds(time - epoch), :timer(address))
   }
 }
 
@@ -237,45 +270,66 @@ fn Network.feed_uplink(edit self, address: Address) {
 fn Network.feed_downlink(edit self, port: Address) {
   if @is_busy(@hosts[port].downlink) {
     @await_downlink(port)
-  } else if @switch.next_packet(port) is some(:bare(header) | :whole(header)) {
-    @send_down(header, is_last: @switch.is_empty(port))
+  } else if @switch.next_packet(port) is some(departure) {
+    id = match departure {
+      :bare(header) => @new_packet(header)
+      :whole(queued) => queued
+    }
+
+    @send_down(port, id, is_last: @switch.is_empty(port))
   }
+}
+
+inline fn Network.new_packet(edit self, header: Header) -> PacketId {
+  send_time = if header.kind == :payload { @payload_time(header) } else { @header_time }
+  id = @free_packets.pop() else {
+    @packets.push(Packet { header, send_time })
+    return u32(@packets.size - 1)
+  }
+
+  @packets[id] = Packet { header, send_time }
+  id
 }
 
 // `is_last` says that as things stand, there's nothing to do once the link is free again. A lost
 // packet's link is always awaited, since that may be the last event to move the clock.
-fn Network.send_up(edit self, header: Header, is_last: Bool) {
-  (free, is_lost) = @transmit(header, :reach_switch(header), payload_at_switch)
-  edit host = @hosts[header.source]
+inline fn Network.send_up(edit self, address: Address, id: PacketId, is_last: Bool) {
+  free = @agenda.stamp(@packets[id].send_time)
+  arrives = @launch(id, :reach_switch(id), payload_at_switch)
+  edit host = @hosts[address]
   host.uplink = Link { free }
-  if not is_last or is_lost or host.is_due(free.time) { @await_uplink(header.source) }
+  if not (is_last and arrives and free.offset < host.calm_until) { @await_uplink(address) }
 }
 
-fn Network.send_down(edit self, header: Header, is_last: Bool) {
-  (free, is_lost) = @transmit(header, :reach_host(header), payload_at_host)
-  edit host = @hosts[header.destination]
+inline fn Network.send_down(edit self, address: Address, id: PacketId, is_last: Bool) {
+  send_time = @packets[id].send_time
+  free = @agenda.stamp(send_time)
+  arrives = @launch(id, :reach_host(id), payload_at_host)
+  edit host = @hosts[address]
   host.downlink = Link { free }
 
-  // The host may set a new deadline meanwhile, but that's a timeout after this microsecond at
-  // least.
-  may_be_due =
-    host.is_due(free.time) or free.time - @now.time > picoseconds(@settings.timeout - 1us)
-  if not is_last or is_lost or may_be_due { @await_downlink(header.destination) }
+  // The host may set a new deadline meanwhile, as soon as a timeout after this microsecond began.
+  stays_calm = free.offset < host.calm_until and send_time <= @timeout - Int(picoseconds(1us))
+  if not (is_last and arrives and stays_calm) { @await_downlink(address) }
 }
 
-// Schedules a packet's arrival. Returns when its link is free again, and whether it's lost.
-inline fn Network.transmit(
-  edit self,
-  header: Header,
-  arrived: Action,
-  payload_lane: Lane,
-) -> (Stamp, Bool) {
-  is_bare = header.kind != :payload
-  free = @stamp(@now.time + if is_bare { @header_time } else { @payload_time(header) })
-  if @fabric.loss > 0.0 and @rng.chance(@fabric.loss) { return (free, true) }
-  arrival = Event { stamp: @stamp(free.time + picoseconds(@fabric.link_delay)), action: arrived }
-  @agenda.add(if is_bare { header_arrived } else { payload_lane }, arrival)
-  (free, false)
+// Schedules the arrival of a packet that starts now, or returns false if it's lost.
+inline fn Network.launch(edit self, id: PacketId, arrival: Action, payload_lane: Lane) -> Bool {
+  if @fabric.loss > 0.0 and @rng.chance(@fabric.loss) {
+    @free_packets.push(id)
+    return false
+  }
+
+  packet = @packets[id]
+  if @link_delay == horizon {
+    sent = @agenda.time_at(@agenda.now.offset + packet.send_time)
+    @agenda.add_distant(sent + picoseconds(@fabric.link_delay), arrival)
+  } else {
+    lane = if packet.header.kind == :payload { payload_lane } else { header_arrived }
+    @agenda.add(lane, @agenda.stamp(packet.send_time + @link_delay), arrival)
+  }
+
+  true
 }
 
 fn Network.await_uplink(edit self, address: Address) {
@@ -289,19 +343,14 @@ fn Network.await_downlink(edit self, address: Address) {
 }
 
 inline fn Network.schedule_free(edit self, stamp: Stamp, action: Action) {
-  lane = if stamp.time - @now.time <= @header_time { header_sent } else { payload_sent }
-  @agenda.add(lane, Event { stamp, action })
-}
-
-fn Network.stamp(edit self, time: Picoseconds) -> Stamp {
-  @event_count += 1
-  Stamp { time, order: @event_count }
+  lane = if stamp.offset - @agenda.now.offset <= @header_time { header_sent } else { payload_sent }
+  @agenda.add(lane, stamp, action)
 }
 
 // Grants go first, since they're small and another host is waiting for each.
 fn Network.next_header(edit self, address: Address) -> Header? {
   now = epoch + @elapsed()
-  is_due = now >= @hosts[address].calm_until
+  is_due = @is_due(address)
   if is_due { @expire(address, now) }
   if @hosts[address].has_received and @receivers[address].next_header(now) is some(header) {
     return header
@@ -333,16 +382,16 @@ fn Network.next_deadline(self, address: Address) -> MonotonicTime? {
   min(for_sender, for_receiver)
 }
 
-fn Network.is_busy(self, link: Link) -> Bool { @now.is_before(link.free) }
+fn Network.is_busy(self, link: Link) -> Bool { @agenda.now.is_before(link.free) }
 
-fn Host.is_due(self, time: Picoseconds) -> Bool { time >= picoseconds(@calm_until - epoch) }
+fn Network.is_due(self, address: Address) -> Bool {
+  @agenda.now.offset >= @hosts[address].calm_until
+}
 
 fn Network.payload_time(self, header: Header) -> Int {
-  (first, end) = @settings.segment_bounds(header.message_size, header.segment)
-  @fabric.time_to_send(header_size + end - first)
+  (start, end) = @settings.segment_bounds(header.message_size, header.segment)
+  @fabric.time_to_send(header_size + end - start)
 }
 
 // At 1 Gb/s, a byte takes 8,000 picoseconds.
 fn Fabric.time_to_send(self, size: Int) -> Int { (size * 8000).ceil_div(@gigabits_per_second) }
-
-fn picoseconds(time: Duration) -> Picoseconds { i128(time.micros()) * picoseconds_per_microsecond }

@@ -17,6 +17,7 @@ fn Network.collect(edit self, size: Size) -> Duration {
   expect sources.sorted() == List.filled_by(@hosts.size - 1, n => u32(n + 1))
   expect @senders.all(sender => sender.pending_count() == 0)
   expect @receivers.all(receiver => receiver.pending_count() == 0)
+  expect @free_packets.sorted() == List.filled_by(@packets.size, id => u32(id))
   end
 }
 
