@@ -7,6 +7,9 @@ import ./probes { ProbeTimer, Probes }
 import ./settings { Settings }
 import ./wire { Address, BadPacket, Header, Kind, MessageId, header_size, no_grant }
 
+const piece_size = 1024
+const prefetch_distance = 6144
+
 // A header has 32 bits for its message's size.
 pub data MessageTooLarge { size: Int }
 
@@ -138,7 +141,7 @@ pub fn Sender.next_packet(edit self, now: MonotonicTime, edit packet: List<u8>) 
   header.write(edit packet)
   if header.kind == :payload {
     (start, end) = @settings.segment_bounds(header.message_size, header.segment)
-    packet.extend(@payload(header.message)[start..end])
+    append_streaming(edit packet, @payload(header.message)[start..end])
   }
 
   header.destination
@@ -231,6 +234,19 @@ internal fn Sender.queue_probes(edit self, now: MonotonicTime) {
   while @probes.pop_due(now) is some(ProbeTimer { destination, message, .. }) {
     @unsolicited.push(Queued { kind: :probe, destination, message })
   }
+}
+
+// A message has usually left the cache by the time it's sent. So this copies a piece at a time, and
+// prefetches what's further on, which is often the next segment or the next message.
+fn append_streaming(edit packet: List<u8>, bytes: [u8]) {
+  var done: Size = 0
+  while done + piece_size <= bytes.size {
+    for line in 0..piece_size / 64 { bytes.prefetch(done + prefetch_distance + line * 64) }
+    packet.extend(bytes[done..done + piece_size])
+    done += piece_size
+  }
+
+  packet.extend(bytes[done..])
 }
 
 // How many times a segment is queued to be sent. The claims above say that only the opening burst

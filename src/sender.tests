@@ -42,6 +42,13 @@ test "after its burst, it sends exactly what's granted" (segments: List<Segment>
   }
 }
 
+test "a segment is copied whole, however it divides into pieces" {
+  var rng = random.new(1), sender = Sender.new(1, 0), packet = List<u8>()
+  payload = rng.bytes(each(1, 3) * piece_size + each(-1, 0, 1))
+  _ = sender.send(9, payload)
+  expect sender.next_packet(at(0s), edit packet) == 9 and packet[header_size..] == payload
+}
+
 test "a returned header is sent again without its payload" {
   var sender = sender_of(["aabbccd"])
   _ = sender.drain()
