@@ -1,6 +1,7 @@
 // The receiving end. It puts messages together, and paces their senders with grants.
 
 import ./assembly { Assembly }
+import ./directory { Directory, Position }
 import ./history { Ending, History }
 import ./ledger { Grant, Ledger, MessageKey }
 import ./ranking { Slot }
@@ -18,14 +19,11 @@ type Standing = answering | on_trial | silent
 // What's known of one sender. Most have one unfinished message at a time, which is kept here.
 type Peer { history: History = History.new(), message: MessageId = 0, slot: Slot? = none }
 
-// A position in `peers`, which doesn't change, since no peer is removed.
-type PeerIndex = u32
-
 type Receipt { destination: Address, message: MessageId, message_size: u32 }
 
 type Incoming {
   key: MessageKey,
-  peer: PeerIndex,
+  peer: Position,
   arrival: Int,
   assembly: Assembly,
   standing: Standing = :answering,
@@ -40,7 +38,7 @@ pub type Receiver {
   // Unfinished messages are kept by slot, so that choosing a grant needs no hashing.
   slots: List<Incoming?> = [],
   free_slots: List<Slot> = [],
-  peers: Map<Address, Peer> = Map(),
+  peers: Directory<Peer> = Directory.new(),
   // The unfinished messages that began while their peer held another.
   other_slots: Map<MessageKey, Slot> = Map(),
   arrivals: Int = 0,
@@ -76,16 +74,16 @@ pub fn Receiver.receive(edit self, packet: [u8]) -> Message? fails BadPacket {
   bytes = packet[header_size..]
   if header.destination != @address or header.kind.is_for_sender { fail :misdirected }
   key = key_of(header)
-  peer = @find_peer(key.source)
-  known: Slot? = if peer is some(index) { @find_slot(index, key) } else { none }
+  peer = @peers.find(key.source)
+  known: Slot? = if peer is some(position) { @find_slot(position, key) } else { none }
   if not @fits(header, bytes.size, known) { fail :inconsistent }
 
-  index = peer else @add_peer(key.source)
+  position = peer else @peers.add(key.source, Peer {})
   if known is none and header.kind == :payload and bytes.size == header.message_size {
-    return @take_in_whole(header, index, bytes)
+    return @take_in_whole(header, position, bytes)
   }
 
-  @take_in(header, index, known, (edit assembly, start, _) => {
+  @take_in(header, position, known, (edit assembly, start, _) => {
     assembly.store(header.segment, start, bytes)
   })
 }
@@ -97,7 +95,7 @@ internal fn Receiver.receive_simulated(
   header: Header,
   fetch: fn() -> List<u8>,
 ) -> Message? {
-  peer = @find_peer(header.source) else @add_peer(header.source)
+  peer = @peers.find(header.source) else @peers.add(header.source, Peer {})
   @take_in(header, peer, @find_slot(peer, key_of(header)), (edit assembly, start, end) => {
     assembly.store_simulated(header.segment, end - start, fetch)
   })
@@ -105,31 +103,25 @@ internal fn Receiver.receive_simulated(
 
 fn key_of(header: Header) -> MessageKey { MessageKey { source: header.source, id: header.message } }
 
-fn Receiver.find_peer(self, source: Address) -> PeerIndex? { u32(try @peers.position(source)) }
-
-fn Receiver.add_peer(edit self, source: Address) -> PeerIndex {
-  u32(@peers.position_or_insert(source, Peer {}))
-}
-
-fn Receiver.find_slot(self, index: PeerIndex, key: MessageKey) -> Slot? {
-  peer = @peers.value_at(index)
+fn Receiver.find_slot(self, position: Position, key: MessageKey) -> Slot? {
+  peer = @peers.at(position)
   if peer.message == key.id and peer.slot is not none { return peer.slot }
   if @other_slots.is_empty() { none } else { @other_slots.get(key) }
 }
 
 // A new message that's all in one packet needs no slot.
-fn Receiver.take_in_whole(edit self, header: Header, peer: PeerIndex, bytes: [u8]) -> Message? {
+fn Receiver.take_in_whole(edit self, header: Header, peer: Position, bytes: [u8]) -> Message? {
   key = key_of(header)
   _ = @ledger.settle(header.grant, key, header.segment)
   if @turn_away_if_ended(header, peer) { return none }
-  @peers.value_at(peer).history.record(key.id, :delivered, header.first_active)
+  @peers.at(peer).history.record(key.id, :delivered, header.first_active)
   @deliver(header, bytes)
 }
 
 fn Receiver.take_in(
   edit self,
   header: Header,
-  peer: PeerIndex,
+  peer: Position,
   known: Slot?,
   store: fn(edit Assembly, Int, Int),
 ) -> Message? {
@@ -227,16 +219,16 @@ fn Receiver.incoming(self, slot: Slot) -> edit Incoming {
 
 // Returns true if a packet's message has already ended, and repeats its receipt if the sender may
 // still need that.
-fn Receiver.turn_away_if_ended(edit self, header: Header, peer: PeerIndex) -> Bool {
-  history = @peers.value_at(peer).history
+fn Receiver.turn_away_if_ended(edit self, header: Header, peer: Position) -> Bool {
+  history = @peers.at(peer).history
   if not history.has_ended(header.message) { return false }
   if history.needs_receipt(header.message) { @queue_receipt(header) }
   true
 }
 
 // Gives a new message a slot, or returns none if the message has already ended.
-fn Receiver.admit(edit self, header: Header, index: PeerIndex) -> Slot? {
-  if @turn_away_if_ended(header, index) { return none }
+fn Receiver.admit(edit self, header: Header, position: Position) -> Slot? {
+  if @turn_away_if_ended(header, position) { return none }
   slot = @free_slots.pop() else {
     @slots.push(none)
     u32(@slots.size - 1)
@@ -244,10 +236,10 @@ fn Receiver.admit(edit self, header: Header, index: PeerIndex) -> Slot? {
 
   key = key_of(header)
   assembly = Assembly.new(header.message_size, @settings)
-  @slots[slot] = Incoming { key, peer: index, arrival: @arrivals, assembly }
+  @slots[slot] = Incoming { key, peer: position, arrival: @arrivals, assembly }
   @arrivals += 1
 
-  edit peer = @peers.value_at(index)
+  edit peer = @peers.at(position)
   if peer.slot is none {
     (peer.message, peer.slot) = (key.id, slot)
   } else {
@@ -269,14 +261,14 @@ fn Receiver.queue_receipt(edit self, heard: Header) {
 
 fn Receiver.finish(edit self, slot: Slot, ending: Ending, first_active: MessageId) -> Assembly {
   Incoming { key, peer, assembly, .. } = @release(slot)
-  @peers.value_at(peer).history.record(key.id, ending, first_active)
+  @peers.at(peer).history.record(key.id, ending, first_active)
   assembly
 }
 
 fn Receiver.release(edit self, slot: Slot) -> Incoming {
   incoming = @slots[slot].take() else panic("only an occupied slot is released")
   @scheduler.withdraw(slot)
-  edit peer = @peers.value_at(incoming.peer)
+  edit peer = @peers.at(incoming.peer)
   if peer.slot == slot { peer.slot = none } else { @other_slots.swap_remove(incoming.key) }
   @free_slots.push(slot)
   incoming
@@ -318,7 +310,7 @@ fn Receiver.next_grant(edit self, now: MonotonicTime) -> Header? {
 fn Receiver.lapse_grants(edit self, now: MonotonicTime) {
   while @ledger.pop_lapsed(now) is some(grant) {
     @lapsed_grants += 1
-    peer = @find_peer(grant.message.source) else panic("a grant goes to a known sender")
+    peer = @peers.find(grant.message.source) else panic("a grant goes to a known sender")
     slot = @find_slot(peer, grant.message) else continue  // The message ended without this answer.
     edit incoming = @incoming(slot)
     incoming.assembly.mark_lost(grant.segment, :grant)

@@ -1,0 +1,39 @@
+// A map from addresses, which can also be indexed by position, since nothing is removed from it.
+// Hosts are usually numbered in a row, so an address's low bits mostly find it without hashing.
+
+import hint
+import ./wire { Address }
+
+pub type Position = u32
+
+pub type Directory<Value: Owned> {
+  entries: Map<Address, Value> = Map(),
+  // For each value of the low bits, one of the entries that has them. Its size is a power of two.
+  guesses: List<Position> = [],
+}
+
+pub fn Directory.new() -> Directory<Value> { Directory {} }
+
+pub inline fn Directory.find(self, address: Address) -> Position? {
+  if @guesses.is_empty() { return none }
+  guess = @guesses[address & (@guesses.size - 1)]
+  if @entries.key_at(guess) == address { guess } else { @search(address) }
+}
+
+pub inline fn Directory.at(self, position: Position) -> edit Value { @entries.value_at(position) }
+
+pub fn Directory.add(edit self, address: Address, take value: Value) -> Position {
+  position = @entries.position_or_insert(address, value)
+  is_full = @entries.size > @guesses.size
+  if is_full { @guesses = List.filled(max(4, 2 * @guesses.size), 0) }
+  for other in (if is_full { 0 } else { position })..=position {
+    @guesses[@entries.key_at(other) & (@guesses.size - 1)] = u32(other)
+  }
+
+  u32(position)
+}
+
+fn Directory.search(self, address: Address) -> Position? {
+  hint.no_inline()
+  u32(try @entries.position(address))
+}
