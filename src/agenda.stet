@@ -109,12 +109,8 @@ pub fn Agenda.run_until(edit self, end: Picoseconds) {
 // Removes the first event and moves the clock to it, if it's near and nothing ties with it.
 pub inline fn Agenda.next_quickly(edit self) -> Action? {
   // Flipping the sources' numbers changes the winner only if there's a tie.
-  var lowest = @ranks[0], flipped = @ranks[0] ^ 7
-  for source in 1..source_count {
-    lowest = min(lowest, @ranks[source])
-    flipped = min(flipped, @ranks[source] ^ 7)
-  }
-
+  lowest = @lowest_rank(0)
+  flipped = @lowest_rank(7)
   if lowest >= @stop_rank or lowest != flipped ^ 7 { return none }
   event = @pop(lowest & 7)
   @now = event.stamp
@@ -152,6 +148,11 @@ pub fn Agenda.move_to(edit self, time: Picoseconds, order: Int) -> Picoseconds {
   shift = @time_at(0) - before
   if shift > 0 { @shift_near_events(shift) }
   shift
+}
+
+inline fn Agenda.lowest_rank(self, flip: Int) -> Int {
+  [a, b, c, d, e, f] = @ranks
+  min(min(min(a ^ flip, b ^ flip), min(c ^ flip, d ^ flip)), min(e ^ flip, f ^ flip))
 }
 
 fn Agenda.shift_near_events(edit self, shift: Picoseconds) {

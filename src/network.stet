@@ -40,6 +40,8 @@ type Host {
   downlink: Link = Link {},
   // When this host's timer goes off. A timer event for any other time has been superseded.
   timer: MonotonicTime? = none,
+  // Whether no deadline, even a new one, can come before the timer. Then none needs looking at.
+  is_timer_first: Bool = false,
   // Until this offset, time alone gives neither of its ends anything to do.
   calm_until: Int = 0,
   // These save looking at the receiver of a host that only sends.
@@ -185,7 +187,8 @@ fn Network.ring_timer(edit self, address: Address, time: Picoseconds) -> Bool {
   set = @hosts[address].timer else return false
   if picoseconds(set - epoch) != time { return false }
   @hosts[address].timer = none
-  @next_deadline(address) is not none
+  @hosts[address].is_timer_first = false
+  @review_deadlines(address, set) is not none
 }
 
 fn Network.move_clock(edit self, time: Picoseconds, order: Int) {
@@ -194,11 +197,11 @@ fn Network.move_clock(edit self, time: Picoseconds, order: Int) {
   for edit host in @hosts {
     host.uplink.free = host.uplink.free.shifted(shift)
     host.downlink.free = host.downlink.free.shifted(shift)
-    host.calm_until = 0
+    (host.is_timer_first, host.calm_until) = (false, 0)
   }
 }
 
-fn Network.reach_switch(edit self, id: PacketId) {
+inline fn Network.reach_switch(edit self, id: PacketId) {
   (source, port) = (@packets[id].header.source, @packets[id].header.destination)
   var fate = Fate.queued
   if @is_busy(@hosts[port].downlink) {
@@ -222,7 +225,7 @@ fn Network.enqueue(edit self, id: PacketId) -> Fate {
   fate
 }
 
-fn Network.reach_host(edit self, id: PacketId) -> Message? {
+inline fn Network.reach_host(edit self, id: PacketId) -> Message? {
   @free_packets.push(id)
   header = @packets[id].header
   if header.kind.is_for_sender {
@@ -252,18 +255,33 @@ fn Network.wake_if_due(edit self, address: Address) {
 
 // Starts a host's next packet on its idle link, or else sets its timer.
 fn Network.feed_uplink(edit self, address: Address) {
-  next = @next_header(address)
-  deadline = @next_deadline(address)
-  edit host = @hosts[address]
-  host.calm_until =
-    @agenda.nearest_offset(min(deadline else host.next_sweep, host.next_sweep) - epoch)
-  needs_timer = deadline is some(time) and not (host.timer is some(set) and set <= time)
-  if next is some(header) {
-    @send_up(address, @new_packet(header), is_last: not needs_timer and not @has_packet(address))
-  } else if needs_timer and deadline is some(time) {
-    host.timer = time
+  now = epoch + @elapsed()
+  next = @next_packet(address, now)
+  timer: MonotonicTime? = if @hosts[address].is_timer_first {
+    none
+  } else {
+    @review_deadlines(address, now)
+  }
+
+  if next is some(id) {
+    @send_up(address, id, is_last: timer is none and not @has_packet(address))
+  } else if timer is some(time) {
+    @hosts[address].timer = time
     @agenda.add_distant(picoseconds(time - epoch), :timer(address))
   }
+}
+
+// Notes how long a host will be calm, and returns the time for a new timer if it needs one.
+fn Network.review_deadlines(edit self, address: Address, now: MonotonicTime) -> MonotonicTime? {
+  deadline = @next_deadline(address)
+  edit host = @hosts[address]
+  var calm_until = min(deadline else host.next_sweep, host.next_sweep)
+  if host.timer is some(set) and set <= min(calm_until, now + @settings.timeout) {
+    (host.is_timer_first, calm_until) = (true, set)
+  }
+
+  host.calm_until = @agenda.nearest_offset(calm_until - epoch)
+  if host.timer is some(set) and set <= (try deadline) { none } else { deadline }
 }
 
 // Starts a port's next packet, as soon as its link is free.
@@ -332,12 +350,12 @@ inline fn Network.launch(edit self, id: PacketId, arrival: Action, payload_lane:
   true
 }
 
-fn Network.await_uplink(edit self, address: Address) {
+inline fn Network.await_uplink(edit self, address: Address) {
   edit link = @hosts[address].uplink
   if not replace(edit link.is_awaited, true) { @schedule_free(link.free, :free_uplink(address)) }
 }
 
-fn Network.await_downlink(edit self, address: Address) {
+inline fn Network.await_downlink(edit self, address: Address) {
   edit link = @hosts[address].downlink
   if not replace(edit link.is_awaited, true) { @schedule_free(link.free, :free_downlink(address)) }
 }
@@ -348,16 +366,15 @@ inline fn Network.schedule_free(edit self, stamp: Stamp, action: Action) {
 }
 
 // Grants go first, since they're small and another host is waiting for each.
-fn Network.next_header(edit self, address: Address) -> Header? {
-  now = epoch + @elapsed()
+inline fn Network.next_packet(edit self, address: Address, now: MonotonicTime) -> PacketId? {
   is_due = @is_due(address)
   if is_due { @expire(address, now) }
   if @hosts[address].has_received and @receivers[address].next_header(now) is some(header) {
-    return header
+    return @new_packet(header)
   }
 
   if is_due { @senders[address].queue_probes(now) }
-  @senders[address].next_header(now)
+  @new_packet(try @senders[address].next_header(now))
 }
 
 fn Network.expire(edit self, address: Address, now: MonotonicTime) {

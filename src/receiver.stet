@@ -171,12 +171,12 @@ pub fn Receiver.next_packet(edit self, now: MonotonicTime, edit packet: List<u8>
 
 // Lets overdue grants lapse, and passes each message that's given up on to `discard`.
 internal fn Receiver.expire(edit self, now: MonotonicTime, discard: fn(take Message)) {
-  @lapse_grants(now)
+  if @ledger.oldest() is some(grant) and grant.deadline <= now { @lapse_grants(now) }
   if now >= @next_sweep { @sweep(now, discard) }
 }
 
 // Returns the next receipt or grant. Call `expire` first.
-internal fn Receiver.next_header(edit self, now: MonotonicTime) -> Header? {
+internal inline fn Receiver.next_header(edit self, now: MonotonicTime) -> Header? {
   if @receipts.size == 0 { return @next_grant(now) }
   Receipt { destination, message, message_size } = @receipts.pop()
   Header { kind: :receipt, source: @address, destination, message, message_size }
@@ -284,7 +284,7 @@ fn Receiver.reschedule(edit self, slot: Slot) {
   }
 }
 
-fn Receiver.next_grant(edit self, now: MonotonicTime) -> Header? {
+inline fn Receiver.next_grant(edit self, now: MonotonicTime) -> Header? {
   claim @ledger.outstanding == old @ledger.outstanding + Int(result is not none)
 
   if not @ledger.has_room() { return none }

@@ -108,7 +108,7 @@ pub fn Sender.receive(edit self, packet: [u8]) fails BadPacket {
 }
 
 // Like `receive`, for a header that's known to be valid.
-internal fn Sender.take_in(edit self, header: Header) {
+internal inline fn Sender.take_in(edit self, header: Header) {
   Header { source: destination, message, segment, grant, .. } = header
   answer = Queued { kind: :payload, destination, message, segment, grant }
   match header.kind {
@@ -148,7 +148,7 @@ pub fn Sender.next_packet(edit self, now: MonotonicTime, edit packet: List<u8>) 
 }
 
 // Returns the header of the next packet. Call `queue_probes` first.
-internal fn Sender.next_header(edit self, now: MonotonicTime) -> Header? {
+internal inline fn Sender.next_header(edit self, now: MonotonicTime) -> Header? {
   while @next_queued() is some(queued) {
     invariant every id: MessageId {
       every segment: u32 { @permits(id, segment) <= (old self).permits(id, segment) }
@@ -230,7 +230,7 @@ fn Sender.set_probe_timer(edit self, sent: Header, now: MonotonicTime) {
   @probes.add(timer)
 }
 
-internal fn Sender.queue_probes(edit self, now: MonotonicTime) {
+internal inline fn Sender.queue_probes(edit self, now: MonotonicTime) {
   while @probes.pop_due(now) is some(ProbeTimer { destination, message, .. }) {
     @unsolicited.push(Queued { kind: :probe, destination, message })
   }
