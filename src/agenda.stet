@@ -112,7 +112,17 @@ pub inline fn Agenda.next_quickly(edit self) -> Action? {
   lowest = @lowest_rank(0)
   flipped = @lowest_rank(7)
   if lowest >= @stop_rank or lowest != flipped ^ 7 { return none }
-  event = @pop(lowest & 7)
+
+  // A branch for each source lets the processor guess it, and not wait for the comparisons.
+  event = match lowest & 7 {
+    0 => @pop(0)
+    1 => @pop(1)
+    2 => @pop(2)
+    3 => @pop(3)
+    4 => @pop(4)
+    else => @pop_straggler()
+  }
+
   @now = event.stamp
   event.action
 }
