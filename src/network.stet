@@ -13,7 +13,7 @@ import ./receiver { Message, Receiver }
 import ./sender { MessageTooLarge, Sender }
 import ./settings { Count, Settings }
 import ./switch { Fate, QueueLimits, Queues, is_cut_off }
-import ./wire { Address, Header, MessageId, header_size }
+import ./wire { Address, Header, MessageId, header_size, no_grant }
 
 pub type Delay = Duration where it >= 0s
 pub type LossRate = F64 where 0.0 <= it < 1.0
@@ -62,7 +62,8 @@ type Action =
   | free_downlink(Address)
   | timer(Address)
 
-// Bare headers all take the same time to send, so their events are always in order.
+// Bare headers all take the same time to send, so their events are always in order. Each call of
+// `Agenda.add` names its lane as a constant, which is quicker than choosing one as a value.
 const header_sent: Lane = 0
 const header_arrived: Lane = 1
 const payload_sent: Lane = 2
@@ -343,8 +344,12 @@ inline fn Network.launch(edit self, id: PacketId, arrival: Action, payload_lane:
     sent = @agenda.time_at(@agenda.now.offset + packet.send_time)
     @agenda.add_distant(sent + picoseconds(@fabric.link_delay), arrival)
   } else {
-    lane = if packet.header.kind == :payload { payload_lane } else { header_arrived }
-    @agenda.add(lane, @agenda.stamp(packet.send_time + @link_delay), arrival)
+    stamp = @agenda.stamp(packet.send_time + @link_delay)
+    if packet.header.kind == :payload {
+      @agenda.add(payload_lane, stamp, arrival)
+    } else {
+      @agenda.add(header_arrived, stamp, arrival)
+    }
   }
 
   true
@@ -361,8 +366,11 @@ inline fn Network.await_downlink(edit self, address: Address) {
 }
 
 inline fn Network.schedule_free(edit self, stamp: Stamp, action: Action) {
-  lane = if stamp.offset - @agenda.now.offset <= @header_time { header_sent } else { payload_sent }
-  @agenda.add(lane, stamp, action)
+  if stamp.offset - @agenda.now.offset <= @header_time {
+    @agenda.add(header_sent, stamp, action)
+  } else {
+    @agenda.add(payload_sent, stamp, action)
+  }
 }
 
 // Grants go first, since they're small and another host is waiting for each.
@@ -374,7 +382,15 @@ inline fn Network.next_packet(edit self, address: Address, now: MonotonicTime) -
   }
 
   if is_due { @senders[address].queue_probes(now) }
-  @new_packet(try @senders[address].next_header(now))
+  header = try @senders[address].next_header(now)
+  if header.grant != no_grant and header.kind == :payload {
+    // The message may soon be delivered, and even to free it, its caller has to touch both ends.
+    payload = @senders[address].payload(header.message)
+    payload.prefetch(0)
+    payload.prefetch(payload.size - 1)
+  }
+
+  @new_packet(header)
 }
 
 fn Network.expire(edit self, address: Address, now: MonotonicTime) {
