@@ -134,7 +134,7 @@ pub fn Network.next_delivery(edit self, until: Duration? = none) -> Delivery? {
       :reach_host(id) => {
         destination = @packets[id].header.destination
         completed = @reach_host(id)
-        @wake(destination)
+        if @needs_waking(destination) { @wake(destination) }
         if take completed is some(message) {
           return Delivery { destination, message, time: @elapsed() }
         }
@@ -209,6 +209,7 @@ inline fn Network.reach_switch(edit self, id: PacketId) {
     fate = @enqueue(id)
     @await_downlink(port)
   } else {
+    @senders.prefetch(port)
     @send_down(port, id, is_last: true)  // An idle port's queues are empty.
   }
 
@@ -378,6 +379,7 @@ inline fn Network.next_packet(edit self, address: Address, now: MonotonicTime) -
   is_due = @is_due(address)
   if is_due { @expire(address, now) }
   if @hosts[address].has_received and @receivers[address].next_header(now) is some(header) {
+    @hosts.prefetch(header.destination)
     return @new_packet(header)
   }
 
@@ -401,6 +403,10 @@ fn Network.expire(edit self, address: Address, now: MonotonicTime) {
   })
 
   @hosts[address].next_sweep = @receivers[address].next_sweep
+}
+
+fn Network.needs_waking(self, address: Address) -> Bool {
+  not @hosts[address].is_timer_first or @is_due(address) or @has_packet(address)
 }
 
 fn Network.has_packet(self, address: Address) -> Bool {

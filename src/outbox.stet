@@ -23,7 +23,7 @@ pub fn Outbox.new() -> Outbox {
 pub fn Outbox.is_empty(self) -> Bool { @newest.count == 0 }
 
 pub fn Outbox.push(edit self, queued: Queued) {
-  if queued.follows(@newest.last) {
+  if not @is_empty() and queued.follows(@newest.last) {
     @newest = Run { last: queued, count: @newest.count + 1 }
   } else {
     @start(Run { last: queued, count: 1 })
