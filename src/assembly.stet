@@ -9,10 +9,6 @@ pub type Permit = burst | grant
 // none, it's expected in the burst.
 type Block { granted: u64 = 0, lost: u64 = 0, arrived: u64 = 0 }
 
-// Room for a whole message is reserved once it's no more than this many times as long as the part
-// that segments have reached. So a header that names a huge size reserves little.
-const reserve_ahead = 32
-
 pub type Assembly {
   pub readonly size: u32,
   pub readonly missing_bytes: u32,
@@ -93,7 +89,7 @@ pub fn Assembly.store(edit self, segment: u32, start: Int, bytes: [u8]) {
   if not @mark_arrived(segment, bytes.size) { return }
   end = start + bytes.size
   if end > @reserved_bytes {
-    @reserved_bytes = if @size <= end * reserve_ahead { @size } else { u32(4 * end) }
+    @reserved_bytes = @room_for(segment, end)
     @payload.reserve_exact(@reserved_bytes - @payload.size)
   }
 
@@ -120,6 +116,13 @@ pub fn Assembly.into_payload(take self) -> List<u8> {
 
 // Returns the buffer of a message that won't be finished.
 pub fn Assembly.abandon(take self) -> List<u8> { take @payload }
+
+// Returns the room to reserve for a segment that ends at `end`. It's in proportion to that, so a
+// header that names a huge size reserves little. Past its burst, a message is being served, and is
+// sooner given all its room, which saves moving it again.
+fn Assembly.room_for(self, segment: u32, end: Int) -> u32 {
+  if segment >= @burst_count and @size <= 32 * end { @size } else { u32(min(Int(@size), 4 * end)) }
+}
 
 // Returns false if the segment is a duplicate or was never asked for.
 fn Assembly.mark_arrived(edit self, segment: u32, size: Int) -> Bool {
