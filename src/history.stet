@@ -28,7 +28,7 @@ pub fn History.needs_receipt(self, message: MessageId) -> Bool {
 
 // Records how a message ended, and forgets those that the sender says it has finished with.
 pub fn History.record(edit self, message: MessageId, ending: Ending, first_active: MessageId) {
-  tested claim every id: MessageId {
+  claim every id: MessageId {
     @has_ended(id) == ((old self).has_ended(id) or id == message or id < first_active)
   }
 
@@ -57,6 +57,10 @@ fn Listed.add(edit self, message: MessageId, ending: Ending) {
 }
 
 fn Listed.forget_below(edit self, first_active: MessageId) {
+  claim every id: MessageId {
+    id < first_active or @endings.has(id) == (old @endings).has(id)
+  }
+
   while @in_order.peek() is some(lowest) and lowest < first_active {
     @endings.swap_remove(lowest)
     @in_order.pop(is_lower)

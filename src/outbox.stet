@@ -12,7 +12,7 @@ pub data Queued {
 }
 
 // The `count` packets that end with `last`. Their segments rise by one, as do any grant numbers.
-type Run { last: Queued, count: u32 }
+type Run { last: Queued, count: Size }
 
 pub type Outbox { newest: Run, earlier: Deque<Run> = Deque() }
 
@@ -40,9 +40,15 @@ pub fn Outbox.push_burst(edit self, destination: Address, message: MessageId, co
 pub inline fn Outbox.pop(edit self) -> Queued {
   require not @is_empty()
 
-  if @earlier.is_empty() { return @newest.pop() }
-  queued = @earlier[0].pop()
-  if @earlier[0].count == 0 { @earlier.pop_front() }
+  claim every id: MessageId {
+    every segment: u32 {
+      @permits(id, segment) == (old self).permits(id, segment) - Int(result.carries(id, segment))
+    }
+  }
+
+  var first = @earlier.pop_front() else return @newest.pop()
+  queued = first.pop()
+  if first.count > 0 { @earlier.push_front(first) }
   queued
 }
 
@@ -53,8 +59,8 @@ inline fn Outbox.start(edit self, run: Run) {
 
 inline fn Run.pop(edit self) -> Queued {
   @count -= 1
-  grant = if @last.grant == no_grant { no_grant } else { @last.grant - @count }
-  Queued { ..@last, segment: @last.segment - @count, grant }
+  grant = if @last.grant == no_grant { no_grant } else { @last.grant - u64(@count) }
+  Queued { ..@last, segment: u32(@last.segment - @count), grant }
 }
 
 // Whether this answers the next grant after `before`'s, for the next segment of the same message.
@@ -70,6 +76,10 @@ inline fn Queued.follows(self, before: Queued) -> Bool {
 // How many times a segment's payload is queued.
 pub spec fn Outbox.permits(self, message: MessageId, segment: u32) -> Int {
   @earlier.count(run => run.carries(message, segment)) + Int(@newest.carries(message, segment))
+}
+
+pub spec fn Queued.carries(self, message: MessageId, segment: u32) -> Bool {
+  @kind == :payload and @message == message and @segment == segment
 }
 
 spec fn Run.carries(self, message: MessageId, segment: u32) -> Bool {

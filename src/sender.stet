@@ -40,9 +40,10 @@ pub type Sender {
 // Receivers remember an address's ids in order to ignore duplicates. So after a restart, `first_id`
 // has to be above every id that was used before, as the microseconds since 1970 would be.
 pub fn Sender.new(address: Address, first_id: Size, settings: Settings = Settings {}) -> Sender {
-  tested claim result.granted.is_empty()
-    and result.unsolicited.is_empty()
-    and result.settings == settings
+  claim result.granted.is_empty() and result.unsolicited.is_empty() and result.settings == settings
+  claim every message: MessageId {
+    every segment: u32 { result.permits(message, segment) == 0 }
+  }
 
   id = u64(first_id)
   Sender { address, settings, next_id: id, first_active: id, jitter: random.new(address) }
@@ -51,7 +52,7 @@ pub fn Sender.new(address: Address, first_id: Size, settings: Settings = Setting
 // Queues a message, and keeps it until its receipt arrives or it's canceled.
 pub fn Sender.send(edit self, destination: Address, take payload: List<u8>) -> MessageId
     fails MessageTooLarge {
-  tested claim every id: MessageId {
+  claim every id: MessageId {
     every segment: u32 {
       @permits(id, segment)
         <= (old self).permits(id, segment)
@@ -75,7 +76,7 @@ pub fn Sender.pending_count(self) -> Size { @earlier.size + Int(@newest is not n
 
 // Stops sending a message. It may still be delivered, if all of it has already been sent.
 pub fn Sender.cancel(edit self, message: MessageId) {
-  tested claim @granted == old @granted and @unsolicited == old @unsolicited
+  claim @granted == old @granted and @unsolicited == old @unsolicited
 
   if @is_newest(message) { @newest = none } else { @earlier.swap_remove(message) }
   if @pending_count() == 0 {
@@ -88,7 +89,7 @@ pub fn Sender.cancel(edit self, message: MessageId) {
 
 // Takes in a packet from the network. Call `next_packet` afterward.
 pub fn Sender.receive(edit self, packet: [u8]) fails BadPacket {
-  tested claim every id: MessageId {
+  claim every id: MessageId {
     every segment: u32 {
       @permits(id, segment)
         == (old self).permits(id, segment) + Int(succeeds and is_about(packet, :grant, id, segment))
@@ -124,7 +125,7 @@ internal inline fn Sender.take_in(edit self, header: Header) {
 // Writes the next packet into `packet` and returns where it should go, or returns none if there's
 // nothing to send now. Call it whenever the link has room.
 pub fn Sender.next_packet(edit self, now: MonotonicTime, edit packet: List<u8>) -> Address? {
-  tested claim every id: MessageId {
+  claim every id: MessageId {
     every segment: u32 {
       @permits(id, segment)
         <= (old self).permits(id, segment)
@@ -132,9 +133,7 @@ pub fn Sender.next_packet(edit self, now: MonotonicTime, edit packet: List<u8>) 
     }
   }
 
-  tested claim if result is not none and packet.size > header_size {
-    packet[0] == Int(Kind.payload)
-  }
+  claim if result is not none and packet.size > header_size { packet[0] == Int(Kind.payload) }
 
   @queue_probes(now)
   header = try @next_header(now)
@@ -232,6 +231,10 @@ fn Sender.set_probe_timer(edit self, sent: Header, now: MonotonicTime) {
 
 internal inline fn Sender.queue_probes(edit self, now: MonotonicTime) {
   while @probes.pop_due(now) is some(ProbeTimer { destination, message, .. }) {
+    invariant every id: MessageId {
+      every segment: u32 { @permits(id, segment) == (old self).permits(id, segment) }
+    }
+
     @unsolicited.push(Queued { kind: :probe, destination, message })
   }
 }
