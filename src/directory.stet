@@ -1,7 +1,6 @@
 // A map from addresses, which can also be indexed by position, since nothing is removed from it.
 // Hosts are usually numbered in a row, so an address's low bits mostly find it without hashing.
 
-import hint
 import ./wire { Address }
 
 pub type Position = u32
@@ -33,7 +32,4 @@ pub fn Directory.add(edit self, address: Address, take value: Value) -> Position
   u32(position)
 }
 
-fn Directory.search(self, address: Address) -> Position? {
-  hint.no_inline()
-  u32(try @entries.position(address))
-}
+fn Directory.search(self, address: Address) -> Position? { u32(try @entries.position(address)) }

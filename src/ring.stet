@@ -1,8 +1,6 @@
 // A first-in, first-out queue of plain values, which is quicker than a Deque because its capacity
 // is a power of two and it leaves old values where they are.
 
-import hint
-
 pub type Ring<Item: Plain> { slots: List<Item> = [], front: Size = 0, pub readonly size: Size = 0 }
 
 pub fn Ring.new() -> Ring<Item> { Ring {} }
@@ -29,7 +27,6 @@ pub inline fn Ring.pop(edit self) -> ignorable Item {
 }
 
 fn Ring.grow(edit self, filler: Item) {
-  hint.no_inline()
   @slots.rotate_left(@front)
   @front = 0
   @slots.grow_to(max(4, 2 * @size), filler)
