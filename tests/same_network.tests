@@ -80,6 +80,18 @@ test "the network matches the plain one on generated traffic" (seed: u32) {
   if settings.timeout >= 50us and settings.patience == 200 { twins.run(none) }
 }
 
+// With a timeout of about a round trip, spare packets are still on their way after the receipt.
+test "the clock stops where the plain one's does, even if the last packet is lost" (seed: u32) {
+  set_time_limit(120s)
+  var rng = random.new(seed)
+  settings = Settings { segment_size: 300, timeout: rng.between(3, 9) * 1us }
+  var twins = Twins.new(2, settings, Fabric { gigabits_per_second: 1, loss: 0.2, seed })
+  for _ in 0..5 {
+    twins.send(u32(rng.below(2)), u32(rng.below(2)), rng.bytes(rng.below(900)))
+    twins.run(none)
+  }
+}
+
 test "the network matches the plain one after a wait of months or centuries" {
   var twins = Twins.new(3, Settings { segment_size: 10 }, Fabric { loss: 0.1 })
   pause = each(1h, 60 * 24h, 300 * 24h, 100_000 * 24h)
