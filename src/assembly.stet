@@ -86,6 +86,8 @@ pub fn Assembly.end_burst(edit self) {
 
 // Copies in a segment that starts at this offset, unless it's a duplicate or was never asked for.
 pub fn Assembly.store(edit self, segment: u32, start: Int, bytes: [u8]) {
+  require bytes.size <= @missing_bytes or not @is_awaited(segment)
+
   if not @mark_arrived(segment, bytes.size) { return }
   end = start + bytes.size
   if end > @reserved_bytes {
@@ -126,7 +128,7 @@ fn Assembly.room_for(self, segment: u32, end: Int) -> u32 {
 
 // Returns false if the segment is a duplicate or was never asked for.
 fn Assembly.mark_arrived(edit self, segment: u32, size: Int) -> Bool {
-  if segment >= @asked_count or @has_arrived(segment) { return false }
+  if not @is_awaited(segment) { return false }
   edit block = @block(segment)
   block.granted &= ~bit(segment)
   block.lost &= ~bit(segment)
@@ -134,6 +136,10 @@ fn Assembly.mark_arrived(edit self, segment: u32, size: Int) -> Bool {
   @missing_bytes -= u32(size)
   if not @later_lost.is_empty() { @drop_found() }
   true
+}
+
+fn Assembly.is_awaited(self, segment: u32) -> Bool {
+  segment < @asked_count and not @has_arrived(segment)
 }
 
 fn Assembly.has_arrived(self, segment: u32) -> Bool {
