@@ -110,6 +110,13 @@ pub fn Sender.receive(edit self, packet: [u8]) fails BadPacket {
 
 // Like `receive`, for a header that's known to be valid.
 internal inline fn Sender.take_in(edit self, header: Header) {
+  claim every id: MessageId {
+    every segment: u32 {
+      @permits(id, segment)
+        == (old self).permits(id, segment) + Int(names(header, :grant, id, segment))
+    }
+  }
+
   Header { source: destination, message, segment, grant, .. } = header
   answer = Queued { kind: :payload, destination, message, segment, grant }
   match header.kind {
@@ -148,6 +155,14 @@ pub fn Sender.next_packet(edit self, now: MonotonicTime, edit packet: List<u8>) 
 
 // Returns the header of the next packet. Call `queue_probes` first.
 internal inline fn Sender.next_header(edit self, now: MonotonicTime) -> Header? {
+  claim every id: MessageId {
+    every segment: u32 {
+      @permits(id, segment)
+        <= (old self).permits(id, segment)
+          - Int(result is some(sent) and names(sent, :payload, id, segment))
+    }
+  }
+
   while @next_queued() is some(queued) {
     invariant every id: MessageId {
       every segment: u32 { @permits(id, segment) <= (old self).permits(id, segment) }
@@ -256,6 +271,10 @@ fn append_streaming(edit packet: List<u8>, bytes: [u8]) {
 // or a grant adds a permit, and that sending the segment uses one up.
 pub spec fn Sender.permits(self, message: MessageId, segment: u32) -> Int {
   @granted.permits(message, segment) + @unsolicited.permits(message, segment)
+}
+
+spec fn names(header: Header, kind: Kind, message: MessageId, segment: u32) -> Bool {
+  header.kind == kind and header.message == message and header.segment == segment
 }
 
 spec fn is_about(packet: [u8], kind: Kind, message: MessageId, segment: u32) -> Bool {
