@@ -67,9 +67,16 @@ Choosing a grant takes time that's logarithmic in the number of waiting messages
 
 | Waiting messages | A grant and its answer, without copying |
 |-:|-:|
-| 1,000 | 66 ns |
-| 100,000 | 115 ns |
-| 1,000,000 | 270 ns |
+| 1,000 | 56 ns |
+| 100,000 | 78 ns |
+| 1,000,000 | 140 ns |
+
+[bench/events.stet](bench/events.stet) runs 1,000 events, in each of which 1,000 readouts send a message of 200 bytes to 1 MB, for 18 GB in all. Build it with `stet build bench/events.stet -o tmp/events`. Making the messages accounts for 0.4 s of each run, and holding the largest event for about 26 MB.
+
+| Command | Who carries the packets | Time | Memory |
+|-|-|-:|-:|
+| `tmp/events simulated` | The simulated network, which never copies a message's bytes | 1.4 s | 29 MB |
+| `tmp/events carried` | The caller, so each byte is copied into a packet and out again | 1.8 s | 30 MB |
 
 In the simulation, a thousand messages of 100 kB finish within 1% of the time that the link needs to carry them. Two cases call for other settings. The limit counts packets, so raise `grant_limit` if messages are much smaller than a segment. And a packet that vanishes without being trimmed ties up a grant for a whole `timeout`, so shorten that on lossy links.
 
@@ -84,4 +91,5 @@ In the simulation, a thousand messages of 100 kB finish within 1% of the time th
 - Every trimmed payload is requested again, the message that's closest to finishing comes first, and the oldest gets its share. Each grant is compared with [a plain receiver's](tests/model.tests) on a network that reorders, repeats, trims and loses packets.
 - Every message that isn't canceled arrives once and intact, and no receipt is sent before that.
 - The switch trims and returns headers, and sends them ahead.
+- The two ends and the simulated network give the same packets, deliveries and times as [their untuned versions](tests/plain).
 - A damaged packet can't crash a host or the switch. Past the parser, indexes and sums are checked at run time.
