@@ -1,8 +1,9 @@
 // A simulated switch, whose port n leads to the host with address n. When a port's queue is full,
 // it cuts off a packet's payload and sends the header ahead of the payloads that are waiting.
 
+import ./counters { plus_one }
 import ./settings { Count }
-import ./wire { Address, BadPacket, Header }
+import ./wire { Address, BadPacket, Header, begins_with, header_size }
 
 // What each port holds. By default, the headers get as much memory as eight jumbo frames do.
 pub data QueueLimits { payloads: Count = 8, headers: Count = 1600 }
@@ -33,11 +34,18 @@ pub fn Switch.new(port_count: u32, limits: QueueLimits = QueueLimits {}) -> Swit
 
 // Takes in a packet, and returns what became of it.
 pub fn Switch.receive(edit self, take packet: List<u8>) -> Fate fails BadPacket {
+  claim never panics except [plus_one]
+  claim succeeds == (Header.parse(packet) returns header and (old @queues).has_ports_for(header))
+  claim if fails { identical(self, old self) }
+  claim if succeeds {
+    has_taken_in(old @queues, @queues, Header.parse(packet), packet, result)
+  }
+
   header = Header.parse(packet)
   if max(header.source, header.destination) >= @queues.ports.size { fail :misdirected }
 
   fate = @queues.add(header, packet)
-  @trimmed_payloads += Int(is_cut_off(header, fate))
+  if is_cut_off(header, fate) { @trimmed_payloads = plus_one(@trimmed_payloads) }
   fate
 }
 
@@ -45,6 +53,15 @@ pub fn Switch.receive(edit self, take packet: List<u8>) -> Fate fails BadPacket 
 // one full queue of them, or a flood of headers would leave no room for any data.
 pub fn Switch.next_packet(edit self, port: Address) -> List<u8>? {
   require port < @queues.ports.size
+
+  spec before = (old @queues).ports[port]
+  claim never panics
+  claim has_sent(old @queues, @queues, port)
+  claim if before.is_header_next() {
+    result is some(sent) and sent.size == header_size and begins_with(sent, before.headers[0])
+  } else {
+    result == before.payloads.first()
+  }
 
   match try @queues.next_packet(port) {
     :whole(packet) => packet
@@ -68,6 +85,8 @@ internal fn Queues.new(count: u32, limits: QueueLimits) -> Queues<Whole> {
 }
 
 internal fn Queues.add(edit self, header: Header, take packet: Whole) -> Fate {
+  claim if (old self).has_ports_for(header) { has_taken_in(old self, self, header, packet, result) }
+
   edit port = @ports[header.destination]
   is_payload = header.kind == :payload
   if is_payload and port.add_payload(packet) { return :queued }
@@ -85,6 +104,16 @@ internal fn Queues.add(edit self, header: Header, take packet: Whole) -> Fate {
 }
 
 internal fn Queues.next_packet(edit self, port: Address) -> Departure<Whole>? {
+  spec before = old @ports[port]
+  claim has_sent(old self, self, port)
+  claim if before.is_header_next() {
+    result is some(:bare(header)) and header == before.headers[0]
+  } else if before.payloads.size > 0 {
+    result is some(:whole(packet)) and identical(packet, before.payloads[0])
+  } else {
+    result is none
+  }
+
   @ports[port].next_packet()
 }
 
@@ -119,4 +148,85 @@ fn Port.next_packet(edit self) -> Departure<Whole>? {
 
   @overtakes = 0
   :whole(try @payloads.pop_front())
+}
+
+spec fn Queues.has_ports_for(self, header: Header) -> Bool {
+  header.source < @ports.size and header.destination < @ports.size
+}
+
+// What becomes of a packet. Only a full queue trims it, returns it or drops it.
+spec fn Queues.fate_of(self, header: Header) -> Fate {
+  require @has_ports_for(header)
+
+  (ahead, back) = (@ports[header.destination], @ports[header.source])
+  if header.kind == :payload and ahead.payloads.size < ahead.limits.payloads {
+    :queued
+  } else if ahead.headers.size < ahead.limits.headers {
+    if header.kind == :payload { :trimmed } else { :queued }
+  } else if header.kind is :payload | :trimmed and back.headers.size < back.limits.headers {
+    :returned
+  } else {
+    :dropped
+  }
+}
+
+// The packet, or what's left of it, has joined the back of one queue, and nothing else has changed.
+spec fn has_taken_in<Whole: Owned>(
+  before: Queues<Whole>,
+  after: Queues<Whole>,
+  header: Header,
+  packet: Whole,
+  fate: Fate,
+) -> Bool {
+  Header { kind, source, destination, .. } = header
+  trimmed = Header { ..header, kind: :trimmed }
+  returned = Header { ..header, kind: :returned, source: destination, destination: source }
+  before.has_ports_for(header)
+    and fate == before.fate_of(header)
+    and after.ports.size == before.ports.size
+    and every number, was in before.ports {
+      now = after.ports[number]
+      is_queued = number == destination and fate == :queued
+      headers: [Header] = if is_queued and kind != :payload {
+        [header]
+      } else if number == destination and fate == :trimmed {
+        [trimmed]
+      } else if number == source and fate == :returned {
+        [returned]
+      } else {
+        []
+      }
+
+      payloads: [Whole] = if is_queued and kind == :payload { [packet] } else { [] }
+      now.headers.items() == was.headers.items() + headers
+        and identical(now.payloads.items(), was.payloads.items() + payloads)
+        and now.limits == was.limits
+        and now.overtakes == was.overtakes
+    }
+}
+
+// Any header goes ahead of the payloads, until a full queue of them has overtaken the first.
+spec fn Port.is_header_next(self) -> Bool {
+  @headers.size > 0 and (@payloads.size == 0 or @overtakes < @limits.headers)
+}
+
+// The packet that was next has left this port, and the others are as they were.
+spec fn has_sent<Whole: Owned>(before: Queues<Whole>, after: Queues<Whole>, port: Address) -> Bool {
+  after.ports.size == before.ports.size and every number, was in before.ports {
+    now = after.ports[number]
+    (headers, payloads) = (was.headers.items(), was.payloads.items())
+    if number != port {
+      identical(now, was)
+    } else if was.is_header_next() {
+      now.limits == was.limits
+        and now.headers.items() == headers[1..]
+        and identical(now.payloads.items(), payloads)
+        and now.overtakes == was.overtakes + Int(payloads.size > 0)
+    } else {
+      now.limits == was.limits
+        and now.headers.items() == headers
+        and identical(now.payloads.items(), payloads[min(1, payloads.size)..])
+        and now.overtakes == 0
+    }
+  }
 }
