@@ -3,3 +3,6 @@
 
 // This would overflow after 292 years of a billion calls a second.
 pub inline fn plus_one(count: Int) -> Int { count + 1 }
+
+// Returns the grant number that's `count` after this one. There are 2^64 of them.
+pub inline fn number_after(number: u64, count: Size) -> u64 { number + u64(count) }

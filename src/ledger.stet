@@ -1,7 +1,8 @@
 // A receiver's outstanding grants. They're numbered in order and all have the same timeout, so one
 // queue finds both a grant by its number and the next to lapse, in constant time.
 
-import ./wire { Address, MessageId }
+import ./counters { number_after }
+import ./wire { Address, MessageId, no_grant }
 
 // Names a message among those of all senders.
 pub data MessageKey { source: Address, id: MessageId }
@@ -18,9 +19,14 @@ pub type Ledger {
 }
   claim @outstanding == @grants.count(grant => grant is not none)
   claim @outstanding <= @limit
+  claim @first_number > no_grant
+  claim @grants.is_empty() or @grants[0] is not none
 
 pub fn Ledger.new(limit: Int) -> Ledger {
   require limit >= 0
+
+  claim result.limit == limit and result.outstanding == 0 and result.issued() == 0
+  claim every number: u64 { result.open(number) is none }
 
   Ledger { limit }
 }
@@ -31,9 +37,14 @@ pub fn Ledger.has_room(self) -> Bool { @outstanding < @limit }
 pub fn Ledger.issue(edit self, grant: Grant) -> u64 {
   require @has_room()
 
-  claim @outstanding == old @outstanding + 1
+  claim never panics except [number_after]
+  claim @outstanding == old @outstanding + 1 and @limit == old @limit
+  claim result == @issued() == (old self).issued() + 1 and (old self).open(result) is none
+  claim every number: u64 {
+    @open(number) == if number == result { some(grant) } else { (old self).open(number) }
+  }
 
-  number = @first_number + u64(@grants.size)
+  number = number_after(@first_number, @grants.size)
   @grants.push_back(grant)
   @outstanding += 1
   number
@@ -42,7 +53,13 @@ pub fn Ledger.issue(edit self, grant: Grant) -> u64 {
 // Closes the grant that a packet answers. It returns false if there's no such grant, so a late or
 // repeated answer can't make room for another.
 pub fn Ledger.settle(edit self, number: u64, message: MessageKey, segment: u32) -> Bool {
+  claim never panics except [number_after]
+  claim result == (old self).awaits(number, message, segment)
   claim @outstanding == old @outstanding - Int(result)
+  claim @limit == old @limit and @issued() == (old self).issued()
+  claim every other: u64 {
+    @open(other) == if result and other == number { none } else { (old self).open(other) }
+  }
 
   if number < @first_number or number - @first_number >= u64(@grants.size) { return false }
   position = Int(number - @first_number)
@@ -50,9 +67,14 @@ pub fn Ledger.settle(edit self, number: u64, message: MessageKey, segment: u32) 
   if grant.message != message or grant.segment != segment { return false }
   @grants[position] = none
   @outstanding -= 1
+  spec settled = @grants.items()
   while @grants.size > 0 and @grants[0] is none {
+    invariant @first_number >= old @first_number
+    invariant @grants.items() == settled[@first_number - old @first_number..]
+    invariant every gap in 0..@first_number - old @first_number { settled[gap] is none }
+
     @grants.pop_front()
-    @first_number += 1
+    @first_number = number_after(@first_number, 1)
   }
 
   true
@@ -60,10 +82,45 @@ pub fn Ledger.settle(edit self, number: u64, message: MessageKey, segment: u32) 
 
 // Closes and returns the oldest grant, if its deadline has come.
 pub fn Ledger.pop_lapsed(edit self, now: MonotonicTime) -> Grant? {
+  spec first = (old self).oldest_number()
+  claim never panics except [number_after]
+  claim result
+    == if (old self).open(first) is some(oldest) and oldest.deadline <= now {
+      some(oldest)
+    } else {
+      none
+    }
+
+  claim @outstanding == old @outstanding - Int(result is not none)
+  claim @limit == old @limit and @issued() == (old self).issued()
+  claim every number: u64 {
+    @open(number)
+      == if result is not none and number == first { none } else { (old self).open(number) }
+  }
+
   grant = try @oldest()
   if grant.deadline > now { return none }
   _ = @settle(@first_number, grant.message, grant.segment)
   grant
 }
 
-pub fn Ledger.oldest(self) -> Grant? { try @grants.first() }
+pub fn Ledger.oldest(self) -> Grant? {
+  claim result == @open(@oldest_number()) and (result is none) == (@outstanding == 0)
+
+  try @grants.first()
+}
+
+// The grant that has this number, if it's outstanding.
+pub spec fn Ledger.open(self, number: u64) -> Grant? {
+  if 0 <= number - @first_number < @grants.size { @grants[number - @first_number] } else { none }
+}
+
+pub spec fn Ledger.awaits(self, number: u64, message: MessageKey, segment: u32) -> Bool {
+  @open(number) is some(grant) and grant.message == message and grant.segment == segment
+}
+
+// How many grants there have been, which is also the latest one's number.
+pub spec fn Ledger.issued(self) -> Int { @first_number + @grants.size - 1 }
+
+// No grant before this one is outstanding.
+pub spec fn Ledger.oldest_number(self) -> u64 { @first_number }
