@@ -10,6 +10,9 @@ pub type Scheduler {
   by_remaining: Ranking = Ranking.new(),
   by_age: Seniority = Seniority.new(),
 }
+  claim every slot: Slot {
+    (@by_age.arrival_of(slot) is none) == (@by_remaining.get(slot) is none)
+  }
 
 pub fn Scheduler.new(oldest_every: Count) -> Scheduler { Scheduler { oldest_every } }
 
