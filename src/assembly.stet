@@ -1,13 +1,7 @@
 // Puts one message together from its segments, and knows which to ask for next.
 
+import ./marks { Marks, Permit, Status, expected_by }
 import ./settings { Settings }
-
-// Why a segment is expected.
-pub type Permit = burst | grant
-
-// A bit for each of 64 segments. One that's been asked for has at most one of these set, and with
-// none, it's expected in the burst.
-type Block { granted: u64 = 0, lost: u64 = 0, arrived: u64 = 0 }
 
 pub type Assembly {
   pub readonly size: u32,
@@ -18,70 +12,125 @@ pub type Assembly {
   asked_count: u32,
   reserved_bytes: u32 = 0,
   payload: List<u8> = [],
-  // Most messages need no other block. The later ones only reach as far as the grants have.
-  first_block: Block = Block {},
-  later_blocks: List<Block> = [],
-  // The lost segments of the later blocks, lowest first. One that turns up after all is dropped
+  marks: Marks,
+  // The lost segments from 64 on, lowest first. One that turns up after all is dropped
   // when it reaches the top.
   later_lost: Heap<u32> = Heap(),
 }
+  claim 1 <= @burst_count <= @asked_count <= @segment_count
+  claim @asked_count <= @marks.room()
+  claim every segment: u32 {
+    if @marks.status(segment) == :in_burst {
+      segment < @burst_count or segment >= @asked_count
+    } else {
+      segment < @asked_count
+    }
+  }
+  claim lists_the_lost(@later_lost.items(), @marks)
+  claim @later_lost.is_empty() or @marks.status(@later_lost.items()[0]) == :wanted
 
 pub fn Assembly.new(size: u32, settings: Settings) -> Assembly {
+  claim never panics
+  claim result.size == size and result.missing_bytes == size
+  claim every segment: u32 {
+    result.status(segment)
+      == if segment < settings.burst_count(size) {
+        some(Status.in_burst)
+      } else if segment < settings.segment_count(size) {
+        some(Status.wanted)
+      } else {
+        none
+      }
+  }
+
   burst_count = settings.burst_count(size)
-  var assembly = Assembly {
+  Assembly {
     size,
     missing_bytes: size,
     segment_count: settings.segment_count(size),
     burst_count,
     asked_count: burst_count,
+    marks: Marks.new(burst_count - 1),
   }
-
-  if burst_count > 64 {
-    assembly.later_blocks.grow_to((burst_count - 1) / 64, Block {})
-  }
-
-  assembly
 }
 
 pub fn Assembly.wants_grant(self) -> Bool {
-  (@first_block.lost != 0) | (@asked_count < @segment_count) | (@later_lost.size > 0)
+  claim result == any segment: u32 { @status(segment) == Status.wanted }
+
+  prove if @asked_count < @segment_count { @status(@asked_count) == Status.wanted }
+  prove if @marks.first_lost() is some(lowest) { @status(lowest) == Status.wanted }
+  prove if @later_lost.size > 0 { @status(@later_lost.items()[0]) == Status.wanted }
+  (@marks.first_lost() is not none) | (@asked_count < @segment_count) | (@later_lost.size > 0)
 }
 
 // Returns the lowest segment that has neither arrived nor is expected, and now expects it.
 pub fn Assembly.grant_next(edit self) -> u32 {
   require @wants_grant()
 
-  segment = if @first_block.lost != 0 {
-    u32(@first_block.lost.trailing_zeros())
+  claim never panics
+  claim (old self).status(result) == Status.wanted and @status(result) == Status.granted
+  claim every lower: u32 { lower >= result or (old self).status(lower) != Status.wanted }
+  claim every other: u32 {
+    other == result or @status(other) == (old self).status(other)
+  }
+
+  if @marks.first_lost() is some(lowest) {
+    @marks.grant(lowest)
+    lowest
   } else if @later_lost.pop(is_lower) is some(lowest) {
-    @drop_found()
+    @marks.grant(lowest)
+    drop_found(edit @later_lost, @marks)
     lowest
   } else {
-    if @asked_count / 64 > @later_blocks.size { @later_blocks.push(Block {}) }
+    @marks.reach(@asked_count)
+    @marks.grant(@asked_count)
     @asked_count += 1
     @asked_count - 1
   }
-
-  edit block = @block(segment)
-  block.lost &= ~bit(segment)
-  block.granted |= bit(segment)
-  segment
 }
 
 // Notes that the copy of a segment sent under this permit won't come. That's old news if the
 // segment has since arrived, or is now expected for another reason.
 pub fn Assembly.mark_lost(edit self, segment: u32, permit: Permit) {
-  if segment >= @asked_count { return }
-  edit block = @block(segment)
-  if (block.expected(permit) & bit(segment)) == 0 { return }
-  block.granted &= ~bit(segment)
-  block.lost |= bit(segment)
+  claim never panics
+  claim every other: u32 {
+    @status(other)
+      == if other == segment and (old self).expects(segment, permit) {
+        some(Status.wanted)
+      } else {
+        (old self).status(other)
+      }
+  }
+
+  if segment >= @asked_count or not @marks.expects(segment, permit) { return }
+  @marks.lose(segment)
   if segment >= 64 { @later_lost.push(segment, is_lower) }
 }
 
 // Gives up on whatever is still expected of the opening burst.
 pub fn Assembly.end_burst(edit self) {
-  for segment in 0..@burst_count { @mark_lost(u32(segment), :burst) }
+  claim never panics
+  claim every segment: u32 {
+    @status(segment)
+      == if (old self).expects(segment, :burst) {
+        some(Status.wanted)
+      } else {
+        (old self).status(segment)
+      }
+  }
+
+  for segment in 0..@burst_count {
+    invariant every other: u32 {
+      @status(other)
+        == if other < segment and (old self).expects(other, :burst) {
+          some(Status.wanted)
+        } else {
+          (old self).status(other)
+        }
+    }
+
+    @mark_lost(u32(segment), :burst)
+  }
 }
 
 // Copies in a segment that starts at this offset, unless it's a duplicate or was never asked for.
@@ -128,39 +177,63 @@ fn Assembly.room_for(self, segment: u32, end: Int) -> u32 {
 
 // Returns false if the segment is a duplicate or was never asked for.
 fn Assembly.mark_arrived(edit self, segment: u32, size: Int) -> Bool {
+  claim result == (old self).is_awaited(segment)
+  claim every other: u32 {
+    @status(other)
+      == if result and other == segment { some(Status.arrived) } else { (old self).status(other) }
+  }
+
   if not @is_awaited(segment) { return false }
-  edit block = @block(segment)
-  block.granted &= ~bit(segment)
-  block.lost &= ~bit(segment)
-  block.arrived |= bit(segment)
+  @marks.arrive(segment)
   @missing_bytes -= u32(size)
-  if not @later_lost.is_empty() { @drop_found() }
+  if not @later_lost.is_empty() { drop_found(edit @later_lost, @marks) }
   true
 }
 
 fn Assembly.is_awaited(self, segment: u32) -> Bool {
-  segment < @asked_count and not @has_arrived(segment)
+  segment < @asked_count and not @marks.has_arrived(segment)
 }
 
-fn Assembly.has_arrived(self, segment: u32) -> Bool {
-  (@block(segment).arrived & bit(segment)) != 0
-}
+fn drop_found(edit lost: Heap<u32>, marks: Marks) {
+  proved require lists_the_lost(lost.items(), marks)
+  claim never panics
+  claim lists_the_lost(lost.items(), marks)
+  claim lost.is_empty() or marks.status(lost.items()[0]) == :wanted
 
-fn Assembly.drop_found(edit self) {
-  while @later_lost.peek() is some(segment) and @has_arrived(segment) { @later_lost.pop(is_lower) }
-}
+  while lost.peek() is some(segment) and marks.has_arrived(segment) {
+    invariant lists_the_lost(lost.items(), marks)
 
-fn Assembly.block(self, segment: u32) -> edit Block {
-  if segment < 64 { @first_block } else { @later_blocks[segment / 64 - 1] }
-}
-
-fn Block.expected(self, permit: Permit) -> u64 {
-  match permit {
-    :burst => ~(@granted | @lost | @arrived)
-    :grant => @granted
+    lost.pop(is_lower)
   }
 }
 
-fn bit(segment: u32) -> u64 { u64(1) << (segment % 64) }
-
 fn is_lower(a: u32, b: u32) -> Bool { a < b }
+
+// This is none if the message has no such segment.
+pub spec fn Assembly.status(self, segment: u32) -> Status? {
+  if segment < @asked_count {
+    @marks.status(segment)
+  } else if segment < @segment_count {
+    Status.wanted
+  } else {
+    none
+  }
+}
+
+pub spec fn Assembly.expects(self, segment: u32, permit: Permit) -> Bool {
+  @status(segment) == expected_by(permit)
+}
+
+// The heap has each lost segment of the later blocks once, and otherwise only some that have
+// arrived.
+spec fn lists_the_lost(heap: [u32], marks: Marks) -> Bool {
+  is_heap(heap, is_lower) and every segment: u32 {
+    if segment >= 64 and marks.status(segment) == :wanted {
+      heap.count_of(segment) == 1
+    } else if segment >= 64 and marks.status(segment) == :arrived {
+      heap.count_of(segment) <= 1
+    } else {
+      heap.count_of(segment) == 0
+    }
+  }
+}

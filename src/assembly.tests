@@ -38,7 +38,7 @@ test "a huge size, or a segment that wasn't asked for, takes no memory" {
   var assembly = Assembly.new(u32.max_value(), tiny)
   assembly.store(1 << 30, 1 << 31, "xx")
   expect assembly.payload.is_empty() and assembly.reserved_bytes == 0
-  expect assembly.asked_count == 3 and assembly.later_blocks.is_empty()
+  expect assembly.asked_count == 3 and assembly.marks == Marks.new(0)
 }
 
 test "the room that's reserved stays in proportion to what has arrived" {

@@ -1,0 +1,182 @@
+// Where each of a message's segments stands, as bit masks.
+
+// A segment that's wanted hasn't been asked for yet, or has been lost since.
+pub spec type Status = in_burst | wanted | granted | arrived
+
+// Why a segment is expected.
+pub type Permit = burst | grant
+
+// A bit for each of 64 segments. With none set, one that's been asked for is expected in the burst.
+type Block { granted: u64 = 0, lost: u64 = 0, arrived: u64 = 0 }
+  claim (@granted & @lost) == 0 and (@granted & @arrived) == 0 and (@lost & @arrived) == 0
+
+// Most messages need only the first block. The later ones only reach as far as the grants have.
+pub type Marks { first: Block = Block {}, later: List<Block> = [] }
+
+// Makes room for the segments up to `last`.
+pub fn Marks.new(last: u32) -> Marks {
+  claim never panics
+  claim result.room() > last and every segment: u32 { result.status(segment) == :in_burst }
+
+  var marks = Marks {}
+  if last >= 64 { marks.later.grow_to(last / 64, Block {}) }
+  marks
+}
+
+// Makes room for one more segment.
+pub inline fn Marks.reach(edit self, segment: u32) {
+  proved require segment <= @room()
+  claim never panics
+  claim @room() > segment and every other: u32 { @status(other) == (old self).status(other) }
+
+  if segment / 64 > @later.size { @later.push(Block {}) }
+}
+
+// Returns the lowest of the first 64 segments that's lost.
+pub inline fn Marks.first_lost(self) -> u32? {
+  claim never panics
+  claim if result is some(lowest) { lowest < 64 and @status(lowest) == :wanted }
+  claim every segment: u32 { segment >= (result else 64) or @status(segment) != :wanted }
+
+  if @first.lost == 0 { none } else { @first.lowest_lost() }
+}
+
+pub inline fn Marks.has_arrived(self, segment: u32) -> Bool {
+  proved require segment < @room()
+  claim never panics
+  claim result == (@status(segment) == :arrived)
+
+  @block(segment).has_arrived(segment % 64)
+}
+
+pub inline fn Marks.expects(self, segment: u32, permit: Permit) -> Bool {
+  proved require segment < @room()
+  claim never panics
+  claim result == (@status(segment) == expected_by(permit))
+
+  @block(segment).expects(segment % 64, permit)
+}
+
+pub inline fn Marks.grant(edit self, segment: u32) {
+  proved require segment < @room() and @status(segment) != :arrived
+  claim never panics
+  claim has_marked(old self, self, segment, :granted)
+
+  @block(segment).grant(segment % 64)
+}
+
+pub inline fn Marks.lose(edit self, segment: u32) {
+  proved require segment < @room() and @status(segment) != :arrived
+  claim never panics
+  claim has_marked(old self, self, segment, :wanted)
+
+  @block(segment).lose(segment % 64)
+}
+
+pub inline fn Marks.arrive(edit self, segment: u32) {
+  proved require segment < @room()
+  claim never panics
+  claim has_marked(old self, self, segment, :arrived)
+
+  @block(segment).arrive(segment % 64)
+}
+
+fn Marks.block(self, segment: u32) -> edit Block {
+  if segment < 64 { @first } else { @later[segment / 64 - 1] }
+}
+
+// A segment's place in its block.
+type Bit = u32 where it < 64
+
+inline fn Block.lowest_lost(self) -> Bit {
+  proved require @lost != 0
+  claim never panics
+  claim @status(result) == :wanted
+    and every lower: Bit { lower >= result or @status(lower) != :wanted }
+
+  u32(@lost.trailing_zeros())
+}
+
+inline fn Block.has_arrived(self, bit: Bit) -> Bool {
+  claim result == (@status(bit) == :arrived)
+
+  (@arrived & mask(bit)) != 0
+}
+
+inline fn Block.expects(self, bit: Bit, permit: Permit) -> Bool {
+  claim result == (@status(bit) == expected_by(permit))
+
+  expected = match permit {
+    :burst => ~(@granted | @lost | @arrived)
+    :grant => @granted
+  }
+
+  (expected & mask(bit)) != 0
+}
+
+inline fn Block.grant(edit self, bit: Bit) {
+  proved require @status(bit) != :arrived
+  claim every other: Bit {
+    @status(other) == if other == bit { Status.granted } else { (old self).status(other) }
+  }
+
+  @lost &= ~mask(bit)
+  @granted |= mask(bit)
+}
+
+inline fn Block.lose(edit self, bit: Bit) {
+  proved require @status(bit) != :arrived
+  claim every other: Bit {
+    @status(other) == if other == bit { Status.wanted } else { (old self).status(other) }
+  }
+
+  @granted &= ~mask(bit)
+  @lost |= mask(bit)
+}
+
+inline fn Block.arrive(edit self, bit: Bit) {
+  claim every other: Bit {
+    @status(other) == if other == bit { Status.arrived } else { (old self).status(other) }
+  }
+
+  @granted &= ~mask(bit)
+  @lost &= ~mask(bit)
+  @arrived |= mask(bit)
+}
+
+fn mask(bit: Bit) -> u64 { u64(1) << bit }
+
+// How many segments there's room for.
+pub spec fn Marks.room(self) -> Int { 64 * (@later.size + 1) }
+
+// A segment that has never been marked counts as in the burst.
+pub spec fn Marks.status(self, segment: u32) -> Status {
+  opaque
+  if segment >= @room() { return :in_burst }
+  (if segment < 64 { @first } else { @later[segment / 64 - 1] }).status(segment % 64)
+}
+
+pub spec fn expected_by(permit: Permit) -> Status {
+  match permit {
+    :burst => :in_burst
+    :grant => :granted
+  }
+}
+
+pub spec fn has_marked(before: Marks, after: Marks, segment: u32, status: Status) -> Bool {
+  after.room() == before.room() and every other: u32 {
+    after.status(other) == if other == segment { status } else { before.status(other) }
+  }
+}
+
+spec fn Block.status(self, bit: Bit) -> Status {
+  if has_bit(@arrived, bit) {
+    :arrived
+  } else if has_bit(@lost, bit) {
+    :wanted
+  } else if has_bit(@granted, bit) {
+    :granted
+  } else {
+    :in_burst
+  }
+}
