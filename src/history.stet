@@ -6,16 +6,25 @@ import ./wire { MessageId }
 pub type Ending = delivered | declined
 
 type Listed { endings: Map<MessageId, Ending> = Map(), in_order: Heap<MessageId> = Heap() }
+  claim is_heap(@in_order.items(), is_lower)
+  claim every id, _ in @endings { @in_order.items().has(id) }
 
 pub type History {
   // The sender has finished with every message below this, so those needn't be listed.
-  first_active: MessageId = 0,
+  pub readonly first_active: MessageId = 0,
   // How the message `first_active` ended. A sender that has one message at a time needs no more.
   first_ending: Ending? = none,
   later: Box<Listed>? = none,
 }
+  claim if @later is some(later) {
+    every id, _ in later.endings { id >= @first_active }
+  }
 
-pub fn History.new() -> History { History {} }
+pub fn History.new() -> History {
+  claim every id: MessageId { not result.has_ended(id) and not result.needs_receipt(id) }
+
+  History {}
+}
 
 pub fn History.has_ended(self, message: MessageId) -> Bool {
   message < @first_active or @ending(message) is not none
@@ -31,6 +40,15 @@ pub fn History.record(edit self, message: MessageId, ending: Ending, first_activ
   claim every id: MessageId {
     @has_ended(id) == ((old self).has_ended(id) or id == message or id < first_active)
   }
+
+  // A receipt is owed only for a message that was delivered, and until its sender has moved on.
+  claim every id: MessageId {
+    is_owed = if id == message { ending == :delivered } else { (old self).needs_receipt(id) }
+    @needs_receipt(id) == (is_owed and id >= @first_active)
+  }
+
+  claim @first_active == max(old @first_active, first_active)
+  claim never panics
 
   if first_active > @first_active {
     @first_active = first_active
@@ -58,13 +76,19 @@ fn Listed.add(edit self, message: MessageId, ending: Ending) {
 
 fn Listed.forget_below(edit self, first_active: MessageId) {
   claim every id: MessageId {
-    id < first_active or @endings.has(id) == (old @endings).has(id)
+    @endings.get(id) == if id < first_active { none } else { (old @endings).get(id) }
   }
 
   while @in_order.peek() is some(lowest) and lowest < first_active {
+    invariant every id: MessageId {
+      @endings.get(id) == (old @endings).get(id) or (id < first_active and not @endings.has(id))
+    }
+
     @endings.swap_remove(lowest)
     @in_order.pop(is_lower)
   }
+
+  proof heap_root_is_minimum(@in_order.items(), is_lower)
 }
 
 fn is_lower(a: MessageId, b: MessageId) -> Bool { a < b }
