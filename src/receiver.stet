@@ -1,11 +1,11 @@
 // The receiving end. It puts messages together, and paces their senders with grants.
 
 import ./assembly { Assembly }
-import ./directory { Directory, Position }
-import ./history { Ending, History }
+import ./directory { Position }
 import ./ledger { Grant, Ledger, MessageKey }
 import ./ranking { Slot }
 import ./ring { Ring }
+import ./roster { Roster, has_same_endings, has_same_others, has_same_peers }
 import ./scheduler { Scheduler }
 import ./settings { Settings }
 import ./wire { Address, BadPacket, Header, Kind, MessageId, header_size, no_grant }
@@ -15,9 +15,6 @@ pub data Message { source: Address, id: MessageId, payload: List<u8> }
 // A dead sender's message may well be the closest to finishing, and would then take every grant. So
 // once a grant lapses, its message gets one more, and then one for each probe, until it answers.
 type Standing = answering | on_trial | silent
-
-// What's known of one sender. Most have one unfinished message at a time, which is kept here.
-type Peer { history: History = History.new(), message: MessageId = 0, slot: Slot? = none }
 
 type Receipt { destination: Address, message: MessageId, message_size: u32 }
 
@@ -37,10 +34,7 @@ pub type Receiver {
   scheduler: Scheduler,
   // Unfinished messages are kept by slot, so that choosing a grant needs no hashing.
   slots: List<Incoming?> = [],
-  free_slots: List<Slot> = [],
-  peers: Directory<Peer> = Directory.new(),
-  // The unfinished messages that began while their peer held another.
-  other_slots: Map<MessageKey, Slot> = Map(),
+  roster: Roster = Roster.new(),
   arrivals: Int = 0,
   receipts: Ring<Receipt> = Ring.new(),
   internal readonly next_sweep: MonotonicTime = MonotonicTime.distant_past(),
@@ -48,6 +42,16 @@ pub type Receiver {
   pub readonly abandoned_messages: Int = 0,
 }
   claim @ledger.limit == @settings.grant_limit
+  claim @slots.size <= 1 << 32
+  claim every slot: Slot { @in_slot(slot)?.key == @roster.key_in(slot) }
+  // No receipt is queued before its message is delivered.
+  claim every position in 0..@receipts.size { @has_delivered(@receipts.item(position).key()) }
+  claim every method except [receive, receive_simulated, take_in, take_in_whole] {
+    every key: MessageKey { @has_delivered(key) == (old self).has_delivered(key) }
+  }
+  claim every slot: Slot {
+    if @in_slot(slot) is some(incoming) { @roster.peer_of(incoming.key.source) == incoming.peer }
+  }
 
 pub fn Receiver.new(address: Address, settings: Settings = Settings {}) -> Receiver {
   Receiver {
@@ -65,20 +69,25 @@ pub fn Receiver.outstanding_grants(self) -> Int {
 }
 
 // Returns how many messages have begun and not finished.
-pub fn Receiver.pending_count(self) -> Size { @slots.size - @free_slots.size }
+pub fn Receiver.pending_count(self) -> Size { @roster.pending_count() }
 
 // Takes in a packet from the network, and returns the message that it completes, if any. Call
 // `next_packet` afterward.
 pub fn Receiver.receive(edit self, packet: [u8]) -> Message? fails BadPacket {
+  claim if fails { identical(self, old self) }
+  claim if succeeds {
+    is_delivered_once(old self, self, key_of(Header.parse(packet)), result)
+  }
+
   header = Header.parse(packet)
   bytes = packet[header_size..]
   if header.destination != @address or header.kind.is_for_sender { fail :misdirected }
   key = key_of(header)
-  peer = @peers.find(key.source)
-  known: Slot? = if peer is some(position) { @find_slot(position, key) } else { none }
+  peer = @roster.find_peer(key.source)
+  known: Slot? = if peer is some(position) { @roster.find_slot(position, key) } else { none }
   if not @fits(header, bytes.size, known) { fail :inconsistent }
 
-  position = peer else @peers.add(key.source, Peer {})
+  position = peer else @roster.add_peer(key.source)
   if known is none and header.kind == :payload and bytes.size == header.message_size {
     return @take_in_whole(header, position, bytes)
   }
@@ -95,26 +104,25 @@ internal fn Receiver.receive_simulated(
   header: Header,
   fetch: fn() -> List<u8>,
 ) -> Message? {
-  peer = @peers.find(header.source) else @peers.add(header.source, Peer {})
-  @take_in(header, peer, @find_slot(peer, key_of(header)), (edit assembly, start, end) => {
+  claim is_delivered_once(old self, self, key_of(header), result)
+
+  peer = @roster.find_peer(header.source) else @roster.add_peer(header.source)
+  @take_in(header, peer, @roster.find_slot(peer, key_of(header)), (edit assembly, start, end) => {
     assembly.store_simulated(header.segment, end - start, fetch)
   })
 }
 
 fn key_of(header: Header) -> MessageKey { MessageKey { source: header.source, id: header.message } }
 
-fn Receiver.find_slot(self, position: Position, key: MessageKey) -> Slot? {
-  peer = @peers.at(position)
-  if peer.message == key.id and peer.slot is not none { return peer.slot }
-  if @other_slots.is_empty() { none } else { @other_slots.get(key) }
-}
-
 // A new message that's all in one packet needs no slot.
 fn Receiver.take_in_whole(edit self, header: Header, peer: Position, bytes: [u8]) -> Message? {
+  proved require @roster.peer_of(header.source) == peer and @roster.slot_of(key_of(header)) is none
+  claim is_delivered_once(old self, self, key_of(header), result)
+
   key = key_of(header)
   _ = @ledger.settle(header.grant, key, header.segment)
   if @turn_away_if_ended(header, peer) { return none }
-  @peers.at(peer).history.record(key.id, :delivered, header.first_active)
+  @roster.record(peer, key, :delivered, header.first_active)
   @deliver(header, bytes)
 }
 
@@ -125,12 +133,24 @@ fn Receiver.take_in(
   known: Slot?,
   store: fn(edit Assembly, Int, Int),
 ) -> Message? {
+  proved require @roster.peer_of(header.source) == peer and @roster.slot_of(key_of(header)) == known
+  claim is_delivered_once(old self, self, key_of(header), result)
+
   key = key_of(header)
 
   // A grant is settled even if its message has ended, as it may have if a segment came twice.
   is_answer = header.kind != :probe and @ledger.settle(header.grant, key, header.segment)
-  slot = known else try @admit(header, peer)
-  edit incoming = @incoming(slot)
+  slot = known else {
+    if @turn_away_if_ended(header, peer) { return none }
+    admitted = @roster.admit(peer, key)
+    assembly = Assembly.new(header.message_size, @settings)
+    @slots.grow_to(Int(admitted) + 1, none)
+    @slots[admitted] = Incoming { key, peer, arrival: @arrivals, assembly }
+    @arrivals += 1
+    admitted
+  }
+
+  edit incoming = occupant(edit @slots, slot)
   incoming.hear(header.kind)
 
   match header.kind {
@@ -138,7 +158,8 @@ fn Receiver.take_in(
       (start, end) = @settings.segment_bounds(header.message_size, header.segment)
       store(edit incoming.assembly, start, end)
       if incoming.assembly.missing_bytes == 0 {
-        assembly = @finish(slot, :delivered, header.first_active)
+        Incoming { assembly, .. } = release(edit @slots, edit @roster, edit @scheduler, slot)
+        @roster.record(peer, key, :delivered, header.first_active)
         return @deliver(header, assembly.into_payload())
       }
     }
@@ -150,13 +171,14 @@ fn Receiver.take_in(
     // A probe leaves at least a timeout after the burst, so no more of that is coming.
     :probe => incoming.assembly.end_burst()
     :declined => {
-      _ = @finish(slot, :declined, header.first_active)
+      _ = release(edit @slots, edit @roster, edit @scheduler, slot)
+      @roster.record(peer, key, :declined, header.first_active)
       return none
     }
     :grant | :receipt | :returned => panic("a sender's packet was refused above")
   }
 
-  @reschedule(slot)
+  reschedule(edit @scheduler, slot, incoming)
   none
 }
 
@@ -177,6 +199,11 @@ internal fn Receiver.expire(edit self, now: MonotonicTime, discard: fn(take Mess
 
 // Returns the next receipt or grant. Call `expire` first.
 internal inline fn Receiver.next_header(edit self, now: MonotonicTime) -> Header? {
+  claim if result is some(sent) and sent.kind != :grant {
+    sent.kind == :receipt
+      and @has_delivered(MessageKey { source: sent.destination, id: sent.message })
+  }
+
   if @receipts.size == 0 { return @next_grant(now) }
   Receipt { destination, message, message_size } = @receipts.pop()
   Header { kind: :receipt, source: @address, destination, message, message_size }
@@ -197,7 +224,7 @@ fn Receiver.fits(self, header: Header, payload_size: Size, known: Slot?) -> Bool
   if header.kind == :declined { return true }  // Its sender no longer knows the message's size.
 
   size = header.message_size
-  if known is some(slot) and size != @incoming(slot).assembly.size { return false }
+  if known is some(slot) and size != occupant(@slots, slot).assembly.size { return false }
   if header.first_active > header.message { return false }
   if header.segment >= @settings.segment_count(size) { return false }
   (start, end) = @settings.segment_bounds(size, header.segment)
@@ -213,74 +240,65 @@ fn Incoming.hear(edit self, kind: Kind) {
   }
 }
 
-fn Receiver.incoming(self, slot: Slot) -> edit Incoming {
-  @slots[slot] else panic("nothing refers to a released slot")
+fn occupant(slots: [Incoming?], slot: Slot) -> edit Incoming {
+  slots[slot] else panic("nothing refers to a released slot")
 }
 
 // Returns true if a packet's message has already ended, and repeats its receipt if the sender may
 // still need that.
 fn Receiver.turn_away_if_ended(edit self, header: Header, peer: Position) -> Bool {
-  history = @peers.at(peer).history
-  if not history.has_ended(header.message) { return false }
-  if history.needs_receipt(header.message) { @queue_receipt(header) }
+  proved require @roster.peer_of(header.source) == peer
+  claim result == @roster.has_ended(key_of(header))
+  claim identical(self, Receiver { ..old self, receipts: @receipts })
+
+  if not @roster.is_over(peer, key_of(header)) { return false }
+  if @roster.owes_receipt(peer, key_of(header)) { @queue_receipt(header) }
   true
 }
 
-// Gives a new message a slot, or returns none if the message has already ended.
-fn Receiver.admit(edit self, header: Header, position: Position) -> Slot? {
-  if @turn_away_if_ended(header, position) { return none }
-  slot = @free_slots.pop() else {
-    @slots.push(none)
-    u32(@slots.size - 1)
-  }
-
-  key = key_of(header)
-  assembly = Assembly.new(header.message_size, @settings)
-  @slots[slot] = Incoming { key, peer: position, arrival: @arrivals, assembly }
-  @arrivals += 1
-
-  edit peer = @peers.at(position)
-  if peer.slot is none {
-    (peer.message, peer.slot) = (key.id, slot)
-  } else {
-    @other_slots[key] = slot
-  }
-
-  slot
-}
-
 fn Receiver.deliver(edit self, last: Header, take payload: List<u8>) -> Message {
+  proved require @has_delivered(key_of(last))
+
   @queue_receipt(last)
   Message { source: last.source, id: last.message, payload }
 }
 
 fn Receiver.queue_receipt(edit self, heard: Header) {
+  proved require @has_delivered(key_of(heard))
+  claim identical(self, Receiver { ..old self, receipts: @receipts })
+
   Header { source: destination, message, message_size, .. } = heard
   @receipts.push(Receipt { destination, message, message_size })
 }
 
-fn Receiver.finish(edit self, slot: Slot, ending: Ending, first_active: MessageId) -> Assembly {
-  Incoming { key, peer, assembly, .. } = @release(slot)
-  @peers.at(peer).history.record(key.id, ending, first_active)
-  assembly
-}
+fn release(
+  edit slots: [Incoming?],
+  edit roster: Roster,
+  edit scheduler: Scheduler,
+  slot: Slot,
+) -> Incoming {
+  proved require slot < slots.size
+    and slots[slot] is some(held)
+    and roster.slot_of(held.key) == slot
+    and roster.peer_of(held.key.source) == held.peer
+  claim identical((old slots)[slot], some(result))
+    and identical(slots, (old slots).with_item_at(slot, none))
+  claim roster.key_in(slot) is none and roster.slot_of(result.key) is none
+  claim has_same_others(old roster, roster, result.key, slot)
+  claim has_same_peers(old roster, roster) and has_same_endings(old roster, roster)
 
-fn Receiver.release(edit self, slot: Slot) -> Incoming {
-  incoming = @slots[slot].take() else panic("only an occupied slot is released")
-  @scheduler.withdraw(slot)
-  edit peer = @peers.at(incoming.peer)
-  if peer.slot == slot { peer.slot = none } else { @other_slots.swap_remove(incoming.key) }
-  @free_slots.push(slot)
+  incoming = slots[slot].take() else panic("only an occupied slot is released")
+  scheduler.withdraw(slot)
+  roster.release(incoming.peer, incoming.key, slot)
   incoming
 }
 
 // This has to follow every change to a message, to keep the scheduler up to date.
-fn Receiver.reschedule(edit self, slot: Slot) {
-  incoming = @incoming(slot)
+fn reschedule(edit scheduler: Scheduler, slot: Slot, incoming: Incoming) {
   if incoming.assembly.wants_grant() and incoming.standing != :silent {
-    @scheduler.offer(slot, incoming.assembly.missing_bytes, incoming.arrival)
+    scheduler.offer(slot, incoming.assembly.missing_bytes, incoming.arrival)
   } else {
-    @scheduler.withdraw(slot)
+    scheduler.withdraw(slot)
   }
 }
 
@@ -289,13 +307,13 @@ inline fn Receiver.next_grant(edit self, now: MonotonicTime) -> Header? {
 
   if not @ledger.has_room() { return none }
   slot = try @scheduler.choose()
-  edit incoming = @incoming(slot)
+  edit incoming = occupant(edit @slots, slot)
   segment = incoming.assembly.grant_next()
   if incoming.standing == :on_trial { incoming.standing = :silent }
   (key, size) = (incoming.key, incoming.assembly.size)
 
   grant = @ledger.issue(Grant { message: key, segment, deadline: now + @settings.timeout })
-  @reschedule(slot)
+  reschedule(edit @scheduler, slot, incoming)
   Header {
     kind: :grant,
     source: @address,
@@ -310,12 +328,14 @@ inline fn Receiver.next_grant(edit self, now: MonotonicTime) -> Header? {
 fn Receiver.lapse_grants(edit self, now: MonotonicTime) {
   while @ledger.pop_lapsed(now) is some(grant) {
     @lapsed_grants += 1
-    peer = @peers.find(grant.message.source) else panic("a grant goes to a known sender")
-    slot = @find_slot(peer, grant.message) else continue  // The message ended without this answer.
-    edit incoming = @incoming(slot)
+    peer = @roster.find_peer(grant.message.source) else panic("a grant goes to a known sender")
+
+    // The message ended without this answer.
+    slot = @roster.find_slot(peer, grant.message) else continue
+    edit incoming = occupant(edit @slots, slot)
     incoming.assembly.mark_lost(grant.segment, :grant)
     if incoming.standing == :answering { incoming.standing = :on_trial }
-    @reschedule(slot)
+    reschedule(edit @scheduler, slot, incoming)
   }
 }
 
@@ -326,8 +346,32 @@ fn Receiver.sweep(edit self, now: MonotonicTime, discard: fn(take Message)) {
   for slot in 0..@slots.size {
     edit incoming = @slots[slot] else continue
     if replace(edit incoming.is_heard_since_sweep, false) { continue }
-    Incoming { key, assembly, .. } = @release(u32(slot))
+    Incoming { key, assembly, .. } = release(edit @slots, edit @roster, edit @scheduler, u32(slot))
     discard(Message { source: key.source, id: key.id, payload: assembly.abandon() })
     @abandoned_messages += 1
   }
+}
+
+spec fn Receiver.in_slot(self, slot: Slot) -> Incoming? {
+  if slot < @slots.size { @slots[slot] } else { none }
+}
+
+spec fn Receiver.has_delivered(self, key: MessageKey) -> Bool { @roster.delivered.has(key) }
+
+spec fn Receipt.key(self) -> MessageKey { MessageKey { source: @destination, id: @message } }
+
+// A message counts as delivered from the call that returns it, and no later call returns it again.
+spec fn is_delivered_once(
+  before: Receiver,
+  after: Receiver,
+  key: MessageKey,
+  returned: Message?,
+) -> Bool {
+  (if returned is some(message) {
+    message.source == key.source and message.id == key.id and not before.has_delivered(key)
+  })
+    and every other: MessageKey {
+      after.has_delivered(other)
+        == (before.has_delivered(other) or (other == key and returned is not none))
+    }
 }
