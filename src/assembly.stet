@@ -16,7 +16,16 @@ pub type Assembly {
   // The lost segments from 64 on, lowest first. One that turns up after all is dropped
   // when it reaches the top.
   later_lost: Heap<u32> = Heap(),
+  pub readonly settings: ProofOnly<Settings>,
+  // For each segment, how many of its bytes have yet to arrive.
+  lacking: ProofOnly<List<Int>>,
 }
+  claim @lacking.size == @segment_count == @settings.segment_count(@size)
+  claim @missing_bytes == @lacking.sum()
+  claim every segment, lack in @lacking {
+    lack
+      == if @marks.status(u32(segment)) == :arrived { 0 } else { @settings.length(@size, segment) }
+  }
   claim 1 <= @burst_count <= @asked_count <= @segment_count
   claim @asked_count <= @marks.room()
   claim every segment: u32 {
@@ -31,7 +40,8 @@ pub type Assembly {
 
 pub fn Assembly.new(size: u32, settings: Settings) -> Assembly {
   claim never panics
-  claim result.size == size and result.missing_bytes == size
+  claim result.size == size and result.missing_bytes == size and result.settings == settings
+  claim every sent: List<u8> { result.agrees_with(sent) == (sent.size == size) }
   claim every segment: u32 {
     result.status(segment)
       == if segment < settings.burst_count(size) {
@@ -51,6 +61,8 @@ pub fn Assembly.new(size: u32, settings: Settings) -> Assembly {
     burst_count,
     asked_count: burst_count,
     marks: Marks.new(burst_count - 1),
+    settings: proof_only(settings),
+    lacking: proof_only(lengths(settings, size, settings.segment_count(size))),
   }
 }
 
@@ -68,6 +80,7 @@ pub fn Assembly.grant_next(edit self) -> u32 {
   require @wants_grant()
 
   claim never panics
+  claim has_same_bytes(old self, self)
   claim (old self).status(result) == Status.wanted and @status(result) == Status.granted
   claim every lower: u32 { lower >= result or (old self).status(lower) != Status.wanted }
   claim every other: u32 {
@@ -93,6 +106,7 @@ pub fn Assembly.grant_next(edit self) -> u32 {
 // segment has since arrived, or is now expected for another reason.
 pub fn Assembly.mark_lost(edit self, segment: u32, permit: Permit) {
   claim never panics
+  claim has_same_bytes(old self, self)
   claim every other: u32 {
     @status(other)
       == if other == segment and (old self).expects(segment, permit) {
@@ -110,6 +124,7 @@ pub fn Assembly.mark_lost(edit self, segment: u32, permit: Permit) {
 // Gives up on whatever is still expected of the opening burst.
 pub fn Assembly.end_burst(edit self) {
   claim never panics
+  claim has_same_bytes(old self, self)
   claim every segment: u32 {
     @status(segment)
       == if (old self).expects(segment, :burst) {
@@ -120,6 +135,7 @@ pub fn Assembly.end_burst(edit self) {
   }
 
   for segment in 0..@burst_count {
+    invariant has_same_bytes(old self, self)
     invariant every other: u32 {
       @status(other)
         == if other < segment and (old self).expects(other, :burst) {
@@ -137,6 +153,16 @@ pub fn Assembly.end_burst(edit self) {
 pub fn Assembly.store(edit self, segment: u32, start: Int, bytes: [u8]) {
   require bytes.size <= @missing_bytes or not @is_awaited(segment)
 
+  proved require start == @settings.offset(@size, segment)
+    and bytes.size == @settings.length(@size, segment)
+  claim never panics
+  claim has_received(old self, self, segment)
+  claim every sent: List<u8> {
+    if (old self).agrees_with(sent) and bytes == @settings.segment_of(sent, segment) {
+      @agrees_with(sent)
+    }
+  }
+
   if not @mark_arrived(segment, bytes.size) { return }
   end = start + bytes.size
   if end > @reserved_bytes {
@@ -152,15 +178,23 @@ pub fn Assembly.store(edit self, segment: u32, start: Int, bytes: [u8]) {
   }
 }
 
-// Like `store`, for a simulated segment that has no bytes. The first one fetches the whole message.
-pub fn Assembly.store_simulated(edit self, segment: u32, size: Int, fetch: fn() -> List<u8>) {
-  if not @mark_arrived(segment, size) or @reserved_bytes > 0 { return }
+// Simulated segments have no bytes, so once the first has arrived, this fetches the whole message.
+pub fn Assembly.fetch_once(edit self, fetch: fn() -> List<u8>) {
+  claim @size == old @size and @settings == old @settings and @missing_bytes == old @missing_bytes
+  claim every segment: u32 { @status(segment) == (old self).status(segment) }
+
+  if @reserved_bytes > 0 or @missing_bytes == @size { return }
   @payload = fetch()
   @reserved_bytes = @size
 }
 
 pub fn Assembly.into_payload(take self) -> List<u8> {
   require @missing_bytes == 0
+
+  claim never panics
+  claim every sent: List<u8> {
+    if @agrees_with(sent) { result == sent }
+  }
 
   take @payload
 }
@@ -176,16 +210,16 @@ fn Assembly.room_for(self, segment: u32, end: Int) -> u32 {
 }
 
 // Returns false if the segment is a duplicate or was never asked for.
-fn Assembly.mark_arrived(edit self, segment: u32, size: Int) -> Bool {
-  claim result == (old self).is_awaited(segment)
-  claim every other: u32 {
-    @status(other)
-      == if result and other == segment { some(Status.arrived) } else { (old self).status(other) }
-  }
+pub fn Assembly.mark_arrived(edit self, segment: u32, size: Int) -> Bool {
+  proved require if @status(segment) is not none { size == @settings.length(@size, segment) }
+  claim never panics
+  claim result == (old self).is_awaited(segment) and has_received(old self, self, segment)
+  claim @payload == old @payload
 
   if not @is_awaited(segment) { return false }
   @marks.arrive(segment)
   @missing_bytes -= u32(size)
+  @lacking = proof_only(@lacking.with_item_at(segment, 0))
   if not @later_lost.is_empty() { drop_found(edit @later_lost, @marks) }
   true
 }
@@ -222,6 +256,44 @@ pub spec fn Assembly.status(self, segment: u32) -> Status? {
 
 pub spec fn Assembly.expects(self, segment: u32, permit: Permit) -> Bool {
   @status(segment) == expected_by(permit)
+}
+
+// The bytes that have arrived are those of `sent`, and are in their places.
+pub spec fn Assembly.agrees_with(self, sent: [u8]) -> Bool {
+  @payload.size <= @size == sent.size and every at, byte in sent {
+    if @status(u32(at / @settings.segment_size)) == Status.arrived { @payload.get(at) == byte }
+  }
+}
+
+pub spec fn has_same_bytes(before: Assembly, after: Assembly) -> Bool {
+  after.size == before.size
+    and after.settings == before.settings
+    and after.missing_bytes == before.missing_bytes
+    and every sent: List<u8> { after.agrees_with(sent) == before.agrees_with(sent) }
+}
+
+// The segment has now arrived, if it had been asked for, and the others stand as they did.
+pub spec fn has_received(before: Assembly, after: Assembly, segment: u32) -> Bool {
+  after.size == before.size and after.settings == before.settings and every other: u32 {
+    after.status(other)
+      == if other == segment and segment < before.asked_count {
+        some(Status.arrived)
+      } else {
+        before.status(other)
+      }
+  }
+}
+
+spec fn lengths(settings: Settings, size: u32, count: Int) -> [Int] {
+  require count >= 0
+  claim result.size == count and result.sum() == settings.offset(size, count)
+  claim every segment, length in result { length == settings.length(size, segment) }
+
+  if count == 0 {
+    []
+  } else {
+    lengths(settings, size, count - 1) + [settings.length(size, count - 1)]
+  }
 }
 
 // The heap has each lost segment of the later blocks once, and otherwise only some that have

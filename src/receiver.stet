@@ -1,5 +1,7 @@
 // The receiving end. It puts messages together, and paces their senders with grants.
 
+part receiver_rules
+
 import ./assembly { Assembly }
 import ./directory { Position }
 import ./ledger { Grant, Ledger, MessageKey }
@@ -50,7 +52,10 @@ pub type Receiver {
     every key: MessageKey { @has_delivered(key) == (old self).has_delivered(key) }
   }
   claim every slot: Slot {
-    if @in_slot(slot) is some(incoming) { @roster.peer_of(incoming.key.source) == incoming.peer }
+    if @in_slot(slot) is some(incoming) {
+      @roster.peer_of(incoming.key.source) == incoming.peer
+        and incoming.assembly.settings == @settings
+    }
   }
 
 pub fn Receiver.new(address: Address, settings: Settings = Settings {}) -> Receiver {
@@ -75,6 +80,14 @@ pub fn Receiver.pending_count(self) -> Size { @roster.pending_count() }
 // `next_packet` afterward.
 pub fn Receiver.receive(edit self, packet: [u8]) -> Message? fails BadPacket {
   claim if fails { identical(self, old self) }
+
+  claim succeeds
+    == (Header.parse(packet) returns header
+      and (old self).accepts(header, packet.size - header_size))
+  claim if succeeds {
+    stays_true(old self, self, Header.parse(packet), packet[header_size..], result)
+  }
+
   claim if succeeds {
     is_delivered_once(old self, self, key_of(Header.parse(packet)), result)
   }
@@ -92,9 +105,7 @@ pub fn Receiver.receive(edit self, packet: [u8]) -> Message? fails BadPacket {
     return @take_in_whole(header, position, bytes)
   }
 
-  @take_in(header, position, known, (edit assembly, start, _) => {
-    assembly.store(header.segment, start, bytes)
-  })
+  @take_in(header, position, known, bytes)
 }
 
 // Like `receive`, for a simulated packet, which is only a header and is known to be valid. `fetch`
@@ -107,9 +118,16 @@ internal fn Receiver.receive_simulated(
   claim is_delivered_once(old self, self, key_of(header), result)
 
   peer = @roster.find_peer(header.source) else @roster.add_peer(header.source)
-  @take_in(header, peer, @roster.find_slot(peer, key_of(header)), (edit assembly, start, end) => {
-    assembly.store_simulated(header.segment, end - start, fetch)
-  })
+  known = @roster.find_slot(peer, key_of(header))
+  var completed = @take_in(header, peer, known, none)
+  if edit completed is some(message) {
+    if message.payload.is_empty() { message.payload = fetch() }
+  } else if header.kind == :payload
+      and (known else @roster.find_slot(peer, key_of(header))) is some(slot) {
+    occupant(edit @slots, slot).assembly.fetch_once(fetch)
+  }
+
+  completed
 }
 
 fn key_of(header: Header) -> MessageKey { MessageKey { source: header.source, id: header.message } }
@@ -117,6 +135,10 @@ fn key_of(header: Header) -> MessageKey { MessageKey { source: header.source, id
 // A new message that's all in one packet needs no slot.
 fn Receiver.take_in_whole(edit self, header: Header, peer: Position, bytes: [u8]) -> Message? {
   proved require @roster.peer_of(header.source) == peer and @roster.slot_of(key_of(header)) is none
+  proved require header.kind == :payload
+    and bytes.size == header.message_size
+    and @is_consistent(header, bytes.size)
+  claim stays_true(old self, self, header, bytes, result)
   claim is_delivered_once(old self, self, key_of(header), result)
 
   key = key_of(header)
@@ -126,14 +148,17 @@ fn Receiver.take_in_whole(edit self, header: Header, peer: Position, bytes: [u8]
   @deliver(header, bytes)
 }
 
+// A simulated packet has no `bytes`.
 fn Receiver.take_in(
   edit self,
   header: Header,
   peer: Position,
   known: Slot?,
-  store: fn(edit Assembly, Int, Int),
+  bytes: [u8]?,
 ) -> Message? {
   proved require @roster.peer_of(header.source) == peer and @roster.slot_of(key_of(header)) == known
+  proved require if bytes is some(carried) { @is_consistent(header, carried.size) }
+  claim if bytes is some(carried) { stays_true(old self, self, header, carried, result) }
   claim is_delivered_once(old self, self, key_of(header), result)
 
   key = key_of(header)
@@ -155,8 +180,13 @@ fn Receiver.take_in(
 
   match header.kind {
     :payload => {
-      (start, end) = @settings.segment_bounds(header.message_size, header.segment)
-      store(edit incoming.assembly, start, end)
+      (start, end) = @settings.segment_bounds(incoming.assembly.size, header.segment)
+      if bytes is some(carried) {
+        incoming.assembly.store(header.segment, start, carried)
+      } else {
+        _ = incoming.assembly.mark_arrived(header.segment, end - start)
+      }
+
       if incoming.assembly.missing_bytes == 0 {
         Incoming { assembly, .. } = release(edit @slots, edit @roster, edit @scheduler, slot)
         @roster.record(peer, key, :delivered, header.first_active)
@@ -221,6 +251,10 @@ pub fn Receiver.next_deadline(self) -> MonotonicTime? {
 }
 
 fn Receiver.fits(self, header: Header, payload_size: Size, known: Slot?) -> Bool {
+  proved require @roster.slot_of(key_of(header)) == known
+  claim never panics
+  claim result == @is_consistent(header, payload_size)
+
   if header.kind == :declined { return true }  // Its sender no longer knows the message's size.
 
   size = header.message_size
@@ -350,28 +384,4 @@ fn Receiver.sweep(edit self, now: MonotonicTime, discard: fn(take Message)) {
     discard(Message { source: key.source, id: key.id, payload: assembly.abandon() })
     @abandoned_messages += 1
   }
-}
-
-spec fn Receiver.in_slot(self, slot: Slot) -> Incoming? {
-  if slot < @slots.size { @slots[slot] } else { none }
-}
-
-spec fn Receiver.has_delivered(self, key: MessageKey) -> Bool { @roster.delivered.has(key) }
-
-spec fn Receipt.key(self) -> MessageKey { MessageKey { source: @destination, id: @message } }
-
-// A message counts as delivered from the call that returns it, and no later call returns it again.
-spec fn is_delivered_once(
-  before: Receiver,
-  after: Receiver,
-  key: MessageKey,
-  returned: Message?,
-) -> Bool {
-  (if returned is some(message) {
-    message.source == key.source and message.id == key.id and not before.has_delivered(key)
-  })
-    and every other: MessageKey {
-      after.has_delivered(other)
-        == (before.has_delivered(other) or (other == key and returned is not none))
-    }
 }

@@ -1,3 +1,5 @@
+import ./wire { Header }
+
 pub type Count = Int where 1 <= it
 pub type Patience = Int where 2 < it
 pub type Timeout = Duration where it > 0s
@@ -22,6 +24,9 @@ pub data Settings {
 
 // An empty message has one empty segment, so that there's something to send.
 pub fn Settings.segment_count(self, message_size: u32) -> u32 {
+  claim never panics
+  claim (result - 1) * @segment_size < max(1, message_size) <= result * @segment_size
+
   u32(max(1, Int(message_size).ceil_div(@segment_size)))
 }
 
@@ -32,6 +37,39 @@ pub fn Settings.burst_count(self, message_size: u32) -> u32 {
 
 // Returns the offsets in its message at which a segment starts and ends.
 pub fn Settings.segment_bounds(self, message_size: u32, segment: u32) -> (Int, Int) {
+  claim if segment < @segment_count(message_size) {
+    result == (@offset(message_size, segment), @offset(message_size, segment + 1))
+  }
+
   start = Int(segment) * @segment_size
   (start, start + min(@segment_size, Int(message_size) - start))
+}
+
+// How many of a message's bytes come before a segment.
+pub spec fn Settings.offset(self, message_size: Int, segment: Int) -> Int {
+  require message_size >= 0, segment >= 0
+  claim 0 <= result <= message_size
+
+  min(segment * @segment_size, message_size)
+}
+
+pub spec fn Settings.length(self, message_size: Int, segment: Int) -> Int {
+  require message_size >= 0, segment >= 0
+  claim result >= 0
+
+  @offset(message_size, segment + 1) - @offset(message_size, segment)
+}
+
+// The bytes of a message that one of its segments carries.
+pub spec fn Settings.segment_of(self, message: [u8], segment: Int) -> [u8] {
+  require segment >= 0
+
+  message[@offset(message.size, segment)..@offset(message.size, segment + 1)]
+}
+
+// Whether a sender's packet, which has this header and these bytes after it, is true to `message`.
+pub spec fn Settings.is_part_of(self, header: Header, bytes: [u8], message: [u8]) -> Bool {
+  header.kind == :declined
+    or (header.message_size == message.size
+      and (header.kind != :payload or bytes == @segment_of(message, header.segment)))
 }
