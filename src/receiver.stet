@@ -44,6 +44,7 @@ pub type Receiver {
   pub readonly abandoned_messages: Int = 0,
 }
   claim @ledger.limit == @settings.grant_limit
+  claim every method { @settings == old @settings and @address == old @address }
   claim @slots.size <= 1 << 32
   claim every slot: Slot { @in_slot(slot)?.key == @roster.key_in(slot) }
   // No receipt is queued before its message is delivered.
@@ -68,7 +69,7 @@ pub fn Receiver.new(address: Address, settings: Settings = Settings {}) -> Recei
 }
 
 pub fn Receiver.outstanding_grants(self) -> Int {
-  claim result <= @settings.grant_limit
+  claim result == @ledger.outstanding <= @settings.grant_limit
 
   @ledger.outstanding
 }
@@ -90,6 +91,10 @@ pub fn Receiver.receive(edit self, packet: [u8]) -> Message? fails BadPacket {
 
   claim if succeeds {
     is_delivered_once(old self, self, key_of(Header.parse(packet)), result)
+  }
+
+  claim if succeeds {
+    settles_only_its_grant(old @ledger, @ledger, Header.parse(packet))
   }
 
   header = Header.parse(packet)
@@ -116,6 +121,7 @@ internal fn Receiver.receive_simulated(
   fetch: fn() -> List<u8>,
 ) -> Message? {
   claim is_delivered_once(old self, self, key_of(header), result)
+  claim settles_only_its_grant(old @ledger, @ledger, header)
 
   peer = @roster.find_peer(header.source) else @roster.add_peer(header.source)
   known = @roster.find_slot(peer, key_of(header))
@@ -140,6 +146,7 @@ fn Receiver.take_in_whole(edit self, header: Header, peer: Position, bytes: [u8]
     and @is_consistent(header, bytes.size)
   claim stays_true(old self, self, header, bytes, result)
   claim is_delivered_once(old self, self, key_of(header), result)
+  claim settles_only_its_grant(old @ledger, @ledger, header)
 
   key = key_of(header)
   _ = @ledger.settle(header.grant, key, header.segment)
@@ -160,6 +167,7 @@ fn Receiver.take_in(
   proved require if bytes is some(carried) { @is_consistent(header, carried.size) }
   claim if bytes is some(carried) { stays_true(old self, self, header, carried, result) }
   claim is_delivered_once(old self, self, key_of(header), result)
+  claim settles_only_its_grant(old @ledger, @ledger, header)
 
   key = key_of(header)
 
@@ -215,6 +223,22 @@ fn Receiver.take_in(
 // Writes the next receipt or grant into `packet` and returns where it should go, or returns none if
 // there's nothing to send now. Call it whenever the link has room.
 pub fn Receiver.next_packet(edit self, now: MonotonicTime, edit packet: List<u8>) -> Address? {
+  // A grant that's sent is on record, and only those that are overdue have left it.
+  claim every number: u64 {
+    if result is not none
+        and Header.parse(packet).kind == :grant
+        and Header.parse(packet).grant == number {
+      number > (old @ledger).issued()
+        and @ledger.open(number) == grant_of(Header.parse(packet), now + @settings.timeout)
+    } else {
+      stays_unless_overdue(old @ledger, @ledger, number, now)
+    }
+  }
+
+  claim if result is some(destination) {
+    Header.parse(packet) returns sent and sent.destination == destination and @is_fit_to_send(sent)
+  }
+
   @expire(now, (take _message) => {})
   header = try @next_header(now)
   header.write(edit packet)
@@ -223,16 +247,18 @@ pub fn Receiver.next_packet(edit self, now: MonotonicTime, edit packet: List<u8>
 
 // Lets overdue grants lapse, and passes each message that's given up on to `discard`.
 internal fn Receiver.expire(edit self, now: MonotonicTime, discard: fn(take Message)) {
+  claim @ledger.issued() == (old @ledger).issued()
+  claim every number: u64 { stays_unless_overdue(old @ledger, @ledger, number, now) }
+  claim if @ledger.oldest() is some(grant) { grant.deadline > now }
+
   if @ledger.oldest() is some(grant) and grant.deadline <= now { @lapse_grants(now) }
   if now >= @next_sweep { @sweep(now, discard) }
 }
 
 // Returns the next receipt or grant. Call `expire` first.
 internal inline fn Receiver.next_header(edit self, now: MonotonicTime) -> Header? {
-  claim if result is some(sent) and sent.kind != :grant {
-    sent.kind == :receipt
-      and @has_delivered(MessageKey { source: sent.destination, id: sent.message })
-  }
+  claim if result is some(sent) { @is_fit_to_send(sent) }
+  claim records_its_grant(old @ledger, @ledger, result, now + @settings.timeout)
 
   if @receipts.size == 0 { return @next_grant(now) }
   Receipt { destination, message, message_size } = @receipts.pop()
@@ -338,6 +364,8 @@ fn reschedule(edit scheduler: Scheduler, slot: Slot, incoming: Incoming) {
 
 inline fn Receiver.next_grant(edit self, now: MonotonicTime) -> Header? {
   claim @ledger.outstanding == old @ledger.outstanding + Int(result is not none)
+  claim if result is some(sent) { sent.kind == :grant and sent.source == @address }
+  claim records_its_grant(old @ledger, @ledger, result, now + @settings.timeout)
 
   if not @ledger.has_room() { return none }
   slot = try @scheduler.choose()
@@ -360,7 +388,15 @@ inline fn Receiver.next_grant(edit self, now: MonotonicTime) -> Header? {
 }
 
 fn Receiver.lapse_grants(edit self, now: MonotonicTime) {
+  claim @ledger.issued() == (old @ledger).issued()
+  claim every number: u64 { stays_unless_overdue(old @ledger, @ledger, number, now) }
+  claim if @ledger.oldest() is some(grant) { grant.deadline > now }
+
   while @ledger.pop_lapsed(now) is some(grant) {
+    invariant @settings == old @settings and @address == old @address
+    invariant @ledger.issued() == (old @ledger).issued()
+    invariant every number: u64 { stays_unless_overdue(old @ledger, @ledger, number, now) }
+
     @lapsed_grants += 1
     peer = @roster.find_peer(grant.message.source) else panic("a grant goes to a known sender")
 
@@ -376,6 +412,8 @@ fn Receiver.lapse_grants(edit self, now: MonotonicTime) {
 // Frees the messages that nothing has been heard of since the last sweep. Their senders still have
 // them, so one that comes back starts over.
 fn Receiver.sweep(edit self, now: MonotonicTime, discard: fn(take Message)) {
+  claim identical(@ledger, old @ledger)
+
   @next_sweep = now + @settings.timeout * @settings.patience
   for slot in 0..@slots.size {
     edit incoming = @slots[slot] else continue

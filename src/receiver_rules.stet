@@ -66,3 +66,64 @@ spec fn stays_true(
     }
   }
 }
+
+// The message that a grant or a receipt is for.
+spec fn subject_of(sent: Header) -> MessageKey {
+  MessageKey { source: sent.destination, id: sent.message }
+}
+
+spec fn Receiver.is_fit_to_send(self, sent: Header) -> Bool {
+  sent.source == @address
+    and (sent.kind == :grant or (sent.kind == :receipt and @has_delivered(subject_of(sent))))
+}
+
+spec fn grant_of(sent: Header, deadline: MonotonicTime) -> Grant {
+  Grant { message: subject_of(sent), segment: sent.segment, deadline }
+}
+
+// If a grant was sent, it's on record under the next number. Nothing else there has changed.
+spec fn records_its_grant(
+  before: Ledger,
+  after: Ledger,
+  sent: Header?,
+  deadline: MonotonicTime,
+) -> Bool {
+  if sent is some(header) and header.kind == :grant {
+    header.grant == after.issued() == before.issued() + 1 and every number: u64 {
+      after.open(number)
+        == if number == header.grant {
+          some(grant_of(header, deadline))
+        } else {
+          before.open(number)
+        }
+    }
+  } else {
+    identical(after, before)
+  }
+}
+
+// A packet closes the grant whose number, message and segment it has, and no other.
+spec fn settles_only_its_grant(before: Ledger, after: Ledger, header: Header) -> Bool {
+  after.issued() == before.issued() and every number: u64 {
+    after.open(number)
+      == if number == header.grant and answers_a_grant(before, header) {
+        none
+      } else {
+        before.open(number)
+      }
+  }
+}
+
+spec fn answers_a_grant(ledger: Ledger, header: Header) -> Bool {
+  header.kind != :probe and ledger.awaits(header.grant, key_of(header), header.segment)
+}
+
+spec fn stays_unless_overdue(
+  before: Ledger,
+  after: Ledger,
+  number: u64,
+  now: MonotonicTime,
+) -> Bool {
+  after.open(number) == before.open(number)
+    or (after.open(number) is none and before.open(number) is some(grant) and grant.deadline <= now)
+}
