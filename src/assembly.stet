@@ -80,12 +80,7 @@ pub fn Assembly.grant_next(edit self) -> u32 {
   require @wants_grant()
 
   claim never panics
-  claim has_same_bytes(old self, self)
-  claim (old self).status(result) == Status.wanted and @status(result) == Status.granted
-  claim every lower: u32 { lower >= result or (old self).status(lower) != Status.wanted }
-  claim every other: u32 {
-    other == result or @status(other) == (old self).status(other)
-  }
+  claim has_granted(old self, self, result)
 
   if @marks.first_lost() is some(lowest) {
     @marks.grant(lowest)
@@ -270,6 +265,17 @@ pub spec fn has_same_bytes(before: Assembly, after: Assembly) -> Bool {
     and after.settings == before.settings
     and after.missing_bytes == before.missing_bytes
     and every sent: List<u8> { after.agrees_with(sent) == before.agrees_with(sent) }
+}
+
+// The segment was the lowest that was wanted, and is now granted. The others stand as they did.
+pub spec fn has_granted(before: Assembly, after: Assembly, segment: u32) -> Bool {
+  has_same_bytes(before, after)
+    and before.status(segment) == Status.wanted
+    and after.status(segment) == Status.granted
+    and (every lower: u32 { lower >= segment or before.status(lower) != Status.wanted })
+    and every other: u32 {
+      other == segment or after.status(other) == before.status(other)
+    }
 }
 
 // The segment has now arrived, if it had been asked for, and the others stand as they did.

@@ -2,13 +2,13 @@
 
 part receiver_rules
 
-import ./assembly { Assembly }
+import ./assembly { Assembly, has_granted }
 import ./directory { Position }
 import ./ledger { Grant, Ledger, MessageKey }
-import ./ranking { Slot }
+import ./ranking { Entry, Slot }
 import ./ring { Ring }
 import ./roster { Roster, has_same_endings, has_same_others, has_same_peers }
-import ./scheduler { Scheduler }
+import ./scheduler { Scheduler, has_offered }
 import ./settings { Settings }
 import ./wire { Address, BadPacket, Header, Kind, MessageId, header_size, no_grant }
 
@@ -47,6 +47,13 @@ pub type Receiver {
   claim every method { @settings == old @settings and @address == old @address }
   claim @slots.size <= 1 << 32
   claim every slot: Slot { @in_slot(slot)?.key == @roster.key_in(slot) }
+  // The scheduler has just the messages that can use a grant, as they stand now.
+  claim every slot: Slot { @scheduler.offer_of(slot) == offer_for(slot, @in_slot(slot)) }
+  claim @scheduler.oldest_every == @settings.oldest_every
+  claim @scheduler.since_oldest_turn == @ledger.issued() % @settings.oldest_every
+  claim every slot: Slot {
+    if @in_slot(slot) is some(incoming) { incoming.arrival < @arrivals }
+  }
   // No receipt is queued before its message is delivered.
   claim every position in 0..@receipts.size { @has_delivered(@receipts.item(position).key()) }
   claim every method except [receive, receive_simulated, take_in, take_in_whole] {
@@ -258,6 +265,13 @@ internal fn Receiver.expire(edit self, now: MonotonicTime, discard: fn(take Mess
 // Returns the next receipt or grant. Call `expire` first.
 internal inline fn Receiver.next_header(edit self, now: MonotonicTime) -> Header? {
   claim if result is some(sent) { @is_fit_to_send(sent) }
+  claim (result is not none) == (old @receipts.size > 0 or (old self).can_grant())
+  claim if result is some(sent) and sent.kind == :grant {
+    grants_by_the_rules(old self, self, sent)
+  } else {
+    has_same_messages(old self, self)
+  }
+
   claim records_its_grant(old @ledger, @ledger, result, now + @settings.timeout)
 
   if @receipts.size == 0 { return @next_grant(now) }
@@ -267,6 +281,8 @@ internal inline fn Receiver.next_header(edit self, now: MonotonicTime) -> Header
 
 // Whether `next_header` would return one.
 internal fn Receiver.has_packet(self) -> Bool {
+  claim result == (@receipts.size > 0 or @can_grant())
+
   @receipts.size > 0 or (@ledger.has_room() and not @scheduler.is_empty())
 }
 
@@ -346,6 +362,7 @@ fn release(
   claim roster.key_in(slot) is none and roster.slot_of(result.key) is none
   claim has_same_others(old roster, roster, result.key, slot)
   claim has_same_peers(old roster, roster) and has_same_endings(old roster, roster)
+  claim has_offered(old scheduler, scheduler, slot, none)
 
   incoming = slots[slot].take() else panic("only an occupied slot is released")
   scheduler.withdraw(slot)
@@ -355,6 +372,12 @@ fn release(
 
 // This has to follow every change to a message, to keep the scheduler up to date.
 fn reschedule(edit scheduler: Scheduler, slot: Slot, incoming: Incoming) {
+  proved require if scheduler.offer_of(slot) is some(earlier) {
+    earlier.arrival == incoming.arrival
+  }
+
+  claim has_offered(old scheduler, scheduler, slot, offer_for(slot, incoming))
+
   if incoming.assembly.wants_grant() and incoming.standing != :silent {
     scheduler.offer(slot, incoming.assembly.missing_bytes, incoming.arrival)
   } else {
@@ -365,9 +388,17 @@ fn reschedule(edit scheduler: Scheduler, slot: Slot, incoming: Incoming) {
 inline fn Receiver.next_grant(edit self, now: MonotonicTime) -> Header? {
   claim @ledger.outstanding == old @ledger.outstanding + Int(result is not none)
   claim if result is some(sent) { sent.kind == :grant and sent.source == @address }
+  claim (result is not none) == (old self).can_grant()
+  claim if result is some(sent) {
+    grants_by_the_rules(old self, self, sent)
+  } else {
+    has_same_messages(old self, self)
+  }
+
   claim records_its_grant(old @ledger, @ledger, result, now + @settings.timeout)
 
   if not @ledger.has_room() { return none }
+  proof next_turn(@ledger.issued(), @settings.oldest_every)
   slot = try @scheduler.choose()
   edit incoming = occupant(edit @slots, slot)
   segment = incoming.assembly.grant_next()

@@ -127,3 +127,60 @@ spec fn stays_unless_overdue(
   after.open(number) == before.open(number)
     or (after.open(number) is none and before.open(number) is some(grant) and grant.deadline <= now)
 }
+
+spec fn Incoming.can_use_a_grant(self) -> Bool { @standing != :silent and @assembly.wants_grant() }
+
+spec fn Receiver.can_grant(self) -> Bool {
+  @ledger.outstanding < @settings.grant_limit and any slot: Slot {
+    @in_slot(slot) is some(incoming) and incoming.can_use_a_grant()
+  }
+}
+
+// Of every `oldest_every` grants, the last goes to the oldest message that can use one, and the
+// others to the one that lacks the fewest bytes. It's for the lowest segment that the message
+// wants.
+spec fn grants_by_the_rules(before: Receiver, after: Receiver, sent: Header) -> Bool {
+  key = subject_of(sent)
+  is_oldest_turn = sent.grant % before.settings.oldest_every == 0
+  before.unfinished(key) is some(chosen)
+    and chosen.can_use_a_grant()
+    and sent.message_size == chosen.assembly.size
+    and (every slot: Slot {
+      if before.in_slot(slot) is some(rival) and rival.can_use_a_grant() {
+        if is_oldest_turn or chosen.assembly.missing_bytes == rival.assembly.missing_bytes {
+          chosen.arrival <= rival.arrival
+        } else {
+          chosen.assembly.missing_bytes < rival.assembly.missing_bytes
+        }
+      }
+    })
+    and after.unfinished(key) is some(granted)
+    and has_granted(chosen.assembly, granted.assembly, sent.segment)
+    and granted.arrival == chosen.arrival
+    and (granted.standing == :answering) == (chosen.standing == :answering)
+    and changes_only(before, after, key)
+}
+
+spec fn changes_only(before: Receiver, after: Receiver, key: MessageKey) -> Bool {
+  every other: MessageKey {
+    other == key or identical(after.unfinished(other), before.unfinished(other))
+  }
+}
+
+spec fn has_same_messages(before: Receiver, after: Receiver) -> Bool {
+  identical(after.slots, before.slots) and identical(after.roster, before.roster)
+}
+
+spec fn offer_for(slot: Slot, held: Incoming?) -> Entry? {
+  incoming = try held
+  if incoming.can_use_a_grant() {
+    Entry { score: incoming.assembly.missing_bytes, arrival: incoming.arrival, slot }
+  } else {
+    none
+  }
+}
+
+proof fn next_turn(issued: Int, oldest_every: Int) {
+  require issued >= 0, oldest_every >= 1
+  claim (issued % oldest_every + 1) % oldest_every == (issued + 1) % oldest_every
+}

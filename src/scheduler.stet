@@ -1,26 +1,39 @@
 // Chooses the message that gets each grant, among those that want one.
 
-import ./ranking { Entry, Ranking, Slot }
+import ./counters { narrow }
+import ./ranking { Entry, Ranking, Slot, precedes }
 import ./seniority { Seniority }
 import ./settings { Count }
 
 pub type Scheduler {
-  oldest_every: Count,
-  since_oldest_turn: Int = 0,
+  pub readonly oldest_every: Count,
+  pub readonly since_oldest_turn: Int = 0,
   by_remaining: Ranking = Ranking.new(),
   by_age: Seniority = Seniority.new(),
 }
-  claim every slot: Slot {
-    (@by_age.arrival_of(slot) is none) == (@by_remaining.get(slot) is none)
-  }
+  claim 0 <= @since_oldest_turn < @oldest_every
+  claim every slot: Slot { @by_age.arrival_of(slot) == @by_remaining.get(slot)?.arrival }
 
-pub fn Scheduler.new(oldest_every: Count) -> Scheduler { Scheduler { oldest_every } }
+pub fn Scheduler.new(oldest_every: Count) -> Scheduler {
+  claim result.oldest_every == oldest_every and result.since_oldest_turn == 0
+  claim every slot: Slot { result.offer_of(slot) is none }
 
-pub fn Scheduler.is_empty(self) -> Bool { @by_remaining.first() is none }
+  Scheduler { oldest_every }
+}
+
+pub fn Scheduler.is_empty(self) -> Bool {
+  claim result == every slot: Slot { @offer_of(slot) is none }
+
+  @by_remaining.first() is none
+}
 
 // Says that a message wants a grant, or that the bytes it still lacks have changed. `arrival` is
 // its place in the order in which messages were first heard of.
 pub fn Scheduler.offer(edit self, slot: Slot, remaining: u32, arrival: Int) {
+  proved require if @offer_of(slot) is some(earlier) { earlier.arrival == arrival }
+  claim never panics except [narrow]
+  claim has_offered(old self, self, slot, Entry { score: remaining, arrival, slot })
+
   entry = Entry { score: remaining, arrival, slot }
   if @by_remaining.has(slot) {
     @by_remaining.update(entry)
@@ -32,6 +45,9 @@ pub fn Scheduler.offer(edit self, slot: Slot, remaining: u32, arrival: Int) {
 
 // Says that a message wants no grant for now.
 pub fn Scheduler.withdraw(edit self, slot: Slot) {
+  claim never panics except [narrow]
+  claim has_offered(old self, self, slot, none)
+
   if not @by_remaining.has(slot) { return }
   @by_remaining.remove(slot)
   @by_age.remove(slot)
@@ -39,9 +55,38 @@ pub fn Scheduler.withdraw(edit self, slot: Slot) {
 
 // Returns the message that's closest to finishing, or on every `oldest_every`th turn, the oldest.
 pub fn Scheduler.choose(edit self) -> Slot? {
+  claim never panics
+  claim @oldest_every == old @oldest_every
+  claim every slot: Slot { @offer_of(slot) == (old self).offer_of(slot) }
+  claim @since_oldest_turn == (old @since_oldest_turn + Int(result is not none)) % @oldest_every
+  claim if result is some(slot) { @offer_of(slot) is not none }
+  claim every other: Slot {
+    if @offer_of(other) is some(rival) {
+      result is some(slot)
+        and @offer_of(slot) is some(chosen)
+        and if @since_oldest_turn == 0 {
+          chosen.arrival <= rival.arrival
+        } else {
+          not precedes(rival, chosen)
+        }
+    }
+  }
+
   closest = try @by_remaining.first()
   @since_oldest_turn += 1
   if @since_oldest_turn < @oldest_every { return closest.slot }
   @since_oldest_turn = 0
   @by_age.oldest()
+}
+
+// What was last offered for a slot, unless it has been withdrawn.
+pub spec fn Scheduler.offer_of(self, slot: Slot) -> Entry? { @by_remaining.get(slot) }
+
+// This slot now has this offer, and nothing else has changed.
+pub spec fn has_offered(before: Scheduler, after: Scheduler, slot: Slot, offer: Entry?) -> Bool {
+  after.oldest_every == before.oldest_every
+    and after.since_oldest_turn == before.since_oldest_turn
+    and every other: Slot {
+      after.offer_of(other) == if other == slot { offer } else { before.offer_of(other) }
+    }
 }
