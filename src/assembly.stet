@@ -43,14 +43,7 @@ pub fn Assembly.new(size: u32, settings: Settings) -> Assembly {
   claim result.size == size and result.missing_bytes == size and result.settings == settings
   claim every sent: List<u8> { result.agrees_with(sent) == (sent.size == size) }
   claim every segment: u32 {
-    result.status(segment)
-      == if segment < settings.burst_count(size) {
-        some(Status.in_burst)
-      } else if segment < settings.segment_count(size) {
-        some(Status.wanted)
-      } else {
-        none
-      }
+    result.status(segment) == opening_status(settings, size, segment)
   }
 
   burst_count = settings.burst_count(size)
@@ -246,6 +239,17 @@ pub spec fn Assembly.status(self, segment: u32) -> Status? {
     Status.wanted
   } else {
     none
+  }
+}
+
+// Where a segment stands when its message is first heard of.
+pub spec fn opening_status(settings: Settings, size: u32, segment: u32) -> Status? {
+  if segment >= settings.segment_count(size) {
+    none
+  } else if segment < settings.burst_segments {
+    Status.in_burst
+  } else {
+    Status.wanted
   }
 }
 

@@ -39,6 +39,9 @@ pub fn Ledger.issue(edit self, grant: Grant) -> u64 {
 
   claim never panics except [number_after]
   claim @outstanding == old @outstanding + 1 and @limit == old @limit
+  claim @awaits(result, grant.message, grant.segment)
+    and @has_grant_for(grant.message, grant.segment)
+  claim keeps_other_grants(old self, self, grant.message, grant.segment)
   claim result == @issued() == (old self).issued() + 1 and (old self).open(result) is none
   claim every number: u64 {
     @open(number) == if number == result { some(grant) } else { (old self).open(number) }
@@ -55,6 +58,12 @@ pub fn Ledger.issue(edit self, grant: Grant) -> u64 {
 pub fn Ledger.settle(edit self, number: u64, message: MessageKey, segment: u32) -> Bool {
   claim never panics except [number_after]
   claim result == (old self).awaits(number, message, segment)
+  claim if result {
+    keeps_other_grants(old self, self, message, segment)
+  } else {
+    identical(self, old self)
+  }
+
   claim @outstanding == old @outstanding - Int(result)
   claim @limit == old @limit and @issued() == (old self).issued()
   claim every other: u64 {
@@ -91,6 +100,12 @@ pub fn Ledger.pop_lapsed(edit self, now: MonotonicTime) -> Grant? {
       none
     }
 
+  claim if result is some(lapsed) {
+    keeps_other_grants(old self, self, lapsed.message, lapsed.segment)
+  } else {
+    identical(self, old self)
+  }
+
   claim @outstanding == old @outstanding - Int(result is not none)
   claim @limit == old @limit and @issued() == (old self).issued()
   claim every number: u64 {
@@ -117,6 +132,28 @@ pub spec fn Ledger.open(self, number: u64) -> Grant? {
 
 pub spec fn Ledger.awaits(self, number: u64, message: MessageKey, segment: u32) -> Bool {
   @open(number) is some(grant) and grant.message == message and grant.segment == segment
+}
+
+pub spec fn Ledger.has_grant_for(self, message: MessageKey, segment: u32) -> Bool {
+  opaque
+  any number: u64 { @awaits(number, message, segment) }
+}
+
+// Every segment that had a grant still has one, except perhaps for this one.
+spec fn keeps_other_grants(
+  before: Ledger,
+  after: Ledger,
+  message: MessageKey,
+  segment: u32,
+) -> Bool {
+  every other: MessageKey {
+    every other_segment: u32 {
+      if before.has_grant_for(other, other_segment)
+          and (other != message or other_segment != segment) {
+        after.has_grant_for(other, other_segment)
+      }
+    }
+  }
 }
 
 // How many grants there have been, which is also the latest one's number.

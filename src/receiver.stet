@@ -2,9 +2,10 @@
 
 part receiver_rules
 
-import ./assembly { Assembly, has_granted }
+import ./assembly { Assembly, has_granted, has_same_bytes, opening_status }
 import ./directory { Position }
 import ./ledger { Grant, Ledger, MessageKey }
+import ./marks { Status }
 import ./ranking { Entry, Slot }
 import ./ring { Ring }
 import ./roster { Roster, has_same_endings, has_same_others, has_same_peers }
@@ -53,6 +54,10 @@ pub type Receiver {
   claim @scheduler.since_oldest_turn == @ledger.issued() % @settings.oldest_every
   claim every slot: Slot {
     if @in_slot(slot) is some(incoming) { incoming.arrival < @arrivals }
+  }
+  // A segment waits for a grant's answer only while that grant is outstanding.
+  claim every slot: Slot {
+    if @in_slot(slot) is some(incoming) { incoming.is_covered_by(@ledger) }
   }
   // No receipt is queued before its message is delivered.
   claim every position in 0..@receipts.size { @has_delivered(@receipts.item(position).key()) }
@@ -104,6 +109,10 @@ pub fn Receiver.receive(edit self, packet: [u8]) -> Message? fails BadPacket {
     settles_only_its_grant(old @ledger, @ledger, Header.parse(packet))
   }
 
+  claim if succeeds {
+    takes_note(old self, self, Header.parse(packet), result is not none)
+  }
+
   header = Header.parse(packet)
   bytes = packet[header_size..]
   if header.destination != @address or header.kind.is_for_sender { fail :misdirected }
@@ -129,15 +138,20 @@ internal fn Receiver.receive_simulated(
 ) -> Message? {
   claim is_delivered_once(old self, self, key_of(header), result)
   claim settles_only_its_grant(old @ledger, @ledger, header)
+  claim takes_note(old self, self, header, result is not none)
 
   peer = @roster.find_peer(header.source) else @roster.add_peer(header.source)
+  prove changes_only(old self, self, key_of(header))
   known = @roster.find_slot(peer, key_of(header))
   var completed = @take_in(header, peer, known, none)
+  prove changes_only(old self, self, key_of(header))
+  spec heard = self
   if edit completed is some(message) {
     if message.payload.is_empty() { message.payload = fetch() }
   } else if header.kind == :payload
       and (known else @roster.find_slot(peer, key_of(header))) is some(slot) {
     occupant(edit @slots, slot).assembly.fetch_once(fetch)
+    proof only_its_slot_changes(heard, self, key_of(header), slot)
   }
 
   completed
@@ -154,6 +168,7 @@ fn Receiver.take_in_whole(edit self, header: Header, peer: Position, bytes: [u8]
   claim stays_true(old self, self, header, bytes, result)
   claim is_delivered_once(old self, self, key_of(header), result)
   claim settles_only_its_grant(old @ledger, @ledger, header)
+  claim takes_note(old self, self, header, result is not none)
 
   key = key_of(header)
   _ = @ledger.settle(header.grant, key, header.segment)
@@ -175,56 +190,43 @@ fn Receiver.take_in(
   claim if bytes is some(carried) { stays_true(old self, self, header, carried, result) }
   claim is_delivered_once(old self, self, key_of(header), result)
   claim settles_only_its_grant(old @ledger, @ledger, header)
+  claim takes_note(old self, self, header, result is not none)
 
   key = key_of(header)
 
   // A grant is settled even if its message has ended, as it may have if a segment came twice.
   is_answer = header.kind != :probe and @ledger.settle(header.grant, key, header.segment)
+  prove every other: Slot {
+    if (old self).in_slot(other) is some(held) and known != other {
+      held.key != key and held.is_covered_by(@ledger)
+    }
+  }
+
   slot = known else {
     if @turn_away_if_ended(header, peer) { return none }
-    admitted = @roster.admit(peer, key)
-    assembly = Assembly.new(header.message_size, @settings)
-    @slots.grow_to(Int(admitted) + 1, none)
-    @slots[admitted] = Incoming { key, peer, arrival: @arrivals, assembly }
+    arrival = @arrivals
     @arrivals += 1
-    admitted
+    assembly = Assembly.new(header.message_size, @settings)
+    admit(edit @slots, edit @roster, Incoming { key, peer, arrival, assembly })
   }
 
   edit incoming = occupant(edit @slots, slot)
-  incoming.hear(header.kind)
+  prove incoming.is_covered_by(old @ledger) and incoming.key == key
+  incoming.hear(header, is_answer, bytes, @settings)
+  prove if is_answer { header.grant != no_grant }
+  prove header.kind == :declined or incoming.is_covered_by(@ledger)
 
-  match header.kind {
-    :payload => {
-      (start, end) = @settings.segment_bounds(incoming.assembly.size, header.segment)
-      if bytes is some(carried) {
-        incoming.assembly.store(header.segment, start, carried)
-      } else {
-        _ = incoming.assembly.mark_arrived(header.segment, end - start)
-      }
-
-      if incoming.assembly.missing_bytes == 0 {
-        Incoming { assembly, .. } = release(edit @slots, edit @roster, edit @scheduler, slot)
-        @roster.record(peer, key, :delivered, header.first_active)
-        return @deliver(header, assembly.into_payload())
-      }
-    }
-    :trimmed => if header.grant == no_grant {
-      incoming.assembly.mark_lost(header.segment, :burst)
-    } else if is_answer {
-      incoming.assembly.mark_lost(header.segment, :grant)
-    }
-    // A probe leaves at least a timeout after the burst, so no more of that is coming.
-    :probe => incoming.assembly.end_burst()
-    :declined => {
-      _ = release(edit @slots, edit @roster, edit @scheduler, slot)
-      @roster.record(peer, key, :declined, header.first_active)
-      return none
-    }
-    :grant | :receipt | :returned => panic("a sender's packet was refused above")
+  is_complete = header.kind == :payload and incoming.assembly.missing_bytes == 0
+  if not is_complete and header.kind != :declined {
+    reschedule(edit @scheduler, slot, incoming)
+    proof only_its_slot_changes(old self, self, key, slot)
+    return none
   }
 
-  reschedule(edit @scheduler, slot, incoming)
-  none
+  Incoming { assembly, .. } = release(edit @slots, edit @roster, edit @scheduler, slot)
+  @roster.record(peer, key, if is_complete { :delivered } else { :declined }, header.first_active)
+  proof only_its_slot_changes(old self, self, key, slot)
+  if is_complete { @deliver(header, assembly.into_payload()) } else { none }
 }
 
 // Writes the next receipt or grant into `packet` and returns where it should go, or returns none if
@@ -242,6 +244,16 @@ pub fn Receiver.next_packet(edit self, now: MonotonicTime, edit packet: List<u8>
     }
   }
 
+  // It lets time pass, and then sends by the rules.
+  claim any aged: Receiver {
+    has_aged(old self, aged, now, is_sweep: now >= old @next_sweep)
+      and sends_by_the_rules(
+        aged,
+        self,
+        if result is none { none } else { some(Header.parse(packet)) },
+      )
+  }
+
   claim if result is some(destination) {
     Header.parse(packet) returns sent and sent.destination == destination and @is_fit_to_send(sent)
   }
@@ -257,6 +269,7 @@ internal fn Receiver.expire(edit self, now: MonotonicTime, discard: fn(take Mess
   claim @ledger.issued() == (old @ledger).issued()
   claim every number: u64 { stays_unless_overdue(old @ledger, @ledger, number, now) }
   claim if @ledger.oldest() is some(grant) { grant.deadline > now }
+  claim has_aged(old self, self, now, is_sweep: now >= old @next_sweep)
 
   if @ledger.oldest() is some(grant) and grant.deadline <= now { @lapse_grants(now) }
   if now >= @next_sweep { @sweep(now, discard) }
@@ -265,13 +278,7 @@ internal fn Receiver.expire(edit self, now: MonotonicTime, discard: fn(take Mess
 // Returns the next receipt or grant. Call `expire` first.
 internal inline fn Receiver.next_header(edit self, now: MonotonicTime) -> Header? {
   claim if result is some(sent) { @is_fit_to_send(sent) }
-  claim (result is not none) == (old @receipts.size > 0 or (old self).can_grant())
-  claim if result is some(sent) and sent.kind == :grant {
-    grants_by_the_rules(old self, self, sent)
-  } else {
-    has_same_messages(old self, self)
-  }
-
+  claim sends_by_the_rules(old self, self, result)
   claim records_its_grant(old @ledger, @ledger, result, now + @settings.timeout)
 
   if @receipts.size == 0 { return @next_grant(now) }
@@ -307,12 +314,64 @@ fn Receiver.fits(self, header: Header, payload_size: Size, known: Slot?) -> Bool
   header.kind != :payload or payload_size == end - start
 }
 
-fn Incoming.hear(edit self, kind: Kind) {
+inline fn Incoming.hear(
+  edit self,
+  header: Header,
+  is_answer: Bool,
+  bytes: [u8]?,
+  settings: Settings,
+) {
+  proved require @assembly.settings == settings
+  proved require if bytes is some(carried) and header.kind == :payload {
+    header.segment < settings.segment_count(@assembly.size)
+      and carried.size == settings.length(@assembly.size, header.segment)
+  }
+
+  claim @assembly.size == old @assembly.size and @assembly.settings == settings
+  claim @is_heard_since_sweep and @standing == standing_after(old @standing, header.kind)
+  claim every segment: u32 {
+    may_become(
+      (old @assembly).status(segment),
+      @assembly.status(segment),
+      header,
+      segment,
+      is_answer,
+    )
+  }
+
+  claim every sent: List<u8> {
+    if (old @assembly).agrees_with(sent)
+        and bytes is some(carried)
+        and settings.is_part_of(header, carried, sent) {
+      @assembly.agrees_with(sent)
+    }
+  }
+
   @is_heard_since_sweep = true
-  if kind != :probe {
+  if header.kind != :probe {
     @standing = :answering
   } else if @standing == :silent {
     @standing = :on_trial
+  }
+
+  match header.kind {
+    :payload => {
+      (start, end) = settings.segment_bounds(@assembly.size, header.segment)
+      if bytes is some(carried) {
+        @assembly.store(header.segment, start, carried)
+      } else {
+        _ = @assembly.mark_arrived(header.segment, end - start)
+      }
+    }
+    :trimmed => if header.grant == no_grant {
+      @assembly.mark_lost(header.segment, :burst)
+    } else if is_answer {
+      @assembly.mark_lost(header.segment, :grant)
+    }
+    // A probe leaves at least a timeout after the burst, so no more of that is coming.
+    :probe => @assembly.end_burst()
+    :declined => {}
+    :grant | :receipt | :returned => panic("a sender's packet is refused before this")
   }
 }
 
@@ -334,6 +393,8 @@ fn Receiver.turn_away_if_ended(edit self, header: Header, peer: Position) -> Boo
 
 fn Receiver.deliver(edit self, last: Header, take payload: List<u8>) -> Message {
   proved require @has_delivered(key_of(last))
+  claim result.source == last.source and result.id == last.message and result.payload == payload
+  claim identical(self, Receiver { ..old self, receipts: @receipts })
 
   @queue_receipt(last)
   Message { source: last.source, id: last.message, payload }
@@ -345,6 +406,27 @@ fn Receiver.queue_receipt(edit self, heard: Header) {
 
   Header { source: destination, message, message_size, .. } = heard
   @receipts.push(Receipt { destination, message, message_size })
+}
+
+inline fn admit(edit slots: List<Incoming?>, edit roster: Roster, take incoming: Incoming) -> Slot {
+  spec key = (old incoming).key
+  proved require roster.peer_of(key.source) == incoming.peer
+    and roster.slot_of(key) is none
+    and not roster.has_ended(key)
+  claim (old roster).key_in(result) is none
+    and roster.key_in(result) == key
+    and roster.slot_of(key) == result
+  claim has_same_others(old roster, roster, key, result)
+  claim has_same_peers(old roster, roster) and has_same_endings(old roster, roster)
+  claim slots.size == max(old slots.size, result + 1) and identical(slots[result], some(incoming))
+  claim every other: Slot {
+    other == result or identical(held_in(slots, other), held_in(old slots, other))
+  }
+
+  slot = roster.admit(incoming.peer, incoming.key)
+  slots.grow_to(Int(slot) + 1, none)
+  slots[slot] = incoming
+  slot
 }
 
 fn release(
@@ -422,10 +504,12 @@ fn Receiver.lapse_grants(edit self, now: MonotonicTime) {
   claim @ledger.issued() == (old @ledger).issued()
   claim every number: u64 { stays_unless_overdue(old @ledger, @ledger, number, now) }
   claim if @ledger.oldest() is some(grant) { grant.deadline > now }
+  claim has_aged(old self, self, now, is_sweep: false)
 
   while @ledger.pop_lapsed(now) is some(grant) {
     invariant @settings == old @settings and @address == old @address
     invariant @ledger.issued() == (old @ledger).issued()
+    invariant has_aged(old self, self, now, is_sweep: false) and identical(@roster, old @roster)
     invariant every number: u64 { stays_unless_overdue(old @ledger, @ledger, number, now) }
 
     @lapsed_grants += 1
@@ -443,10 +527,13 @@ fn Receiver.lapse_grants(edit self, now: MonotonicTime) {
 // Frees the messages that nothing has been heard of since the last sweep. Their senders still have
 // them, so one that comes back starts over.
 fn Receiver.sweep(edit self, now: MonotonicTime, discard: fn(take Message)) {
-  claim identical(@ledger, old @ledger)
+  claim identical(@ledger, old @ledger) and has_swept(old self, self)
 
   @next_sweep = now + @settings.timeout * @settings.patience
   for slot in 0..@slots.size {
+    invariant identical(@ledger, old @ledger) and has_swept(old self, self)
+    invariant @slots.size == old @slots.size and identical(@slots[slot..], (old @slots)[slot..])
+
     edit incoming = @slots[slot] else continue
     if replace(edit incoming.is_heard_since_sweep, false) { continue }
     Incoming { key, assembly, .. } = release(edit @slots, edit @roster, edit @scheduler, u32(slot))

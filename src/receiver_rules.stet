@@ -2,8 +2,10 @@
 
 part of receiver
 
-spec fn Receiver.in_slot(self, slot: Slot) -> Incoming? {
-  if slot < @slots.size { @slots[slot] } else { none }
+spec fn Receiver.in_slot(self, slot: Slot) -> Incoming? { held_in(@slots, slot) }
+
+spec fn held_in(slots: [Incoming?], slot: Slot) -> Incoming? {
+  if slot < slots.size { slots[slot] } else { none }
 }
 
 spec fn Receiver.has_delivered(self, key: MessageKey) -> Bool { @roster.delivered.has(key) }
@@ -128,12 +130,29 @@ spec fn stays_unless_overdue(
     or (after.open(number) is none and before.open(number) is some(grant) and grant.deadline <= now)
 }
 
+// Each segment that's marked as granted has a grant in this ledger.
+spec fn Incoming.is_covered_by(self, ledger: Ledger) -> Bool {
+  every segment: u32 {
+    @assembly.status(segment) != Status.granted or ledger.has_grant_for(@key, segment)
+  }
+}
+
 spec fn Incoming.can_use_a_grant(self) -> Bool { @standing != :silent and @assembly.wants_grant() }
 
 spec fn Receiver.can_grant(self) -> Bool {
   @ledger.outstanding < @settings.grant_limit and any slot: Slot {
     @in_slot(slot) is some(incoming) and incoming.can_use_a_grant()
   }
+}
+
+// Something is sent if anything can be, and only a grant changes a message.
+spec fn sends_by_the_rules(before: Receiver, after: Receiver, sent: Header?) -> Bool {
+  (sent is not none) == (before.receipts.size > 0 or before.can_grant())
+    and if sent is some(header) and header.kind == :grant {
+      grants_by_the_rules(before, after, header)
+    } else {
+      has_same_messages(before, after)
+    }
 }
 
 // Of every `oldest_every` grants, the last goes to the oldest message that can use one, and the
@@ -158,7 +177,124 @@ spec fn grants_by_the_rules(before: Receiver, after: Receiver, sent: Header) -> 
     and has_granted(chosen.assembly, granted.assembly, sent.segment)
     and granted.arrival == chosen.arrival
     and (granted.standing == :answering) == (chosen.standing == :answering)
+    and granted.is_heard_since_sweep == chosen.is_heard_since_sweep
     and changes_only(before, after, key)
+    and identical(after.roster, before.roster)
+}
+
+// What a packet does to its own message. It leaves every other as it was.
+spec fn takes_note(before: Receiver, after: Receiver, header: Header, is_delivered: Bool) -> Bool {
+  key = key_of(header)
+  is_stale = before.unfinished(key) is none and before.roster.has_ended(key)
+  is_ending = not is_stale and (is_delivered or header.kind == :declined)
+  changes_only(before, after, key)
+    and (if is_delivered { header.kind == :payload and not is_stale })
+    and (every other: MessageKey {
+      is_passed = other == key or (other.source == key.source and other.id < header.first_active)
+      after.roster.has_ended(other) == (before.roster.has_ended(other) or (is_ending and is_passed))
+    })
+    and if is_stale or is_ending {
+      after.unfinished(key) is none
+    } else {
+      after.unfinished(key) is some(incoming) and has_heard(before, header, incoming)
+    }
+}
+
+// What's known of a message that this packet has left unfinished.
+spec fn has_heard(before: Receiver, header: Header, incoming: Incoming) -> Bool {
+  earlier = before.unfinished(key_of(header))
+  incoming.arrival == (earlier?.arrival else before.arrivals)
+    and incoming.is_heard_since_sweep
+    and incoming.standing == standing_after(earlier?.standing else :answering, header.kind)
+    and (header.kind != :payload or incoming.assembly.missing_bytes > 0)
+    and every segment: u32 {
+      was = if earlier is some(known) {
+        known.assembly.status(segment)
+      } else {
+        opening_status(before.settings, header.message_size, segment)
+      }
+
+      may_become(
+        was,
+        incoming.assembly.status(segment),
+        header,
+        segment,
+        answers_a_grant(before.ledger, header),
+      )
+    }
+}
+
+// Any packet lets its message have a grant again, but a probe allows just one.
+spec fn standing_after(was: Standing, kind: Kind) -> Standing {
+  if kind == :probe and was != :answering { :on_trial } else { :answering }
+}
+
+// How a packet may change one segment of its message.
+spec fn may_become(
+  was: Status?,
+  now: Status?,
+  header: Header,
+  segment: u32,
+  is_answer: Bool,
+) -> Bool {
+  is_named = segment == header.segment
+  is_expected_copy = if header.grant == no_grant {
+    was == Status.in_burst
+  } else {
+    is_answer and was == Status.granted
+  }
+
+  if header.kind == :trimmed and is_named and is_expected_copy {
+    now == Status.wanted
+  } else if header.kind == :probe and was == Status.in_burst {
+    now == Status.wanted
+  } else if header.kind == :payload and is_named and was is not none {
+    // A payload that was never asked for is ignored.
+    now == Status.arrived or now == was == Status.wanted
+  } else {
+    now == was
+  }
+}
+
+// All that time can do to a message is to make it want the segments whose grants are overdue, or to
+// free it at a sweep if it hasn't been heard of since the one before.
+spec fn has_aged(before: Receiver, after: Receiver, now: MonotonicTime, is_sweep: Bool) -> Bool {
+  has_same_endings(before.roster, after.roster) and every key: MessageKey {
+    match (before.unfinished(key), after.unfinished(key)) {
+      (none, later) => later is none
+      (some(was), none) => is_sweep and not was.is_heard_since_sweep
+      (some(was), some(later)) => has_same_bytes(was.assembly, later.assembly)
+        and later.arrival == was.arrival
+        and (later.is_heard_since_sweep == was.is_heard_since_sweep or is_sweep)
+        and (later.standing == was.standing
+          or (later.standing == :on_trial
+            and was.standing == :answering
+            and has_overdue(before.ledger, key, now)))
+        and every segment: u32 {
+          later.assembly.status(segment) == was.assembly.status(segment)
+            or (was.assembly.status(segment) == Status.granted
+              and later.assembly.status(segment) == Status.wanted
+              and has_overdue(before.ledger, key, now))
+        }
+    }
+  }
+}
+
+spec fn has_overdue(ledger: Ledger, key: MessageKey, now: MonotonicTime) -> Bool {
+  any number: u64 {
+    ledger.open(number) is some(grant) and grant.message == key and grant.deadline <= now
+  }
+}
+
+spec fn has_swept(before: Receiver, after: Receiver) -> Bool {
+  has_same_endings(before.roster, after.roster) and every key: MessageKey {
+    match (before.unfinished(key), after.unfinished(key)) {
+      (none, later) => later is none
+      (some(was), none) => not was.is_heard_since_sweep
+      (some(was), some(later)) =>
+        identical(later, Incoming { ..was, is_heard_since_sweep: later.is_heard_since_sweep })
+    }
+  }
 }
 
 spec fn changes_only(before: Receiver, after: Receiver, key: MessageKey) -> Bool {
@@ -183,4 +319,14 @@ spec fn offer_for(slot: Slot, held: Incoming?) -> Entry? {
 proof fn next_turn(issued: Int, oldest_every: Int) {
   require issued >= 0, oldest_every >= 1
   claim (issued % oldest_every + 1) % oldest_every == (issued + 1) % oldest_every
+}
+
+proof fn only_its_slot_changes(before: Receiver, after: Receiver, key: MessageKey, slot: Slot) {
+  require has_same_others(before.roster, after.roster, key, slot)
+  require before.roster.key_in(slot) is none or before.roster.key_in(slot) == key
+  require every other: Slot {
+    other == slot or identical(after.in_slot(other), before.in_slot(other))
+  }
+
+  claim changes_only(before, after, key)
 }
