@@ -166,7 +166,18 @@ pub fn Assembly.store(edit self, segment: u32, start: Int, bytes: [u8]) {
   }
 }
 
-// Simulated segments have no bytes, so once the first has arrived, this fetches the whole message.
+// Like `store`, for a simulated segment, which has no bytes.
+pub fn Assembly.store_simulated(edit self, segment: u32, settings: Settings) {
+  proved require settings == @settings
+  claim never panics
+  claim has_received(old self, self, segment)
+
+  if segment >= @segment_count { return }
+  (start, end) = settings.segment_bounds(@size, segment)
+  _ = @mark_arrived(segment, end - start)
+}
+
+// Fetches the whole of a simulated message, once its first segment has arrived.
 pub fn Assembly.fetch_once(edit self, fetch: fn() -> List<u8>) {
   claim @size == old @size and @settings == old @settings and @missing_bytes == old @missing_bytes
   claim every segment: u32 { @status(segment) == (old self).status(segment) }
@@ -198,7 +209,7 @@ fn Assembly.room_for(self, segment: u32, end: Int) -> u32 {
 }
 
 // Returns false if the segment is a duplicate or was never asked for.
-pub fn Assembly.mark_arrived(edit self, segment: u32, size: Int) -> Bool {
+fn Assembly.mark_arrived(edit self, segment: u32, size: Int) -> Bool {
   proved require if @status(segment) is not none { size == @settings.length(@size, segment) }
   claim never panics
   claim result == (old self).is_awaited(segment) and has_received(old self, self, segment)

@@ -3,6 +3,7 @@
 part receiver_rules
 
 import ./assembly { Assembly, has_granted, has_same_bytes, opening_status }
+import ./counters { narrow, number_after, plus_one }
 import ./directory { Position }
 import ./ledger { Grant, Ledger, MessageKey }
 import ./marks { Status }
@@ -59,6 +60,9 @@ pub type Receiver {
   claim every slot: Slot {
     if @in_slot(slot) is some(incoming) { incoming.is_covered_by(@ledger) }
   }
+  claim every number: u64 {
+    if @ledger.open(number) is some(grant) { @roster.peer_of(grant.message.source) is not none }
+  }
   // No receipt is queued before its message is delivered.
   claim every position in 0..@receipts.size { @has_delivered(@receipts.item(position).key()) }
   claim every method except [receive, receive_simulated, take_in, take_in_whole] {
@@ -92,6 +96,7 @@ pub fn Receiver.pending_count(self) -> Size { @roster.pending_count() }
 // Takes in a packet from the network, and returns the message that it completes, if any. Call
 // `next_packet` afterward.
 pub fn Receiver.receive(edit self, packet: [u8]) -> Message? fails BadPacket {
+  claim never panics except [narrow, number_after, plus_one]
   claim if fails { identical(self, old self) }
 
   claim succeeds
@@ -136,6 +141,7 @@ internal fn Receiver.receive_simulated(
   header: Header,
   fetch: fn() -> List<u8>,
 ) -> Message? {
+  proved require not header.kind.is_for_sender
   claim is_delivered_once(old self, self, key_of(header), result)
   claim settles_only_its_grant(old @ledger, @ledger, header)
   claim takes_note(old self, self, header, result is not none)
@@ -165,6 +171,7 @@ fn Receiver.take_in_whole(edit self, header: Header, peer: Position, bytes: [u8]
   proved require header.kind == :payload
     and bytes.size == header.message_size
     and @is_consistent(header, bytes.size)
+  claim never panics except [number_after]
   claim stays_true(old self, self, header, bytes, result)
   claim is_delivered_once(old self, self, key_of(header), result)
   claim settles_only_its_grant(old @ledger, @ledger, header)
@@ -187,6 +194,8 @@ fn Receiver.take_in(
 ) -> Message? {
   proved require @roster.peer_of(header.source) == peer and @roster.slot_of(key_of(header)) == known
   proved require if bytes is some(carried) { @is_consistent(header, carried.size) }
+  proved require not header.kind.is_for_sender
+  claim never panics except [narrow, number_after, plus_one]
   claim if bytes is some(carried) { stays_true(old self, self, header, carried, result) }
   claim is_delivered_once(old self, self, key_of(header), result)
   claim settles_only_its_grant(old @ledger, @ledger, header)
@@ -205,7 +214,7 @@ fn Receiver.take_in(
   slot = known else {
     if @turn_away_if_ended(header, peer) { return none }
     arrival = @arrivals
-    @arrivals += 1
+    @arrivals = plus_one(@arrivals)
     assembly = Assembly.new(header.message_size, @settings)
     admit(edit @slots, edit @roster, Incoming { key, peer, arrival, assembly })
   }
@@ -232,6 +241,8 @@ fn Receiver.take_in(
 // Writes the next receipt or grant into `packet` and returns where it should go, or returns none if
 // there's nothing to send now. Call it whenever the link has room.
 pub fn Receiver.next_packet(edit self, now: MonotonicTime, edit packet: List<u8>) -> Address? {
+  claim never panics except [narrow, number_after, plus_one]
+
   // A grant that's sent is on record, and only those that are overdue have left it.
   claim every number: u64 {
     if result is not none
@@ -277,6 +288,7 @@ internal fn Receiver.expire(edit self, now: MonotonicTime, discard: fn(take Mess
 
 // Returns the next receipt or grant. Call `expire` first.
 internal inline fn Receiver.next_header(edit self, now: MonotonicTime) -> Header? {
+  claim never panics except [narrow, number_after]
   claim if result is some(sent) { @is_fit_to_send(sent) }
   claim sends_by_the_rules(old self, self, result)
   claim records_its_grant(old @ledger, @ledger, result, now + @settings.timeout)
@@ -295,6 +307,8 @@ internal fn Receiver.has_packet(self) -> Bool {
 
 // Once `next_packet` has returned none, this is when to call it again if no packet arrives first.
 pub fn Receiver.next_deadline(self) -> MonotonicTime? {
+  claim never panics
+
   if @ledger.oldest() is some(grant) { return min(grant.deadline, @next_sweep) }
   if @pending_count() == 0 { none } else { @next_sweep }
 }
@@ -327,6 +341,8 @@ inline fn Incoming.hear(
       and carried.size == settings.length(@assembly.size, header.segment)
   }
 
+  proved require not header.kind.is_for_sender
+  claim never panics
   claim @assembly.size == old @assembly.size and @assembly.settings == settings
   claim @is_heard_since_sweep and @standing == standing_after(old @standing, header.kind)
   claim every segment: u32 {
@@ -355,13 +371,11 @@ inline fn Incoming.hear(
   }
 
   match header.kind {
-    :payload => {
-      (start, end) = settings.segment_bounds(@assembly.size, header.segment)
-      if bytes is some(carried) {
-        @assembly.store(header.segment, start, carried)
-      } else {
-        _ = @assembly.mark_arrived(header.segment, end - start)
-      }
+    :payload => if bytes is some(carried) {
+      (start, _) = settings.segment_bounds(@assembly.size, header.segment)
+      @assembly.store(header.segment, start, carried)
+    } else {
+      @assembly.store_simulated(header.segment, settings)
     }
     :trimmed => if header.grant == no_grant {
       @assembly.mark_lost(header.segment, :burst)
@@ -383,6 +397,7 @@ fn occupant(slots: [Incoming?], slot: Slot) -> edit Incoming {
 // still need that.
 fn Receiver.turn_away_if_ended(edit self, header: Header, peer: Position) -> Bool {
   proved require @roster.peer_of(header.source) == peer
+  claim never panics
   claim result == @roster.has_ended(key_of(header))
   claim identical(self, Receiver { ..old self, receipts: @receipts })
 
@@ -393,6 +408,7 @@ fn Receiver.turn_away_if_ended(edit self, header: Header, peer: Position) -> Boo
 
 fn Receiver.deliver(edit self, last: Header, take payload: List<u8>) -> Message {
   proved require @has_delivered(key_of(last))
+  claim never panics
   claim result.source == last.source and result.id == last.message and result.payload == payload
   claim identical(self, Receiver { ..old self, receipts: @receipts })
 
@@ -402,6 +418,7 @@ fn Receiver.deliver(edit self, last: Header, take payload: List<u8>) -> Message 
 
 fn Receiver.queue_receipt(edit self, heard: Header) {
   proved require @has_delivered(key_of(heard))
+  claim never panics
   claim identical(self, Receiver { ..old self, receipts: @receipts })
 
   Header { source: destination, message, message_size, .. } = heard
@@ -413,6 +430,7 @@ inline fn admit(edit slots: List<Incoming?>, edit roster: Roster, take incoming:
   proved require roster.peer_of(key.source) == incoming.peer
     and roster.slot_of(key) is none
     and not roster.has_ended(key)
+  claim never panics except [narrow]
   claim (old roster).key_in(result) is none
     and roster.key_in(result) == key
     and roster.slot_of(key) == result
@@ -439,6 +457,7 @@ fn release(
     and slots[slot] is some(held)
     and roster.slot_of(held.key) == slot
     and roster.peer_of(held.key.source) == held.peer
+  claim never panics except [narrow]
   claim identical((old slots)[slot], some(result))
     and identical(slots, (old slots).with_item_at(slot, none))
   claim roster.key_in(slot) is none and roster.slot_of(result.key) is none
@@ -458,6 +477,7 @@ fn reschedule(edit scheduler: Scheduler, slot: Slot, incoming: Incoming) {
     earlier.arrival == incoming.arrival
   }
 
+  claim never panics except [narrow]
   claim has_offered(old scheduler, scheduler, slot, offer_for(slot, incoming))
 
   if incoming.assembly.wants_grant() and incoming.standing != :silent {
@@ -468,6 +488,7 @@ fn reschedule(edit scheduler: Scheduler, slot: Slot, incoming: Incoming) {
 }
 
 inline fn Receiver.next_grant(edit self, now: MonotonicTime) -> Header? {
+  claim never panics except [narrow, number_after]
   claim @ledger.outstanding == old @ledger.outstanding + Int(result is not none)
   claim if result is some(sent) { sent.kind == :grant and sent.source == @address }
   claim (result is not none) == (old self).can_grant()
@@ -501,6 +522,7 @@ inline fn Receiver.next_grant(edit self, now: MonotonicTime) -> Header? {
 }
 
 fn Receiver.lapse_grants(edit self, now: MonotonicTime) {
+  claim never panics except [narrow, number_after, plus_one]
   claim @ledger.issued() == (old @ledger).issued()
   claim every number: u64 { stays_unless_overdue(old @ledger, @ledger, number, now) }
   claim if @ledger.oldest() is some(grant) { grant.deadline > now }
@@ -512,7 +534,7 @@ fn Receiver.lapse_grants(edit self, now: MonotonicTime) {
     invariant has_aged(old self, self, now, is_sweep: false) and identical(@roster, old @roster)
     invariant every number: u64 { stays_unless_overdue(old @ledger, @ledger, number, now) }
 
-    @lapsed_grants += 1
+    @lapsed_grants = plus_one(@lapsed_grants)
     peer = @roster.find_peer(grant.message.source) else panic("a grant goes to a known sender")
 
     // The message ended without this answer.
@@ -538,6 +560,6 @@ fn Receiver.sweep(edit self, now: MonotonicTime, discard: fn(take Message)) {
     if replace(edit incoming.is_heard_since_sweep, false) { continue }
     Incoming { key, assembly, .. } = release(edit @slots, edit @roster, edit @scheduler, u32(slot))
     discard(Message { source: key.source, id: key.id, payload: assembly.abandon() })
-    @abandoned_messages += 1
+    @abandoned_messages = plus_one(@abandoned_messages)
   }
 }
