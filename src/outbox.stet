@@ -13,16 +13,25 @@ pub data Queued {
 
 // The `count` packets that end with `last`. Their segments rise by one, as do any grant numbers.
 type Run { last: Queued, count: Size }
+  claim @count <= @last.segment + 1 and (@last.grant == no_grant or @count <= @last.grant)
 
 pub type Outbox { newest: Run, earlier: Deque<Run> = Deque() }
+  claim every run in @earlier { run.count > 0 and @newest.count > 0 }
 
 pub fn Outbox.new() -> Outbox {
+  claim result.is_empty() and every queued: Queued { not result.holds(queued) }
+
   Outbox { newest: Run { last: Queued { kind: :probe, destination: 0, message: 0 }, count: 0 } }
 }
 
 pub fn Outbox.is_empty(self) -> Bool { @newest.count == 0 }
 
 pub fn Outbox.push(edit self, queued: Queued) {
+  claim never panics
+  claim every other: Queued {
+    @holds(other) == ((old self).holds(other) or other == queued)
+  }
+
   if not @is_empty() and queued.follows(@newest.last) {
     @newest = Run { last: queued, count: @newest.count + 1 }
   } else {
@@ -34,11 +43,23 @@ pub fn Outbox.push(edit self, queued: Queued) {
 pub fn Outbox.push_burst(edit self, destination: Address, message: MessageId, count: u32) {
   require count > 0
 
+  claim never panics
+  claim every other: Queued {
+    is_in_burst = other.segment < count
+      and other == Queued { kind: :payload, destination, message, segment: other.segment }
+    @holds(other) == ((old self).holds(other) or is_in_burst)
+  }
+
   @start(Run { last: Queued { kind: :payload, destination, message, segment: count - 1 }, count })
 }
 
 pub inline fn Outbox.pop(edit self) -> Queued {
   require not @is_empty()
+
+  claim never panics
+  claim every queued: Queued {
+    (old self).holds(queued) == (@holds(queued) or queued == result)
+  }
 
   claim every id: MessageId {
     every segment: u32 {
@@ -53,11 +74,27 @@ pub inline fn Outbox.pop(edit self) -> Queued {
 }
 
 inline fn Outbox.start(edit self, run: Run) {
+  proved require run.count > 0
+
   if @newest.count > 0 { @earlier.push_back(@newest) }
   @newest = run
 }
 
 inline fn Run.pop(edit self) -> Queued {
+  proved require @count > 0
+  claim never panics
+  claim @count == old @count - 1 and @last == old @last
+  claim every queued: Queued {
+    (old self).holds(queued) == (@holds(queued) or queued == result)
+  }
+
+  claim every id: MessageId {
+    every segment: u32 {
+      Int(@carries(id, segment))
+        == Int((old self).carries(id, segment)) - Int(result.carries(id, segment))
+    }
+  }
+
   @count -= 1
   grant = if @last.grant == no_grant { no_grant } else { @last.grant - u64(@count) }
   Queued { ..@last, segment: u32(@last.segment - @count), grant }
@@ -84,4 +121,15 @@ pub spec fn Queued.carries(self, message: MessageId, segment: u32) -> Bool {
 
 spec fn Run.carries(self, message: MessageId, segment: u32) -> Bool {
   @last.kind == :payload and @last.message == message and 0 <= @last.segment - segment < @count
+}
+
+pub spec fn Outbox.holds(self, queued: Queued) -> Bool {
+  @newest.holds(queued) or any run in @earlier { run.holds(queued) }
+}
+
+spec fn Run.holds(self, queued: Queued) -> Bool {
+  back = @last.segment - queued.segment
+  0 <= back < @count
+    and queued == Queued { ..@last, segment: queued.segment, grant: queued.grant }
+    and queued.grant == if @last.grant == no_grant { 0 } else { @last.grant - back }
 }

@@ -1,6 +1,8 @@
 // The sending end. It sends each message's opening burst, and after that one segment for each
 // grant.
 
+part sender_rules
+
 import random
 import ./outbox { Outbox, Queued }
 import ./probes { ProbeTimer, Probes }
@@ -36,11 +38,22 @@ pub type Sender {
   is_granted_turn: Bool = true,
   probes: Probes = :unset,
 }
+  claim @first_active <= @next_id and (@newest is none or @next_id > 0)
+  claim every message, _ in @earlier { message + 1 < @next_id }
+  // Receivers turn away the ids below `first_active`, so it never passes a pending message.
+  claim every message: MessageId { @pending(message) is none or message >= @first_active }
+  claim every method except [outgoing, payload] {
+    @settings == old @settings and @address == old @address
+  }
+  claim every pub method except [take_in, payload] {
+    if (old self).is_sound() { @is_sound() }
+  }
 
 // Receivers remember an address's ids in order to ignore duplicates. So after a restart, `first_id`
 // has to be above every id that was used before, as the microseconds since 1970 would be.
 pub fn Sender.new(address: Address, first_id: Size, settings: Settings = Settings {}) -> Sender {
   claim result.granted.is_empty() and result.unsolicited.is_empty() and result.settings == settings
+  claim result.is_sound() and every message: MessageId { result.pending(message) is none }
   claim every message: MessageId {
     every segment: u32 { result.permits(message, segment) == 0 }
   }
@@ -52,6 +65,27 @@ pub fn Sender.new(address: Address, first_id: Size, settings: Settings = Setting
 // Queues a message, and keeps it until its receipt arrives or it's canceled.
 pub fn Sender.send(edit self, destination: Address, take payload: List<u8>) -> MessageId
     fails MessageTooLarge {
+  claim fails == (payload.size >= 1 << 32)
+  claim if fails { identical(self, old self) }
+  claim if succeeds {
+    result == old @next_id
+      and (old self).pending(result) is none
+      and @pending(result) is some(kept)
+      and kept.destination == destination
+      and kept.payload == payload
+  }
+
+  claim if succeeds {
+    every segment: u32 {
+      segment >= @settings.burst_count(u32(payload.size))
+        or @holds(Queued { kind: :payload, destination, message: result, segment })
+    }
+  }
+
+  claim every other: MessageId {
+    other == old @next_id or @pending(other) == (old self).pending(other)
+  }
+
   claim every id: MessageId {
     every segment: u32 {
       @permits(id, segment)
@@ -70,25 +104,43 @@ pub fn Sender.send(edit self, destination: Address, take payload: List<u8>) -> M
 }
 
 // Whether a message is still waiting for its receipt.
-pub fn Sender.is_pending(self, message: MessageId) -> Bool { @outgoing(message) is not none }
+pub fn Sender.is_pending(self, message: MessageId) -> Bool {
+  claim result == (@pending(message) is not none)
+
+  @outgoing(message) is not none
+}
 
 pub fn Sender.pending_count(self) -> Size { @earlier.size + Int(@newest is not none) }
 
 // Stops sending a message. It may still be delivered, if all of it has already been sent.
 pub fn Sender.cancel(edit self, message: MessageId) {
   claim @granted == old @granted and @unsolicited == old @unsolicited
+  claim never panics
+  claim @next_id == old @next_id
+  claim every other: MessageId {
+    @pending(other) == if other == message { none } else { (old self).pending(other) }
+  }
 
   if @is_newest(message) { @newest = none } else { @earlier.swap_remove(message) }
   if @pending_count() == 0 {
     @first_active = @next_id
     @probes = :unset
   } else {
-    while not @is_pending(@first_active) { @first_active += 1 }
+    spec waiting = if @newest is none { @earlier.key_at(0) } else { u64(@next_id - 1) }
+    while not @is_pending(@first_active) {
+      invariant @pending(waiting) is not none
+
+      @first_active += 1
+    }
   }
 }
 
 // Takes in a packet from the network. Call `next_packet` afterward.
 pub fn Sender.receive(edit self, packet: [u8]) fails BadPacket {
+  claim never panics
+  claim succeeds == (Header.parse(packet) returns header and (old self).accepts(header))
+  claim if fails { identical(self, old self) }
+  claim if succeeds { acts_on(old self, self, Header.parse(packet)) }
   claim every id: MessageId {
     every segment: u32 {
       @permits(id, segment)
@@ -110,6 +162,9 @@ pub fn Sender.receive(edit self, packet: [u8]) fails BadPacket {
 
 // Like `receive`, for a header that's known to be valid.
 internal inline fn Sender.take_in(edit self, header: Header) {
+  proved require header.kind.is_for_sender
+  claim never panics
+  claim acts_on(old self, self, header)
   claim every id: MessageId {
     every segment: u32 {
       @permits(id, segment)
@@ -132,6 +187,30 @@ internal inline fn Sender.take_in(edit self, header: Header) {
 // Writes the next packet into `packet` and returns where it should go, or returns none if there's
 // nothing to send now. Call it whenever the link has room.
 pub fn Sender.next_packet(edit self, now: MonotonicTime, edit packet: List<u8>) -> Address? {
+  claim never panics except [outside_its_message]
+  claim if (old self).is_sound() { outside_its_message never called }
+  claim every message: MessageId { @pending(message) == (old self).pending(message) }
+
+  claim skips_nothing(
+    old self,
+    self,
+    if result is none { none } else { some(Header.parse(packet)) },
+  )
+
+  // A packet holds just the bytes of the segment that it names, from the message that it names.
+  claim if result is some(destination) {
+    Header.parse(packet) returns sent
+      and sent.destination == destination
+      and sent.source == @address
+      and if @pending(sent.message) is some(outgoing) {
+        if (old self).is_sound() {
+          @settings.is_part_of(sent, packet[header_size..], outgoing.payload)
+        }
+      } else {
+        sent.kind == :declined
+      }
+  }
+
   claim every id: MessageId {
     every segment: u32 {
       @permits(id, segment)
@@ -145,16 +224,30 @@ pub fn Sender.next_packet(edit self, now: MonotonicTime, edit packet: List<u8>) 
   @queue_probes(now)
   header = try @next_header(now)
   header.write(edit packet)
-  if header.kind == :payload {
-    (start, end) = @settings.segment_bounds(header.message_size, header.segment)
-    append_streaming(edit packet, @payload(header.message)[start..end])
-  }
-
+  if header.kind == :payload { append_streaming(edit packet, @segment_bytes(header)) }
   header.destination
 }
 
+inline fn Sender.segment_bytes(self, header: Header) -> [u8] {
+  payload = @payload(header.message)
+  size = header.message_size
+  if payload.size != size or header.segment >= @settings.segment_count(size) {
+    outside_its_message()
+  }
+
+  (start, end) = @settings.segment_bounds(size, header.segment)
+  payload[start..end]
+}
+
+// Only the simulated network can make a sender unsound, and it never calls `next_packet`.
+fn outside_its_message() -> never { panic("a sound sender queues only the segments that it has") }
+
 // Returns the header of the next packet. Call `queue_probes` first.
 internal inline fn Sender.next_header(edit self, now: MonotonicTime) -> Header? {
+  claim never panics
+  claim only_takes_from_queues(old self, self)
+  claim skips_nothing(old self, self, result)
+  claim if result is some(sent) { (old self).may_send(sent) }
   claim every id: MessageId {
     every segment: u32 {
       @permits(id, segment)
@@ -164,6 +257,11 @@ internal inline fn Sender.next_header(edit self, now: MonotonicTime) -> Header? 
   }
 
   while @next_queued() is some(queued) {
+    invariant only_takes_from_queues(old self, self)
+    invariant every other: Queued {
+      if (old self).holds(other) and @pending(other.message) is not none { @holds(other) }
+    }
+
     invariant every id: MessageId {
       every segment: u32 { @permits(id, segment) <= (old self).permits(id, segment) }
     }
@@ -245,7 +343,16 @@ fn Sender.set_probe_timer(edit self, sent: Header, now: MonotonicTime) {
 }
 
 internal inline fn Sender.queue_probes(edit self, now: MonotonicTime) {
+  claim never panics
+  claim every queued: Queued { @holds(queued) or not (old self).holds(queued) }
+  claim every message: MessageId { @pending(message) == (old self).pending(message) }
+  claim every id: MessageId {
+    every segment: u32 { @permits(id, segment) == (old self).permits(id, segment) }
+  }
+
   while @probes.pop_due(now) is some(ProbeTimer { destination, message, .. }) {
+    invariant if (old self).is_sound() { @is_sound() }
+    invariant every queued: Queued { @holds(queued) or not (old self).holds(queued) }
     invariant every id: MessageId {
       every segment: u32 { @permits(id, segment) == (old self).permits(id, segment) }
     }
@@ -257,29 +364,17 @@ internal inline fn Sender.queue_probes(edit self, now: MonotonicTime) {
 // A message has usually left the cache by the time it's sent. So this copies a piece at a time, and
 // prefetches what's further on, which is often the next segment or the next message.
 fn append_streaming(edit packet: List<u8>, bytes: [u8]) {
+  claim never panics
+  claim packet == old packet + bytes
+
   var done: Size = 0
   while done + piece_size <= bytes.size {
+    invariant done <= bytes.size and packet == old packet + bytes[..done]
+
     for line in 0..piece_size / 64 { bytes.prefetch(done + prefetch_distance + line * 64) }
     packet.extend(bytes[done..done + piece_size])
     done += piece_size
   }
 
   packet.extend(bytes[done..])
-}
-
-// How many times a segment is queued to be sent. The claims above say that only the opening burst
-// or a grant adds a permit, and that sending the segment uses one up.
-pub spec fn Sender.permits(self, message: MessageId, segment: u32) -> Int {
-  @granted.permits(message, segment) + @unsolicited.permits(message, segment)
-}
-
-spec fn names(header: Header, kind: Kind, message: MessageId, segment: u32) -> Bool {
-  header.kind == kind and header.message == message and header.segment == segment
-}
-
-spec fn is_about(packet: [u8], kind: Kind, message: MessageId, segment: u32) -> Bool {
-  packet.size >= header_size
-    and packet[0] == Int(kind)
-    and packet.load_be64(9) == message
-    and packet.load_be32(29) == segment
 }
