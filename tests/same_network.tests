@@ -1,7 +1,7 @@
 // Gives the same calls to the package's network and to the one in plain/, which carries every byte
 // and runs every event, and expects the same deliveries, times and counts.
 
-import incast { Fabric, Fate, Header, Network, QueueLimits, Settings }
+import incast { Fabric, Fate, Header, Network, QueueLimits, Settings, header_size }
 import random
 import ../src/helpers { at, packet_of }
 import ./plain/network as plain_network
@@ -90,6 +90,145 @@ test "the clock stops where the plain one's does, even if the last packet is los
     twins.send(u32(rng.below(2)), u32(rng.below(2)), rng.bytes(rng.below(900)))
     twins.run(none)
   }
+}
+
+// A message of `size` bytes that starts after this many microseconds.
+data Start { time: Int, source: u32, destination: u32, size: Size }
+
+fn start(time: Int, source: u32, destination: u32, size: Size) -> Start {
+  Start { time, source, destination, size }
+}
+
+// At 1 Gb/s, a segment of this size makes a packet that takes a whole number of microseconds.
+fn segment_lasting(microseconds: Int) -> Int { 125 * microseconds - header_size }
+
+const gigabit = Fabric { gigabits_per_second: 1 }
+
+fn compare_briefly(settings: Settings, fabric: Fabric, starts: [Start]) {
+  var twins = Twins.new(4, settings, fabric)
+  for Start { time, source, destination, size } in starts {
+    twins.run(time * 1us)
+    twins.send(source, destination, List.filled(size, u8(time)))
+  }
+
+  twins.run(60us)
+}
+
+// The network's shortcuts can only go wrong where a link comes free just as a host has something
+// due. That's rare even here, so the tests below keep a case for each shortcut.
+test "the network matches the plain one when packets take as long as a timeout" (seed: u32) {
+  set_time_limit(120s)
+  var rng = random.new(seed), time = 0
+  segment_size = segment_lasting(rng.between(1, 4))
+  settings = Settings {
+    segment_size,
+    burst_segments: one_of(edit rng, [1, 4]),
+    grant_limit: one_of(edit rng, [1, 12]),
+    timeout: rng.between(1, 6) * 1us,
+    patience: one_of(edit rng, [3, 200]),
+  }
+
+  fabric = Fabric {
+    ..gigabit,
+    link_delay: one_of(edit rng, [0, 1, 1, 2, 5]) * 1us,
+    queues: QueueLimits { payloads: one_of(edit rng, [1, 8, 8]) },
+    loss: F64(one_of(edit rng, [0, 0, 30])) / 100.0,
+    seed,
+  }
+
+  starts = List.filled_by(rng.between(1, 5), _ => {
+    time += one_of(edit rng, [0, 0, 1, 1, 2, 3, 4, 6, 11])
+    size = one_of(edit rng, [0, 2, 43, 84, segment_size, 2 * segment_size, 3 * segment_size])
+    start(time, u32(rng.below(3)), u32(rng.below(3)), size)
+  })
+
+  compare_briefly(settings, fabric, starts)
+}
+
+test "a host that sets a deadline during a long packet is woken when its downlink comes free" {
+  settings = Settings { segment_size: segment_lasting(4), timeout: 1us }
+  fabric = Fabric { ..gigabit, link_delay: 0s, queues: QueueLimits { payloads: 1 } }
+  compare_briefly(settings, fabric, [
+    start(0, 2, 1, 918),
+    start(4, 2, 0, 459),
+    start(9, 0, 2, 459),
+    start(10, 1, 2, 2),
+    start(10, 0, 2, 459),
+  ])
+}
+
+test "a host is woken when its downlink comes free, if the packet took just one timeout" {
+  settings = Settings {
+    segment_size: segment_lasting(3),
+    burst_segments: 1,
+    timeout: 3us,
+    patience: 3,
+  }
+
+  fabric = Fabric { ..gigabit, link_delay: 0s, loss: 0.3, seed: 90 }
+  compare_briefly(settings, fabric, [start(0, 1, 2, 43), start(2, 0, 1, 84), start(2, 1, 0, 1002)])
+}
+
+test "a host is woken when its downlink comes free just at a deadline" {
+  settings = Settings {
+    segment_size: segment_lasting(3),
+    burst_segments: 1,
+    grant_limit: 1,
+    timeout: 4us,
+  }
+
+  compare_briefly(settings, Fabric { ..gigabit, link_delay: 0s }, [
+    start(0, 1, 1, 1002),
+    start(0, 0, 1, 0),
+  ])
+}
+
+test "a host is woken when its uplink comes free just at a sweep" {
+  settings = Settings {
+    segment_size: segment_lasting(3),
+    burst_segments: 1,
+    timeout: 2us,
+    patience: 3,
+  }
+
+  compare_briefly(settings, gigabit, [start(0, 0, 0, 2), start(1, 1, 0, 668)])
+}
+
+test "a host is woken by a packet that arrives just before its timer, at the same time" {
+  settings = Settings { segment_size: segment_lasting(1), burst_segments: 1, timeout: 2us }
+  compare_briefly(settings, Fabric { ..gigabit, link_delay: 5us }, [
+    start(0, 1, 0, 43),
+    start(6, 2, 1, 168),
+    start(11, 1, 2, 84),
+    start(12, 1, 0, 84),
+    start(14, 0, 2, 252),
+  ])
+}
+
+test "a host whose timer comes first is calm only until that timer" {
+  settings = Settings {
+    segment_size: segment_lasting(3),
+    burst_segments: 1,
+    grant_limit: 1,
+    timeout: 4us,
+  }
+
+  compare_briefly(settings, Fabric { ..gigabit, link_delay: 0s }, [
+    start(0, 3, 2, 43),
+    start(2, 3, 3, 1002),
+    start(4, 2, 0, 334),
+  ])
+}
+
+test "a timer that has been superseded doesn't wake its host" {
+  settings = Settings { segment_size: segment_lasting(2), timeout: 5us, patience: 3 }
+  compare_briefly(settings, Fabric { ..gigabit, loss: 0.3, seed: 86 }, [
+    start(0, 0, 0, 209),
+    start(1, 1, 1, 84),
+    start(5, 2, 2, 209),
+    start(9, 0, 0, 84),
+    start(12, 2, 2, 84),
+  ])
 }
 
 test "the network matches the plain one after a wait of months or centuries" {
