@@ -76,6 +76,12 @@ pub type Receiver {
   }
 
 pub fn Receiver.new(address: Address, settings: Settings = Settings {}) -> Receiver {
+  claim result.address == address and result.settings == settings
+  claim result.ledger.issued() == 0 and result.receipts.size == 0
+  claim every key: MessageKey {
+    result.unfinished(key) is none and not result.roster.has_ended(key)
+  }
+
   Receiver {
     address,
     settings,
@@ -248,16 +254,21 @@ pub fn Receiver.next_packet(edit self, now: MonotonicTime, edit packet: List<u8>
     if result is not none
         and Header.parse(packet).kind == :grant
         and Header.parse(packet).grant == number {
-      number > (old @ledger).issued()
+      number == (old @ledger).issued() + 1
         and @ledger.open(number) == grant_of(Header.parse(packet), now + @settings.timeout)
     } else {
       stays_unless_overdue(old @ledger, @ledger, number, now)
     }
   }
 
+  claim @ledger.issued()
+    == (old @ledger).issued() + Int(result is not none and Header.parse(packet).kind == :grant)
+  claim if result is none { @receipts.size == 0 and not @can_grant() }
+
   // It lets time pass, and then sends by the rules.
   claim any aged: Receiver {
-    has_aged(old self, aged, now, is_sweep: now >= old @next_sweep)
+    aged.settings == @settings
+      and has_aged(old self, aged, now, is_sweep: now >= old @next_sweep)
       and sends_by_the_rules(
         aged,
         self,
