@@ -1,5 +1,6 @@
-// The only panics that the hosts and the switch aren't proved to avoid. Each takes more packets or
-// more memory than any run has, and is kept here so that a `never panics` claim can name just that.
+// The limits at which a receiver or the switch would panic. Each takes more packets or more memory
+// than any run has, and is kept here so that a `never panics` claim can make an exception for just
+// that.
 
 // This would overflow after 292 years of a billion calls a second.
 pub inline fn plus_one(count: Int) -> Int { count + 1 }

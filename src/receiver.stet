@@ -47,15 +47,19 @@ pub type Receiver {
 }
   claim @ledger.limit == @settings.grant_limit
   claim every method { @settings == old @settings and @address == old @address }
-  claim @slots.size <= 1 << 32
-  claim every slot: Slot { @in_slot(slot)?.key == @roster.key_in(slot) }
+  // The roster has just the messages that are in the slots.
+  claim @slots.size <= 1 << 32 and every slot: Slot { @in_slot(slot)?.key == @roster.key_in(slot) }
+  claim every slot: Slot {
+    if @in_slot(slot) is some(incoming) {
+      @roster.peer_of(incoming.key.source) == incoming.peer
+        and incoming.assembly.settings == @settings
+        and incoming.arrival < @arrivals
+    }
+  }
   // The scheduler has just the messages that can use a grant, as they stand now.
   claim every slot: Slot { @scheduler.offer_of(slot) == offer_for(slot, @in_slot(slot)) }
   claim @scheduler.oldest_every == @settings.oldest_every
   claim @scheduler.since_oldest_turn == @ledger.issued() % @settings.oldest_every
-  claim every slot: Slot {
-    if @in_slot(slot) is some(incoming) { incoming.arrival < @arrivals }
-  }
   // A segment waits for a grant's answer only while that grant is outstanding.
   claim every slot: Slot {
     if @in_slot(slot) is some(incoming) { incoming.is_covered_by(@ledger) }
@@ -63,16 +67,10 @@ pub type Receiver {
   claim every number: u64 {
     if @ledger.open(number) is some(grant) { @roster.peer_of(grant.message.source) is not none }
   }
-  // No receipt is queued before its message is delivered.
+  // No receipt is queued before its message is delivered, which only a packet can bring about.
   claim every position in 0..@receipts.size { @has_delivered(@receipts.item(position).key()) }
   claim every method except [receive, receive_simulated, take_in, take_in_whole] {
     every key: MessageKey { @has_delivered(key) == (old self).has_delivered(key) }
-  }
-  claim every slot: Slot {
-    if @in_slot(slot) is some(incoming) {
-      @roster.peer_of(incoming.key.source) == incoming.peer
-        and incoming.assembly.settings == @settings
-    }
   }
 
 pub fn Receiver.new(address: Address, settings: Settings = Settings {}) -> Receiver {
@@ -109,19 +107,11 @@ pub fn Receiver.receive(edit self, packet: [u8]) -> Message? fails BadPacket {
     == (Header.parse(packet) returns header
       and (old self).accepts(header, packet.size - header_size))
   claim if succeeds {
-    stays_true(old self, self, Header.parse(packet), packet[header_size..], result)
-  }
-
-  claim if succeeds {
-    is_delivered_once(old self, self, key_of(Header.parse(packet)), result)
-  }
-
-  claim if succeeds {
-    settles_only_its_grant(old @ledger, @ledger, Header.parse(packet))
-  }
-
-  claim if succeeds {
-    takes_note(old self, self, Header.parse(packet), result is not none)
+    heard = Header.parse(packet)
+    stays_true(old self, self, heard, packet[header_size..], result)
+      and is_delivered_once(old self, self, key_of(heard), result)
+      and settles_only_its_grant(old @ledger, @ledger, heard)
+      and takes_note(old self, self, heard, result is not none)
   }
 
   header = Header.parse(packet)
@@ -548,7 +538,7 @@ fn Receiver.lapse_grants(edit self, now: MonotonicTime) {
     @lapsed_grants = plus_one(@lapsed_grants)
     peer = @roster.find_peer(grant.message.source) else panic("a grant goes to a known sender")
 
-    // The message ended without this answer.
+    // The message may have ended without this answer.
     slot = @roster.find_slot(peer, grant.message) else continue
     edit incoming = occupant(edit @slots, slot)
     incoming.assembly.mark_lost(grant.segment, :grant)

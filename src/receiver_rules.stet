@@ -286,6 +286,7 @@ spec fn has_overdue(ledger: Ledger, key: MessageKey, now: MonotonicTime) -> Bool
   }
 }
 
+// A sweep frees only the messages that weren't heard of, and changes only that mark on the others.
 spec fn has_swept(before: Receiver, after: Receiver) -> Bool {
   has_same_endings(before.roster, after.roster) and every key: MessageKey {
     match (before.unfinished(key), after.unfinished(key)) {
