@@ -62,9 +62,6 @@ pub fn Assembly.new(size: u32, settings: Settings) -> Assembly {
 pub fn Assembly.wants_grant(self) -> Bool {
   claim result == any segment: u32 { @status(segment) == Status.wanted }
 
-  prove if @asked_count < @segment_count { @status(@asked_count) == Status.wanted }
-  prove if @marks.first_lost() is some(lowest) { @status(lowest) == Status.wanted }
-  prove if @later_lost.size > 0 { @status(@later_lost.items()[0]) == Status.wanted }
   (@marks.first_lost() is not none) | (@asked_count < @segment_count) | (@later_lost.size > 0)
 }
 
@@ -123,7 +120,6 @@ pub fn Assembly.end_burst(edit self) {
   }
 
   for segment in 0..@burst_count {
-    invariant has_same_bytes(old self, self)
     invariant every other: u32 {
       @status(other)
         == if other < segment and (old self).expects(other, :burst) {
@@ -233,11 +229,7 @@ fn drop_found(edit lost: Heap<u32>, marks: Marks) {
   claim lists_the_lost(lost.items(), marks)
   claim lost.is_empty() or marks.status(lost.items()[0]) == :wanted
 
-  while lost.peek() is some(segment) and marks.has_arrived(segment) {
-    invariant lists_the_lost(lost.items(), marks)
-
-    lost.pop(is_lower)
-  }
+  while lost.peek() is some(segment) and marks.has_arrived(segment) { lost.pop(is_lower) }
 }
 
 fn is_lower(a: u32, b: u32) -> Bool { a < b }

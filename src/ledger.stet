@@ -78,7 +78,6 @@ pub fn Ledger.settle(edit self, number: u64, message: MessageKey, segment: u32) 
   @outstanding -= 1
   spec settled = @grants.items()
   while @grants.size > 0 and @grants[0] is none {
-    invariant @first_number >= old @first_number
     invariant @grants.items() == settled[@first_number - old @first_number..]
     invariant every gap in 0..@first_number - old @first_number { settled[gap] is none }
 

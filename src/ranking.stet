@@ -25,8 +25,6 @@ pub fn Ranking.first(self) -> Entry? {
   claim if result is some(first) { @get(first.slot) == first }
   claim every slot: Slot {
     if @get(slot) is some(entry) { result is some(first) and not precedes(entry, first) }
-  } by {
-    root_is_first(@entries)
   }
 
   @entries.first()
@@ -139,9 +137,6 @@ inline fn first_sibling(entries: [Entry], start: Size) -> Size {
   if start + 4 > entries.size {
     var best = start
     for other in start + 1..entries.size {
-      invariant start <= best < other
-      invariant every seen in start..other { not precedes(entries[seen], entries[best]) }
-
       if is_before(entries[other], entries[best]) { best = other }
     }
 

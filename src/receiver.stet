@@ -143,10 +143,8 @@ internal fn Receiver.receive_simulated(
   claim takes_note(old self, self, header, result is not none)
 
   peer = @roster.find_peer(header.source) else @roster.add_peer(header.source)
-  prove changes_only(old self, self, key_of(header))
   known = @roster.find_slot(peer, key_of(header))
   var completed = @take_in(header, peer, known, none)
-  prove changes_only(old self, self, key_of(header))
   spec heard = self
   if edit completed is some(message) {
     if message.payload.is_empty() { message.payload = fetch() }
@@ -218,7 +216,6 @@ fn Receiver.take_in(
   edit incoming = occupant(edit @slots, slot)
   prove incoming.is_covered_by(old @ledger) and incoming.key == key
   incoming.hear(header, is_answer, bytes, @settings)
-  prove if is_answer { header.grant != no_grant }
   prove header.kind == :declined or incoming.is_covered_by(@ledger)
 
   is_complete = header.kind == :payload and incoming.assembly.missing_bytes == 0

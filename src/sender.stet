@@ -369,8 +369,6 @@ fn append_streaming(edit packet: List<u8>, bytes: [u8]) {
 
   var done: Size = 0
   while done + piece_size <= bytes.size {
-    invariant done <= bytes.size and packet == old packet + bytes[..done]
-
     for line in 0..piece_size / 64 { bytes.prefetch(done + prefetch_distance + line * 64) }
     packet.extend(bytes[done..done + piece_size])
     done += piece_size

@@ -74,8 +74,3 @@ spec fn has_filled(
     and entry_of(entries, positions, entry.slot) == entry
     and keeps_others(old_entries, old_positions, entries, positions, entry.slot)
 }
-
-proof fn root_is_first(entries: [Entry]) {
-  require is_ordered(entries, -1)
-  claim every at in 0..entries.size { not precedes(entries[at], entries[0]) }
-}
