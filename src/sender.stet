@@ -45,6 +45,12 @@ pub type Sender {
   claim every method except [outgoing, payload] {
     @settings == old @settings and @address == old @address
   }
+  // Only a new message or a grant lets a segment be sent once more.
+  claim every pub method except [send, receive, take_in, payload] {
+    every id: MessageId {
+      every segment: u32 { @permits(id, segment) <= (old self).permits(id, segment) }
+    }
+  }
   claim every pub method except [take_in, payload] {
     if (old self).is_sound() { @is_sound() }
   }
