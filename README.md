@@ -81,15 +81,27 @@ Choosing a grant takes time that's logarithmic in the number of waiting messages
 In the simulation, a thousand messages of 100 kB finish within 1% of the time that the link needs to carry them. Two cases call for other settings. The limit counts packets, so raise `grant_limit` if messages are much smaller than a segment. And a packet that vanishes without being trimmed ties up a grant for a whole `timeout`, so shorten that on lossy links.
 
 ## What's proved
-- A sender sends a segment at most once for the opening burst, if it's part of that, and once more for each grant of it that arrives. That the packet holds the right bytes is only tested.
-- A receiver records each grant that it chooses, and never has more on record than its limit. That a grant only leaves the record when it's answered or times out is only tested.
-- No queue of the switch exceeds its limit, or turns a packet away while it has room.
-- A header reads back as it was written, and parsing accepts exactly the well-formed packets and can't crash.
-- The receiver's record of ended messages forgets none. That this keeps a message from being delivered twice is only tested.
+Each of these is proved of the tuned code, for any settings and any order of calls and packets. The terms that the claims use are in [receiver_rules.stet](src/receiver_rules.stet) and [sender_rules.stet](src/sender_rules.stet).
+
+**Only granted bytes are sent.** A sender sends a segment at most once for the opening burst, if it's part of that, and once more for each grant of it that arrives. The packet holds just that segment of that message. Whatever is queued for a pending message stays queued until it's sent, and a sender that has such a packet sends something.
+
+**Grants stay within the limit.** Each grant that a receiver sends is on its record, which never has more than the limit. A grant leaves the record only by a packet that has its number, message and segment, or once its timeout has passed.
+
+**A trimmed payload is requested again.** When the trimmed header of an expected segment arrives, that segment is wanted again. So is one whose grant lapses, and so is the rest of a burst once a probe arrives. It stays wanted until it's granted or arrives, or its message is declined or freed after a silence. A receiver sends nothing only if it's at its limit or no message can use a grant, and a message that wants a segment can use one unless a grant of its own has lapsed and it hasn't answered since. A sender queues again each header that the switch returns. The proofs stop short of saying how soon any of this happens.
+
+**The closest message comes first, and the oldest gets its share.** Among the messages that can use a grant, every `oldest_every`th grant goes to the one that was first heard of. Each of the others goes to the one that lacks the fewest bytes, or the older in a tie. A grant is for the lowest segment that its message wants.
+
+**A message is delivered at most once, as it was sent.** A receiver never returns a message twice, and sends no receipt before it has returned it. If each of a message's packets had that message's size and its own segment's bytes, as a sender's do, the bytes that are returned are the message's. An expected segment that fits is always taken in, and the last one delivers its message. A sender keeps a message until it's canceled or its receipt arrives. In the simulated network, that the bytes are right is only tested.
+
+**The switch trims only when it's full, and sends headers ahead.** No queue exceeds its limit. A payload that meets a full queue is trimmed, its header is returned if there's no room for that either, and it's dropped only if the way back is full too. Each queue keeps its order, and headers leave before payloads, until a full queue of them has overtaken the first.
+
+**No packet crashes a host or the switch.** `receive` and `next_packet` can't panic on a `Sender`, a `Receiver` or a `Switch`, short of running out of memory or of [numbers](src/counters.stet): 2^32 unfinished messages, or 2^63 of anything that's counted. A packet is refused exactly when it's malformed, misdirected or doesn't fit its message, and then it changes nothing. A header reads back as it was written.
 
 ## What's only tested
-- Every trimmed payload is requested again, the message that's closest to finishing comes first, and the oldest gets its share. Each grant is compared with [a plain receiver's](tests/model.tests) on a network that reorders, repeats, trims and loses packets.
-- Every message that isn't canceled arrives once and intact, and no receipt is sent before that.
-- The switch trims and returns headers, and sends them ahead.
-- The two ends and the simulated network give the same packets, deliveries and times as [their untuned versions](tests/plain).
-- A damaged packet can't crash a host or the switch. Past the parser, indexes and sums are checked at run time.
+- Every message that isn't canceled arrives in the end, and its sender gets a receipt. That takes the probes, the receipts and `next_deadline`, whose timing isn't proved. It's [tested](tests/rules.tests) on a network that reorders, repeats, trims and loses packets, where each grant is also compared with [a plain receiver's](tests/model.tests).
+- A silent message is freed in the end, and after the right time. A sender's two queues take turns, and its packets go to the right address.
+- The two ends give the same packets and deadlines as [their untuned versions](tests/plain).
+- The simulated network gives the same deliveries and times as its untuned version, which carries every byte and runs every event. Its shortcuts only matter when events tie, so [its tests](tests/same_network.tests) keep such cases. Its hosts and its switch are the proved ones, but nothing is proved of how it carries their packets, or that it can't panic.
+
+## What's checked at run time
+Indexes and sums in the simulated network are, and so is an address that's passed to `Network` or to `Switch.next_packet`. A bad one panics.
