@@ -156,7 +156,7 @@ test "a message is freed after a long silence, and starts over if its sender com
   expect targets(receiver.drain(1h)) == [(1, 0), (1, 1)]
 }
 
-test "a trimmed answer to a grant from before a message started over is requested at the next probe" {
+test "a trimmed answer to a grant from before a message started over is requested at once" {
   var receiver = Receiver.new(0, tiny)
   receiver.hear(Header { ..opening(1, 1), kind: :trimmed })
   grant = receiver.drain()[0]
@@ -164,9 +164,11 @@ test "a trimmed answer to a grant from before a message started over is requeste
   expect receiver.abandoned_messages == 1
 
   receiver.hear(answer(grant, :trimmed))
-  expect receiver.drain(200ms).is_empty()
-  receiver.hear(Header { ..opening(1, 1), kind: :probe })
   expect targets(receiver.drain(200ms)) == [(1, 0)]
+
+  var restarted = Receiver.new(0, tiny)
+  restarted.hear(answer(grant, :trimmed))
+  expect targets(restarted.drain()) == [(1, 0)]
 }
 
 test "an answer frees its grant, even if a late copy has already finished the message" {
