@@ -112,6 +112,7 @@ pub fn Receiver.receive(edit self, packet: [u8]) -> Message? fails BadPacket {
       and is_delivered_once(old self, self, key_of(heard), result)
       and settles_only_its_grant(old @ledger, @ledger, heard)
       and takes_note(old self, self, heard, result is not none)
+      and @follows_up(heard)
   }
 
   header = Header.parse(packet)
@@ -140,7 +141,7 @@ internal fn Receiver.receive_simulated(
   proved require not header.kind.is_for_sender
   claim is_delivered_once(old self, self, key_of(header), result)
   claim settles_only_its_grant(old @ledger, @ledger, header)
-  claim takes_note(old self, self, header, result is not none)
+  claim takes_note(old self, self, header, result is not none) and @follows_up(header)
 
   peer = @roster.find_peer(header.source) else @roster.add_peer(header.source)
   known = @roster.find_slot(peer, key_of(header))

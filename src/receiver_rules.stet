@@ -200,6 +200,21 @@ spec fn takes_note(before: Receiver, after: Receiver, header: Header, is_deliver
     }
 }
 
+// Whatever came before it, a trimmed header leaves its segment wanted, or with a grant outstanding,
+// unless that segment is no longer needed.
+spec fn Receiver.follows_up(self, heard: Header) -> Bool {
+  key = key_of(heard)
+  heard.kind != :trimmed
+    or if @unfinished(key) is some(incoming) {
+      match incoming.assembly.status(heard.segment) {
+        some(:wanted) | some(:arrived) | none => true
+        some(:granted) | some(:in_burst) => @ledger.has_grant_for(key, heard.segment)
+      }
+    } else {
+      @roster.has_ended(key)
+    }
+}
+
 // What's known of a message that this packet has left unfinished.
 spec fn has_heard(before: Receiver, header: Header, incoming: Incoming) -> Bool {
   earlier = before.unfinished(key_of(header))
