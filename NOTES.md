@@ -20,7 +20,7 @@
 - A sender never gives up by itself. It sends a header as a probe every one to two timeouts, until the message has its receipt or is canceled.
 - A sender declines grants for a canceled message, and the receiver then frees it.
 - Once a grant lapses, its message gets one more, and then one for each probe, until it answers.
-- A receiver frees an unfinished message after `patience` timeouts of silence, or up to twice that. If its sender comes back, the message starts over. A burst segment that's then trimmed in answer to an earlier grant isn't requested until the sender's next probe.
+- A receiver frees an unfinished message after `patience` timeouts of silence, or up to twice that. If its sender comes back, the message starts over.
 - For each sender, a receiver remembers the ids that ended after that sender's oldest unfinished message, so cancel one that's stuck. This isn't saved, so after a restart it may deliver a message again if its receipt was lost.
 - A receiver keeps a small record for each address that it has heard from. It reserves room for a message as segments arrive, at most 32 times as far as they've reached, so a header that names a huge size costs little.
 - A host's granted packets and its opening bursts take turns on its link.

@@ -376,10 +376,10 @@ inline fn Incoming.hear(
     } else {
       @assembly.store_simulated(header.segment, settings)
     }
-    :trimmed => if header.grant == no_grant {
+    :trimmed => {
+      // A message that has started over expects its burst again, so this goes for any header.
       @assembly.mark_lost(header.segment, :burst)
-    } else if is_answer {
-      @assembly.mark_lost(header.segment, :grant)
+      if is_answer { @assembly.mark_lost(header.segment, :grant) }
     }
     // A probe leaves at least a timeout after the burst, so no more of that is coming.
     :probe => @assembly.end_burst()

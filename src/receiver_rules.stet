@@ -253,11 +253,7 @@ spec fn may_become(
   is_answer: Bool,
 ) -> Bool {
   is_named = segment == header.segment
-  is_expected_copy = if header.grant == no_grant {
-    was == Status.in_burst
-  } else {
-    is_answer and was == Status.granted
-  }
+  is_expected_copy = was == Status.in_burst or (is_answer and was == Status.granted)
 
   if header.kind == :trimmed and is_named and is_expected_copy {
     now == Status.wanted

@@ -50,9 +50,7 @@ pub fn PlainReceiver.hear(edit self, header: Header) {
   known.allowance = none
   if header.kind == :declined { known.missing.clear() }
   if header.kind == :payload { known.missing.swap_remove(target.segment) }
-  if header.grant == 0 {
-    known.expected_in_burst.retain(segment => segment != target.segment)
-  }
+  known.expected_in_burst.retain(segment => segment != target.segment)
 
   if known.missing.is_empty() and known.first_active is none {
     known.first_active = header.first_active

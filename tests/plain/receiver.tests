@@ -73,10 +73,9 @@ pub fn Receiver.receive(edit self, packet: [u8]) -> Message? fails BadPacket {
       incoming.assembly.store(header.segment, start, bytes)
       if incoming.assembly.missing_bytes == 0 { return @deliver(slot, header.first_active) }
     }
-    :trimmed => if header.grant == no_grant {
+    :trimmed => {
       incoming.assembly.mark_lost(header.segment, :burst)
-    } else if is_answer {
-      incoming.assembly.mark_lost(header.segment, :grant)
+      if is_answer { incoming.assembly.mark_lost(header.segment, :grant) }
     }
     // A probe leaves at least a timeout after the burst, so no more of that is coming.
     :probe => incoming.assembly.end_burst()
