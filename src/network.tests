@@ -83,3 +83,19 @@ test "hosts send and receive at the same time" {
 
   expect routes.size == 36 and network.elapsed() < 1ms
 }
+
+// Sends a message on each route at once, and checks that all of them have arrived by `deadline`.
+fn Network.expect_done(edit self, routes: [(Address, Address)], size: Size, deadline: Duration) {
+  for (source, destination) in routes { _ = @send(source, destination, List.filled(size, u8(0))) }
+  var delivered = 0
+  while @next_delivery(until: deadline) is not none { delivered += 1 }
+  expect delivered == routes.size
+}
+
+// The sender needs 192 us to answer its 240 grants, and 2.4 ms to send each segment once. One
+// that's granted again while it's on the wire is sent twice.
+test "a sender that has more grants than it can answer in a timeout still finishes" {
+  var network = Network.new(21, Settings { ..small_packets, timeout: 100us }, slow_links)
+  network.expect_done(List.filled_by(20, n => (u32(20), u32(n))), 150 * 959, 2 * 2.4ms)
+  expect network.receiver(0).lapsed_grants > 0
+}
