@@ -99,3 +99,18 @@ test "a sender that has more grants than it can answer in a timeout still finish
   network.expect_done(List.filled_by(20, n => (u32(20), u32(n))), 150 * 959, 2 * 2.4ms)
   expect network.receiver(0).lapsed_grants > 0
 }
+
+test "lapsed grants don't collapse the network, however many receivers share a sender" (seed: u32) {
+  set_time_limit(120s)
+  var rng = random.new(seed)
+  (senders, receivers, segments) = (rng.between(1, 3), rng.between(4, 16), rng.between(100, 150))
+  grant_limit = rng.between(8, 16)
+  settings = Settings { ..small_packets, grant_limit, timeout: rng.between(30, 120) * 1us }
+  var network = Network.new(u32(receivers + senders), settings, slow_links)
+  routes =
+    List.filled_by(senders * receivers, n => (u32(receivers + n / receivers), u32(n % receivers)))
+
+  // The receivers may all favor the same sender, so only one link is sure to be busy at a time.
+  link_time = routes.size * segments * 8us / 10
+  network.expect_done(routes, segments * 959, 2 * link_time)
+}

@@ -51,6 +51,10 @@ pub type Sender {
       every segment: u32 { @permits(id, segment) <= (old self).permits(id, segment) }
     }
   }
+  // However often a segment is granted while it waits, it takes up the link just once.
+  claim every id: MessageId {
+    every segment: u32 { @granted.permits(id, segment) <= 1 }
+  }
   claim every pub method except [take_in, payload] {
     if (old self).is_sound() { @is_sound() }
   }
