@@ -83,7 +83,7 @@ In the simulation, a thousand messages of 100 kB finish within 1% of the time th
 ## What's proved
 Each of these is proved of the tuned code, for any settings and any order of calls and packets. The terms that the claims use are in [receiver_rules.stet](src/receiver_rules.stet) and [sender_rules.stet](src/sender_rules.stet).
 
-**Only granted bytes are sent.** A sender sends a segment at most once for the opening burst, if it's part of that, and once more for each grant of it that arrives. The packet holds just that segment of that message. Whatever is queued for a pending message stays queued until it's sent, and a sender that has such a packet sends something.
+**Only granted bytes are sent.** A sender sends a segment at most once for the opening burst, if it's part of that, and once more for each grant of it that arrives. The packet holds just that segment of that message. A segment that's granted again while it waits is sent once, in answer to the later grant. Otherwise, whatever is queued for a pending message stays queued until it's sent, and a sender that has such a packet sends something.
 
 **Grants stay within the limit.** Each grant that a receiver sends is on its record, which never has more than the limit. A grant leaves the record only by a packet that has its number, message and segment, or once its timeout has passed.
 

@@ -1,5 +1,5 @@
-// A sender's queue of packets that are waiting for the link. It keeps consecutive segments as one
-// run, and its newest run inline, so a burst or a string of grants needs no allocation.
+// A sender's queue of bursts and bare headers that are waiting for the link. It keeps a burst as
+// one run, and its newest run inline, so a lone burst needs no allocation.
 
 import ./wire { Address, Kind, MessageId, no_grant }
 
@@ -11,9 +11,9 @@ pub data Queued {
   grant: u64 = no_grant,
 }
 
-// The `count` packets that end with `last`. Their segments rise by one, as do any grant numbers.
+// The `count` packets that end with `last`. Their segments rise by one.
 type Run { last: Queued, count: Size }
-  claim @count <= @last.segment + 1 and (@last.grant == no_grant or @count <= @last.grant)
+  claim @count <= @last.segment + 1
 
 pub type Outbox { newest: Run, earlier: Deque<Run> = Deque() }
   claim every run in @earlier { run.count > 0 and @newest.count > 0 }
@@ -32,11 +32,7 @@ pub fn Outbox.push(edit self, queued: Queued) {
     @holds(other) == ((old self).holds(other) or other == queued)
   }
 
-  if not @is_empty() and queued.follows(@newest.last) {
-    @newest = Run { last: queued, count: @newest.count + 1 }
-  } else {
-    @start(Run { last: queued, count: 1 })
-  }
+  @start(Run { last: queued, count: 1 })
 }
 
 // Queues a message's first `count` segments.
@@ -96,18 +92,7 @@ inline fn Run.pop(edit self) -> Queued {
   }
 
   @count -= 1
-  grant = if @last.grant == no_grant { no_grant } else { @last.grant - u64(@count) }
-  Queued { ..@last, segment: u32(@last.segment - @count), grant }
-}
-
-// Whether this answers the next grant after `before`'s, for the next segment of the same message.
-inline fn Queued.follows(self, before: Queued) -> Bool {
-  (@kind == before.kind)
-    & (@destination == before.destination)
-    & (@message == before.message)
-    & (@segment == Int(before.segment) + 1)
-    & (@grant == i128(before.grant) + 1)
-    & (before.grant != no_grant)
+  Queued { ..@last, segment: u32(@last.segment - @count) }
 }
 
 // How many times a segment's payload is queued.
@@ -128,8 +113,6 @@ pub spec fn Outbox.holds(self, queued: Queued) -> Bool {
 }
 
 spec fn Run.holds(self, queued: Queued) -> Bool {
-  back = @last.segment - queued.segment
-  0 <= back < @count
-    and queued == Queued { ..@last, segment: queued.segment, grant: queued.grant }
-    and queued.grant == if @last.grant == no_grant { 0 } else { @last.grant - back }
+  0 <= @last.segment - queued.segment < @count
+    and queued == Queued { ..@last, segment: queued.segment }
 }

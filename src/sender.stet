@@ -4,6 +4,7 @@
 part sender_rules
 
 import random
+import ./answers { Answers, has_added }
 import ./outbox { Outbox, Queued }
 import ./probes { ProbeTimer, Probes }
 import ./settings { Settings }
@@ -33,7 +34,7 @@ pub type Sender {
   // Most senders have one message at a time, so the one that was sent last stays out of the map.
   newest: Outgoing? = none,
   earlier: Map<MessageId, Outgoing> = Map(),
-  granted: Outbox = Outbox.new(),
+  granted: Answers = Answers.new(),
   unsolicited: Outbox = Outbox.new(),
   is_granted_turn: Bool = true,
   probes: Probes = :unset,
@@ -50,10 +51,6 @@ pub type Sender {
     every id: MessageId {
       every segment: u32 { @permits(id, segment) <= (old self).permits(id, segment) }
     }
-  }
-  // However often a segment is granted while it waits, it takes up the link just once.
-  claim every id: MessageId {
-    every segment: u32 { @granted.permits(id, segment) <= 1 }
   }
   claim every pub method except [take_in, payload] {
     if (old self).is_sound() { @is_sound() }
@@ -124,7 +121,7 @@ pub fn Sender.pending_count(self) -> Size { @earlier.size + Int(@newest is not n
 
 // Stops sending a message. It may still be delivered, if all of it has already been sent.
 pub fn Sender.cancel(edit self, message: MessageId) {
-  claim @granted == old @granted and @unsolicited == old @unsolicited
+  claim identical(@granted, old @granted) and @unsolicited == old @unsolicited
   claim never panics
   claim @next_id == old @next_id
   claim every other: MessageId {
@@ -151,10 +148,16 @@ pub fn Sender.receive(edit self, packet: [u8]) fails BadPacket {
   claim succeeds == (Header.parse(packet) returns header and (old self).accepts(header))
   claim if fails { identical(self, old self) }
   claim if succeeds { acts_on(old self, self, Header.parse(packet)) }
+
+  // However often a segment is granted while it waits, it takes up the link just once.
   claim every id: MessageId {
     every segment: u32 {
       @permits(id, segment)
-        == (old self).permits(id, segment) + Int(succeeds and is_about(packet, :grant, id, segment))
+        == (old self).permits(id, segment) + Int(
+          succeeds
+            and is_about(packet, :grant, id, segment)
+            and (old @granted).permits(id, segment) == 0
+        )
     }
   }
 
@@ -178,7 +181,8 @@ internal inline fn Sender.take_in(edit self, header: Header) {
   claim every id: MessageId {
     every segment: u32 {
       @permits(id, segment)
-        == (old self).permits(id, segment) + Int(names(header, :grant, id, segment))
+        == (old self).permits(id, segment)
+          + Int(names(header, :grant, id, segment) and (old @granted).permits(id, segment) == 0)
     }
   }
 
@@ -334,8 +338,8 @@ fn Sender.fits(self, header: Header, outgoing: Outgoing) -> Bool {
 fn Sender.next_queued(edit self) -> Queued? {
   is_granted = not @granted.is_empty() and (@is_granted_turn or @unsolicited.is_empty())
   @is_granted_turn = not is_granted
-  edit outbox = if is_granted { @granted } else { @unsolicited }
-  if outbox.is_empty() { none } else { outbox.pop() }
+  if is_granted { return @granted.pop() }
+  if @unsolicited.is_empty() { none } else { @unsolicited.pop() }
 }
 
 fn Sender.ends_burst(self, header: Header) -> Bool {

@@ -73,9 +73,19 @@ test "silence brings probes and never payloads, until the receipt comes" {
 test "grants and new messages take turns" {
   var sender = sender_of(["aabbccd"])
   _ = sender.drain()
-  for _ in 0..3 { sender.receive(packet_of(last_grant)) }
+  for segment in [u32(1), 2, 3] { sender.receive(packet_of(Header { ..last_grant, segment })) }
   _ = sender.send(9, copy "xxyyzz".bytes)
-  expect sender.drain() == "d xx d yy d"
+  expect sender.drain() == "bb xx cc yy d"
+}
+
+test "a segment that's granted again keeps its place, and answers just the later grant" {
+  var sender = sender_of(["aabbccd"]), packet = List<u8>()
+  _ = sender.drain()
+  sender.receive(packet_of(last_grant))
+  sender.receive(packet_of(Header { ..last_grant, segment: 2, grant: 2 }))
+  sender.receive(packet_of(Header { ..last_grant, grant: 3 }))
+  expect sender.next_packet(at(0s), edit packet) == 9 and Header.parse(packet).grant == 3
+  expect sender.drain() == "cc"
 }
 
 test "a canceled message isn't sent, and first_active passes only those that have ended" {

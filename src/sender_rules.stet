@@ -64,8 +64,14 @@ spec fn acts_on(before: Sender, after: Sender, header: Header) -> Bool {
   kind = if header.kind == :grant { Kind.payload } else { Kind.trimmed }
   reply = Queued { kind, destination, message, segment, grant }
   after.next_id == before.next_id
+    and (if header.kind == :grant {
+      has_added(before.granted, after.granted, reply)
+    } else {
+      identical(after.granted, before.granted)
+    })
     and (every queued: Queued {
-      after.holds(queued) == (before.holds(queued) or (queued == reply and header.kind != :receipt))
+      after.unsolicited.holds(queued)
+        == (before.unsolicited.holds(queued) or (queued == reply and header.kind == :returned))
     })
     and every id: MessageId {
       after.pending(id)

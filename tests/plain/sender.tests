@@ -79,13 +79,25 @@ pub fn Sender.receive(edit self, packet: [u8]) fails BadPacket {
   answer = Queued { kind: :payload, destination, message, segment, grant }
   match header.kind {
     :grant if grant == no_grant => fail :inconsistent
-    :grant => @granted.push_back(answer)
+    :grant => @queue_answer(answer)
 
     // Only the header is sent again, since the payload needs a new grant.
     :returned => @unsolicited.push_back(Queued { ..answer, kind: :trimmed })
     :receipt => @cancel(message)
     :payload | :trimmed | :probe | :declined => panic("a receiver's packet was refused above")
   }
+}
+
+fn Sender.queue_answer(edit self, answer: Queued) {
+  for position in 0..@granted.size {
+    edit waiting = @granted[position]
+    if waiting.message == answer.message and waiting.segment == answer.segment {
+      waiting = answer
+      return
+    }
+  }
+
+  @granted.push_back(answer)
 }
 
 // Writes the next packet into `packet` and returns where it should go, or returns none if there's
