@@ -70,6 +70,29 @@ test "a large message finishes while small ones overload the link" {
   expect finished is some(time) and time > 700us
 }
 
+// Host 1 sends 30 segments to host 0, and each later host starts a small message every `gap` us.
+// Returns whether the large one arrives within a millisecond. On a tenth of the link it takes 240
+// us.
+fn Network.outlasts_rivals(edit self, small_size: Size, gap: Int) -> Bool {
+  _ = @send(1, 0, reading(1, 30 * 959))
+  for time in 1..=1000 {
+    for source in 2..@hosts.size {
+      if (time + source) % gap == 0 { _ = @send(u32(source), 0, List.filled(small_size, u8(0))) }
+    }
+
+    while @next_delivery(until: time * 1us) is some(delivery) {
+      if delivery.message.source == 1 { return true }
+    }
+  }
+
+  false
+}
+
+test "a large message finishes while opening bursts alone overload the link" {
+  var network = Network.new(6, small_packets, slow_links)
+  expect network.outlasts_rivals(4 * 959, gap: 4)
+}
+
 test "hosts send and receive at the same time" {
   var network = Network.new(6, small_packets, slow_links), routes = Set<(Address, Address)>()
   for n in 0..36 {
