@@ -93,6 +93,14 @@ test "a large message finishes while opening bursts alone overload the link" {
   expect network.outlasts_rivals(4 * 959, gap: 4)
 }
 
+test "no stream of small messages starves a large one" (seed: u32) {
+  set_time_limit(120s)
+  var rng = random.new(seed)
+  fabric = Fabric { ..slow_links, queues: QueueLimits { payloads: rng.between(2, 8) } }
+  var network = Network.new(u32(rng.between(3, 8)), small_packets, fabric)
+  expect network.outlasts_rivals(rng.between(1, 8) * 959, gap: rng.between(1, 8))
+}
+
 test "hosts send and receive at the same time" {
   var network = Network.new(6, small_packets, slow_links), routes = Set<(Address, Address)>()
   for n in 0..36 {
