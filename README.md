@@ -60,7 +60,7 @@ When `next_packet` returns none, wait for a packet or for `next_deadline()`. On 
                              half done  largest done  all done  trimmed
     the defaults               2.25 ms       1.47 ms   8.26 ms    3,763
     no share for the oldest    2.05 ms       8.26 ms   8.26 ms    3,763
-    100 grants at a time       3.16 ms       1.27 ms   8.72 ms  146,780
+    100 grants at a time       3.16 ms       0.46 ms   8.72 ms  147,048
 
 ## Speed
 Choosing a grant takes time that's logarithmic in the number of waiting messages. These are from one core, by `stet build bench/main.stet -o tmp/bench && tmp/bench`. A full packet lasts 660 ns at 100 Gb/s.
@@ -93,7 +93,7 @@ Each of these is proved of the tuned code, for any settings and any order of cal
 
 **A message is delivered at most once, as it was sent.** A receiver never returns a message twice, and sends no receipt before it has returned it. If each of a message's packets had that message's size and its own segment's bytes, as a sender's do, the bytes that are returned are the message's. An expected segment that fits is always taken in, and the last one delivers its message. A sender keeps a message until it's canceled or its receipt arrives. In the simulated network, that the bytes are right is only tested.
 
-**The switch trims only when it's full, and sends headers ahead.** No queue exceeds its limit. A payload that meets a full queue is trimmed, its header is returned if there's no room for that either, and it's dropped only if the way back is full too. Each queue keeps its order, and headers leave before payloads, until a full queue of them has overtaken the first.
+**The switch trims only when it's full, and sends headers ahead.** No queue exceeds its limit. Its last place is kept for granted packets, unless it has only one, so it's full a packet sooner for opening bursts. A payload that meets a full queue is trimmed, its header is returned if there's no room for that either, and it's dropped only if the way back is full too. Each queue keeps its order, and headers leave before payloads, until a full queue of them has overtaken the first.
 
 **No packet crashes a host or the switch.** `receive` and `next_packet` can't panic on a `Sender`, a `Receiver` or a `Switch`, short of running out of memory or of [numbers](src/counters.stet): 2^32 unfinished messages, or 2^63 of anything that's counted. A packet is refused exactly when it's malformed, misdirected or doesn't fit its message, and then it changes nothing. A header reads back as it was written.
 

@@ -1,11 +1,15 @@
 // A simulated switch, whose port n leads to the host with address n. When a port's queue is full,
 // it cuts off a packet's payload and sends the header ahead of the payloads that are waiting.
+//
+// A queue's last place is kept for granted packets, unless it's the only one. Otherwise a stream of
+// opening bursts could take each place as it came free, and the oldest message would starve.
 
 import ./counters { plus_one }
 import ./settings { Count }
-import ./wire { Address, BadPacket, Header, begins_with, header_size }
+import ./wire { Address, BadPacket, Header, begins_with, header_size, no_grant }
 
 // What each port holds. By default, the headers get as much memory as eight jumbo frames do.
+// With room for only one payload, opening bursts can crowd out granted packets.
 pub data QueueLimits { payloads: Count = 8, headers: Count = 1600 }
 
 // A packet that's `returned` was trimmed, and its header is now queued for its sender.
@@ -89,7 +93,9 @@ internal fn Queues.add(edit self, header: Header, take packet: Whole) -> Fate {
 
   edit port = @ports[header.destination]
   is_payload = header.kind == :payload
-  if is_payload and port.add_payload(packet) { return :queued }
+  if is_payload and port.add_payload(packet, is_granted: header.grant != no_grant) {
+    return :queued
+  }
 
   bare = if is_payload { Header { ..header, kind: :trimmed } } else { header }
   if port.add_header(bare) {
@@ -121,10 +127,11 @@ internal fn Queues.is_empty(self, port: Address) -> Bool {
   @ports[port].payloads.size + @ports[port].headers.size == 0
 }
 
-fn Port.add_payload(edit self, take packet: Whole) -> Bool {
-  claim result == (old @payloads.size < @limits.payloads) and @limits == old @limits
+fn Port.add_payload(edit self, take packet: Whole, is_granted: Bool) -> Bool {
+  claim result == (old self).has_room_for_payload(is_granted) and @limits == old @limits
 
-  if @payloads.size == @limits.payloads { return false }
+  limit = if is_granted { @limits.payloads } else { max(1, @limits.payloads - 1) }
+  if @payloads.size >= limit { return false }
   @payloads.push_back(packet)
   true
 }
@@ -154,12 +161,17 @@ spec fn Queues.has_ports_for(self, header: Header) -> Bool {
   header.source < @ports.size and header.destination < @ports.size
 }
 
+spec fn Port.has_room_for_payload(self, is_granted: Bool) -> Bool {
+  free = @limits.payloads - @payloads.size
+  free > 1 or (free == 1 and (is_granted or @limits.payloads == 1))
+}
+
 // What becomes of a packet. Only a full queue trims it, returns it or drops it.
 spec fn Queues.fate_of(self, header: Header) -> Fate {
   require @has_ports_for(header)
 
   (ahead, back) = (@ports[header.destination], @ports[header.source])
-  if header.kind == :payload and ahead.payloads.size < ahead.limits.payloads {
+  if header.kind == :payload and ahead.has_room_for_payload(header.grant != no_grant) {
     :queued
   } else if ahead.headers.size < ahead.limits.headers {
     if header.kind == :payload { :trimmed } else { :queued }

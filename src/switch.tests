@@ -28,6 +28,14 @@ test "a filling port queues, then trims, then returns, and only then drops" {
   })
 }
 
+test "a queue's last place is kept for a granted packet, unless it's the only one" {
+  burst = packet_of(Header { ..header(:payload, 0), grant: no_grant }, "data")
+  var switch = small_switch(), smallest = Switch.new(2, QueueLimits { payloads: 1 })
+  expect [burst, burst, payload(1)].map(packet => switch.receive(packet))
+    == [:queued, :trimmed, :queued]
+  expect smallest.receive(burst) == :queued
+}
+
 test "of the bare headers, only a trimmed one is returned" {
   var switch = small_switch()
   kind = each(Kind.trimmed, :probe, :grant, :receipt, :returned, :declined)

@@ -4,5 +4,5 @@ set -e
 stet build bench/events.stet -o tmp/events
 
 total="1,000,000 messages, 18,278,383,883 bytes"
-[ "$(tmp/events simulated)" = "$total, digest 8365588978877405934" ]
+[ "$(tmp/events simulated)" = "$total, digest 10635331018062114472" ]
 [ "$(tmp/events carried)" = "$total, digest 7582851485888761481" ]

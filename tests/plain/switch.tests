@@ -2,7 +2,7 @@
 // it cuts off a packet's payload and sends the header ahead of the payloads that are waiting.
 
 import incast { Fate, QueueLimits }
-import ../../src/wire { Address, BadPacket, Header }
+import ../../src/wire { Address, BadPacket, Header, no_grant }
 
 type Port {
   limits: QueueLimits,
@@ -25,7 +25,10 @@ pub fn Switch.receive(edit self, take packet: List<u8>) -> Fate fails BadPacket 
 
   edit port = @ports[header.destination]
   is_payload = header.kind == :payload
-  if is_payload and port.add_payload(packet) { return :queued }
+  if is_payload and port.add_payload(packet, is_granted: header.grant != no_grant) {
+    return :queued
+  }
+
   if is_payload { @trimmed_payloads += 1 }
 
   bare = if is_payload { Header { ..header, kind: :trimmed } } else { header }
@@ -48,8 +51,9 @@ pub fn Switch.next_packet(edit self, port: Address) -> List<u8>? {
   @ports[port].next_packet()
 }
 
-fn Port.add_payload(edit self, take packet: List<u8>) -> Bool {
+fn Port.add_payload(edit self, take packet: List<u8>, is_granted: Bool) -> Bool {
   if @payloads.size == @limits.payloads { return false }
+  if not is_granted and 0 < @payloads.size == @limits.payloads - 1 { return false }
   @payloads.push_back(packet)
   true
 }
