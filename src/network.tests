@@ -145,3 +145,13 @@ test "lapsed grants don't collapse the network, however many receivers share a s
   link_time = routes.size * segments * 8us / 10
   network.expect_done(routes, segments * 959, 2 * link_time)
 }
+
+const longest = Int.max_value() * 1us
+
+test "the longest wait is as good as none, and leaves the network usable" {
+  var network = Network.new(2, small_packets, slow_links)
+  for _ in 0..2 {
+    network.expect_done([(1, 0)], 10_000, longest)
+    expect network.elapsed() < 1ms
+  }
+}
