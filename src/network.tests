@@ -155,3 +155,12 @@ test "the longest wait is as good as none, and leaves the network usable" {
     expect network.elapsed() < 1ms
   }
 }
+
+test "a network comes to rest, however long its timeout is and however late it's used" {
+  settings = Settings { ..small_packets, timeout: each(5ms, longest / 3, longest) }
+  var network = Network.new(2, settings, Fabric { ..slow_links, loss: each(0.0, 0.3) })
+  expect network.next_delivery(until: each(0s, longest - 1ms, longest - 1us, longest)) is none
+  _ = network.send(1, 0, reading(1, 10_000))
+  while network.next_delivery() is not none {}
+  expect network.count(:queued) < 200
+}
