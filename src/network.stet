@@ -32,6 +32,10 @@ pub data Delivery { destination: Address, message: Message, time: Duration }
 
 const epoch = MonotonicTime.distant_past()
 
+// This is 36,000 years. A deadline that was set then would be due at once, so nothing happens that
+// late.
+const forever = MonotonicTime.distant_future() - epoch
+
 // A link is busy until `free`, which is awaited if it's on the agenda.
 type Link { free: Stamp = Stamp { offset: 0, order: 0 }, is_awaited: Bool = false }
 
@@ -124,9 +128,10 @@ pub fn Network.send(
 }
 
 // Runs until a message is delivered. It returns none if the simulated time reaches `until` first,
-// or without that limit, once nothing is left to happen.
+// or without that limit, once nothing is left to happen. The longest Duration is no limit.
 pub fn Network.next_delivery(edit self, until: Duration? = none) -> Delivery? {
-  end = if until is some(time) { picoseconds(time) } else { i128.max_value() }
+  limit = until else forever
+  end = min(picoseconds(limit), picoseconds(forever) - 1)
   @agenda.run_until(end)
   while (@agenda.next_quickly() else @next_action(end)) is some(action) {
     match action {
@@ -148,7 +153,7 @@ pub fn Network.next_delivery(edit self, until: Duration? = none) -> Delivery? {
     }
   }
 
-  if until is not none and end >= @agenda.time_at(@agenda.now.offset) {
+  if limit < forever and end >= @agenda.time_at(@agenda.now.offset) {
     @move_clock(end, @agenda.stamp(0).order)
   }
 

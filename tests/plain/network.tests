@@ -14,6 +14,7 @@ type Picoseconds = i128
 
 const picoseconds_per_microsecond = 1_000_000
 const epoch = MonotonicTime.distant_past()
+const forever = MonotonicTime.distant_future() - epoch
 
 type Host {
   sender: Sender,
@@ -74,7 +75,7 @@ pub fn Network.send(
 // Runs until a message is delivered. It returns none if the simulated time reaches `until` first,
 // or without that limit, once nothing is left to happen.
 pub fn Network.next_delivery(edit self, until: Duration? = none) -> Delivery? {
-  end = until.map(time => picoseconds(time))
+  end = picoseconds(until else forever)
   while @next_event(end) is some(event) {
     destination = event.host
     completed = @handle(event) catch _ { panic("the hosts send only valid packets") }
@@ -83,7 +84,7 @@ pub fn Network.next_delivery(edit self, until: Duration? = none) -> Delivery? {
     }
   }
 
-  if end is some(time) { @now = max(@now, time) }
+  if end < picoseconds(forever) { @now = max(@now, end) }
   none
 }
 
@@ -102,8 +103,9 @@ pub fn Network.receiver(self, address: Address) -> read Receiver {
   @hosts[address].receiver
 }
 
-fn Network.next_event(edit self, end: Picoseconds?) -> Event? {
-  if end is some(time) and (try @events.peek()).time > time { return none }
+fn Network.next_event(edit self, end: Picoseconds) -> Event? {
+  time = (try @events.peek()).time
+  if time > end or time >= picoseconds(forever) { return none }
   @events.pop(is_sooner)
 }
 
