@@ -44,7 +44,7 @@ pub type Sender {
   // Receivers turn away the ids below `first_active`, so it never passes a pending message.
   claim every message: MessageId { @pending(message) is none or message >= @first_active }
   claim every method except [outgoing, payload] {
-    @settings == old @settings and @address == old @address
+    @settings == old @settings and @address == old @address and @next_id >= old @next_id
   }
   // Only a new message or a grant lets a segment be sent once more.
   claim every pub method except [send, receive, take_in, payload] {
@@ -60,6 +60,7 @@ pub type Sender {
 // has to be above every id that was used before, as the microseconds since 1970 would be.
 pub fn Sender.new(address: Address, first_id: Size, settings: Settings = Settings {}) -> Sender {
   claim result.granted.is_empty() and result.unsolicited.is_empty() and result.settings == settings
+  claim result.address == address and result.next_id == first_id
   claim result.is_sound() and every message: MessageId { result.pending(message) is none }
   claim every message: MessageId {
     every segment: u32 { result.permits(message, segment) == 0 }
@@ -89,6 +90,7 @@ pub fn Sender.send(edit self, destination: Address, take payload: List<u8>) -> M
     }
   }
 
+  claim every queued: Queued { @holds(queued) or not (old self).holds(queued) }
   claim every other: MessageId {
     other == old @next_id or @pending(other) == (old self).pending(other)
   }
@@ -216,6 +218,7 @@ pub fn Sender.next_packet(edit self, now: MonotonicTime, edit packet: List<u8>) 
     Header.parse(packet) returns sent
       and sent.destination == destination
       and sent.source == @address
+      and sent.first_active == @first_active
       and if @pending(sent.message) is some(outgoing) {
         if (old self).is_sound() {
           @settings.is_part_of(sent, packet[header_size..], outgoing.payload)

@@ -31,7 +31,7 @@ internal type Departure<Whole: Owned> = bare(Header) | whole(Whole)
 pub type Switch { queues: Queues<List<u8>>, pub readonly trimmed_payloads: Int = 0 }
 
 pub fn Switch.new(port_count: u32, limits: QueueLimits = QueueLimits {}) -> Switch {
-  claim every port in result.queues.ports { port.limits == limits }
+  claim result.queues.is_new(port_count, limits)
 
   Switch { queues: Queues.new(port_count, limits) }
 }
@@ -83,7 +83,7 @@ internal fn is_cut_off(header: Header, fate: Fate) -> Bool {
 }
 
 internal fn Queues.new(count: u32, limits: QueueLimits) -> Queues<Whole> {
-  claim every port in result.ports { port.limits == limits }
+  claim result.is_new(count, limits)
 
   Queues { ports: List.filled_by(count, _ => Port { limits }) }
 }
@@ -155,6 +155,12 @@ fn Port.next_packet(edit self) -> Departure<Whole>? {
 
   @overtakes = 0
   :whole(try @payloads.pop_front())
+}
+
+spec fn Queues.is_new(self, port_count: Int, limits: QueueLimits) -> Bool {
+  @ports.size == port_count and every port in @ports {
+    port.limits == limits and port.payloads.size == port.headers.size == port.overtakes == 0
+  }
 }
 
 spec fn Queues.has_ports_for(self, header: Header) -> Bool {
