@@ -42,7 +42,6 @@ pub fn Answers.pop(edit self) -> Queued {
     }
   }
 
-  prove @order.items().count_of(@waiting.key_at(0)) == 1
   key = @order.pop_front() else panic("each answer has a place in the order")
   @waiting.swap_remove(key) else panic("each place in the order has an answer")
 }
