@@ -78,7 +78,7 @@ Choosing a grant takes time that's logarithmic in the number of waiting messages
 | `tmp/events simulated` | The simulated network, which never copies a message's bytes | 1.4 s | 29 MB |
 | `tmp/events carried` | The caller, so each byte is copied into a packet and out again | 1.8 s | 30 MB |
 
-In the simulation, a thousand messages of 100 kB finish within 1% of the time that the link needs to carry them. Two cases call for other settings. The limit counts packets, so raise `grant_limit` if messages are much smaller than a segment. And a packet that vanishes without being trimmed ties up a grant for a whole `timeout`, so shorten that on lossy links.
+In the simulation, a thousand messages of 100 kB finish within 1% of the time that the link needs to carry them. Two cases call for other settings. The limit counts packets, so raise `grant_limit` if messages are much smaller than a segment. And a packet that vanishes without being trimmed ties up a grant for a whole `timeout`, so shorten that on lossy links. A faulty sender or millions of waiting messages can slow it much more, and [NOTES.md](NOTES.md) has those as open questions.
 
 ## What's proved
 Each of these is proved of the tuned code, for any settings and any order of calls and packets. The terms that the claims use are in [receiver_rules.stet](src/receiver_rules.stet) and [sender_rules.stet](src/sender_rules.stet).
@@ -98,7 +98,9 @@ Each of these is proved of the tuned code, for any settings and any order of cal
 **No packet crashes a host or the switch.** `receive` and `next_packet` can't panic on a `Sender`, a `Receiver` or a `Switch`, short of running out of memory or of [numbers](src/counters.stet): 2^32 unfinished messages, or 2^63 of anything that's counted. A packet is refused exactly when it's malformed, misdirected or doesn't fit its message, and then it changes nothing. A header reads back as it was written.
 
 ## What's only tested
-- Every message that isn't canceled arrives in the end, and its sender gets a receipt. That takes the probes, the receipts and `next_deadline`, whose timing isn't proved. It's [tested](tests/rules.tests) on a network that reorders, repeats, trims and loses packets, where each grant is also compared with [a plain receiver's](tests/model.tests).
+- Once packets get through, every message that isn't canceled arrives in the end, and its sender gets a receipt. That takes the probes, the receipts and `next_deadline`, whose timing isn't proved. It's [tested](tests/rules.tests) on a network that reorders, repeats, trims and loses packets, where each grant is also compared with [a plain receiver's](tests/model.tests). A message may never arrive while a faulty sender ties up the grants, if the timeout is shorter than a round trip, or if `patience` is so low that losses keep starting it over.
+- A large message arrives while small ones overload the link, if the switch queues at least two packets. Only its share of the grants is proved.
+- A sender that has more grants than it can answer in a timeout finishes within twice the time that its link needs.
 - A silent message is freed in the end, and after the right time. A sender's two queues take turns, and its packets go to the right address.
 - The two ends give the same packets and deadlines as [their untuned versions](tests/plain).
 - The simulated network gives the same deliveries and times as its untuned version, which carries every byte and runs every event. Its shortcuts only matter when events tie, so [its tests](tests/same_network.tests) keep such cases. Its hosts and its switch are the proved ones, but nothing is proved of how it carries their packets, or that it can't panic.

@@ -8,7 +8,8 @@ pub type Timeout = Duration where it > 0s
 pub data Settings {
   // The bytes of a message that one packet carries. Both ends have to use the same size.
   segment_size: Count = 8192,
-  // The segments that a sender may send before it has any grant.
+  // The segments that a sender may send before it has any grant. If a receiver expects more than
+  // its sender sends, the rest wait for a timeout.
   burst_segments: Count = 4,
   // The most grants that a receiver has outstanding, each for one segment. To keep the link busy
   // without trimming, use a round trip's worth of packets plus about half of the switch's queue.
