@@ -9,12 +9,16 @@ import ./ranking { Slot }
 import ./wire { Address, MessageId }
 
 // What's known of one sender. Most have one unfinished message at a time, which is kept here.
-type Peer { history: History = History.new(), message: MessageId = 0, slot: Slot? = none }
+type Peer {
+  history: History = History.new(),
+  message: MessageId = 0,
+  slot: Slot? = none,
+  // The unfinished messages that began while it held another.
+  other_slots: Box<Map<MessageId, Slot>>? = none,
+}
 
 pub type Roster {
   peers: Directory<Peer> = Directory.new(),
-  // The unfinished messages that began while their peer held another.
-  other_slots: Map<MessageKey, Slot> = Map(),
   slot_count: Size = 0,
   free_slots: List<Slot> = [],
   // The message that's in each slot.
@@ -34,7 +38,7 @@ pub type Roster {
   claim every key: MessageKey {
     if @slot_of(key) is some(slot) { @key_in(slot) == key }
   }
-  claim every key: MessageKey { @slot_at_peer(key) is none or not @other_slots.has(key) }
+  claim every key: MessageKey { @slot_at_peer(key) is none or @other_slot(key) is none }
   // A message that was delivered can't begin again, and no other is owed a receipt.
   claim every key: MessageKey {
     if @delivered.has(key) {
@@ -85,7 +89,23 @@ pub fn Roster.find_slot(self, position: Position, key: MessageKey) -> Slot? {
 
   peer = @peers.at(position)
   if peer.message == key.id and peer.slot is not none { return peer.slot }
-  if @other_slots.is_empty() { none } else { @other_slots.get(key) }
+  (try peer.other_slots).get(key.id)
+}
+
+// Returns the slots of all of one sender's unfinished messages.
+pub fn Roster.slots_of(self, source: Address) -> List<Slot> {
+  claim never panics
+  claim every slot: Slot { result.has(slot) == (@key_in(slot)?.source == source) }
+
+  peer = @peers.at(@peers.find(source) else return [])
+  prove if peer.slot is some(slot) { @slot_of(MessageKey { source, id: peer.message }) == slot }
+  prove if peer.other_slots is some(others) {
+    every id, slot in others { @slot_of(MessageKey { source, id }) == slot }
+  }
+
+  var slots: List<Slot> = if peer.other_slots is some(others) { others.values() } else { [] }
+  if peer.slot is some(slot) { slots.push(slot) }
+  slots
 }
 
 pub fn Roster.is_over(self, position: Position, key: MessageKey) -> Bool {
@@ -124,7 +144,8 @@ pub fn Roster.admit(edit self, position: Position, key: MessageKey) -> Slot {
   if peer.slot is none {
     (peer.message, peer.slot) = (key.id, slot)
   } else {
-    @other_slots[key] = slot
+    if peer.other_slots is none { peer.other_slots = Box.of(Map<MessageId, Slot>()) }
+    if edit peer.other_slots is some(others) { others[key.id] = slot }
   }
 
   slot
@@ -143,7 +164,12 @@ pub fn Roster.release(edit self, position: Position, key: MessageKey, slot: Slot
   }
 
   edit peer = @peers.at(position)
-  if peer.slot == slot { peer.slot = none } else { @other_slots.swap_remove(key) }
+  if peer.slot == slot {
+    peer.slot = none
+  } else if edit peer.other_slots is some(others) {
+    others.swap_remove(key.id)
+  }
+
   @free_slots.push(slot)
   @keys = proof_only(@keys.with_item_at(slot, none))
 }
@@ -181,7 +207,11 @@ pub spec fn Roster.key_in(self, slot: Slot) -> MessageKey? {
 pub spec fn Roster.peer_of(self, source: Address) -> Int? { @peers.position_of(source) }
 
 pub spec fn Roster.slot_of(self, key: MessageKey) -> Slot? {
-  @slot_at_peer(key) else @other_slots.get(key)
+  @slot_at_peer(key) else @other_slot(key)
+}
+
+spec fn Roster.other_slot(self, key: MessageKey) -> Slot? {
+  (try (try @peers.get(key.source)).other_slots).get(key.id)
 }
 
 spec fn Roster.slot_at_peer(self, key: MessageKey) -> Slot? {
