@@ -65,7 +65,7 @@ pub type Receiver {
     if @in_slot(slot) is some(incoming) { incoming.is_covered_by(@ledger) }
   }
   claim every number: u64 {
-    if @ledger.open(number) is some(grant) { @roster.peer_of(grant.message.source) is not none }
+    if @ledger.open(number) is some(grant) { @roster.peer_of(grant.message.source) == grant.peer }
   }
   // No receipt is queued before its message is delivered, which only a packet can bring about.
   claim every position in 0..@receipts.size { @has_delivered(@receipts.item(position).key()) }
@@ -243,7 +243,7 @@ pub fn Receiver.next_packet(edit self, now: MonotonicTime, edit packet: List<u8>
         and Header.parse(packet).kind == :grant
         and Header.parse(packet).grant == number {
       number == (old @ledger).issued() + 1
-        and @ledger.open(number) == grant_of(Header.parse(packet), now + @settings.timeout)
+        and is_record_of(@ledger.open(number), Header.parse(packet), now + @settings.timeout)
     } else {
       stays_unless_overdue(old @ledger, @ledger, number, now)
     }
@@ -507,7 +507,13 @@ inline fn Receiver.next_grant(edit self, now: MonotonicTime) -> Header? {
   if incoming.standing == :on_trial { incoming.standing = :silent }
   (key, size) = (incoming.key, incoming.assembly.size)
 
-  grant = @ledger.issue(Grant { message: key, segment, deadline: now + @settings.timeout })
+  grant = @ledger.issue(Grant {
+    message: key,
+    peer: incoming.peer,
+    segment,
+    deadline: now + @settings.timeout,
+  })
+
   reschedule(edit @scheduler, slot, incoming)
   Header {
     kind: :grant,
@@ -534,10 +540,9 @@ fn Receiver.lapse_grants(edit self, now: MonotonicTime) {
     invariant every number: u64 { stays_unless_overdue(old @ledger, @ledger, number, now) }
 
     @lapsed_grants = plus_one(@lapsed_grants)
-    peer = @roster.find_peer(grant.message.source) else panic("a grant goes to a known sender")
 
     // The message may have ended without this answer.
-    slot = @roster.find_slot(peer, grant.message) else continue
+    slot = @roster.find_slot(grant.peer, grant.message) else continue
     edit incoming = occupant(edit @slots, slot)
     incoming.assembly.mark_lost(grant.segment, :grant)
     if incoming.standing == :answering { incoming.standing = :on_trial }

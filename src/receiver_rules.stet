@@ -79,8 +79,9 @@ spec fn Receiver.is_fit_to_send(self, sent: Header) -> Bool {
     and (sent.kind == :grant or (sent.kind == :receipt and @has_delivered(subject_of(sent))))
 }
 
-spec fn grant_of(sent: Header, deadline: MonotonicTime) -> Grant {
-  Grant { message: subject_of(sent), segment: sent.segment, deadline }
+spec fn is_record_of(record: Grant?, sent: Header, deadline: MonotonicTime) -> Bool {
+  record is some(grant)
+    and grant == Grant { ..grant, message: subject_of(sent), segment: sent.segment, deadline }
 }
 
 // If a grant was sent, it's on record under the next number. Nothing else there has changed.
@@ -92,12 +93,11 @@ spec fn records_its_grant(
 ) -> Bool {
   if sent is some(header) and header.kind == :grant {
     header.grant == after.issued() == before.issued() + 1 and every number: u64 {
-      after.open(number)
-        == if number == header.grant {
-          some(grant_of(header, deadline))
-        } else {
-          before.open(number)
-        }
+      if number == header.grant {
+        is_record_of(after.open(number), header, deadline)
+      } else {
+        after.open(number) == before.open(number)
+      }
     }
   } else {
     identical(after, before)
