@@ -43,8 +43,8 @@ pub fn Backlog.add(edit self, entry: Entry) {
   }
 
   @entries[entry.slot] = entry
-  _ = @by_remaining.put((entry.score, entry.arrival, entry.slot), ())
-  _ = @by_age.put((entry.arrival, entry.slot), ())
+  add_key(edit @by_remaining, (entry.score, entry.arrival, entry.slot))
+  add_key(edit @by_age, (entry.arrival, entry.slot))
 }
 
 pub fn Backlog.remove(edit self, slot: Slot) {
@@ -78,4 +78,13 @@ pub fn Backlog.oldest(self) -> Entry? {
 
   (_, slot) = (try @by_age.first()).key
   @get(slot)
+}
+
+// A sorted map panics at 2^48 entries, and this shows that there are no more than a u32 can number.
+pub fn add_key<K: Key + Ordered>(edit keys: SortedMap<K, ()>, take key: K) {
+  require keys.size <= 1 << 32
+
+  claim never panics
+
+  _ = keys.put(key, ())
 }

@@ -36,6 +36,13 @@ pub fn Ranking.has(self, slot: Slot) -> Bool {
   slot < @positions.size and @positions[slot] != 0
 }
 
+pub fn Ranking.find(self, slot: Slot) -> Entry? {
+  claim never panics
+  claim result == @get(slot)
+
+  if @has(slot) { @entries[@positions[slot] - 1] } else { none }
+}
+
 pub fn Ranking.add(edit self, entry: Entry) {
   require not @has(entry.slot)
 

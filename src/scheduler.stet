@@ -27,6 +27,13 @@ pub fn Scheduler.is_empty(self) -> Bool {
   @by_remaining.first() is none
 }
 
+pub fn Scheduler.find(self, slot: Slot) -> Entry? {
+  claim never panics
+  claim result == @offer_of(slot) and if result is some(entry) { entry.slot == slot }
+
+  @by_remaining.find(slot)
+}
+
 // Says that a message wants a grant, or that the bytes it still lacks have changed. `arrival` is
 // its place in the order in which messages were first heard of.
 pub fn Scheduler.offer(edit self, slot: Slot, remaining: u32, arrival: Int) {

@@ -1,0 +1,353 @@
+// Keeps the messages of senders in doubt away from the scheduler, and lines those senders up for
+// their trials.
+//
+// On a lossy link, a sender with a million messages may fall into doubt at every loss, so that
+// mustn't move them all each time. Instead, a sender is watched from when it falls into doubt until
+// it's trusted and has no message waiting. Its messages then wait in a backlog of its own, and
+// while it's trusted, the scheduler has just the closest and the oldest of them.
+
+import sorted { SortedMap }
+import ./backlog { Backlog, add_key }
+import ./counters { narrow }
+import ./directory { Position }
+import ./ledger { Trust }
+import ./ranking { Entry, Slot, precedes }
+import ./scheduler { Scheduler }
+import ./settings { Count }
+
+// A message that wants a grant, and its sender.
+pub data Offer { peer: Position, entry: Entry }
+
+type Watch { trust: Trust, backlog: Backlog }
+
+// The senders that could have a trial, by their places.
+type Line = SortedMap<(u64, Position), ()>
+
+pub type Dispatcher {
+  pub readonly scheduler: Scheduler,
+  watches: List<Box<Watch>?> = [],
+  line: Line = SortedMap.new(),
+  offers: ProofOnly<SpecMap<Slot, Offer>> = proof_only(SpecMap<Slot, Offer>()),
+}
+  claim every slot: Slot {
+    if @offer_of(slot) is some(offer) { offer.entry.slot == slot }
+  }
+  claim every slot: Slot { @scheduler.offer_of(slot) == @scheduled(slot) }
+  claim every peer: Position {
+    if @watch_of(peer) is some(watch) {
+      every slot: Slot { watch.backlog.get(slot) == @offer_from(peer, slot) }
+    }
+  }
+  claim @watches.size <= 1 << 32
+  claim @line.is_valid() and @line.size == @watches.count(watch => place_of(watch) is not none)
+  claim every key: (u64, Position) { @line.has(key) == (place_of(@watch_of(key.1)) == key.0) }
+
+pub fn Dispatcher.new(oldest_every: Count) -> Dispatcher {
+  claim result.scheduler.oldest_every == oldest_every and result.scheduler.since_oldest_turn == 0
+  claim every slot: Slot { result.offer_of(slot) is none }
+  claim every peer: Position { result.trust(peer) == :trusted }
+
+  Dispatcher { scheduler: Scheduler.new(oldest_every) }
+}
+
+// Says that a message wants a grant, or that the bytes it still lacks have changed.
+pub inline fn Dispatcher.offer(edit self, peer: Position, entry: Entry) {
+  proved require if @offer_of(entry.slot) is some(earlier) {
+    earlier.peer == peer and earlier.entry.arrival == entry.arrival
+  }
+
+  claim never panics except [narrow]
+  claim has_offered(old self, self, entry.slot, Offer { peer, entry })
+
+  if @is_watched(peer) { return @revise_backlog(peer, entry.slot, entry) }
+  @scheduler.offer(entry.slot, entry.score, entry.arrival)
+  @offers = proof_only(@offers.with_entry(entry.slot, Offer { peer, entry }))
+}
+
+// Says that a message wants no grant for now.
+pub inline fn Dispatcher.withdraw(edit self, peer: Position, slot: Slot) {
+  proved require if @offer_of(slot) is some(earlier) { earlier.peer == peer }
+  claim never panics except [narrow]
+  claim has_offered(old self, self, slot, none)
+
+  if @is_watched(peer) { return @revise_backlog(peer, slot, none) }
+  @scheduler.withdraw(slot)
+  @offers = proof_only(@offers.without(slot))
+}
+
+pub inline fn Dispatcher.is_watched(self, peer: Position) -> Bool {
+  claim result == (@watch_of(peer) is not none) and (result or @trust(peer) == :trusted)
+
+  peer < @watches.size and @watches[peer] is not none
+}
+
+// Begins to watch a sender, whose unfinished messages are in `slots`.
+pub fn Dispatcher.watch(edit self, peer: Position, slots: [Slot]) {
+  proved require not @is_watched(peer)
+  proved require every slot: Slot {
+    if @offer_of(slot) is some(offer) { slots.has(slot) == (offer.peer == peer) }
+  }
+
+  claim never panics except [narrow]
+  claim @is_watched(peer)
+  claim has_same_offers(old self, self) and has_same_trust(old self, self)
+  claim has_same_turn(old @scheduler, @scheduler)
+
+  watch = Watch { trust: :trusted, backlog: take_offers(edit @scheduler, slots) }
+  watch.put_forward(peer, edit @scheduler, edit @line)
+  @watches.grow_to(Int(peer) + 1, none)
+  @watches[peer] = Box.of(watch)
+}
+
+pub fn Dispatcher.set_trust(edit self, peer: Position, trust: Trust) {
+  proved require @is_watched(peer)
+  claim never panics except [narrow]
+  claim has_same_offers(old self, self) and has_same_turn(old @scheduler, @scheduler)
+  claim every other: Position {
+    @trust(other) == if other == peer { trust } else { (old self).trust(other) }
+  }
+
+  edit watch = @watches[peer] else panic("the sender is watched")
+  if watch.trust == trust { return }
+  watch.take_back(peer, edit @scheduler, edit @line)
+  watch.trust = trust
+  watch.put_forward(peer, edit @scheduler, edit @line)
+  if watch.is_over() { @watches[peer] = none }
+}
+
+// Whether any message of a trusted sender wants a grant.
+pub fn Dispatcher.has_trusted_offer(self) -> Bool {
+  claim result == any slot: Slot { @trusted_offer(slot) is not none }
+
+  not @scheduler.is_empty()
+}
+
+// Of the trusted senders' messages, returns the one that's closest to finishing, or on every
+// `oldest_every`th turn, the oldest.
+pub inline fn Dispatcher.choose(edit self) -> Slot? {
+  claim never panics
+  claim has_same_offers(old self, self) and has_same_trust(old self, self)
+  claim @scheduler.oldest_every == old @scheduler.oldest_every
+  claim @scheduler.since_oldest_turn
+    == (old @scheduler.since_oldest_turn + Int(result is not none)) % @scheduler.oldest_every
+  claim if result is some(slot) { @trusted_offer(slot) is not none }
+  claim every other: Slot {
+    if @trusted_offer(other) is some(rival) {
+      result is some(slot)
+        and @trusted_offer(slot) is some(chosen)
+        and if @scheduler.since_oldest_turn == 0 {
+          chosen.arrival <= rival.arrival
+        } else {
+          not precedes(rival, chosen)
+        }
+    }
+  }
+
+  prove every other: Slot {
+    if @offer_of(other) is some(rival)
+        and @watch_of(rival.peer) is some(watch)
+        and watch.trust == :trusted {
+      watch.backlog.get(other) == rival.entry
+        and watch.backlog.closest() is some(closest)
+        and watch.backlog.oldest() is some(oldest)
+        and @scheduler.offer_of(closest.slot) == closest
+        and @scheduler.offer_of(oldest.slot) == oldest
+        and not precedes(rival.entry, closest)
+        and oldest.arrival <= rival.entry.arrival
+    }
+  }
+
+  @scheduler.choose()
+}
+
+// Returns the oldest message of the sender that's first in line, among those that have one.
+pub fn Dispatcher.next_trial(self) -> Slot? {
+  claim never panics
+  claim if result is some(slot) {
+    @offer_of(slot) is some(chosen) and @trust(chosen.peer) is :in_line(_)
+  }
+
+  claim every other: Slot {
+    if @offer_of(other) is some(rival) and @trust(rival.peer) is :in_line(later) {
+      result is some(slot)
+        and @offer_of(slot) is some(chosen)
+        and @trust(chosen.peer) is :in_line(place)
+        and place <= later
+        and (chosen.peer != rival.peer or chosen.entry.arrival <= rival.entry.arrival)
+    }
+  }
+
+  prove every other: Slot {
+    if @offer_of(other) is some(rival)
+        and @watch_of(rival.peer) is some(watch)
+        and watch.trust is :in_line(place) {
+      watch.backlog.get(other) == rival.entry and @line.has((place, rival.peer))
+    }
+  }
+
+  (_, peer) = (try @line.first()).key
+  watch = @watches[peer] else panic("a sender that's in line is watched")
+  watch.backlog.oldest()?.slot
+}
+
+fn Dispatcher.revise_backlog(edit self, peer: Position, slot: Slot, entry: Entry?) {
+  spec offer = if entry is some(offered) { some(Offer { peer, entry: offered }) } else { none }
+  proved require @is_watched(peer) and if entry is some(offered) { offered.slot == slot }
+  proved require if @offer_of(slot) is some(earlier) { earlier.peer == peer }
+  claim never panics except [narrow]
+  claim has_offered(old self, self, slot, offer)
+
+  edit watch = @watches[peer] else panic("the sender is watched")
+  if watch.backlog.get(slot) == entry { return }
+  watch.take_back(peer, edit @scheduler, edit @line)
+  watch.backlog.remove(slot)
+  if entry is some(offered) { watch.backlog.add(offered) }
+  watch.put_forward(peer, edit @scheduler, edit @line)
+  if watch.is_over() { @watches[peer] = none }
+  @offers = proof_only(
+    if offer is some(made) { @offers.with_entry(slot, made) } else { @offers.without(slot) }
+  )
+}
+
+fn take_offers(edit scheduler: Scheduler, slots: [Slot]) -> Backlog {
+  claim never panics except [narrow]
+  claim has_moved(old scheduler, scheduler, result, slots)
+
+  var backlog = Backlog.new()
+  for at, slot in slots {
+    invariant has_moved(old scheduler, scheduler, backlog, slots[..at])
+
+    entry = scheduler.find(slot) else continue
+    scheduler.withdraw(slot)
+    backlog.add(entry)
+  }
+
+  backlog
+}
+
+fn Watch.is_over(self) -> Bool { @trust == :trusted and @backlog.is_empty() }
+
+// Enters a sender for whichever grants it may have.
+fn Watch.put_forward(self, peer: Position, edit scheduler: Scheduler, edit line: Line) {
+  proved require line.is_valid() and line.size <= 1 << 32
+  proved require every slot: Slot {
+    @backlog.get(slot) is none or scheduler.offer_of(slot) is none
+  }
+
+  proved require if @place() is some(place) { not line.has((place, peer)) }
+  claim never panics except [narrow]
+  claim has_same_turn(old scheduler, scheduler)
+  claim every slot: Slot {
+    scheduler.offer_of(slot) == (@nominee(slot) else (old scheduler).offer_of(slot))
+  }
+
+  claim line.is_valid() and line.size == old line.size + Int(@place() is not none)
+  claim every key: (u64, Position) {
+    line.has(key) == ((old line).has(key) or (@place() == key.0 and peer == key.1))
+  }
+
+  closest = @backlog.closest() else return
+  oldest = @backlog.oldest() else return
+  match @trust {
+    :trusted => {
+      scheduler.offer(oldest.slot, oldest.score, oldest.arrival)
+      scheduler.offer(closest.slot, closest.score, closest.arrival)
+    }
+    :in_line(place) => add_key(edit line, (place, peer))
+    :awaited => {}
+  }
+}
+
+// Undoes `put_forward`. This has to come before any change to a watch.
+fn Watch.take_back(self, peer: Position, edit scheduler: Scheduler, edit line: Line) {
+  proved require line.is_valid() and if @place() is some(place) { line.has((place, peer)) }
+  claim never panics except [narrow]
+  claim has_same_turn(old scheduler, scheduler)
+  claim every slot: Slot {
+    scheduler.offer_of(slot)
+      == if @nominee(slot) is none { (old scheduler).offer_of(slot) } else { none }
+  }
+
+  claim line.is_valid() and line.size == old line.size - Int(@place() is not none)
+  claim every key: (u64, Position) {
+    line.has(key) == ((old line).has(key) and not (@place() == key.0 and peer == key.1))
+  }
+
+  closest = @backlog.closest() else return
+  oldest = @backlog.oldest() else return
+  match @trust {
+    :trusted => {
+      scheduler.withdraw(oldest.slot)
+      scheduler.withdraw(closest.slot)
+    }
+    :in_line(place) => _ = line.remove((place, peer))
+    :awaited => {}
+  }
+}
+
+// What was last offered for a slot, unless it has been withdrawn.
+pub spec fn Dispatcher.offer_of(self, slot: Slot) -> Offer? { @offers.get(slot) }
+
+pub spec fn Dispatcher.trust(self, peer: Position) -> Trust { @watch_of(peer)?.trust else :trusted }
+
+pub spec fn Dispatcher.trusted_offer(self, slot: Slot) -> Entry? {
+  offer = try @offer_of(slot)
+  if @trust(offer.peer) == :trusted { offer.entry } else { none }
+}
+
+// This slot now has this offer, and nothing else has changed.
+pub spec fn has_offered(before: Dispatcher, after: Dispatcher, slot: Slot, offer: Offer?) -> Bool {
+  has_same_turn(before.scheduler, after.scheduler)
+    and has_same_trust(before, after)
+    and every other: Slot {
+      after.offer_of(other) == if other == slot { offer } else { before.offer_of(other) }
+    }
+}
+
+pub spec fn has_same_offers(before: Dispatcher, after: Dispatcher) -> Bool {
+  every slot: Slot { after.offer_of(slot) == before.offer_of(slot) }
+}
+
+pub spec fn has_same_turn(before: Scheduler, after: Scheduler) -> Bool {
+  after.oldest_every == before.oldest_every and after.since_oldest_turn == before.since_oldest_turn
+}
+
+spec fn has_same_trust(before: Dispatcher, after: Dispatcher) -> Bool {
+  every peer: Position { after.trust(peer) == before.trust(peer) }
+}
+
+spec fn Dispatcher.watch_of(self, peer: Position) -> Box<Watch>? {
+  if peer < @watches.size { @watches[peer] } else { none }
+}
+
+spec fn Dispatcher.offer_from(self, peer: Position, slot: Slot) -> Entry? {
+  if @offer_of(slot) is some(offer) and offer.peer == peer { offer.entry } else { none }
+}
+
+// What the scheduler should have for a slot.
+spec fn Dispatcher.scheduled(self, slot: Slot) -> Entry? {
+  offer = try @offer_of(slot)
+  if @watch_of(offer.peer) is some(watch) { watch.nominee(slot) } else { offer.entry }
+}
+
+spec fn Watch.nominee(self, slot: Slot) -> Entry? {
+  is_first = @backlog.closest()?.slot == slot or @backlog.oldest()?.slot == slot
+  if @trust == :trusted and is_first { @backlog.get(slot) } else { none }
+}
+
+// A sender's place in the line, if it could have a trial.
+spec fn Watch.place(self) -> u64? {
+  if @trust is :in_line(place) and @backlog.oldest() is not none { place } else { none }
+}
+
+spec fn place_of(watch: Box<Watch>?) -> u64? { (try watch).place() }
+
+spec fn has_moved(before: Scheduler, after: Scheduler, backlog: Backlog, slots: [Slot]) -> Bool {
+  has_same_turn(before, after) and every slot: Slot {
+    if slots.has(slot) {
+      backlog.get(slot) == before.offer_of(slot) and after.offer_of(slot) is none
+    } else {
+      backlog.get(slot) is none and after.offer_of(slot) == before.offer_of(slot)
+    }
+  }
+}

@@ -1,0 +1,40 @@
+import random
+
+test "it agrees with a search of a plain list" (seed: u32) {
+  var rng = random.new(seed), dispatcher = Dispatcher.new(3)
+  var plain = List<Offer>(), trusts = List.filled(4, Trust.trusted), grants = 0
+  slot_count = rng.between(4, 24)
+  for step in 0..300 {
+    slot = u32(rng.below(slot_count))
+    peer = slot % 4
+    arrival = plain.first_where(offer => offer.entry.slot == slot)?.entry.arrival else step
+    plain.retain(offer => offer.entry.slot != slot)
+    if rng.chance(0.4) {
+      dispatcher.withdraw(peer, slot)
+    } else {
+      entry = Entry { score: u32(rng.below(6)), arrival, slot }
+      dispatcher.offer(peer, entry)
+      plain.push(Offer { peer, entry })
+    }
+
+    if rng.chance(0.2) {
+      slots = List.filled_by(6, n => u32(4 * n) + peer)
+      if not dispatcher.is_watched(peer) { dispatcher.watch(peer, slots) }
+      trusts[peer] = [Trust.trusted, :awaited, :in_line(u64(step))][rng.below(3)]
+      dispatcher.set_trust(peer, trusts[peer])
+    }
+
+    in_line = plain.filter_map(offer => {
+      :in_line(place) = trusts[offer.peer] else return none
+      some((place, offer.entry.arrival, offer.entry.slot))
+    })
+
+    expect dispatcher.next_trial() == in_line.min().map(first => first.2)
+
+    trusted = plain.filter(offer => trusts[offer.peer] == :trusted).map(offer => offer.entry)
+    grants += Int(not trusted.is_empty())
+    expected =
+      trusted.min_by(entry => (if grants % 3 == 0 { 0 } else { entry.score }, entry.arrival))
+    expect dispatcher.choose() == expected?.slot
+  }
+}
