@@ -101,3 +101,25 @@ test "a sender whose payloads vanish costs a healthy one a timeout, and later no
   (start, end) = each((1us, 5.1ms), (100ms, 100.1ms))
   expect scene.delivers(start, end)
 }
+
+test "no faulty sender costs a healthy one more than a timeout, whatever it has sent" (seed: u32) {
+  var rng = random.new(seed)
+  settings = Settings {
+    ..defaults,
+    burst_segments: rng.between(1, 4),
+    grant_limit: rng.between(2, 16),
+    oldest_every: rng.between(1, 10),
+  }
+
+  var scene = Scene.new(settings, seed)
+  faulty = rng.between(1, 6)
+  for n in 1..=faulty {
+    fault = Fault.all[rng.below(2)]
+    scene.add_faulty(u32(healthy + n), fault, rng.between(1, 30), u32(rng.between(1, 40)))
+  }
+
+  // At worst, the healthy sender is left one grant at a time.
+  (start, segments) = (rng.below(20_000) * 1us, rng.between(1, 100))
+  end = start + faulty * settings.timeout + segments * 5us
+  expect scene.delivers(start, end + 1us, u32(segments))
+}
