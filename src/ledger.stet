@@ -44,6 +44,7 @@ pub type Ledger {
   claim every peer: Position {
     account_of(@accounts, peer).outstanding == @outstanding_to(peer)
   }
+  claim @ordinary_grants() >= 0
   claim @doubtful == count_doubtful(@grants.items(), @accounts)
 
 pub spec data Tally { count: Int }
@@ -254,6 +255,9 @@ spec fn keeps_other_grants(
 
 // How many grants there have been, which is also the latest one's number.
 pub spec fn Ledger.issued(self) -> Int { @first_number + @grants.size - 1 }
+
+// How many of those weren't trials.
+pub spec fn Ledger.ordinary_grants(self) -> Int { @issued() - @trials.count }
 
 // No grant before this one is outstanding.
 pub spec fn Ledger.oldest_number(self) -> u64 { @first_number }

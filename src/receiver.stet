@@ -5,12 +5,12 @@ part receiver_rules
 import ./assembly { Assembly, has_granted, has_same_bytes, opening_status }
 import ./counters { narrow, number_after, plus_one }
 import ./directory { Position }
-import ./ledger { Grant, Ledger, MessageKey }
+import ./dispatcher { Dispatcher, Offer, has_offered, has_same_offers, has_same_turn }
+import ./ledger { Grant, Ledger, MessageKey, has_counted, has_same_trials }
 import ./marks { Status }
 import ./ranking { Entry, Slot }
 import ./ring { Ring }
 import ./roster { Roster, has_same_endings, has_same_others, has_same_peers }
-import ./scheduler { Scheduler, has_offered }
 import ./settings { Settings }
 import ./wire { Address, BadPacket, Header, Kind, MessageId, header_size, no_grant }
 
@@ -35,7 +35,7 @@ pub type Receiver {
   address: Address,
   settings: Settings,
   ledger: Ledger,
-  scheduler: Scheduler,
+  dispatcher: Dispatcher,
   // Unfinished messages are kept by slot, so that choosing a grant needs no hashing.
   slots: List<Incoming?> = [],
   roster: Roster = Roster.new(),
@@ -56,10 +56,14 @@ pub type Receiver {
         and incoming.arrival < @arrivals
     }
   }
-  // The scheduler has just the messages that can use a grant, as they stand now.
-  claim every slot: Slot { @scheduler.offer_of(slot) == offer_for(slot, @in_slot(slot)) }
-  claim @scheduler.oldest_every == @settings.oldest_every
-  claim @scheduler.since_oldest_turn == @ledger.issued() % @settings.oldest_every
+  // The dispatcher has just the messages that can use a grant, as they and their senders stand now.
+  claim every slot: Slot {
+    @dispatcher.offer_of(slot) == offer_for(slot, @in_slot(slot))
+  }
+  claim every peer: Position { @dispatcher.trust(peer) == @ledger.trust(peer) }
+  claim @dispatcher.scheduler.oldest_every == @settings.oldest_every
+  claim @dispatcher.scheduler.since_oldest_turn
+    == @ledger.ordinary_grants() % @settings.oldest_every
   // A segment waits for a grant's answer only while that grant is outstanding.
   claim every slot: Slot {
     if @in_slot(slot) is some(incoming) { incoming.is_covered_by(@ledger) }
@@ -84,7 +88,7 @@ pub fn Receiver.new(address: Address, settings: Settings = Settings {}) -> Recei
     address,
     settings,
     ledger: Ledger.new(settings.grant_limit),
-    scheduler: Scheduler.new(settings.oldest_every),
+    dispatcher: Dispatcher.new(settings.oldest_every),
   }
 }
 
@@ -166,14 +170,14 @@ fn Receiver.take_in_whole(edit self, header: Header, peer: Position, bytes: [u8]
   proved require header.kind == :payload
     and bytes.size == header.message_size
     and @is_consistent(header, bytes.size)
-  claim never panics except [number_after]
+  claim never panics except [narrow, number_after]
   claim stays_true(old self, self, header, bytes, result)
   claim is_delivered_once(old self, self, key_of(header), result)
   claim settles_only_its_grant(old @ledger, @ledger, header)
   claim takes_note(old self, self, header, result is not none)
 
   key = key_of(header)
-  _ = @ledger.settle(header.grant, key, header.segment)
+  _ = settle(edit @ledger, edit @dispatcher, header, peer)
   if @turn_away_if_ended(header, peer) { return none }
   @roster.record(peer, key, :delivered, header.first_active)
   @deliver(header, bytes)
@@ -199,7 +203,7 @@ fn Receiver.take_in(
   key = key_of(header)
 
   // A grant is settled even if its message has ended, as it may have if a segment came twice.
-  is_answer = header.kind != :probe and @ledger.settle(header.grant, key, header.segment)
+  is_answer = settle(edit @ledger, edit @dispatcher, header, peer)
   prove every other: Slot {
     if (old self).in_slot(other) is some(held) and known != other {
       held.key != key and held.is_covered_by(@ledger)
@@ -221,12 +225,12 @@ fn Receiver.take_in(
 
   is_complete = header.kind == :payload and incoming.assembly.missing_bytes == 0
   if not is_complete and header.kind != :declined {
-    reschedule(edit @scheduler, slot, incoming)
+    reschedule(edit @dispatcher, slot, incoming)
     proof only_its_slot_changes(old self, self, key, slot)
     return none
   }
 
-  Incoming { assembly, .. } = release(edit @slots, edit @roster, edit @scheduler, slot)
+  Incoming { assembly, .. } = release(edit @slots, edit @roster, edit @dispatcher, slot)
   @roster.record(peer, key, if is_complete { :delivered } else { :declined }, header.first_active)
   proof only_its_slot_changes(old self, self, key, slot)
   if is_complete { @deliver(header, assembly.into_payload()) } else { none }
@@ -301,7 +305,8 @@ internal inline fn Receiver.next_header(edit self, now: MonotonicTime) -> Header
 internal fn Receiver.has_packet(self) -> Bool {
   claim result == (@receipts.size > 0 or @can_grant())
 
-  @receipts.size > 0 or (@ledger.has_room() and not @scheduler.is_empty())
+  @receipts.size > 0
+    or (@ledger.has_room() and (@dispatcher.has_trusted_offer() or @next_trial() is not none))
 }
 
 // Once `next_packet` has returned none, this is when to call it again if no packet arrives first.
@@ -424,6 +429,25 @@ fn Receiver.queue_receipt(edit self, heard: Header) {
   @receipts.push(Receipt { destination, message, message_size })
 }
 
+// Returns true if a packet answers an outstanding grant, which ends any doubt about its sender.
+inline fn settle(
+  edit ledger: Ledger,
+  edit dispatcher: Dispatcher,
+  header: Header,
+  peer: Position,
+) -> Bool {
+  proved require if answers_a_grant(ledger, header) { ledger.open(header.grant)?.peer == peer }
+  proved require every other: Position { dispatcher.trust(other) == ledger.trust(other) }
+  claim never panics except [narrow, number_after]
+  claim every other: Position { dispatcher.trust(other) == ledger.trust(other) }
+  claim has_same_offers(old dispatcher, dispatcher)
+    and has_same_turn(old dispatcher.scheduler, dispatcher.scheduler)
+
+  is_answer = header.kind != :probe and ledger.settle(header.grant, key_of(header), header.segment)
+  if is_answer and dispatcher.is_watched(peer) { dispatcher.set_trust(peer, :trusted) }
+  is_answer
+}
+
 inline fn admit(edit slots: List<Incoming?>, edit roster: Roster, take incoming: Incoming) -> Slot {
   spec key = (old incoming).key
   proved require roster.peer_of(key.source) == incoming.peer
@@ -449,7 +473,7 @@ inline fn admit(edit slots: List<Incoming?>, edit roster: Roster, take incoming:
 fn release(
   edit slots: [Incoming?],
   edit roster: Roster,
-  edit scheduler: Scheduler,
+  edit dispatcher: Dispatcher,
   slot: Slot,
 ) -> Incoming {
   proved require slot < slots.size
@@ -462,28 +486,36 @@ fn release(
   claim roster.key_in(slot) is none and roster.slot_of(result.key) is none
   claim has_same_others(old roster, roster, result.key, slot)
   claim has_same_peers(old roster, roster) and has_same_endings(old roster, roster)
-  claim has_offered(old scheduler, scheduler, slot, none)
+  claim has_offered(old dispatcher, dispatcher, slot, none)
 
   incoming = slots[slot].take() else panic("only an occupied slot is released")
-  scheduler.withdraw(slot)
+  dispatcher.withdraw(incoming.peer, slot)
   roster.release(incoming.peer, incoming.key, slot)
   incoming
 }
 
-// This has to follow every change to a message, to keep the scheduler up to date.
-fn reschedule(edit scheduler: Scheduler, slot: Slot, incoming: Incoming) {
-  proved require if scheduler.offer_of(slot) is some(earlier) {
-    earlier.arrival == incoming.arrival
+// This has to follow every change to a message, to keep the dispatcher up to date.
+fn reschedule(edit dispatcher: Dispatcher, slot: Slot, incoming: Incoming) {
+  proved require if dispatcher.offer_of(slot) is some(earlier) {
+    earlier.peer == incoming.peer and earlier.entry.arrival == incoming.arrival
   }
 
   claim never panics except [narrow]
-  claim has_offered(old scheduler, scheduler, slot, offer_for(slot, incoming))
+  claim has_offered(old dispatcher, dispatcher, slot, offer_for(slot, incoming))
 
   if incoming.assembly.wants_grant() and incoming.standing != :silent {
-    scheduler.offer(slot, incoming.assembly.missing_bytes, incoming.arrival)
+    entry = Entry { score: incoming.assembly.missing_bytes, arrival: incoming.arrival, slot }
+    dispatcher.offer(incoming.peer, entry)
   } else {
-    scheduler.withdraw(slot)
+    dispatcher.withdraw(incoming.peer, slot)
   }
+}
+
+// Returns the message that gets the next grant, if that's to be a trial.
+inline fn Receiver.next_trial(self) -> Slot? {
+  if not @ledger.has_room_for_doubt() { return none }
+  if @ledger.is_latest_a_trial and @dispatcher.has_trusted_offer() { return none }
+  @dispatcher.next_trial()
 }
 
 inline fn Receiver.next_grant(edit self, now: MonotonicTime) -> Header? {
@@ -500,8 +532,8 @@ inline fn Receiver.next_grant(edit self, now: MonotonicTime) -> Header? {
   claim records_its_grant(old @ledger, @ledger, result, now + @settings.timeout)
 
   if not @ledger.has_room() { return none }
-  proof next_turn(@ledger.issued(), @settings.oldest_every)
-  slot = try @scheduler.choose()
+  proof next_turn(@ledger.ordinary_grants(), @settings.oldest_every)
+  slot = @next_trial() else try @dispatcher.choose()
   edit incoming = occupant(edit @slots, slot)
   segment = incoming.assembly.grant_next()
   if incoming.standing == :on_trial { incoming.standing = :silent }
@@ -514,7 +546,8 @@ inline fn Receiver.next_grant(edit self, now: MonotonicTime) -> Header? {
     deadline: now + @settings.timeout,
   })
 
-  reschedule(edit @scheduler, slot, incoming)
+  if @ledger.is_latest_a_trial { @dispatcher.set_trust(incoming.peer, :awaited) }
+  reschedule(edit @dispatcher, slot, incoming)
   Header {
     kind: :grant,
     source: @address,
@@ -540,13 +573,18 @@ fn Receiver.lapse_grants(edit self, now: MonotonicTime) {
     invariant every number: u64 { stays_unless_overdue(old @ledger, @ledger, number, now) }
 
     @lapsed_grants = plus_one(@lapsed_grants)
+    if not @dispatcher.is_watched(grant.peer) {
+      @dispatcher.watch(grant.peer, @roster.slots_of(grant.message.source))
+    }
+
+    @dispatcher.set_trust(grant.peer, @ledger.trust(grant.peer))
 
     // The message may have ended without this answer.
     slot = @roster.find_slot(grant.peer, grant.message) else continue
     edit incoming = occupant(edit @slots, slot)
     incoming.assembly.mark_lost(grant.segment, :grant)
     if incoming.standing == :answering { incoming.standing = :on_trial }
-    reschedule(edit @scheduler, slot, incoming)
+    reschedule(edit @dispatcher, slot, incoming)
   }
 }
 
@@ -562,7 +600,7 @@ fn Receiver.sweep(edit self, now: MonotonicTime, discard: fn(take Message)) {
 
     edit incoming = @slots[slot] else continue
     if replace(edit incoming.is_heard_since_sweep, false) { continue }
-    Incoming { key, assembly, .. } = release(edit @slots, edit @roster, edit @scheduler, u32(slot))
+    Incoming { key, assembly, .. } = release(edit @slots, edit @roster, edit @dispatcher, u32(slot))
     discard(Message { source: key.source, id: key.id, payload: assembly.abandon() })
     @abandoned_messages = plus_one(@abandoned_messages)
   }

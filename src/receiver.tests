@@ -153,7 +153,10 @@ test "a message is freed after a long silence, and starts over if its sender com
   expect receiver.abandoned_messages == 1 and receiver.next_deadline() is none
 
   receiver.hear(Header { ..opening(1, 2), kind: :probe })
-  expect targets(receiver.drain(1h)) == [(1, 0), (1, 1)]
+  trials = receiver.drain(1h)
+  expect targets(trials) == [(1, 0)]
+  receiver.hear(answer(trials[0]))
+  expect targets(receiver.drain(1h)) == [(1, 1)]
 }
 
 test "a trimmed answer to a grant from before a message started over is requested at once" {
@@ -187,4 +190,81 @@ test "a canceled message gives up its grants without waiting for a timeout" {
   receiver.hear(opening(2, 50))
   for grant in receiver.drain() { receiver.hear(answer(grant, :declined)) }
   expect targets(receiver.drain()) == [(2, 1), (2, 2), (2, 3)] and receiver.pending_count() == 1
+}
+
+const four_grants = Settings { ..tiny, grant_limit: 4, oldest_every: 3 }
+
+test "a sender in doubt gets only a trial, and only its answer to that ends the doubt" {
+  var receiver = Receiver.new(0, four_grants)
+  receiver.hear(opening(1, 10))
+  lapsed = receiver.drain()
+  expect targets(lapsed) == [(1, 1), (1, 2), (1, 3), (1, 4)]
+  receiver.hear(opening(2, 30))
+  receiver.hear(opening(3, 20))
+  grants = receiver.drain(1ms)
+  expect targets(grants) == [(1, 1), (3, 1), (2, 1), (3, 2)]
+
+  receiver.hear(Header { ..opening(1, 10), kind: :probe })
+  receiver.hear(answer(lapsed[1]))
+  receiver.hear(Header { ..opening(1, 2), message: 1 })
+  expect receiver.drain(1ms).is_empty()
+  receiver.hear(answer(grants[1]))
+  expect targets(receiver.drain(1ms)) == [(3, 3)]
+
+  receiver.hear(answer(grants[0], :trimmed))
+  as_oldest = receiver.drain(1ms)
+  expect targets(as_oldest) == [(1, 1)] and as_oldest[0].message == 0
+  receiver.hear(answer(grants[3]))
+  as_closest = receiver.drain(1ms)
+  expect targets(as_closest) == [(1, 1)] and as_closest[0].message == 1
+}
+
+test "senders in doubt take turns, within their quarter of the limit" {
+  var receiver = Receiver.new(0, four_grants)
+  for source in 1..=3 {
+    receiver.hear(opening(u32(source), 2))
+    expect targets(receiver.drain()) == [(source, 1)]
+  }
+
+  for turn, expected in [1, 2, 3, 1, 2, 3] {
+    for source in 1..=3 {
+      receiver.hear(Header { ..opening(u32(source), 2), kind: :probe })
+    }
+
+    expect receiver.drain(turn * 1ms + 999us).is_empty()
+    expect targets(receiver.drain(turn * 1ms + 1ms)) == [(expected, 1)]
+  }
+}
+
+test "with a limit of one, trials and other grants take turns" {
+  var receiver = Receiver.new(0, Settings { ..four_grants, grant_limit: 1 })
+  probe = Header { ..opening(1, 2), kind: :probe }
+  receiver.hear(opening(1, 2))
+  receiver.hear(opening(2, 3))
+  expect targets(receiver.drain()) == [(1, 1)]
+  receiver.hear(probe)
+  expect targets(receiver.drain(1ms)) == [(1, 1)]
+
+  for (now, segment) in [(2ms, 1), (3ms, 2)] {
+    receiver.hear(probe)
+    grants = receiver.drain(now)
+    expect targets(grants) == [(2, segment)]
+    expect (receiver.hear(answer(grants[0])) is not none) == (now == 3ms)
+    expect targets(receiver.drain(now).filter(sent => sent.kind == :grant)) == [(1, 1)]
+  }
+}
+
+test "a grant for a message that has ended still begins a doubt, or ends one" {
+  var receiver = Receiver.new(0, four_grants)
+  receiver.hear(Header { ..opening(1, 1), kind: :trimmed })
+  grants = receiver.drain()
+  expect receiver.hear(opening(1, 1)) is not none
+  receiver.hear(Header { ..opening(1, 1), kind: :trimmed, message: 1 })
+  receiver.hear(Header { ..opening(1, 9), message: 2 })
+  [_receipt, trial] = receiver.drain(1ms) else panic("a sender in doubt gets one grant")
+  expect trial.message == 1 and trial.grant == grants[0].grant + 1
+
+  expect receiver.hear(Header { ..opening(1, 1), message: 1 }) is not none
+  receiver.hear(answer(trial, each(Kind.payload, :trimmed, :declined)))
+  expect receiver.drain(1ms).count(sent => sent.kind == :grant) == 4
 }

@@ -141,7 +141,51 @@ spec fn Incoming.can_use_a_grant(self) -> Bool { @standing != :silent and @assem
 
 spec fn Receiver.can_grant(self) -> Bool {
   @ledger.outstanding < @settings.grant_limit and any slot: Slot {
-    @in_slot(slot) is some(incoming) and incoming.can_use_a_grant()
+    @in_slot(slot) is some(incoming) and (@can_have_ordinary(incoming) or @can_have_trial(incoming))
+  }
+}
+
+spec fn Receiver.can_have_ordinary(self, incoming: Incoming) -> Bool {
+  incoming.can_use_a_grant() and not @ledger.doubts(incoming.peer)
+}
+
+spec fn Receiver.can_have_trial(self, incoming: Incoming) -> Bool {
+  incoming.can_use_a_grant()
+    and @ledger.doubts(incoming.peer)
+    and @ledger.outstanding_to(incoming.peer) == 0
+    and @ledger.doubtful < max(1, @settings.grant_limit / 4)
+}
+
+// A trial goes to the sender whose latest lapsed grant was sent earliest, for its oldest message.
+// It doesn't follow another trial if an ordinary grant could be sent.
+spec fn Receiver.is_next_trial(self, chosen: Incoming) -> Bool {
+  @can_have_trial(chosen) and every slot: Slot {
+    if @in_slot(slot) is some(rival) {
+      (if @can_have_ordinary(rival) { not @ledger.is_latest_a_trial })
+        and if @can_have_trial(rival) {
+          @ledger.latest_lapse(chosen.peer) <= @ledger.latest_lapse(rival.peer)
+            and (chosen.peer != rival.peer or chosen.arrival <= rival.arrival)
+        }
+    }
+  }
+}
+
+// Of every `oldest_every` ordinary grants, the last goes to the oldest message that can have one,
+// and the others to the one that lacks the fewest bytes. It goes ahead of a trial only just after
+// another.
+spec fn Receiver.is_next_ordinary(self, chosen: Incoming) -> Bool {
+  is_oldest_turn = (@ledger.ordinary_grants() + 1) % @settings.oldest_every == 0
+  @can_have_ordinary(chosen) and every slot: Slot {
+    if @in_slot(slot) is some(rival) {
+      (if @can_have_trial(rival) { @ledger.is_latest_a_trial })
+        and if @can_have_ordinary(rival) {
+          if is_oldest_turn or chosen.assembly.missing_bytes == rival.assembly.missing_bytes {
+            chosen.arrival <= rival.arrival
+          } else {
+            chosen.assembly.missing_bytes < rival.assembly.missing_bytes
+          }
+        }
+    }
   }
 }
 
@@ -155,24 +199,13 @@ spec fn sends_by_the_rules(before: Receiver, after: Receiver, sent: Header?) -> 
     }
 }
 
-// Of every `oldest_every` grants, the last goes to the oldest message that can use one, and the
-// others to the one that lacks the fewest bytes. It's for the lowest segment that the message
-// wants.
+// A grant goes to the message whose turn it is, for the lowest segment that the message wants.
 spec fn grants_by_the_rules(before: Receiver, after: Receiver, sent: Header) -> Bool {
   key = subject_of(sent)
-  is_oldest_turn = sent.grant % before.settings.oldest_every == 0
   before.unfinished(key) is some(chosen)
-    and chosen.can_use_a_grant()
+    and (before.is_next_trial(chosen) or before.is_next_ordinary(chosen))
+    and has_counted(before.ledger, after.ledger, chosen.peer)
     and sent.message_size == chosen.assembly.size
-    and (every slot: Slot {
-      if before.in_slot(slot) is some(rival) and rival.can_use_a_grant() {
-        if is_oldest_turn or chosen.assembly.missing_bytes == rival.assembly.missing_bytes {
-          chosen.arrival <= rival.arrival
-        } else {
-          chosen.assembly.missing_bytes < rival.assembly.missing_bytes
-        }
-      }
-    })
     and after.unfinished(key) is some(granted)
     and has_granted(chosen.assembly, granted.assembly, sent.segment)
     and granted.arrival == chosen.arrival
@@ -319,10 +352,11 @@ spec fn has_same_messages(before: Receiver, after: Receiver) -> Bool {
   identical(after.slots, before.slots) and identical(after.roster, before.roster)
 }
 
-spec fn offer_for(slot: Slot, held: Incoming?) -> Entry? {
+spec fn offer_for(slot: Slot, held: Incoming?) -> Offer? {
   incoming = try held
   if incoming.can_use_a_grant() {
-    Entry { score: incoming.assembly.missing_bytes, arrival: incoming.arrival, slot }
+    entry = Entry { score: incoming.assembly.missing_bytes, arrival: incoming.arrival, slot }
+    Offer { peer: incoming.peer, entry }
   } else {
     none
   }

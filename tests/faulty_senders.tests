@@ -102,6 +102,17 @@ test "a sender whose payloads vanish costs a healthy one a timeout, and later no
   expect scene.delivers(start, end)
 }
 
+test "beside forty senders in doubt, a healthy one is quick, or gets its trial in turn" (
+  seed: u32,
+) {
+  set_time_limit(120s)
+  var scene = Scene.new(defaults, seed)
+  for source in 2..42 { scene.add_faulty(u32(source), :probing, 1) }
+  loses_an_answer = each(false, true)
+  if loses_an_answer { scene.lost_segment = 122 }
+  expect scene.delivers(300ms, if loses_an_answer { 380ms } else { 300.1ms })
+}
+
 test "no faulty sender costs a healthy one more than a timeout, whatever it has sent" (seed: u32) {
   var rng = random.new(seed)
   settings = Settings {

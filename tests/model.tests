@@ -24,6 +24,10 @@ pub data PlainReceiver {
   oldest_first: List<Known> = [],
   open: List<OpenGrant> = [],
   grant_count: Int = 0,
+  // The senders in doubt, in the order of their latest lapsed grants.
+  in_doubt: List<u32> = [],
+  ordinary_count: Int = 0,
+  follows_a_trial: Bool = false,
 }
 
 pub fn PlainReceiver.hear(edit self, header: Header) {
@@ -56,12 +60,17 @@ pub fn PlainReceiver.hear(edit self, header: Header) {
     known.first_active = header.first_active
   }
 
-  @open.retain(grant => grant.number != header.grant)
+  if @open.find_where(grant => grant.number == header.grant) is some(answered) {
+    _ = @open.remove(answered)
+    @in_doubt.retain(source => source != header.source)
+  }
 }
 
 pub fn PlainReceiver.lapse_grants(edit self, now: Duration) {
   while @open.size > 0 and now - @open[0].issued >= @settings.timeout {
     lapsed = @open.remove(0)
+    @in_doubt.retain(source => source != lapsed.target.source)
+    @in_doubt.push(lapsed.target.source)
     edit known = @find(lapsed.target) else panic("no message is forgotten")
     if known.allowance is none { known.allowance = 1 }
   }
@@ -71,13 +80,32 @@ pub fn PlainReceiver.next_grant(edit self, now: Duration) -> Target? {
   wanting = @oldest_first.filter(known => known.allowance != 0 and @wanted(known) is not none)
   if wanting.is_empty() or @open.size == @settings.grant_limit { return none }
 
+  trusted = wanting.filter(known => not @in_doubt.has(known.source))
+  trial: Target? = if @follows_a_trial and trusted.size > 0 { none } else { @trial(wanting) }
+  target = trial else {
+    closest = try trusted.min_by(known => known.missing.values().sum())
+    @ordinary_count += 1
+    try @wanted(if @ordinary_count % @settings.oldest_every == 0 { trusted[0] } else { closest })
+  }
+
+  @follows_a_trial = trial is not none
   @grant_count += 1
-  closest = try wanting.min_by(known => known.missing.values().sum())
-  target =
-    try @wanted(if @grant_count % @settings.oldest_every == 0 { wanting[0] } else { closest })
   @open.push(OpenGrant { number: u64(@grant_count), target, issued: now })
   if edit @find(target) is some(known) and known.allowance == 1 { known.allowance = 0 }
   target
+}
+
+fn PlainReceiver.trial(self, wanting: [Known]) -> Target? {
+  held = @open.map(grant => grant.target.source).filter(source => @in_doubt.has(source))
+  if held.size >= max(1, @settings.grant_limit / 4) { return none }
+  for source in @in_doubt {
+    if not held.has(source)
+        and wanting.first_where(known => known.source == source) is some(oldest) {
+      return @wanted(oldest)
+    }
+  }
+
+  none
 }
 
 fn PlainReceiver.is_retired(self, target: Target) -> Bool {

@@ -60,4 +60,7 @@ pub fn Ledger.pop_lapsed(edit self, now: MonotonicTime) -> Grant? {
   grant
 }
 
+// Returns the sender of each outstanding grant.
+pub fn Ledger.holders(self) -> List<Address> { @grants.filter_map(grant => grant?.message.source) }
+
 pub fn Ledger.oldest(self) -> Grant? { try @grants.first() }

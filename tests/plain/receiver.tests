@@ -63,6 +63,7 @@ pub fn Receiver.receive(edit self, packet: [u8]) -> Message? fails BadPacket {
 
   // A grant is settled even if its message has ended, as it may have if a segment came twice.
   is_answer = header.kind != :probe and @ledger.settle(header.grant, key, header.segment)
+  if is_answer { @scheduler.trust(key.source) }
   slot = known else try @admit(key, header.message_size)
   edit incoming = @incoming(slot)
   incoming.hear(header.kind)
@@ -174,7 +175,7 @@ fn Receiver.release(edit self, slot: Slot) -> Incoming {
 fn Receiver.reschedule(edit self, slot: Slot) {
   incoming = @incoming(slot)
   if incoming.assembly.wants_grant() and incoming.standing != :silent {
-    @scheduler.offer(slot, incoming.assembly.missing_bytes, incoming.arrival)
+    @scheduler.offer(slot, incoming.key.source, incoming.assembly.missing_bytes, incoming.arrival)
   } else {
     @scheduler.withdraw(slot)
   }
@@ -182,7 +183,7 @@ fn Receiver.reschedule(edit self, slot: Slot) {
 
 fn Receiver.next_grant(edit self, now: MonotonicTime) -> Header? {
   if not @ledger.has_room() { return none }
-  slot = try @scheduler.choose()
+  slot = try @scheduler.choose(@ledger)
   edit incoming = @incoming(slot)
   segment = incoming.assembly.grant_next()
   if incoming.standing == :on_trial { incoming.standing = :silent }
@@ -196,6 +197,7 @@ fn Receiver.next_grant(edit self, now: MonotonicTime) -> Header? {
 fn Receiver.lapse_grants(edit self, now: MonotonicTime) {
   while @ledger.pop_lapsed(now) is some(grant) {
     @lapsed_grants += 1
+    @scheduler.doubt(grant.message.source)
     slot = @slot_of.get(grant.message) else continue  // The message ended without this answer.
     edit incoming = @incoming(slot)
     incoming.assembly.mark_lost(grant.segment, :grant)
