@@ -31,6 +31,7 @@ pub type Ledger {
   grants: Deque<Grant?> = Deque(),
   // The number of the grant at the front. Numbers start at 1, since 0 is `no_grant`.
   first_number: u64 = 1,
+  // This is empty until a grant lapses, which saves a cache miss for each grant before that.
   accounts: List<Account> = [],
   // The grants that senders in doubt have outstanding, including those from before their doubt.
   pub readonly doubtful: Int = 0,
@@ -41,8 +42,10 @@ pub type Ledger {
   claim @outstanding <= @limit
   claim @first_number > no_grant
   claim @grants.is_empty() or @grants[0] is not none
-  claim every peer: Position {
-    account_of(@accounts, peer).outstanding == @outstanding_to(peer)
+  claim if @accounts.is_empty() {
+    not @is_latest_a_trial
+  } else {
+    are_balanced(@accounts, @grants.items())
   }
   claim @ordinary_grants() >= 0
   claim @doubtful == count_doubtful(@grants.items(), @accounts)
@@ -79,7 +82,7 @@ pub fn Ledger.trust(self, peer: Position) -> Trust {
 }
 
 // Records a grant, and returns its number.
-pub fn Ledger.issue(edit self, grant: Grant) -> u64 {
+pub inline fn Ledger.issue(edit self, grant: Grant) -> u64 {
   require @has_room()
 
   claim never panics except [number_after]
@@ -97,11 +100,12 @@ pub fn Ledger.issue(edit self, grant: Grant) -> u64 {
   number = number_after(@first_number, @grants.size)
   @grants.push_back(grant)
   @outstanding += 1
-  @accounts.grow_to(Int(grant.peer) + 1, Account {})
-  edit account = @accounts[grant.peer]
-  account.outstanding += 1
-  @is_latest_a_trial = account.latest_lapse != no_grant
-  @doubtful += Int(@is_latest_a_trial)
+  if not @accounts.is_empty() {
+    charge(edit @accounts, grant.peer)
+    @is_latest_a_trial = @accounts[grant.peer].latest_lapse != no_grant
+    @doubtful += Int(@is_latest_a_trial)
+  }
+
   @trials = proof_only(Tally { count: @trials.count + Int(@is_latest_a_trial) })
   proof recount_doubtful(@grants.items(), old @accounts, @accounts, grant.peer)
   number
@@ -163,12 +167,13 @@ pub fn Ledger.pop_lapsed(edit self, now: MonotonicTime) -> Grant? {
 
   grant = try @oldest()
   if grant.deadline > now { return none }
+  if @accounts.is_empty() { @accounts = open_accounts(@grants) }
   @close(@first_number, grant, latest_lapse: @first_number)
   grant
 }
 
-fn Ledger.close(edit self, number: u64, grant: Grant, latest_lapse: u64) {
-  proved require @open(number) == grant
+inline fn Ledger.close(edit self, number: u64, grant: Grant, latest_lapse: u64) {
+  proved require @open(number) == grant and (latest_lapse == no_grant or not @accounts.is_empty())
   claim never panics except [number_after]
   claim keeps_other_grants(old self, self, grant.message, grant.segment)
   claim @outstanding == old @outstanding - 1
@@ -179,10 +184,12 @@ fn Ledger.close(edit self, number: u64, grant: Grant, latest_lapse: u64) {
 
   claim has_judged(old self, self, grant.peer, latest_lapse)
 
-  edit account = @accounts[grant.peer]
-  if account.latest_lapse != no_grant { @doubtful -= account.outstanding }
-  account = Account { outstanding: account.outstanding - 1, latest_lapse }
-  if latest_lapse != no_grant { @doubtful += account.outstanding }
+  if not @accounts.is_empty() {
+    edit account = @accounts[grant.peer]
+    if account.latest_lapse != no_grant { @doubtful -= account.outstanding }
+    account = Account { outstanding: account.outstanding - 1, latest_lapse }
+    if latest_lapse != no_grant { @doubtful += account.outstanding }
+  }
 
   @grants[Int(number - @first_number)] = none
   @outstanding -= 1
@@ -197,6 +204,35 @@ fn Ledger.close(edit self, number: u64, grant: Grant, latest_lapse: u64) {
   prove @doubtful == count_doubtful(@grants.items(), @accounts)
   drop_gaps(edit @grants, edit @first_number)
   prove every other: u64 { other == number or @open(other) == (old self).open(other) }
+}
+
+fn open_accounts(grants: Deque<Grant?>) -> List<Account> {
+  claim never panics
+  claim are_balanced(result, grants.items())
+  claim every peer: Position { account_of(result, peer).latest_lapse == no_grant }
+
+  var accounts = List<Account>()
+  for at in 0..grants.size {
+    invariant are_balanced(accounts, grants.items()[..at])
+    invariant every peer: Position { account_of(accounts, peer).latest_lapse == no_grant }
+
+    if grants[at] is some(grant) { charge(edit accounts, grant.peer) }
+  }
+
+  accounts
+}
+
+fn charge(edit accounts: List<Account>, peer: Position) {
+  proved require account_of(accounts, peer).outstanding < Int.max_value()
+  claim never panics
+  claim not accounts.is_empty() and every other: Position {
+    was = account_of(old accounts, other)
+    account_of(accounts, other).latest_lapse == was.latest_lapse
+      and account_of(accounts, other).outstanding == was.outstanding + Int(other == peer)
+  }
+
+  accounts.grow_to(Int(peer) + 1, Account {})
+  accounts[peer].outstanding += 1
 }
 
 fn drop_gaps(edit grants: Deque<Grant?>, edit first_number: u64) {
@@ -299,6 +335,12 @@ spec fn trusts_others_alike(before: Ledger, after: Ledger, peer: Position) -> Bo
 
 spec fn account_of(accounts: [Account], peer: Position) -> Account {
   if peer < accounts.size { accounts[peer] } else { Account {} }
+}
+
+spec fn are_balanced(accounts: [Account], grants: [Grant?]) -> Bool {
+  every peer: Position {
+    account_of(accounts, peer).outstanding == count_to(grants, peer)
+  }
 }
 
 spec fn count_to(grants: [Grant?], peer: Position) -> Int {

@@ -57,7 +57,7 @@ pub fn Ranking.add(edit self, entry: Entry) {
 }
 
 // Replaces the entry that has the same slot.
-pub fn Ranking.update(edit self, entry: Entry) {
+pub inline fn Ranking.update(edit self, entry: Entry) {
   proved require @has(entry.slot)
   claim never panics except [narrow]
   claim every slot: Slot {

@@ -513,9 +513,9 @@ fn reschedule(edit dispatcher: Dispatcher, slot: Slot, incoming: Incoming) {
 
 // Returns the message that gets the next grant, if that's to be a trial.
 inline fn Receiver.next_trial(self) -> Slot? {
+  slot = try @dispatcher.next_trial()
   if not @ledger.has_room_for_doubt() { return none }
-  if @ledger.is_latest_a_trial and @dispatcher.has_trusted_offer() { return none }
-  @dispatcher.next_trial()
+  if @ledger.is_latest_a_trial and @dispatcher.has_trusted_offer() { none } else { slot }
 }
 
 inline fn Receiver.next_grant(edit self, now: MonotonicTime) -> Header? {

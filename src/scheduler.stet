@@ -36,7 +36,7 @@ pub fn Scheduler.find(self, slot: Slot) -> Entry? {
 
 // Says that a message wants a grant, or that the bytes it still lacks have changed. `arrival` is
 // its place in the order in which messages were first heard of.
-pub fn Scheduler.offer(edit self, slot: Slot, remaining: u32, arrival: Int) {
+pub inline fn Scheduler.offer(edit self, slot: Slot, remaining: u32, arrival: Int) {
   proved require if @offer_of(slot) is some(earlier) { earlier.arrival == arrival }
   claim never panics except [narrow]
   claim has_offered(old self, self, slot, Entry { score: remaining, arrival, slot })
