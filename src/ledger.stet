@@ -48,6 +48,7 @@ pub type Ledger {
     are_balanced(@accounts, @grants.items())
   }
   claim @ordinary_grants() >= 0
+  claim every peer: Position { @latest_lapse(peer) < @first_number }
   claim @doubtful == count_doubtful(@grants.items(), @accounts)
 
 pub spec data Tally { count: Int }
@@ -173,7 +174,9 @@ pub fn Ledger.pop_lapsed(edit self, now: MonotonicTime) -> Grant? {
 }
 
 inline fn Ledger.close(edit self, number: u64, grant: Grant, latest_lapse: u64) {
-  proved require @open(number) == grant and (latest_lapse == no_grant or not @accounts.is_empty())
+  proved require @open(number) == grant
+    and (latest_lapse == no_grant
+      or (latest_lapse == number == @first_number and not @accounts.is_empty()))
   claim never panics except [number_after]
   claim keeps_other_grants(old self, self, grant.message, grant.segment)
   claim @outstanding == old @outstanding - 1
@@ -273,7 +276,7 @@ pub spec fn Ledger.has_grant_for(self, message: MessageKey, segment: u32) -> Boo
 }
 
 // Every segment that had a grant still has one, except perhaps for this one.
-spec fn keeps_other_grants(
+pub spec fn keeps_other_grants(
   before: Ledger,
   after: Ledger,
   message: MessageKey,

@@ -6,7 +6,7 @@ import ./assembly { Assembly, has_granted, has_same_bytes, opening_status }
 import ./counters { narrow, number_after, plus_one }
 import ./directory { Position }
 import ./dispatcher { Dispatcher, Offer, has_offered, has_same_offers, has_same_turn }
-import ./ledger { Grant, Ledger, MessageKey, has_counted, has_same_trials }
+import ./ledger { Grant, Ledger, MessageKey, has_counted, has_same_trials, keeps_other_grants }
 import ./marks { Status }
 import ./ranking { Entry, Slot }
 import ./ring { Ring }
@@ -80,6 +80,8 @@ pub type Receiver {
 pub fn Receiver.new(address: Address, settings: Settings = Settings {}) -> Receiver {
   claim result.address == address and result.settings == settings
   claim result.ledger.issued() == 0 and result.receipts.size == 0
+  claim result.ledger.ordinary_grants() == 0
+    and every peer: Position { not result.ledger.doubts(peer) }
   claim every key: MessageKey {
     result.unfinished(key) is none and not result.roster.has_ended(key)
   }
@@ -257,10 +259,16 @@ pub fn Receiver.next_packet(edit self, now: MonotonicTime, edit packet: List<u8>
     == (old @ledger).issued() + Int(result is not none and Header.parse(packet).kind == :grant)
   claim if result is none { @receipts.size == 0 and not @can_grant() }
 
+  // However many senders are in doubt, no grant takes them past their quarter of the limit.
+  claim if result is not none and Header.parse(packet).kind == :grant {
+    @keeps_doubt_in_bounds(Header.parse(packet).destination)
+  }
+
   // It lets time pass, and then sends by the rules.
   claim any aged: Receiver {
     aged.settings == @settings
       and has_aged(old self, aged, now, is_sweep: now >= old @next_sweep)
+      and doubts_the_overdue(old @ledger, aged.ledger)
       and sends_by_the_rules(
         aged,
         self,
@@ -283,6 +291,7 @@ internal fn Receiver.expire(edit self, now: MonotonicTime, discard: fn(take Mess
   claim @ledger.issued() == (old @ledger).issued()
   claim every number: u64 { stays_unless_overdue(old @ledger, @ledger, number, now) }
   claim if @ledger.oldest() is some(grant) { grant.deadline > now }
+  claim doubts_the_overdue(old @ledger, @ledger)
   claim has_aged(old self, self, now, is_sweep: now >= old @next_sweep)
 
   if @ledger.oldest() is some(grant) and grant.deadline <= now { @lapse_grants(now) }
@@ -440,6 +449,14 @@ inline fn settle(
   proved require every other: Position { dispatcher.trust(other) == ledger.trust(other) }
   claim never panics except [narrow, number_after]
   claim every other: Position { dispatcher.trust(other) == ledger.trust(other) }
+  claim result == answers_a_grant(old ledger, header)
+    and settles_only_its_grant(old ledger, ledger, header)
+  claim if result {
+    keeps_other_grants(old ledger, ledger, key_of(header), header.segment)
+  } else {
+    identical(ledger, old ledger)
+  }
+
   claim has_same_offers(old dispatcher, dispatcher)
     and has_same_turn(old dispatcher.scheduler, dispatcher.scheduler)
 
@@ -480,6 +497,7 @@ fn release(
     and slots[slot] is some(held)
     and roster.slot_of(held.key) == slot
     and roster.peer_of(held.key.source) == held.peer
+    and if dispatcher.offer_of(slot) is some(offer) { offer.peer == held.peer }
   claim never panics except [narrow]
   claim identical((old slots)[slot], some(result))
     and identical(slots, (old slots).with_item_at(slot, none))
@@ -513,6 +531,14 @@ fn reschedule(edit dispatcher: Dispatcher, slot: Slot, incoming: Incoming) {
 
 // Returns the message that gets the next grant, if that's to be a trial.
 inline fn Receiver.next_trial(self) -> Slot? {
+  claim never panics
+  claim if result is some(slot) { @in_slot(slot) is some(chosen) and @is_next_trial(chosen) }
+  claim every slot: Slot {
+    if result is none and @in_slot(slot) is some(incoming) and @can_have_trial(incoming) {
+      @ledger.is_latest_a_trial and @dispatcher.has_trusted_offer()
+    }
+  }
+
   slot = try @dispatcher.next_trial()
   if not @ledger.has_room_for_doubt() { return none }
   if @ledger.is_latest_a_trial and @dispatcher.has_trusted_offer() { none } else { slot }
@@ -564,11 +590,13 @@ fn Receiver.lapse_grants(edit self, now: MonotonicTime) {
   claim @ledger.issued() == (old @ledger).issued()
   claim every number: u64 { stays_unless_overdue(old @ledger, @ledger, number, now) }
   claim if @ledger.oldest() is some(grant) { grant.deadline > now }
+  claim doubts_the_overdue(old @ledger, @ledger)
   claim has_aged(old self, self, now, is_sweep: false)
 
   while @ledger.pop_lapsed(now) is some(grant) {
     invariant @settings == old @settings and @address == old @address
     invariant @ledger.issued() == (old @ledger).issued()
+    invariant doubts_the_overdue(old @ledger, @ledger)
     invariant has_aged(old self, self, now, is_sweep: false) and identical(@roster, old @roster)
     invariant every number: u64 { stays_unless_overdue(old @ledger, @ledger, number, now) }
 

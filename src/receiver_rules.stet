@@ -106,13 +106,48 @@ spec fn records_its_grant(
 
 // A packet closes the grant whose number, message and segment it has, and no other.
 spec fn settles_only_its_grant(before: Ledger, after: Ledger, header: Header) -> Bool {
-  after.issued() == before.issued() and every number: u64 {
-    after.open(number)
-      == if number == header.grant and answers_a_grant(before, header) {
-        none
-      } else {
-        before.open(number)
+  after.issued() == before.issued()
+    and trusts_only_an_answer(before, after, header)
+    and every number: u64 {
+      after.open(number)
+        == if number == header.grant and answers_a_grant(before, header) {
+          none
+        } else {
+          before.open(number)
+        }
+    }
+}
+
+// A packet ends the doubt about a sender if it answers a grant to that sender, and not otherwise.
+spec fn trusts_only_an_answer(before: Ledger, after: Ledger, header: Header) -> Bool {
+  opaque
+  has_same_trials(before, after) and every peer: Position {
+    has_answered = answers_a_grant(before, header) and before.open(header.grant)?.peer == peer
+    after.latest_lapse(peer) == if has_answered { no_grant } else { before.latest_lapse(peer) }
+  }
+}
+
+// Each grant that has lapsed has put its sender in doubt, and nothing else has changed a doubt.
+spec fn doubts_the_overdue(before: Ledger, after: Ledger) -> Bool {
+  has_same_trials(before, after)
+    and (every number: u64 {
+      if before.open(number) is some(grant) and after.open(number) is none {
+        after.latest_lapse(grant.peer) >= number
       }
+    })
+    and every peer: Position {
+      latest = after.latest_lapse(peer)
+      latest == before.latest_lapse(peer)
+        or (before.open(latest)?.peer == peer and after.open(latest) is none)
+    }
+}
+
+// If this sender is in doubt, all who are have no more than their quarter of the limit.
+spec fn Receiver.keeps_doubt_in_bounds(self, sender: Address) -> Bool {
+  every peer: Position {
+    if @roster.peer_of(sender) == peer and @ledger.doubts(peer) {
+      @ledger.doubtful <= 1 or 4 * @ledger.doubtful <= @settings.grant_limit
+    }
   }
 }
 
@@ -205,6 +240,7 @@ spec fn grants_by_the_rules(before: Receiver, after: Receiver, sent: Header) -> 
   before.unfinished(key) is some(chosen)
     and (before.is_next_trial(chosen) or before.is_next_ordinary(chosen))
     and has_counted(before.ledger, after.ledger, chosen.peer)
+    and after.keeps_doubt_in_bounds(sent.destination)
     and sent.message_size == chosen.assembly.size
     and after.unfinished(key) is some(granted)
     and has_granted(chosen.assembly, granted.assembly, sent.segment)
