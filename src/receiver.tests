@@ -268,3 +268,24 @@ test "a grant for a message that has ended still begins a doubt, or ends one" {
   receiver.hear(answer(trial, each(Kind.payload, :trimmed, :declined)))
   expect receiver.drain(1ms).count(sent => sent.kind == :grant) == 4
 }
+
+test "a trial waits for as long as other senders in doubt keep the quarter full" {
+  var receiver = Receiver.new(0, Settings { ..tiny, grant_limit: 7 }), slow = Map<Int, Header>()
+  for tick in 0..=210 {
+    // Three senders take turns to ignore a grant, and to answer their next just before it lapses.
+    if tick % 7 == 0 or (tick % 7 == 2 and tick > 2) {
+      source = u32(2 + (tick / 7 - Int(tick % 7 == 2)) % 3)
+      receiver.hear(Header { ..opening(source, 2), message: u64(tick) })
+    }
+
+    if tick == 1 { receiver.hear(opening(1, 2)) }
+    if slow.get(tick) is some(grant) { receiver.hear(answer(grant)) }
+    for grant in receiver.drain(tick * 100us).filter(sent => sent.kind == :grant) {
+      expect grant.destination != 1 or tick == 1
+      if tick % 7 == 2 { slow[tick + 9] = grant }
+      if slow.has(tick) { receiver.hear(answer(grant)) }
+    }
+  }
+
+  expect targets(receiver.drain(22ms)) == [(1, 1)]
+}

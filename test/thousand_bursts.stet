@@ -22,4 +22,5 @@ fn main() {
 
   // The packets alone occupy the collector's link for 8,043 us.
   if end > 8100us { panic("the collector's link wasn't kept full") }
+  if end != 8058us or network.trimmed_payloads() != 4002 { panic("the run has changed") }
 }

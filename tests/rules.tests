@@ -160,6 +160,17 @@ test "the rules hold, and every grant is the plain receiver's choice" (shape: Sh
   world.recover()
 }
 
+test "the same goes when there's room for two trials" (shape: Shape, seed: u32) {
+  settings = Settings {
+    ..shape.settings(patience: 1_000_000),
+    grant_limit: 8 + shape.grant_limit % 4,
+  }
+
+  var world = World.new(settings, seed, PlainReceiver { settings })
+  world.run_badly()
+  world.recover()
+}
+
 test "the rules hold when the receiver is quick to abandon messages" (shape: Shape, seed: u32) {
   var world = World.new(shape.settings(patience: 3), seed, none)
   world.run_badly()
