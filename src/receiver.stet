@@ -266,14 +266,12 @@ pub fn Receiver.next_packet(edit self, now: MonotonicTime, edit packet: List<u8>
 
   // It lets time pass, and then sends by the rules.
   claim any aged: Receiver {
+    sent = if result is none { none } else { some(Header.parse(packet)) }
     aged.settings == @settings
       and has_aged(old self, aged, now, is_sweep: now >= old @next_sweep)
       and doubts_the_overdue(old @ledger, aged.ledger)
-      and sends_by_the_rules(
-        aged,
-        self,
-        if result is none { none } else { some(Header.parse(packet)) },
-      )
+      and sends_by_the_rules(aged, self, sent)
+      and records_its_grant(aged.ledger, @ledger, sent, now + @settings.timeout)
   }
 
   claim if result is some(destination) {
@@ -561,6 +559,9 @@ inline fn Receiver.next_grant(edit self, now: MonotonicTime) -> Header? {
   proof next_turn(@ledger.ordinary_grants(), @settings.oldest_every)
   slot = @next_trial() else try @dispatcher.choose()
   edit incoming = occupant(edit @slots, slot)
+
+  // Whose turn it is depends only on how things stood before this grant.
+  prove (old self).is_next_trial(incoming) or (old self).is_next_ordinary(incoming)
   segment = incoming.assembly.grant_next()
   if incoming.standing == :on_trial { incoming.standing = :silent }
   (key, size) = (incoming.key, incoming.assembly.size)
