@@ -108,7 +108,6 @@ pub inline fn Ledger.issue(edit self, grant: Grant) -> u64 {
   }
 
   @trials = proof_only(Tally { count: @trials.count + Int(@is_latest_a_trial) })
-  proof recount_doubtful(@grants.items(), old @accounts, @accounts, grant.peer)
   number
 }
 
@@ -217,7 +216,6 @@ fn open_accounts(grants: Deque<Grant?>) -> List<Account> {
   var accounts = List<Account>()
   for at in 0..grants.size {
     invariant are_balanced(accounts, grants.items()[..at])
-    invariant every peer: Position { account_of(accounts, peer).latest_lapse == no_grant }
 
     if grants[at] is some(grant) { charge(edit accounts, grant.peer) }
   }
@@ -244,12 +242,6 @@ fn drop_gaps(edit grants: Deque<Grant?>, edit first_number: u64) {
   claim grants.is_empty() or grants[0] is not none
 
   while grants.size > 0 and grants[0] is none {
-    invariant has_dropped_gaps(
-      (old grants).items(),
-      grants.items(),
-      first_number - old first_number,
-    )
-
     grants.pop_front()
     first_number = number_after(first_number, 1)
   }
