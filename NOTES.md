@@ -1,7 +1,7 @@
 # Notes
 
 ## Open questions
-None.
+- **May a trial pass the quarter, if grants from before a doubt keep it full?** Rules 8 and 9 clash there, and rule 8 wins. With a limit of 7, three senders that take turns to ignore one grant and answer the next at the last moment keep the quarter full for good, so a healthy sender in doubt gets no trial until they stop. The alternative is to count only trials toward the quarter.
 
 ## Rules that must always hold
 1. Beyond its opening burst, a sender transmits only the bytes that were granted.
@@ -12,7 +12,7 @@ None.
 6. A message arrives once, exactly as it was sent, and its sender isn't told so until it has.
 7. No packet, however damaged, crashes a host or the switch.
 8. Senders that are in doubt never get a grant that takes them past their quarter of the limit, however many they are and however many messages they have.
-9. A healthy sender that's in doubt gets its trial in turn.
+9. A healthy sender that's in doubt gets its trial in turn, as the quarter has room.
 
 ## Other rules
 - "Closest to finishing" means that the fewest bytes have yet to arrive, and a tie goes to the older message. "Oldest" means first heard of, among the messages that can use a grant.
@@ -30,7 +30,7 @@ None.
 - Once a grant lapses, its message gets one more, and then one for each probe, until it answers.
 - A receiver frees an unfinished message after `patience` timeouts of silence, or up to twice that. If its sender comes back, the message starts over.
 - For each sender, a receiver remembers the ids that ended after that sender's oldest unfinished message, whoever that's for, at about 30 bytes each. So cancel one that's stuck. This isn't saved, so after a restart it may deliver a message again if its receipt was lost.
-- A receiver keeps a small record for each address that it has heard from. It reserves room for a message as segments arrive, at most 32 times as far as they've reached, so a header that names a huge size costs little.
+- A receiver keeps a small record for each address that it has heard from, and a larger one for as long as that sender is in doubt. It reserves room for a message as segments arrive, at most 32 times as far as they've reached, so a header that names a huge size costs little.
 - A host's granted packets and its opening bursts take turns on its link.
 - The switch keeps each queue's last place for granted packets, unless the queue has only one.
 - A trimmed header that finds no room is returned to its sender, which sends the header again. If the way back is full too, it's dropped, and a timeout finds the loss.

@@ -2,6 +2,8 @@
 
 A transport for a thousand senders that answer one receiver at the same instant. Each sends a short opening burst, and then only the packets that the receiver grants. The receiver favors the message that's closest to finishing, and gives one grant in ten to the oldest. A full switch trims a packet to its header and sends that ahead, so the payload is requested again without a timeout.
 
+A sender that lets a grant lapse is *in doubt* until it answers one in time. Until then it gets only *trials*, one grant at a time, so a broken sender can't tie up the receiver. [NOTES.md](NOTES.md) has the exact rules.
+
 The package has the two ends, a simulated switch and a simulated network. It uses no sockets and no clock: you carry its packets and tell it the time.
 
 ## Start
@@ -63,13 +65,15 @@ When `next_packet` returns none, wait for a packet or for `next_deadline()`. On 
     100 grants at a time       3.16 ms       0.46 ms   8.72 ms  147,048
 
 ## Speed
-Choosing a grant takes time that's logarithmic in the number of waiting messages. These are from one core, by `stet build bench/main.stet -o tmp/bench && tmp/bench`. A full packet lasts 660 ns at 100 Gb/s.
+Choosing a grant takes time that's logarithmic in the number of waiting messages, however many senders are in doubt. These are from one core, with no grant lapsing, by `stet build bench/main.stet -o tmp/bench && tmp/bench`. A full packet lasts 660 ns at 100 Gb/s.
 
 | Waiting messages | A grant and its answer, without copying |
 |-:|-:|
 | 1,000 | 56 ns |
 | 100,000 | 78 ns |
 | 1,000,000 | 140 ns |
+
+When a sender falls into doubt, its messages are moved aside, once. From then until it's trusted and has none waiting, its own grants take three to five times as long.
 
 [bench/events.stet](bench/events.stet) runs 1,000 events, in each of which 1,000 readouts send a message of 200 bytes to 1 MB, for 18 GB in all. Build it with `stet build bench/events.stet -o tmp/events`. Making the messages accounts for 0.4 s of each run, and holding the largest event for about 26 MB.
 
@@ -78,7 +82,16 @@ Choosing a grant takes time that's logarithmic in the number of waiting messages
 | `tmp/events simulated` | The simulated network, which never copies a message's bytes | 1.4 s | 29 MB |
 | `tmp/events carried` | The caller, so each byte is copied into a packet and out again | 1.8 s | 30 MB |
 
-In the simulation, a thousand messages of 100 kB finish within 1% of the time that the link needs to carry them. Two cases call for other settings. The limit counts packets, so raise `grant_limit` if messages are much smaller than a segment. And a packet that vanishes without being trimmed ties up a grant for a whole `timeout`, so shorten that on lossy links. A faulty sender or millions of waiting messages can slow it much more, and [NOTES.md](NOTES.md) has those as open questions.
+In the simulation, a thousand messages of 100 kB finish within 1% of the time that the link needs to carry them.
+
+## Limits
+- **Faulty senders.** Each newly faulty sender can still cost the others one timeout, and one that answers some grants and not others can cost more. Beside a faulty sender, a `grant_limit` of one leaves the others only one segment for each timeout.
+- **A healthy sender in doubt waits its turn.** Behind forty faulty senders, one lost answer costs it up to 80 ms with the defaults. No trial is sent while the senders in doubt hold a quarter of the limit, and several that answer some grants slowly and ignore others can keep it so.
+- **Probes don't back off.** With the defaults, those of 23,000 waiting messages fill a 1 Gb/s link, and those of 2.3 million a 100 Gb/s one. The remedy is a longer `timeout`: at 1 Gb/s, 25,000 messages of 20 kB from 1,000 senders take 16.4 s with the default, and 4.2 s with 100 ms.
+- **A grant lapses after the timeout.** A packet that vanishes without being trimmed ties up a grant for that long, so shorten `timeout` on lossy links. A late answer comes on top of the limit. With the defaults, a live sender is that late if over 630 receivers grant to it at once. It then falls into doubt and sends some segments twice, so 2 MB to each of 1,000 takes 263 ms, where its link needs 161.
+- **The limit counts packets,** so raise `grant_limit` if messages are much smaller than a segment.
+- **The switch keeps its last place for granted packets.** With a queue of one packet, or behind a real switch that treats all payloads alike, opening bursts that overload a port can starve a large message.
+- **A trimmed header that finds no room is returned,** and its sender sends it again. If the way back is full too, it's dropped, and the loss takes a timeout to find.
 
 ## What's proved
 Each of these is proved of the tuned code, for any settings and any order of calls and packets. The terms that the claims use are in [receiver_rules.stet](src/receiver_rules.stet) and [sender_rules.stet](src/sender_rules.stet).
@@ -87,9 +100,11 @@ Each of these is proved of the tuned code, for any settings and any order of cal
 
 **Grants stay within the limit.** Each grant that a receiver sends is on its record, which never has more than the limit. A grant leaves the record only by a packet that has its number, message and segment, or once its timeout has passed.
 
-**A trimmed payload is requested again.** When the trimmed header of an expected segment arrives, that segment is wanted again. So is one whose grant lapses, and so is the rest of a burst once a probe arrives. It stays wanted until it's granted or arrives, or its message is declined or freed after a silence. A receiver sends nothing only if it's at its limit or no message can use a grant, and a message that wants a segment can use one unless a grant of its own has lapsed and it hasn't answered since. A sender queues again each header that the switch returns. The proofs stop short of saying how soon any of this happens.
+**A trimmed payload is requested again.** When the trimmed header of an expected segment arrives, that segment is wanted again. So is one whose grant lapses, and so is the rest of a burst once a probe arrives. It stays wanted until it's granted or arrives, or its message is declined or freed after a silence. A receiver sends nothing only if it's at its limit, or each message that can use a grant is from a sender in doubt that can't have a trial yet. A message that wants a segment can use one unless a grant of its own has lapsed and it hasn't answered since. A sender queues again each header that the switch returns. The proofs stop short of saying how soon any of this happens.
 
-**The closest message comes first, and the oldest gets its share.** Among the messages that can use a grant, every `oldest_every`th grant goes to the one that was first heard of. Each of the others goes to the one that lacks the fewest bytes, or the older in a tie. A grant is for the lowest segment that its message wants.
+**The closest message comes first, and the oldest gets its share.** Among the messages that can use a grant and whose senders aren't in doubt, every `oldest_every`th grant, not counting trials, goes to the one that was first heard of. Each of the others goes to the one that lacks the fewest bytes, or the older in a tie. A grant is for the lowest segment that its message wants.
+
+**Senders in doubt get only trials, in turn, and within their quarter.** A lapse puts its sender in doubt, an answer to an outstanding grant ends that, and nothing else does either. A sender in doubt gets a grant only if it has none outstanding, and never one that takes all such senders past a quarter of the limit, or past one grant if that's more. Of those that can have a trial, it goes to the one whose latest lapsed grant was sent earliest, for its oldest message that can use one. It goes ahead of other grants, except that it doesn't follow another trial while one of those can be sent. How long a sender waits for its turn isn't proved.
 
 **A message is delivered at most once, as it was sent.** A receiver never returns a message twice, and sends no receipt before it has returned it. If each of a message's packets had that message's size and its own segment's bytes, as a sender's do, the bytes that are returned are the message's. An expected segment that fits is always taken in, and the last one delivers its message. A sender keeps a message until it's canceled or its receipt arrives. In the simulated network, that the bytes are right is only tested.
 
@@ -98,7 +113,8 @@ Each of these is proved of the tuned code, for any settings and any order of cal
 **No packet crashes a host or the switch.** `receive` and `next_packet` can't panic on a `Sender`, a `Receiver` or a `Switch`, short of running out of memory or of [numbers](src/counters.stet): 2^32 unfinished messages, or 2^63 of anything that's counted. A packet is refused exactly when it's malformed, misdirected or doesn't fit its message, and then it changes nothing. A header reads back as it was written.
 
 ## What's only tested
-- Once packets get through, every message that isn't canceled arrives in the end, and its sender gets a receipt. That takes the probes, the receipts and `next_deadline`, whose timing isn't proved. It's [tested](tests/rules.tests) on a network that reorders, repeats, trims and loses packets, where each grant is also compared with [a plain receiver's](tests/model.tests). A message may never arrive while a faulty sender ties up the grants, if the timeout is shorter than a round trip, or if `patience` is so low that losses keep starting it over.
+- Once packets get through, every message that isn't canceled arrives in the end, and its sender gets a receipt. That takes the probes, the receipts and `next_deadline`, whose timing isn't proved. It's [tested](tests/rules.tests) on a network that reorders, repeats, trims and loses packets, where each grant is also compared with [a plain receiver's](tests/model.tests). A message may never arrive while its sender is in doubt and others keep the quarter full, if the timeout is shorter than a round trip, or if `patience` is so low that losses keep starting it over.
+- With a limit of two or more, each sender that never answers [costs a healthy one at most a timeout](tests/faulty_senders.tests). Grants stay quick with [a million senders in doubt](test/many_in_doubt.stet), or a million messages from one.
 - A large message arrives while small ones overload the link, if the switch queues at least two packets. Only its share of the grants is proved.
 - A sender that has more grants than it can answer in a timeout finishes within twice the time that its link needs.
 - A silent message is freed in the end, and after the right time. A sender's two queues take turns, and its packets go to the right address.
