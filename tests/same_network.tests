@@ -167,6 +167,11 @@ test "a host is woken when its downlink comes free, if the packet took just one 
 
   fabric = Fabric { ..gigabit, link_delay: 0s, loss: 0.3, seed: 90 }
   compare_briefly(settings, fabric, [start(0, 1, 2, 43), start(2, 0, 1, 84), start(2, 1, 0, 1002)])
+  compare_briefly(settings, Fabric { ..fabric, seed: 125 }, [
+    start(0, 1, 2, 43),
+    start(0, 0, 1, 2),
+    start(1, 1, 0, 1002),
+  ])
 }
 
 test "a host is woken when its downlink comes free just at a deadline" {
