@@ -1,7 +1,7 @@
 # Notes
 
 ## Open questions
-- **May a trial pass the quarter, if grants from before a doubt keep it full?** Rules 8 and 9 clash there, and rule 8 wins. With a limit of 7, three senders that take turns to ignore one grant and answer the next at the last moment keep the quarter full for good, so a healthy sender in doubt gets no trial until they stop. The alternative is to count only trials toward the quarter.
+None.
 
 ## Rules that must always hold
 1. Beyond its opening burst, a sender transmits only the bytes that were granted.
@@ -12,7 +12,10 @@
 6. A message arrives once, exactly as it was sent, and its sender isn't told so until it has.
 7. No packet, however damaged, crashes a host or the switch.
 8. Senders that are in doubt never get a grant that takes them past their quarter of the limit, however many they are and however many messages they have.
-9. A healthy sender that's in doubt gets its trial in turn, as the quarter has room.
+9. A healthy sender that's in doubt gets its trial in turn, as the quarter has room and the pace allows.
+10. While a receiver's rate stays the same, the grants that it sends in any span of time never cost more than the cap plus what that span earns.
+11. The pace never holds back a grant that the rules below allow, and a caller that sleeps until the deadline or the next packet sends none late.
+12. A receiver that has no pace never waits for credit. Choosing a grant is quick with a pace or without.
 
 ## Other rules
 - "Closest to finishing" means that the fewest bytes have yet to arrive, and a tie goes to the older message. "Oldest" means first heard of, among the messages that can use a grant.
@@ -24,10 +27,18 @@
 - A grant lapses after `timeout`. An answer that's later than that comes on top of the limit.
 - A sender is in doubt from when any grant to it lapses, until it answers an outstanding grant with a payload, a trimmed header or a decline. Its probes, opening bursts and late answers are taken in, but don't end the doubt, and nor does the end of its messages.
 - A sender in doubt gets only trials. A trial is a grant like any other on the wire, and counts toward the limit. It goes to the oldest of that sender's messages that can use a grant.
-- A sender can have a trial only if it has no grant outstanding, and all senders in doubt together have fewer than a quarter of the limit outstanding, counting grants from before their doubt. The quarter is rounded down, and is at least one.
+- A sender can have a trial only if it has no grant outstanding, and all senders in doubt together have fewer than a quarter of the limit outstanding, counting grants from before their doubt, even where that makes a trial wait. The quarter is rounded down, and is at least one.
 - Of the senders that can have a trial, it goes to the one whose latest lapsed grant was sent earliest.
 - A trial goes ahead of other grants, but doesn't directly follow another trial while a message of a sender that isn't in doubt can use a grant. A receipt between two trials doesn't part them. Trials don't count toward the oldest's share.
 - Once a grant lapses, its message gets one more, and then one for each probe, until it answers.
+- A pace is a rate in whole megabits per second, zero or more, and the default is none. A paced receiver earns credit in bits at that rate, up to a cap: the cost of a full segment, plus what the rate earns in the slack. The slack is at least 1 µs, which is its default. Credit starts at the cap.
+- Each grant costs the bits of the packet that it asks for, header included, even if it's a trial or a repeated request. Nothing is refunded. Receipts and whatever arrives are free, and never wait for credit.
+- A grant is sent only when the credit covers a full segment, however small the one that's due. The limit and the quarter still apply. Its message is chosen when it goes, so waiting uses up nobody's turn.
+- A rate of zero pauses a receiver: it sends no grant, whatever its credit. Outstanding grants are still answered or lapse. Waiting for a grant puts no sender in doubt, and probes keep its messages alive through any pause.
+- When a pace is changed, credit up to then is earned at the old rate and kept, but cut to the new cap. A receiver that had no pace starts at the cap.
+- When a grant waits only for credit, the next deadline is the first microsecond at which it can go, unless a lapse or a sweep for silent messages is due sooner. Otherwise the pace adds no deadline.
+- A time that's earlier than one already given earns nothing, even if the receiver had no pace when it was given the later one. No stretch of time earns twice, and no rate, slack or length of idleness crashes a host.
+- In the simulated network, each host starts with the pace in the settings, and a change to one host's pace takes effect at once.
 - A receiver frees an unfinished message after `patience` timeouts of silence, or up to twice that. If its sender comes back, the message starts over.
 - For each sender, a receiver remembers the ids that ended after that sender's oldest unfinished message, whoever that's for, at about 30 bytes each. So cancel one that's stuck. This isn't saved, so after a restart it may deliver a message again if its receipt was lost.
 - A receiver keeps a small record for each address that it has heard from, and a larger one for as long as that sender is in doubt. It reserves room for a message as segments arrive, at most 32 times as far as they've reached, so a header that names a huge size costs little.
