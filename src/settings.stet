@@ -3,6 +3,10 @@ import ./wire { Header }
 pub type Count = Int where 1 <= it
 pub type Patience = Int where 2 < it
 pub type Timeout = Duration where it > 0s
+pub type Slack = Duration where it >= 1us
+
+// Megabits per second, which is also bits per microsecond.
+pub type Rate = Int where 0 <= it
 
 // The defaults suit 100 Gb/s links with jumbo frames, and a round trip of about 5 microseconds.
 pub data Settings {
