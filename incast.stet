@@ -22,6 +22,8 @@ pub type Settings = settings.Settings
 pub type Count = settings.Count
 pub type Patience = settings.Patience
 pub type Timeout = settings.Timeout
+pub type Rate = settings.Rate
+pub type Slack = settings.Slack
 
 pub type Sender = sender.Sender
 pub type MessageTooLarge = sender.MessageTooLarge

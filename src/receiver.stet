@@ -8,10 +8,11 @@ import ./directory { Position }
 import ./dispatcher { Dispatcher, Offer, has_offered, has_same_offers, has_same_turn }
 import ./ledger { Grant, Ledger, MessageKey, has_counted, has_same_trials, keeps_other_grants }
 import ./marks { Status }
+import ./pacer { Pacer }
 import ./ranking { Entry, Slot }
 import ./ring { Ring }
 import ./roster { Roster, has_same_endings, has_same_others, has_same_peers }
-import ./settings { Settings }
+import ./settings { Rate, Settings }
 import ./wire { Address, BadPacket, Header, Kind, MessageId, header_size, no_grant }
 
 pub data Message { source: Address, id: MessageId, payload: List<u8> }
@@ -36,6 +37,7 @@ pub type Receiver {
   settings: Settings,
   ledger: Ledger,
   dispatcher: Dispatcher,
+  pacer: Pacer,
   // Unfinished messages are kept by slot, so that choosing a grant needs no hashing.
   slots: List<Incoming?> = [],
   roster: Roster = Roster.new(),
@@ -91,6 +93,7 @@ pub fn Receiver.new(address: Address, settings: Settings = Settings {}) -> Recei
     settings,
     ledger: Ledger.new(settings.grant_limit),
     dispatcher: Dispatcher.new(settings.oldest_every),
+    pacer: Pacer.new(settings.pace, settings.segment_size, settings.slack),
   }
 }
 
@@ -102,6 +105,11 @@ pub fn Receiver.outstanding_grants(self) -> Int {
 
 // Returns how many messages have begun and not finished.
 pub fn Receiver.pending_count(self) -> Size { @roster.pending_count() }
+
+pub fn Receiver.pace(self) -> Rate? { @pacer.rate }
+
+// Sets, changes or removes the pace. A rate of zero pauses grants. Call `next_packet` afterward.
+pub fn Receiver.set_pace(edit self, now: MonotonicTime, rate: Rate?) { @pacer.set_rate(now, rate) }
 
 // Takes in a packet from the network, and returns the message that it completes, if any. Call
 // `next_packet` afterward.
@@ -284,7 +292,7 @@ pub fn Receiver.next_packet(edit self, now: MonotonicTime, edit packet: List<u8>
   header.destination
 }
 
-// Lets overdue grants lapse, and passes each message that's given up on to `discard`.
+// Earns credit, lets overdue grants lapse, and passes each message that's given up on to `discard`.
 internal fn Receiver.expire(edit self, now: MonotonicTime, discard: fn(take Message)) {
   claim @ledger.issued() == (old @ledger).issued()
   claim every number: u64 { stays_unless_overdue(old @ledger, @ledger, number, now) }
@@ -292,6 +300,7 @@ internal fn Receiver.expire(edit self, now: MonotonicTime, discard: fn(take Mess
   claim doubts_the_overdue(old @ledger, @ledger)
   claim has_aged(old self, self, now, is_sweep: now >= old @next_sweep)
 
+  @pacer.earn_until(now)
   if @ledger.oldest() is some(grant) and grant.deadline <= now { @lapse_grants(now) }
   if now >= @next_sweep { @sweep(now, discard) }
 }
@@ -308,18 +317,27 @@ internal inline fn Receiver.next_header(edit self, now: MonotonicTime) -> Header
   Header { kind: :receipt, source: @address, destination, message, message_size }
 }
 
-// Whether `next_header` would return one.
+// Whether `next_header` would return one, if the pace allowed it.
 internal fn Receiver.has_packet(self) -> Bool {
   claim result == (@receipts.size > 0 or @can_grant())
 
-  @receipts.size > 0
-    or (@ledger.has_room() and (@dispatcher.has_trusted_offer() or @next_trial() is not none))
+  @receipts.size > 0 or @has_grant_due()
+}
+
+inline fn Receiver.has_grant_due(self) -> Bool {
+  @ledger.has_room() and (@dispatcher.has_trusted_offer() or @next_trial() is not none)
 }
 
 // Once `next_packet` has returned none, this is when to call it again if no packet arrives first.
 pub fn Receiver.next_deadline(self) -> MonotonicTime? {
   claim never panics
 
+  expiry = try @next_expiry()
+  if @pacer.ready_time() is some(ready) and @has_grant_due() { min(ready, expiry) } else { expiry }
+}
+
+// When a grant may next lapse or a message be freed. There's such a time while any is unfinished.
+fn Receiver.next_expiry(self) -> MonotonicTime? {
   if @ledger.oldest() is some(grant) { return min(grant.deadline, @next_sweep) }
   if @pending_count() == 0 { none } else { @next_sweep }
 }
@@ -555,7 +573,7 @@ inline fn Receiver.next_grant(edit self, now: MonotonicTime) -> Header? {
 
   claim records_its_grant(old @ledger, @ledger, result, now + @settings.timeout)
 
-  if not @ledger.has_room() { return none }
+  if not @ledger.has_room() or not @pacer.allows_grant() { return none }
   proof next_turn(@ledger.ordinary_grants(), @settings.oldest_every)
   slot = @next_trial() else try @dispatcher.choose()
   edit incoming = occupant(edit @slots, slot)
@@ -565,6 +583,10 @@ inline fn Receiver.next_grant(edit self, now: MonotonicTime) -> Header? {
   segment = incoming.assembly.grant_next()
   if incoming.standing == :on_trial { incoming.standing = :silent }
   (key, size) = (incoming.key, incoming.assembly.size)
+  if @pacer.rate is not none {
+    (start, end) = @settings.segment_bounds(size, segment)
+    @pacer.pay(end - start)
+  }
 
   grant = @ledger.issue(Grant {
     message: key,

@@ -25,6 +25,11 @@ pub data Settings {
   // A receiver frees an unfinished message after this many timeouts of silence, or up to twice as
   // many. It's over 2 because a waiting sender may leave two timeouts between its probes.
   patience: Patience = 200,
+  // The rate at which a receiver asks for packets, headers included, until `set_pace` changes it.
+  // Zero pauses its grants.
+  pace: Rate? = none,
+  // How much of its pace a receiver can save up, for a caller that wakes late.
+  slack: Slack = 1us,
 }
 
 // An empty message has one empty segment, so that there's something to send.

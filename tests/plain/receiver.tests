@@ -1,9 +1,10 @@
 // The receiving end. It puts messages together, and paces their senders with grants.
 
-import incast { Message }
+import incast { Message, Rate }
 import ./assembly { Assembly }
 import ./history { Ending, History }
 import ./ledger { Grant, Ledger, MessageKey }
+import ./pacer { Pacer }
 import ./scheduler { Scheduler, Slot }
 import ../../src/settings { Settings }
 import ../../src/wire { Address, BadPacket, Header, Kind, MessageId, header_size, no_grant }
@@ -25,6 +26,7 @@ pub type Receiver {
   settings: Settings,
   ledger: Ledger,
   scheduler: Scheduler,
+  pacer: Pacer,
   // Unfinished messages are kept by slot, so that choosing a grant needs no hashing.
   slots: List<Incoming?> = [],
   free_slots: List<Slot> = [],
@@ -43,6 +45,7 @@ pub fn Receiver.new(address: Address, settings: Settings = Settings {}) -> Recei
     settings,
     ledger: Ledger.new(settings.grant_limit),
     scheduler: Scheduler.new(settings.oldest_every),
+    pacer: Pacer.new(settings),
   }
 }
 
@@ -50,6 +53,10 @@ pub fn Receiver.outstanding_grants(self) -> Int { @ledger.outstanding }
 
 // Returns how many messages have begun and not finished.
 pub fn Receiver.pending_count(self) -> Size { @slot_of.size }
+
+pub fn Receiver.pace(self) -> Rate? { @pacer.rate }
+
+pub fn Receiver.set_pace(edit self, now: MonotonicTime, rate: Rate?) { @pacer.change(now, rate) }
 
 // Takes in a packet from the network, and returns the message that it completes, if any. Call
 // `next_packet` afterward.
@@ -94,6 +101,7 @@ pub fn Receiver.receive(edit self, packet: [u8]) -> Message? fails BadPacket {
 // Writes the next receipt or grant into `packet` and returns where it should go, or returns none if
 // there's nothing to send now. Call it whenever the link has room.
 pub fn Receiver.next_packet(edit self, now: MonotonicTime, edit packet: List<u8>) -> Address? {
+  @pacer.pass_time(now)
   @lapse_grants(now)
   if now >= @next_sweep { @sweep(now) }
 
@@ -104,6 +112,10 @@ pub fn Receiver.next_packet(edit self, now: MonotonicTime, edit packet: List<u8>
 
 // Once `next_packet` has returned none, this is when to call it again if no packet arrives first.
 pub fn Receiver.next_deadline(self) -> MonotonicTime? {
+  if @ledger.has_room() and not @pacer.is_open() and @scheduler.has_choice(@ledger) {
+    return min(min(@pacer.opening_time(), @next_sweep), @ledger.oldest()?.deadline else @next_sweep)
+  }
+
   if @ledger.oldest() is some(grant) { return min(grant.deadline, @next_sweep) }
   if @slot_of.is_empty() { none } else { @next_sweep }
 }
@@ -182,12 +194,13 @@ fn Receiver.reschedule(edit self, slot: Slot) {
 }
 
 fn Receiver.next_grant(edit self, now: MonotonicTime) -> Header? {
-  if not @ledger.has_room() { return none }
+  if not @ledger.has_room() or not @pacer.is_open() { return none }
   slot = try @scheduler.choose(@ledger)
   edit incoming = @incoming(slot)
   segment = incoming.assembly.grant_next()
   if incoming.standing == :on_trial { incoming.standing = :silent }
   (key, size) = (incoming.key, incoming.assembly.size)
+  @pacer.charge(min(@settings.segment_size, size - Int(segment) * @settings.segment_size))
 
   grant = @ledger.issue(Grant { message: key, segment, deadline: now + @settings.timeout })
   @reschedule(slot)

@@ -31,6 +31,10 @@ pub fn Scheduler.doubt(edit self, source: u32) {
   @in_doubt.push(source)
 }
 
+pub fn Scheduler.has_choice(self, ledger: Ledger) -> Bool {
+  @waiting.any(waiting => not @in_doubt.has(waiting.source)) or @trial(ledger) is not none
+}
+
 pub fn Scheduler.choose(edit self, ledger: Ledger) -> Slot? {
   trusted = @waiting.filter(waiting => not @in_doubt.has(waiting.source))
   if (trusted.is_empty() or not @follows_a_trial) and @trial(ledger) is some(slot) {
