@@ -2,6 +2,8 @@
 // only says what to grant, and never abandons a message.
 
 import incast { Header, Settings }
+import ../src/helpers { at }
+import ./plain/pacer { Pacer }
 
 pub data Target { source: u32, id: u64, segment: Int }
 
@@ -21,6 +23,7 @@ data Known {
 
 pub data PlainReceiver {
   settings: Settings,
+  pacer: Pacer,
   oldest_first: List<Known> = [],
   open: List<OpenGrant> = [],
   grant_count: Int = 0,
@@ -28,6 +31,10 @@ pub data PlainReceiver {
   in_doubt: List<u32> = [],
   ordinary_count: Int = 0,
   follows_a_trial: Bool = false,
+}
+
+pub fn PlainReceiver.new(settings: Settings) -> PlainReceiver {
+  PlainReceiver { settings, pacer: Pacer.new(settings) }
 }
 
 pub fn PlainReceiver.hear(edit self, header: Header) {
@@ -66,7 +73,8 @@ pub fn PlainReceiver.hear(edit self, header: Header) {
   }
 }
 
-pub fn PlainReceiver.lapse_grants(edit self, now: Duration) {
+pub fn PlainReceiver.pass_time(edit self, now: Duration) {
+  @pacer.pass_time(at(now))
   while @open.size > 0 and now - @open[0].issued >= @settings.timeout {
     lapsed = @open.remove(0)
     @in_doubt.retain(source => source != lapsed.target.source)
@@ -78,7 +86,9 @@ pub fn PlainReceiver.lapse_grants(edit self, now: Duration) {
 
 pub fn PlainReceiver.next_grant(edit self, now: Duration) -> Target? {
   wanting = @oldest_first.filter(known => known.allowance != 0 and @wanted(known) is not none)
-  if wanting.is_empty() or @open.size == @settings.grant_limit { return none }
+  if wanting.is_empty() or @open.size == @settings.grant_limit or not @pacer.is_open() {
+    return none
+  }
 
   trusted = wanting.filter(known => not @in_doubt.has(known.source))
   trial: Target? = if @follows_a_trial and trusted.size > 0 { none } else { @trial(wanting) }
@@ -91,7 +101,9 @@ pub fn PlainReceiver.next_grant(edit self, now: Duration) -> Target? {
   @follows_a_trial = trial is not none
   @grant_count += 1
   @open.push(OpenGrant { number: u64(@grant_count), target, issued: now })
-  if edit @find(target) is some(known) and known.allowance == 1 { known.allowance = 0 }
+  edit known = @find(target) else panic("no message is forgotten")
+  if known.allowance == 1 { known.allowance = 0 }
+  @pacer.charge(known.missing[target.segment])
   target
 }
 

@@ -1,9 +1,9 @@
 // Runs three senders and a receiver over a network that reorders, repeats, trims and loses packets,
 // and checks the rules against the packets themselves.
 
-import incast { Header, Receiver, Sender, Settings, header_size }
+import incast { Header, Rate, Receiver, Sender, Settings, header_size }
 import random
-import ../src/helpers { at, packet_of }
+import ../src/helpers { any_pace, at, packet_of }
 import ./model { PlainReceiver, Target }
 
 type World {
@@ -18,7 +18,11 @@ type World {
   canceled: Set<(u32, u64)> = Set(),
   // How many more times each segment may be sent.
   permits: Map<Target, Int> = Map(),
+  // The grants since the rate last changed.
+  spending: List<Expense> = [],
 }
+
+data Expense { time: Duration, bits: Int }
 
 const collector = 9
 
@@ -56,6 +60,7 @@ fn World.poll_receiver(edit self) -> ignorable Bool {
     header = Header.parse(packet)
     if header.kind == :grant {
       granted = target_of(header)
+      @check_spending(header)
     } else {
       expect header.kind == :receipt and not @undelivered.has((header.destination, header.message))
     }
@@ -64,12 +69,33 @@ fn World.poll_receiver(edit self) -> ignorable Bool {
   }
 
   if edit @plain is some(plain) {
-    plain.lapse_grants(@now)
+    plain.pass_time(@now)
     if not has_sent or granted is not none { expect granted == plain.next_grant(@now) }
     expect @receiver.outstanding_grants() == plain.open.size <= @settings.grant_limit
   }
 
   has_sent
+}
+
+// Checks each span of time that ends with this grant.
+fn World.check_spending(edit self, grant: Header) {
+  rate = @receiver.pace() else return
+  full = @settings.segment_size
+  length = min(full, grant.message_size - grant.segment * full)
+  @spending.push(Expense { time: @now, bits: 8 * (header_size + length) })
+
+  cap = 8 * (header_size + full) + rate * @settings.slack.micros()
+  var spent = 0
+  for expense in reverse @spending {
+    spent += expense.bits
+    expect spent <= cap + rate * (@now - expense.time).micros()
+  }
+}
+
+fn World.set_pace(edit self, rate: Rate?) {
+  if rate != @receiver.pace() { @spending.clear() }
+  @receiver.set_pace(at(@now), rate)
+  if edit @plain is some(plain) { plain.pacer.change(at(@now), rate) }
 }
 
 fn target_of(grant: Header) -> Target {
@@ -107,8 +133,8 @@ fn World.mistreat_a_packet(edit self) {
   }
 }
 
-fn World.run_badly(edit self) {
-  for _ in 0..600 {
+fn World.run_badly(edit self, steps: Int = 600, tick: Duration = 500us) {
+  for _ in 0..steps {
     source = u32(@rng.below(3))
     match @rng.below(100) {
       0..=3 => @start_message(source)
@@ -116,7 +142,7 @@ fn World.run_badly(edit self) {
         @senders[owner].cancel(id)
         @canceled.add((owner, id))
       }
-      5..=8 => @now += @rng.below(4) * 500us
+      5..=8 => @now += @rng.below(4) * tick
       9..=35 => @poll_sender(source)
       36..=55 => @poll_receiver()
       else => @mistreat_a_packet()
@@ -155,7 +181,7 @@ fn Shape.settings(self, patience: Int) -> Settings {
 
 test "the rules hold, and every grant is the plain receiver's choice" (shape: Shape, seed: u32) {
   settings = shape.settings(patience: 1_000_000)
-  var world = World.new(settings, seed, PlainReceiver { settings })
+  var world = World.new(settings, seed, PlainReceiver.new(settings))
   world.run_badly()
   world.recover()
 }
@@ -166,8 +192,31 @@ test "the same goes when there's room for two trials" (shape: Shape, seed: u32) 
     grant_limit: 8 + shape.grant_limit % 4,
   }
 
-  var world = World.new(settings, seed, PlainReceiver { settings })
+  var world = World.new(settings, seed, PlainReceiver.new(settings))
   world.run_badly()
+  world.recover()
+}
+
+// A grant costs about 350 bits, which takes from a fraction of a tick to several.
+test "the same goes under a pace that changes, and no span of time overspends" (
+  shape: Shape,
+  seed: u32,
+) {
+  var rng = random.new(seed)
+  settings = Settings {
+    ..shape.settings(patience: 1_000_000),
+    timeout: 200us,
+    pace: rng.below(8),
+    slack: rng.between(1, 200) * 1us,
+  }
+
+  var world = World.new(settings, seed, PlainReceiver.new(settings))
+  for _ in 0..4 {
+    world.run_badly(200, tick: 60us)
+    world.set_pace(any_pace(edit rng, 20))
+  }
+
+  world.set_pace(none)
   world.recover()
 }
 

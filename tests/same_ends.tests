@@ -3,7 +3,7 @@
 
 import incast { BadPacket, Header, Message, Receiver, Sender, Settings }
 import random
-import ../src/helpers { at, packet_of }
+import ../src/helpers { any_pace, at, packet_of }
 import ./plain/receiver as plain_receiver
 import ./plain/sender as plain_sender
 
@@ -113,6 +113,7 @@ fn Twins.run(edit self, steps: Int, largest: Int, most_pending: Int, calm: Int) 
     expect @senders[n].next_deadline() == @plain_senders[n].next_deadline()
     expect @senders[n].pending_count() == @plain_senders[n].pending_count()
     expect @receiver.next_deadline() == @plain_receiver.next_deadline()
+    expect @receiver.pace() == @plain_receiver.pace()
     expect @receiver.pending_count() == @plain_receiver.pending_count()
     expect @receiver.outstanding_grants() == @plain_receiver.outstanding_grants()
   }
@@ -145,6 +146,20 @@ test "the ends match the plain ones on messages of many segments" (seed: u32) {
   twins.run(3000, 200 * settings.segment_size, 1, rng.between(10, 100))
 }
 
+test "the ends match the plain ones as the pace changes and the clock steps back" (seed: u32) {
+  set_time_limit(120s)
+  var rng = random.new(seed)
+  (pace, slack) = (any_pace(edit rng, 4), rng.between(1, 500) * 1us)
+  var twins = Twins.new(Settings { ..any_settings(edit rng, 9), pace, slack }, seed)
+  for _ in 0..10 {
+    twins.run(100, 60, 3, 20)
+    twins.now += rng.between(-300, 300) * 1us
+    rate = any_pace(edit rng, 4)
+    twins.receiver.set_pace(twins.now, rate)
+    twins.plain_receiver.set_pace(twins.now, rate)
+  }
+}
+
 test "the ends match the plain ones with the largest settings" {
   most = Int.max_value()
   settings = Settings {
@@ -154,6 +169,8 @@ test "the ends match the plain ones with the largest settings" {
     oldest_every: most,
     timeout: each(1us, most * 1us),
     patience: most,
+    pace: each(none, some(0), some(1), some(most)),
+    slack: each(1us, most * 1us),
   }
 
   var twins = Twins.new(settings, 1)
