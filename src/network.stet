@@ -11,7 +11,7 @@ import random
 import ./agenda { Agenda, Lane, Picoseconds, Stamp, horizon, picoseconds }
 import ./receiver { Message, Receiver }
 import ./sender { MessageTooLarge, Sender }
-import ./settings { Count, Settings }
+import ./settings { Count, Rate, Settings }
 import ./switch { Fate, QueueLimits, Queues, is_cut_off }
 import ./wire { Address, Header, MessageId, header_size, no_grant }
 
@@ -51,6 +51,7 @@ type Host {
   // These save looking at the receiver of a host that only sends.
   next_sweep: MonotonicTime = epoch,
   has_received: Bool = false,
+  is_paced: Bool,
 }
 
 // A packet that's on its way, and the picoseconds that it takes to send.
@@ -102,7 +103,7 @@ pub fn Network.new(
   Network {
     settings,
     fabric,
-    hosts: List.filled(host_count, Host {}),
+    hosts: List.filled(host_count, Host { is_paced: settings.pace is not none }),
     senders: List.filled_by(host_count, address => Sender.new(u32(address), 0, settings)),
     receivers: List.filled_by(host_count, address => Receiver.new(u32(address), settings)),
     switch: Queues.new(host_count, fabric.queues),
@@ -127,8 +128,22 @@ pub fn Network.send(
   id
 }
 
+// Sets, changes or removes a host's pace at the current simulated time.
+pub fn Network.set_pace(edit self, address: Address, rate: Rate?) {
+  require address < @hosts.size
+
+  @receivers[address].set_pace(epoch + @elapsed(), rate)
+  edit host = @hosts[address]
+  (host.is_paced, host.is_timer_first, host.calm_until) = (rate is not none, false, 0)
+
+  // It may now have something due by the time that its downlink comes free.
+  if @is_busy(@hosts[address].downlink) { @await_downlink(address) }
+  @wake(address)
+}
+
 // Runs until a message is delivered. It returns none if the simulated time reaches `until` first,
-// or without that limit, once nothing is left to happen. The longest Duration is no limit.
+// or without that limit, once nothing is left to happen. The longest Duration is no limit. Give one
+// while a message waits for a paused host, since its probes never stop.
 pub fn Network.next_delivery(edit self, until: Duration? = none) -> Delivery? {
   limit = until else forever
   end = min(picoseconds(limit), picoseconds(forever) - 1)
@@ -283,7 +298,9 @@ fn Network.review_deadlines(edit self, address: Address, now: MonotonicTime) -> 
   deadline = @next_deadline(address)
   edit host = @hosts[address]
   var calm_until = min(deadline else host.next_sweep, host.next_sweep)
-  if host.timer is some(set) and set <= min(calm_until, now + @settings.timeout) {
+  if host.is_paced {
+    calm_until = epoch  // Any packet may give it a deadline in the next microsecond.
+  } else if host.timer is some(set) and set <= min(calm_until, now + @settings.timeout) {
     (host.is_timer_first, calm_until) = (true, set)
   }
 

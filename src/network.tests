@@ -146,6 +146,28 @@ test "lapsed grants don't collapse the network, however many receivers share a s
   network.expect_done(routes, segments * 959, 2 * link_time)
 }
 
+test "a host takes in no more than its pace, whatever the other hosts' are" {
+  var network = Network.new(3, Settings { ..small_packets, pace: 1000 }, slow_links)
+  network.set_pace(1, each(none, some(0)))
+
+  // Of the 200 segments, 8 are in the bursts, and each of the others takes 8 us to earn.
+  expect 191 * 8us < network.collect(100 * 959) < 193 * 8us
+}
+
+test "a paused host gets small messages, and keeps a large one until its pace is raised" {
+  settings = Settings { ..small_packets, timeout: 100us, patience: 3, pace: 0 }
+  var network = Network.new(3, settings, slow_links)
+  _ = network.send(1, 0, reading(1, 10 * 959))
+  _ = network.send(2, 0, reading(2, 4 * 959))
+  expect network.next_delivery(until: 20us)?.message.source == 2
+  expect network.next_delivery(until: 100ms) is none
+  expect network.receiver(0).abandoned_messages == 0 and network.receiver(0).lapsed_grants == 0
+
+  network.set_pace(0, each(none, some(10_000)))
+  expect network.receiver(0).outstanding_grants() == 1
+  expect network.next_delivery(until: 100ms + 12us)?.message.payload == reading(1, 10 * 959)
+}
+
 const longest = Int.max_value() * 1us
 
 test "the longest wait is as good as none, and leaves the network usable" {
@@ -160,6 +182,15 @@ test "a network comes to rest, however long its timeout is and however late it's
   settings = Settings { ..small_packets, timeout: each(5ms, longest / 3, longest) }
   var network = Network.new(2, settings, Fabric { ..slow_links, loss: each(0.0, 0.3) })
   expect network.next_delivery(until: each(0s, longest - 1ms, longest - 1us, longest)) is none
+  _ = network.send(1, 0, reading(1, 10_000))
+  while network.next_delivery() is not none {}
+  expect network.count(:queued) < 200
+}
+
+test "a paced network comes to rest, whatever its rate and slack and however late it's used" {
+  settings = Settings { ..small_packets, pace: each(1, Int.max_value()), slack: each(1us, longest) }
+  var network = Network.new(2, settings, slow_links)
+  expect network.next_delivery(until: each(0s, longest - 1ms, longest - 1us)) is none
   _ = network.send(1, 0, reading(1, 10_000))
   while network.next_delivery() is not none {}
   expect network.count(:queued) < 200

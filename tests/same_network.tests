@@ -1,9 +1,9 @@
 // Gives the same calls to the package's network and to the one in plain/, which carries every byte
 // and runs every event, and expects the same deliveries, times and counts.
 
-import incast { Fabric, Fate, Header, Network, QueueLimits, Settings, header_size }
+import incast { Fabric, Fate, Header, Network, QueueLimits, Rate, Settings, header_size }
 import random
-import ../src/helpers { at, packet_of }
+import ../src/helpers { any_pace, at, packet_of }
 import ./plain/network as plain_network
 
 type Twins { hosts: u32, network: Network, plain: plain_network.Network }
@@ -15,6 +15,12 @@ fn Twins.new(hosts: u32, settings: Settings, fabric: Fabric) -> Twins {
 
 fn Twins.send(edit self, source: u32, destination: u32, payload: [u8]) {
   expect @network.send(source, destination, payload) == @plain.send(source, destination, payload)
+}
+
+fn Twins.set_pace(edit self, address: u32, rate: Rate?) {
+  @network.set_pace(address, rate)
+  @plain.set_pace(address, rate)
+  @compare_receivers(address)
 }
 
 fn Twins.run(edit self, until: Duration?) {
@@ -34,6 +40,7 @@ fn Twins.compare_receivers(self, address: u32) {
   receiver = @network.receiver(address)
   plain = @plain.receiver(address)
   expect receiver.next_deadline() == plain.next_deadline()
+  expect receiver.pace() == plain.pace()
   expect receiver.pending_count() == plain.pending_count()
   expect receiver.outstanding_grants() == plain.outstanding_grants()
   expect receiver.lapsed_grants == plain.lapsed_grants
@@ -234,6 +241,48 @@ test "a timer that has been superseded doesn't wake its host" {
     start(9, 0, 0, 84),
     start(12, 2, 2, 84),
   ])
+}
+
+// A segment takes whole microseconds to send and to earn, so a wait for credit often ends just as a
+// link comes free.
+fn compare_as_paces_change(seed: u32) {
+  var rng = random.new(seed)
+  segment_size = segment_lasting(rng.between(1, 4))
+  settings = Settings {
+    segment_size,
+    burst_segments: one_of(edit rng, [1, 1, 4]),
+    grant_limit: one_of(edit rng, [1, 2, 12]),
+    timeout: one_of(edit rng, [3, 10, 50, 5000]) * 1us,
+    patience: one_of(edit rng, [3, 200]),
+    pace: any_pace(edit rng, 1500),
+    slack: one_of(edit rng, [1, 1, 5]) * 1us,
+  }
+
+  link_delay = rng.below(3) * 1us
+  loss = F64(one_of(edit rng, [0, 0, 10])) / 100.0
+  var twins = Twins.new(3, settings, Fabric { ..gigabit, link_delay, loss, seed })
+  for _ in 0..40 {
+    host = u32(rng.below(3))
+    match rng.below(4) {
+      0 => twins.set_pace(host, none)
+      1 => twins.set_pace(host, one_of(edit rng, [0, 250, 500, 1000, 1337]))
+      else => twins.send(u32(rng.below(3)), host, List.filled(rng.below(6) * segment_size, u8(0)))
+    }
+
+    // To stop at a delivery is to stop partway through a microsecond, or among tied events.
+    until = twins.plain.elapsed() + one_of(edit rng, [0, 1, 1, 2, 3, 10]) * 1us
+    expect twins.network.next_delivery(until) == twins.plain.next_delivery(until)
+    if rng.chance(0.7) { twins.run(until) }
+  }
+}
+
+test "the network matches the plain one as hosts' paces change" (seed: u32) {
+  set_time_limit(120s)
+  compare_as_paces_change(seed)
+}
+
+test "a host that's given a pace during a packet is woken when its downlink comes free" {
+  compare_as_paces_change(7698)
 }
 
 test "the network matches the plain one after a wait of months or centuries" {

@@ -1,7 +1,7 @@
 // A simulated network of hosts around one switch. Each host runs a real Sender and Receiver, and
 // the same calls always give the same run.
 
-import incast { Delivery, Fabric, Fate, Message, MessageTooLarge }
+import incast { Delivery, Fabric, Fate, Message, MessageTooLarge, Rate }
 import random
 import ./receiver { Receiver }
 import ./sender { Sender }
@@ -70,6 +70,12 @@ pub fn Network.send(
   id = @hosts[source].sender.send(destination, payload)
   @feed_uplink(source)
   id
+}
+
+pub fn Network.set_pace(edit self, address: Address, rate: Rate?) {
+  now = epoch + @elapsed()
+  @hosts[address].receiver.set_pace(now, rate)
+  @feed_uplink(address)
 }
 
 // Runs until a message is delivered. It returns none if the simulated time reaches `until` first,
