@@ -8,7 +8,7 @@ import ./directory { Position }
 import ./dispatcher { Dispatcher, Offer, has_offered, has_same_offers, has_same_turn }
 import ./ledger { Grant, Ledger, MessageKey, has_counted, has_same_trials, keeps_other_grants }
 import ./marks { Status }
-import ./pacer { Pacer }
+import ./pacer { Pacer, has_changed_rate, has_earned, has_paid }
 import ./ranking { Entry, Slot }
 import ./ring { Ring }
 import ./roster { Roster, has_same_endings, has_same_others, has_same_peers }
@@ -78,9 +78,16 @@ pub type Receiver {
   claim every method except [receive, receive_simulated, take_in, take_in_whole] {
     every key: MessageKey { @has_delivered(key) == (old self).has_delivered(key) }
   }
+  claim @pacer.segment_size == @settings.segment_size and @pacer.slack == @settings.slack
+  // Nothing that arrives costs any credit, and nothing is refunded.
+  claim every method except [set_pace, next_packet, expire, next_header, next_grant] {
+    identical(@pacer, old @pacer)
+  }
 
 pub fn Receiver.new(address: Address, settings: Settings = Settings {}) -> Receiver {
   claim result.address == address and result.settings == settings
+  claim result.pace() == settings.pace
+    and if settings.pace is some(rate) { result.pacer.credit == result.pacer.budget(rate, 0s) }
   claim result.ledger.issued() == 0 and result.receipts.size == 0
   claim result.ledger.ordinary_grants() == 0
     and every peer: Position { not result.ledger.doubts(peer) }
@@ -109,7 +116,13 @@ pub fn Receiver.pending_count(self) -> Size { @roster.pending_count() }
 pub fn Receiver.pace(self) -> Rate? { @pacer.rate }
 
 // Sets, changes or removes the pace. A rate of zero pauses grants. Call `next_packet` afterward.
-pub fn Receiver.set_pace(edit self, now: MonotonicTime, rate: Rate?) { @pacer.set_rate(now, rate) }
+pub fn Receiver.set_pace(edit self, now: MonotonicTime, rate: Rate?) {
+  claim never panics
+  claim has_changed_rate(old @pacer, @pacer, now, rate) and @pace() == rate
+  claim identical(self, Receiver { ..old self, pacer: @pacer })
+
+  @pacer.set_rate(now, rate)
+}
 
 // Takes in a packet from the network, and returns the message that it completes, if any. Call
 // `next_packet` afterward.
@@ -278,6 +291,7 @@ pub fn Receiver.next_packet(edit self, now: MonotonicTime, edit packet: List<u8>
     aged.settings == @settings
       and has_aged(old self, aged, now, is_sweep: now >= old @next_sweep)
       and doubts_the_overdue(old @ledger, aged.ledger)
+      and has_earned(old @pacer, aged.pacer, now)
       and sends_by_the_rules(aged, self, sent)
       and records_its_grant(aged.ledger, @ledger, sent, now + @settings.timeout)
   }
@@ -299,6 +313,7 @@ internal fn Receiver.expire(edit self, now: MonotonicTime, discard: fn(take Mess
   claim if @ledger.oldest() is some(grant) { grant.deadline > now }
   claim doubts_the_overdue(old @ledger, @ledger)
   claim has_aged(old self, self, now, is_sweep: now >= old @next_sweep)
+  claim has_earned(old @pacer, @pacer, now)
 
   @pacer.earn_until(now)
   if @ledger.oldest() is some(grant) and grant.deadline <= now { @lapse_grants(now) }
@@ -319,18 +334,37 @@ internal inline fn Receiver.next_header(edit self, now: MonotonicTime) -> Header
 
 // Whether `next_header` would return one, if the pace allowed it.
 internal fn Receiver.has_packet(self) -> Bool {
-  claim result == (@receipts.size > 0 or @can_grant())
+  claim result == (@receipts.size > 0 or @is_grant_due())
 
   @receipts.size > 0 or @has_grant_due()
 }
 
 inline fn Receiver.has_grant_due(self) -> Bool {
+  claim never panics
+  claim result == @is_grant_due()
+
   @ledger.has_room() and (@dispatcher.has_trusted_offer() or @next_trial() is not none)
 }
 
 // Once `next_packet` has returned none, this is when to call it again if no packet arrives first.
 pub fn Receiver.next_deadline(self) -> MonotonicTime? {
   claim never panics
+
+  // A caller that sleeps until then sends no grant late.
+  claim every time: MonotonicTime {
+    if @is_grant_due() and not @can_grant() and @pacer.is_ready_at(time) {
+      result is some(deadline) and deadline <= time
+    }
+  }
+
+  // The pace only brings a deadline forward, and only to a time at which a waiting grant can go.
+  claim result == @next_expiry()
+    or (result is some(deadline)
+      and @next_expiry() is some(later)
+      and deadline < later
+      and @is_grant_due()
+      and not @can_grant()
+      and @pacer.is_ready_at(deadline))
 
   expiry = try @next_expiry()
   if @pacer.ready_time() is some(ready) and @has_grant_due() { min(ready, expiry) } else { expiry }
@@ -565,6 +599,7 @@ inline fn Receiver.next_grant(edit self, now: MonotonicTime) -> Header? {
   claim @ledger.outstanding == old @ledger.outstanding + Int(result is not none)
   claim if result is some(sent) { sent.kind == :grant and sent.source == @address }
   claim (result is not none) == (old self).can_grant()
+  claim pays_for(old self, self, result)
   claim if result is some(sent) {
     grants_by_the_rules(old self, self, sent)
   } else {

@@ -174,7 +174,10 @@ spec fn Incoming.is_covered_by(self, ledger: Ledger) -> Bool {
 
 spec fn Incoming.can_use_a_grant(self) -> Bool { @standing != :silent and @assembly.wants_grant() }
 
-spec fn Receiver.can_grant(self) -> Bool {
+spec fn Receiver.can_grant(self) -> Bool { @is_grant_due() and @pacer.is_ready_at(@pacer.clock) }
+
+// Whether there's a grant that nothing but the pace could hold back.
+spec fn Receiver.is_grant_due(self) -> Bool {
   @ledger.outstanding < @settings.grant_limit and any slot: Slot {
     @in_slot(slot) is some(incoming) and (@can_have_ordinary(incoming) or @can_have_trial(incoming))
   }
@@ -224,14 +227,24 @@ spec fn Receiver.is_next_ordinary(self, chosen: Incoming) -> Bool {
   }
 }
 
-// Something is sent if anything can be, and only a grant changes a message.
+// Something is sent if anything can be, and only a grant changes a message or costs credit.
 spec fn sends_by_the_rules(before: Receiver, after: Receiver, sent: Header?) -> Bool {
   (sent is not none) == (before.receipts.size > 0 or before.can_grant())
+    and pays_for(before, after, sent)
     and if sent is some(header) and header.kind == :grant {
       grants_by_the_rules(before, after, header)
     } else {
       has_same_messages(before, after)
     }
+}
+
+// Under a pace, a grant costs the packet that it asks for.
+spec fn pays_for(before: Receiver, after: Receiver, sent: Header?) -> Bool {
+  if sent is some(header) and header.kind == :grant and before.pacer.rate is not none {
+    has_paid(before.pacer, after.pacer, before.settings.length(header.message_size, header.segment))
+  } else {
+    identical(after.pacer, before.pacer)
+  }
 }
 
 // A grant goes to the message whose turn it is, for the lowest segment that the message wants.
