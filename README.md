@@ -59,10 +59,11 @@ When `next_packet` returns none, wait for a packet or for `next_deadline()`. On 
 
     1,000 readouts send 102 MB through one 100 Gb/s port that queues 8 packets.
 
-                             half done  largest done  all done  trimmed
-    the defaults               2.25 ms       1.47 ms   8.26 ms    3,763
-    no share for the oldest    2.05 ms       8.26 ms   8.26 ms    3,763
-    100 grants at a time       3.16 ms       0.46 ms   8.72 ms  147,048
+                              half done  largest done  all done  trimmed
+    the defaults                2.25 ms       1.47 ms   8.26 ms    3,763
+    no share for the oldest     2.05 ms       8.26 ms   8.26 ms    3,763
+    100 grants at a time        3.16 ms       0.46 ms   8.72 ms  147,048
+    1,000, paced at 100 Gb/s    2.25 ms       1.47 ms   8.25 ms    3,771
 
 ## Speed
 Choosing a grant takes time that's logarithmic in the number of waiting messages, however many senders are in doubt. These are from one core, with no grant lapsing, by `stet build bench/main.stet -o tmp/bench && tmp/bench`. A full packet lasts 660 ns at 100 Gb/s.
@@ -72,6 +73,8 @@ Choosing a grant takes time that's logarithmic in the number of waiting messages
 | 1,000 | 56 ns |
 | 100,000 | 78 ns |
 | 1,000,000 | 140 ns |
+
+A pace adds about a tenth to those times. A simulation takes up to twice as long with one, since it skips no event of a paced host.
 
 When a sender falls into doubt, its messages are moved aside, once. From then until it's trusted and has none waiting, its own grants take three to five times as long.
 

@@ -1,23 +1,26 @@
 // Times the transport in real time, on one core, with no network between its ends.
-import incast { Header, Receiver, Sender, Settings }
+import incast { Header, Rate, Receiver, Sender, Settings, header_size }
 
 const now = MonotonicTime.distant_past()
+const one_grant_per_round = (header_size + 1) * 8
 
 // Each round writes a grant and takes in its answer. Segments are one byte, so that copying doesn't
 // count, and a new message replaces each one that finishes, so that `waiting` of them always wait.
-fn time_grants(waiting: Int) {
+fn time_grants(waiting: Int, pace: Rate?) {
   rounds = 5_000_000
-  var receiver = Receiver.new(0, Settings { segment_size: 1, burst_segments: 1 })
+  settings = Settings { segment_size: 1, burst_segments: 1, patience: Int.max_value(), pace }
+  var receiver = Receiver.new(0, settings)
   var packet = List<u8>()
   for source in 1..=waiting { answer(edit receiver, opening(u32(source), 0), edit packet) }
 
   start = Clock.monotonic()
-  for _ in 0..rounds {
-    _ = receiver.next_packet(now, edit packet) else panic("some message always wants a grant")
+  for round in 0..rounds {
+    time = now + round * 1us
+    _ = receiver.next_packet(time, edit packet) else panic("some message always wants a grant")
     var sent = Header.parse(packet)
     if sent.kind == :receipt {
       answer(edit receiver, opening(sent.destination, sent.message + 1), edit packet)
-      _ = receiver.next_packet(now, edit packet)
+      _ = receiver.next_packet(time, edit packet)
       sent = Header.parse(packet)
     }
 
@@ -26,7 +29,10 @@ fn time_grants(waiting: Int) {
   }
 
   nanoseconds = (Clock.monotonic() - start).micros() * 1000 / rounds
-  Console.print("{waiting.with_commas()} waiting: {nanoseconds} ns for a grant and its answer")
+  manner = if pace is none { "" } else { ", paced" }
+  Console.print(
+    "{waiting.with_commas()} waiting{manner}: {nanoseconds} ns for a grant and its answer"
+  )
 }
 
 // Messages have from 2 to 33 segments.
@@ -66,6 +72,10 @@ fn time_transfer() {
 }
 
 fn main() {
-  for waiting in [10, 1000, 100_000, 1_000_000] { time_grants(waiting) }
+  for waiting in [10, 1000, 100_000, 1_000_000] {
+    time_grants(waiting, pace: none)
+    time_grants(waiting, pace: one_grant_per_round)
+  }
+
   time_transfer()
 }

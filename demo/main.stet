@@ -1,5 +1,5 @@
-// A thousand readout computers answer one collector at the same instant. This runs that three
-// times, to show what the limit on grants and the oldest message's share are for.
+// A thousand readout computers answer one collector at the same instant. This runs that four
+// times, to show what the limit on grants, the oldest message's share and the pace are for.
 import incast { Network, Settings }
 import unicode
 
@@ -37,6 +37,7 @@ fn main() {
     collect("the defaults", Settings {}),
     collect("no share for the oldest", Settings { oldest_every: Int.max_value() }),
     collect("100 grants at a time", Settings { grant_limit: 100 }),
+    collect("1,000, paced at 100 Gb/s", Settings { grant_limit: 1000, pace: 100_000 }),
   ]
 
   Console.print("1,000 readouts send 102 MB through one 100 Gb/s port that queues 8 packets.\n")
