@@ -250,7 +250,8 @@ spec fn pays_for(before: Receiver, after: Receiver, sent: Header?) -> Bool {
 // A grant goes to the message whose turn it is, for the lowest segment that the message wants.
 spec fn grants_by_the_rules(before: Receiver, after: Receiver, sent: Header) -> Bool {
   key = subject_of(sent)
-  before.unfinished(key) is some(chosen)
+  before.can_grant()
+    and before.unfinished(key) is some(chosen)
     and (before.is_next_trial(chosen) or before.is_next_ordinary(chosen))
     and has_counted(before.ledger, after.ledger, chosen.peer)
     and after.keeps_doubt_in_bounds(sent.destination)
