@@ -1,7 +1,7 @@
 # Notes
 
 ## Open questions
-None.
+- **Should a simulated network count as at rest when all that's left is waiting for a paused host?** Today it doesn't, since the probes go on, so `next_delivery` without an `until` never returns then. The alternative is to return none once only such probes remain.
 
 ## Rules that must always hold
 1. Beyond its opening burst, a sender transmits only the bytes that were granted.

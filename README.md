@@ -52,7 +52,38 @@ fn main() {
 
 When `next_packet` returns none, wait for a packet or for `next_deadline()`. On a host that has both ends, `Header.parse(packet).kind.is_for_sender` says which gets a packet. There's no checksum or authentication, so the link has to be trusted, and has to discard damaged packets.
 
-[`Settings`](src/settings.stet) has the segment size, the burst, the limit on grants, the oldest's share and the timeout. [`Fabric`](src/network.stet) has the simulated links and queues, and [wire.stet](src/wire.stet) the packet format.
+[`Settings`](src/settings.stet) has the segment size, the burst, the limit on grants, the oldest's share, the timeout and the pace. [`Fabric`](src/network.stet) has the simulated links and queues, and [wire.stet](src/wire.stet) the packet format.
+
+## Pacing
+No limit on grants suits both small and large messages. A *pace*, in megabits per second, spreads a receiver's grants over time instead:
+
+```stet
+import lab/incast { Receiver, Settings }
+
+fn main() {
+  var receiver = Receiver.new(0, Settings { pace: 100_000, grant_limit: 1000 })
+
+  // The disk has fallen behind. A rate of 0 would pause the grants, and none removes the pace.
+  receiver.set_pace(Clock.monotonic(), 10_000)
+}
+```
+
+The receiver earns credit at that rate, up to a *cap* of one full segment plus what it earns in its `slack`. A grant waits until the credit covers a full segment, and costs the packet that it asks for, header included. `next_deadline()` allows for that wait. Call `next_packet` after `set_pace`, as you do after `receive`. `pace()` reads the rate back, and `Network.set_pace` changes one simulated host's.
+
+Choose the three settings together, in this order:
+1. **The pace** is the rate of the receiver's link, or of its disk if that's slower. If opening bursts are much of the traffic, leave room for them.
+2. **The slack** is how late you may be in calling `next_packet`, whether from a coarse timer or a busy link. With less, credit is lost at the cap and you get less than the pace. But a slack's worth of grants can go at once, so keep that within the switch's queue. At 100 Gb/s, a microsecond is 12.5 kB, and eight full packets are about 5 µs.
+3. **The limit** should be high enough that the pace is what holds grants back. Allow a round trip's worth of your smallest packets, plus the grants that losses tie up for a timeout. With the other defaults, 1,000 is enough for messages of 1 kB, or for 1% loss. A higher limit also lets more answers pile up at a busy sender: at 1,000, eight receivers can ask one for more than it can send in a timeout.
+
+A thousand hosts each send one message to a simulated collector, and the last arrives after:
+
+| Messages | The defaults | A limit of 1,000, paced at 100 Gb/s |
+|-|-:|-:|
+| 1 kB | 349 µs | 117 µs |
+| 100 kB | 8.06 ms | 8.06 ms |
+| 100 kB, in segments of 1,400 bytes | 25.4 ms | 8.25 ms |
+| 100 kB, over links of 5 µs | 23.0 ms | 8.07 ms |
+| 100 kB, with 1% loss on each link | 237 ms | 19.7 ms |
 
 ## The demo
 `stet build demo/main.stet -o tmp/demo && tmp/demo` prints:
@@ -74,7 +105,7 @@ Choosing a grant takes time that's logarithmic in the number of waiting messages
 | 100,000 | 78 ns |
 | 1,000,000 | 140 ns |
 
-A pace adds about a tenth to those times. A simulation takes up to twice as long with one, since it skips no event of a paced host.
+A pace adds about a tenth to those times. A simulation takes up to twice as long with one, since it skips no event of a paced host. It may also keep about 30 bytes for each paced grant, until that grant's timeout has passed.
 
 When a sender falls into doubt, its messages are moved aside, once. From then until it's trusted and has none waiting, its own grants take three to five times as long.
 
@@ -92,33 +123,39 @@ In the simulation, a thousand messages of 100 kB finish within 1% of the time th
 - **A healthy sender in doubt waits its turn.** Behind forty faulty senders, one lost answer costs it up to 80 ms with the defaults. No trial is sent while the senders in doubt hold a quarter of the limit, and several that answer some grants slowly and ignore others can keep it so.
 - **Probes don't back off.** With the defaults, those of 23,000 waiting messages fill a 1 Gb/s link, and those of 2.3 million a 100 Gb/s one. The remedy is a longer `timeout`: at 1 Gb/s, 25,000 messages of 20 kB from 1,000 senders take 16.4 s with the default, and 4.2 s with 100 ms.
 - **A grant lapses after the timeout.** A packet that vanishes without being trimmed ties up a grant for that long, so shorten `timeout` on lossy links. A late answer comes on top of the limit. With the defaults, a live sender is that late if over 630 receivers grant to it at once. It then falls into doubt and sends some segments twice, so 2 MB to each of 1,000 takes 263 ms, where its link needs 161.
-- **The limit counts packets,** so raise `grant_limit` if messages are much smaller than a segment.
+- **The limit counts packets,** so raise `grant_limit` if messages are much smaller than a segment, and set a pace if some are large.
+- **Opening bursts aren't paced,** so small messages reach even a paused receiver.
+- **A pace works in whole microseconds,** and a microsecond's worth of tiny packets can overflow a short queue. At 100 Gb/s, a thousand messages of 100 kB have 4,085 payloads trimmed with segments of 1,400 bytes, and 25,563 with segments of 100.
+- **A simulated network never comes to rest while a message waits for a paused host,** since its probes go on. Give `next_delivery` an `until` then.
 - **The switch keeps its last place for granted packets.** With a queue of one packet, or behind a real switch that treats all payloads alike, opening bursts that overload a port can starve a large message.
 - **A trimmed header that finds no room is returned,** and its sender sends it again. If the way back is full too, it's dropped, and the loss takes a timeout to find.
 
 ## What's proved
-Each of these is proved of the tuned code, for any settings and any order of calls and packets. The terms that the claims use are in [receiver_rules.stet](src/receiver_rules.stet) and [sender_rules.stet](src/sender_rules.stet).
+Each of these is proved of the tuned code, for any settings and any order of calls and packets. The terms that the claims use are in [receiver_rules.stet](src/receiver_rules.stet), [sender_rules.stet](src/sender_rules.stet) and [pacer.stet](src/pacer.stet).
 
 **Only granted bytes are sent.** A sender sends a segment at most once for the opening burst, if it's part of that, and once more for each grant of it that arrives. The packet holds just that segment of that message. A segment that's granted again while it waits is sent once, in answer to the later grant. Otherwise, whatever is queued for a pending message stays queued until it's sent, and a sender that has such a packet sends something.
 
 **Grants stay within the limit.** Each grant that a receiver sends is on its record, which never has more than the limit. A grant leaves the record only by a packet that has its number, message and segment, or once its timeout has passed.
 
-**A trimmed payload is requested again.** When the trimmed header of an expected segment arrives, that segment is wanted again. So is one whose grant lapses, and so is the rest of a burst once a probe arrives. It stays wanted until it's granted or arrives, or its message is declined or freed after a silence. A receiver sends nothing only if it's at its limit, or each message that can use a grant is from a sender in doubt that can't have a trial yet. A message that wants a segment can use one unless a grant of its own has lapsed and it hasn't answered since. A sender queues again each header that the switch returns. The proofs stop short of saying how soon any of this happens.
+**A trimmed payload is requested again.** When the trimmed header of an expected segment arrives, that segment is wanted again. So is one whose grant lapses, and so is the rest of a burst once a probe arrives. It stays wanted until it's granted or arrives, or its message is declined or freed after a silence. A receiver sends nothing only if it's at its limit, paused or short of credit, or each message that can use a grant is from a sender in doubt that can't have a trial yet. A message that wants a segment can use one unless a grant of its own has lapsed and it hasn't answered since. A sender queues again each header that the switch returns. The proofs stop short of saying how soon any of this happens.
 
 **The closest message comes first, and the oldest gets its share.** Among the messages that can use a grant and whose senders aren't in doubt, every `oldest_every`th grant, not counting trials, goes to the one that was first heard of. Each of the others goes to the one that lacks the fewest bytes, or the older in a tie. A grant is for the lowest segment that its message wants.
 
 **Senders in doubt get only trials, in turn, and within their quarter.** A lapse puts its sender in doubt, an answer to an outstanding grant ends that, and nothing else does either. A sender in doubt gets a grant only if it has none outstanding, and never one that takes all such senders past a quarter of the limit, or past one grant if that's more. Of those that can have a trial, it goes to the one whose latest lapsed grant was sent earliest, for its oldest message that can use one. It goes ahead of other grants, except that it doesn't follow another trial while one of those can be sent. How long a sender waits for its turn isn't proved.
 
+**A pace is never overspent, and holds back no grant that it could pay for.** While the rate stays the same, no run of grants costs more than the cap plus what's earned from its first to its last. A grant counts as sent at the latest time that the receiver has been given. Credit is earned once for each stretch of time, is kept up to the new cap when the rate changes, and is spent only on grants. A grant is sent only when the rate isn't zero and the credit covers a full segment. A receiver that then has one due sends something, and so does one that has a receipt, whatever its credit. While a grant waits for credit, `next_deadline` is no later than the first microsecond at which it can go. The pace changes that deadline in no other way.
+
 **A message is delivered at most once, as it was sent.** A receiver never returns a message twice, and sends no receipt before it has returned it. If each of a message's packets had that message's size and its own segment's bytes, as a sender's do, the bytes that are returned are the message's. An expected segment that fits is always taken in, and the last one delivers its message. A sender keeps a message until it's canceled or its receipt arrives. In the simulated network, that the bytes are right is only tested.
 
 **The switch trims only when it's full, and sends headers ahead.** No queue exceeds its limit. Its last place is kept for granted packets, unless it has only one, so it's full a packet sooner for opening bursts. A payload that meets a full queue is trimmed, its header is returned if there's no room for that either, and it's dropped only if the way back is full too. Each queue keeps its order, and headers leave before payloads, until a full queue of them has overtaken the first.
 
-**No packet crashes a host or the switch.** `receive` and `next_packet` can't panic on a `Sender`, a `Receiver` or a `Switch`, short of running out of memory or of [numbers](src/counters.stet): 2^32 unfinished messages, or 2^63 of anything that's counted. A packet is refused exactly when it's malformed, misdirected or doesn't fit its message, and then it changes nothing. A header reads back as it was written.
+**No packet crashes a host or the switch.** `receive` and `next_packet` can't panic on a `Sender`, a `Receiver` or a `Switch`, short of running out of memory or of [numbers](src/counters.stet): 2^32 unfinished messages, or 2^63 of anything that's counted. Nor can a receiver's `set_pace` or `next_deadline`, for any rate, slack or time. A packet is refused exactly when it's malformed, misdirected or doesn't fit its message, and then it changes nothing. A header reads back as it was written.
 
 ## What's only tested
-- Once packets get through, every message that isn't canceled arrives in the end, and its sender gets a receipt. That takes the probes, the receipts and `next_deadline`, whose timing isn't proved. It's [tested](tests/rules.tests) on a network that reorders, repeats, trims and loses packets, where each grant is also compared with [a plain receiver's](tests/model.tests). A message may never arrive while its sender is in doubt and others keep the quarter full, if the timeout is shorter than a round trip, or if `patience` is so low that losses keep starting it over.
+- Once packets get through, every message that isn't canceled arrives in the end, and its sender gets a receipt. That takes the probes, the receipts and the deadlines for timeouts, whose timing isn't proved. It's [tested](tests/rules.tests) on a network that reorders, repeats, trims and loses packets, where each grant is also compared with [a plain receiver's](tests/model.tests). A message may never arrive while its receiver is paused, while its sender is in doubt and others keep the quarter full, if the timeout is shorter than a round trip, or if `patience` is so low that losses keep starting it over.
 - With a limit of two or more, each sender that never answers [costs a healthy one at most a timeout](tests/faulty_senders.tests). Grants stay quick with [a million senders in doubt](test/many_in_doubt.stet), or a million messages from one.
 - A large message arrives while small ones overload the link, if the switch queues at least two packets. Only its share of the grants is proved.
+- A paced collector [keeps up with a thousand senders](test/paced_bursts.stet), and probes keep their messages alive through a pause.
 - A sender that has more grants than it can answer in a timeout finishes within twice the time that its link needs.
 - A silent message is freed in the end, and after the right time. A sender's two queues take turns, and its packets go to the right address.
 - The two ends give the same packets and deadlines as [their untuned versions](tests/plain).
