@@ -1,13 +1,13 @@
 # Notes
 
 ## Open questions
-- **Should a simulated network count as at rest when all that's left is waiting for a paused host?** Today it doesn't, since the probes go on, so `next_delivery` without an `until` never returns then. The alternative is to return none once only such probes remain.
+- **Should urgent messages take the oldest's share too?** Today they don't. They were asked to go before the others, but SPEC.md gives the oldest a fixed share, and without it a stream of urgent messages would starve a large one. So with the defaults, urgent messages get nine grants in ten while the oldest isn't one of them.
 
 ## Rules that must always hold
 1. Beyond its opening burst, a sender transmits only the bytes that were granted.
 2. A receiver never has more grants outstanding than its limit.
 3. Every trimmed payload is requested again.
-4. Among the senders that aren't in doubt, grants go to the message that's closest to finishing, but a fixed share of those grants goes to the oldest, so a large one can't starve.
+4. Among the senders that aren't in doubt, grants go to urgent messages before the others, and within each kind to the one that's closest to finishing. But a fixed share of all those grants goes to the oldest, urgent or not, so a large one can't starve.
 5. A switch's queues never outgrow their limits, and a full one trims a packet and sends its header ahead.
 6. A message arrives once, exactly as it was sent, and its sender isn't told so until it has.
 7. No packet, however damaged, crashes a host or the switch.
@@ -16,9 +16,14 @@
 10. While a receiver's rate stays the same, the grants that it sends in any span of time never cost more than the cap plus what that span earns.
 11. The pace never holds back a grant that the rules below allow, and a caller that sleeps until the deadline or the next packet sends none late.
 12. A receiver that has no pace never waits for credit. Choosing a grant is quick with a pace or without.
+13. A mark of urgency applies only to the message that it was put on. With nothing marked, no packet or time depends on marks, and they cost no speed.
+14. Marking and choosing a grant are quick, however many messages are waiting or urgent.
 
 ## Other rules
 - "Closest to finishing" means that the fewest bytes have yet to arrive, and a tie goes to the older message. "Oldest" means first heard of, among the messages that can use a grant.
+- Any number of a receiver's unfinished messages can be marked as urgent, and the order of marking doesn't matter. Marking or unmarking twice is the same as once. For a message that it hasn't heard of, or that has ended, the call says so, and nothing changes or is remembered.
+- A change of mark counts from the next grant, and grants that were already sent stand. An urgent message that can't use a grant holds up no other. Marks make no difference to trials, and no packet shows one.
+- A mark lasts through trims, lapses and a doubt, until it's taken off or its message is delivered, declined or freed. A message that starts over is unmarked.
 - Messages are delivered as they finish, which needn't be the order they were sent in. One may be empty, and has to be under 4 GiB.
 - A sender never gives up by itself. It queues a header as a probe one to two timeouts after a message's burst or its last probe, until the message has its receipt or is canceled. A probe waits behind the bursts that are already queued, so a backlog of `patience` timeouts makes messages start over.
 - A sender declines grants for a canceled message, and the receiver then frees it.
@@ -38,7 +43,8 @@
 - When a pace is changed, credit up to then is earned at the old rate and kept, but cut to the new cap. A receiver that had no pace starts at the cap.
 - When a grant waits only for credit, the next deadline is the first microsecond at which it can go, unless a lapse or a sweep for silent messages is due sooner. Otherwise the pace adds no deadline.
 - A time that's earlier than one already given earns nothing, even if the receiver had no pace when it was given the later one. No stretch of time earns twice, and no rate, slack or length of idleness crashes a host.
-- In the simulated network, each host starts with the pace in the settings, and a change to one host's pace takes effect at once.
+- In the simulated network, each host starts with the pace in the settings, and a change to one host's pace or marks takes effect at once.
+- A simulated network isn't at rest while a message waits for a paused host.
 - A receiver frees an unfinished message after `patience` timeouts of silence, or up to twice that. If its sender comes back, the message starts over.
 - For each sender, a receiver remembers the ids that ended after that sender's oldest unfinished message, whoever that's for, at about 30 bytes each. So cancel one that's stuck. This isn't saved, so after a restart it may deliver a message again if its receipt was lost.
 - A receiver keeps a small record for each address that it has heard from, and a larger one for as long as that sender is in doubt. It reserves room for a message as segments arrive, at most 32 times as far as they've reached, so a header that names a huge size costs little.
