@@ -2,23 +2,22 @@
 // take room for every slot, whoever's it is.
 
 import sorted { SortedMap }
-import ./ranking { Entry, Slot, precedes }
+import ./ranking { Slot }
+import ./scheduler { Bid, outranks }
+
+type Rank = (Bool, u32, Int, Slot)
 
 pub type Backlog {
-  entries: Map<Slot, Entry> = Map(),
-  by_remaining: SortedMap<(u32, Int, Slot), ()> = SortedMap.new(),
+  bids: Map<Slot, Bid> = Map(),
+  by_rank: SortedMap<Rank, ()> = SortedMap.new(),
   by_age: SortedMap<(Int, Slot), ()> = SortedMap.new(),
 }
-  claim @by_remaining.is_valid() and @by_age.is_valid()
-  claim @by_remaining.size == @entries.size and @by_age.size == @entries.size
-  claim every slot, entry in @entries {
-    entry.slot == slot
-      and @by_remaining.has((entry.score, entry.arrival, slot))
-      and @by_age.has((entry.arrival, slot))
+  claim @by_rank.is_valid() and @by_age.is_valid()
+  claim @by_rank.size == @bids.size and @by_age.size == @bids.size
+  claim every slot, bid in @bids {
+    bid.slot == slot and @by_rank.has(rank_of(bid)) and @by_age.has((bid.arrival, slot))
   }
-  claim every row in @by_remaining.entries() {
-    @get(row.key.2) == Entry { score: row.key.0, arrival: row.key.1, slot: row.key.2 }
-  }
+  claim every row in @by_rank.entries() { @get(row.key.3) is some(bid) and rank_of(bid) == row.key }
   claim every row in @by_age.entries() { @get(row.key.1)?.arrival == row.key.0 }
 
 pub fn Backlog.new() -> Backlog {
@@ -27,7 +26,7 @@ pub fn Backlog.new() -> Backlog {
   Backlog {}
 }
 
-pub fn Backlog.get(self, slot: Slot) -> Entry? { @entries.get(slot) }
+pub fn Backlog.get(self, slot: Slot) -> Bid? { @bids.get(slot) }
 
 pub fn Backlog.is_empty(self) -> Bool {
   claim result == every slot: Slot { @get(slot) is none }
@@ -35,16 +34,16 @@ pub fn Backlog.is_empty(self) -> Bool {
   @oldest() is none
 }
 
-pub fn Backlog.add(edit self, entry: Entry) {
-  proved require @get(entry.slot) is none
+pub fn Backlog.add(edit self, bid: Bid) {
+  proved require @get(bid.slot) is none
   claim never panics
   claim every slot: Slot {
-    @get(slot) == if slot == entry.slot { some(entry) } else { (old self).get(slot) }
+    @get(slot) == if slot == bid.slot { some(bid) } else { (old self).get(slot) }
   }
 
-  @entries[entry.slot] = entry
-  add_key(edit @by_remaining, (entry.score, entry.arrival, entry.slot))
-  add_key(edit @by_age, (entry.arrival, entry.slot))
+  @bids[bid.slot] = bid
+  add_key(edit @by_rank, rank_of(bid))
+  add_key(edit @by_age, (bid.arrival, bid.slot))
 }
 
 pub fn Backlog.remove(edit self, slot: Slot) {
@@ -53,32 +52,35 @@ pub fn Backlog.remove(edit self, slot: Slot) {
     @get(other) == if other == slot { none } else { (old self).get(other) }
   }
 
-  entry = @entries.swap_remove(slot) else return
-  _ = @by_remaining.remove((entry.score, entry.arrival, slot))
-  _ = @by_age.remove((entry.arrival, slot))
+  bid = @bids.swap_remove(slot) else return
+  _ = @by_rank.remove(rank_of(bid))
+  _ = @by_age.remove((bid.arrival, slot))
 }
 
-pub fn Backlog.closest(self) -> Entry? {
+pub fn Backlog.best(self) -> Bid? {
   claim never panics
-  claim if result is some(closest) { @get(closest.slot) == closest }
+  claim if result is some(best) { @get(best.slot) == best }
   claim every slot: Slot {
-    if @get(slot) is some(entry) { result is some(closest) and not precedes(entry, closest) }
+    if @get(slot) is some(bid) { result is some(best) and not outranks(bid, best) }
   }
 
-  (score, arrival, slot) = (try @by_remaining.first()).key
-  Entry { score, arrival, slot }
+  (can_wait, remaining, arrival, slot) = (try @by_rank.first()).key
+  Bid { slot, remaining, arrival, is_urgent: not can_wait }
 }
 
-pub fn Backlog.oldest(self) -> Entry? {
+pub fn Backlog.oldest(self) -> Bid? {
   claim never panics
   claim if result is some(oldest) { @get(oldest.slot) == oldest }
   claim every slot: Slot {
-    if @get(slot) is some(entry) { result is some(oldest) and oldest.arrival <= entry.arrival }
+    if @get(slot) is some(bid) { result is some(oldest) and oldest.arrival <= bid.arrival }
   }
 
   (_, slot) = (try @by_age.first()).key
   @get(slot)
 }
+
+// The lowest comes first.
+fn rank_of(bid: Bid) -> Rank { (not bid.is_urgent, bid.remaining, bid.arrival, bid.slot) }
 
 // A sorted map panics at 2^48 entries, and this shows that there are no more than a u32 can number.
 pub fn add_key<K: Key + Ordered>(edit keys: SortedMap<K, ()>, take key: K) {

@@ -4,19 +4,19 @@
 // On a lossy link, a sender with a million messages may fall into doubt at every loss, so that
 // mustn't move them all each time. Instead, a sender is watched from when it falls into doubt until
 // it's trusted and has no message waiting. Its messages then wait in a backlog of its own, and
-// while it's trusted, the scheduler has just the closest and the oldest of them.
+// while it's trusted, the scheduler has just the best and the oldest of their bids.
 
 import sorted { SortedMap }
 import ./backlog { Backlog, add_key }
 import ./counters { narrow }
 import ./directory { Position }
 import ./ledger { Trust }
-import ./ranking { Entry, Slot, precedes }
-import ./scheduler { Scheduler }
+import ./ranking { Slot }
+import ./scheduler { Bid, Scheduler, outranks }
 import ./settings { Count }
 
 // A message that wants a grant, and its sender.
-pub data Offer { peer: Position, entry: Entry }
+pub data Offer { peer: Position, bid: Bid }
 
 type Watch { trust: Trust, backlog: Backlog }
 
@@ -30,7 +30,7 @@ pub type Dispatcher {
   offers: ProofOnly<SpecMap<Slot, Offer>> = proof_only(SpecMap<Slot, Offer>()),
 }
   claim every slot: Slot {
-    if @offer_of(slot) is some(offer) { offer.entry.slot == slot }
+    if @offer_of(slot) is some(offer) { offer.bid.slot == slot }
   }
   claim every slot: Slot { @scheduler.offer_of(slot) == @scheduled(slot) }
   claim every peer: Position {
@@ -50,18 +50,18 @@ pub fn Dispatcher.new(oldest_every: Count) -> Dispatcher {
   Dispatcher { scheduler: Scheduler.new(oldest_every) }
 }
 
-// Says that a message wants a grant, or that the bytes it still lacks have changed.
-pub inline fn Dispatcher.offer(edit self, peer: Position, entry: Entry) {
-  proved require if @offer_of(entry.slot) is some(earlier) {
-    earlier.peer == peer and earlier.entry.arrival == entry.arrival
+// Says that a message wants a grant, or that its bid has changed.
+pub inline fn Dispatcher.offer(edit self, peer: Position, bid: Bid) {
+  proved require if @offer_of(bid.slot) is some(earlier) {
+    earlier.peer == peer and earlier.bid.arrival == bid.arrival
   }
 
   claim never panics except [narrow]
-  claim has_offered(old self, self, entry.slot, Offer { peer, entry })
+  claim has_offered(old self, self, bid.slot, Offer { peer, bid })
 
-  if @is_watched(peer) { return @revise_backlog(peer, entry.slot, entry) }
-  @scheduler.offer(entry.slot, entry.score, entry.arrival)
-  @offers = proof_only(@offers.with_entry(entry.slot, Offer { peer, entry }))
+  if @is_watched(peer) { return @revise_backlog(peer, bid.slot, bid) }
+  @scheduler.offer(bid)
+  @offers = proof_only(@offers.with_entry(bid.slot, Offer { peer, bid }))
 }
 
 // Says that a message wants no grant for now.
@@ -122,7 +122,7 @@ pub fn Dispatcher.has_trusted_offer(self) -> Bool {
   not @scheduler.is_empty()
 }
 
-// Of the trusted senders' messages, returns the one that's closest to finishing, or on every
+// Of the trusted senders' messages, returns the one with the best bid, or on every
 // `oldest_every`th turn, the oldest.
 pub inline fn Dispatcher.choose(edit self) -> Slot? {
   claim never panics
@@ -138,7 +138,7 @@ pub inline fn Dispatcher.choose(edit self) -> Slot? {
         and if @scheduler.since_oldest_turn == 0 {
           chosen.arrival <= rival.arrival
         } else {
-          not precedes(rival, chosen)
+          not outranks(rival, chosen)
         }
     }
   }
@@ -147,13 +147,13 @@ pub inline fn Dispatcher.choose(edit self) -> Slot? {
     if @offer_of(other) is some(rival)
         and @watch_of(rival.peer) is some(watch)
         and watch.trust == :trusted {
-      watch.backlog.get(other) == rival.entry
-        and watch.backlog.closest() is some(closest)
+      watch.backlog.get(other) == rival.bid
+        and watch.backlog.best() is some(best)
         and watch.backlog.oldest() is some(oldest)
-        and @scheduler.offer_of(closest.slot) == closest
+        and @scheduler.offer_of(best.slot) == best
         and @scheduler.offer_of(oldest.slot) == oldest
-        and not precedes(rival.entry, closest)
-        and oldest.arrival <= rival.entry.arrival
+        and not outranks(rival.bid, best)
+        and oldest.arrival <= rival.bid.arrival
     }
   }
 
@@ -173,7 +173,7 @@ pub fn Dispatcher.next_trial(self) -> Slot? {
         and @offer_of(slot) is some(chosen)
         and @trust(chosen.peer) is :in_line(place)
         and place <= later
-        and (chosen.peer != rival.peer or chosen.entry.arrival <= rival.entry.arrival)
+        and (chosen.peer != rival.peer or chosen.bid.arrival <= rival.bid.arrival)
     }
   }
 
@@ -181,7 +181,7 @@ pub fn Dispatcher.next_trial(self) -> Slot? {
     if @offer_of(other) is some(rival)
         and @watch_of(rival.peer) is some(watch)
         and watch.trust is :in_line(place) {
-      watch.backlog.get(other) == rival.entry and @line.has((place, rival.peer))
+      watch.backlog.get(other) == rival.bid and @line.has((place, rival.peer))
     }
   }
 
@@ -190,18 +190,18 @@ pub fn Dispatcher.next_trial(self) -> Slot? {
   watch.backlog.oldest()?.slot
 }
 
-fn Dispatcher.revise_backlog(edit self, peer: Position, slot: Slot, entry: Entry?) {
-  spec offer = if entry is some(offered) { some(Offer { peer, entry: offered }) } else { none }
-  proved require @is_watched(peer) and if entry is some(offered) { offered.slot == slot }
+fn Dispatcher.revise_backlog(edit self, peer: Position, slot: Slot, bid: Bid?) {
+  spec offer = if bid is some(offered) { some(Offer { peer, bid: offered }) } else { none }
+  proved require @is_watched(peer) and if bid is some(offered) { offered.slot == slot }
   proved require if @offer_of(slot) is some(earlier) { earlier.peer == peer }
   claim never panics except [narrow]
   claim has_offered(old self, self, slot, offer)
 
   edit watch = @watches[peer] else panic("the sender is watched")
-  if watch.backlog.get(slot) == entry { return }
+  if watch.backlog.get(slot) == bid { return }
   watch.take_back(peer, edit @scheduler, edit @line)
   watch.backlog.remove(slot)
-  if entry is some(offered) { watch.backlog.add(offered) }
+  if bid is some(offered) { watch.backlog.add(offered) }
   watch.put_forward(peer, edit @scheduler, edit @line)
   if watch.is_over() { @watches[peer] = none }
   @offers = proof_only(
@@ -217,9 +217,9 @@ fn take_offers(edit scheduler: Scheduler, slots: [Slot]) -> Backlog {
   for at, slot in slots {
     invariant has_moved(old scheduler, scheduler, backlog, slots[..at])
 
-    entry = scheduler.find(slot) else continue
+    bid = scheduler.find(slot) else continue
     scheduler.withdraw(slot)
-    backlog.add(entry)
+    backlog.add(bid)
   }
 
   backlog
@@ -246,12 +246,12 @@ fn Watch.put_forward(self, peer: Position, edit scheduler: Scheduler, edit line:
     line.has(key) == ((old line).has(key) or (@place() == key.0 and peer == key.1))
   }
 
-  closest = @backlog.closest() else return
+  best = @backlog.best() else return
   oldest = @backlog.oldest() else return
   match @trust {
     :trusted => {
-      scheduler.offer(oldest.slot, oldest.score, oldest.arrival)
-      scheduler.offer(closest.slot, closest.score, closest.arrival)
+      scheduler.offer(oldest)
+      scheduler.offer(best)
     }
     :in_line(place) => add_key(edit line, (place, peer))
     :awaited => {}
@@ -273,12 +273,12 @@ fn Watch.take_back(self, peer: Position, edit scheduler: Scheduler, edit line: L
     line.has(key) == ((old line).has(key) and not (@place() == key.0 and peer == key.1))
   }
 
-  closest = @backlog.closest() else return
+  best = @backlog.best() else return
   oldest = @backlog.oldest() else return
   match @trust {
     :trusted => {
       scheduler.withdraw(oldest.slot)
-      scheduler.withdraw(closest.slot)
+      scheduler.withdraw(best.slot)
     }
     :in_line(place) => _ = line.remove((place, peer))
     :awaited => {}
@@ -290,9 +290,9 @@ pub spec fn Dispatcher.offer_of(self, slot: Slot) -> Offer? { @offers.get(slot) 
 
 pub spec fn Dispatcher.trust(self, peer: Position) -> Trust { @watch_of(peer)?.trust else :trusted }
 
-pub spec fn Dispatcher.trusted_offer(self, slot: Slot) -> Entry? {
+pub spec fn Dispatcher.trusted_offer(self, slot: Slot) -> Bid? {
   offer = try @offer_of(slot)
-  if @trust(offer.peer) == :trusted { offer.entry } else { none }
+  if @trust(offer.peer) == :trusted { offer.bid } else { none }
 }
 
 // This slot now has this offer, and nothing else has changed.
@@ -320,18 +320,18 @@ spec fn Dispatcher.watch_of(self, peer: Position) -> Box<Watch>? {
   if peer < @watches.size { @watches[peer] } else { none }
 }
 
-spec fn Dispatcher.offer_from(self, peer: Position, slot: Slot) -> Entry? {
-  if @offer_of(slot) is some(offer) and offer.peer == peer { offer.entry } else { none }
+spec fn Dispatcher.offer_from(self, peer: Position, slot: Slot) -> Bid? {
+  if @offer_of(slot) is some(offer) and offer.peer == peer { offer.bid } else { none }
 }
 
 // What the scheduler should have for a slot.
-spec fn Dispatcher.scheduled(self, slot: Slot) -> Entry? {
+spec fn Dispatcher.scheduled(self, slot: Slot) -> Bid? {
   offer = try @offer_of(slot)
-  if @watch_of(offer.peer) is some(watch) { watch.nominee(slot) } else { offer.entry }
+  if @watch_of(offer.peer) is some(watch) { watch.nominee(slot) } else { offer.bid }
 }
 
-spec fn Watch.nominee(self, slot: Slot) -> Entry? {
-  is_first = @backlog.closest()?.slot == slot or @backlog.oldest()?.slot == slot
+spec fn Watch.nominee(self, slot: Slot) -> Bid? {
+  is_first = @backlog.best()?.slot == slot or @backlog.oldest()?.slot == slot
   if @trust == :trusted and is_first { @backlog.get(slot) } else { none }
 }
 

@@ -7,14 +7,14 @@ test "it agrees with a search of a plain list" (seed: u32) {
   for step in 0..300 {
     slot = u32(rng.below(slot_count))
     peer = slot % 4
-    arrival = plain.first_where(offer => offer.entry.slot == slot)?.entry.arrival else step
-    plain.retain(offer => offer.entry.slot != slot)
+    arrival = plain.first_where(offer => offer.bid.slot == slot)?.bid.arrival else step
+    plain.retain(offer => offer.bid.slot != slot)
     if rng.chance(0.4) {
       dispatcher.withdraw(peer, slot)
     } else {
-      entry = Entry { score: u32(rng.below(6)), arrival, slot }
-      dispatcher.offer(peer, entry)
-      plain.push(Offer { peer, entry })
+      bid = Bid { slot, remaining: u32(rng.below(6)), arrival, is_urgent: rng.chance(0.2) }
+      dispatcher.offer(peer, bid)
+      plain.push(Offer { peer, bid })
     }
 
     if rng.chance(0.2) {
@@ -26,15 +26,19 @@ test "it agrees with a search of a plain list" (seed: u32) {
 
     in_line = plain.filter_map(offer => {
       :in_line(place) = trusts[offer.peer] else return none
-      some((place, offer.entry.arrival, offer.entry.slot))
+      some((place, offer.bid.arrival, offer.bid.slot))
     })
 
     expect dispatcher.next_trial() == in_line.min().map(first => first.2)
 
-    trusted = plain.filter(offer => trusts[offer.peer] == :trusted).map(offer => offer.entry)
+    trusted = plain.filter(offer => trusts[offer.peer] == :trusted).map(offer => offer.bid)
     grants += Int(not trusted.is_empty())
-    expected =
-      trusted.min_by(entry => (if grants % 3 == 0 { 0 } else { entry.score }, entry.arrival))
-    expect dispatcher.choose() == expected?.slot
+    expected = if grants % 3 == 0 {
+      trusted.min_by(bid => bid.arrival)?.slot
+    } else {
+      trusted.min_by(bid => (not bid.is_urgent, bid.remaining, bid.arrival))?.slot
+    }
+
+    expect dispatcher.choose() == expected
   }
 }

@@ -9,9 +9,10 @@ import ./dispatcher { Dispatcher, Offer, has_offered, has_same_offers, has_same_
 import ./ledger { Grant, Ledger, MessageKey, has_counted, has_same_trials, keeps_other_grants }
 import ./marks { Status }
 import ./pacer { Pacer, has_changed_rate, has_earned, has_paid }
-import ./ranking { Entry, Slot }
+import ./ranking { Slot }
 import ./ring { Ring }
 import ./roster { Roster, has_same_endings, has_same_others, has_same_peers }
+import ./scheduler { Bid }
 import ./settings { Rate, Settings }
 import ./wire { Address, BadPacket, Header, Kind, MessageId, header_size, no_grant }
 
@@ -565,15 +566,16 @@ fn release(
 // This has to follow every change to a message, to keep the dispatcher up to date.
 fn reschedule(edit dispatcher: Dispatcher, slot: Slot, incoming: Incoming) {
   proved require if dispatcher.offer_of(slot) is some(earlier) {
-    earlier.peer == incoming.peer and earlier.entry.arrival == incoming.arrival
+    earlier.peer == incoming.peer and earlier.bid.arrival == incoming.arrival
   }
 
   claim never panics except [narrow]
   claim has_offered(old dispatcher, dispatcher, slot, offer_for(slot, incoming))
 
   if incoming.assembly.wants_grant() and incoming.standing != :silent {
-    entry = Entry { score: incoming.assembly.missing_bytes, arrival: incoming.arrival, slot }
-    dispatcher.offer(incoming.peer, entry)
+    Incoming { peer, arrival, .. } = incoming
+    remaining = incoming.assembly.missing_bytes
+    dispatcher.offer(peer, Bid { slot, remaining, arrival, is_urgent: false })
   } else {
     dispatcher.withdraw(incoming.peer, slot)
   }

@@ -405,8 +405,9 @@ spec fn has_same_messages(before: Receiver, after: Receiver) -> Bool {
 spec fn offer_for(slot: Slot, held: Incoming?) -> Offer? {
   incoming = try held
   if incoming.can_use_a_grant() {
-    entry = Entry { score: incoming.assembly.missing_bytes, arrival: incoming.arrival, slot }
-    Offer { peer: incoming.peer, entry }
+    Incoming { peer, arrival, .. } = incoming
+    remaining = incoming.assembly.missing_bytes
+    Offer { peer, bid: Bid { slot, remaining, arrival, is_urgent: false } }
   } else {
     none
   }

@@ -1,18 +1,27 @@
 // Chooses the message that gets each grant, among those that want one.
 
 import ./counters { narrow }
-import ./ranking { Entry, Ranking, Slot, precedes }
+import ./ranking { Entry, Ranking, Slot }
 import ./seniority { Seniority }
 import ./settings { Count }
+
+// A message that wants a grant. It lacks `remaining` bytes, and `arrival` is its place in the order
+// in which messages were first heard of.
+pub data Bid { slot: Slot, remaining: u32, arrival: Int, is_urgent: Bool }
 
 pub type Scheduler {
   pub readonly oldest_every: Count,
   pub readonly since_oldest_turn: Int = 0,
   by_remaining: Ranking = Ranking.new(),
   by_age: Seniority = Seniority.new(),
+  // Urgent messages are here as well. A flag would widen each Entry, and slow every grant.
+  urgent: Ranking = Ranking.new(),
 }
   claim 0 <= @since_oldest_turn < @oldest_every
   claim every slot: Slot { @by_age.arrival_of(slot) == @by_remaining.get(slot)?.arrival }
+  claim every slot: Slot {
+    if @urgent.get(slot) is some(entry) { @by_remaining.get(slot) == entry }
+  }
 
 pub fn Scheduler.new(oldest_every: Count) -> Scheduler {
   claim result.oldest_every == oldest_every and result.since_oldest_turn == 0
@@ -27,20 +36,21 @@ pub fn Scheduler.is_empty(self) -> Bool {
   @by_remaining.first() is none
 }
 
-pub fn Scheduler.find(self, slot: Slot) -> Entry? {
+pub fn Scheduler.find(self, slot: Slot) -> Bid? {
   claim never panics
-  claim result == @offer_of(slot) and if result is some(entry) { entry.slot == slot }
+  claim result == @offer_of(slot) and if result is some(bid) { bid.slot == slot }
 
-  @by_remaining.find(slot)
+  entry = try @by_remaining.find(slot)
+  Bid { slot, remaining: entry.score, arrival: entry.arrival, is_urgent: @urgent.has(slot) }
 }
 
-// Says that a message wants a grant, or that the bytes it still lacks have changed. `arrival` is
-// its place in the order in which messages were first heard of.
-pub inline fn Scheduler.offer(edit self, slot: Slot, remaining: u32, arrival: Int) {
-  proved require if @offer_of(slot) is some(earlier) { earlier.arrival == arrival }
+// Says that a message wants a grant, or that its bid has changed.
+pub inline fn Scheduler.offer(edit self, bid: Bid) {
+  proved require if @offer_of(bid.slot) is some(earlier) { earlier.arrival == bid.arrival }
   claim never panics except [narrow]
-  claim has_offered(old self, self, slot, Entry { score: remaining, arrival, slot })
+  claim has_offered(old self, self, bid.slot, bid)
 
+  Bid { slot, remaining, arrival, is_urgent } = bid
   entry = Entry { score: remaining, arrival, slot }
   if @by_remaining.has(slot) {
     @by_remaining.update(entry)
@@ -48,6 +58,9 @@ pub inline fn Scheduler.offer(edit self, slot: Slot, remaining: u32, arrival: In
     @by_remaining.add(entry)
     @by_age.add(slot, arrival)
   }
+
+  if @urgent.has(slot) { @urgent.remove(slot) }
+  if is_urgent { @urgent.add(entry) }
 }
 
 // Says that a message wants no grant for now.
@@ -58,9 +71,10 @@ pub fn Scheduler.withdraw(edit self, slot: Slot) {
   if not @by_remaining.has(slot) { return }
   @by_remaining.remove(slot)
   @by_age.remove(slot)
+  if @urgent.has(slot) { @urgent.remove(slot) }
 }
 
-// Returns the message that's closest to finishing, or on every `oldest_every`th turn, the oldest.
+// Returns the message with the best bid, or on every `oldest_every`th turn, the oldest.
 pub fn Scheduler.choose(edit self) -> Slot? {
   claim never panics
   claim @oldest_every == old @oldest_every
@@ -74,23 +88,33 @@ pub fn Scheduler.choose(edit self) -> Slot? {
         and if @since_oldest_turn == 0 {
           chosen.arrival <= rival.arrival
         } else {
-          not precedes(rival, chosen)
+          not outranks(rival, chosen)
         }
     }
   }
 
-  closest = try @by_remaining.first()
+  best = @urgent.first() else try @by_remaining.first()
   @since_oldest_turn += 1
-  if @since_oldest_turn < @oldest_every { return closest.slot }
+  if @since_oldest_turn < @oldest_every { return best.slot }
   @since_oldest_turn = 0
   @by_age.oldest()
 }
 
 // What was last offered for a slot, unless it has been withdrawn.
-pub spec fn Scheduler.offer_of(self, slot: Slot) -> Entry? { @by_remaining.get(slot) }
+pub spec fn Scheduler.offer_of(self, slot: Slot) -> Bid? {
+  entry = try @by_remaining.get(slot)
+  is_urgent = @urgent.get(slot) is not none
+  Bid { slot, remaining: entry.score, arrival: entry.arrival, is_urgent }
+}
+
+// An urgent message comes first, then the one that's closer to finishing, and then the older.
+pub spec fn outranks(a: Bid, b: Bid) -> Bool {
+  if a.is_urgent != b.is_urgent { return a.is_urgent }
+  a.remaining < b.remaining or (a.remaining == b.remaining and a.arrival < b.arrival)
+}
 
 // This slot now has this offer, and nothing else has changed.
-pub spec fn has_offered(before: Scheduler, after: Scheduler, slot: Slot, offer: Entry?) -> Bool {
+pub spec fn has_offered(before: Scheduler, after: Scheduler, slot: Slot, offer: Bid?) -> Bool {
   after.oldest_every == before.oldest_every
     and after.since_oldest_turn == before.since_oldest_turn
     and every other: Slot {
