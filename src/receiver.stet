@@ -31,6 +31,7 @@ type Incoming {
   assembly: Assembly,
   standing: Standing = :answering,
   is_heard_since_sweep: Bool = true,
+  is_urgent: Bool = false,
 }
 
 pub type Receiver {
@@ -123,6 +124,18 @@ pub fn Receiver.set_pace(edit self, now: MonotonicTime, rate: Rate?) {
   claim identical(self, Receiver { ..old self, pacer: @pacer })
 
   @pacer.set_rate(now, rate)
+}
+
+// Marks an unfinished message as urgent, or takes the mark off. From the next grant on, urgent
+// messages go before the others, though not before a trial or the oldest's share. If there's no
+// such message, this returns false and remembers nothing.
+pub fn Receiver.set_urgent(edit self, source: Address, id: MessageId, is_urgent: Bool) -> Bool {
+  peer = @roster.find_peer(source) else return false
+  slot = @roster.find_slot(peer, MessageKey { source, id }) else return false
+  edit incoming = occupant(edit @slots, slot)
+  incoming.is_urgent = is_urgent
+  reschedule(edit @dispatcher, slot, incoming)
+  true
 }
 
 // Takes in a packet from the network, and returns the message that it completes, if any. Call
@@ -573,9 +586,9 @@ fn reschedule(edit dispatcher: Dispatcher, slot: Slot, incoming: Incoming) {
   claim has_offered(old dispatcher, dispatcher, slot, offer_for(slot, incoming))
 
   if incoming.assembly.wants_grant() and incoming.standing != :silent {
-    Incoming { peer, arrival, .. } = incoming
+    Incoming { peer, arrival, is_urgent, .. } = incoming
     remaining = incoming.assembly.missing_bytes
-    dispatcher.offer(peer, Bid { slot, remaining, arrival, is_urgent: false })
+    dispatcher.offer(peer, Bid { slot, remaining, arrival, is_urgent })
   } else {
     dispatcher.withdraw(incoming.peer, slot)
   }

@@ -405,9 +405,9 @@ spec fn has_same_messages(before: Receiver, after: Receiver) -> Bool {
 spec fn offer_for(slot: Slot, held: Incoming?) -> Offer? {
   incoming = try held
   if incoming.can_use_a_grant() {
-    Incoming { peer, arrival, .. } = incoming
+    Incoming { peer, arrival, is_urgent, .. } = incoming
     remaining = incoming.assembly.missing_bytes
-    Offer { peer, bid: Bid { slot, remaining, arrival, is_urgent: false } }
+    Offer { peer, bid: Bid { slot, remaining, arrival, is_urgent } }
   } else {
     none
   }
