@@ -19,6 +19,7 @@ data Known {
   allowance: Int? = none,
   // This comes from the packet that ended it. Its sender has finished with the ids below.
   first_active: u64? = none,
+  is_urgent: Bool = false,
 }
 
 pub data PlainReceiver {
@@ -73,6 +74,13 @@ pub fn PlainReceiver.hear(edit self, header: Header) {
   }
 }
 
+pub fn PlainReceiver.set_urgent(edit self, source: u32, id: u64, is_urgent: Bool) -> Bool {
+  edit known = @find(Target { source, id, segment: 0 }) else return false
+  if known.missing.is_empty() { return false }
+  known.is_urgent = is_urgent
+  true
+}
+
 pub fn PlainReceiver.pass_time(edit self, now: Duration) {
   @pacer.pass_time(at(now))
   while @open.size > 0 and now - @open[0].issued >= @settings.timeout {
@@ -93,7 +101,9 @@ pub fn PlainReceiver.next_grant(edit self, now: Duration) -> Target? {
   trusted = wanting.filter(known => not @in_doubt.has(known.source))
   trial: Target? = if @follows_a_trial and trusted.size > 0 { none } else { @trial(wanting) }
   target = trial else {
-    closest = try trusted.min_by(known => known.missing.values().sum())
+    urgent = trusted.filter(known => known.is_urgent)
+    favored = if urgent.is_empty() { trusted } else { urgent }
+    closest = try favored.min_by(known => known.missing.values().sum())
     @ordinary_count += 1
     try @wanted(if @ordinary_count % @settings.oldest_every == 0 { trusted[0] } else { closest })
   }

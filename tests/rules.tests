@@ -98,6 +98,13 @@ fn World.set_pace(edit self, rate: Rate?) {
   if edit @plain is some(plain) { plain.pacer.change(at(@now), rate) }
 }
 
+// The message may be unfinished, have ended or be yet to start.
+fn World.change_a_mark(edit self) {
+  (source, id, is_urgent) = (u32(@rng.below(3)), u64(100 + @rng.below(8)), @rng.chance(0.6))
+  is_found = @receiver.set_urgent(source, id, is_urgent)
+  if edit @plain is some(plain) { expect is_found == plain.set_urgent(source, id, is_urgent) }
+}
+
 fn target_of(grant: Header) -> Target {
   Target { source: grant.destination, id: grant.message, segment: grant.segment }
 }
@@ -194,6 +201,17 @@ test "the same goes when there's room for two trials" (shape: Shape, seed: u32) 
 
   var world = World.new(settings, seed, PlainReceiver.new(settings))
   world.run_badly()
+  world.recover()
+}
+
+test "the same goes as messages are marked and unmarked" (shape: Shape, seed: u32) {
+  settings = shape.settings(patience: 1_000_000)
+  var world = World.new(settings, seed, PlainReceiver.new(settings))
+  for _ in 0..200 {
+    world.run_badly(3)
+    world.change_a_mark()
+  }
+
   world.recover()
 }
 

@@ -160,6 +160,21 @@ test "the ends match the plain ones as the pace changes and the clock steps back
   }
 }
 
+test "the ends match the plain ones as messages are marked and unmarked" (seed: u32) {
+  set_time_limit(120s)
+  var rng = random.new(seed)
+  pace = any_pace(edit rng, 20)
+  var twins = Twins.new(Settings { ..any_settings(edit rng, 5), pace, slack: 100us }, seed)
+  calm = rng.between(7, 60)
+  for _ in 0..500 {
+    twins.run(2, 60, 3, calm)
+    (source, id) = (sources[rng.below(sources.size)], u64(rng.below(8)))
+    is_urgent = rng.chance(0.6)
+    expect twins.receiver.set_urgent(source, id, is_urgent)
+      == twins.plain_receiver.set_urgent(source, id, is_urgent)
+  }
+}
+
 test "the ends match the plain ones with the largest settings" {
   most = Int.max_value()
   settings = Settings {

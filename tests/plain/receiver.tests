@@ -5,7 +5,7 @@ import ./assembly { Assembly }
 import ./history { Ending, History }
 import ./ledger { Grant, Ledger, MessageKey }
 import ./pacer { Pacer }
-import ./scheduler { Scheduler, Slot }
+import ./scheduler { Scheduler, Slot, Waiting }
 import ../../src/settings { Settings }
 import ../../src/wire { Address, BadPacket, Header, Kind, MessageId, header_size, no_grant }
 
@@ -19,6 +19,7 @@ type Incoming {
   assembly: Assembly,
   standing: Standing = :answering,
   is_heard_since_sweep: Bool = true,
+  is_urgent: Bool = false,
 }
 
 pub type Receiver {
@@ -57,6 +58,13 @@ pub fn Receiver.pending_count(self) -> Size { @slot_of.size }
 pub fn Receiver.pace(self) -> Rate? { @pacer.rate }
 
 pub fn Receiver.set_pace(edit self, now: MonotonicTime, rate: Rate?) { @pacer.change(now, rate) }
+
+pub fn Receiver.set_urgent(edit self, source: Address, id: MessageId, is_urgent: Bool) -> Bool {
+  slot = @slot_of.get(MessageKey { source, id }) else return false
+  @incoming(slot).is_urgent = is_urgent
+  @reschedule(slot)
+  true
+}
 
 // Takes in a packet from the network, and returns the message that it completes, if any. Call
 // `next_packet` afterward.
@@ -187,7 +195,9 @@ fn Receiver.release(edit self, slot: Slot) -> Incoming {
 fn Receiver.reschedule(edit self, slot: Slot) {
   incoming = @incoming(slot)
   if incoming.assembly.wants_grant() and incoming.standing != :silent {
-    @scheduler.offer(slot, incoming.key.source, incoming.assembly.missing_bytes, incoming.arrival)
+    Incoming { key, arrival, is_urgent, .. } = incoming
+    remaining = incoming.assembly.missing_bytes
+    @scheduler.offer(Waiting { slot, source: key.source, remaining, arrival, is_urgent })
   } else {
     @scheduler.withdraw(slot)
   }

@@ -4,7 +4,7 @@ import ./ledger { Ledger }
 
 pub type Slot = u32
 
-data Waiting { slot: Slot, source: u32, remaining: u32, arrival: Int }
+pub data Waiting { slot: Slot, source: u32, remaining: u32, arrival: Int, is_urgent: Bool }
 
 pub type Scheduler {
   oldest_every: Int,
@@ -17,9 +17,9 @@ pub type Scheduler {
 
 pub fn Scheduler.new(oldest_every: Int) -> Scheduler { Scheduler { oldest_every } }
 
-pub fn Scheduler.offer(edit self, slot: Slot, source: u32, remaining: u32, arrival: Int) {
-  @withdraw(slot)
-  @waiting.push(Waiting { slot, source, remaining, arrival })
+pub fn Scheduler.offer(edit self, waiting: Waiting) {
+  @withdraw(waiting.slot)
+  @waiting.push(waiting)
 }
 
 pub fn Scheduler.withdraw(edit self, slot: Slot) { @waiting.retain(other => other.slot != slot) }
@@ -46,7 +46,7 @@ pub fn Scheduler.choose(edit self, ledger: Ledger) -> Slot? {
   @follows_a_trial = false
   @turns += 1
   if @turns % @oldest_every == 0 { return trusted.min_by(waiting => waiting.arrival)?.slot }
-  trusted.min_by(waiting => (waiting.remaining, waiting.arrival))?.slot
+  trusted.min_by(waiting => (not waiting.is_urgent, waiting.remaining, waiting.arrival))?.slot
 }
 
 fn Scheduler.trial(self, ledger: Ledger) -> Slot? {
