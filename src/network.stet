@@ -141,6 +141,20 @@ pub fn Network.set_pace(edit self, address: Address, rate: Rate?) {
   @wake(address)
 }
 
+// Calls `Receiver.set_urgent` at the host that has this address, at the current simulated time.
+pub fn Network.set_urgent(
+  edit self,
+  address: Address,
+  source: Address,
+  id: MessageId,
+  is_urgent: Bool,
+) -> Bool {
+  require address < @hosts.size
+
+  // A mark changes where the next grant goes, but not when, so the host needn't be woken.
+  @receivers[address].set_urgent(source, id, is_urgent)
+}
+
 // Runs until a message is delivered. It returns none if the simulated time reaches `until` first,
 // or without that limit, once nothing is left to happen. The longest Duration is no limit. Give one
 // while a message waits for a paused host, since its probes never stop.

@@ -13,8 +13,10 @@ fn Twins.new(hosts: u32, settings: Settings, fabric: Fabric) -> Twins {
   Twins { hosts, network, plain: plain_network.Network.new(hosts, settings, fabric) }
 }
 
-fn Twins.send(edit self, source: u32, destination: u32, payload: [u8]) {
-  expect @network.send(source, destination, payload) == @plain.send(source, destination, payload)
+fn Twins.send(edit self, source: u32, destination: u32, payload: [u8]) -> ignorable u64 {
+  id = @network.send(source, destination, payload)
+  expect id == @plain.send(source, destination, payload)
+  id
 }
 
 fn Twins.set_pace(edit self, address: u32, rate: Rate?) {
@@ -283,6 +285,36 @@ test "the network matches the plain one as hosts' paces change" (seed: u32) {
 
 test "a host that's given a pace during a packet is woken when its downlink comes free" {
   compare_as_paces_change(7698)
+}
+
+test "the network matches the plain one as messages are marked and unmarked" (seed: u32) {
+  set_time_limit(120s)
+  var rng = random.new(seed)
+  settings = Settings {
+    segment_size: segment_lasting(1),
+    burst_segments: 1,
+    grant_limit: one_of(edit rng, [1, 2, 12]),
+    timeout: one_of(edit rng, [3, 10, 5000]) * 1us,
+    patience: one_of(edit rng, [3, 200]),
+    pace: if rng.chance(0.3) { rng.between(250, 1500) } else { none },
+  }
+
+  loss = F64(one_of(edit rng, [0, 0, 20])) / 100.0
+  var twins = Twins.new(3, settings, Fabric { ..gigabit, loss, seed })
+  var sent = List<(u32, u32, u64)>()
+  for _ in 0..12 {
+    (source, destination) = (u32(rng.below(3)), u32(rng.below(3)))
+    payload = rng.bytes(rng.below(10) * settings.segment_size)
+    sent.push((destination, source, twins.send(source, destination, payload)))
+  }
+
+  for _ in 0..40 {
+    (host, source, id) = sent[rng.below(sent.size)]
+    is_urgent = rng.chance(0.6)
+    expect twins.network.set_urgent(host, source, id, is_urgent)
+      == twins.plain.set_urgent(host, source, id, is_urgent)
+    twins.run(twins.plain.elapsed() + rng.below(5) * 1us)
+  }
 }
 
 test "the network matches the plain one after a wait of months or centuries" {

@@ -78,6 +78,16 @@ pub fn Network.set_pace(edit self, address: Address, rate: Rate?) {
   @feed_uplink(address)
 }
 
+pub fn Network.set_urgent(
+  edit self,
+  address: Address,
+  source: Address,
+  id: MessageId,
+  is_urgent: Bool,
+) -> Bool {
+  @hosts[address].receiver.set_urgent(source, id, is_urgent)
+}
+
 // Runs until a message is delivered. It returns none if the simulated time reaches `until` first,
 // or without that limit, once nothing is left to happen.
 pub fn Network.next_delivery(edit self, until: Duration? = none) -> Delivery? {
