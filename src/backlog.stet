@@ -31,7 +31,7 @@ pub fn Backlog.get(self, slot: Slot) -> Bid? { @bids.get(slot) }
 pub fn Backlog.is_empty(self) -> Bool {
   claim result == every slot: Slot { @get(slot) is none }
 
-  @oldest() is none
+  @bids.is_empty()
 }
 
 pub fn Backlog.add(edit self, bid: Bid) {

@@ -59,8 +59,11 @@ pub inline fn Scheduler.offer(edit self, bid: Bid) {
     @by_age.add(slot, arrival)
   }
 
-  if @urgent.has(slot) { @urgent.remove(slot) }
-  if is_urgent { @urgent.add(entry) }
+  if @urgent.has(slot) {
+    if is_urgent { @urgent.update(entry) } else { @urgent.remove(slot) }
+  } else if is_urgent {
+    @urgent.add(entry)
+  }
 }
 
 // Says that a message wants no grant for now.
