@@ -80,6 +80,12 @@ pub type Receiver {
   claim every method except [receive, receive_simulated, take_in, take_in_whole] {
     every key: MessageKey { @has_delivered(key) == (old self).has_delivered(key) }
   }
+  // Only the caller makes a message urgent, so no mark passes to another message.
+  claim every method except [set_urgent] {
+    every key: MessageKey {
+      if @is_urgent(key) { (old self).is_urgent(key) }
+    }
+  }
   claim @pacer.segment_size == @settings.segment_size and @pacer.slack == @settings.slack
   // Nothing that arrives costs any credit, and nothing is refunded.
   claim every method except [set_pace, next_packet, expire, next_header, next_grant] {
@@ -130,6 +136,20 @@ pub fn Receiver.set_pace(edit self, now: MonotonicTime, rate: Rate?) {
 // messages go before the others, though not before a trial or the oldest's share. If there's no
 // such message, this returns false and remembers nothing.
 pub fn Receiver.set_urgent(edit self, source: Address, id: MessageId, is_urgent: Bool) -> Bool {
+  spec key = MessageKey { source, id }
+  claim never panics except [narrow]
+  claim if (old self).unfinished(key) is some(was) {
+    result and identical(@unfinished(key), some(Incoming { ..was, is_urgent }))
+  } else {
+    not result and identical(self, old self)
+  }
+
+  claim changes_only(old self, self, key)
+  claim identical(self, Receiver { ..old self, slots: @slots, dispatcher: @dispatcher })
+
+  // A mark never stalls a receiver, or gives it a grant to send that it didn't have.
+  claim @is_grant_due() == (old self).is_grant_due()
+
   peer = @roster.find_peer(source) else return false
   slot = @roster.find_slot(peer, MessageKey { source, id }) else return false
   edit incoming = occupant(edit @slots, slot)

@@ -32,6 +32,10 @@ spec fn Receiver.unfinished(self, key: MessageKey) -> Incoming? {
   @in_slot(try @roster.slot_of(key))
 }
 
+spec fn Receiver.is_urgent(self, key: MessageKey) -> Bool {
+  @unfinished(key) is some(incoming) and incoming.is_urgent
+}
+
 // Whatever has arrived of a message is as it is in `sent`.
 spec fn Receiver.agrees_with(self, key: MessageKey, sent: [u8]) -> Bool {
   if @unfinished(key) is some(incoming) { incoming.assembly.agrees_with(sent) } else { true }
@@ -209,15 +213,19 @@ spec fn Receiver.is_next_trial(self, chosen: Incoming) -> Bool {
 }
 
 // Of every `oldest_every` ordinary grants, the last goes to the oldest message that can have one,
-// and the others to the one that lacks the fewest bytes. It goes ahead of a trial only just after
-// another.
+// urgent or not. The others go to an urgent one if they can, and then to the one that lacks the
+// fewest bytes. An ordinary grant goes ahead of a trial only just after another.
 spec fn Receiver.is_next_ordinary(self, chosen: Incoming) -> Bool {
   is_oldest_turn = (@ledger.ordinary_grants() + 1) % @settings.oldest_every == 0
   @can_have_ordinary(chosen) and every slot: Slot {
     if @in_slot(slot) is some(rival) {
       (if @can_have_trial(rival) { @ledger.is_latest_a_trial })
         and if @can_have_ordinary(rival) {
-          if is_oldest_turn or chosen.assembly.missing_bytes == rival.assembly.missing_bytes {
+          if is_oldest_turn {
+            chosen.arrival <= rival.arrival
+          } else if chosen.is_urgent != rival.is_urgent {
+            chosen.is_urgent
+          } else if chosen.assembly.missing_bytes == rival.assembly.missing_bytes {
             chosen.arrival <= rival.arrival
           } else {
             chosen.assembly.missing_bytes < rival.assembly.missing_bytes
@@ -259,6 +267,7 @@ spec fn grants_by_the_rules(before: Receiver, after: Receiver, sent: Header) -> 
     and after.unfinished(key) is some(granted)
     and has_granted(chosen.assembly, granted.assembly, sent.segment)
     and granted.arrival == chosen.arrival
+    and granted.is_urgent == chosen.is_urgent
     and (granted.standing == :answering) == (chosen.standing == :answering)
     and granted.is_heard_since_sweep == chosen.is_heard_since_sweep
     and changes_only(before, after, key)
@@ -302,6 +311,7 @@ spec fn Receiver.follows_up(self, heard: Header) -> Bool {
 spec fn has_heard(before: Receiver, header: Header, incoming: Incoming) -> Bool {
   earlier = before.unfinished(key_of(header))
   incoming.arrival == (earlier?.arrival else before.arrivals)
+    and incoming.is_urgent == before.is_urgent(key_of(header))
     and incoming.is_heard_since_sweep
     and incoming.standing == standing_after(earlier?.standing else :answering, header.kind)
     and (header.kind != :payload or incoming.assembly.missing_bytes > 0)
@@ -359,6 +369,7 @@ spec fn has_aged(before: Receiver, after: Receiver, now: MonotonicTime, is_sweep
       (some(was), none) => is_sweep and not was.is_heard_since_sweep
       (some(was), some(later)) => has_same_bytes(was.assembly, later.assembly)
         and later.arrival == was.arrival
+        and later.is_urgent == was.is_urgent
         and (later.is_heard_since_sweep == was.is_heard_since_sweep or is_sweep)
         and (later.standing == was.standing
           or (later.standing == :on_trial
@@ -380,7 +391,7 @@ spec fn has_overdue(ledger: Ledger, key: MessageKey, now: MonotonicTime) -> Bool
   }
 }
 
-// A sweep frees only the messages that weren't heard of, and changes only that mark on the others.
+// A sweep frees only the messages that weren't heard of, and changes only that flag on the others.
 spec fn has_swept(before: Receiver, after: Receiver) -> Bool {
   has_same_endings(before.roster, after.roster) and every key: MessageKey {
     match (before.unfinished(key), after.unfinished(key)) {
