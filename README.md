@@ -85,6 +85,28 @@ A thousand hosts each send one message to a simulated collector, and the last ar
 | 100 kB, over links of 5 µs | 23.0 ms | 8.07 ms |
 | 100 kB, with 1% loss on each link | 237 ms | 19.7 ms |
 
+## Urgent messages
+If you're waiting for a message, such as an event's last fragment, mark it with `receiver.set_urgent(source, id, true)`, and pass `false` to take the mark off. Urgent messages get their grants before the others, the closest to finishing first. The oldest message still gets its one grant in ten, and marks make no difference to trials.
+
+The call returns whether the receiver has that message unfinished. If it hasn't heard of it yet, nothing is remembered, so call again once a packet of it has arrived. `Network.set_urgent` takes the host's address first:
+
+```stet
+import lab/incast { Network }
+
+fn main() {
+  var network = Network.new(1001)
+  id = network.send(1, 0, List.filled(10_000_000, u8(7)))
+  _ = network.next_delivery(until: 10us)
+  for readout in 2..=1000 { _ = network.send(u32(readout), 0, List.filled(100_000, u8(7))) }
+
+  // Host 0 is waiting for readout 1's message, which would otherwise take 7.5 ms.
+  if not network.set_urgent(0, 1, id, true) { Log.line("it hasn't begun, or has already ended") }
+  while network.next_delivery() is some(delivery) {
+    if delivery.message.source == 1 { Console.print("it arrived at {delivery.time}") }  // 0.9 ms
+  }
+}
+```
+
 ## The demo
 `stet build demo/main.stet -o tmp/demo && tmp/demo` prints:
 
@@ -97,7 +119,7 @@ A thousand hosts each send one message to a simulated collector, and the last ar
     1,000, paced at 100 Gb/s    2.25 ms       1.47 ms   8.25 ms    3,771
 
 ## Speed
-Choosing a grant takes time that's logarithmic in the number of waiting messages, however many senders are in doubt. These are from one core, with no grant lapsing, by `stet build bench/main.stet -o tmp/bench && tmp/bench`. A full packet lasts 660 ns at 100 Gb/s.
+Choosing a grant or marking a message takes time that's logarithmic in the number of waiting messages, however many are urgent and however many senders are in doubt. These are from one core, with no grant lapsing, by `stet build bench/main.stet -o tmp/bench && tmp/bench`. A full packet lasts 660 ns at 100 Gb/s.
 
 | Waiting messages | A grant and its answer, without copying |
 |-:|-:|
@@ -106,6 +128,8 @@ Choosing a grant takes time that's logarithmic in the number of waiting messages
 | 1,000,000 | 140 ns |
 
 A pace adds about a tenth to those times. A simulation takes up to twice as long with one, since it skips no event of a paced host. It may also keep about 30 bytes for each paced grant, until that grant's timeout has passed.
+
+Marking every message adds from a tenth to a third to a grant's time.
 
 When a sender falls into doubt, its messages are moved aside, once. From then until it's trusted and has none waiting, its own grants take three to five times as long.
 
@@ -139,7 +163,9 @@ Each of these is proved of the tuned code, for any settings and any order of cal
 
 **A trimmed payload is requested again.** When the trimmed header of an expected segment arrives, that segment is wanted again. So is one whose grant lapses, and so is the rest of a burst once a probe arrives. It stays wanted until it's granted or arrives, or its message is declined or freed after a silence. A receiver sends nothing only if it's at its limit, paused or short of credit, or each message that can use a grant is from a sender in doubt that can't have a trial yet. A message that wants a segment can use one unless a grant of its own has lapsed and it hasn't answered since. A sender queues again each header that the switch returns. The proofs stop short of saying how soon any of this happens.
 
-**The closest message comes first, and the oldest gets its share.** Among the messages that can use a grant and whose senders aren't in doubt, every `oldest_every`th grant, not counting trials, goes to the one that was first heard of. Each of the others goes to the one that lacks the fewest bytes, or the older in a tie. A grant is for the lowest segment that its message wants.
+**Urgent messages come first, then the closest, and the oldest gets its share.** Among the messages that can use a grant and whose senders aren't in doubt, every `oldest_every`th grant, not counting trials, goes to the one that was first heard of, whatever is marked. Each of the others goes to an urgent message if there is one, and within its kind to the one that lacks the fewest bytes, or the older in a tie. A grant is for the lowest segment that its message wants.
+
+**A mark stays on just the message that it was put on.** `set_urgent` says whether the receiver has that message unfinished, and changes nothing but its mark, or nothing at all if there's none. No other call makes a message urgent, and no packet, grant or lapse takes the mark off an unfinished one. A new message is unmarked, even one that starts over. A mark never changes whether a grant is due.
 
 **Senders in doubt get only trials, in turn, and within their quarter.** A lapse puts its sender in doubt, an answer to an outstanding grant ends that, and nothing else does either. A sender in doubt gets a grant only if it has none outstanding, and never one that takes all such senders past a quarter of the limit, or past one grant if that's more. Of those that can have a trial, it goes to the one whose latest lapsed grant was sent earliest, for its oldest message that can use one. It goes ahead of other grants, except that it doesn't follow another trial while one of those can be sent. How long a sender waits for its turn isn't proved.
 
@@ -149,11 +175,12 @@ Each of these is proved of the tuned code, for any settings and any order of cal
 
 **The switch trims only when it's full, and sends headers ahead.** No queue exceeds its limit. Its last place is kept for granted packets, unless it has only one, so it's full a packet sooner for opening bursts. A payload that meets a full queue is trimmed, its header is returned if there's no room for that either, and it's dropped only if the way back is full too. Each queue keeps its order, and headers leave before payloads, until a full queue of them has overtaken the first.
 
-**No packet crashes a host or the switch.** `receive` and `next_packet` can't panic on a `Sender`, a `Receiver` or a `Switch`, short of running out of memory or of [numbers](src/counters.stet): 2^32 unfinished messages, or 2^63 of anything that's counted. Nor can a receiver's `set_pace` or `next_deadline`, for any rate, slack or time. A packet is refused exactly when it's malformed, misdirected or doesn't fit its message, and then it changes nothing. A header reads back as it was written.
+**No packet crashes a host or the switch.** `receive` and `next_packet` can't panic on a `Sender`, a `Receiver` or a `Switch`, short of running out of memory or of [numbers](src/counters.stet): 2^32 unfinished messages, or 2^63 of anything that's counted. Nor can a receiver's `set_pace` or `next_deadline`, for any rate, slack or time, or its `set_urgent`, for any sender or id. A packet is refused exactly when it's malformed, misdirected or doesn't fit its message, and then it changes nothing. A header reads back as it was written.
 
 ## What's only tested
 - Once packets get through, every message that isn't canceled arrives in the end, and its sender gets a receipt. That takes the probes, the receipts and the deadlines for timeouts, whose timing isn't proved. It's [tested](tests/rules.tests) on a network that reorders, repeats, trims and loses packets, where each grant is also compared with [a plain receiver's](tests/model.tests). A message may never arrive while its receiver is paused, while its sender is in doubt and others keep the quarter full, if the timeout is shorter than a round trip, or if `patience` is so low that losses keep starting it over.
 - With a limit of two or more, each sender that never answers [costs a healthy one at most a timeout](tests/faulty_senders.tests). Grants stay quick with [a million senders in doubt](test/many_in_doubt.stet), or a million messages from one.
+- Marks and grants stay quick with [a million urgent messages](test/urgent_messages.stet).
 - A large message arrives while small ones overload the link, if the switch queues at least two packets. Only its share of the grants is proved.
 - A paced collector [keeps up with a thousand senders](test/paced_bursts.stet), and probes keep their messages alive through a pause.
 - A sender that has more grants than it can answer in a timeout finishes within twice the time that its link needs.
@@ -162,4 +189,4 @@ Each of these is proved of the tuned code, for any settings and any order of cal
 - The simulated network gives the same deliveries and times as its untuned version, which carries every byte and runs every event. Its shortcuts only matter when events tie, so [its tests](tests/same_network.tests) keep such cases. Its hosts and its switch are the proved ones, but nothing is proved of how it carries their packets, or that it can't panic.
 
 ## What's checked at run time
-Indexes and sums in the simulated network are, and so is an address that's passed to `Network` or to `Switch.next_packet`. A bad one panics.
+Indexes and sums in the simulated network are, and so is an address that's passed to `Network` or to `Switch.next_packet`. A bad one panics, except that `set_urgent` just finds no message from an unknown sender.
