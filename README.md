@@ -102,7 +102,7 @@ fn main() {
   // Host 0 is waiting for readout 1's message, which would otherwise take 7.5 ms.
   if not network.set_urgent(0, 1, id, true) { Log.line("it hasn't begun, or has already ended") }
   while network.next_delivery() is some(delivery) {
-    if delivery.message.source == 1 { Console.print("it arrived at {delivery.time}") }  // 0.9 ms
+    if delivery.message.source == 1 { Console.print("it arrived at {delivery.time}") }  // 0.8 ms
   }
 }
 ```
