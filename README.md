@@ -155,27 +155,33 @@ In the simulation, a thousand messages of 100 kB finish within 1% of the time th
 - **A trimmed header that finds no room is returned,** and its sender sends it again. If the way back is full too, it's dropped, and the loss takes a timeout to find.
 
 ## What's proved
-Each of these is proved of the tuned code, for any settings and any order of calls and packets. The terms that the claims use are in [receiver_rules.stet](src/receiver_rules.stet), [sender_rules.stet](src/sender_rules.stet) and [pacer.stet](src/pacer.stet).
+These rules are proved of a `Sender`, a `Receiver` and a `Switch`, each by itself, for any settings and any order of calls and packets. The terms that the claims use are in [receiver_rules.stet](src/receiver_rules.stet), [sender_rules.stet](src/sender_rules.stet) and [pacer.stet](src/pacer.stet).
 
-**Only granted bytes are sent.** A sender sends a segment at most once for the opening burst, if it's part of that, and once more for each grant of it that arrives. The packet holds just that segment of that message. A segment that's granted again while it waits is sent once, in answer to the later grant. Otherwise, whatever is queued for a pending message stays queued until it's sent, and a sender that has such a packet sends something.
+The proofs say what's sent next. They don't say that a message arrives, or how long it or its sender waits. A granted payload may be trimmed again and again, so a message can starve even though it's the oldest, or urgent, and gets every grant that it's due. [REVIEWS.md](REVIEWS.md) has such a case.
 
-**Grants stay within the limit.** Each grant that a receiver sends is on its record, which never has more than the limit. A grant leaves the record only by a packet that has its number, message and segment, or once its timeout has passed.
+**Only granted bytes are sent.** A sender sends a segment at most once for the opening burst, if it's part of that, and once more for each grant of it that arrives. The packet holds just that segment of that message. If a segment is granted again while its answer waits, it's sent once, for the later grant. Otherwise, whatever is queued for a pending message stays queued until it's sent, and a sender that has such a packet sends something.
 
-**A trimmed payload is requested again.** When the trimmed header of an expected segment arrives, that segment is wanted again. So is one whose grant lapses, and so is the rest of a burst once a probe arrives. It stays wanted until it's granted or arrives, or its message is declined or freed after a silence. A receiver sends nothing only if it's at its limit, paused or short of credit, or each message that can use a grant is from a sender in doubt that can't have a trial yet. A message that wants a segment can use one unless a grant of its own has lapsed and it hasn't answered since. A sender queues again each header that the switch returns. The proofs stop short of saying how soon any of this happens.
+**Grants stay within the limit.** A receiver never has more grants outstanding than its limit. Each is outstanding until a packet answers it or it lapses, and none lapses before its timeout. An answer that's later than that comes on top of the limit.
 
-**Urgent messages come first, then the closest, and the oldest gets its share.** Among the messages that can use a grant and whose senders aren't in doubt, every `oldest_every`th grant, not counting trials, goes to the one that was first heard of, whatever is marked. Each of the others goes to an urgent message if there is one, and within its kind to the one that lacks the fewest bytes, or the older in a tie. A grant is for the lowest segment that its message wants.
+**A trimmed payload is requested again.** When the trimmed header of an expected segment arrives, its message wants that segment again. The same goes for a segment whose grant lapses, and for the rest of a burst once a probe arrives. It stays wanted until it's granted or arrives, its sender declines the message, or the receiver frees the message as silent. How long that silence has to last is only tested. A sender queues again each header that the switch returns.
 
-**A mark stays on just the message that it was put on.** `set_urgent` says whether the receiver has that message unfinished, and changes nothing but its mark, or nothing at all if there's none. No other call makes a message urgent, and no packet, grant or lapse takes the mark off an unfinished one. A new message is unmarked, even one that starts over. A mark never changes whether a grant is due.
+**A receiver holds back a grant only for a reason.** It sends nothing only if it's at its limit, is paused or short of credit, or has no message that can use a grant, apart from those whose senders are in doubt and can't have a trial yet. A message can use a grant if it wants a segment. But after one of its grants lapses, it may have to wait until it's heard from again.
 
-**Senders in doubt get only trials, in turn, and within their quarter.** A lapse puts its sender in doubt, an answer to an outstanding grant ends that, and nothing else does either. A sender in doubt gets a grant only if it has none outstanding, and never one that takes all such senders past a quarter of the limit, or past one grant if that's more. Of those that can have a trial, it goes to the one whose latest lapsed grant was sent earliest, for its oldest message that can use one. It goes ahead of other grants, except that it doesn't follow another trial while one of those can be sent. How long a sender waits for its turn isn't proved.
+**Urgent messages come first, then the closest, and the oldest gets its share.** This is about grants other than trials, and the messages that can use one and whose senders aren't in doubt. One grant in every `oldest_every` goes to the message that was first heard of, whatever is marked. Each of the others goes to the urgent message that lacks the fewest bytes or, if none is urgent, to the message that lacks the fewest. The older wins a tie. A grant is for the lowest segment that its message wants.
 
-**A pace is never overspent, and holds back no grant that it could pay for.** While the rate stays the same, no run of grants costs more than the cap plus what's earned from its first to its last. A grant counts as sent at the latest time that the receiver has been given. Credit is earned once for each stretch of time, is kept up to the new cap when the rate changes, and is spent only on grants. A grant is sent only when the rate isn't zero and the credit covers a full segment. A receiver that then has one due sends something, and so does one that has a receipt, whatever its credit. While a grant waits for credit, `next_deadline` is no later than the first microsecond at which it can go. The pace changes that deadline in no other way.
+**A mark stays on just the message that it was put on.** `set_urgent` says whether the receiver has that message unfinished. If so, it changes only the mark, and if not, it changes nothing. No other call makes a message urgent, and no packet, grant or lapse takes the mark off an unfinished one. A new message is unmarked, even one that starts over. A mark never changes whether there's a grant to send.
 
-**A message is delivered at most once, as it was sent.** A receiver never returns a message twice, and sends no receipt before it has returned it. If each of a message's packets had that message's size and its own segment's bytes, as a sender's do, the bytes that are returned are the message's. An expected segment that fits is always taken in, and the last one delivers its message. A sender keeps a message until it's canceled or its receipt arrives. In the simulated network, that the bytes are right is only tested.
+**Senders in doubt get only trials, in turn, and within their quarter.** A doubt begins just when a grant to that sender lapses, and ends just when it answers an outstanding one. A sender in doubt gets a grant only if it has none outstanding. No grant takes all such senders together past a quarter of the limit, or past one grant if that's more. Of the senders that can have a trial, it goes to the one whose latest lapsed grant was sent earliest, for its oldest message that can use a grant. A trial goes ahead of other grants, but two don't go in a row while another grant can be sent.
 
-**The switch trims only when it's full, and sends headers ahead.** No queue exceeds its limit. Its last place is kept for granted packets, unless it has only one, so it's full a packet sooner for opening bursts. A payload that meets a full queue is trimmed, its header is returned if there's no room for that either, and it's dropped only if the way back is full too. Each queue keeps its order, and headers leave before payloads, until a full queue of them has overtaken the first.
+**A pace is never overspent, and holds back no grant once the credit covers a full segment.** While the rate stays the same, no run of grants costs more than the cap plus what's earned from its first to its last. A grant counts as sent at the latest time that the receiver has been given. Credit is earned once for each stretch of time, is kept up to the new cap when the rate changes, and is spent only on grants. A grant is sent only when the rate isn't zero and the credit covers a full segment. Receipts never wait for credit. While a grant waits for credit, `next_deadline` is no later than the first microsecond at which it can go. The pace changes that deadline in no other way.
 
-**No packet crashes a host or the switch.** `receive` and `next_packet` can't panic on a `Sender`, a `Receiver` or a `Switch`, short of running out of memory or of [numbers](src/counters.stet): 2^32 unfinished messages, or 2^63 of anything that's counted. Nor can a receiver's `set_pace` or `next_deadline`, for any rate, slack or time, or its `set_urgent`, for any sender or id. A packet is refused exactly when it's malformed, misdirected or doesn't fit its message, and then it changes nothing. A header reads back as it was written.
+**A message is delivered at most once, as it was sent.** A receiver knows a message by its sender and id. It never returns the same one twice, and sends no receipt for one that it hasn't returned. If each packet had that message's size and its own segment's bytes, as a sender's do, the bytes that are returned are the message's. An expected segment that fits is always taken in, and the last one delivers its message. A sender keeps a message until it's canceled or its receipt arrives. In the simulated network, that the bytes are right is only tested.
+
+That rule isn't proved across a restart. A new receiver may deliver a message again. If a new sender repeats an id, its message may be ignored, be mixed with the old one, or get a receipt without being delivered. Ids that start from the time can repeat, if a sender has averaged more than one message a microsecond.
+
+**The switch trims only when it's full, and sends headers ahead.** No queue exceeds its limit. A queue of payloads keeps its last place for granted packets, unless it has only one, so it's full a packet sooner for opening bursts. A payload that meets a full queue is trimmed. If there's no room for its header either, that's returned to its sender, or dropped if the way back is full too. Any other header, such as a grant or a receipt, is dropped if it meets a full queue. Each queue keeps its order. Headers leave before payloads, but no more than a full queue of them goes ahead of the payload that's next.
+
+**No packet crashes a host or the switch.** `receive` and `next_packet` can't panic on a `Sender`, a `Receiver` or a `Switch`, short of running out of memory or of [numbers](src/counters.stet): 2^32 unfinished messages, or 2^63 of anything that's counted. Nor can a receiver's `set_pace` or `next_deadline`, for any rate, slack or time, or its `set_urgent`, for any sender or id. A packet is refused exactly when it's malformed, is misdirected or doesn't fit its message, and then it changes nothing. Other damage goes unnoticed. A header reads back as it was written.
 
 ## What's only tested
 - Once packets get through, every message that isn't canceled arrives in the end, and its sender gets a receipt. That takes the probes, the receipts and the deadlines for timeouts, whose timing isn't proved. It's [tested](tests/rules.tests) on a network that reorders, repeats, trims and loses packets, where each grant is also compared with [a plain receiver's](tests/model.tests). A message may never arrive while its receiver is paused, while its sender is in doubt and others keep the quarter full, if the timeout is shorter than a round trip, or if `patience` is so low that losses keep starting it over.
