@@ -65,3 +65,53 @@ README.md or NOTES.md names each of these. I tried them, and each could hurt a u
 - A message of 4 GiB less a byte arrives, and one of 4 GiB is refused.
 - 50,000 senders at once, and one sender with 12 s of messages queued, finish within 2% of the link's time.
 - A message still arrives with a timeout that's shorter than a round trip.
+
+## 2027-01-08, a second review, of commit 402be71
+This looked where the first didn't: faulty senders beside a pace, long backlogs, and the two ends around a real `Switch`. Two more bugs were found, both from a built program that imports the package. Neither loses data. The code hasn't changed since the first review, so bugs 1 and 2 are still open.
+
+### Bug 3: on a lossy link, choosing a grant slows down in proportion to a sender's unfinished messages
+**Input.** One readout sends a backlog of 7 kB messages, over links that lose 5% of packets:
+
+```stet
+settings = Settings { segment_size: 1400, grant_limit: 1000 }
+var network = Network.new(2, settings, Fabric { loss: 0.05 })
+for _ in 0..800_000 { _ = network.send(1, 0, List.filled(7000, u8(7))) }
+while network.next_delivery() is not none {}
+```
+
+**The right answer.** It takes about 4 s, as it does when the same messages are sent 10,000 at a time and as many grants lapse. Rule 14 of NOTES.md says that choosing a grant is quick however many messages are waiting. README.md says that it takes logarithmic time, and that a sender's messages are moved aside "once" when it falls into doubt.
+
+**What it did.** It took 81 s. 200,000 messages took 5.3 s and 400,000 took 17.5 s, so the time grows about as the square. All of them arrived. With 1% loss and a pace of 100 Gb/s, 800,000 took 6.6 s in place of 4.0.
+
+The time goes in the receiver, so a real collector pays it too. To see that without a network, use `Settings { segment_size: 1 }`:
+1. Give a `Receiver` segment 0 of each of a million 2-byte messages from sender 1, as if the rest of each burst was lost. None of these can use a grant yet.
+2. Give it the trimmed header of a new 1-byte message from sender 1, and take the grant.
+3. Time a call of `next_packet` 5 ms later. Answer the trial that it returns, and take the receipt. Repeat from step 2.
+
+That call averaged 2 ms over 100 rounds, which is 3,000 full packets at 100 Gb/s. It took 180 µs with 100,000 messages, and 18 µs with 10,000. When the million were sender 2's, it took 0.3 µs.
+
+### Bug 4: a sender that never answers keeps costing a healthy one, and can take half of a paced collector's rate
+**Input.** A `Receiver` with the default settings and `pace: 100`, and two `Sender`s, on a link of my own that takes 2 µs each way. At time 0, the faulty one sends a message of 100 kB. Its payloads vanish and its probes arrive, as with a wrong frame size. At 200 ms, long after it has fallen into doubt, the healthy one sends 10 MB.
+
+**The right answer.** That takes at most 806 ms, since it takes 801 ms alone. README.md says that "With a limit of two or more, each sender that never answers costs a healthy one at most a timeout", and under Limits that a newly faulty one costs "one timeout". It makes no exception for a pace.
+
+**What it did.** It took 877 ms, so the faulty sender cost it 15 timeouts. The cost grows with the healthy message's size.
+
+| Settings | The faulty sender | Healthy message | Alone | Beside it |
+|-|-|-:|-:|-:|
+| A pace of 100 Mb/s | as above | 10 MB | 801 ms | 877 ms |
+| A pace of 10 Mb/s | the same | 10 MB | 8.0 s | 16.0 s |
+| A pace of 1 Gb/s | the same | 100 MB | 804 ms | 811 ms |
+| A pace of 100 Mb/s | dies after the bursts of 100 messages, as the healthy one starts | 10 MB | 801 ms | 920 ms |
+| No pace, and a limit of 2 | as above, with 30 messages | 100 MB | 24 ms | 49 ms |
+
+At a pace of 10 Gb/s or more, 10 MB lost under 0.2 ms even to ten faulty senders. NOTES.md's rules for trials allow all of these times, so the owner may choose to change README.md's promise and not the rules.
+
+### Known gaps, for the owner to decide
+- **Returned headers go round and round.** README.md says that they're sent again, but not what that costs. With a limit of 1,000 and a pace of 100 Gb/s, 1,000 readouts each sent a backlog of 1,000 messages of 1 kB. The switch returned 499 million headers, which is 20 GB each way for 1 GB of data. The messages arrived in 115 ms, but simulating that took four minutes, against 24 s with room for every header. The count grows about as the square: 8 million for 100 messages each, and 74 million for 300. The default settings do the same at those two sizes. Should a sender wait before it sends a header again?
+- **A slow sender that answers every grant holds the others to its own speed.** README.md's Limits name only senders that miss grants. With the default settings, a readout on a 1 Gb/s link sent 10 MB while a fast one sent 20 MB. The fast one's took 82 ms, against 0.8 ms alone on my link, which had no limit on its rate. No grant lapsed. That follows from favoring the closest to finishing, but one bad cable does it. With a limit of 1,000 and a pace of 100 Gb/s, it took 6.6 ms against 1.6.
+
+### What else was tried, and found right
+- 20,000 random runs of 2 to 6 hosts around a real `Switch`, carrying every byte, with 994,000 deliveries. Each host had its own burst, limit, share, timeout, patience and pace. The runs mixed cancels, up to 5% loss, late duplicates, outages longer than the patience, restarts of receivers, and restarts of senders with higher ids. No packet was refused, no limit was passed, and every run came to rest. Each message arrived with its own bytes, unless it was canceled or its sender restarted, and none came twice without a receiver's restart.
+- Every host sending to every other, for up to 300 hosts, with a pace and without. All arrived, in 1.7 to 2.9 times what the links need.
+- One sender's backlog of 4.6 s at 1% loss. 40,762 of its 800,000 messages started over, and all arrived within 7% of the link's time.
