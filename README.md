@@ -28,7 +28,7 @@ import lab/incast { Receiver, Sender }
 
 fn main() {
   // Ids that start from the time stay unique when the sender restarts.
-  var sender = Sender.new(1, first_id: (Clock.now() - Moment.epoch()).micros())
+  var sender = Sender.starting_at(1, Clock.now())
   var receiver = Receiver.new(0), packet = List<u8>()
   id = sender.send(0, List.filled(100_000, u8(7)))
 

@@ -70,6 +70,15 @@ pub fn Sender.new(address: Address, first_id: Size, settings: Settings = Setting
   Sender { address, settings, next_id: id, first_active: id, jitter: random.new(address) }
 }
 
+// Makes a sender whose ids start from the wall clock's time.
+pub fn Sender.starting_at(
+  address: Address,
+  now: Moment,
+  settings: Settings = Settings {},
+) -> Sender {
+  Sender.new(address, now.micros(), settings)
+}
+
 // Queues a message, and keeps it until its receipt arrives or it's canceled.
 pub fn Sender.send(edit self, destination: Address, take payload: List<u8>) -> MessageId
     fails MessageTooLarge {
