@@ -13,6 +13,9 @@ import ./wire { Address, BadPacket, Header, Kind, MessageId, header_size, no_gra
 const piece_size = 1024
 const prefetch_distance = 6144
 
+// In the year 2262, the nanoseconds since 1970 no longer fit in an Int.
+const latest_start = Moment.from_seconds(Int.max_value() / 1_000_000_000)
+
 // A header has 32 bits for its message's size.
 pub data MessageTooLarge { size: Int }
 
@@ -46,6 +49,7 @@ pub type Sender {
   claim every method except [outgoing, payload] {
     @settings == old @settings and @address == old @address and @next_id >= old @next_id
   }
+  claim every method except [send, outgoing, payload] { @next_id == old @next_id }
   // Only a new message or a grant lets a segment be sent once more.
   claim every pub method except [send, receive, take_in, payload] {
     every id: MessageId {
@@ -79,6 +83,15 @@ pub fn Sender.starting_at(
   Sender.new(address, now.micros(), settings)
 }
 
+// A sender that has averaged at most one message a nanosecond has used none of its successor's ids.
+pub proof fn restart_repeats_no_id(address: Address, start: Moment, restart: Moment, sent: Int) {
+  require Moment.epoch() <= start <= restart <= latest_start
+  require sent <= 1000 * (restart - start).micros()
+
+  claim Sender.starting_at(address, start).next_id + sent
+    <= Sender.starting_at(address, restart).next_id
+}
+
 // Queues a message, and keeps it until its receipt arrives or it's canceled.
 pub fn Sender.send(edit self, destination: Address, take payload: List<u8>) -> MessageId
     fails MessageTooLarge {
@@ -86,6 +99,7 @@ pub fn Sender.send(edit self, destination: Address, take payload: List<u8>) -> M
   claim if fails { identical(self, old self) }
   claim if succeeds {
     result == old @next_id
+      and @next_id == result + 1
       and (old self).pending(result) is none
       and @pending(result) is some(kept)
       and kept.destination == destination
