@@ -18,6 +18,7 @@
 12. A receiver that has no pace never waits for credit. Choosing a grant is quick with a pace or without.
 13. A mark of urgency applies only to the message that it was put on. With nothing marked, no packet or time depends on marks, and they cost no speed.
 14. Marking and choosing a grant are quick, however many messages are waiting or urgent.
+15. A sender that restarts as README.md shows has its new messages delivered, and is never told that one has arrived when it hasn't, however fast the one before it sent. This rests on the clock having moved forward.
 
 ## Other rules
 - "Closest to finishing" means that the fewest bytes have yet to arrive, and a tie goes to the older message. "Oldest" means first heard of, among the messages that can use a grant.

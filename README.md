@@ -27,7 +27,7 @@ To use the two ends on a link of your own:
 import lab/incast { Receiver, Sender }
 
 fn main() {
-  // Ids that start from the time stay unique when the sender restarts.
+  // Its ids stay unique when it restarts, so long as the clock has moved forward.
   var sender = Sender.starting_at(1, Clock.now())
   var receiver = Receiver.new(0), packet = List<u8>()
   id = sender.send(0, List.filled(100_000, u8(7)))
@@ -143,6 +143,7 @@ When a sender falls into doubt, its messages are moved aside, once. From then un
 In the simulation, a thousand messages of 100 kB finish within 1% of the time that the link needs to carry them.
 
 ## Limits
+- **A restart relies on the clock having moved forward.** `Sender.starting_at` numbers messages from the nanoseconds since 1970, and no sender can send one every nanosecond. So the clock has to be ahead of the last sender's start by a microsecond for each thousand messages that it sent, or part of a thousand, which it is unless it was stopped or set back. Otherwise a new message may be ignored, be mixed with an old one, or get a receipt without being delivered. If you can't trust the clock, save a number that's above every id you use, and pass it to `Sender.new`.
 - **Faulty senders.** Each newly faulty sender can still cost the others one timeout, and one that answers some grants and not others can cost more. Beside a faulty sender, a `grant_limit` of one leaves the others only one segment for each timeout.
 - **A healthy sender in doubt waits its turn.** Behind forty faulty senders, one lost answer costs it up to 80 ms with the defaults. No trial is sent while the senders in doubt hold a quarter of the limit, and several that answer some grants slowly and ignore others can keep it so.
 - **Probes don't back off.** With the defaults, those of 23,000 waiting messages fill a 1 Gb/s link, and those of 2.3 million a 100 Gb/s one. The remedy is a longer `timeout`: at 1 Gb/s, 25,000 messages of 20 kB from 1,000 senders take 16.4 s with the default, and 4.2 s with 100 ms.
@@ -177,7 +178,7 @@ The proofs say what's sent next. They don't say that a message arrives, or how l
 
 **A message is delivered at most once, as it was sent.** A receiver knows a message by its sender and id. It never returns the same one twice, and sends no receipt for one that it hasn't returned. If each packet had that message's size and its own segment's bytes, as a sender's do, the bytes that are returned are the message's. An expected segment that fits is always taken in, and the last one delivers its message. A sender keeps a message until it's canceled or its receipt arrives. In the simulated network, that the bytes are right is only tested.
 
-That rule isn't proved across a restart. A new receiver may deliver a message again. If a new sender repeats an id, its message may be ignored, be mixed with the old one, or get a receipt without being delivered. Ids that start from the time can repeat, if a sender has averaged more than one message a microsecond.
+**A restarted sender repeats no id,** if both were made by `Sender.starting_at`, and the earlier one sent at most one message for each nanosecond between the times that they were given. That the new one's messages then arrive is only tested. A restarted receiver may deliver a message again.
 
 **The switch trims only when it's full, and sends headers ahead.** No queue exceeds its limit. A queue of payloads keeps its last place for granted packets, unless it has only one, so it's full a packet sooner for opening bursts. A payload that meets a full queue is trimmed. If there's no room for its header either, that's returned to its sender, or dropped if the way back is full too. Any other header, such as a grant or a receipt, is dropped if it meets a full queue. Each queue keeps its order. Headers leave before payloads, but no more than a full queue of them goes ahead of the payload that's next.
 
@@ -186,6 +187,7 @@ That rule isn't proved across a restart. A new receiver may deliver a message ag
 ## What's only tested
 - Once packets get through, every message that isn't canceled arrives in the end, and its sender gets a receipt. That takes the probes, the receipts and the deadlines for timeouts, whose timing isn't proved. It's [tested](tests/rules.tests) on a network that reorders, repeats, trims and loses packets, where each grant is also compared with [a plain receiver's](tests/model.tests). A message may never arrive while its receiver is paused, while its sender is in doubt and others keep the quarter full, if the timeout is shorter than a round trip, or if `patience` is so low that losses keep starting it over.
 - With a limit of two or more, each sender that never answers [costs a healthy one at most a timeout](tests/faulty_senders.tests). Grants stay quick with [a million senders in doubt](test/many_in_doubt.stet), or a million messages from one.
+- A restarted sender's messages arrive, and get their receipts only then, [whatever the one before had left unfinished](tests/restarts.tests), and [on the real clock](test/restarts.stet) a millisecond after five million messages at full speed.
 - Marks and grants stay quick with [a million urgent messages](test/urgent_messages.stet).
 - A large message arrives while small ones overload the link, if the switch queues at least two packets. Only its share of the grants is proved.
 - A paced collector [keeps up with a thousand senders](test/paced_bursts.stet), and probes keep their messages alive through a pause.
@@ -195,4 +197,4 @@ That rule isn't proved across a restart. A new receiver may deliver a message ag
 - The simulated network gives the same deliveries and times as its untuned version, which carries every byte and runs every event. Its shortcuts only matter when events tie, so [its tests](tests/same_network.tests) keep such cases. Its hosts and its switch are the proved ones, but nothing is proved of how it carries their packets, or that it can't panic.
 
 ## What's checked at run time
-Indexes and sums in the simulated network are, and so is an address that's passed to `Network` or to `Switch.next_packet`. A bad one panics, except that `set_urgent` just finds no message from an unknown sender.
+Indexes and sums in the simulated network are, and so is an address that's passed to `Network` or to `Switch.next_packet`. A bad one panics, except that `set_urgent` just finds no message from an unknown sender. So does a negative `first_id`, or a time for `Sender.starting_at` that's before 1970 or after April 11, 2262.

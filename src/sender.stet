@@ -61,8 +61,10 @@ pub type Sender {
   }
 
 // Receivers remember an address's ids in order to ignore duplicates. So after a restart, `first_id`
-// has to be above every id that was used before, as the microseconds since 1970 would be.
-pub fn Sender.new(address: Address, first_id: Size, settings: Settings = Settings {}) -> Sender {
+// has to be above every id that was used before. `Sender.starting_at` sees to that.
+pub fn Sender.new(address: Address, first_id: Int, settings: Settings = Settings {}) -> Sender {
+  require first_id >= 0
+
   claim result.granted.is_empty() and result.unsolicited.is_empty() and result.settings == settings
   claim result.address == address and result.next_id == first_id
   claim result.is_sound() and every message: MessageId { result.pending(message) is none }
@@ -74,13 +76,17 @@ pub fn Sender.new(address: Address, first_id: Size, settings: Settings = Setting
   Sender { address, settings, next_id: id, first_active: id, jitter: random.new(address) }
 }
 
-// Makes a sender whose ids start from the wall clock's time.
+// Makes a sender that can take over from an earlier one at its address. Its ids start from the
+// nanoseconds since 1970, which no sender can outrun, since a call of `send` takes longer than one.
+// `now` is the wall clock's time, which mustn't have been set back since the earlier one started.
 pub fn Sender.starting_at(
   address: Address,
   now: Moment,
   settings: Settings = Settings {},
 ) -> Sender {
-  Sender.new(address, now.micros(), settings)
+  require Moment.epoch() <= now <= latest_start
+
+  Sender.new(address, now.micros() * 1000, settings)
 }
 
 // A sender that has averaged at most one message a nanosecond has used none of its successor's ids.

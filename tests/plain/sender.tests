@@ -32,9 +32,7 @@ pub type Sender {
   probes: Heap<ProbeTimer> = Heap(),
 }
 
-// Receivers remember an address's ids in order to ignore duplicates. So after a restart, `first_id`
-// has to be above every id that was used before, as the microseconds since 1970 would be.
-pub fn Sender.new(address: Address, first_id: Size, settings: Settings = Settings {}) -> Sender {
+pub fn Sender.new(address: Address, first_id: Int, settings: Settings = Settings {}) -> Sender {
   id = u64(first_id)
   Sender { address, settings, next_id: id, first_active: id, jitter: random.new(address) }
 }
