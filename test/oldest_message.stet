@@ -1,5 +1,6 @@
 // Times a large message among a stream of small ones that never lets up, on built code.
-import incast { Fabric, Network, Settings }
+import incast { Fabric, Network, QueueLimits, Settings }
+import random
 
 const collector = 0
 const large_sender = 1
@@ -56,4 +57,49 @@ fn outlast_streams_in_step_with_the_grants() {
   )
 }
 
-fn main() { outlast_streams_in_step_with_the_grants() }
+// The stream offers up to twice the link's rate. One that's close to that rate is the likeliest to
+// fall into step with the grants.
+fn outlast_a_drawn_stream(
+  edit rng: random.Rng,
+  size: Size,
+  settings: Settings,
+  queues: QueueLimits,
+) {
+  gigabits_per_second = [10, 25, 100, rng.between(10, 100)][rng.below(4)]
+  percent = if rng.chance(0.5) { rng.between(95, 115) } else { rng.between(10, 200) }
+  gap = (size * 800).ceil_div(gigabits_per_second * percent)
+  hosts = rng.between(2, if rng.chance(0.5) { 12 } else { 999 })
+
+  on_a_tenth_of_the_link = large_size * 80 / (gigabits_per_second * 1000) * 1us
+  expect_by(3 * on_a_tenth_of_the_link, Stream { hosts, size, gap }, settings, Fabric {
+    gigabits_per_second,
+    queues,
+  })
+}
+
+fn outlast_drawn_streams(count: Int) {
+  var rng = random.new(1)
+  for _ in 0..count {
+    size = if rng.chance(0.5) { 8192 * rng.between(1, 10) } else { rng.between(8192, 81_920) }
+    settings = Settings { grant_limit: rng.between(12, 100) }
+    outlast_a_drawn_stream(edit rng, size, settings, QueueLimits { payloads: rng.between(2, 8) })
+  }
+}
+
+// With a large share, the grants that go to the next oldest can fill a queue by themselves. With
+// little room for headers, most of those that are trimmed are returned.
+fn outlast_drawn_streams_with_any_share_and_little_room(count: Int) {
+  var rng = random.new(2)
+  for _ in 0..count {
+    size = rng.between(1000, if rng.chance(0.3) { 8192 } else { 81_920 })
+    settings = Settings { grant_limit: rng.between(12, 100), oldest_every: rng.between(1, 10) }
+    queues = QueueLimits { payloads: rng.between(1, 4), headers: [8, 1600][rng.below(2)] }
+    outlast_a_drawn_stream(edit rng, size, settings, queues)
+  }
+}
+
+fn main() {
+  outlast_drawn_streams(2000)
+  outlast_drawn_streams_with_any_share_and_little_room(1000)
+  outlast_streams_in_step_with_the_grants()
+}
