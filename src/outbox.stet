@@ -9,6 +9,7 @@ pub data Queued {
   message: MessageId,
   segment: u32 = 0,
   grant: u64 = no_grant,
+  is_protected: Bool = false,
 }
 
 // The `count` packets that end with `last`. Their segments rise by one.

@@ -8,7 +8,7 @@ import ./answers { Answers, has_added }
 import ./outbox { Outbox, Queued }
 import ./probes { ProbeTimer, Probes }
 import ./settings { Settings }
-import ./wire { Address, BadPacket, Header, Kind, MessageId, header_size, no_grant }
+import ./wire { Address, BadPacket, Header, Kind, MessageId, has_kind, header_size, no_grant }
 
 const piece_size = 1024
 const prefetch_distance = 6144
@@ -217,8 +217,8 @@ internal inline fn Sender.take_in(edit self, header: Header) {
     }
   }
 
-  Header { source: destination, message, segment, grant, .. } = header
-  answer = Queued { kind: :payload, destination, message, segment, grant }
+  Header { source: destination, message, segment, grant, is_protected, .. } = header
+  answer = Queued { kind: :payload, destination, message, segment, grant, is_protected }
   match header.kind {
     :grant => @granted.push(answer)
 
@@ -265,7 +265,7 @@ pub fn Sender.next_packet(edit self, now: MonotonicTime, edit packet: List<u8>) 
     }
   }
 
-  claim if result is not none and packet.size > header_size { packet[0] == Int(Kind.payload) }
+  claim if result is not none and packet.size > header_size { has_kind(packet, :payload) }
 
   @queue_probes(now)
   header = try @next_header(now)
@@ -312,7 +312,7 @@ internal inline fn Sender.next_header(edit self, now: MonotonicTime) -> Header? 
       every segment: u32 { @permits(id, segment) <= (old self).permits(id, segment) }
     }
 
-    Queued { kind, destination, message, segment, grant } = queued
+    Queued { kind, destination, message, segment, grant, is_protected } = queued
     var header = Header {
       kind,
       source: @address,
@@ -321,6 +321,7 @@ internal inline fn Sender.next_header(edit self, now: MonotonicTime) -> Header? 
       first_active: @first_active,
       segment,
       grant,
+      is_protected,
     }
 
     outgoing = @outgoing(message) else {

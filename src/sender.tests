@@ -56,6 +56,15 @@ test "a returned header is sent again without its payload" {
   expect sender.drain() == "<trimmed>"
 }
 
+test "an answer is protected just if its grant was" {
+  var sender = sender_of(["aabbccd"]), packet = List<u8>()
+  _ = sender.drain()
+  is_protected = each(false, true)
+  sender.receive(packet_of(Header { ..last_grant, is_protected }))
+  expect sender.next_packet(at(0s), edit packet) == 9
+  expect Header.parse(packet).is_protected == is_protected
+}
+
 test "silence brings probes and never payloads, until the receipt comes" {
   var sender = sender_of(["aabbccd"])
   _ = sender.drain()

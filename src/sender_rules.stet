@@ -13,10 +13,7 @@ spec fn names(header: Header, kind: Kind, message: MessageId, segment: u32) -> B
 }
 
 spec fn is_about(packet: [u8], kind: Kind, message: MessageId, segment: u32) -> Bool {
-  packet.size >= header_size
-    and packet[0] == Int(kind)
-    and packet.load_be64(9) == message
-    and packet.load_be32(29) == segment
+  has_kind(packet, kind) and packet.load_be64(9) == message and packet.load_be32(29) == segment
 }
 
 spec fn Sender.pending(self, message: MessageId) -> Outgoing? {
@@ -60,9 +57,9 @@ spec fn Sender.accepts(self, header: Header) -> Bool {
 // A grant queues its answer, a returned header is queued again, and only its receipt ends a
 // message.
 spec fn acts_on(before: Sender, after: Sender, header: Header) -> Bool {
-  Header { source: destination, message, segment, grant, .. } = header
+  Header { source: destination, message, segment, grant, is_protected, .. } = header
   kind = if header.kind == :grant { Kind.payload } else { Kind.trimmed }
-  reply = Queued { kind, destination, message, segment, grant }
+  reply = Queued { kind, destination, message, segment, grant, is_protected }
   after.next_id == before.next_id
     and (if header.kind == :grant {
       has_added(before.granted, after.granted, reply)
@@ -109,6 +106,6 @@ spec fn skips_nothing(before: Sender, after: Sender, sent: Header?) -> Bool {
 }
 
 spec fn queued_as(sent: Header) -> Queued {
-  Header { kind, destination, message, segment, grant, .. } = sent
-  Queued { kind, destination, message, segment, grant }
+  Header { kind, destination, message, segment, grant, is_protected, .. } = sent
+  Queued { kind, destination, message, segment, grant, is_protected }
 }

@@ -4,11 +4,14 @@
 //   offset  0     1       5            9        17            25            29       33     41
 //   field   kind  source  destination  message  first_active  message_size  segment  grant
 //
+// The first byte's top bit is `is_protected`.
+//
 // There's no checksum, so the layer below has to discard damaged packets, as Ethernet does.
 
 must not panic
 
 pub const header_size = 41
+const protected_bit = 128
 
 // The grant number of a packet that answers no grant, such as one in an opening burst.
 pub const no_grant: u64 = 0
@@ -40,6 +43,9 @@ pub data Header {
   segment: u32 = 0,
   // A receiver numbers its grants, and the packet that answers one repeats its number.
   grant: u64 = no_grant,
+  // A receiver sets this on a grant to its oldest message, and the answer repeats it. A full switch
+  // trims another payload to make room for a protected one.
+  is_protected: Bool = false,
 }
 
 // Why a packet was refused. A refused packet changes nothing, so it's safe to carry on.
@@ -63,7 +69,7 @@ pub fn Header.write(self, edit packet: List<u8>) {
 
   packet.clear()
   packet.grow_to(header_size, 0)
-  packet[0] = u8(Int(@kind))
+  packet[0] = u8(Int(@kind) + protected_bit * Int(@is_protected))
   packet.store_be32(1, @source)
   packet.store_be32(5, @destination)
   packet.store_be64(9, @message)
@@ -77,12 +83,12 @@ pub fn Header.write(self, edit packet: List<u8>) {
 pub fn Header.parse(packet: [u8]) -> Header fails BadPacket {
   claim succeeds
     == (packet.size >= header_size
-      and packet[0] < 7
-      and (packet[0] == 0 or packet.size == header_size))
+      and packet[0] % protected_bit < 7
+      and (packet[0] % protected_bit == 0 or packet.size == header_size))
   claim if succeeds { begins_with(packet, result) }
 
   if packet.size < header_size { fail :truncated }
-  kind = Kind.all.get(packet[0]) else fail :unknown_kind
+  kind = Kind.all.get(packet[0] % protected_bit) else fail :unknown_kind
   if kind != :payload and packet.size > header_size { fail :stray_payload }
 
   Header {
@@ -94,13 +100,18 @@ pub fn Header.parse(packet: [u8]) -> Header fails BadPacket {
     message_size: packet.load_be32(25),
     segment: packet.load_be32(29),
     grant: packet.load_be64(33),
+    is_protected: packet[0] >= protected_bit,
   }
+}
+
+pub spec fn has_kind(packet: [u8], kind: Kind) -> Bool {
+  packet.size >= header_size and packet[0] % protected_bit == Int(kind)
 }
 
 // This fixes every field, so a header that's written and then parsed comes back the same.
 pub spec fn begins_with(packet: [u8], header: Header) -> Bool {
   packet.size >= header_size
-    and packet[0] == Int(header.kind)
+    and packet[0] == Int(header.kind) + protected_bit * Int(header.is_protected)
     and packet.load_be32(1) == header.source
     and packet.load_be32(5) == header.destination
     and packet.load_be64(9) == header.message

@@ -22,6 +22,7 @@ test "the layout is the documented one" {
       + "00000500"
       + "00000006"
       + "0000000000000007"
+  expect packet_of(Header { ..sample, is_protected: true }) == [0x83] + packet_of(sample)[1..]
 }
 
 test "a header reads back as it was written" (header: Header) {
@@ -30,6 +31,6 @@ test "a header reads back as it was written" (header: Header) {
 
 test "a malformed packet is refused" {
   expect Header.parse(packet_of(sample)[..each(0..header_size)]) fails :truncated
-  expect Header.parse([u8(7); header_size]) fails :unknown_kind
+  expect Header.parse([each(u8(7), 0x43, 0x87); header_size]) fails :unknown_kind
   expect Header.parse(packet_of(sample, "x")) fails :stray_payload
 }

@@ -15,6 +15,7 @@ type Queued {
   message: MessageId,
   segment: u32 = 0,
   grant: u64 = no_grant,
+  is_protected: Bool = false,
 }
 
 type ProbeTimer { due: MonotonicTime, destination: Address, message: MessageId }
@@ -73,8 +74,8 @@ pub fn Sender.receive(edit self, packet: [u8]) fails BadPacket {
     fail :inconsistent
   }
 
-  Header { source: destination, message, segment, grant, .. } = header
-  answer = Queued { kind: :payload, destination, message, segment, grant }
+  Header { source: destination, message, segment, grant, is_protected, .. } = header
+  answer = Queued { kind: :payload, destination, message, segment, grant, is_protected }
   match header.kind {
     :grant if grant == no_grant => fail :inconsistent
     :grant => @queue_answer(answer)
@@ -103,7 +104,7 @@ fn Sender.queue_answer(edit self, answer: Queued) {
 pub fn Sender.next_packet(edit self, now: MonotonicTime, edit packet: List<u8>) -> Address? {
   @queue_probes(now)
   while @next_queued() is some(queued) {
-    Queued { kind, destination, message, segment, grant } = queued
+    Queued { kind, destination, message, segment, grant, is_protected } = queued
     var header = Header {
       kind,
       source: @address,
@@ -112,6 +113,7 @@ pub fn Sender.next_packet(edit self, now: MonotonicTime, edit packet: List<u8>) 
       first_active: @first_active,
       segment,
       grant,
+      is_protected,
     }
 
     outgoing = @messages.get(message) else {
