@@ -196,6 +196,7 @@ pub fn Network.elapsed(self) -> Duration { @agenda.elapsed() }
 pub fn Network.trimmed_payloads(self) -> Int { @cut_off_count }
 
 // Returns how often a packet has met this fate at the switch. A header may be returned many times.
+// A payload that's displaced no longer counts as queued.
 pub fn Network.count(self, fate: Fate) -> Int { @fates[Int(fate)] }
 
 pub fn Network.receiver(self, address: Address) -> read Receiver {
@@ -238,9 +239,9 @@ fn Network.move_clock(edit self, time: Picoseconds, order: Int) {
 
 inline fn Network.reach_switch(edit self, id: PacketId) {
   (source, port) = (@packets[id].header.source, @packets[id].header.destination)
-  var fate = Fate.queued
+  var fate = Fate.queued, owner = source
   if @is_busy(@hosts[port].downlink) {
-    fate = @enqueue(id)
+    (fate, owner) = @enqueue(id)
     @await_downlink(port)
   } else {
     @senders.prefetch(port)
@@ -249,16 +250,24 @@ inline fn Network.reach_switch(edit self, id: PacketId) {
 
   @fates[Int(fate)] += 1
   @wake_if_due(source)
-  if fate == :returned { @feed_downlink(source) }
+  if fate == :returned { @feed_downlink(owner) }
 }
 
-// The switch keeps the id of a payload that it queues, and a copy of any other header.
-fn Network.enqueue(edit self, id: PacketId) -> Fate {
+// Returns the fate and the source of a packet, or else of the payload that it displaced. The switch
+// keeps the id of a payload that it queues, and a copy of any other header.
+fn Network.enqueue(edit self, id: PacketId) -> (Fate, Address) {
   header = @packets[id].header
+  displaced = @switch.make_room(header)
   fate = @switch.add(header, id)
+  if displaced is some(other) {
+    @cut_off_count += 1
+    @free_packets.push(other.packet)
+    return (other.fate, other.source)
+  }
+
   @cut_off_count += Int(is_cut_off(header, fate))
   if header.kind != :payload or fate != :queued { @free_packets.push(id) }
-  fate
+  (fate, header.source)
 }
 
 inline fn Network.reach_host(edit self, id: PacketId) -> Message? {

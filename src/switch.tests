@@ -36,6 +36,36 @@ test "a queue's last place is kept for a granted packet, unless it's the only on
   expect smallest.receive(burst) == :queued
 }
 
+fn protected(segment: u32) -> List<u8> {
+  packet_of(Header { ..header(:payload, segment), source: 2, is_protected: true }, "data")
+}
+
+test "a protected payload displaces the last one that isn't, and only from a full queue" {
+  var switch = Switch.new(3, QueueLimits { payloads: 3 })
+  for packet in [payload(0), payload(1), protected(2)] { _ = switch.receive(packet) }
+  expect switch.trimmed_payloads == 0
+
+  expect switch.receive(protected(3)) == :queued
+  expect switch.trimmed_payloads == 1 and switch.returned_to is none
+  expect switch.drain(0) == [packet_of(header(:trimmed, 1)), payload(0), protected(2), protected(3)]
+}
+
+test "a protected payload is trimmed if the queue is full of others like it" {
+  var switch = Switch.new(3, QueueLimits { payloads: 1 })
+  expect [payload(0), protected(1), protected(2)].map(packet => switch.receive(packet))
+    == [:queued, :queued, :trimmed]
+  expect switch.drain(0).last() == protected(1)
+}
+
+test "a displaced payload's header that finds no room is returned to its own sender" {
+  var switch = Switch.new(3, QueueLimits { payloads: 1, headers: 1 })
+  for packet in [payload(0), payload(1)] { _ = switch.receive(packet) }
+  expect switch.receive(protected(2)) == :queued and switch.returned_to == 1
+  expect switch.drain(1)
+    == [packet_of(Header { ..header(:returned, 0), source: 0, destination: 1 })]
+  expect switch.receive(protected(3)) == :returned and switch.returned_to == 2
+}
+
 test "of the bare headers, only a trimmed one is returned" {
   var switch = small_switch()
   kind = each(Kind.trimmed, :probe, :grant, :receipt, :returned, :declined)

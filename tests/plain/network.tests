@@ -36,7 +36,6 @@ pub type Network {
   now: Picoseconds = 0,
   events: Heap<Event> = Heap(),
   event_count: Int = 0,
-  fates: List<Int> = List.filled(Fate.all.size, 0),
 }
 
 // Makes a network whose hosts have the addresses from 0 to `host_count - 1`.
@@ -111,7 +110,7 @@ pub fn Network.elapsed(self) -> Duration { Int(@now / picoseconds_per_microsecon
 pub fn Network.trimmed_payloads(self) -> Int { @switch.trimmed_payloads }
 
 // Returns how often a packet has met this fate at the switch. A header may be returned many times.
-pub fn Network.count(self, fate: Fate) -> Int { @fates[Int(fate)] }
+pub fn Network.count(self, fate: Fate) -> Int { @switch.fates[Int(fate)] }
 
 pub fn Network.receiver(self, address: Address) -> read Receiver {
   require address < @hosts.size
@@ -137,12 +136,12 @@ fn Network.handle(edit self, take event: Event) -> Message? {
   }
 
   @now = time
-  var completed: Message? = none
+  var completed: Message? = none, is_protected = false
   match take action {
     :reach_switch(packet) => {
       port = Header.parse(packet).destination
-      fate = @switch.receive(packet)
-      @fates[Int(fate)] += 1
+      is_protected = Header.parse(packet).is_protected
+      _ = @switch.receive(packet)
       @feed_downlink(port)
     }
     :reach_host(packet) => completed = host.receive(packet)
@@ -153,6 +152,12 @@ fn Network.handle(edit self, take event: Event) -> Message? {
 
   @feed_uplink(address)
   @feed_downlink(address)
+
+  // A protected payload may have had any host's header returned.
+  if is_protected {
+    for port in 0..@hosts.size { @feed_downlink(u32(port)) }
+  }
+
   completed
 }
 

@@ -12,7 +12,11 @@ type Port {
   overtakes: Int = 0,
 }
 
-pub type Switch { ports: List<Port>, pub readonly trimmed_payloads: Int = 0 }
+pub type Switch {
+  ports: List<Port>,
+  pub readonly trimmed_payloads: Int = 0,
+  pub readonly fates: List<Int> = List.filled(Fate.all.size, 0),
+}
 
 pub fn Switch.new(port_count: u32, limits: QueueLimits = QueueLimits {}) -> Switch {
   Switch { ports: List.filled(port_count, Port { limits }) }
@@ -23,12 +27,25 @@ pub fn Switch.receive(edit self, take packet: List<u8>) -> Fate fails BadPacket 
   header = Header.parse(packet)
   if max(header.source, header.destination) >= @ports.size { fail :misdirected }
 
-  edit port = @ports[header.destination]
-  is_payload = header.kind == :payload
-  if is_payload and port.add_payload(packet, is_granted: header.grant != no_grant) {
-    return :queued
+  (is_payload, is_granted) = (header.kind == :payload, header.grant != no_grant)
+  if is_payload
+      and is_granted
+      and header.is_protected
+      and @ports[header.destination].make_room() is some(displaced) {
+    @fates[Int(Fate.queued)] -= 1
+    second_fate = @add_bare(displaced)
+    @fates[Int(second_fate)] += 1
   }
 
+  is_whole = is_payload and @ports[header.destination].add_payload(packet, is_granted)
+  fate = if is_whole { Fate.queued } else { @add_bare(header) }
+  @fates[Int(fate)] += 1
+  fate
+}
+
+fn Switch.add_bare(edit self, header: Header) -> Fate {
+  edit port = @ports[header.destination]
+  is_payload = header.kind == :payload
   if is_payload { @trimmed_payloads += 1 }
 
   bare = if is_payload { Header { ..header, kind: :trimmed } } else { header }
@@ -49,6 +66,15 @@ pub fn Switch.next_packet(edit self, port: Address) -> List<u8>? {
   require port < @ports.size
 
   @ports[port].next_packet()
+}
+
+// If the queue is full, this removes the last payload that isn't protected, and returns its header.
+fn Port.make_room(edit self) -> Header? {
+  if @payloads.size < @limits.payloads { return none }
+  headers = @payloads.map(packet => Header.parse(packet))
+  position = try headers.find_last_where(header => not header.is_protected)
+  @payloads.remove(position)
+  headers[position]
 }
 
 fn Port.add_payload(edit self, take packet: List<u8>, is_granted: Bool) -> Bool {
