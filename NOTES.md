@@ -1,7 +1,7 @@
 # Notes
 
 ## Open questions
-- **Should urgent messages take the oldest's share too?** Today they don't. They were asked to go before the others, but SPEC.md gives the oldest a fixed share, and without it a stream of urgent messages would starve a large one. So with the defaults, urgent messages get nine grants in ten while the oldest isn't one of them.
+None.
 
 ## Rules that must always hold
 1. Beyond its opening burst, a sender transmits only the bytes that were granted.
@@ -19,6 +19,7 @@
 13. A mark of urgency applies only to the message that it was put on. With nothing marked, no packet or time depends on marks, and they cost no speed.
 14. Marking and choosing a grant are quick, however many messages are waiting or urgent.
 15. A sender that restarts as README.md shows has its new messages delivered, and is never told that one has arrived when it hasn't, however fast the one before it sent. This rests on the clock having moved forward.
+16. Small messages can't starve the oldest one, whatever their timing, and whether or not it's urgent. README.md says where this ends.
 
 ## Other rules
 - "Closest to finishing" means that the fewest bytes have yet to arrive, and a tie goes to the older message. "Oldest" means first heard of, among the messages that can use a grant.
@@ -51,6 +52,8 @@
 - A receiver keeps a small record for each address that it has heard from, and a larger one for as long as that sender is in doubt. It reserves room for a message as segments arrive, at most 32 times as far as they've reached, so a header that names a huge size costs little.
 - A host's granted packets and its opening bursts take turns on its link.
 - The switch keeps each queue's last place for granted packets, unless the queue has only one.
-- A trimmed header that finds no room is returned to its sender, which sends the header again. If the way back is full too, it's dropped, and a timeout finds the loss.
+- A grant is protected if it isn't a trial, and goes to the oldest message of the senders that aren't in doubt, whether as its share or not. But while the latest protected grant is outstanding, none to a younger message is protected. A payload is protected just if the grant that it answers was.
+- A protected payload that meets a full queue joins the back of it, and the last payload there that isn't protected is trimmed instead. If all are protected, the new one is trimmed. In a simulated network's counts, a payload that's displaced no longer counts as queued.
+- A trimmed header that finds no room is returned to its sender, which sends the header again without waiting. If the way back is full too, it's dropped, and a timeout finds the loss.
 - At a port, at most one full queue of headers goes ahead of the payload that's next, so headers can't shut data out.
 - Simulated time ends after the longest Duration, 36,000 years, and what's due then or later never happens. A deadline of `MonotonicTime.distant_future()` means never, so don't pass that as `now`.

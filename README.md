@@ -1,6 +1,6 @@
 # incast
 
-A transport for a thousand senders that answer one receiver at the same instant. Each sends a short opening burst, and then only the packets that the receiver grants. The receiver favors the message that's closest to finishing, and gives one grant in ten to the oldest. A full switch trims a packet to its header and sends that ahead, so the payload is requested again without a timeout.
+A transport for a thousand senders that answer one receiver at the same instant. Each sends a short opening burst, and then only the packets that the receiver grants. The receiver favors the message that's closest to finishing, and gives one grant in ten to the oldest. A full switch trims a packet to its header and sends that ahead, so the payload is requested again without a timeout. The oldest message's payloads are *protected*: the switch trims another in their place, so small messages can't starve a large one.
 
 A sender that lets a grant lapse is *in doubt* until it answers one in time. Until then it gets only *trials*, one grant at a time, so a broken sender can't tie up the receiver. [NOTES.md](NOTES.md) has the exact rules.
 
@@ -99,7 +99,7 @@ fn main() {
   _ = network.next_delivery(until: 10us)
   for readout in 2..=1000 { _ = network.send(u32(readout), 0, List.filled(100_000, u8(7))) }
 
-  // Host 0 is waiting for readout 1's message, which would otherwise take 7.5 ms.
+  // Host 0 is waiting for readout 1's message, which would otherwise take 7.4 ms.
   if not network.set_urgent(0, 1, id, true) { Log.line("it hasn't begun, or has already ended") }
   while network.next_delivery() is some(delivery) {
     if delivery.message.source == 1 { Console.print("it arrived at {delivery.time}") }  // 0.8 ms
@@ -115,7 +115,7 @@ fn main() {
                               half done  largest done  all done  trimmed
     the defaults                2.25 ms       1.47 ms   8.26 ms    3,763
     no share for the oldest     2.05 ms       8.26 ms   8.26 ms    3,763
-    100 grants at a time        3.16 ms       0.46 ms   8.72 ms  147,048
+    100 grants at a time        3.35 ms       0.23 ms   8.71 ms  143,289
     1,000, paced at 100 Gb/s    2.25 ms       1.47 ms   8.25 ms    3,771
 
 ## Speed
@@ -152,13 +152,15 @@ In the simulation, a thousand messages of 100 kB finish within 1% of the time th
 - **Opening bursts aren't paced,** so small messages reach even a paused receiver.
 - **A pace works in whole microseconds,** and a microsecond's worth of tiny packets can overflow a short queue. At 100 Gb/s, a thousand messages of 100 kB have 4,085 payloads trimmed with segments of 1,400 bytes, and 25,563 with segments of 100.
 - **A simulated network never comes to rest while a message waits for a paused host,** since its probes go on. Give `next_delivery` an `until` then.
-- **The switch keeps its last place for granted packets.** With a queue of one packet, or behind a real switch that treats all payloads alike, opening bursts that overload a port can starve a large message.
+- **The oldest message needs the switch's help.** Behind a switch that treats all payloads alike, it still gets its share of the grants, but small messages can starve it by taking each place in the queue as it comes free. A protected packet has the top bit of its first byte set, and every host and switch has to know that bit.
+- **Protection can't make room on a link that headers fill,** since they go ahead of payloads. That takes an unpaced limit in the thousands, or a flood of tiny messages: among those of 30 bytes at twice the link's rate, the oldest got 1.5% of the link. Its share is also only of the grants that are sent, so a low limit or pace slows it too.
+- **Only the oldest is protected,** and an urgent message isn't until it's the oldest. With a high limit and no pace, the oldest's share can fill the link by itself. Among a thousand large messages, an urgent 1 MB takes 0.2 ms with a limit of 100, but 51 ms with an unpaced limit of 1,000. So set a pace with a high limit.
 - **A trimmed header that finds no room is returned,** and its sender sends it again. If the way back is full too, it's dropped, and the loss takes a timeout to find.
 
 ## What's proved
 These rules are proved of a `Sender`, a `Receiver` and a `Switch`, each by itself, for any settings and any order of calls and packets. The terms that the claims use are in [receiver_rules.stet](src/receiver_rules.stet), [sender_rules.stet](src/sender_rules.stet) and [pacer.stet](src/pacer.stet).
 
-The proofs say what's sent next. They don't say that a message arrives, or how long it or its sender waits. A granted payload may be trimmed again and again, so a message can starve even though it's the oldest, or urgent, and gets every grant that it's due. [REVIEWS.md](REVIEWS.md) has such a case.
+The proofs say what's sent next. They don't say that a message arrives, or how long it or its sender waits. So each part of the oldest message's protection is proved, but that it doesn't starve is only tested.
 
 **Only granted bytes are sent.** A sender sends a segment at most once for the opening burst, if it's part of that, and once more for each grant of it that arrives. The packet holds just that segment of that message. If a segment is granted again while its answer waits, it's sent once, for the later grant. Otherwise, whatever is queued for a pending message stays queued until it's sent, and a sender that has such a packet sends something.
 
@@ -170,6 +172,8 @@ The proofs say what's sent next. They don't say that a message arrives, or how l
 
 **Urgent messages come first, then the closest, and the oldest gets its share.** This is about grants other than trials, and the messages that can use one and whose senders aren't in doubt. One grant in every `oldest_every` goes to the message that was first heard of, whatever is marked. Each of the others goes to the urgent message that lacks the fewest bytes or, if none is urgent, to the message that lacks the fewest. The older wins a tie. A grant is for the lowest segment that its message wants.
 
+**The oldest message's grants are protected.** Of those same grants, one is protected just if it goes to the oldest of those messages, unless the latest protected grant went to an older one and is still outstanding. No trial is protected. A sender's answer is protected just if its grant was. The switch trims such an answer only if its queue is full of protected payloads, and never once it's queued.
+
 **A mark stays on just the message that it was put on.** `set_urgent` says whether the receiver has that message unfinished. If so, it changes only the mark, and if not, it changes nothing. No other call makes a message urgent, and no packet, grant or lapse takes the mark off an unfinished one. A new message is unmarked, even one that starts over. A mark never changes whether there's a grant to send.
 
 **Senders in doubt get only trials, in turn, and within their quarter.** A doubt begins just when a grant to that sender lapses, and ends just when it answers an outstanding one. A sender in doubt gets a grant only if it has none outstanding. No grant takes all such senders together past a quarter of the limit, or past one grant if that's more. Of the senders that can have a trial, it goes to the one whose latest lapsed grant was sent earliest, for its oldest message that can use a grant. A trial goes ahead of other grants, but two don't go in a row while another grant can be sent.
@@ -180,7 +184,7 @@ The proofs say what's sent next. They don't say that a message arrives, or how l
 
 **A restarted sender repeats no id,** if both were made by `Sender.starting_at`, and the earlier one sent at most one message for each nanosecond between the times that they were given. That the new one's messages then arrive is only tested. A restarted receiver may deliver a message again.
 
-**The switch trims only when it's full, and sends headers ahead.** No queue exceeds its limit. A queue of payloads keeps its last place for granted packets, unless it has only one, so it's full a packet sooner for opening bursts. A payload that meets a full queue is trimmed. If there's no room for its header either, that's returned to its sender, or dropped if the way back is full too. Any other header, such as a grant or a receipt, is dropped if it meets a full queue. Each queue keeps its order. Headers leave before payloads, but no more than a full queue of them goes ahead of the payload that's next.
+**The switch trims only when it's full, and sends headers ahead.** No queue exceeds its limit. A queue of payloads keeps its last place for granted packets, unless it has only one, so it's full a packet sooner for opening bursts. A payload that meets a full queue is trimmed, unless it's protected and one in the queue isn't. The last such one is then trimmed in its place. If there's no room for a trimmed header either, that's returned to its sender, or dropped if the way back is full too. Any other header, such as a grant or a receipt, is dropped if it meets a full queue. Each queue keeps its order. Headers leave before payloads, but no more than a full queue of them goes ahead of the payload that's next.
 
 **No packet crashes a host or the switch.** `receive` and `next_packet` can't panic on a `Sender`, a `Receiver` or a `Switch`, short of running out of memory or of [numbers](src/counters.stet): 2^32 unfinished messages, or 2^63 of anything that's counted. Nor can a receiver's `set_pace` or `next_deadline`, for any rate, slack or time, or its `set_urgent`, for any sender or id. A packet is refused exactly when it's malformed, is misdirected or doesn't fit its message, and then it changes nothing. Other damage goes unnoticed. A header reads back as it was written.
 
@@ -189,7 +193,7 @@ The proofs say what's sent next. They don't say that a message arrives, or how l
 - With a limit of two or more, each sender that never answers [costs a healthy one at most a timeout](tests/faulty_senders.tests). Grants stay quick with [a million senders in doubt](test/many_in_doubt.stet), or a million messages from one.
 - A restarted sender's messages arrive, and get their receipts only then, [whatever the one before had left unfinished](tests/restarts.tests), and [on the real clock](test/restarts.stet) a millisecond after five million messages at full speed.
 - Marks and grants stay quick with [a million urgent messages](test/urgent_messages.stet).
-- A large message arrives while small ones overload the link, if the switch queues at least two packets. Only its share of the grants is proved.
+- Small messages [can't starve the oldest](test/oldest_message.stet), marked or not. It arrives within three times what a tenth of the link needs, on links of 10 to 100 Gb/s, with a limit of 12 to 100 and a queue of 1 to 8 payloads, among messages of 1 to 82 kB that are offered at up to twice the link's rate.
 - A paced collector [keeps up with a thousand senders](test/paced_bursts.stet), and probes keep their messages alive through a pause.
 - A sender that has more grants than it can answer in a timeout finishes within twice the time that its link needs.
 - A silent message is freed in the end, and after the right time. A sender's two queues take turns, and its packets go to the right address.

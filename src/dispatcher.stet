@@ -122,6 +122,14 @@ pub fn Dispatcher.has_trusted_offer(self) -> Bool {
   not @scheduler.is_empty()
 }
 
+// Whether one of those was first heard of before this arrival.
+pub inline fn Dispatcher.has_older(self, arrival: Int) -> Bool {
+  claim never panics
+  claim result == any slot: Slot { @trusted_offer(slot) is some(bid) and bid.arrival < arrival }
+
+  @scheduler.has_older(arrival)
+}
+
 // Of the trusted senders' messages, returns the one with the best bid, or on every
 // `oldest_every`th turn, the oldest.
 pub inline fn Dispatcher.choose(edit self) -> Slot? {

@@ -247,6 +247,15 @@ fn drop_gaps(edit grants: Deque<Grant?>, edit first_number: u64) {
   }
 }
 
+pub inline fn Ledger.is_outstanding(self, number: u64) -> Bool {
+  claim never panics
+  claim result == (@open(number) is not none)
+
+  number >= @first_number
+    and number - @first_number < u64(@grants.size)
+    and @grants[Int(number - @first_number)] is not none
+}
+
 pub fn Ledger.oldest(self) -> Grant? {
   claim result == @open(@oldest_number()) and (result is none) == (@outstanding == 0)
 

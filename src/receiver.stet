@@ -24,6 +24,9 @@ type Standing = answering | on_trial | silent
 
 type Receipt { destination: Address, message: MessageId, message_size: u32 }
 
+// A protected grant's number, and when its message was first heard of.
+type Protected { grant: u64, arrival: Int }
+
 type Incoming {
   key: MessageKey,
   peer: Position,
@@ -44,6 +47,7 @@ pub type Receiver {
   slots: List<Incoming?> = [],
   roster: Roster = Roster.new(),
   arrivals: Int = 0,
+  latest_protected: Protected = Protected { grant: no_grant, arrival: 0 },
   receipts: Ring<Receipt> = Ring.new(),
   internal readonly next_sweep: MonotonicTime = MonotonicTime.distant_past(),
   pub readonly lapsed_grants: Int = 0,
@@ -91,12 +95,16 @@ pub type Receiver {
   claim every method except [set_pace, next_packet, expire, next_header, next_grant] {
     identical(@pacer, old @pacer)
   }
+  claim every method except [next_packet, next_header, next_grant] {
+    @latest_protected == old @latest_protected
+  }
 
 pub fn Receiver.new(address: Address, settings: Settings = Settings {}) -> Receiver {
   claim result.address == address and result.settings == settings
   claim result.pace() == settings.pace
     and if settings.pace is some(rate) { result.pacer.credit == result.pacer.budget(rate, 0s) }
   claim result.ledger.issued() == 0 and result.receipts.size == 0
+  claim result.latest_protected.grant == no_grant
   claim result.ledger.ordinary_grants() == 0
     and every peer: Position { not result.ledger.doubts(peer) }
   claim every key: MessageKey {
@@ -323,6 +331,7 @@ pub fn Receiver.next_packet(edit self, now: MonotonicTime, edit packet: List<u8>
   claim any aged: Receiver {
     sent = if result is none { none } else { some(Header.parse(packet)) }
     aged.settings == @settings
+      and aged.latest_protected == old @latest_protected
       and has_aged(old self, aged, now, is_sweep: now >= old @next_sweep)
       and doubts_the_overdue(old @ledger, aged.ledger)
       and has_earned(old @pacer, aged.pacer, now)
@@ -629,12 +638,28 @@ inline fn Receiver.next_trial(self) -> Slot? {
   if @ledger.is_latest_a_trial and @dispatcher.has_trusted_offer() { none } else { slot }
 }
 
+// All the oldest's grants are protected, and not just its share, since one that's urgent or nearly
+// finished may want nothing by the time that its turn comes. While it waits for its last segments,
+// the next oldest gets no protection, or that one's payloads could keep them out.
+inline fn Receiver.should_protect(self, slot: Slot) -> Bool {
+  proved require @in_slot(slot) is some(held) and held.can_use_a_grant()
+  claim never panics
+  claim @in_slot(slot) is some(chosen) and result == @is_due_protection(chosen)
+
+  Incoming { peer, arrival, .. } = occupant(@slots, slot)
+  not @dispatcher.has_older(arrival)
+    and (arrival <= @latest_protected.arrival
+      or not @ledger.is_outstanding(@latest_protected.grant))
+    and @ledger.trust(peer) == :trusted
+}
+
 inline fn Receiver.next_grant(edit self, now: MonotonicTime) -> Header? {
   claim never panics except [narrow, number_after]
   claim @ledger.outstanding == old @ledger.outstanding + Int(result is not none)
   claim if result is some(sent) { sent.kind == :grant and sent.source == @address }
   claim (result is not none) == (old self).can_grant()
   claim pays_for(old self, self, result)
+  claim protects_the_oldest(old self, self, result)
   claim if result is some(sent) {
     grants_by_the_rules(old self, self, sent)
   } else {
@@ -646,6 +671,7 @@ inline fn Receiver.next_grant(edit self, now: MonotonicTime) -> Header? {
   if not @ledger.has_room() or not @pacer.allows_grant() { return none }
   proof next_turn(@ledger.ordinary_grants(), @settings.oldest_every)
   slot = @next_trial() else try @dispatcher.choose()
+  is_protected = @should_protect(slot)
   edit incoming = occupant(edit @slots, slot)
 
   // Whose turn it is depends only on how things stood before this grant.
@@ -665,6 +691,10 @@ inline fn Receiver.next_grant(edit self, now: MonotonicTime) -> Header? {
     deadline: now + @settings.timeout,
   })
 
+  if is_protected {
+    @latest_protected = Protected { grant, arrival: incoming.arrival }
+  }
+
   if @ledger.is_latest_a_trial { @dispatcher.set_trust(incoming.peer, :awaited) }
   reschedule(edit @dispatcher, slot, incoming)
   Header {
@@ -675,6 +705,7 @@ inline fn Receiver.next_grant(edit self, now: MonotonicTime) -> Header? {
     message_size: size,
     segment,
     grant,
+    is_protected,
   }
 }
 

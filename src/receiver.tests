@@ -69,6 +69,23 @@ test "a large message gets its share, though small ones never stop coming" {
   }
 }
 
+test "the oldest message's grants are protected, and the next one's only once it has its answers" {
+  var receiver = Receiver.new(0, tiny)
+  receiver.hear(opening(1, 2))
+  receiver.hear(opening(2, 9))
+  grants = receiver.drain()
+  expect targets(grants) == [(1, 1), (2, 1), (2, 2)]
+  expect grants.map(grant => grant.is_protected) == [true, false, false]
+
+  receiver.hear(answer(grants[0], :trimmed))
+  [again] = receiver.drain() else panic("one place was freed")
+  expect again.destination == 1 and again.is_protected
+
+  receiver.hear(answer(again))
+  [_receipt, next] = receiver.drain() else panic("one place was freed")
+  expect next.destination == 2 and next.is_protected
+}
+
 test "a duplicate isn't delivered, and gets a receipt until its sender moves on" {
   var receiver = Receiver.new(0, tiny)
   expect receiver.hear(opening(1, 1)) is not none

@@ -235,10 +235,39 @@ spec fn Receiver.is_next_ordinary(self, chosen: Incoming) -> Bool {
   }
 }
 
+// An ordinary grant is protected if its message is the oldest that can have one, unless the latest
+// protected grant went to an older message and is still outstanding.
+spec fn Receiver.is_due_protection(self, chosen: Incoming) -> Bool {
+  @can_have_ordinary(chosen)
+    and not (@latest_protected.arrival < chosen.arrival
+      and @ledger.open(@latest_protected.grant) is not none)
+    and every slot: Slot {
+      if @in_slot(slot) is some(rival) and @can_have_ordinary(rival) {
+        chosen.arrival <= rival.arrival
+      }
+    }
+}
+
+spec fn protects_the_oldest(before: Receiver, after: Receiver, sent: Header?) -> Bool {
+  if sent is some(header) and header.kind == :grant {
+    before.unfinished(subject_of(header)) is some(chosen)
+      and header.is_protected == before.is_due_protection(chosen)
+      and after.latest_protected
+        == if header.is_protected {
+          Protected { grant: header.grant, arrival: chosen.arrival }
+        } else {
+          before.latest_protected
+        }
+  } else {
+    after.latest_protected == before.latest_protected
+  }
+}
+
 // Something is sent if anything can be, and only a grant changes a message or costs credit.
 spec fn sends_by_the_rules(before: Receiver, after: Receiver, sent: Header?) -> Bool {
   (sent is not none) == (before.receipts.size > 0 or before.can_grant())
     and pays_for(before, after, sent)
+    and protects_the_oldest(before, after, sent)
     and if sent is some(header) and header.kind == :grant {
       grants_by_the_rules(before, after, header)
     } else {

@@ -103,6 +103,14 @@ pub fn Scheduler.choose(edit self) -> Slot? {
   @by_age.oldest()
 }
 
+// Whether a message that was first heard of before this arrival wants a grant.
+pub inline fn Scheduler.has_older(self, arrival: Int) -> Bool {
+  claim never panics
+  claim result == any slot: Slot { @offer_of(slot) is some(bid) and bid.arrival < arrival }
+
+  @by_age.has_older(arrival)
+}
+
 // What was last offered for a slot, unless it has been withdrawn.
 pub spec fn Scheduler.offer_of(self, slot: Slot) -> Bid? {
   entry = try @by_remaining.get(slot)

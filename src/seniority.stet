@@ -92,6 +92,15 @@ pub fn Seniority.oldest(self) -> Slot? {
   if node == 0 { none } else { node - 1 }
 }
 
+pub inline fn Seniority.has_older(self, arrival: Int) -> Bool {
+  claim never panics
+  claim result == any slot: Slot { @arrival_of(slot) is some(other) and other < arrival }
+
+  node = (@nodes.first() else return false).younger
+  (node != 0 and @nodes[node].arrival < arrival)
+    or (@latecomers.first() is some(late) and late.arrival < arrival)
+}
+
 // When a slot's message arrived, if it's been added.
 pub spec fn Seniority.arrival_of(self, slot: Slot) -> Int? {
   if @latecomers.get(slot) is some(entry) { return entry.arrival }

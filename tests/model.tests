@@ -32,6 +32,7 @@ pub data PlainReceiver {
   in_doubt: List<u32> = [],
   ordinary_count: Int = 0,
   follows_a_trial: Bool = false,
+  latest_protected: u64? = none,
 }
 
 pub fn PlainReceiver.new(settings: Settings) -> PlainReceiver {
@@ -110,6 +111,10 @@ pub fn PlainReceiver.next_grant(edit self, now: Duration) -> Target? {
 
   @follows_a_trial = trial is not none
   @grant_count += 1
+  if trial is none and target == @wanted(trusted[0]) and not @protects_one_older_than(target) {
+    @latest_protected = u64(@grant_count)
+  }
+
   @open.push(OpenGrant { number: u64(@grant_count), target, issued: now })
   edit known = @find(target) else panic("no message is forgotten")
   if known.allowance == 1 { known.allowance = 0 }
@@ -128,6 +133,16 @@ fn PlainReceiver.trial(self, wanting: [Known]) -> Target? {
   }
 
   none
+}
+
+fn PlainReceiver.protects_one_older_than(self, target: Target) -> Bool {
+  holder = @open.first_where(grant => grant.number == @latest_protected)?.target else return false
+  for known in @oldest_first {
+    if known.source == target.source and known.id == target.id { break }
+    if known.source == holder.source and known.id == holder.id { return true }
+  }
+
+  false
 }
 
 fn PlainReceiver.is_retired(self, target: Target) -> Bool {

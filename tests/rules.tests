@@ -71,6 +71,11 @@ fn World.poll_receiver(edit self) -> ignorable Bool {
   if edit @plain is some(plain) {
     plain.pass_time(@now)
     if not has_sent or granted is not none { expect granted == plain.next_grant(@now) }
+    if has_sent {
+      Header { is_protected, grant, .. } = Header.parse(packet)
+      expect is_protected == (plain.latest_protected == grant)
+    }
+
     expect @receiver.outstanding_grants() == plain.open.size <= @settings.grant_limit
   }
 

@@ -63,4 +63,8 @@ pub fn Ledger.pop_lapsed(edit self, now: MonotonicTime) -> Grant? {
 // Returns the sender of each outstanding grant.
 pub fn Ledger.holders(self) -> List<Address> { @grants.filter_map(grant => grant?.message.source) }
 
+pub fn Ledger.is_outstanding(self, number: u64) -> Bool {
+  @grants.get(Int(number) - Int(@first_number)) is some(some(_))
+}
+
 pub fn Ledger.oldest(self) -> Grant? { try @grants.first() }

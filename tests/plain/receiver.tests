@@ -33,6 +33,8 @@ pub type Receiver {
   free_slots: List<Slot> = [],
   slot_of: Map<MessageKey, Slot> = Map(),
   arrivals: Int = 0,
+  // The latest protected grant's number, and its message's arrival.
+  protected: (u64, Int)? = none,
   histories: Map<Address, History> = Map(),
   receipts: Deque<Header> = Deque(),
   next_sweep: MonotonicTime = MonotonicTime.distant_past(),
@@ -206,6 +208,10 @@ fn Receiver.reschedule(edit self, slot: Slot) {
 fn Receiver.next_grant(edit self, now: MonotonicTime) -> Header? {
   if not @ledger.has_room() or not @pacer.is_open() { return none }
   slot = try @scheduler.choose(@ledger)
+  arrival = @incoming(slot).arrival
+  is_older_waiting =
+    @protected is some((number, other)) and other < arrival and @ledger.is_outstanding(number)
+  is_protected = @scheduler.oldest() == slot and not is_older_waiting
   edit incoming = @incoming(slot)
   segment = incoming.assembly.grant_next()
   if incoming.standing == :on_trial { incoming.standing = :silent }
@@ -213,8 +219,9 @@ fn Receiver.next_grant(edit self, now: MonotonicTime) -> Header? {
   @pacer.charge(min(@settings.segment_size, size - Int(segment) * @settings.segment_size))
 
   grant = @ledger.issue(Grant { message: key, segment, deadline: now + @settings.timeout })
+  if is_protected { @protected = (grant, arrival) }
   @reschedule(slot)
-  Header { ..@header_for(:grant, key, size), segment, grant }
+  Header { ..@header_for(:grant, key, size), segment, grant, is_protected }
 }
 
 fn Receiver.lapse_grants(edit self, now: MonotonicTime) {

@@ -35,6 +35,13 @@ pub fn Scheduler.has_choice(self, ledger: Ledger) -> Bool {
   @waiting.any(waiting => not @in_doubt.has(waiting.source)) or @trial(ledger) is not none
 }
 
+// Returns the oldest message whose sender isn't in doubt.
+pub fn Scheduler.oldest(self) -> Slot? {
+  @waiting
+    .filter(waiting => not @in_doubt.has(waiting.source))
+    .min_by(waiting => waiting.arrival)?.slot
+}
+
 pub fn Scheduler.choose(edit self, ledger: Ledger) -> Slot? {
   trusted = @waiting.filter(waiting => not @in_doubt.has(waiting.source))
   if (trusted.is_empty() or not @follows_a_trial) and @trial(ledger) is some(slot) {
@@ -45,7 +52,7 @@ pub fn Scheduler.choose(edit self, ledger: Ledger) -> Slot? {
   if trusted.is_empty() { return none }
   @follows_a_trial = false
   @turns += 1
-  if @turns % @oldest_every == 0 { return trusted.min_by(waiting => waiting.arrival)?.slot }
+  if @turns % @oldest_every == 0 { return @oldest() }
   trusted.min_by(waiting => (not waiting.is_urgent, waiting.remaining, waiting.arrival))?.slot
 }
 
