@@ -1,6 +1,7 @@
 // Times grants that lapse again and again while their sender has many unfinished messages, on built
 // code and the real clock.
 import incast { Header, Kind, Message, Receiver, Settings }
+import random
 
 const million = 1_000_000
 const settings = Settings { segment_size: 1 }
@@ -52,4 +53,45 @@ fn lapse_beside_a_million_broken_bursts() {
   if total / 99 >= 50us { panic("the trials were slow") }
 }
 
-fn main() { lapse_beside_a_million_broken_bursts() }
+// Messages start, are probed for and are marked, and each grant is ignored or gets any answer. So
+// the sender falls in and out of doubt, with any number of messages waiting or with none.
+fn Collector.take_a_drawn_step(edit self, edit rng: random.Rng, loss: F64) {
+  earlier = Header {
+    kind: :probe,
+    source: 1,
+    destination: 0,
+    message: u64(rng.below(million)),
+    message_size: 2,
+  }
+
+  match rng.below(12) {
+    0 => @hear_of([Kind.payload, :trimmed][rng.below(2)], u32(rng.between(1, 2)))
+    1 => _ = @hear(earlier)
+    2 => _ = @receiver.set_urgent(1, earlier.message, true)
+    3 | 4 => @now += settings.timeout
+    else => if @next_header() is some(sent) and sent.kind == :grant and not rng.chance(loss) {
+      @answer(sent, [Kind.payload, :trimmed, :declined][rng.below(3)])
+    }
+  }
+}
+
+// A step takes under a microsecond, and one that looked at each message would take thousands.
+fn lapse_in_any_way(seed: Int, loss: F64) {
+  var collector = Collector {
+    receiver: Receiver.new(0, Settings { ..settings, patience: million }),
+  }
+
+  var rng = random.new(seed)
+  for _ in 0..million { collector.hear_of(:payload, 2) }
+  while collector.receiver.lapsed_grants == 0 { collector.take_a_drawn_step(edit rng, loss) }
+
+  (steps, start) = (100_000, Clock.monotonic())
+  for _ in 0..steps { collector.take_a_drawn_step(edit rng, loss) }
+  if Clock.monotonic() - start >= steps * 10us { panic("lapses slowed the collector") }
+  if collector.receiver.lapsed_grants < 1000 { panic("too few grants lapsed") }
+}
+
+fn main() {
+  for seed, loss in [0.1, 0.3, 0.6] { lapse_in_any_way(seed, loss) }
+  lapse_beside_a_million_broken_bursts()
+}
