@@ -17,7 +17,7 @@ None.
 11. The pace never holds back a grant that the rules below allow, and a caller that sleeps until the deadline or the next packet sends none late.
 12. A receiver that has no pace never waits for credit. Choosing a grant is quick with a pace or without.
 13. A mark of urgency applies only to the message that it was put on. With nothing marked, no packet or time depends on marks, and they cost no speed.
-14. Marking and choosing a grant are quick, however many messages are waiting or urgent.
+14. Marking and choosing a grant are quick, however many messages are unfinished, waiting or urgent, and however often grants lapse. A sender's messages may be moved aside once.
 15. A sender that restarts as README.md shows has its new messages delivered, and is never told that one has arrived when it hasn't, however fast the one before it sent. This rests on the clock having moved forward.
 16. Small messages can't starve the oldest one, whatever their timing, and whether or not it's urgent. README.md says where this ends.
 
@@ -49,7 +49,7 @@ None.
 - A simulated network isn't at rest while a message waits for a paused host.
 - A receiver frees an unfinished message after `patience` timeouts of silence, or up to twice that. If its sender comes back, the message starts over.
 - For each sender, a receiver remembers the ids that ended after that sender's oldest unfinished message, whoever that's for, at about 30 bytes each. So cancel one that's stuck. This isn't saved, so after a restart it may deliver a message again if its receipt was lost.
-- A receiver keeps a small record for each address that it has heard from, and a larger one for as long as that sender is in doubt. It reserves room for a message as segments arrive, at most 32 times as far as they've reached, so a header that names a huge size costs little.
+- A receiver keeps a small record for each address that it has heard from, and a larger one from when that sender falls into doubt until it's trusted and has few messages left. It reserves room for a message as segments arrive, at most 32 times as far as they've reached, so a header that names a huge size costs little.
 - A host's granted packets and its opening bursts take turns on its link.
 - The switch keeps each queue's last place for granted packets, unless the queue has only one.
 - A grant is protected if it isn't a trial, and goes to the oldest message of the senders that aren't in doubt, whether as its share or not. But while the latest protected grant is outstanding, none to a younger message is protected. A payload is protected just if the grant that it answers was.

@@ -131,7 +131,7 @@ A pace adds about a tenth to those times. A simulation takes up to twice as long
 
 Marking every message adds from a tenth to a third to a grant's time.
 
-When a sender falls into doubt, its messages are moved aside, once. From then until it's trusted and has none waiting, its own grants take three to five times as long.
+When a sender falls into doubt, its messages are moved aside, once. They stay there however often that happens again, until it's trusted and has at most 64 unfinished, with none waiting. Meanwhile its own grants take three to five times as long.
 
 [bench/events.stet](bench/events.stet) runs 1,000 events, in each of which 1,000 readouts send a message of 200 bytes to 1 MB, for 18 GB in all. Build it with `stet build bench/events.stet -o tmp/events`. Making the messages accounts for 0.4 s of each run, and holding the largest event for about 26 MB.
 
@@ -190,7 +190,7 @@ The proofs say what's sent next. They don't say that a message arrives, or how l
 
 ## What's only tested
 - Once packets get through, every message that isn't canceled arrives in the end, and its sender gets a receipt. That takes the probes, the receipts and the deadlines for timeouts, whose timing isn't proved. It's [tested](tests/rules.tests) on a network that reorders, repeats, trims and loses packets, where each grant is also compared with [a plain receiver's](tests/model.tests). A message may never arrive while its receiver is paused, while its sender is in doubt and others keep the quarter full, if the timeout is shorter than a round trip, or if `patience` is so low that losses keep starting it over.
-- With a limit of two or more, each sender that never answers [costs a healthy one at most a timeout](tests/faulty_senders.tests). Grants stay quick with [a million senders in doubt](test/many_in_doubt.stet), or a million messages from one.
+- With a limit of two or more, each sender that never answers [costs a healthy one at most a timeout](tests/faulty_senders.tests). Grants stay quick with [a million senders in doubt](test/many_in_doubt.stet), or a million messages from one, [however often its grants lapse](test/lapses.stet).
 - A restarted sender's messages arrive, and get their receipts only then, [whatever the one before had left unfinished](tests/restarts.tests), and [on the real clock](test/restarts.stet) a millisecond after five million messages at full speed.
 - Marks and grants stay quick with [a million urgent messages](test/urgent_messages.stet).
 - Small messages [can't starve the oldest](test/oldest_message.stet), marked or not. It arrives within three times what a tenth of the link needs, on links of 10 to 100 Gb/s, with a limit of 12 to 100 and a queue of 1 to 8 payloads, among messages of 1 to 82 kB that are offered at up to twice the link's rate.

@@ -3,8 +3,8 @@
 //
 // On a lossy link, a sender with a million messages may fall into doubt at every loss, so that
 // mustn't move them all each time. Instead, a sender is watched from when it falls into doubt until
-// it's trusted and has no message waiting. Its messages then wait in a backlog of its own, and
-// while it's trusted, the scheduler has just the best and the oldest of their bids.
+// it's trusted and has few messages left, with none waiting. Its messages then wait in a backlog of
+// its own, and while it's trusted, the scheduler has just the best and the oldest of their bids.
 
 import sorted { SortedMap }
 import ./backlog { Backlog, add_key }
@@ -112,7 +112,17 @@ pub fn Dispatcher.set_trust(edit self, peer: Position, trust: Trust) {
   watch.take_back(peer, edit @scheduler, edit @line)
   watch.trust = trust
   watch.put_forward(peer, edit @scheduler, edit @line)
-  if watch.is_over() { @watches[peer] = none }
+}
+
+// Stops watching a sender, if it's trusted and has no message waiting.
+pub fn Dispatcher.unwatch_if_idle(edit self, peer: Position) {
+  proved require @is_watched(peer)
+  claim never panics
+  claim has_same_offers(old self, self) and has_same_trust(old self, self)
+  claim has_same_turn(old @scheduler, @scheduler)
+
+  watch = @watches[peer] else panic("the sender is watched")
+  if watch.trust == :trusted and watch.backlog.is_empty() { @watches[peer] = none }
 }
 
 // Whether any message of a trusted sender wants a grant.
@@ -211,7 +221,6 @@ fn Dispatcher.revise_backlog(edit self, peer: Position, slot: Slot, bid: Bid?) {
   watch.backlog.remove(slot)
   if bid is some(offered) { watch.backlog.add(offered) }
   watch.put_forward(peer, edit @scheduler, edit @line)
-  if watch.is_over() { @watches[peer] = none }
   @offers = proof_only(
     if offer is some(made) { @offers.with_entry(slot, made) } else { @offers.without(slot) }
   )
@@ -232,8 +241,6 @@ fn take_offers(edit scheduler: Scheduler, slots: [Slot]) -> Backlog {
 
   backlog
 }
-
-fn Watch.is_over(self) -> Bool { @trust == :trusted and @backlog.is_empty() }
 
 // Enters a sender for whichever grants it may have.
 fn Watch.put_forward(self, peer: Position, edit scheduler: Scheduler, edit line: Line) {

@@ -24,6 +24,8 @@ test "it agrees with a search of a plain list" (seed: u32) {
       dispatcher.set_trust(peer, trusts[peer])
     }
 
+    if dispatcher.is_watched(peer) and rng.chance(0.5) { dispatcher.unwatch_if_idle(peer) }
+
     in_line = plain.filter_map(offer => {
       :in_line(place) = trusts[offer.peer] else return none
       some((place, offer.bid.arrival, offer.bid.slot))

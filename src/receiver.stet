@@ -16,6 +16,9 @@ import ./scheduler { Bid }
 import ./settings { Rate, Settings }
 import ./wire { Address, BadPacket, Header, Kind, MessageId, header_size, no_grant }
 
+// Looking through this many of a sender's messages costs about as much as a grant that lapses.
+const few_messages = 64
+
 pub data Message { source: Address, id: MessageId, payload: List<u8> }
 
 // A dead sender's message may well be the closest to finishing, and would then take every grant. So
@@ -242,7 +245,7 @@ fn Receiver.take_in_whole(edit self, header: Header, peer: Position, bytes: [u8]
   claim takes_note(old self, self, header, result is not none)
 
   key = key_of(header)
-  _ = settle(edit @ledger, edit @dispatcher, header, peer)
+  _ = settle(edit @ledger, edit @dispatcher, @roster, header, peer)
   if @turn_away_if_ended(header, peer) { return none }
   @roster.record(peer, key, :delivered, header.first_active)
   @deliver(header, bytes)
@@ -268,7 +271,7 @@ fn Receiver.take_in(
   key = key_of(header)
 
   // A grant is settled even if its message has ended, as it may have if a segment came twice.
-  is_answer = settle(edit @ledger, edit @dispatcher, header, peer)
+  is_answer = settle(edit @ledger, edit @dispatcher, @roster, header, peer)
   prove every other: Slot {
     if (old self).in_slot(other) is some(held) and known != other {
       held.key != key and held.is_covered_by(@ledger)
@@ -535,6 +538,7 @@ fn Receiver.queue_receipt(edit self, heard: Header) {
 inline fn settle(
   edit ledger: Ledger,
   edit dispatcher: Dispatcher,
+  roster: Roster,
   header: Header,
   peer: Position,
 ) -> Bool {
@@ -554,8 +558,18 @@ inline fn settle(
     and has_same_turn(old dispatcher.scheduler, dispatcher.scheduler)
 
   is_answer = header.kind != :probe and ledger.settle(header.grant, key_of(header), header.segment)
-  if is_answer and dispatcher.is_watched(peer) { dispatcher.set_trust(peer, :trusted) }
+  if is_answer and dispatcher.is_watched(peer) {
+    dispatcher.set_trust(peer, :trusted)
+    if is_quick_to_watch(roster, header.source) { dispatcher.unwatch_if_idle(peer) }
+  }
+
   is_answer
+}
+
+// A watch begins by looking at each of its sender's unfinished messages. So one that has many stays
+// watched, in case it falls into doubt again.
+fn is_quick_to_watch(roster: Roster, source: Address) -> Bool {
+  roster.count_from(source) <= few_messages
 }
 
 inline fn admit(edit slots: List<Incoming?>, edit roster: Roster, take incoming: Incoming) -> Slot {
@@ -602,6 +616,10 @@ fn release(
   incoming = slots[slot].take() else panic("only an occupied slot is released")
   dispatcher.withdraw(incoming.peer, slot)
   roster.release(incoming.peer, incoming.key, slot)
+  if dispatcher.is_watched(incoming.peer) and is_quick_to_watch(roster, incoming.key.source) {
+    dispatcher.unwatch_if_idle(incoming.peer)
+  }
+
   incoming
 }
 

@@ -92,6 +92,14 @@ pub fn Roster.find_slot(self, position: Position, key: MessageKey) -> Slot? {
   (try peer.other_slots).get(key.id)
 }
 
+// Returns how many unfinished messages one sender has.
+pub fn Roster.count_from(self, source: Address) -> Int {
+  claim never panics
+
+  peer = @peers.at(@peers.find(source) else return 0)
+  Int(peer.slot is not none) + (peer.other_slots?.size else 0)
+}
+
 // Returns the slots of all of one sender's unfinished messages.
 pub fn Roster.slots_of(self, source: Address) -> List<Slot> {
   claim never panics

@@ -10,4 +10,5 @@ test "a sender's slots are those of its own unfinished messages" {
 
   expect roster.slots_of(0).sorted() == [2, 4]
   expect roster.slots_of(1).sorted() == [1, 5]
+  expect [u32(0), 1, 2].map(source => roster.count_from(source)) == [2, 2, 0]
 }
