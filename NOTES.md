@@ -1,7 +1,7 @@
 # Notes
 
 ## Open questions
-None.
+- **Should probes back off in a long backlog?** Simulating 400,000 messages at once at 5% loss was asked to take at most three times as long as in batches of 10,000, with no packet or time changed. It takes about five times as long. Each waiting message is probed for every one to two timeouts, so the backlog has 12.7 million packets where the batches have 3.5 million. Sending fewer would change packets and times, so today they stay.
 
 ## Rules that must always hold
 1. Beyond its opening burst, a sender transmits only the bytes that were granted.

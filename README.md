@@ -146,7 +146,7 @@ In the simulation, a thousand messages of 100 kB finish within 1% of the time th
 - **A restart relies on the clock having moved forward.** `Sender.starting_at` numbers messages from the nanoseconds since 1970, and no sender can send one every nanosecond. So the clock has to be ahead of the last sender's start by a microsecond for each thousand messages that it sent, or part of a thousand, which it is unless it was stopped or set back. Otherwise a new message may be ignored, be mixed with an old one, or get a receipt without being delivered. If you can't trust the clock, save a number that's above every id you use, and pass it to `Sender.new`.
 - **Faulty senders.** Each newly faulty sender can still cost the others one timeout, and one that answers some grants and not others can cost more. Beside a faulty sender, a `grant_limit` of one leaves the others only one segment for each timeout.
 - **A healthy sender in doubt waits its turn.** Behind forty faulty senders, one lost answer costs it up to 80 ms with the defaults. No trial is sent while the senders in doubt hold a quarter of the limit, and several that answer some grants slowly and ignore others can keep it so.
-- **Probes don't back off.** With the defaults, those of 23,000 waiting messages fill a 1 Gb/s link, and those of 2.3 million a 100 Gb/s one. The remedy is a longer `timeout`: at 1 Gb/s, 25,000 messages of 20 kB from 1,000 senders take 16.4 s with the default, and 4.2 s with 100 ms.
+- **Probes don't back off.** With the defaults, those of 23,000 waiting messages fill a 1 Gb/s link, and those of 2.3 million a 100 Gb/s one. The remedy is a longer `timeout`: at 1 Gb/s, 25,000 messages of 20 kB from 1,000 senders take 16.4 s with the default, and 4.2 s with 100 ms. Probes also take time to simulate. At 5% loss, one sender's backlog of 400,000 messages has 3.6 times as many packets as when it's sent 10,000 at a time, and takes about five times as long.
 - **A grant lapses after the timeout.** A packet that vanishes without being trimmed ties up a grant for that long, so shorten `timeout` on lossy links. A late answer comes on top of the limit. With the defaults, a live sender is that late if over 630 receivers grant to it at once. It then falls into doubt and sends some segments twice, so 2 MB to each of 1,000 takes 263 ms, where its link needs 161.
 - **The limit counts packets,** so raise `grant_limit` if messages are much smaller than a segment, and set a pace if some are large.
 - **Opening bursts aren't paced,** so small messages reach even a paused receiver.

@@ -90,6 +90,8 @@ pub type Network {
   link_delay: Int,
   timeout: Int,
   agenda: Agenda<Action> = Agenda.new(),
+  // The latest probes to pass the switch.
+  recent_probes: List<Header> = [],
   cut_off_count: Int = 0,
   fates: List<Int> = List.filled(Fate.all.size, 0),
 }
@@ -239,6 +241,7 @@ fn Network.move_clock(edit self, time: Picoseconds, order: Int) {
 
 inline fn Network.reach_switch(edit self, id: PacketId) {
   (source, port) = (@packets[id].header.source, @packets[id].header.destination)
+  if @packets[id].header.kind == :probe { @prefetch_for_probe(@packets[id].header) }
   var fate = Fate.queued, owner = source
   if @is_busy(@hosts[port].downlink) {
     (fate, owner) = @enqueue(id)
@@ -251,6 +254,15 @@ inline fn Network.reach_switch(edit self, id: PacketId) {
   @fates[Int(fate)] += 1
   @wake_if_due(source)
   if fate == :returned { @feed_downlink(owner) }
+}
+
+// A long backlog's probes come in no order, so each would keep its receiver waiting for memory.
+// Looking up several at a time lets those waits overlap.
+fn Network.prefetch_for_probe(edit self, header: Header) {
+  @recent_probes.push(header)
+  if @recent_probes.size < 32 { return }
+  for probe in @recent_probes { @receivers[probe.destination].prefetch(probe) }
+  @recent_probes.clear()
 }
 
 // Returns the fate and the source of a packet, or else of the payload that it displaced. The switch

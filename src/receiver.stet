@@ -230,6 +230,12 @@ internal fn Receiver.receive_simulated(
   completed
 }
 
+// Starts to bring a packet's message into the processor's cache.
+internal inline fn Receiver.prefetch(self, header: Header) {
+  peer = @roster.find_peer(header.source) else return
+  @slots.prefetch(@roster.find_slot(peer, key_of(header)) else return)
+}
+
 fn key_of(header: Header) -> MessageKey { MessageKey { source: header.source, id: header.message } }
 
 // A new message that's all in one packet needs no slot.
@@ -288,12 +294,15 @@ fn Receiver.take_in(
 
   edit incoming = occupant(edit @slots, slot)
   prove incoming.is_covered_by(old @ledger) and incoming.key == key
+
+  // Most of a long backlog's packets are such probes, so it pays not to look their bids up.
+  keeps_its_bid = header.kind == :probe and known is not none and incoming.is_waiting()
   incoming.hear(header, is_answer, bytes, @settings)
   prove header.kind == :declined or incoming.is_covered_by(@ledger)
 
   is_complete = header.kind == :payload and incoming.assembly.missing_bytes == 0
   if not is_complete and header.kind != :declined {
-    reschedule(edit @dispatcher, slot, incoming)
+    if not keeps_its_bid { reschedule(edit @dispatcher, slot, incoming) }
     proof only_its_slot_changes(old self, self, key, slot)
     return none
   }
@@ -453,6 +462,7 @@ inline fn Incoming.hear(
   proved require not header.kind.is_for_sender
   claim never panics
   claim @assembly.size == old @assembly.size and @assembly.settings == settings
+  claim header.kind == :payload or @assembly.missing_bytes == old @assembly.missing_bytes
   claim @is_heard_since_sweep and @standing == standing_after(old @standing, header.kind)
   claim every segment: u32 {
     may_become(
@@ -497,6 +507,8 @@ inline fn Incoming.hear(
     :grant | :receipt | :returned => panic("a sender's packet is refused before this")
   }
 }
+
+fn Incoming.is_waiting(self) -> Bool { @assembly.wants_grant() and @standing != :silent }
 
 fn occupant(slots: [Incoming?], slot: Slot) -> edit Incoming {
   slots[slot] else panic("nothing refers to a released slot")
@@ -632,7 +644,7 @@ fn reschedule(edit dispatcher: Dispatcher, slot: Slot, incoming: Incoming) {
   claim never panics except [narrow]
   claim has_offered(old dispatcher, dispatcher, slot, offer_for(slot, incoming))
 
-  if incoming.assembly.wants_grant() and incoming.standing != :silent {
+  if incoming.is_waiting() {
     Incoming { peer, arrival, is_urgent, .. } = incoming
     remaining = incoming.assembly.missing_bytes
     dispatcher.offer(peer, Bid { slot, remaining, arrival, is_urgent })

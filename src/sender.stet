@@ -385,8 +385,7 @@ fn Sender.ends_burst(self, header: Header) -> Bool {
 // together, and a full switch could drop the same ones every time.
 fn Sender.set_probe_timer(edit self, sent: Header, now: MonotonicTime) {
   delay = @settings.timeout + @jitter.below(@settings.timeout.micros()) * 1us
-  timer = ProbeTimer { due: now + delay, destination: sent.destination, message: sent.message }
-  @probes.add(timer)
+  @probes.add(ProbeTimer { due: now + delay, message: sent.message })
 }
 
 internal inline fn Sender.queue_probes(edit self, now: MonotonicTime) {
@@ -397,13 +396,19 @@ internal inline fn Sender.queue_probes(edit self, now: MonotonicTime) {
     every segment: u32 { @permits(id, segment) == (old self).permits(id, segment) }
   }
 
-  while @probes.pop_due(now) is some(ProbeTimer { destination, message, .. }) {
+  var due = List<MessageId>()
+  while @probes.pop_due(now) is some(timer) { due.push(timer.message) }
+
+  // In a loop of their own, these lookups wait for memory together.
+  for message in due {
     invariant if (old self).is_sound() { @is_sound() }
     invariant every queued: Queued { @holds(queued) or not (old self).holds(queued) }
     invariant every id: MessageId {
       every segment: u32 { @permits(id, segment) == (old self).permits(id, segment) }
     }
 
+    // The probe for a message that has ended only uses up its turn, and is never sent.
+    destination = @outgoing(message)?.destination else @address
     @unsolicited.push(Queued { kind: :probe, destination, message })
   }
 }
