@@ -671,16 +671,15 @@ inline fn Receiver.next_trial(self) -> Slot? {
 // All the oldest's grants are protected, and not just its share, since one that's urgent or nearly
 // finished may want nothing by the time that its turn comes. While it waits for its last segments,
 // the next oldest gets no protection, or that one's payloads could keep them out.
-inline fn Receiver.should_protect(self, slot: Slot) -> Bool {
-  proved require @in_slot(slot) is some(held) and held.can_use_a_grant()
-  claim never panics
-  claim @in_slot(slot) is some(chosen) and result == @is_due_protection(chosen)
-
-  Incoming { peer, arrival, .. } = occupant(@slots, slot)
-  not @dispatcher.has_older(arrival)
-    and (arrival <= @latest_protected.arrival
-      or not @ledger.is_outstanding(@latest_protected.grant))
-    and @ledger.trust(peer) == :trusted
+inline fn should_protect(
+  chosen: Incoming,
+  latest: Protected,
+  ledger: Ledger,
+  dispatcher: Dispatcher,
+) -> Bool {
+  not dispatcher.has_older(chosen.arrival)
+    and (chosen.arrival <= latest.arrival or not ledger.is_outstanding(latest.grant))
+    and ledger.trust(chosen.peer) == :trusted
 }
 
 inline fn Receiver.next_grant(edit self, now: MonotonicTime) -> Header? {
@@ -701,11 +700,12 @@ inline fn Receiver.next_grant(edit self, now: MonotonicTime) -> Header? {
   if not @ledger.has_room() or not @pacer.allows_grant() { return none }
   proof next_turn(@ledger.ordinary_grants(), @settings.oldest_every)
   slot = @next_trial() else try @dispatcher.choose()
-  is_protected = @should_protect(slot)
   edit incoming = occupant(edit @slots, slot)
 
   // Whose turn it is depends only on how things stood before this grant.
   prove (old self).is_next_trial(incoming) or (old self).is_next_ordinary(incoming)
+  is_protected = should_protect(incoming, @latest_protected, @ledger, @dispatcher)
+  prove is_protected == (old self).is_due_protection(incoming)
   segment = incoming.assembly.grant_next()
   if incoming.standing == :on_trial { incoming.standing = :silent }
   (key, size) = (incoming.key, incoming.assembly.size)
