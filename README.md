@@ -2,7 +2,7 @@
 
 A transport for a thousand senders that answer one receiver at the same instant. Each sends a short opening burst, and then only the packets that the receiver grants. The receiver favors the message that's closest to finishing, and gives one grant in ten to the oldest. A full switch trims a packet to its header and sends that ahead, so the payload is requested again without a timeout. The oldest message's payloads are *protected*: the switch trims another in their place, so small messages can't starve a large one.
 
-A sender that lets a grant lapse is *in doubt* until it answers one in time. Until then it gets only *trials*, one grant at a time, so a broken sender can't tie up the receiver. [NOTES.md](NOTES.md) has the exact rules.
+A sender that lets a grant lapse is *in doubt* until it answers one in time. Until then it gets only *trials*, one grant at a time, so a broken sender can slow the others but can't shut them out. [NOTES.md](NOTES.md) has the exact rules.
 
 The package has the two ends, a simulated switch and a simulated network. It uses no sockets and no clock: you carry its packets and tell it the time.
 
@@ -144,7 +144,12 @@ In the simulation, a thousand messages of 100 kB finish within 1% of the time th
 
 ## Limits
 - **A restart relies on the clock having moved forward.** `Sender.starting_at` numbers messages from the nanoseconds since 1970, and no sender can send one every nanosecond. So the clock has to be ahead of the last sender's start by a microsecond for each thousand messages that it sent, or part of a thousand, which it is unless it was stopped or set back. Otherwise a new message may be ignored, be mixed with an old one, or get a receipt without being delivered. If you can't trust the clock, save a number that's above every id you use, and pass it to `Sender.new`.
-- **Faulty senders.** Each newly faulty sender can still cost the others one timeout, and one that answers some grants and not others can cost more. Beside a faulty sender, a `grant_limit` of one leaves the others only one segment for each timeout.
+- **Senders that never answer** keep costing the others for as long as they get trials. Each trial ties up a place in the limit for a timeout, and costs credit. Say that they hold *k* places, which is one each, up to a quarter of the limit or one if that's more. With a limit of two or more, a healthy message that loses no packet takes at most the sum of:
+  - its time alone, with a limit that's lower by *k*
+  - for each faulty sender, one timeout and the time that the pace takes to earn two segments
+  - for each trial, the time that the pace takes to earn one segment. There are at most *k* trials for each timeout, or part of one, that the message lasts. There's also at most one for each of its segments, since trials can be every other grant.
+
+  That matters if the limit is what holds grants back, or if the pace earns only a few segments in a timeout. Beside one faulty sender, 10 MB takes 0.88 s in place of 0.80 at 100 Mb/s. It takes twice as long at 10 Mb/s, or unpaced with a limit of two. A limit of one leaves the others only one segment for each timeout. A sender that answers some grants and not others can cost more than all this.
 - **A healthy sender in doubt waits its turn.** Behind forty faulty senders, one lost answer costs it up to 80 ms with the defaults. No trial is sent while the senders in doubt hold a quarter of the limit, and several that answer some grants slowly and ignore others can keep it so.
 - **Probes don't back off.** With the defaults, those of 23,000 waiting messages fill a 1 Gb/s link, and those of 2.3 million a 100 Gb/s one. The remedy is a longer `timeout`: at 1 Gb/s, 25,000 messages of 20 kB from 1,000 senders take 16.4 s with the default, and 4.2 s with 100 ms. Probes also take time to simulate. At 5% loss, one sender's backlog of 400,000 messages has 3.6 times as many packets as when it's sent 10,000 at a time, and takes about five times as long.
 - **A grant lapses after the timeout.** A packet that vanishes without being trimmed ties up a grant for that long, so shorten `timeout` on lossy links. A late answer comes on top of the limit. With the defaults, a live sender is that late if over 630 receivers grant to it at once. It then falls into doubt and sends some segments twice, so 2 MB to each of 1,000 takes 263 ms, where its link needs 161.
@@ -190,7 +195,7 @@ The proofs say what's sent next. They don't say that a message arrives, or how l
 
 ## What's only tested
 - Once packets get through, every message that isn't canceled arrives in the end, and its sender gets a receipt. That takes the probes, the receipts and the deadlines for timeouts, whose timing isn't proved. It's [tested](tests/rules.tests) on a network that reorders, repeats, trims and loses packets, where each grant is also compared with [a plain receiver's](tests/model.tests). A message may never arrive while its receiver is paused, while its sender is in doubt and others keep the quarter full, if the timeout is shorter than a round trip, or if `patience` is so low that losses keep starting it over.
-- With a limit of two or more, each sender that never answers [costs a healthy one at most a timeout](tests/faulty_senders.tests). Grants stay quick with [a million senders in doubt](test/many_in_doubt.stet), or a million messages from one, [however often its grants lapse](test/lapses.stet).
+- Senders that never answer cost a healthy one [no more than Limits says](tests/timing.tests). Grants stay quick with [a million senders in doubt](test/many_in_doubt.stet), or a million messages from one, [however often its grants lapse](test/lapses.stet).
 - A restarted sender's messages arrive, and get their receipts only then, [whatever the one before had left unfinished](tests/restarts.tests), and [on the real clock](test/restarts.stet) a millisecond after five million messages at full speed.
 - Marks and grants stay quick with [a million urgent messages](test/urgent_messages.stet).
 - Small messages [can't starve the oldest](test/oldest_message.stet), marked or not. It arrives within three times what a tenth of the link needs, on links of 10 to 100 Gb/s, with a limit of 12 to 100 and a queue of 1 to 8 payloads, among messages of 1 to 82 kB that are offered at up to twice the link's rate.

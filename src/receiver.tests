@@ -134,7 +134,7 @@ test "a probe recovers a burst that vanished" {
   expect targets(receiver.drain()) == [(1, 0), (1, 1)]
 }
 
-test "a message that stops being answered holds the others up for just one timeout" {
+test "a message that stops being answered shuts the others out for just one timeout" {
   var receiver = Receiver.new(0, tiny)
   receiver.hear(opening(1, 5))
   receiver.hear(opening(2, 50))

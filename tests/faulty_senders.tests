@@ -1,4 +1,5 @@
-// Times a healthy sender's message beside those of senders that never answer a grant.
+// Times a healthy sender's message beside those of senders that never answer a grant. There's no
+// pace here, and timing.tests has what trials cost with one.
 
 import incast { Header, Receiver, Settings }
 import random
@@ -89,13 +90,15 @@ fn Scene.answer_grants(edit self, now: Duration) {
   }
 }
 
-test "a dead sender's hundred messages cost a healthy one a single timeout" {
+test "a dead sender's hundred messages shut a healthy one out for a single timeout" {
   var scene = Scene.new(defaults, 0)
   scene.add_faulty(2, :dead, 100)
   expect scene.delivers(1us, 5.1ms)
 }
 
-test "a sender whose payloads vanish costs a healthy one a timeout, and later nothing" (seed: u32) {
+test "a sender whose payloads vanish shuts a healthy one out for only its first timeout" (
+  seed: u32,
+) {
   var scene = Scene.new(defaults, seed)
   scene.add_faulty(2, :probing, 30)
   (start, end) = each((1us, 5.1ms), (100ms, 100.1ms))
@@ -113,7 +116,9 @@ test "beside forty senders in doubt, a healthy one is quick, or gets its trial i
   expect scene.delivers(300ms, if loses_an_answer { 380ms } else { 300.1ms })
 }
 
-test "no faulty sender costs a healthy one more than a timeout, whatever it has sent" (seed: u32) {
+test "after a timeout for each faulty sender, a healthy one is left at least one grant at a time" (
+  seed: u32,
+) {
   var rng = random.new(seed)
   settings = Settings {
     ..defaults,
