@@ -150,6 +150,7 @@ In the simulation, a thousand messages of 100 kB finish within 1% of the time th
   - for each trial, the time that the pace takes to earn one segment. There are at most *k* trials for each timeout, or part of one, that the message lasts. There's also at most one for each of its segments, since trials can be every other grant.
 
   That matters if the limit is what holds grants back, or if the pace earns only a few segments in a timeout. Beside one faulty sender, 10 MB takes 0.88 s in place of 0.80 at 100 Mb/s. It takes twice as long at 10 Mb/s, or unpaced with a limit of two. A limit of one leaves the others only one segment for each timeout. A sender that answers some grants and not others can cost more than all this.
+- **A slow sender holds up the others** while its message is the closest to finishing. Its grants fill the limit, and if it answers each in time, none lapses and nothing warns you. With the defaults, 10 MB from a 1 Gb/s link makes a fast sender's 20 MB take 81 ms in place of 0.8, on a receiver's link of unlimited rate. With a limit of 1,000 and a pace of 100 Gb/s, that's 6.6 ms in place of 1.6. But a higher limit only helps much if it's more than the segments that the slow message has left, or more than its sender can answer in a timeout, which is 75 at 1 Gb/s. Its grants then lapse, and the others go ahead while it's in doubt. At 16 Gb/s it answers all 1,000 in time, so its 100 MB still makes 200 MB take 60 ms in place of 16.
 - **A healthy sender in doubt waits its turn.** Behind forty faulty senders, one lost answer costs it up to 80 ms with the defaults. No trial is sent while the senders in doubt hold a quarter of the limit, and several that answer some grants slowly and ignore others can keep it so.
 - **Probes don't back off.** With the defaults, those of 23,000 waiting messages fill a 1 Gb/s link, and those of 2.3 million a 100 Gb/s one. The remedy is a longer `timeout`: at 1 Gb/s, 25,000 messages of 20 kB from 1,000 senders take 16.4 s with the default, and 4.2 s with 100 ms. Probes also take time to simulate. At 5% loss, one sender's backlog of 400,000 messages has 3.6 times as many packets as when it's sent 10,000 at a time, and takes about five times as long.
 - **A grant lapses after the timeout.** A packet that vanishes without being trimmed ties up a grant for that long, so shorten `timeout` on lossy links. A late answer comes on top of the limit. With the defaults, a live sender is that late if over 630 receivers grant to it at once. It then falls into doubt and sends some segments twice, so 2 MB to each of 1,000 takes 263 ms, where its link needs 161.
