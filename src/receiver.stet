@@ -705,7 +705,7 @@ inline fn Receiver.next_grant(edit self, now: MonotonicTime) -> Header? {
   // Whose turn it is depends only on how things stood before this grant.
   prove (old self).is_next_trial(incoming) or (old self).is_next_ordinary(incoming)
   is_protected = should_protect(incoming, @latest_protected, @ledger, @dispatcher)
-  prove is_protected == (old self).is_due_protection(incoming)
+  proof offers_decide_protection(old self, incoming, @dispatcher)
   segment = incoming.assembly.grant_next()
   if incoming.standing == :on_trial { incoming.standing = :silent }
   (key, size) = (incoming.key, incoming.assembly.size)

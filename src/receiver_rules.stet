@@ -238,6 +238,7 @@ spec fn Receiver.is_next_ordinary(self, chosen: Incoming) -> Bool {
 // An ordinary grant is protected if its message is the oldest that can have one, unless the latest
 // protected grant went to an older message and is still outstanding.
 spec fn Receiver.is_due_protection(self, chosen: Incoming) -> Bool {
+  opaque
   @can_have_ordinary(chosen)
     and not (@latest_protected.arrival < chosen.arrival
       and @ledger.open(@latest_protected.grant) is not none)
@@ -456,6 +457,14 @@ spec fn offer_for(slot: Slot, held: Incoming?) -> Offer? {
 proof fn next_turn(issued: Int, oldest_every: Int) {
   require issued >= 0, oldest_every >= 1
   claim (issued % oldest_every + 1) % oldest_every == (issued + 1) % oldest_every
+}
+
+proof fn offers_decide_protection(receiver: Receiver, chosen: Incoming, dispatcher: Dispatcher) {
+  require chosen.can_use_a_grant(), has_same_offers(receiver.dispatcher, dispatcher)
+  require every peer: Position { dispatcher.trust(peer) == receiver.dispatcher.trust(peer) }
+
+  claim should_protect(chosen, receiver.latest_protected, receiver.ledger, dispatcher)
+    == receiver.is_due_protection(chosen)
 }
 
 proof fn only_its_slot_changes(before: Receiver, after: Receiver, key: MessageKey, slot: Slot) {
