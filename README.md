@@ -83,7 +83,7 @@ A thousand hosts each send one message to a simulated collector, and the last ar
 | 100 kB | 8.06 ms | 8.06 ms |
 | 100 kB, in segments of 1,400 bytes | 25.4 ms | 8.25 ms |
 | 100 kB, over links of 5 µs | 23.0 ms | 8.07 ms |
-| 100 kB, with 1% loss on each link | 237 ms | 19.7 ms |
+| 100 kB, with 1% loss on each link | 240 ms | 19.0 ms |
 
 ## Urgent messages
 If you're waiting for a message, such as an event's last fragment, mark it with `receiver.set_urgent(source, id, true)`, and pass `false` to take the mark off. Urgent messages get their grants before the others, the closest to finishing first. The oldest message still gets its one grant in ten, and marks make no difference to trials.
@@ -156,12 +156,12 @@ In the simulation, a thousand messages of 100 kB finish within 1% of the time th
 - **A grant lapses after the timeout.** A packet that vanishes without being trimmed ties up a grant for that long, so shorten `timeout` on lossy links. A late answer comes on top of the limit. With the defaults, a live sender is that late if over 630 receivers grant to it at once. It then falls into doubt and sends some segments twice, so 2 MB to each of 1,000 takes 263 ms, where its link needs 161.
 - **The limit counts packets,** so raise `grant_limit` if messages are much smaller than a segment, and set a pace if some are large.
 - **Opening bursts aren't paced,** so small messages reach even a paused receiver.
-- **A pace works in whole microseconds,** and a microsecond's worth of tiny packets can overflow a short queue. At 100 Gb/s, a thousand messages of 100 kB have 4,085 payloads trimmed with segments of 1,400 bytes, and 25,563 with segments of 100.
+- **A pace works in whole microseconds,** and a microsecond's worth of tiny packets can overflow a short queue. At 100 Gb/s, a thousand messages of 100 kB have 4,083 payloads trimmed with segments of 1,400 bytes, and 24,593 with segments of 100.
 - **A simulated network never comes to rest while a message waits for a paused host,** since its probes go on. Give `next_delivery` an `until` then.
 - **The oldest message needs the switch's help.** Behind a switch that treats all payloads alike, it still gets its share of the grants, but small messages can starve it by taking each place in the queue as it comes free. A protected packet has the top bit of its first byte set, and every host and switch has to know that bit.
-- **Protection can't make room on a link that headers fill,** since they go ahead of payloads. That takes an unpaced limit in the thousands, or a flood of tiny messages: among those of 30 bytes at twice the link's rate, the oldest got 1.5% of the link. Its share is also only of the grants that are sent, so a low limit or pace slows it too.
+- **Protection can't make room on a link that headers fill,** since they go ahead of payloads. A very high limit with no pace does that, since most answers are then trimmed: at 10,000, with segments of 1,400 bytes, the oldest gets 8% of the link. So does a flood of tiny messages: among those of 30 bytes at twice the link's rate, it gets 1.5%. Its share is also only of the grants that are sent, so a low limit or pace slows it too.
 - **Only the oldest is protected,** and an urgent message isn't until it's the oldest. With a high limit and no pace, the oldest's share can fill the link by itself. Among a thousand large messages, an urgent 1 MB takes 0.2 ms with a limit of 100, but 51 ms with an unpaced limit of 1,000. So set a pace with a high limit.
-- **A trimmed header that finds no room is returned,** and its sender sends it again. If the way back is full too, it's dropped, and the loss takes a timeout to find.
+- **A trimmed header that finds no room is returned,** and its sender sends it again. If the way back is full too, it's dropped, and the loss takes a timeout to find. If you drive a `Switch` yourself, `returned_to` says which port has such a header to send, since a protected payload can displace any sender's.
 
 ## What's proved
 These rules are proved of a `Sender`, a `Receiver` and a `Switch`, each by itself, for any settings and any order of calls and packets. The terms that the claims use are in [receiver_rules.stet](src/receiver_rules.stet), [sender_rules.stet](src/sender_rules.stet) and [pacer.stet](src/pacer.stet).

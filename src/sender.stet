@@ -90,12 +90,19 @@ pub fn Sender.starting_at(
 }
 
 // A sender that has averaged at most one message a nanosecond has used none of its successor's ids.
-pub proof fn restart_repeats_no_id(address: Address, start: Moment, restart: Moment, sent: Int) {
+pub proof fn restart_repeats_no_id(
+  address: Address,
+  start: Moment,
+  restart: Moment,
+  sent: Int,
+  before: Settings,
+  after: Settings,
+) {
   require Moment.epoch() <= start <= restart <= latest_start
   require sent <= 1000 * (restart - start).micros()
 
-  claim Sender.starting_at(address, start).next_id + sent
-    <= Sender.starting_at(address, restart).next_id
+  claim Sender.starting_at(address, start, before).next_id + sent
+    <= Sender.starting_at(address, restart, after).next_id
 }
 
 // Queues a message, and keeps it until its receipt arrives or it's canceled.
