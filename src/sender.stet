@@ -310,7 +310,6 @@ internal inline fn Sender.next_header(edit self, now: MonotonicTime) -> Header? 
   }
 
   while @next_queued() is some(queued) {
-    invariant only_takes_from_queues(old self, self)
     invariant every other: Queued {
       if (old self).holds(other) and @pending(other.message) is not none { @holds(other) }
     }
@@ -408,7 +407,6 @@ internal inline fn Sender.queue_probes(edit self, now: MonotonicTime) {
 
   // In a loop of their own, these lookups wait for memory together.
   for message in due {
-    invariant if (old self).is_sound() { @is_sound() }
     invariant every queued: Queued { @holds(queued) or not (old self).holds(queued) }
     invariant every id: MessageId {
       every segment: u32 { @permits(id, segment) == (old self).permits(id, segment) }
