@@ -36,6 +36,27 @@ test "a thousand bursts at once keep the collector's link full, and need no time
   expect network.receiver(0).lapsed_grants == 0
 }
 
+test "a displaced payload counts as trimmed, and no longer as queued" {
+  var network = Network.new(11, Settings { grant_limit: 100 })
+  var arrived = List<(Address, Duration)>()
+  for source in 1..=10 {
+    _ = network.send(
+      u32(source),
+      0,
+      List.filled(if source == 1 { 1_000_000 } else { 100_000 }, u8(0)),
+    )
+  }
+
+  while network.next_delivery() is some(delivery) {
+    arrived.push((delivery.message.source, delivery.time))
+  }
+
+  expect arrived.size == 10 and arrived[0] == (1, 100us) and arrived[9] == (4, 160us)
+  expect network.count(:queued) == 2020 and network.count(:trimmed) == 1570
+  expect network.count(:returned) == 0 and network.count(:dropped) == 0
+  expect network.trimmed_payloads() == 1570
+}
+
 test "a lone sender fills the link, and nothing is trimmed" {
   var network = Network.new(2, small_packets, slow_links)
   expect 800us < network.collect(1000 * 959) < 810us

@@ -32,6 +32,11 @@ fn targets(grants: [Header]) -> List<(Int, Int)> {
   grants.map(grant => (Int(grant.destination), Int(grant.segment)))
 }
 
+// Returns each header's kind, its message and whether it's protected.
+fn subjects(sent: [Header]) -> List<(Kind, MessageId, Bool)> {
+  sent.map(header => (header.kind, header.message, header.is_protected))
+}
+
 test "the message that's closest to finishing is granted first, up to the limit" {
   var receiver = Receiver.new(0, tiny)
   receiver.hear(opening(1, 9))
@@ -305,4 +310,52 @@ test "a trial waits for as long as other senders in doubt keep the quarter full"
   }
 
   expect targets(receiver.drain(22ms)) == [(1, 1)]
+}
+
+const one_byte_segments = Settings { segment_size: 1 }
+
+test "a doubt begins and ends alike, whether its sender has few unfinished messages or many" {
+  unfinished = each(63..=66)
+  var receiver = Receiver.new(0, Settings { ..one_byte_segments, grant_limit: 1 })
+  for id in 0..unfinished { receiver.hear(Header { ..opening(1, 2), message: u64(id) }) }
+
+  for round, start in [0ms, 5ms] {
+    (x, y) = (u64(unfinished + 2 * round), u64(unfinished + 2 * round + 1))
+    for message in [x, y] {
+      receiver.hear(Header { ..opening(1, 1), kind: :trimmed, message })
+    }
+
+    expect subjects(receiver.drain(start)) == [(:grant, x, true)]
+
+    trials = receiver.drain(start + 5ms)
+    expect subjects(trials) == [(:grant, x, false)]
+    expect receiver.hear(answer(trials[0]))?.id == x
+
+    sent = receiver.drain(start + 5ms)
+    expect subjects(sent) == [(:receipt, x, false), (:grant, y, true)]
+    expect receiver.hear(answer(sent[1]))?.id == y
+    expect subjects(receiver.drain(start + 5ms)) == [(:receipt, y, false)]
+  }
+
+  expect receiver.pending_count() == unfinished and receiver.outstanding_grants() == 0
+}
+
+test "a restarted receiver delivers a message again" {
+  var receiver = Receiver.new(0, one_byte_segments)
+  expect receiver.hear(opening(1, 1)) is not none
+  expect receiver.hear(opening(1, 1)) is none
+
+  receiver = Receiver.new(0, one_byte_segments)
+  expect receiver.hear(opening(1, 1)) is not none
+}
+
+test "one packet with a huge id shuts its sender out, with no error, but no other sender" {
+  var receiver = Receiver.new(0, one_byte_segments)
+  huge: u64 = 1 << 62
+  expect receiver.hear(Header { ..opening(1, 1), message: huge, first_active: huge }) is not none
+  expect subjects(receiver.drain()) == [(:receipt, huge, false)]
+
+  expect receiver.hear(opening(1, 1)) is none
+  expect receiver.drain().is_empty()
+  expect receiver.hear(opening(2, 1)) is not none
 }

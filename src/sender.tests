@@ -118,3 +118,21 @@ test "a grant that doesn't fit is refused, and releases nothing" {
   expect sender.receive(packet_of(Header { ..last_grant, grant: no_grant })) fails :inconsistent
   expect sender.drain() == ""
 }
+
+test "ids start from the nanoseconds, and a successor declines a grant for an earlier one" {
+  (start, settings) = (Moment.from_seconds(1), Settings { segment_size: 1 })
+  var first = Sender.starting_at(1, start, settings)
+  expect List.filled_by(2, _ => first.send(9, copy "a".bytes)) == [1_000_000_000, 1_000_000_001]
+
+  var successor = Sender.starting_at(1, start + 1us, settings)
+  expect successor.send(9, copy "b".bytes) == 1_000_001_000
+  expect successor.drain() == "b"
+  successor.receive(packet_of(Header {
+    ..last_grant,
+    message: 1_000_000_000,
+    message_size: 1,
+    segment: 0,
+  }))
+
+  expect successor.drain() == "<declined>" and successor.is_pending(1_000_001_000)
+}

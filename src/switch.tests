@@ -66,6 +66,29 @@ test "a displaced payload's header that finds no room is returned to its own sen
   expect switch.receive(protected(3)) == :returned and switch.returned_to == 2
 }
 
+test "a payload that answers no grant displaces nothing, even with the protected bit" {
+  unasked = Header { ..header(:payload, 1), grant: no_grant, is_protected: true }
+  var switch = Switch.new(2, QueueLimits { payloads: 2 })
+  packets = [payload(0), packet_of(unasked, "data"), payload(2), packet_of(unasked, "data")]
+  expect packets.map(packet => switch.receive(packet)) == [:queued, :trimmed, :queued, :trimmed]
+
+  trimmed = packet_of(Header { ..unasked, kind: :trimmed })
+  expect switch.drain(0) == [trimmed, trimmed, payload(0), payload(2)]
+}
+
+test "a displaced payload's header is dropped if it finds no room either way" {
+  var switch = Switch.new(3, QueueLimits { payloads: 1, headers: 1 })
+  expect List.filled_by(3, segment => switch.receive(payload(u32(segment))))
+    == [:queued, :trimmed, :returned]
+  expect switch.returned_to == 1
+
+  expect switch.receive(protected(3)) == :queued
+  expect switch.returned_to is none and switch.trimmed_payloads == 3
+  expect switch.drain(0) == [packet_of(header(:trimmed, 1)), protected(3)]
+  expect switch.drain(1)
+    == [packet_of(Header { ..header(:returned, 2), source: 0, destination: 1 })]
+}
+
 test "of the bare headers, only a trimmed one is returned" {
   var switch = small_switch()
   kind = each(Kind.trimmed, :probe, :grant, :receipt, :returned, :declined)
