@@ -6,6 +6,7 @@ import ./assembly { Assembly, has_granted, has_same_bytes, opening_status }
 import ./counters { narrow, number_after, plus_one }
 import ./directory { Position }
 import ./dispatcher { Dispatcher, Offer, has_offered, has_same_offers, has_same_turn }
+import ./incoming { Incoming, may_become, standing_after }
 import ./ledger { Grant, Ledger, MessageKey, has_counted, has_same_trials, keeps_other_grants }
 import ./marks { Status }
 import ./pacer { Pacer, has_changed_rate, has_earned, has_paid }
@@ -21,24 +22,10 @@ const few_messages = 64
 
 pub data Message { source: Address, id: MessageId, payload: List<u8> }
 
-// A dead sender's message may well be the closest to finishing, and would then take every grant. So
-// once a grant lapses, its message gets one more, and then one for each probe, until it answers.
-type Standing = answering | on_trial | silent
-
 type Receipt { destination: Address, message: MessageId, message_size: u32 }
 
 // A protected grant's number, and when its message was first heard of.
 type Protected { grant: u64, arrival: Int }
-
-type Incoming {
-  key: MessageKey,
-  peer: Position,
-  arrival: Int,
-  assembly: Assembly,
-  standing: Standing = :answering,
-  is_heard_since_sweep: Bool = true,
-  is_urgent: Bool = false,
-}
 
 pub type Receiver {
   address: Address,
@@ -446,70 +433,6 @@ fn Receiver.fits(self, header: Header, payload_size: Size, known: Slot?) -> Bool
   header.kind != :payload or payload_size == end - start
 }
 
-inline fn Incoming.hear(
-  edit self,
-  header: Header,
-  is_answer: Bool,
-  bytes: [u8]?,
-  settings: Settings,
-) {
-  proved require @assembly.settings == settings
-  proved require if bytes is some(carried) and header.kind == :payload {
-    header.segment < settings.segment_count(@assembly.size)
-      and carried.size == settings.length(@assembly.size, header.segment)
-  }
-
-  proved require not header.kind.is_for_sender
-  claim never panics
-  claim @assembly.size == old @assembly.size and @assembly.settings == settings
-  claim header.kind == :payload or @assembly.missing_bytes == old @assembly.missing_bytes
-  claim @is_heard_since_sweep and @standing == standing_after(old @standing, header.kind)
-  claim every segment: u32 {
-    may_become(
-      (old @assembly).status(segment),
-      @assembly.status(segment),
-      header,
-      segment,
-      is_answer,
-    )
-  }
-
-  claim every sent: List<u8> {
-    if (old @assembly).agrees_with(sent)
-        and bytes is some(carried)
-        and settings.is_part_of(header, carried, sent) {
-      @assembly.agrees_with(sent)
-    }
-  }
-
-  @is_heard_since_sweep = true
-  if header.kind != :probe {
-    @standing = :answering
-  } else if @standing == :silent {
-    @standing = :on_trial
-  }
-
-  match header.kind {
-    :payload => if bytes is some(carried) {
-      (start, _) = settings.segment_bounds(@assembly.size, header.segment)
-      @assembly.store(header.segment, start, carried)
-    } else {
-      @assembly.store_simulated(header.segment, settings)
-    }
-    :trimmed => {
-      // A message that has started over expects its burst again, so this goes for any header.
-      @assembly.mark_lost(header.segment, :burst)
-      if is_answer { @assembly.mark_lost(header.segment, :grant) }
-    }
-    // A probe leaves at least a timeout after the burst, so no more of that is coming.
-    :probe => @assembly.end_burst()
-    :declined => {}
-    :grant | :receipt | :returned => panic("a sender's packet is refused before this")
-  }
-}
-
-fn Incoming.is_waiting(self) -> Bool { @assembly.wants_grant() and @standing != :silent }
-
 fn occupant(slots: [Incoming?], slot: Slot) -> edit Incoming {
   slots[slot] else panic("nothing refers to a released slot")
 }
@@ -645,9 +568,7 @@ fn reschedule(edit dispatcher: Dispatcher, slot: Slot, incoming: Incoming) {
   claim has_offered(old dispatcher, dispatcher, slot, offer_for(slot, incoming))
 
   if incoming.is_waiting() {
-    Incoming { peer, arrival, is_urgent, .. } = incoming
-    remaining = incoming.assembly.missing_bytes
-    dispatcher.offer(peer, Bid { slot, remaining, arrival, is_urgent })
+    dispatcher.offer(incoming.peer, incoming.bid(slot))
   } else {
     dispatcher.withdraw(incoming.peer, slot)
   }
@@ -706,8 +627,7 @@ inline fn Receiver.next_grant(edit self, now: MonotonicTime) -> Header? {
   prove (old self).is_next_trial(incoming) or (old self).is_next_ordinary(incoming)
   is_protected = should_protect(incoming, @latest_protected, @ledger, @dispatcher)
   proof offers_decide_protection(old self, incoming, @dispatcher)
-  segment = incoming.assembly.grant_next()
-  if incoming.standing == :on_trial { incoming.standing = :silent }
+  segment = incoming.grant_next()
   (key, size) = (incoming.key, incoming.assembly.size)
   if @pacer.rate is not none {
     (start, end) = @settings.segment_bounds(size, segment)
@@ -764,8 +684,7 @@ fn Receiver.lapse_grants(edit self, now: MonotonicTime) {
     // The message may have ended without this answer.
     slot = @roster.find_slot(grant.peer, grant.message) else continue
     edit incoming = occupant(edit @slots, slot)
-    incoming.assembly.mark_lost(grant.segment, :grant)
-    if incoming.standing == :answering { incoming.standing = :on_trial }
+    incoming.lapse(grant.segment)
     reschedule(edit @dispatcher, slot, incoming)
   }
 }

@@ -169,15 +169,6 @@ spec fn stays_unless_overdue(
     or (after.open(number) is none and before.open(number) is some(grant) and grant.deadline <= now)
 }
 
-// Each segment that's marked as granted has a grant in this ledger.
-spec fn Incoming.is_covered_by(self, ledger: Ledger) -> Bool {
-  every segment: u32 {
-    @assembly.status(segment) != Status.granted or ledger.has_grant_for(@key, segment)
-  }
-}
-
-spec fn Incoming.can_use_a_grant(self) -> Bool { @standing != :silent and @assembly.wants_grant() }
-
 spec fn Receiver.can_grant(self) -> Bool { @is_grant_due() and @pacer.is_ready_at(@pacer.clock) }
 
 // Whether there's a grant that nothing but the pace could hold back.
@@ -360,34 +351,6 @@ spec fn has_heard(before: Receiver, header: Header, incoming: Incoming) -> Bool 
         answers_a_grant(before.ledger, header),
       )
     }
-}
-
-// Any packet lets its message have a grant again, but a probe allows just one.
-spec fn standing_after(was: Standing, kind: Kind) -> Standing {
-  if kind == :probe and was != :answering { :on_trial } else { :answering }
-}
-
-// How a packet may change one segment of its message.
-spec fn may_become(
-  was: Status?,
-  now: Status?,
-  header: Header,
-  segment: u32,
-  is_answer: Bool,
-) -> Bool {
-  is_named = segment == header.segment
-  is_expected_copy = was == Status.in_burst or (is_answer and was == Status.granted)
-
-  if header.kind == :trimmed and is_named and is_expected_copy {
-    now == Status.wanted
-  } else if header.kind == :probe and was == Status.in_burst {
-    now == Status.wanted
-  } else if header.kind == :payload and is_named and was is not none {
-    // A payload that was never asked for is ignored.
-    now == Status.arrived or now == was == Status.wanted
-  } else {
-    now == was
-  }
 }
 
 // All that time can do to a message is to make it want the segments whose grants are overdue, or to
