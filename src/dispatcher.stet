@@ -12,8 +12,13 @@ import ./counters { narrow }
 import ./directory { Position }
 import ./ledger { Trust }
 import ./ranking { Slot }
+import ./roster { Roster }
 import ./scheduler { Bid, Scheduler, outranks }
 import ./settings { Count }
+import ./wire { Address }
+
+// Looking through this many of a sender's messages costs about as much as a grant that lapses.
+const few_messages = 64
 
 // A message that wants a grant, and its sender.
 pub data Offer { peer: Position, bid: Bid }
@@ -75,54 +80,55 @@ pub inline fn Dispatcher.withdraw(edit self, peer: Position, slot: Slot) {
   @offers = proof_only(@offers.without(slot))
 }
 
-pub inline fn Dispatcher.is_watched(self, peer: Position) -> Bool {
-  claim result == (@watch_of(peer) is not none) and (result or @trust(peer) == :trusted)
-
-  peer < @watches.size and @watches[peer] is not none
-}
-
-// Begins to watch a sender, whose unfinished messages are in `slots`.
-pub fn Dispatcher.watch(edit self, peer: Position, slots: [Slot]) {
-  proved require not @is_watched(peer)
+// Says that a grant to a sender has lapsed, and left it with this trust. It's watched from now on.
+pub inline fn Dispatcher.note_lapse(
+  edit self,
+  peer: Position,
+  source: Address,
+  roster: Roster,
+  trust: Trust,
+) {
   proved require every slot: Slot {
-    if @offer_of(slot) is some(offer) { slots.has(slot) == (offer.peer == peer) }
+    if @offer_of(slot) is some(offer) {
+      (roster.key_in(slot)?.source == source) == (offer.peer == peer)
+    }
   }
 
   claim never panics except [narrow]
-  claim @is_watched(peer)
-  claim has_same_offers(old self, self) and has_same_trust(old self, self)
-  claim has_same_turn(old @scheduler, @scheduler)
+  claim has_set_trust(old self, self, peer, trust)
 
-  watch = Watch { trust: :trusted, backlog: take_offers(edit @scheduler, slots) }
-  watch.put_forward(peer, edit @scheduler, edit @line)
-  @watches.grow_to(Int(peer) + 1, none)
-  @watches[peer] = Box.of(watch)
+  if not @is_watched(peer) { @watch(peer, roster.slots_of(source)) }
+  @set_trust(peer, trust)
 }
 
-pub fn Dispatcher.set_trust(edit self, peer: Position, trust: Trust) {
-  proved require @is_watched(peer)
+// Says that a sender in doubt has been sent a trial.
+pub inline fn Dispatcher.note_trial(edit self, peer: Position) {
+  proved require @trust(peer) != :trusted
   claim never panics except [narrow]
-  claim has_same_offers(old self, self) and has_same_turn(old @scheduler, @scheduler)
-  claim every other: Position {
-    @trust(other) == if other == peer { trust } else { (old self).trust(other) }
-  }
+  claim has_set_trust(old self, self, peer, :awaited)
 
-  edit watch = @watches[peer] else panic("the sender is watched")
-  if watch.trust == trust { return }
-  watch.take_back(peer, edit @scheduler, edit @line)
-  watch.trust = trust
-  watch.put_forward(peer, edit @scheduler, edit @line)
+  @set_trust(peer, :awaited)
 }
 
-// Stops watching a sender, if it's trusted and has no message waiting.
-pub fn Dispatcher.unwatch_if_idle(edit self, peer: Position) {
-  proved require @is_watched(peer)
+// Says that a sender has answered an outstanding grant, which ends any doubt about it.
+pub inline fn Dispatcher.note_answer(edit self, peer: Position, source: Address, roster: Roster) {
+  claim never panics except [narrow]
+  claim has_set_trust(old self, self, peer, :trusted)
+
+  if not @is_watched(peer) { return }
+  @set_trust(peer, :trusted)
+  @review_watch(peer, source, roster)
+}
+
+// Stops watching a sender if it can, as it may once one of its messages has left the roster. A
+// watch begins by looking at each unfinished message, so a sender that has many stays watched, in
+// case it falls into doubt again.
+pub inline fn Dispatcher.review_watch(edit self, peer: Position, source: Address, roster: Roster) {
   claim never panics
   claim has_same_offers(old self, self) and has_same_trust(old self, self)
   claim has_same_turn(old @scheduler, @scheduler)
 
-  watch = @watches[peer] else panic("the sender is watched")
-  if watch.trust == :trusted and watch.backlog.is_empty() { @watches[peer] = none }
+  if @is_watched(peer) and roster.count_from(source) <= few_messages { @unwatch_if_idle(peer) }
 }
 
 // Whether any message of a trusted sender wants a grant.
@@ -206,6 +212,53 @@ pub fn Dispatcher.next_trial(self) -> Slot? {
   (_, peer) = (try @line.first()).key
   watch = @watches[peer] else panic("a sender that's in line is watched")
   watch.backlog.oldest()?.slot
+}
+
+inline fn Dispatcher.is_watched(self, peer: Position) -> Bool {
+  claim result == (@watch_of(peer) is not none) and (result or @trust(peer) == :trusted)
+
+  peer < @watches.size and @watches[peer] is not none
+}
+
+// Begins to watch a sender, whose unfinished messages are in `slots`.
+fn Dispatcher.watch(edit self, peer: Position, slots: [Slot]) {
+  proved require not @is_watched(peer)
+  proved require every slot: Slot {
+    if @offer_of(slot) is some(offer) { slots.has(slot) == (offer.peer == peer) }
+  }
+
+  claim never panics except [narrow]
+  claim @is_watched(peer)
+  claim has_same_offers(old self, self) and has_same_trust(old self, self)
+  claim has_same_turn(old @scheduler, @scheduler)
+
+  watch = Watch { trust: :trusted, backlog: take_offers(edit @scheduler, slots) }
+  watch.put_forward(peer, edit @scheduler, edit @line)
+  @watches.grow_to(Int(peer) + 1, none)
+  @watches[peer] = Box.of(watch)
+}
+
+fn Dispatcher.set_trust(edit self, peer: Position, trust: Trust) {
+  proved require @is_watched(peer)
+  claim never panics except [narrow]
+  claim has_set_trust(old self, self, peer, trust) and @is_watched(peer)
+
+  edit watch = @watches[peer] else panic("the sender is watched")
+  if watch.trust == trust { return }
+  watch.take_back(peer, edit @scheduler, edit @line)
+  watch.trust = trust
+  watch.put_forward(peer, edit @scheduler, edit @line)
+}
+
+// Stops watching a sender, if it's trusted and has no message waiting.
+fn Dispatcher.unwatch_if_idle(edit self, peer: Position) {
+  proved require @is_watched(peer)
+  claim never panics
+  claim has_same_offers(old self, self) and has_same_trust(old self, self)
+  claim has_same_turn(old @scheduler, @scheduler)
+
+  watch = @watches[peer] else panic("the sender is watched")
+  if watch.trust == :trusted and watch.backlog.is_empty() { @watches[peer] = none }
 }
 
 fn Dispatcher.revise_backlog(edit self, peer: Position, slot: Slot, bid: Bid?) {
@@ -325,6 +378,15 @@ pub spec fn has_same_offers(before: Dispatcher, after: Dispatcher) -> Bool {
 
 pub spec fn has_same_turn(before: Scheduler, after: Scheduler) -> Bool {
   after.oldest_every == before.oldest_every and after.since_oldest_turn == before.since_oldest_turn
+}
+
+// This sender now has this trust, and nothing else has changed.
+spec fn has_set_trust(before: Dispatcher, after: Dispatcher, peer: Position, trust: Trust) -> Bool {
+  has_same_offers(before, after)
+    and has_same_turn(before.scheduler, after.scheduler)
+    and every other: Position {
+      after.trust(other) == if other == peer { trust } else { before.trust(other) }
+    }
 }
 
 spec fn has_same_trust(before: Dispatcher, after: Dispatcher) -> Bool {

@@ -1,4 +1,5 @@
 import random
+import ./ledger { MessageKey }
 
 test "it agrees with a search of a plain list" (seed: u32) {
   var rng = random.new(seed), dispatcher = Dispatcher.new(3)
@@ -43,4 +44,28 @@ test "it agrees with a search of a plain list" (seed: u32) {
 
     expect dispatcher.choose() == expected
   }
+}
+
+test "a sender is watched from a lapse until it's trusted, with few messages and none waiting" {
+  var roster = Roster.new(), dispatcher = Dispatcher.new(3)
+  source: Address = 7
+  peer = roster.add_peer(source)
+  for id in 0..=few_messages { _ = roster.admit(peer, MessageKey { source, id: u64(id) }) }
+
+  dispatcher.note_lapse(peer, source, roster, :in_line(1))
+  dispatcher.note_answer(peer, source, roster)
+  expect dispatcher.is_watched(peer)
+
+  roster.release(peer, MessageKey { source, id: 0 }, 0)
+  dispatcher.offer(peer, Bid { slot: 1, remaining: 1, arrival: 1, is_urgent: false })
+  dispatcher.review_watch(peer, source, roster)
+  expect dispatcher.is_watched(peer)
+
+  dispatcher.withdraw(peer, 1)
+  dispatcher.note_lapse(peer, source, roster, :in_line(2))
+  dispatcher.review_watch(peer, source, roster)
+  expect dispatcher.is_watched(peer)
+
+  dispatcher.note_answer(peer, source, roster)
+  expect not dispatcher.is_watched(peer)
 }

@@ -17,9 +17,6 @@ import ./scheduler { Bid }
 import ./settings { Rate, Settings }
 import ./wire { Address, BadPacket, Header, Kind, MessageId, header_size, no_grant }
 
-// Looking through this many of a sender's messages costs about as much as a grant that lapses.
-const few_messages = 64
-
 pub data Message { source: Address, id: MessageId, payload: List<u8> }
 
 type Receipt { destination: Address, message: MessageId, message_size: u32 }
@@ -493,18 +490,8 @@ inline fn settle(
     and has_same_turn(old dispatcher.scheduler, dispatcher.scheduler)
 
   is_answer = header.kind != :probe and ledger.settle(header.grant, key_of(header), header.segment)
-  if is_answer and dispatcher.is_watched(peer) {
-    dispatcher.set_trust(peer, :trusted)
-    if is_quick_to_watch(roster, header.source) { dispatcher.unwatch_if_idle(peer) }
-  }
-
+  if is_answer { dispatcher.note_answer(peer, header.source, roster) }
   is_answer
-}
-
-// A watch begins by looking at each of its sender's unfinished messages. So one that has many stays
-// watched, in case it falls into doubt again.
-fn is_quick_to_watch(roster: Roster, source: Address) -> Bool {
-  roster.count_from(source) <= few_messages
 }
 
 inline fn admit(edit slots: List<Incoming?>, edit roster: Roster, take incoming: Incoming) -> Slot {
@@ -551,10 +538,7 @@ fn release(
   incoming = slots[slot].take() else panic("only an occupied slot is released")
   dispatcher.withdraw(incoming.peer, slot)
   roster.release(incoming.peer, incoming.key, slot)
-  if dispatcher.is_watched(incoming.peer) and is_quick_to_watch(roster, incoming.key.source) {
-    dispatcher.unwatch_if_idle(incoming.peer)
-  }
-
+  dispatcher.review_watch(incoming.peer, incoming.key.source, roster)
   incoming
 }
 
@@ -645,7 +629,7 @@ inline fn Receiver.next_grant(edit self, now: MonotonicTime) -> Header? {
     @latest_protected = Protected { grant, arrival: incoming.arrival }
   }
 
-  if @ledger.is_latest_a_trial { @dispatcher.set_trust(incoming.peer, :awaited) }
+  if @ledger.is_latest_a_trial { @dispatcher.note_trial(incoming.peer) }
   reschedule(edit @dispatcher, slot, incoming)
   Header {
     kind: :grant,
@@ -675,11 +659,7 @@ fn Receiver.lapse_grants(edit self, now: MonotonicTime) {
     invariant every number: u64 { stays_unless_overdue(old @ledger, @ledger, number, now) }
 
     @lapsed_grants = plus_one(@lapsed_grants)
-    if not @dispatcher.is_watched(grant.peer) {
-      @dispatcher.watch(grant.peer, @roster.slots_of(grant.message.source))
-    }
-
-    @dispatcher.set_trust(grant.peer, @ledger.trust(grant.peer))
+    @dispatcher.note_lapse(grant.peer, grant.message.source, @roster, @ledger.trust(grant.peer))
 
     // The message may have ended without this answer.
     slot = @roster.find_slot(grant.peer, grant.message) else continue
