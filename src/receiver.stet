@@ -82,6 +82,7 @@ pub type Receiver {
   claim every method except [set_pace, next_packet, expire, next_header, next_grant] {
     identical(@pacer, old @pacer)
   }
+  claim @latest_protected.grant <= @ledger.issued()
   claim every method except [next_packet, next_header, next_grant] {
     @latest_protected == old @latest_protected
   }
@@ -558,35 +559,6 @@ fn reschedule(edit dispatcher: Dispatcher, slot: Slot, incoming: Incoming) {
   }
 }
 
-// Returns the message that gets the next grant, if that's to be a trial.
-inline fn Receiver.next_trial(self) -> Slot? {
-  claim never panics
-  claim if result is some(slot) { @in_slot(slot) is some(chosen) and @is_next_trial(chosen) }
-  claim every slot: Slot {
-    if result is none and @in_slot(slot) is some(incoming) and @can_have_trial(incoming) {
-      @ledger.is_latest_a_trial and @dispatcher.has_trusted_offer()
-    }
-  }
-
-  slot = try @dispatcher.next_trial()
-  if not @ledger.has_room_for_doubt() { return none }
-  if @ledger.is_latest_a_trial and @dispatcher.has_trusted_offer() { none } else { slot }
-}
-
-// All the oldest's grants are protected, and not just its share, since one that's urgent or nearly
-// finished may want nothing by the time that its turn comes. While it waits for its last segments,
-// the next oldest gets no protection, or that one's payloads could keep them out.
-inline fn should_protect(
-  chosen: Incoming,
-  latest: Protected,
-  ledger: Ledger,
-  dispatcher: Dispatcher,
-) -> Bool {
-  not dispatcher.has_older(chosen.arrival)
-    and (chosen.arrival <= latest.arrival or not ledger.is_outstanding(latest.grant))
-    and ledger.trust(chosen.peer) == :trusted
-}
-
 inline fn Receiver.next_grant(edit self, now: MonotonicTime) -> Header? {
   claim never panics except [narrow, number_after]
   claim @ledger.outstanding == old @ledger.outstanding + Int(result is not none)
@@ -608,28 +580,15 @@ inline fn Receiver.next_grant(edit self, now: MonotonicTime) -> Header? {
   edit incoming = occupant(edit @slots, slot)
 
   // Whose turn it is depends only on how things stood before this grant.
-  prove (old self).is_next_trial(incoming) or (old self).is_next_ordinary(incoming)
-  is_protected = should_protect(incoming, @latest_protected, @ledger, @dispatcher)
-  proof offers_decide_protection(old self, incoming, @dispatcher)
-  segment = incoming.grant_next()
+  spec chosen = incoming
+  prove (old self).is_next_trial(chosen) or (old self).is_next_ordinary(chosen)
+
   (key, size) = (incoming.key, incoming.assembly.size)
-  if @pacer.rate is not none {
-    (start, end) = @settings.segment_bounds(size, segment)
-    @pacer.pay(end - start)
-  }
-
-  grant = @ledger.issue(Grant {
-    message: key,
-    peer: incoming.peer,
-    segment,
-    deadline: now + @settings.timeout,
-  })
-
-  if is_protected {
-    @latest_protected = Protected { grant, arrival: incoming.arrival }
-  }
-
-  if @ledger.is_latest_a_trial { @dispatcher.note_trial(incoming.peer) }
+  segment = incoming.grant_next()
+  pay_for(edit @pacer, @settings, size, segment)
+  grant = issue(edit @ledger, edit @dispatcher, incoming, segment, now + @settings.timeout)
+  proof offers_decide_protection(old self, chosen, @ledger, @dispatcher)
+  is_protected = protect_if_due(edit @latest_protected, grant, incoming, @ledger, @dispatcher)
   reschedule(edit @dispatcher, slot, incoming)
   Header {
     kind: :grant,
@@ -641,6 +600,73 @@ inline fn Receiver.next_grant(edit self, now: MonotonicTime) -> Header? {
     grant,
     is_protected,
   }
+}
+
+// Returns the message that gets the next grant, if that's to be a trial.
+inline fn Receiver.next_trial(self) -> Slot? {
+  claim never panics
+  claim if result is some(slot) { @in_slot(slot) is some(chosen) and @is_next_trial(chosen) }
+  claim every slot: Slot {
+    if result is none and @in_slot(slot) is some(incoming) and @can_have_trial(incoming) {
+      @ledger.is_latest_a_trial and @dispatcher.has_trusted_offer()
+    }
+  }
+
+  slot = try @dispatcher.next_trial()
+  if not @ledger.has_room_for_doubt() { return none }
+  if @ledger.is_latest_a_trial and @dispatcher.has_trusted_offer() { none } else { slot }
+}
+
+// Spends a paced receiver's credit on a grant for this segment.
+inline fn pay_for(edit pacer: Pacer, settings: Settings, message_size: u32, segment: u32) {
+  proved require pacer.allows_grant() and pacer.segment_size == settings.segment_size
+  proved require segment < settings.segment_count(message_size)
+
+  if pacer.rate is none { return }
+  (start, end) = settings.segment_bounds(message_size, segment)
+  pacer.pay(end - start)
+}
+
+// Records a grant, which is a trial if its sender is in doubt, and returns its number.
+inline fn issue(
+  edit ledger: Ledger,
+  edit dispatcher: Dispatcher,
+  chosen: Incoming,
+  segment: u32,
+  deadline: MonotonicTime,
+) -> u64 {
+  proved require ledger.has_room() and dispatcher.trust(chosen.peer) == ledger.trust(chosen.peer)
+
+  number = ledger.issue(Grant { message: chosen.key, peer: chosen.peer, segment, deadline })
+  if ledger.is_latest_a_trial { dispatcher.note_trial(chosen.peer) }
+  number
+}
+
+// Returns whether the grant that was just issued is protected, and if so remembers it.
+inline fn protect_if_due(
+  edit latest: Protected,
+  grant: u64,
+  chosen: Incoming,
+  ledger: Ledger,
+  dispatcher: Dispatcher,
+) -> Bool {
+  is_protected = should_protect(chosen, latest, ledger, dispatcher)
+  if is_protected { latest = Protected { grant, arrival: chosen.arrival } }
+  is_protected
+}
+
+// All the oldest's grants are protected, and not just its share, since one that's urgent or nearly
+// finished may want nothing by the time that its turn comes. While it waits for its last segments,
+// the next oldest gets no protection, or that one's payloads could keep them out.
+inline fn should_protect(
+  chosen: Incoming,
+  latest: Protected,
+  ledger: Ledger,
+  dispatcher: Dispatcher,
+) -> Bool {
+  not dispatcher.has_older(chosen.arrival)
+    and (chosen.arrival <= latest.arrival or not ledger.is_outstanding(latest.grant))
+    and not ledger.is_latest_a_trial
 }
 
 fn Receiver.lapse_grants(edit self, now: MonotonicTime) {

@@ -422,12 +422,23 @@ proof fn next_turn(issued: Int, oldest_every: Int) {
   claim (issued % oldest_every + 1) % oldest_every == (issued + 1) % oldest_every
 }
 
-proof fn offers_decide_protection(receiver: Receiver, chosen: Incoming, dispatcher: Dispatcher) {
-  require chosen.can_use_a_grant(), has_same_offers(receiver.dispatcher, dispatcher)
-  require every peer: Position { dispatcher.trust(peer) == receiver.dispatcher.trust(peer) }
+// `ledger` and `dispatcher` are as they stand once a grant to `chosen` has been issued.
+proof fn offers_decide_protection(
+  receiver: Receiver,
+  chosen: Incoming,
+  ledger: Ledger,
+  dispatcher: Dispatcher,
+) {
+  spec latest = receiver.latest_protected
 
-  claim should_protect(chosen, receiver.latest_protected, receiver.ledger, dispatcher)
-    == receiver.is_due_protection(chosen)
+  require ledger.is_latest_a_trial == receiver.ledger.doubts(chosen.peer)
+  require ledger.open(latest.grant) == receiver.ledger.open(latest.grant)
+  require has_same_offers(receiver.dispatcher, dispatcher)
+  require ledger.is_latest_a_trial
+    or every peer: Position { dispatcher.trust(peer) == receiver.dispatcher.trust(peer) }
+  require chosen.can_use_a_grant()
+
+  claim should_protect(chosen, latest, ledger, dispatcher) == receiver.is_due_protection(chosen)
 }
 
 proof fn only_its_slot_changes(before: Receiver, after: Receiver, key: MessageKey, slot: Slot) {
