@@ -12,7 +12,7 @@ import ./agenda { Agenda, Lane, Picoseconds, Stamp, horizon, picoseconds }
 import ./receiver { Message, Receiver }
 import ./sender { MessageTooLarge, Sender }
 import ./settings { Count, Rate, Settings }
-import ./switch { Fate, QueueLimits, Queues, is_cut_off }
+import ./switch { Fate, QueueLimits, Queues }
 import ./wire { Address, Header, MessageId, header_size, no_grant }
 
 pub type Delay = Duration where it >= 0s
@@ -242,18 +242,18 @@ fn Network.move_clock(edit self, time: Picoseconds, order: Int) {
 inline fn Network.reach_switch(edit self, id: PacketId) {
   (source, port) = (@packets[id].header.source, @packets[id].header.destination)
   if @packets[id].header.kind == :probe { @prefetch_for_probe(@packets[id].header) }
-  var fate = Fate.queued, owner = source
+  var returned_to: Address? = none
   if @is_busy(@hosts[port].downlink) {
-    (fate, owner) = @enqueue(id)
+    returned_to = @enqueue(id)
     @await_downlink(port)
   } else {
+    @fates[Int(Fate.queued)] += 1
     @senders.prefetch(port)
     @send_down(port, id, is_last: true)  // An idle port's queues are empty.
   }
 
-  @fates[Int(fate)] += 1
   @wake_if_due(source)
-  if fate == :returned { @feed_downlink(owner) }
+  if returned_to is some(sender) { @feed_downlink(sender) }
 }
 
 // A long backlog's probes come in no order, so each would keep its receiver waiting for memory.
@@ -265,21 +265,25 @@ fn Network.prefetch_for_probe(edit self, header: Header) {
   @recent_probes.clear()
 }
 
-// Returns the fate and the source of a packet, or else of the payload that it displaced. The switch
-// keeps the id of a payload that it queues, and a copy of any other header.
-fn Network.enqueue(edit self, id: PacketId) -> (Fate, Address) {
+// Gives a packet to a busy port, and returns the port that now has a returned header to send, if
+// any.
+fn Network.enqueue(edit self, id: PacketId) -> Address? {
   header = @packets[id].header
-  displaced = @switch.make_room(header)
-  fate = @switch.add(header, id)
-  if displaced is some(other) {
-    @cut_off_count += 1
-    @free_packets.push(other.packet)
-    return (other.fate, other.source)
+  intake = @switch.take_in(header, id)
+  @fates[Int(intake.fate)] += 1
+  @cut_off_count += Int(intake.has_cut_off)
+
+  // The queues keep the id of a payload that they hold, and a copy of any other header.
+  if header.kind != :payload or intake.fate != :queued { @free_packets.push(id) }
+  if intake.displaced is some(displaced) {
+    @free_packets.push(displaced.packet)
+
+    // It was counted as queued when it came, and now counts under its new fate instead.
+    @fates[Int(Fate.queued)] -= 1
+    @fates[Int(displaced.fate)] += 1
   }
 
-  @cut_off_count += Int(is_cut_off(header, fate))
-  if header.kind != :payload or fate != :queued { @free_packets.push(id) }
-  (fate, header.source)
+  intake.returned_to
 }
 
 inline fn Network.reach_host(edit self, id: PacketId) -> Message? {

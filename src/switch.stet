@@ -22,6 +22,16 @@ data Waiting<Whole: Owned> { header: Header, packet: Whole }
 // A payload packet that lost its place to a protected one, and what became of it then.
 internal data Displaced<Whole: Owned> { source: Address, packet: Whole, fate: Fate }
 
+// What came of taking in a packet.
+internal data Intake<Whole: Owned> {
+  fate: Fate,
+  displaced: Displaced<Whole>?,
+  // Whether a payload was cut off, either the packet's own or the one that it displaced.
+  has_cut_off: Bool,
+  // The port that now has a returned header to send, if any.
+  returned_to: Address?,
+}
+
 type Port<Whole: Owned> {
   limits: QueueLimits,
   payloads: Deque<Waiting<Whole>> = Deque(),
@@ -84,19 +94,10 @@ pub fn Switch.receive(edit self, take packet: List<u8>) -> Fate fails BadPacket 
   header = Header.parse(packet)
   if max(header.source, header.destination) >= @queues.ports.size { fail :misdirected }
 
-  displaced = @queues.make_room(header)
-  fate = @queues.add(header, packet)
-
-  // Only one payload can have lost its place.
-  (source, outcome) = if displaced is some(other) {
-    (other.source, other.fate)
-  } else {
-    (header.source, fate)
-  }
-
-  if is_cut_off(header, outcome) { @trimmed_payloads = plus_one(@trimmed_payloads) }
-  @returned_to = if outcome == :returned { source } else { none }
-  fate
+  intake = @queues.take_in(header, packet)
+  if intake.has_cut_off { @trimmed_payloads = plus_one(@trimmed_payloads) }
+  @returned_to = intake.returned_to
+  intake.fate
 }
 
 // Removes the packet that a port sends next. Headers go first, but a payload waits for no more than
@@ -123,20 +124,36 @@ pub fn Switch.next_packet(edit self, port: Address) -> List<u8>? {
   }
 }
 
-// Whether a packet that met this fate has lost a payload.
-internal fn is_cut_off(header: Header, fate: Fate) -> Bool {
-  header.kind == :payload and fate != :queued
-}
-
 internal fn Queues.new(count: u32, limits: QueueLimits) -> Queues<Whole> {
   claim result.is_new(count, limits)
 
   Queues { ports: List.filled_by(count, _ => Port { limits }) }
 }
 
+internal inline fn Queues.take_in(edit self, header: Header, take packet: Whole) -> Intake<Whole> {
+  require header.source < @ports.size, header.destination < @ports.size
+
+  displaced = @make_room(header)
+  fate = @add(header, packet)
+
+  // A packet that displaces another is queued, so only one of the two can be cut off or returned.
+  (source, outcome) = if displaced is some(other) {
+    (other.source, other.fate)
+  } else {
+    (header.source, fate)
+  }
+
+  Intake {
+    fate,
+    displaced,
+    has_cut_off: header.kind == :payload and outcome != :queued,
+    returned_to: if outcome == :returned { source } else { none },
+  }
+}
+
 // If a protected payload would meet a full queue, this trims the last one there that isn't
 // protected.
-internal inline fn Queues.make_room(edit self, arrival: Header) -> Displaced<Whole>? {
+inline fn Queues.make_room(edit self, arrival: Header) -> Displaced<Whole>? {
   require arrival.destination < @ports.size
 
   claim never panics
@@ -147,8 +164,8 @@ internal inline fn Queues.make_room(edit self, arrival: Header) -> Displaced<Who
   Displaced { source: header.source, packet, fate: @add_bare(header) }
 }
 
-// Call `make_room` first.
-internal fn Queues.add(edit self, header: Header, take packet: Whole) -> Fate {
+// Queues a packet if there's room for it, and otherwise just its header.
+fn Queues.add(edit self, header: Header, take packet: Whole) -> Fate {
   require header.source < @ports.size, header.destination < @ports.size
 
   claim has_taken_in(old self, self, header, packet, result)
