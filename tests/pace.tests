@@ -1,7 +1,8 @@
 // Times the grants of a paced receiver.
 
-import incast { Header, Kind, Rate, Receiver, Settings }
-import ../src/helpers { at, packet_of }
+import incast { Header, Rate, Receiver, Settings }
+import ../src/helpers { at }
+import ./collector { Collector, opening }
 
 // A full segment costs 1,000 bits, each microsecond earns 100, and the cap is 1,100.
 const paced = Settings {
@@ -12,9 +13,9 @@ const paced = Settings {
   pace: 100,
 }
 
-// Its times are in microseconds.
+// Notes when a collector sends each packet. Its times are in microseconds.
 type Caller {
-  receiver: Receiver,
+  collector: Collector,
   // Otherwise it asks for packets every microsecond.
   sleeps_until_deadline: Bool,
   now: Int = 0,
@@ -25,31 +26,13 @@ type Caller {
 
 // Starts with the burst of a message of five segments from sender 1.
 fn Caller.new(settings: Settings = paced) -> Caller {
-  receiver = Receiver.new(0, settings)
-  var caller = Caller { receiver, sleeps_until_deadline: each(true, false) }
-  caller.hear(burst(:payload, 1, 420))
-  caller
-}
-
-fn burst(kind: Kind, source: u32, message_size: u32) -> Header {
-  Header { kind, source, destination: 0, message: 0, message_size }
-}
-
-// Returns whether a message was delivered.
-fn Caller.hear(edit self, header: Header) -> ignorable Bool {
-  size = if header.kind == :payload { min(84, header.message_size) } else { 0 }
-  @receiver.receive(packet_of(header, List.filled(size, u8(0)))) is not none
-}
-
-fn Caller.answer(edit self, position: Int, kind: Kind = :payload) {
-  grant = @grants[position]
-  @hear(Header { ..grant, kind, source: grant.destination, destination: 0 })
+  var collector = Collector.new(settings)
+  collector.hear(opening(1, 420))
+  Caller { collector, sleeps_until_deadline: each(true, false) }
 }
 
 fn Caller.ask(edit self, time: Int) {
-  var packet = List<u8>()
-  while @receiver.next_packet(at(time * 1us), edit packet) is not none {
-    sent = Header.parse(packet)
+  for sent in @collector.drain(time * 1us) {
     if sent.kind == :grant {
       @grants.push(sent)
       @grant_times.push(time)
@@ -70,12 +53,12 @@ fn Caller.run_to(edit self, end: Int) {
 
 fn Caller.set_pace_at(edit self, time: Int, rate: Rate?) {
   @run_to(time)
-  @receiver.set_pace(at(time * 1us), rate)
-  expect @receiver.pace() == rate
+  @collector.receiver.set_pace(at(time * 1us), rate)
+  expect @collector.receiver.pace() == rate
 }
 
 fn Caller.deadline(self) -> Int {
-  deadline = @receiver.next_deadline() else panic("a message is unfinished")
+  deadline = @collector.receiver.next_deadline() else panic("a message is unfinished")
   (deadline - at(0s)).micros()
 }
 
@@ -103,14 +86,14 @@ test "a receiver at its limit isn't woken for credit, and saves up no more than 
   expect caller.deadline() == 1000
 
   caller.run_to(500)
-  for position in 0..2 { caller.answer(position) }
+  for position in 0..2 { caller.collector.answer(caller.grants[position]) }
   caller.run_to(600)
   expect caller.grant_times == [0, 9, 500, 509]
 }
 
 test "a small grant costs less but waits for a full segment's credit, and no turn is used up" {
   var caller = Caller.new()
-  for source in 2..=5 { caller.hear(burst(:trimmed, u32(source), 9)) }
+  for source in 2..=5 { caller.collector.hear(opening(u32(source), 9, :trimmed)) }
   caller.run_to(100)
   expect caller.grants.map(grant => grant.destination) == [2, 3, 1, 4, 5, 1, 1, 1]
   expect caller.grant_times == [0, 3, 7, 17, 21, 25, 35, 45]
@@ -119,9 +102,9 @@ test "a small grant costs less but waits for a full segment's credit, and no tur
 test "a trim isn't refunded, and an arrival and its receipt are free" {
   var caller = Caller.new()
   caller.run_to(2)
-  caller.answer(0, :trimmed)
+  caller.collector.answer(caller.grants[0], :trimmed)
   caller.run_to(3)
-  expect caller.hear(burst(:payload, 2, 9))
+  expect caller.collector.hear(opening(2, 9)) is not none
   caller.run_to(100)
   expect caller.receipt_times == [3]
   expect caller.grant_times == [0, 9, 19, 29, 39] and caller.segments() == [1, 1, 2, 3, 4]
@@ -150,13 +133,13 @@ test "a grant lapses during a pause, and its trial waits for credit and is paid 
   var caller = Caller.new()
   caller.set_pace_at(1, 0)
   caller.run_to(1000)
-  expect caller.receiver.lapsed_grants == 0
+  expect caller.collector.receiver.lapsed_grants == 0
   caller.run_to(1001)
-  expect caller.receiver.lapsed_grants == 1
+  expect caller.collector.receiver.lapsed_grants == 1
 
   caller.set_pace_at(2000, 100)
   caller.run_to(2010)
-  caller.answer(1)
+  caller.collector.answer(caller.grants[1])
   caller.run_to(2100)
   expect caller.grant_times == [0, 2008, 2018, 2028, 2038] and caller.segments() == [1, 1, 2, 3, 4]
 }
@@ -175,7 +158,7 @@ test "the highest rate and the longest slack survive a century of idleness" {
   caller.ask(0)
   expect caller.grant_times == [0, 0, 0, 0]
   caller.ask((36_525 * 24h).micros())
-  expect caller.receiver.lapsed_grants == 4
+  expect caller.collector.receiver.lapsed_grants == 4
 }
 
 expect Receiver.new(0).pace() is none
