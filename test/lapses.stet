@@ -1,44 +1,24 @@
 // Times grants that lapse again and again while their sender has many unfinished messages, on built
 // code and the real clock.
-import incast { Header, Kind, Message, Receiver, Settings }
+import incast { Kind, Settings }
 import random
+import ../tests/collector { Collector, opening }
 
 const million = 1_000_000
 const settings = Settings { segment_size: 1 }
 
-type Collector {
-  receiver: Receiver = Receiver.new(0, settings),
-  now: MonotonicTime = MonotonicTime.distant_past(),
-  packet: List<u8> = [],
-  next_id: u64 = 0,
-}
-
-fn Collector.hear(edit self, header: Header) -> ignorable Message? {
-  header.write(edit @packet)
-  if header.kind == :payload { @packet.push(0) }
-  @receiver.receive(@packet)
-}
-
-// Takes in the first packet of a new message.
-fn Collector.hear_of(edit self, kind: Kind, message_size: u32) {
-  @hear(Header { kind, source: 1, destination: 0, message: @next_id, message_size })
-  @next_id += 1
-}
-
-fn Collector.answer(edit self, grant: Header, kind: Kind) -> ignorable Message? {
-  @hear(Header { ..grant, kind, source: 1, destination: 0 })
-}
-
-fn Collector.next_header(edit self) -> Header? {
-  _ = try @receiver.next_packet(@now, edit @packet)
-  Header.parse(@packet)
+// Returns a collector that has just the first of two segments of each of sender 1's first million
+// messages.
+fn with_a_million_broken_bursts(patience: Int = settings.patience) -> Collector {
+  var collector = Collector.new(Settings { ..settings, patience })
+  for id in 0..million { collector.hear(opening(1, 2, message: u64(id))) }
+  collector
 }
 
 fn lapse_beside_a_million_broken_bursts() {
-  var collector = Collector {}, total = 0s
-  for _ in 0..million { collector.hear_of(:payload, 2) }
+  var collector = with_a_million_broken_bursts(), total = 0s
   for round in 0..100 {
-    collector.hear_of(:trimmed, 1)
+    collector.hear(opening(1, 1, :trimmed, u64(million + round)))
     _ = collector.next_header() else panic("nothing was granted")
     collector.now += settings.timeout
 
@@ -46,7 +26,7 @@ fn lapse_beside_a_million_broken_bursts() {
     trial = collector.next_header() else panic("there was no trial")
     if round > 0 { total += Clock.monotonic() - start }
 
-    if collector.answer(trial, :payload) is none { panic("the trial's answer delivered nothing") }
+    if collector.answer(trial) is none { panic("the trial's answer delivered nothing") }
     if collector.next_header()?.kind != Kind.receipt { panic("there was no receipt") }
   }
 
@@ -55,38 +35,43 @@ fn lapse_beside_a_million_broken_bursts() {
 
 // Messages start, are probed for and are marked, and each grant is ignored or gets any answer. So
 // the sender falls in and out of doubt, with any number of messages waiting or with none.
-fn Collector.take_a_drawn_step(edit self, edit rng: random.Rng, loss: F64) {
-  earlier = Header {
-    kind: :probe,
-    source: 1,
-    destination: 0,
-    message: u64(rng.below(million)),
-    message_size: 2,
-  }
-
+fn take_a_drawn_step(
+  edit collector: Collector,
+  edit next_id: u64,
+  edit rng: random.Rng,
+  loss: F64,
+) {
+  earlier = u64(rng.below(million))
   match rng.below(12) {
-    0 => @hear_of([Kind.payload, :trimmed][rng.below(2)], u32(rng.between(1, 2)))
-    1 => _ = @hear(earlier)
-    2 => _ = @receiver.set_urgent(1, earlier.message, true)
-    3 | 4 => @now += settings.timeout
-    else => if @next_header() is some(sent) and sent.kind == :grant and not rng.chance(loss) {
-      @answer(sent, [Kind.payload, :trimmed, :declined][rng.below(3)])
+    0 => {
+      kind = [Kind.payload, :trimmed][rng.below(2)]
+      collector.hear(opening(1, u32(rng.between(1, 2)), kind, next_id))
+      next_id += 1
+    }
+    1 => collector.hear(opening(1, 2, :probe, earlier))
+    2 => _ = collector.receiver.set_urgent(1, earlier, true)
+    3 | 4 => collector.now += settings.timeout
+    else => if collector.next_header() is some(sent)
+        and sent.kind == :grant
+        and not rng.chance(loss) {
+      collector.answer(sent, [Kind.payload, :trimmed, :declined][rng.below(3)])
     }
   }
 }
 
 // A step takes under a microsecond, and one that looked at each message would take thousands.
 fn lapse_in_any_way(seed: Int, loss: F64) {
-  var collector = Collector {
-    receiver: Receiver.new(0, Settings { ..settings, patience: million }),
+  var collector = with_a_million_broken_bursts(patience: million)
+  var next_id: u64 = million, rng = random.new(seed)
+  while collector.receiver.lapsed_grants == 0 {
+    take_a_drawn_step(edit collector, edit next_id, edit rng, loss)
   }
 
-  var rng = random.new(seed)
-  for _ in 0..million { collector.hear_of(:payload, 2) }
-  while collector.receiver.lapsed_grants == 0 { collector.take_a_drawn_step(edit rng, loss) }
-
   (steps, start) = (100_000, Clock.monotonic())
-  for _ in 0..steps { collector.take_a_drawn_step(edit rng, loss) }
+  for _ in 0..steps {
+    take_a_drawn_step(edit collector, edit next_id, edit rng, loss)
+  }
+
   if Clock.monotonic() - start >= steps * 10us { panic("lapses slowed the collector") }
   if collector.receiver.lapsed_grants < 1000 { panic("too few grants lapsed") }
 }

@@ -1,27 +1,15 @@
 // Runs built code at full size where grants lapse. The last two jobs take about a second, and would
 // take hours if a grant or a change of trust looked at each sender or each message.
-import incast { Header, Network, Receiver, Settings }
+import incast { Header, Network, Settings }
+import ../tests/collector { Collector, opening }
 
 const million = 1_000_000
 const settings = Settings { segment_size: 1, grant_limit: 1, patience: 10 * million }
 
-type Collector {
-  receiver: Receiver = Receiver.new(0, settings),
-  now: MonotonicTime = MonotonicTime.distant_past(),
-  packet: List<u8> = [],
-}
-
-fn Collector.hear_trimmed(edit self, source: u32, message: u64, grant: u64 = 0) {
-  header = Header { kind: :trimmed, source, destination: 0, message, message_size: 1, grant }
-  header.write(edit @packet)
-  _ = @receiver.receive(@packet)
-}
-
 // Lets any grant that's outstanding lapse, and returns the next.
-fn Collector.next_grant(edit self) -> Header {
-  @now += settings.timeout
-  _ = @receiver.next_packet(@now, edit @packet) else panic("nothing was granted")
-  Header.parse(@packet)
+fn grant_after_a_timeout(edit collector: Collector) -> Header {
+  collector.now += settings.timeout
+  collector.next_header() else panic("nothing was granted")
 }
 
 // The sender's link needs 161 ms.
@@ -37,25 +25,27 @@ fn send_to_a_thousand() {
 }
 
 fn try_a_million_senders() {
-  var collector = Collector {}
-  for source in 1..=million { collector.hear_trimmed(u32(source), 0) }
+  var collector = Collector.new(settings)
+  for source in 1..=million { collector.hear(opening(u32(source), 1, :trimmed)) }
 
   // Each sender falls into doubt and fails a trial, after which its message waits to be heard of.
-  for _ in 0..2 * million { _ = collector.next_grant() }
-  for source in reverse 1..=million { collector.hear_trimmed(u32(source), 0) }
+  for _ in 0..2 * million { _ = grant_after_a_timeout(edit collector) }
+  for source in reverse 1..=million { collector.hear(opening(u32(source), 1, :trimmed)) }
   for source in 1..=million {
-    if collector.next_grant().destination != source { panic("a trial came out of turn") }
+    if grant_after_a_timeout(edit collector).destination != source {
+      panic("a trial came out of turn")
+    }
   }
 }
 
 fn doubt_a_sender_of_a_million_messages() {
-  var collector = Collector {}
-  for message in 0..million { collector.hear_trimmed(1, u64(message)) }
+  var collector = Collector.new(settings)
+  for message in 0..million { collector.hear(opening(1, 1, :trimmed, u64(message))) }
   for _ in 0..million {
-    _ = collector.next_grant()
-    trial = collector.next_grant()
+    _ = grant_after_a_timeout(edit collector)
+    trial = grant_after_a_timeout(edit collector)
     if trial.message != 0 { panic("a trial wasn't for the oldest message") }
-    collector.hear_trimmed(1, 0, trial.grant)
+    collector.answer(trial, :trimmed)
   }
 }
 

@@ -1,22 +1,20 @@
 // Runs built code at full size with urgent messages.
-import incast { Header, Network, Receiver, Settings }
+import incast { Header, Network, Settings }
+import ../tests/collector { Collector, opening }
 
-const collector = 0
 const million = 1_000_000
 
-// Returns when a large message arrives, if 999 small ones start just after it.
+// Returns when a large message arrives at host 0, if 999 small ones start just after it.
 fn time_a_large_message(is_marked: Bool) -> Duration {
   var network = Network.new(1001), arrival = 0s
-  id = network.send(1, collector, List.filled(10_000_000, u8(0)))
-  if network.set_urgent(collector, 1, id, true) { panic("a message was found before its burst") }
+  id = network.send(1, 0, List.filled(10_000_000, u8(0)))
+  if network.set_urgent(0, 1, id, true) { panic("a message was found before its burst") }
   _ = network.next_delivery(until: 10us)
-  for host in 2..=1000 {
-    _ = network.send(u32(host), collector, List.filled(100_000, u8(0)))
-  }
+  for host in 2..=1000 { _ = network.send(u32(host), 0, List.filled(100_000, u8(0))) }
 
   var delivered = 0
   while network.next_delivery(until: 100us) is not none { delivered += 1 }
-  if is_marked and not network.set_urgent(collector, 1, id, true) {
+  if is_marked and not network.set_urgent(0, 1, id, true) {
     panic("the large message wasn't found")
   }
 
@@ -32,42 +30,27 @@ fn time_a_large_message(is_marked: Bool) -> Duration {
 // second, and would take hours if a mark or a grant looked at each message.
 fn mark_a_million_messages(senders: Int) {
   settings = Settings { segment_size: million, grant_limit: million, oldest_every: 2 * million }
-  var receiver = Receiver.new(collector, settings), packet = List<u8>()
-  openings = List.filled_by(million, n => Header {
-    kind: :trimmed,
-    source: u32(1 + n % senders),
-    destination: collector,
-    message: u64(n),
-    message_size: u32(n),
-  })
-
-  for opening in openings { hear(edit receiver, opening) }
+  var collector = Collector.new(settings)
+  openings = List.filled_by(million, n => opening(u32(1 + n % senders), u32(n), :trimmed, u64(n)))
+  for header in openings { collector.hear(header) }
 
   // A grant lapses and its trial is answered, which leaves the first sender's messages set aside.
-  now = MonotonicTime.distant_past() + settings.timeout
-  for time in [MonotonicTime.distant_past(), now] { _ = receiver.next_packet(time, edit packet) }
-  hear(edit receiver, Header { ..openings[0], grant: Header.parse(packet).grant })
+  _ = collector.next_header()
+  collector.now = settings.timeout
+  collector.answer(collector.next_header() else panic("there was no trial"), :trimmed)
 
   for Header { source, message, .. } in reverse openings {
-    _ = receiver.set_urgent(source, message, true)
+    _ = collector.receiver.set_urgent(source, message, true)
   }
 
   for Header { source, message, .. } in openings[..million / 2] {
-    _ = receiver.set_urgent(source, message, false)
+    _ = collector.receiver.set_urgent(source, message, false)
   }
 
   for n in 0..million {
-    _ = receiver.next_packet(now, edit packet) else panic("nothing was granted")
-    if Header.parse(packet).message != (n + million / 2) % million {
-      panic("a grant came out of turn")
-    }
+    grant = collector.next_header() else panic("nothing was granted")
+    if grant.message != (n + million / 2) % million { panic("a grant came out of turn") }
   }
-}
-
-fn hear(edit receiver: Receiver, header: Header) {
-  var packet = List<u8>()
-  header.write(edit packet)
-  _ = receiver.receive(packet)
 }
 
 fn main() {
