@@ -196,7 +196,7 @@ The proofs say what's sent next. They don't say that a message arrives, or how l
 
 ## What's only tested
 - Once packets get through, every message that isn't canceled arrives in the end, and its sender gets a receipt. That takes the probes, the receipts and the deadlines for timeouts, whose timing isn't proved. It's [tested](tests/rules.tests) on a network that reorders, repeats, trims and loses packets, where each grant is also compared with [a plain receiver's](tests/model.tests). A message may never arrive while its receiver is paused, while its sender is in doubt and others keep the quarter full, if the timeout is shorter than a round trip, or if `patience` is so low that losses keep starting it over.
-- Senders that never answer cost a healthy one [no more than Limits says](tests/timing.tests). Grants stay quick with [a million senders in doubt](test/many_in_doubt.stet), or a million messages from one, [however often its grants lapse](test/lapses.stet).
+- Senders that never answer cost a healthy one [no more than Limits says](tests/faulty_senders.tests). Grants stay quick with [a million senders in doubt](test/many_in_doubt.stet), or a million messages from one, [however often its grants lapse](test/lapses.stet).
 - A restarted sender's messages arrive, and get their receipts only then, [whatever the one before had left unfinished](tests/restarts.tests), and [on the real clock](test/restarts.stet) a millisecond after five million messages at full speed.
 - Marks and grants stay quick with [a million urgent messages](test/urgent_messages.stet).
 - Small messages [can't starve the oldest](test/oldest_message.stet), marked or not. It arrives within three times what a tenth of the link needs, on links of 10 to 100 Gb/s, with a limit of 12 to 100 and a queue of 1 to 8 payloads, among messages of 1 to 82 kB that are offered at up to twice the link's rate.

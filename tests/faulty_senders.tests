@@ -1,119 +1,45 @@
-// Times a healthy sender's message beside those of senders that never answer a grant. There's no
-// pace here, and timing.tests has what trials cost with one.
+// Times a healthy sender's message beside those of senders that never answer a grant.
 
-import incast { Header, Receiver, Settings }
+import incast { Settings, header_size }
 import random
-import sorted { SortedMap }
-import ../src/helpers { at, packet_of }
+import ./scene { Link, Readout, Scene, round_trip, time_of }
 
-// A dead sender's bursts arrive trimmed at time 0. All that arrives of a probing one's messages is
-// a probe of each then, and every one to two timeouts after that.
-type Fault = dead | probing
-
-type Scene {
-  settings: Settings,
-  receiver: Receiver,
-  rng: random.Rng,
-  // By when each arrives, and then by the order in which they were sent.
-  in_flight: SortedMap<(Duration, Int), Header> = SortedMap.new(),
-  sent: Int = 0,
-  // The healthy sender's first answer for this segment vanishes.
-  lost_segment: u32? = none,
-}
-
-const collector = 0
-const healthy = 1
 const defaults = Settings { segment_size: 1 }
 
-fn Scene.new(settings: Settings, seed: u32) -> Scene {
-  Scene { settings, receiver: Receiver.new(collector, settings), rng: random.new(seed) }
-}
+// This one's burst is trimmed and its probes vanish, so it gets nowhere without grants.
+const needy = Readout { size: 123, link: :trimming }
 
-fn Scene.send(edit self, arrival: Duration, header: Header) {
-  @sent += 1
-  _ = @in_flight.put((arrival, @sent), header)
-}
+// That's long enough for it, if nothing holds it up.
+const a_moment = 20 * round_trip
 
-fn Scene.send_burst(edit self, arrival: Duration, source: u32, message: u64, message_size: u32) {
-  header = Header { kind: :trimmed, source, destination: collector, message, message_size }
-  for segment in 0..@settings.burst_count(message_size) {
-    @send(arrival, Header { ..header, segment: u32(segment) })
-  }
-}
-
-fn Scene.add_faulty(edit self, source: u32, fault: Fault, messages: Int, message_size: u32 = 13) {
-  for n in 0..messages {
-    message = u64(n)
-    match fault {
-      :dead => @send_burst(0s, source, message, message_size)
-      :probing =>
-        @send(0s, Header { kind: :probe, source, destination: collector, message, message_size })
-    }
-  }
-}
-
-// Returns whether the healthy message, whose burst arrives trimmed at `start`, is delivered before
-// `end`.
-fn Scene.delivers(edit self, start: Duration, end: Duration, message_size: u32 = 123) -> Bool {
-  @send_burst(start, healthy, 0, message_size)
-  loop {
-    deadline = (@receiver.next_deadline() else at(end)) - at(0s)
-    now = min(deadline, @in_flight.first()?.key.0 else end)
-    if now >= end { return false }
-    if @take_a_packet(now) { return true }
-    @answer_grants(now)
-  }
-}
-
-// Returns true if a packet is due, and completes a message.
-fn Scene.take_a_packet(edit self, now: Duration) -> Bool {
-  if @in_flight.first()?.key.0 != now { return false }
-  header = @in_flight.pop_first()?.value else panic("one is due")
-  if header.kind == :probe {
-    timeout = @settings.timeout.micros()
-    @send(now + @rng.between(timeout, 2 * timeout) * 1us, header)
-  }
-
-  @receiver.receive(packet_of(header, if header.kind == :payload { "x" } else { "" })) is not none
-}
-
-fn Scene.answer_grants(edit self, now: Duration) {
-  var packet = List<u8>()
-  while @receiver.next_packet(at(now), edit packet) is some(destination) {
-    if destination != healthy { continue }
-    grant = Header.parse(packet)
-    if @lost_segment == grant.segment {
-      @lost_segment = none
-    } else {
-      @send(now + 5us, Header { ..grant, kind: :payload, source: healthy, destination: collector })
-    }
-  }
+fn seeded_scene(settings: Settings, readouts: [Readout], seed: u32) -> Scene {
+  Scene.new(settings, readouts, first_address: 1 + seed / 2, grants_after_each_packet: true)
 }
 
 test "a dead sender's hundred messages shut a healthy one out for a single timeout" {
-  var scene = Scene.new(defaults, 0)
-  scene.add_faulty(2, :dead, 100)
-  expect scene.delivers(1us, 5.1ms)
+  dead = Readout { size: 13, messages: 100, link: :dead }
+  var scene = seeded_scene(defaults, [Readout { ..needy, start: 1us }, dead], 0)
+  expect scene.delivers_within(defaults.timeout + a_moment)
 }
 
 test "a sender whose payloads vanish shuts a healthy one out for only its first timeout" (
   seed: u32,
 ) {
-  var scene = Scene.new(defaults, seed)
-  scene.add_faulty(2, :probing, 30)
-  (start, end) = each((1us, 5.1ms), (100ms, 100.1ms))
-  expect scene.delivers(start, end)
+  (start, limit) = each((1us, defaults.timeout + a_moment), (100ms, a_moment))
+  probing = Readout { size: 13, messages: 30, link: :probing }
+  var scene = seeded_scene(defaults, [Readout { ..needy, start }, probing], seed)
+  expect scene.delivers_within(limit)
 }
 
 test "beside forty senders in doubt, a healthy one is quick, or gets its trial in turn" (
   seed: u32,
 ) {
   set_time_limit(120s)
-  var scene = Scene.new(defaults, seed)
-  for source in 2..42 { scene.add_faulty(u32(source), :probing, 1) }
-  loses_an_answer = each(false, true)
-  if loses_an_answer { scene.lost_segment = 122 }
-  expect scene.delivers(300ms, if loses_an_answer { 380ms } else { 300.1ms })
+  (lost_segment, limit) = each<(u32?, Duration)>((none, a_moment), (122, 80ms))
+  healthy = Readout { ..needy, start: 300ms, lost_segment }
+  probing = List.filled(40, Readout { size: 13, link: :probing })
+  var scene = seeded_scene(defaults, [healthy] + probing, seed)
+  expect scene.delivers_within(limit)
 }
 
 test "after a timeout for each faulty sender, a healthy one is left at least one grant at a time" (
@@ -127,15 +53,82 @@ test "after a timeout for each faulty sender, a healthy one is left at least one
     oldest_every: rng.between(1, 10),
   }
 
-  var scene = Scene.new(settings, seed)
-  faulty = rng.between(1, 6)
-  for n in 1..=faulty {
-    fault = Fault.all[rng.below(2)]
-    scene.add_faulty(u32(healthy + n), fault, rng.between(1, 30), u32(rng.between(1, 40)))
+  faulty = List.filled_by(rng.between(1, 6), _ => Readout {
+    link: [Link.dead, :probing][rng.below(2)],
+    messages: rng.between(1, 30),
+    size: rng.between(1, 40),
+  })
+
+  healthy = Readout { ..needy, start: rng.below(20_000) * 1us, size: rng.between(1, 100) }
+  var scene = seeded_scene(settings, [healthy] + faulty, seed)
+
+  // At worst, once its burst has arrived, the healthy sender is left one grant at a time.
+  one_at_a_time = round_trip / 2 + healthy.size * round_trip
+  expect scene.delivers_within(faulty.size * settings.timeout + one_at_a_time)
+}
+
+// The bound that README.md gives, under "Senders that never answer".
+fn promised_time(settings: Settings, healthy: Readout, faulty: Int, taken: Duration) -> Duration {
+  places = min(faulty, max(1, settings.grant_limit / 4))
+  alone = time_of(Settings { ..settings, grant_limit: settings.grant_limit - places }, [healthy])
+  to_earn_a_segment = if settings.pace is some(rate) {
+    (8 * (header_size + settings.segment_size)).ceil_div(rate) * 1us
+  } else {
+    0s
   }
 
-  // At worst, the healthy sender is left one grant at a time.
-  (start, segments) = (rng.below(20_000) * 1us, rng.between(1, 100))
-  end = start + faulty * settings.timeout + segments * 5us
-  expect scene.delivers(start, end + 1us, u32(segments))
+  timeouts = taken.micros().ceil_div(settings.timeout.micros())
+  trials = min(places * timeouts, healthy.size.ceil_div(settings.segment_size))
+  alone + faulty * (settings.timeout + 2 * to_earn_a_segment) + trials * to_earn_a_segment
+}
+
+test "a sender that never answers takes part of a low pace, and half of a very low one" {
+  set_time_limit(120s)
+  (pace, alone, beside) = each((100, 810ms, 900ms), (10, 8.1s, 16.2s))
+  settings = Settings { pace }
+  healthy = Readout { size: 10_000_000, start: 200ms }
+  expect time_of(settings, [healthy]) < alone
+
+  taken = time_of(settings, [healthy, Readout { size: 100_000, link: :blocked }])
+  expect alone < taken < beside
+  expect taken <= promised_time(settings, healthy, 1, taken)
+}
+
+test "senders that never answer cost a timeout each, and then their trials' places and credit" (
+  seed: u32,
+) {
+  set_time_limit(120s)
+  var rng = random.new(seed)
+  settings = Settings {
+    segment_size: 84,
+    burst_segments: rng.between(1, 4),
+    grant_limit: rng.between(2, 16),
+    oldest_every: rng.between(1, 10),
+    timeout: rng.between(20, 300) * 1us,
+    pace: if rng.chance(0.7) { 1000 / rng.between(1, [4, 200][rng.below(2)]) } else { none },
+  }
+
+  healthy = Readout {
+    size: rng.between(1, 200 * 84),
+    start: rng.below(6 * settings.timeout.micros()) * 1us,
+  }
+
+  faulty = List.filled_by(rng.between(1, 5), _ => Readout {
+    size: rng.between(1, 400 * 84),
+    messages: rng.between(1, 4),
+    start: rng.below(2) * rng.below(1000) * 1us,
+    link: :blocked,
+  })
+
+  taken = time_of(settings, [healthy] + faulty)
+  expect taken <= promised_time(settings, healthy, faulty.size, taken)
+}
+
+test "a sender that never answers halves the speed that a limit of two allows" {
+  settings = Settings { segment_size: 1, grant_limit: 2 }
+  healthy = Readout { size: 12_000, start: 200ms }
+  expect time_of(settings, [healthy]) < 24.1ms
+
+  taken = time_of(settings, [healthy, Readout { size: 13, messages: 30, link: :blocked }])
+  expect 47ms < taken <= promised_time(settings, healthy, 1, taken)
 }
