@@ -1,6 +1,6 @@
 // Puts one message together from its segments, and knows which to ask for next.
 
-import ./marks { Marks, Permit, Status, expected_by }
+import ./segments { Segments, Permit, Status, expected_by }
 import ./settings { Settings }
 
 pub type Assembly {
@@ -12,7 +12,7 @@ pub type Assembly {
   asked_count: u32,
   reserved_bytes: u32 = 0,
   payload: List<u8> = [],
-  marks: Marks,
+  segments: Segments,
   // The lost segments from 64 on, lowest first. One that turns up after all is dropped
   // when it reaches the top.
   later_lost: Heap<u32> = Heap(),
@@ -24,19 +24,23 @@ pub type Assembly {
   claim @missing_bytes == @lacking.sum()
   claim every segment, lack in @lacking {
     lack
-      == if @marks.status(u32(segment)) == :arrived { 0 } else { @settings.length(@size, segment) }
+      == if @segments.status(u32(segment)) == :arrived {
+        0
+      } else {
+        @settings.length(@size, segment)
+      }
   }
   claim 1 <= @burst_count <= @asked_count <= @segment_count
-  claim @asked_count <= @marks.room()
+  claim @asked_count <= @segments.room()
   claim every segment: u32 {
-    if @marks.status(segment) == :in_burst {
+    if @segments.status(segment) == :in_burst {
       segment < @burst_count or segment >= @asked_count
     } else {
       segment < @asked_count
     }
   }
-  claim lists_the_lost(@later_lost.items(), @marks)
-  claim @later_lost.is_empty() or @marks.status(@later_lost.items()[0]) == :wanted
+  claim lists_the_lost(@later_lost.items(), @segments)
+  claim @later_lost.is_empty() or @segments.status(@later_lost.items()[0]) == :wanted
 
 pub fn Assembly.new(size: u32, settings: Settings) -> Assembly {
   claim never panics
@@ -53,7 +57,7 @@ pub fn Assembly.new(size: u32, settings: Settings) -> Assembly {
     segment_count: settings.segment_count(size),
     burst_count,
     asked_count: burst_count,
-    marks: Marks.new(burst_count - 1),
+    segments: Segments.new(burst_count - 1),
     settings: proof_only(settings),
     lacking: proof_only(lengths(settings, size, settings.segment_count(size))),
   }
@@ -62,7 +66,7 @@ pub fn Assembly.new(size: u32, settings: Settings) -> Assembly {
 pub fn Assembly.wants_grant(self) -> Bool {
   claim result == any segment: u32 { @status(segment) == Status.wanted }
 
-  (@marks.first_lost() is not none) | (@asked_count < @segment_count) | (@later_lost.size > 0)
+  (@segments.first_lost() is not none) | (@asked_count < @segment_count) | (@later_lost.size > 0)
 }
 
 // Returns the lowest segment that has neither arrived nor is expected, and now expects it.
@@ -72,16 +76,16 @@ pub fn Assembly.grant_next(edit self) -> u32 {
   claim never panics
   claim has_granted(old self, self, result)
 
-  if @marks.first_lost() is some(lowest) {
-    @marks.grant(lowest)
+  if @segments.first_lost() is some(lowest) {
+    @segments.grant(lowest)
     lowest
   } else if @later_lost.pop(is_lower) is some(lowest) {
-    @marks.grant(lowest)
-    drop_found(edit @later_lost, @marks)
+    @segments.grant(lowest)
+    drop_found(edit @later_lost, @segments)
     lowest
   } else {
-    @marks.reach(@asked_count)
-    @marks.grant(@asked_count)
+    @segments.reach(@asked_count)
+    @segments.grant(@asked_count)
     @asked_count += 1
     @asked_count - 1
   }
@@ -89,7 +93,7 @@ pub fn Assembly.grant_next(edit self) -> u32 {
 
 // Notes that the copy of a segment sent under this permit won't come. That's old news if the
 // segment has since arrived, or is now expected for another reason.
-pub fn Assembly.mark_lost(edit self, segment: u32, permit: Permit) {
+pub fn Assembly.note_lost(edit self, segment: u32, permit: Permit) {
   claim never panics
   claim has_same_bytes(old self, self)
   claim every other: u32 {
@@ -101,8 +105,8 @@ pub fn Assembly.mark_lost(edit self, segment: u32, permit: Permit) {
       }
   }
 
-  if segment >= @asked_count or not @marks.expects(segment, permit) { return }
-  @marks.lose(segment)
+  if segment >= @asked_count or not @segments.expects(segment, permit) { return }
+  @segments.lose(segment)
   if segment >= 64 { @later_lost.push(segment, is_lower) }
 }
 
@@ -129,7 +133,7 @@ pub fn Assembly.end_burst(edit self) {
         }
     }
 
-    @mark_lost(u32(segment), :burst)
+    @note_lost(u32(segment), :burst)
   }
 }
 
@@ -147,7 +151,7 @@ pub fn Assembly.store(edit self, segment: u32, start: Int, bytes: [u8]) {
     }
   }
 
-  if not @mark_arrived(segment, bytes.size) { return }
+  if not @note_arrived(segment, bytes.size) { return }
   end = start + bytes.size
   if end > @reserved_bytes {
     @reserved_bytes = @room_for(segment, end)
@@ -170,7 +174,7 @@ pub fn Assembly.store_simulated(edit self, segment: u32, settings: Settings) {
 
   if segment >= @segment_count { return }
   (start, end) = settings.segment_bounds(@size, segment)
-  _ = @mark_arrived(segment, end - start)
+  _ = @note_arrived(segment, end - start)
 }
 
 // Fetches the whole of a simulated message, once its first segment has arrived.
@@ -205,31 +209,31 @@ fn Assembly.room_for(self, segment: u32, end: Int) -> u32 {
 }
 
 // Returns false if the segment is a duplicate or was never asked for.
-fn Assembly.mark_arrived(edit self, segment: u32, size: Int) -> Bool {
+fn Assembly.note_arrived(edit self, segment: u32, size: Int) -> Bool {
   proved require if @status(segment) is not none { size == @settings.length(@size, segment) }
   claim never panics
   claim result == (old self).is_awaited(segment) and has_received(old self, self, segment)
   claim @payload == old @payload
 
   if not @is_awaited(segment) { return false }
-  @marks.arrive(segment)
+  @segments.arrive(segment)
   @missing_bytes -= u32(size)
   @lacking = proof_only(@lacking.with_item_at(segment, 0))
-  if not @later_lost.is_empty() { drop_found(edit @later_lost, @marks) }
+  if not @later_lost.is_empty() { drop_found(edit @later_lost, @segments) }
   true
 }
 
 fn Assembly.is_awaited(self, segment: u32) -> Bool {
-  segment < @asked_count and not @marks.has_arrived(segment)
+  segment < @asked_count and not @segments.has_arrived(segment)
 }
 
-fn drop_found(edit lost: Heap<u32>, marks: Marks) {
-  proved require lists_the_lost(lost.items(), marks)
+fn drop_found(edit lost: Heap<u32>, segments: Segments) {
+  proved require lists_the_lost(lost.items(), segments)
   claim never panics
-  claim lists_the_lost(lost.items(), marks)
-  claim lost.is_empty() or marks.status(lost.items()[0]) == :wanted
+  claim lists_the_lost(lost.items(), segments)
+  claim lost.is_empty() or segments.status(lost.items()[0]) == :wanted
 
-  while lost.peek() is some(segment) and marks.has_arrived(segment) { lost.pop(is_lower) }
+  while lost.peek() is some(segment) and segments.has_arrived(segment) { lost.pop(is_lower) }
 }
 
 fn is_lower(a: u32, b: u32) -> Bool { a < b }
@@ -237,7 +241,7 @@ fn is_lower(a: u32, b: u32) -> Bool { a < b }
 // This is none if the message has no such segment.
 pub spec fn Assembly.status(self, segment: u32) -> Status? {
   if segment < @asked_count {
-    @marks.status(segment)
+    @segments.status(segment)
   } else if segment < @segment_count {
     Status.wanted
   } else {
@@ -311,11 +315,11 @@ spec fn lengths(settings: Settings, size: u32, count: Int) -> [Int] {
 
 // The heap has each lost segment of the later blocks once, and otherwise only some that have
 // arrived.
-spec fn lists_the_lost(heap: [u32], marks: Marks) -> Bool {
+spec fn lists_the_lost(heap: [u32], segments: Segments) -> Bool {
   is_heap(heap, is_lower) and every segment: u32 {
-    if segment >= 64 and marks.status(segment) == :wanted {
+    if segment >= 64 and segments.status(segment) == :wanted {
       heap.count_of(segment) == 1
-    } else if segment >= 64 and marks.status(segment) == :arrived {
+    } else if segment >= 64 and segments.status(segment) == :arrived {
       heap.count_of(segment) <= 1
     } else {
       heap.count_of(segment) == 0

@@ -8,11 +8,11 @@ fn Assembly.grant_all(edit self) -> List<u32> {
 
 test "lost segments are asked for first, and once each" {
   var assembly = Assembly.new(9, tiny)
-  for segment in [u32(2), 0, 2] { assembly.mark_lost(segment, :burst) }
+  for segment in [u32(2), 0, 2] { assembly.note_lost(segment, :burst) }
   expect assembly.grant_all() == [0, 2, 3, 4]
 
   assembly.end_burst()
-  assembly.mark_lost(4, :grant)
+  assembly.note_lost(4, :grant)
   expect assembly.grant_all() == [1, 4]
 }
 
@@ -38,7 +38,7 @@ test "a huge size, or a segment that wasn't asked for, takes no memory" {
   var assembly = Assembly.new(u32.max_value(), tiny)
   assembly.store(1 << 30, 1 << 31, "xx")
   expect assembly.payload.is_empty() and assembly.reserved_bytes == 0
-  expect assembly.asked_count == 3 and assembly.marks == Marks.new(0)
+  expect assembly.asked_count == 3 and assembly.segments == Segments.new(0)
 }
 
 test "the room that's reserved stays in proportion to what has arrived" {
@@ -54,7 +54,7 @@ test "lost segments come lowest first in a message of several blocks" {
   var assembly = Assembly.new(400, Settings { ..tiny, burst_segments: each(1, 64, 65, 128) })
   _ = assembly.grant_all()
   for segment in [u32(199), 64, 128, 63, 127, 65] {
-    for permit in Permit.all { assembly.mark_lost(segment, permit) }
+    for permit in Permit.all { assembly.note_lost(segment, permit) }
   }
 
   for found in [u32(127), 64] { assembly.store(found, found * 2, "xx") }

@@ -3,11 +3,11 @@
 //
 // On a lossy link, a sender with a million messages may fall into doubt at every loss, so that
 // mustn't move them all each time. Instead, a sender is watched from when it falls into doubt until
-// it's trusted and has few messages left, with none waiting. Its messages then wait in a backlog of
-// its own, and while it's trusted, the scheduler has just the best and the oldest of their bids.
+// it's trusted and has few messages left, with none waiting. Its messages' bids are then kept
+// apart, and while it's trusted, the scheduler has just the best and the oldest of them.
 
 import sorted { SortedMap }
-import ./backlog { Backlog, add_key }
+import ./bids { Bids, add_key }
 import ./counters { narrow }
 import ./directory { Position }
 import ./ledger { Trust }
@@ -23,7 +23,7 @@ const few_messages = 64
 // A message that wants a grant, and its sender.
 pub data Offer { peer: Position, bid: Bid }
 
-type Watch { trust: Trust, backlog: Backlog }
+type Watch { trust: Trust, bids: Bids }
 
 // The senders that could have a trial, by their places.
 type Line = SortedMap<(u64, Position), ()>
@@ -40,7 +40,7 @@ pub type Dispatcher {
   claim every slot: Slot { @scheduler.offer_of(slot) == @scheduled(slot) }
   claim every peer: Position {
     if @watch_of(peer) is some(watch) {
-      every slot: Slot { watch.backlog.get(slot) == @offer_from(peer, slot) }
+      every slot: Slot { watch.bids.get(slot) == @offer_from(peer, slot) }
     }
   }
   claim @watches.size <= 1 << 32
@@ -64,7 +64,7 @@ pub inline fn Dispatcher.offer(edit self, peer: Position, bid: Bid) {
   claim never panics except [narrow]
   claim has_offered(old self, self, bid.slot, Offer { peer, bid })
 
-  if @is_watched(peer) { return @revise_backlog(peer, bid.slot, bid) }
+  if @is_watched(peer) { return @revise_bids(peer, bid.slot, bid) }
   @scheduler.offer(bid)
   @offers = proof_only(@offers.with_entry(bid.slot, Offer { peer, bid }))
 }
@@ -75,7 +75,7 @@ pub inline fn Dispatcher.withdraw(edit self, peer: Position, slot: Slot) {
   claim never panics except [narrow]
   claim has_offered(old self, self, slot, none)
 
-  if @is_watched(peer) { return @revise_backlog(peer, slot, none) }
+  if @is_watched(peer) { return @revise_bids(peer, slot, none) }
   @scheduler.withdraw(slot)
   @offers = proof_only(@offers.without(slot))
 }
@@ -171,9 +171,9 @@ pub inline fn Dispatcher.choose(edit self) -> Slot? {
     if @offer_of(other) is some(rival)
         and @watch_of(rival.peer) is some(watch)
         and watch.trust == :trusted {
-      watch.backlog.get(other) == rival.bid
-        and watch.backlog.best() is some(best)
-        and watch.backlog.oldest() is some(oldest)
+      watch.bids.get(other) == rival.bid
+        and watch.bids.best() is some(best)
+        and watch.bids.oldest() is some(oldest)
         and @scheduler.offer_of(best.slot) == best
         and @scheduler.offer_of(oldest.slot) == oldest
         and not outranks(rival.bid, best)
@@ -205,13 +205,13 @@ pub fn Dispatcher.next_trial(self) -> Slot? {
     if @offer_of(other) is some(rival)
         and @watch_of(rival.peer) is some(watch)
         and watch.trust is :in_line(place) {
-      watch.backlog.get(other) == rival.bid and @line.has((place, rival.peer))
+      watch.bids.get(other) == rival.bid and @line.has((place, rival.peer))
     }
   }
 
   (_, peer) = (try @line.first()).key
   watch = @watches[peer] else panic("a sender that's in line is watched")
-  watch.backlog.oldest()?.slot
+  watch.bids.oldest()?.slot
 }
 
 inline fn Dispatcher.is_watched(self, peer: Position) -> Bool {
@@ -232,7 +232,7 @@ fn Dispatcher.watch(edit self, peer: Position, slots: [Slot]) {
   claim has_same_offers(old self, self) and has_same_trust(old self, self)
   claim has_same_turn(old @scheduler, @scheduler)
 
-  watch = Watch { trust: :trusted, backlog: take_offers(edit @scheduler, slots) }
+  watch = Watch { trust: :trusted, bids: take_offers(edit @scheduler, slots) }
   watch.put_forward(peer, edit @scheduler, edit @line)
   @watches.grow_to(Int(peer) + 1, none)
   @watches[peer] = Box.of(watch)
@@ -258,10 +258,10 @@ fn Dispatcher.unwatch_if_idle(edit self, peer: Position) {
   claim has_same_turn(old @scheduler, @scheduler)
 
   watch = @watches[peer] else panic("the sender is watched")
-  if watch.trust == :trusted and watch.backlog.is_empty() { @watches[peer] = none }
+  if watch.trust == :trusted and watch.bids.is_empty() { @watches[peer] = none }
 }
 
-fn Dispatcher.revise_backlog(edit self, peer: Position, slot: Slot, bid: Bid?) {
+fn Dispatcher.revise_bids(edit self, peer: Position, slot: Slot, bid: Bid?) {
   spec offer = if bid is some(offered) { some(Offer { peer, bid: offered }) } else { none }
   proved require @is_watched(peer) and if bid is some(offered) { offered.slot == slot }
   proved require if @offer_of(slot) is some(earlier) { earlier.peer == peer }
@@ -269,38 +269,36 @@ fn Dispatcher.revise_backlog(edit self, peer: Position, slot: Slot, bid: Bid?) {
   claim has_offered(old self, self, slot, offer)
 
   edit watch = @watches[peer] else panic("the sender is watched")
-  if watch.backlog.get(slot) == bid { return }
+  if watch.bids.get(slot) == bid { return }
   watch.take_back(peer, edit @scheduler, edit @line)
-  watch.backlog.remove(slot)
-  if bid is some(offered) { watch.backlog.add(offered) }
+  watch.bids.remove(slot)
+  if bid is some(offered) { watch.bids.add(offered) }
   watch.put_forward(peer, edit @scheduler, edit @line)
   @offers = proof_only(
     if offer is some(made) { @offers.with_entry(slot, made) } else { @offers.without(slot) }
   )
 }
 
-fn take_offers(edit scheduler: Scheduler, slots: [Slot]) -> Backlog {
+fn take_offers(edit scheduler: Scheduler, slots: [Slot]) -> Bids {
   claim never panics except [narrow]
   claim has_moved(old scheduler, scheduler, result, slots)
 
-  var backlog = Backlog.new()
+  var bids = Bids.new()
   for at, slot in slots {
-    invariant has_moved(old scheduler, scheduler, backlog, slots[..at])
+    invariant has_moved(old scheduler, scheduler, bids, slots[..at])
 
     bid = scheduler.find(slot) else continue
     scheduler.withdraw(slot)
-    backlog.add(bid)
+    bids.add(bid)
   }
 
-  backlog
+  bids
 }
 
 // Enters a sender for whichever grants it may have.
 fn Watch.put_forward(self, peer: Position, edit scheduler: Scheduler, edit line: Line) {
   proved require line.is_valid() and line.size <= 1 << 32
-  proved require every slot: Slot {
-    @backlog.get(slot) is none or scheduler.offer_of(slot) is none
-  }
+  proved require every slot: Slot { @bids.get(slot) is none or scheduler.offer_of(slot) is none }
 
   proved require if @place() is some(place) { not line.has((place, peer)) }
   claim never panics except [narrow]
@@ -314,8 +312,8 @@ fn Watch.put_forward(self, peer: Position, edit scheduler: Scheduler, edit line:
     line.has(key) == ((old line).has(key) or (@place() == key.0 and peer == key.1))
   }
 
-  best = @backlog.best() else return
-  oldest = @backlog.oldest() else return
+  best = @bids.best() else return
+  oldest = @bids.oldest() else return
   match @trust {
     :trusted => {
       scheduler.offer(oldest)
@@ -341,8 +339,8 @@ fn Watch.take_back(self, peer: Position, edit scheduler: Scheduler, edit line: L
     line.has(key) == ((old line).has(key) and not (@place() == key.0 and peer == key.1))
   }
 
-  best = @backlog.best() else return
-  oldest = @backlog.oldest() else return
+  best = @bids.best() else return
+  oldest = @bids.oldest() else return
   match @trust {
     :trusted => {
       scheduler.withdraw(oldest.slot)
@@ -408,23 +406,23 @@ spec fn Dispatcher.scheduled(self, slot: Slot) -> Bid? {
 }
 
 spec fn Watch.nominee(self, slot: Slot) -> Bid? {
-  is_first = @backlog.best()?.slot == slot or @backlog.oldest()?.slot == slot
-  if @trust == :trusted and is_first { @backlog.get(slot) } else { none }
+  is_first = @bids.best()?.slot == slot or @bids.oldest()?.slot == slot
+  if @trust == :trusted and is_first { @bids.get(slot) } else { none }
 }
 
 // A sender's place in the line, if it could have a trial.
 spec fn Watch.place(self) -> u64? {
-  if @trust is :in_line(place) and @backlog.oldest() is not none { place } else { none }
+  if @trust is :in_line(place) and @bids.oldest() is not none { place } else { none }
 }
 
 spec fn place_of(watch: Box<Watch>?) -> u64? { (try watch).place() }
 
-spec fn has_moved(before: Scheduler, after: Scheduler, backlog: Backlog, slots: [Slot]) -> Bool {
+spec fn has_moved(before: Scheduler, after: Scheduler, bids: Bids, slots: [Slot]) -> Bool {
   has_same_turn(before, after) and every slot: Slot {
     if slots.has(slot) {
-      backlog.get(slot) == before.offer_of(slot) and after.offer_of(slot) is none
+      bids.get(slot) == before.offer_of(slot) and after.offer_of(slot) is none
     } else {
-      backlog.get(slot) is none and after.offer_of(slot) == before.offer_of(slot)
+      bids.get(slot) is none and after.offer_of(slot) == before.offer_of(slot)
     }
   }
 }

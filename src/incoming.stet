@@ -3,15 +3,15 @@
 import ./assembly { Assembly }
 import ./directory { Position }
 import ./ledger { Ledger, MessageKey }
-import ./marks { Status }
 import ./ranking { Slot }
 import ./scheduler { Bid }
+import ./segments { Status }
 import ./settings { Settings }
 import ./wire { Header, Kind }
 
 // A dead sender's message may well be the closest to finishing, and would then take every grant. So
 // once a grant lapses, its message gets one more, and then one for each probe, until it answers.
-pub type Standing = answering | on_trial | silent
+pub type Standing = answering | last_chance | silent
 
 pub data Incoming {
   key: MessageKey,
@@ -71,7 +71,7 @@ pub inline fn Incoming.hear(
   if header.kind != :probe {
     @standing = :answering
   } else if @standing == :silent {
-    @standing = :on_trial
+    @standing = :last_chance
   }
 
   match header.kind {
@@ -83,8 +83,8 @@ pub inline fn Incoming.hear(
     }
     :trimmed => {
       // A message that has started over expects its burst again, so this goes for any header.
-      @assembly.mark_lost(header.segment, :burst)
-      if is_answer { @assembly.mark_lost(header.segment, :grant) }
+      @assembly.note_lost(header.segment, :burst)
+      if is_answer { @assembly.note_lost(header.segment, :grant) }
     }
     // A probe leaves at least a timeout after the burst, so no more of that is coming.
     :probe => @assembly.end_burst()
@@ -98,14 +98,14 @@ pub inline fn Incoming.grant_next(edit self) -> u32 {
   proved require @assembly.wants_grant()
 
   segment = @assembly.grant_next()
-  if @standing == :on_trial { @standing = :silent }
+  if @standing == :last_chance { @standing = :silent }
   segment
 }
 
 // Gives up on the answer to a segment's grant.
 pub inline fn Incoming.lapse(edit self, segment: u32) {
-  @assembly.mark_lost(segment, :grant)
-  if @standing == :answering { @standing = :on_trial }
+  @assembly.note_lost(segment, :grant)
+  if @standing == :answering { @standing = :last_chance }
 }
 
 pub spec fn Incoming.can_use_a_grant(self) -> Bool {
@@ -114,7 +114,7 @@ pub spec fn Incoming.can_use_a_grant(self) -> Bool {
 
 // Any packet lets its message have a grant again, but a probe allows just one.
 pub spec fn standing_after(was: Standing, kind: Kind) -> Standing {
-  if kind == :probe and was != :answering { :on_trial } else { :answering }
+  if kind == :probe and was != :answering { :last_chance } else { :answering }
 }
 
 // How a packet may change one segment of its message.
@@ -140,7 +140,7 @@ pub spec fn may_become(
   }
 }
 
-// Each segment that's marked as granted has a grant in this ledger.
+// Each segment whose status is granted has a grant in this ledger.
 pub spec fn Incoming.is_covered_by(self, ledger: Ledger) -> Bool {
   every segment: u32 {
     @assembly.status(segment) != Status.granted or ledger.has_grant_for(@key, segment)

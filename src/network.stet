@@ -81,7 +81,7 @@ pub type Network {
   hosts: List<Host>,
   senders: List<Sender>,
   receivers: List<Receiver>,
-  switch: Queues<PacketId>,
+  queues: Queues<PacketId>,
   packets: List<Packet> = [],
   free_packets: List<PacketId> = [],
   rng: random.Rng,
@@ -108,7 +108,7 @@ pub fn Network.new(
     hosts: List.filled(host_count, Host { is_paced: settings.pace is not none }),
     senders: List.filled_by(host_count, address => Sender.new(u32(address), 0, settings)),
     receivers: List.filled_by(host_count, address => Receiver.new(u32(address), settings)),
-    switch: Queues.new(host_count, fabric.queues),
+    queues: Queues.new(host_count, fabric.queues),
     rng: random.new(fabric.seed),
     header_time: fabric.time_to_send(header_size),
     link_delay: Int(min(picoseconds(fabric.link_delay), horizon)),
@@ -269,7 +269,7 @@ fn Network.prefetch_for_probe(edit self, header: Header) {
 // any.
 fn Network.enqueue(edit self, id: PacketId) -> Address? {
   header = @packets[id].header
-  intake = @switch.take_in(header, id)
+  intake = @queues.take_in(header, id)
   @fates[Int(intake.fate)] += 1
   @cut_off_count += Int(intake.has_cut_off)
 
@@ -351,13 +351,13 @@ fn Network.review_deadlines(edit self, address: Address, now: MonotonicTime) -> 
 fn Network.feed_downlink(edit self, port: Address) {
   if @is_busy(@hosts[port].downlink) {
     @await_downlink(port)
-  } else if @switch.next_packet(port) is some(departure) {
+  } else if @queues.next_packet(port) is some(departure) {
     id = match departure {
       :bare(header) => @new_packet(header)
       :whole(queued) => queued
     }
 
-    @send_down(port, id, is_last: @switch.is_empty(port))
+    @send_down(port, id, is_last: @queues.is_empty(port))
   }
 }
 
@@ -395,7 +395,7 @@ inline fn Network.send_down(edit self, address: Address, id: PacketId, is_last: 
 }
 
 // Schedules the arrival of a packet that starts now, or returns false if it's lost.
-inline fn Network.launch(edit self, id: PacketId, arrival: Action, payload_lane: Lane) -> Bool {
+inline fn Network.launch(edit self, id: PacketId, action: Action, payload_lane: Lane) -> Bool {
   if @fabric.loss > 0.0 and @rng.chance(@fabric.loss) {
     @free_packets.push(id)
     return false
@@ -404,13 +404,13 @@ inline fn Network.launch(edit self, id: PacketId, arrival: Action, payload_lane:
   packet = @packets[id]
   if @link_delay == horizon {
     sent = @agenda.time_at(@agenda.now.offset + packet.send_time)
-    @agenda.add_distant(sent + picoseconds(@fabric.link_delay), arrival)
+    @agenda.add_distant(sent + picoseconds(@fabric.link_delay), action)
   } else {
     stamp = @agenda.stamp(packet.send_time + @link_delay)
     if packet.header.kind == :payload {
-      @agenda.add(payload_lane, stamp, arrival)
+      @agenda.add(payload_lane, stamp, action)
     } else {
-      @agenda.add(header_arrived, stamp, arrival)
+      @agenda.add(header_arrived, stamp, action)
     }
   }
 

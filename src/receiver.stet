@@ -11,12 +11,12 @@ import ./directory { Position }
 import ./dispatcher { Dispatcher, Offer, has_offered, has_same_offers, has_same_turn }
 import ./incoming { Incoming, may_become, standing_after }
 import ./ledger { Grant, Ledger, MessageKey, has_counted, has_same_trials, keeps_other_grants }
-import ./marks { Status }
 import ./pacer { Pacer, has_changed_rate, has_earned, has_paid }
 import ./ranking { Slot }
 import ./ring { Ring }
 import ./roster { Roster, has_same_endings, has_same_others, has_same_peers }
 import ./scheduler { Bid }
+import ./segments { Status }
 import ./settings { Rate, Settings }
 import ./wire { Address, BadPacket, Header, Kind, MessageId, header_size, no_grant }
 

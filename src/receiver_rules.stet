@@ -365,7 +365,7 @@ spec fn has_aged(before: Receiver, after: Receiver, now: MonotonicTime, is_sweep
         and later.is_urgent == was.is_urgent
         and (later.is_heard_since_sweep == was.is_heard_since_sweep or is_sweep)
         and (later.standing == was.standing
-          or (later.standing == :on_trial
+          or (later.standing == :last_chance
             and was.standing == :answering
             and has_overdue(before.ledger, key, now)))
         and every segment: u32 {

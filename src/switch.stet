@@ -153,14 +153,14 @@ internal inline fn Queues.take_in(edit self, header: Header, take packet: Whole)
 
 // If a protected payload would meet a full queue, this trims the last one there that isn't
 // protected.
-inline fn Queues.make_room(edit self, arrival: Header) -> Displaced<Whole>? {
-  require arrival.destination < @ports.size
+inline fn Queues.make_room(edit self, newcomer: Header) -> Displaced<Whole>? {
+  require newcomer.destination < @ports.size
 
   claim never panics
-  claim has_made_room(old self, self, arrival)
+  claim has_made_room(old self, self, newcomer)
 
-  edit port = @ports[arrival.destination]
-  Waiting { header, packet } = port.payloads.remove(try port.find_place_for(arrival))
+  edit port = @ports[newcomer.destination]
+  Waiting { header, packet } = port.payloads.remove(try port.find_place_for(newcomer))
   Displaced { source: header.source, packet, fate: @add_bare(header) }
 }
 
@@ -217,12 +217,12 @@ internal fn Queues.is_empty(self, port: Address) -> Bool {
 }
 
 // Returns the position of the payload that has to make room for a packet, if any.
-inline fn Port.find_place_for(self, arrival: Header) -> Int? {
+inline fn Port.find_place_for(self, newcomer: Header) -> Int? {
   claim never panics
-  claim result == @displaced_by(arrival)
+  claim result == @displaced_by(newcomer)
 
-  if not arrival.is_protected or @payloads.size < @limits.payloads { return none }
-  if arrival.kind != :payload or arrival.grant == no_grant { return none }
+  if not newcomer.is_protected or @payloads.size < @limits.payloads { return none }
+  if newcomer.kind != :payload or newcomer.grant == no_grant { return none }
   for position in reverse 0..@payloads.size {
     if not @payloads[position].header.is_protected { return position }
   }
@@ -350,8 +350,8 @@ spec fn has_added_header<Whole: Owned>(
 }
 
 // A protected payload that meets a full queue displaces the last one there that isn't protected.
-spec fn Port.displaced_by(self, arrival: Header) -> Int? {
-  if is_protected_answer(arrival) and @payloads.size == @limits.payloads {
+spec fn Port.displaced_by(self, newcomer: Header) -> Int? {
+  if is_protected_answer(newcomer) and @payloads.size == @limits.payloads {
     @payloads.items().find_last_where(waiting => not waiting.header.is_protected)
   } else {
     none
@@ -362,17 +362,17 @@ spec fn Port.displaced_by(self, arrival: Header) -> Int? {
 spec fn has_made_room<Whole: Owned>(
   before: Queues<Whole>,
   after: Queues<Whole>,
-  arrival: Header,
+  newcomer: Header,
 ) -> Bool {
-  port = before.ports.get(arrival.destination) else return false
-  position = port.displaced_by(arrival) else return identical(after, before)
+  port = before.ports.get(newcomer.destination) else return false
+  position = port.displaced_by(newcomer) else return identical(after, before)
   header = port.payloads[position].header
   has_added_header(before, after, header, before.fate_of_bare(header))
     and every number, was in before.ports {
       payloads = was.payloads.items()
       identical(
         after.ports[number].payloads.items(),
-        if number == arrival.destination { payloads.without(position) } else { payloads },
+        if number == newcomer.destination { payloads.without(position) } else { payloads },
       )
     }
 }
@@ -381,12 +381,12 @@ spec fn has_made_room<Whole: Owned>(
 spec fn spares_the_protected<Whole: Owned>(
   before: Queues<Whole>,
   after: Queues<Whole>,
-  arrival: Header,
+  newcomer: Header,
   fate: Fate,
 ) -> Bool {
   after.ports.size == before.ports.size and every number, was in before.ports {
-    is_due = number == arrival.destination
-      and is_protected_answer(arrival)
+    is_due = number == newcomer.destination
+      and is_protected_answer(newcomer)
       and was.protected_count() < was.limits.payloads
     (if is_due { fate == :queued })
       and after.ports[number].protected_count() >= was.protected_count() + Int(is_due)

@@ -50,7 +50,7 @@ pub fn Assembly.grant_next(edit self) -> u32 {
 
 // Notes that the copy of a segment sent under this permit won't come. That's old news if the
 // segment has since arrived, or is now expected for another reason.
-pub fn Assembly.mark_lost(edit self, segment: u32, permit: Permit) {
+pub fn Assembly.note_lost(edit self, segment: u32, permit: Permit) {
   if @states.get(segment) != State.expected(permit) { return }
   @states[segment] = :lost
   @lost.push(segment, is_lower)
@@ -58,7 +58,7 @@ pub fn Assembly.mark_lost(edit self, segment: u32, permit: Permit) {
 
 // Gives up on whatever is still expected of the opening burst.
 pub fn Assembly.end_burst(edit self) {
-  for segment in 0..@burst_count { @mark_lost(u32(segment), :burst) }
+  for segment in 0..@burst_count { @note_lost(u32(segment), :burst) }
 }
 
 // Copies in a segment that starts at this offset, unless it's a duplicate or was never asked for.

@@ -11,7 +11,7 @@ import ../../src/wire { Address, BadPacket, Header, Kind, MessageId, header_size
 
 // A dead sender's message may well be the closest to finishing, and would then take every grant. So
 // once a grant lapses, its message gets one more, and then one for each probe, until it answers.
-type Standing = answering | on_trial | silent
+type Standing = answering | last_chance | silent
 
 type Incoming {
   key: MessageKey,
@@ -92,8 +92,8 @@ pub fn Receiver.receive(edit self, packet: [u8]) -> Message? fails BadPacket {
       if incoming.assembly.missing_bytes == 0 { return @deliver(slot, header.first_active) }
     }
     :trimmed => {
-      incoming.assembly.mark_lost(header.segment, :burst)
-      if is_answer { incoming.assembly.mark_lost(header.segment, :grant) }
+      incoming.assembly.note_lost(header.segment, :burst)
+      if is_answer { incoming.assembly.note_lost(header.segment, :grant) }
     }
     // A probe leaves at least a timeout after the burst, so no more of that is coming.
     :probe => incoming.assembly.end_burst()
@@ -146,7 +146,7 @@ fn Incoming.hear(edit self, kind: Kind) {
   if kind != :probe {
     @standing = :answering
   } else if @standing == :silent {
-    @standing = :on_trial
+    @standing = :last_chance
   }
 }
 
@@ -214,7 +214,7 @@ fn Receiver.next_grant(edit self, now: MonotonicTime) -> Header? {
   is_protected = @scheduler.oldest() == slot and not is_older_waiting
   edit incoming = @incoming(slot)
   segment = incoming.assembly.grant_next()
-  if incoming.standing == :on_trial { incoming.standing = :silent }
+  if incoming.standing == :last_chance { incoming.standing = :silent }
   (key, size) = (incoming.key, incoming.assembly.size)
   @pacer.charge(min(@settings.segment_size, size - Int(segment) * @settings.segment_size))
 
@@ -230,8 +230,8 @@ fn Receiver.lapse_grants(edit self, now: MonotonicTime) {
     @scheduler.doubt(grant.message.source)
     slot = @slot_of.get(grant.message) else continue  // The message ended without this answer.
     edit incoming = @incoming(slot)
-    incoming.assembly.mark_lost(grant.segment, :grant)
-    if incoming.standing == :answering { incoming.standing = :on_trial }
+    incoming.assembly.note_lost(grant.segment, :grant)
+    if incoming.standing == :answering { incoming.standing = :last_chance }
     @reschedule(slot)
   }
 }

@@ -7,57 +7,57 @@ import ./scheduler { Bid, outranks }
 
 type Rank = (Bool, u32, Int, Slot)
 
-pub type Backlog {
-  bids: Map<Slot, Bid> = Map(),
+pub type Bids {
+  by_slot: Map<Slot, Bid> = Map(),
   by_rank: SortedMap<Rank, ()> = SortedMap.new(),
   by_age: SortedMap<(Int, Slot), ()> = SortedMap.new(),
 }
   claim @by_rank.is_valid() and @by_age.is_valid()
-  claim @by_rank.size == @bids.size and @by_age.size == @bids.size
-  claim every slot, bid in @bids {
+  claim @by_rank.size == @by_slot.size and @by_age.size == @by_slot.size
+  claim every slot, bid in @by_slot {
     bid.slot == slot and @by_rank.has(rank_of(bid)) and @by_age.has((bid.arrival, slot))
   }
   claim every row in @by_rank.entries() { @get(row.key.3) is some(bid) and rank_of(bid) == row.key }
   claim every row in @by_age.entries() { @get(row.key.1)?.arrival == row.key.0 }
 
-pub fn Backlog.new() -> Backlog {
+pub fn Bids.new() -> Bids {
   claim every slot: Slot { result.get(slot) is none }
 
-  Backlog {}
+  Bids {}
 }
 
-pub fn Backlog.get(self, slot: Slot) -> Bid? { @bids.get(slot) }
+pub fn Bids.get(self, slot: Slot) -> Bid? { @by_slot.get(slot) }
 
-pub fn Backlog.is_empty(self) -> Bool {
+pub fn Bids.is_empty(self) -> Bool {
   claim result == every slot: Slot { @get(slot) is none }
 
-  @bids.is_empty()
+  @by_slot.is_empty()
 }
 
-pub fn Backlog.add(edit self, bid: Bid) {
+pub fn Bids.add(edit self, bid: Bid) {
   proved require @get(bid.slot) is none
   claim never panics
   claim every slot: Slot {
     @get(slot) == if slot == bid.slot { some(bid) } else { (old self).get(slot) }
   }
 
-  @bids[bid.slot] = bid
+  @by_slot[bid.slot] = bid
   add_key(edit @by_rank, rank_of(bid))
   add_key(edit @by_age, (bid.arrival, bid.slot))
 }
 
-pub fn Backlog.remove(edit self, slot: Slot) {
+pub fn Bids.remove(edit self, slot: Slot) {
   claim never panics
   claim every other: Slot {
     @get(other) == if other == slot { none } else { (old self).get(other) }
   }
 
-  bid = @bids.swap_remove(slot) else return
+  bid = @by_slot.swap_remove(slot) else return
   _ = @by_rank.remove(rank_of(bid))
   _ = @by_age.remove((bid.arrival, slot))
 }
 
-pub fn Backlog.best(self) -> Bid? {
+pub fn Bids.best(self) -> Bid? {
   claim never panics
   claim if result is some(best) { @get(best.slot) == best }
   claim every slot: Slot {
@@ -68,7 +68,7 @@ pub fn Backlog.best(self) -> Bid? {
   Bid { slot, remaining, arrival, is_urgent: not can_wait }
 }
 
-pub fn Backlog.oldest(self) -> Bid? {
+pub fn Bids.oldest(self) -> Bid? {
   claim never panics
   claim if result is some(oldest) { @get(oldest.slot) == oldest }
   claim every slot: Slot {

@@ -11,20 +11,20 @@ type Block { granted: u64 = 0, lost: u64 = 0, arrived: u64 = 0 }
   claim (@granted & @lost) == 0 and (@granted & @arrived) == 0 and (@lost & @arrived) == 0
 
 // Most messages need only the first block. The later ones only reach as far as the grants have.
-pub type Marks { first: Block = Block {}, later: List<Block> = [] }
+pub type Segments { first: Block = Block {}, later: List<Block> = [] }
 
 // Makes room for the segments up to `last`.
-pub fn Marks.new(last: u32) -> Marks {
+pub fn Segments.new(last: u32) -> Segments {
   claim never panics
   claim result.room() > last and every segment: u32 { result.status(segment) == :in_burst }
 
-  var marks = Marks {}
-  if last >= 64 { marks.later.grow_to(last / 64, Block {}) }
-  marks
+  var segments = Segments {}
+  if last >= 64 { segments.later.grow_to(last / 64, Block {}) }
+  segments
 }
 
 // Makes room for one more segment.
-pub inline fn Marks.reach(edit self, segment: u32) {
+pub inline fn Segments.reach(edit self, segment: u32) {
   proved require segment <= @room()
   claim never panics
   claim @room() > segment and every other: u32 { @status(other) == (old self).status(other) }
@@ -33,7 +33,7 @@ pub inline fn Marks.reach(edit self, segment: u32) {
 }
 
 // Returns the lowest of the first 64 segments that's lost.
-pub inline fn Marks.first_lost(self) -> u32? {
+pub inline fn Segments.first_lost(self) -> u32? {
   claim never panics
   claim if result is some(lowest) { lowest < 64 and @status(lowest) == :wanted }
   claim every segment: u32 { segment >= (result else 64) or @status(segment) != :wanted }
@@ -41,7 +41,7 @@ pub inline fn Marks.first_lost(self) -> u32? {
   if @first.lost == 0 { none } else { @first.lowest_lost() }
 }
 
-pub inline fn Marks.has_arrived(self, segment: u32) -> Bool {
+pub inline fn Segments.has_arrived(self, segment: u32) -> Bool {
   proved require segment < @room()
   claim never panics
   claim result == (@status(segment) == :arrived)
@@ -49,7 +49,7 @@ pub inline fn Marks.has_arrived(self, segment: u32) -> Bool {
   @block(segment).has_arrived(segment % 64)
 }
 
-pub inline fn Marks.expects(self, segment: u32, permit: Permit) -> Bool {
+pub inline fn Segments.expects(self, segment: u32, permit: Permit) -> Bool {
   proved require segment < @room()
   claim never panics
   claim result == (@status(segment) == expected_by(permit))
@@ -57,31 +57,31 @@ pub inline fn Marks.expects(self, segment: u32, permit: Permit) -> Bool {
   @block(segment).expects(segment % 64, permit)
 }
 
-pub inline fn Marks.grant(edit self, segment: u32) {
+pub inline fn Segments.grant(edit self, segment: u32) {
   proved require segment < @room() and @status(segment) != :arrived
   claim never panics
-  claim has_marked(old self, self, segment, :granted)
+  claim has_set_status(old self, self, segment, :granted)
 
   @block(segment).grant(segment % 64)
 }
 
-pub inline fn Marks.lose(edit self, segment: u32) {
+pub inline fn Segments.lose(edit self, segment: u32) {
   proved require segment < @room() and @status(segment) != :arrived
   claim never panics
-  claim has_marked(old self, self, segment, :wanted)
+  claim has_set_status(old self, self, segment, :wanted)
 
   @block(segment).lose(segment % 64)
 }
 
-pub inline fn Marks.arrive(edit self, segment: u32) {
+pub inline fn Segments.arrive(edit self, segment: u32) {
   proved require segment < @room()
   claim never panics
-  claim has_marked(old self, self, segment, :arrived)
+  claim has_set_status(old self, self, segment, :arrived)
 
   @block(segment).arrive(segment % 64)
 }
 
-fn Marks.block(self, segment: u32) -> edit Block {
+fn Segments.block(self, segment: u32) -> edit Block {
   if segment < 64 { @first } else { @later[segment / 64 - 1] }
 }
 
@@ -147,10 +147,10 @@ inline fn Block.arrive(edit self, bit: Bit) {
 fn mask(bit: Bit) -> u64 { u64(1) << bit }
 
 // How many segments there's room for.
-pub spec fn Marks.room(self) -> Int { 64 * (@later.size + 1) }
+pub spec fn Segments.room(self) -> Int { 64 * (@later.size + 1) }
 
-// A segment that has never been marked counts as in the burst.
-pub spec fn Marks.status(self, segment: u32) -> Status {
+// A segment that nothing has happened to counts as in the burst.
+pub spec fn Segments.status(self, segment: u32) -> Status {
   opaque
   if segment >= @room() { return :in_burst }
   (if segment < 64 { @first } else { @later[segment / 64 - 1] }).status(segment % 64)
@@ -163,7 +163,12 @@ pub spec fn expected_by(permit: Permit) -> Status {
   }
 }
 
-pub spec fn has_marked(before: Marks, after: Marks, segment: u32, status: Status) -> Bool {
+pub spec fn has_set_status(
+  before: Segments,
+  after: Segments,
+  segment: u32,
+  status: Status,
+) -> Bool {
   after.room() == before.room() and every other: u32 {
     after.status(other) == if other == segment { status } else { before.status(other) }
   }
