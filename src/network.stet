@@ -7,6 +7,8 @@
 // A run is the same as if a host were asked for a packet at each event on either of its links. To
 // save time, a link's coming free is only made an event if something could come of it.
 
+part network_prefetch
+
 import random
 import ./agenda { Agenda, Lane, Picoseconds, Stamp, horizon, picoseconds }
 import ./receiver { Message, Receiver }
@@ -90,10 +92,10 @@ pub type Network {
   link_delay: Int,
   timeout: Int,
   agenda: Agenda<Action> = Agenda.new(),
-  // The latest probes to pass the switch.
-  recent_probes: List<Header> = [],
   cut_off_count: Int = 0,
   fates: List<Int> = List.filled(Fate.all.size, 0),
+  // This only affects speed.
+  probes_to_prefetch: List<Header> = [],
 }
 
 // Makes a network whose hosts have the addresses from 0 to `host_count - 1`.
@@ -248,21 +250,12 @@ inline fn Network.reach_switch(edit self, id: PacketId) {
     @await_downlink(port)
   } else {
     @fates[Int(Fate.queued)] += 1
-    @senders.prefetch(port)
+    @prefetch_sender(port)
     @send_down(port, id, is_last: true)  // An idle port's queues are empty.
   }
 
   @wake_if_due(source)
   if returned_to is some(sender) { @feed_downlink(sender) }
-}
-
-// A long backlog's probes come in no order, so each would keep its receiver waiting for memory.
-// Looking up several at a time lets those waits overlap.
-fn Network.prefetch_for_probe(edit self, header: Header) {
-  @recent_probes.push(header)
-  if @recent_probes.size < 32 { return }
-  for probe in @recent_probes { @receivers[probe.destination].prefetch(probe) }
-  @recent_probes.clear()
 }
 
 // Gives a packet to a busy port, and returns the port that now has a returned header to send, if
@@ -440,19 +433,13 @@ inline fn Network.next_packet(edit self, address: Address, now: MonotonicTime) -
   is_due = @is_due(address)
   if is_due { @expire(address, now) }
   if @hosts[address].has_received and @receivers[address].next_header(now) is some(header) {
-    @hosts.prefetch(header.destination)
+    @prefetch_host(header.destination)
     return @new_packet(header)
   }
 
   if is_due { @senders[address].queue_probes(now) }
   header = try @senders[address].next_header(now)
-  if header.grant != no_grant and header.kind == :payload {
-    // The message may soon be delivered, and even to free it, its caller has to touch both ends.
-    payload = @senders[address].payload(header.message)
-    payload.prefetch(0)
-    payload.prefetch(payload.size - 1)
-  }
-
+  @prefetch_message(address, header)
   @new_packet(header)
 }
 
