@@ -39,13 +39,21 @@ type NearEvent<Action: Plain> { stamp: Stamp, action: Action }
 // The lane that an event is given only affects speed.
 pub type Lane = Int where 0 <= it < lane_count
 
+// `Agenda.new`, `next_quickly` and `lowest_rank` spell out each lane, so they change with this.
 const lane_count = 5
 
 // A near event comes from one of the lanes, or from the heap, which is numbered after them.
 const heap = lane_count
 const source_count = lane_count + 1
 
-// A source's rank is its first event's offset, with its own number in the low three bits.
+// A source's rank is its first event's offset, with its own number in the low bits. More sources
+// would need more bits, which would leave fewer for the horizon.
+const source_bits = 3
+const source_mask = (1 << source_bits) - 1
+
+claim source_count <= 1 << source_bits
+
+// The rank of a source that has no event.
 const empty = Int.max_value()
 
 pub type Agenda<Action: Plain> {
@@ -110,11 +118,11 @@ pub fn Agenda.run_until(edit self, end: Picoseconds) {
 pub inline fn Agenda.next_quickly(edit self) -> Action? {
   // Flipping the sources' numbers changes the winner only if there's a tie.
   lowest = @lowest_rank(0)
-  flipped = @lowest_rank(7)
-  if lowest >= @stop_rank or lowest != flipped ^ 7 { return none }
+  flipped = @lowest_rank(source_mask)
+  if lowest >= @stop_rank or lowest != flipped ^ source_mask { return none }
 
   // A branch for each source lets the processor guess it, and not wait for the comparisons.
-  event = match lowest & 7 {
+  event = match lowest & source_mask {
     0 => @pop(0)
     1 => @pop(1)
     2 => @pop(2)
@@ -204,7 +212,7 @@ fn Agenda.first_rank_at(self, time: Picoseconds) -> Int {
   rank(Int((time - @time_at(0)).clamp(0, horizon)), 0)
 }
 
-inline fn rank(offset: Int, source: Int) -> Int { offset * 8 + source }
+inline fn rank(offset: Int, source: Int) -> Int { offset * (1 << source_bits) + source }
 
 fn is_nearer<Action: Plain>(a: NearEvent<Action>, b: NearEvent<Action>) -> Bool {
   a.stamp.is_before(b.stamp)

@@ -1,6 +1,6 @@
 // Puts one message together from its segments, and knows which to ask for next.
 
-import ./segments { Segments, Permit, Status, expected_by }
+import ./segments { Segments, Permit, Status, block_size, expected_by }
 import ./settings { Settings }
 
 pub type Assembly {
@@ -13,8 +13,8 @@ pub type Assembly {
   reserved_bytes: u32 = 0,
   payload: List<u8> = [],
   segments: Segments,
-  // The lost segments from 64 on, lowest first. One that turns up after all is dropped
-  // when it reaches the top.
+  // The lost segments after the first block, lowest first, since `segments` can only find the
+  // lowest in that block. One that turns up after all is dropped when it reaches the top.
   later_lost: Heap<u32> = Heap(),
   pub readonly settings: ProofOnly<Settings>,
   // For each segment, how many of its bytes have yet to arrive.
@@ -66,6 +66,7 @@ pub fn Assembly.new(size: u32, settings: Settings) -> Assembly {
 pub fn Assembly.wants_grant(self) -> Bool {
   claim result == any segment: u32 { @status(segment) == Status.wanted }
 
+  // This runs for most packets. With `or`, each test would be a branch that's hard to predict.
   (@segments.first_lost() is not none) | (@asked_count < @segment_count) | (@later_lost.size > 0)
 }
 
@@ -107,7 +108,7 @@ pub fn Assembly.note_lost(edit self, segment: u32, permit: Permit) {
 
   if segment >= @asked_count or not @segments.expects(segment, permit) { return }
   @segments.lose(segment)
-  if segment >= 64 { @later_lost.push(segment, is_lower) }
+  if segment >= block_size { @later_lost.push(segment, is_lower) }
 }
 
 // Gives up on whatever is still expected of the opening burst.
@@ -317,9 +318,9 @@ spec fn lengths(settings: Settings, size: u32, count: Int) -> [Int] {
 // arrived.
 spec fn lists_the_lost(heap: [u32], segments: Segments) -> Bool {
   is_heap(heap, is_lower) and every segment: u32 {
-    if segment >= 64 and segments.status(segment) == :wanted {
+    if segment >= block_size and segments.status(segment) == :wanted {
       heap.count_of(segment) == 1
-    } else if segment >= 64 and segments.status(segment) == :arrived {
+    } else if segment >= block_size and segments.status(segment) == :arrived {
       heap.count_of(segment) <= 1
     } else {
       heap.count_of(segment) == 0

@@ -6,7 +6,11 @@ pub spec type Status = in_burst | wanted | granted | arrived
 // Why a segment is expected.
 pub type Permit = burst | grant
 
-// A bit for each of 64 segments. With none set, one that's been asked for is expected in the burst.
+// The segments in a block, which has a bit of a u64 for each.
+pub const block_size = 64
+
+// A bit for each of a block's segments. With none set, one that's been asked for is expected in the
+// burst.
 type Block { granted: u64 = 0, lost: u64 = 0, arrived: u64 = 0 }
   claim (@granted & @lost) == 0 and (@granted & @arrived) == 0 and (@lost & @arrived) == 0
 
@@ -19,7 +23,7 @@ pub fn Segments.new(last: u32) -> Segments {
   claim result.room() > last and every segment: u32 { result.status(segment) == :in_burst }
 
   var segments = Segments {}
-  if last >= 64 { segments.later.grow_to(last / 64, Block {}) }
+  if last >= block_size { segments.later.grow_to(last / block_size, Block {}) }
   segments
 }
 
@@ -29,14 +33,16 @@ pub inline fn Segments.reach(edit self, segment: u32) {
   claim never panics
   claim @room() > segment and every other: u32 { @status(other) == (old self).status(other) }
 
-  if segment / 64 > @later.size { @later.push(Block {}) }
+  if segment / block_size > @later.size { @later.push(Block {}) }
 }
 
-// Returns the lowest of the first 64 segments that's lost.
+// Returns the lowest of the first block's segments that's lost.
 pub inline fn Segments.first_lost(self) -> u32? {
   claim never panics
-  claim if result is some(lowest) { lowest < 64 and @status(lowest) == :wanted }
-  claim every segment: u32 { segment >= (result else 64) or @status(segment) != :wanted }
+  claim if result is some(lowest) { lowest < block_size and @status(lowest) == :wanted }
+  claim every segment: u32 {
+    segment >= (result else block_size) or @status(segment) != :wanted
+  }
 
   if @first.lost == 0 { none } else { @first.lowest_lost() }
 }
@@ -46,7 +52,7 @@ pub inline fn Segments.has_arrived(self, segment: u32) -> Bool {
   claim never panics
   claim result == (@status(segment) == :arrived)
 
-  @block(segment).has_arrived(segment % 64)
+  @block(segment).has_arrived(segment % block_size)
 }
 
 pub inline fn Segments.expects(self, segment: u32, permit: Permit) -> Bool {
@@ -54,7 +60,7 @@ pub inline fn Segments.expects(self, segment: u32, permit: Permit) -> Bool {
   claim never panics
   claim result == (@status(segment) == expected_by(permit))
 
-  @block(segment).expects(segment % 64, permit)
+  @block(segment).expects(segment % block_size, permit)
 }
 
 pub inline fn Segments.grant(edit self, segment: u32) {
@@ -62,7 +68,7 @@ pub inline fn Segments.grant(edit self, segment: u32) {
   claim never panics
   claim has_set_status(old self, self, segment, :granted)
 
-  @block(segment).grant(segment % 64)
+  @block(segment).grant(segment % block_size)
 }
 
 pub inline fn Segments.lose(edit self, segment: u32) {
@@ -70,7 +76,7 @@ pub inline fn Segments.lose(edit self, segment: u32) {
   claim never panics
   claim has_set_status(old self, self, segment, :wanted)
 
-  @block(segment).lose(segment % 64)
+  @block(segment).lose(segment % block_size)
 }
 
 pub inline fn Segments.arrive(edit self, segment: u32) {
@@ -78,15 +84,15 @@ pub inline fn Segments.arrive(edit self, segment: u32) {
   claim never panics
   claim has_set_status(old self, self, segment, :arrived)
 
-  @block(segment).arrive(segment % 64)
+  @block(segment).arrive(segment % block_size)
 }
 
 fn Segments.block(self, segment: u32) -> edit Block {
-  if segment < 64 { @first } else { @later[segment / 64 - 1] }
+  if segment < block_size { @first } else { @later[segment / block_size - 1] }
 }
 
 // A segment's place in its block.
-type Bit = u32 where it < 64
+type Bit = u32 where it < block_size
 
 inline fn Block.lowest_lost(self) -> Bit {
   proved require @lost != 0
@@ -147,13 +153,14 @@ inline fn Block.arrive(edit self, bit: Bit) {
 fn mask(bit: Bit) -> u64 { u64(1) << bit }
 
 // How many segments there's room for.
-pub spec fn Segments.room(self) -> Int { 64 * (@later.size + 1) }
+pub spec fn Segments.room(self) -> Int { block_size * (@later.size + 1) }
 
 // A segment that nothing has happened to counts as in the burst.
 pub spec fn Segments.status(self, segment: u32) -> Status {
   opaque
   if segment >= @room() { return :in_burst }
-  (if segment < 64 { @first } else { @later[segment / 64 - 1] }).status(segment % 64)
+  block = if segment < block_size { @first } else { @later[segment / block_size - 1] }
+  block.status(segment % block_size)
 }
 
 pub spec fn expected_by(permit: Permit) -> Status {
