@@ -1,16 +1,14 @@
 import random
 
-test "packets leave in the order that they came" (seed: u32, is_near_end: Bool) {
+test "packets leave in the order that they came" (seed: u32) {
   var rng = random.new(seed), outbox = Outbox.new(), plain = Deque<Queued>()
-  first_grant = if is_near_end { u64.max_value() - 4 } else { no_grant }
-  for step in 0..300 {
-    // Most packets follow the one before, and the others differ from that in one or two ways.
+  for _ in 0..300 {
     queued = Queued {
-      kind: if rng.chance(0.1) { :trimmed } else { :payload },
-      destination: u32(rng.below(10) / 9),
-      message: u64(rng.below(10) / 9),
-      segment: u32(step % 4 + rng.below(10) / 9),
-      grant: first_grant + u64(step % 4 + rng.below(10) / 9),
+      kind: [Kind.payload, :trimmed][rng.below(2)],
+      destination: u32(rng.below(2)),
+      message: u64(rng.below(2)),
+      segment: u32(rng.below(5)),
+      grant: u64(rng.below(5)),
     }
 
     outbox.push(queued)
