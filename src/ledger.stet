@@ -132,8 +132,7 @@ pub fn Ledger.settle(edit self, number: u64, message: MessageKey, segment: u32) 
     has_judged(old self, self, answered.peer, no_grant)
   }
 
-  if number < @first_number or number - @first_number >= u64(@grants.size) { return false }
-  grant = @grants[Int(number - @first_number)] else return false
+  grant = @find(number) else return false
   if grant.message != message or grant.segment != segment { return false }
   @close(number, grant, latest_lapse: no_grant)
   true
@@ -251,9 +250,15 @@ pub inline fn Ledger.is_outstanding(self, number: u64) -> Bool {
   claim never panics
   claim result == (@open(number) is not none)
 
-  number >= @first_number
-    and number - @first_number < u64(@grants.size)
-    and @grants[Int(number - @first_number)] is not none
+  @find(number) is not none
+}
+
+inline fn Ledger.find(self, number: u64) -> Grant? {
+  claim never panics
+  claim result == @open(number)
+
+  if number < @first_number or number - @first_number >= u64(@grants.size) { return none }
+  @grants[Int(number - @first_number)]
 }
 
 pub fn Ledger.oldest(self) -> Grant? {

@@ -18,7 +18,8 @@ pub data Settings {
   // The most grants that a receiver has outstanding, each for one segment. To keep the link busy
   // without trimming, use a round trip's worth of packets plus about half of the switch's queue.
   grant_limit: Count = 12,
-  // One grant in this many goes to the oldest message, and not the one that's closest to finishing.
+  // One grant in this many goes to the oldest message, urgent or not. The others go to urgent
+  // messages first, and then to the one that's closest to finishing. Trials aren't counted.
   oldest_every: Count = 10,
   // How long to wait before assuming that a packet vanished. A trimmed one never waits for this.
   timeout: Timeout = 5ms,

@@ -1,5 +1,5 @@
-// Gives the same calls to the package's two ends and to those in plain/, which are as they were
-// before any tuning, and expects the same packets, refusals, messages and deadlines.
+// Gives the same calls to the package's two ends and to those in plain/, which follow the same
+// rules in the simplest way, and expects the same packets, refusals, messages and deadlines.
 
 import incast { BadPacket, Header, Message, Receiver, Sender, Settings }
 import random
