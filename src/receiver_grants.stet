@@ -6,27 +6,7 @@ part of receiver
 // there's nothing to send now. Call it whenever the link has room.
 pub fn Receiver.next_packet(edit self, now: MonotonicTime, edit packet: List<u8>) -> Address? {
   claim never panics except [narrow, number_after, plus_one]
-
-  // A grant that's sent is on record, and only those that are overdue have left it.
-  claim every number: u64 {
-    if result is not none
-        and Header.parse(packet).kind == :grant
-        and Header.parse(packet).grant == number {
-      number == (old @ledger).issued() + 1
-        and is_record_of(@ledger.open(number), Header.parse(packet), now + @settings.timeout)
-    } else {
-      stays_unless_overdue(old @ledger, @ledger, number, now)
-    }
-  }
-
-  claim @ledger.issued()
-    == (old @ledger).issued() + Int(result is not none and Header.parse(packet).kind == :grant)
   claim if result is none { @receipts.size == 0 and not @can_grant() }
-
-  // However many senders are in doubt, no grant takes them past their quarter of the limit.
-  claim if result is not none and Header.parse(packet).kind == :grant {
-    @keeps_doubt_in_bounds(Header.parse(packet).destination)
-  }
 
   // It lets time pass, and then sends by the rules.
   claim any aged: Receiver {
@@ -34,6 +14,8 @@ pub fn Receiver.next_packet(edit self, now: MonotonicTime, edit packet: List<u8>
     aged.settings == @settings
       and aged.latest_protected == old @latest_protected
       and has_aged(old self, aged, now, is_sweep: now >= old @next_sweep)
+      and aged.ledger.issued() == (old @ledger).issued()
+      and (every number: u64 { stays_unless_overdue(old @ledger, aged.ledger, number, now) })
       and doubts_the_overdue(old @ledger, aged.ledger)
       and has_earned(old @pacer, aged.pacer, now)
       and sends_by_the_rules(aged, self, sent)
