@@ -64,10 +64,18 @@ fn Receiver.lapse_grants(edit self, now: MonotonicTime) {
     @lapsed_grants = plus_one(@lapsed_grants)
     @dispatcher.note_lapse(grant.peer, grant.message.source, @roster, @ledger.trust(grant.peer))
 
+    // Only this grant's message can now be waiting for one that's no longer outstanding.
+    prove every other: Slot {
+      if held_in(@slots, other) is some(held) and held.key != grant.message {
+        held.is_covered_by(@ledger)
+      }
+    }
+
     // The message may have ended without this answer.
     slot = @roster.find_slot(grant.peer, grant.message) else continue
     edit incoming = occupant(edit @slots, slot)
     incoming.lapse(grant.segment)
+    prove incoming.is_covered_by(@ledger)  // This makes the proof much quicker.
     reschedule(edit @dispatcher, slot, incoming)
   }
 }
