@@ -19,8 +19,7 @@
 These are the ones that neither SPEC.md nor README.md gives.
 
 **Messages**
-- Messages are delivered as they finish, which needn't be the order they were sent in. One may be empty, and has to be under 4 GiB.
-- A sender never gives up by itself. It queues a probe one to two timeouts after a message's burst or its last probe, until the message has its receipt or is canceled. A probe waits behind the bursts that are already queued, so a backlog of `patience` timeouts makes messages start over.
+- A probe is timed from its message's burst or its last probe. It waits behind the bursts that are already queued, so a backlog of `patience` timeouts makes messages start over.
 - A host's granted packets and its opening bursts take turns on its link.
 - A sender declines grants for a canceled message, and the receiver then frees it.
 - A receiver frees an unfinished message after `patience` timeouts of silence, or up to twice that. If its sender comes back, the message starts over.

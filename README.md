@@ -1,27 +1,30 @@
 # incast
 
-A transport for a thousand senders that answer one receiver at the same instant. Each sends a short opening burst, and then only the packets that the receiver grants. The receiver favors the message that's closest to finishing, and gives one grant in ten to the oldest. A full switch trims a packet to its header and sends that ahead, so the payload is requested again without a timeout. The oldest message's payloads are *protected*: the switch trims another in their place, so small messages can't starve a large one.
+This package carries messages from many senders to one receiver, when they all send at the same instant. For example, a thousand readout computers at a physics experiment may each answer one collector. Left to themselves they would swamp the switch in front of it, so here the receiver decides who sends what.
 
-A sender that lets a grant lapse is *in doubt* until it answers one in time. Until then it gets only *trials*, one grant at a time, so a broken sender can slow the others but can't shut them out. [NOTES.md](NOTES.md) has the exact rules.
-
-The package has the two ends, a simulated switch and a simulated network. It uses no sockets and no clock: you carry its packets and tell it the time.
+It has the two ends, a `Sender` and a `Receiver`, and also a simulated `Switch` and a simulated `Network` to try them on. It uses no sockets and no clock: you carry its packets and tell it the time.
 
 ## Start
-Add it with `stet add PATH/TO/THIS/FOLDER lab/incast`. This simulates the thousand bursts:
+In your own project, run `stet add PATH/TO/THIS/FOLDER lab/incast`. This program simulates a thousand readouts that each send 100 kB to host 0:
 
 ```stet
 import lab/incast { Network }
 
 fn main() {
-  var network = Network.new(1001)
+  var network = Network.new(1001), count = 0, last = 0s
   for readout in 1..=1000 { _ = network.send(u32(readout), 0, List.filled(100_000, u8(7))) }
   while network.next_delivery() is some(delivery) {
-    Console.print("readout {delivery.message.source} arrived at {delivery.time}")
+    count += 1
+    last = delivery.time
   }
+
+  Console.print("{count} messages arrived in {last}")
 }
 ```
 
-To use the two ends on a link of your own:
+Save it as src/main.stet, and `stet run src/main.stet` prints `1000 messages arrived in 8.058ms`.
+
+This one uses the two ends without the simulation, as you would on a link of your own. It prints `got 100000 bytes`.
 
 ```stet
 import lab/incast { Receiver, Sender }
@@ -50,9 +53,20 @@ fn main() {
 }
 ```
 
-When `next_packet` returns none, wait for a packet or for `next_deadline()`. On a host that has both ends, `Header.parse(packet).kind.is_for_sender` says which gets a packet. There's no checksum or authentication, so the link has to be trusted, and has to discard damaged packets.
+When `next_packet` returns none, wait for a packet or for `next_deadline()`. On a host that has both ends, `Header.parse(packet).kind.is_for_sender` says which gets a packet.
 
-[`Settings`](src/settings.stet) has the segment size, the burst, the limit on grants, the oldest's share, the timeout and the pace. [`Fabric`](src/network.stet) has the simulated links and queues, and [wire.stet](src/wire.stet) the packet format.
+## How it works
+A message is cut into *segments*, of 8,192 bytes by default, and each travels as the *payload* of one packet. A sender sends the first four at once, as its *opening burst*. For each of the others it waits for a *grant*, which is a small packet in which the receiver asks for that segment.
+
+The receiver has only so many grants outstanding at a time, which is its *limit*. It favors the message that's closest to finishing, but gives one grant in ten to the oldest. Once a whole message has arrived, it tells the sender so with a *receipt*.
+
+When a switch's queue is full, it *trims* a packet: it cuts off the payload and sends the header ahead. The receiver then asks for that segment again at once. The oldest message's payloads are *protected*, which means that the switch trims another in their place. So small messages can't starve a large one.
+
+A packet that vanishes altogether takes a timeout to notice, which is 5 ms by default. A grant that isn't answered in that time *lapses*. And until a sender has a message's receipt, it sends a *probe* every one to two timeouts, which is a bare header that says that it's still waiting.
+
+A sender that lets a grant lapse is *in doubt* until it answers one in time. Meanwhile it gets only one grant at a time, called a *trial*, so a broken sender can slow the others but can't shut them out.
+
+[`Settings`](src/settings.stet) has the segment size, the burst, the limit on grants, the oldest's share, the timeout and the pace. [`Fabric`](src/network.stet) has the simulated links and queues, and [wire.stet](src/wire.stet) the packet format. [NOTES.md](NOTES.md) has the rules that must always hold, and the finer ones that this page leaves out.
 
 ## Pacing
 No limit on grants suits both small and large messages. A *pace*, in megabits per second, spreads a receiver's grants over time instead:
@@ -68,7 +82,7 @@ fn main() {
 }
 ```
 
-The receiver earns credit at that rate, up to a *cap* of one full segment plus what it earns in its `slack`. A grant waits until the credit covers a full segment, and costs the packet that it asks for, header included. `next_deadline()` allows for that wait. Call `next_packet` after `set_pace`, as you do after `receive`. `pace()` reads the rate back, and `Network.set_pace` changes one simulated host's.
+The receiver earns credit at that rate, up to a *cap* of one full segment plus what it earns in its `slack`. A grant waits until the credit covers a full segment, and costs the packet that it asks for, header included. While one waits, `next_deadline()` is the first microsecond at which it can go, unless a timeout is due sooner. Call `next_packet` after `set_pace`, as you do after `receive`. `pace()` reads the rate back, and `Network.set_pace` changes one simulated host's.
 
 Choose the three settings together, in this order:
 1. **The pace** is the rate of the receiver's link, or of its disk if that's slower. If opening bursts are much of the traffic, leave room for them.
@@ -83,7 +97,9 @@ A thousand hosts each send one message to a simulated collector, and the last ar
 | 100 kB | 8.06 ms | 8.06 ms |
 | 100 kB, in segments of 1,400 bytes | 25.4 ms | 8.25 ms |
 | 100 kB, over links of 5 µs | 23.0 ms | 8.07 ms |
-| 100 kB, with 1% loss on each link | 240 ms | 19.0 ms |
+| 100 kB, with 1% loss on each link | 215 to 245 ms | 18 to 30 ms |
+
+The last row varies with which packets are lost, so it gives the range over twenty seeds.
 
 ## Urgent messages
 If you're waiting for a message, such as an event's last fragment, mark it with `receiver.set_urgent(source, id, true)`, and pass `false` to take the mark off. Urgent messages get their grants before the others, the closest to finishing first. The oldest message still gets its one grant in ten, and marks make no difference to trials.
@@ -143,25 +159,34 @@ When a sender falls into doubt, its messages are moved aside, once. They stay th
 In the simulation, a thousand messages of 100 kB finish within 1% of the time that the link needs to carry them.
 
 ## Limits
-- **A restart relies on the clock having moved forward.** `Sender.starting_at` numbers messages from the nanoseconds since 1970, and no sender can send one every nanosecond. So the clock has to be ahead of the last sender's start by a microsecond for each thousand messages that it sent, or part of a thousand, which it is unless it was stopped or set back. Otherwise a new message may be ignored, be mixed with an old one, or get a receipt without being delivered. If you can't trust the clock, save a number that's above every id you use, and pass it to `Sender.new`.
+### What every user should know
+- **A restarted receiver may deliver a message again,** if its receipt was lost. It remembers what it has delivered only in memory, so if a repeat would do harm, keep your own record of senders and ids.
+- **A sender's restart relies on the clock having moved forward.** `Sender.starting_at` numbers messages from the nanoseconds since 1970, and no sender can send one every nanosecond. So the clock has to be ahead of the last sender's start by a microsecond for each thousand messages that it sent, or part of a thousand, which it is unless it was stopped or set back. Otherwise a new message may be ignored, be mixed with an old one, or get a receipt without being delivered. If you can't trust the clock, save a number that's above every id you use, and pass it to `Sender.new`.
+- **The link has to be trusted, and has to discard damaged packets,** since there's no checksum or authentication. One damaged or forged id can shut a sender out, with no error. If a packet says that a sender has finished with every id below a huge one, the receiver ignores that sender's real messages from then on.
+- **Messages are delivered as they finish,** which needn't be the order that they were sent in. One may be empty, and has to be under 4 GiB.
+- **A sender never gives up by itself.** It keeps a message and probes for it until the receipt comes, so `cancel` one whose receiver is gone.
+- **The limit counts packets,** so raise `grant_limit` if messages are much smaller than a segment, and set a pace if some are large.
+- **A grant lapses after the timeout.** A packet that vanishes without being trimmed ties up a grant for that long, so shorten `timeout` on lossy links. A late answer comes on top of the limit.
+- **A slow sender holds up the others** while its message is the closest to finishing. Its grants fill the limit, and if it answers each in time, none lapses and nothing warns you. With the defaults, 10 MB from a 1 Gb/s link makes a fast sender's 20 MB take 81 ms in place of 0.8, on a receiver's link of unlimited rate. With a limit of 1,000 and a pace of 100 Gb/s, that's 6.6 ms in place of 1.6.
+- **The oldest message needs the switch's help.** Behind a switch that treats all payloads alike, it still gets its share of the grants, but small messages can starve it by taking each place in the queue as it comes free. A protected packet has the top bit of its first byte set, and every host and switch has to know that bit.
+- **Opening bursts aren't paced,** so small messages reach even a paused receiver.
+- **A simulated network never comes to rest while a message waits for a paused host,** since its probes go on. Give `next_delivery` an `until` then.
+
+### With faulty senders, or at the extremes
 - **Senders that never answer** keep costing the others for as long as they get trials. Each trial ties up a place in the limit for a timeout, and costs credit. Say that they hold *k* places, which is one each, up to a quarter of the limit or one if that's more. With a limit of two or more, a healthy message that loses no packet takes at most the sum of:
   - its time alone, with a limit that's lower by *k*
   - for each faulty sender, one timeout and the time that the pace takes to earn two segments
   - for each trial, the time that the pace takes to earn one segment. There are at most *k* trials for each timeout, or part of one, that the message lasts. There's also at most one for each of its segments, since trials can be every other grant.
 
   That matters if the limit is what holds grants back, or if the pace earns only a few segments in a timeout. Beside one faulty sender, 10 MB takes 0.88 s in place of 0.80 at 100 Mb/s. It takes twice as long at 10 Mb/s, or unpaced with a limit of two. A limit of one leaves the others only one segment for each timeout. A sender that answers some grants and not others can cost more than all this.
-- **A slow sender holds up the others** while its message is the closest to finishing. Its grants fill the limit, and if it answers each in time, none lapses and nothing warns you. With the defaults, 10 MB from a 1 Gb/s link makes a fast sender's 20 MB take 81 ms in place of 0.8, on a receiver's link of unlimited rate. With a limit of 1,000 and a pace of 100 Gb/s, that's 6.6 ms in place of 1.6. But a higher limit only helps much if it's more than the segments that the slow message has left, or more than its sender can answer in a timeout, which is 75 at 1 Gb/s. Its grants then lapse, and the others go ahead while it's in doubt. At 16 Gb/s it answers all 1,000 in time, so its 100 MB still makes 200 MB take 60 ms in place of 16.
 - **A healthy sender in doubt waits its turn.** Behind forty faulty senders, one lost answer costs it up to 80 ms with the defaults. No trial is sent while the senders in doubt hold a quarter of the limit, and several that answer some grants slowly and ignore others can keep it so.
+- **A higher limit only helps much against a slow sender** if it's more than the segments that the slow message has left, or more than its sender can answer in a timeout, which is 75 at 1 Gb/s. Its grants then lapse, and the others go ahead while it's in doubt. At 16 Gb/s and a limit of 1,000, it answers them all in time, so its 100 MB still makes 200 MB take 60 ms in place of 16.
+- **A sender with very many receivers can't answer in time.** With the defaults, its grants lapse if over 630 receivers grant to it at once. It then falls into doubt and sends some segments twice, so 2 MB to each of 1,000 takes 263 ms, where its link needs 161.
 - **Probes don't back off.** With the defaults, those of 23,000 waiting messages fill a 1 Gb/s link, and those of 2.3 million a 100 Gb/s one. The remedy is a longer `timeout`: at 1 Gb/s, 25,000 messages of 20 kB from 1,000 senders take 16.4 s with the default, and 4.2 s with 100 ms. Probes also take time to simulate. At 5% loss, one sender's backlog of 400,000 messages has 3.6 times as many packets as when it's sent 10,000 at a time, and takes about five times as long.
-- **A grant lapses after the timeout.** A packet that vanishes without being trimmed ties up a grant for that long, so shorten `timeout` on lossy links. A late answer comes on top of the limit. With the defaults, a live sender is that late if over 630 receivers grant to it at once. It then falls into doubt and sends some segments twice, so 2 MB to each of 1,000 takes 263 ms, where its link needs 161.
-- **The limit counts packets,** so raise `grant_limit` if messages are much smaller than a segment, and set a pace if some are large.
-- **Opening bursts aren't paced,** so small messages reach even a paused receiver.
+- **Returned headers can go round many times.** A trimmed header that finds no room in the switch is returned to its sender, which sends it again without waiting. With the defaults, 1,000 readouts that each send 300 messages of 1 kB at once have 71 million returned. If the way back is full too, the header is dropped, and the loss takes a timeout to find. If you drive a `Switch` yourself, `returned_to` says which port has such a header to send, since a protected payload can displace any sender's.
 - **A pace works in whole microseconds,** and a microsecond's worth of tiny packets can overflow a short queue. At 100 Gb/s, a thousand messages of 100 kB have 4,083 payloads trimmed with segments of 1,400 bytes, and 24,593 with segments of 100.
-- **A simulated network never comes to rest while a message waits for a paused host,** since its probes go on. Give `next_delivery` an `until` then.
-- **The oldest message needs the switch's help.** Behind a switch that treats all payloads alike, it still gets its share of the grants, but small messages can starve it by taking each place in the queue as it comes free. A protected packet has the top bit of its first byte set, and every host and switch has to know that bit.
 - **Protection can't make room on a link that headers fill,** since they go ahead of payloads. A very high limit with no pace does that, since most answers are then trimmed: at 10,000, with segments of 1,400 bytes, the oldest gets 8% of the link. So does a flood of tiny messages: among those of 30 bytes at twice the link's rate, it gets 1.5%. Its share is also only of the grants that are sent, so a low limit or pace slows it too.
 - **Only the oldest is protected,** and an urgent message isn't until it's the oldest. With a high limit and no pace, the oldest's share can fill the link by itself. Among a thousand large messages, an urgent 1 MB takes 0.2 ms with a limit of 100, but 51 ms with an unpaced limit of 1,000. So set a pace with a high limit.
-- **A trimmed header that finds no room is returned,** and its sender sends it again. If the way back is full too, it's dropped, and the loss takes a timeout to find. If you drive a `Switch` yourself, `returned_to` says which port has such a header to send, since a protected payload can displace any sender's.
 
 ## What's proved
 These rules are proved of a `Sender`, a `Receiver` and a `Switch`, each by itself, for any settings and any order of calls and packets. The terms that the claims use are in [receiver_rules.stet](src/receiver_rules.stet), [sender_rules.stet](src/sender_rules.stet) and [pacer.stet](src/pacer.stet).
@@ -198,12 +223,13 @@ The proofs say what's sent next. They don't say that a message arrives, or how l
 - Once packets get through, every message that isn't canceled arrives in the end, and its sender gets a receipt. That takes the probes, the receipts and the deadlines for timeouts, whose timing isn't proved. It's [tested](tests/rules.tests) on a network that reorders, repeats, trims and loses packets, where each grant is also compared with [a plain receiver's](tests/model.tests). A message may never arrive while its receiver is paused, while its sender is in doubt and others keep the quarter full, if the timeout is shorter than a round trip, or if `patience` is so low that losses keep starting it over.
 - Senders that never answer cost a healthy one [no more than Limits says](tests/faulty_senders.tests). Grants stay quick with [a million senders in doubt](test/many_in_doubt.stet), or a million messages from one, [however often its grants lapse](test/lapses.stet).
 - A restarted sender's messages arrive, and get their receipts only then, [whatever the one before had left unfinished](tests/restarts.tests), and [on the real clock](test/restarts.stet) a millisecond after five million messages at full speed.
+- A slow sender holds up a fast one [as Limits says](tests/slow_senders.tests).
 - Marks and grants stay quick with [a million urgent messages](test/urgent_messages.stet).
 - Small messages [can't starve the oldest](test/oldest_message.stet), marked or not. It arrives within three times what a tenth of the link needs, on links of 10 to 100 Gb/s, with a limit of 12 to 100 and a queue of 1 to 8 payloads, among messages of 1 to 82 kB that are offered at up to twice the link's rate.
 - A paced collector [keeps up with a thousand senders](test/paced_bursts.stet), and probes keep their messages alive through a pause.
 - A sender that has more grants than it can answer in a timeout finishes within twice the time that its link needs.
 - A silent message is freed in the end, and after the right time. A sender's two queues take turns, and its packets go to the right address.
-- The two ends give the same packets and deadlines as [their untuned versions](tests/plain).
+- The two ends give the same packets and deadlines as [plain, untuned versions of them](tests/plain).
 - The simulated network gives the same deliveries and times as its untuned version, which carries every byte and runs every event. Its shortcuts only matter when events tie, so [its tests](tests/same_network.tests) keep such cases. Its hosts and its switch are the proved ones, but nothing is proved of how it carries their packets, or that it can't panic.
 
 ## What's checked at run time
