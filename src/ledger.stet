@@ -132,7 +132,8 @@ pub fn Ledger.settle(edit self, number: u64, message: MessageKey, segment: u32) 
     has_judged(old self, self, answered.peer, no_grant)
   }
 
-  grant = @find(number) else return false
+  position = @position_of(number) else return false
+  grant = @grants[position] else return false
   if grant.message != message or grant.segment != segment { return false }
   @close(number, grant, latest_lapse: no_grant)
   true
@@ -250,15 +251,13 @@ pub inline fn Ledger.is_outstanding(self, number: u64) -> Bool {
   claim never panics
   claim result == (@open(number) is not none)
 
-  @find(number) is not none
+  @position_of(number) is some(position) and @grants[position] is not none
 }
 
-inline fn Ledger.find(self, number: u64) -> Grant? {
-  claim never panics
-  claim result == @open(number)
-
+// Returns where a grant is in the queue, or would be if it hadn't been settled.
+inline fn Ledger.position_of(self, number: u64) -> Int? {
   if number < @first_number or number - @first_number >= u64(@grants.size) { return none }
-  @grants[Int(number - @first_number)]
+  Int(number - @first_number)
 }
 
 pub fn Ledger.oldest(self) -> Grant? {

@@ -163,7 +163,7 @@ inline fn should_protect(
   ledger: Ledger,
   dispatcher: Dispatcher,
 ) -> Bool {
-  not dispatcher.has_older(chosen.arrival)
+  not ledger.is_latest_a_trial
+    and not dispatcher.has_older(chosen.arrival)
     and (chosen.arrival <= latest.arrival or not ledger.is_outstanding(latest.grant))
-    and not ledger.is_latest_a_trial
 }
